@@ -1,0 +1,106 @@
+// Each carton is stamped with its packing date as six digits, YYMMDD. By the time that a customer
+// reads the stamp over the phone, some of it may be torn or smudged.
+import time { Date }
+
+pub const code_length = 6
+
+pub type Digit = Int where 0 <= it <= 9
+
+// What the customer can make out of one digit. `either` is for "that's a 3 or an 8".
+pub type Mark = legible(Digit) | either(Digit, Digit) | smudged
+
+pub data DateCode { marks: List<Mark> } where marks.size == code_length
+
+pub table Mistake | message: Str {
+  stray_character | "Use digits, ? for one that can't be read, or [38] for a 3 or an 8."
+  bad_choice      | "Put two digits in the brackets, as in [38]."
+  too_short       | "A code has six places. Type ? for each that can't be read."
+  too_long        | "A code has only six places: two each for the year, the month and the day."
+}
+
+pub DateCode is Shown, FromText {
+  fn text(self) -> Text { @marks.map(mark_text).join("") }
+  fn read(text: Str) -> DateCode? {
+    parse(text) catch _ { none }
+  }
+}
+
+fn mark_text(mark: Mark) -> Text {
+  match mark {
+    :legible(digit) => "{digit}"
+    :either(one, other) => "[{one}{other}]"
+    :smudged => "?"
+  }
+}
+
+// Reads a code such as "26 11 0?" or "2611[38]0". A blank one is a stamp that can't be read at all.
+pub fn parse(text: Str) -> DateCode fails Mistake {
+  if text.is_blank() {
+    return DateCode { marks: List.filled(code_length, Mark.smudged) }
+  }
+
+  marks = parse_marks(text)
+  if marks.size < code_length { fail Mistake.too_short }
+  if marks.size > code_length { fail Mistake.too_long }
+  DateCode { marks }
+}
+
+// Reads any number of marks, so that a code can be shown while it's still being typed.
+pub fn parse_marks(text: Str) -> List<Mark> fails Mistake {
+  var marks = List<Mark>(), rest = text.bytes
+  while not rest.is_empty() {
+    match rest {
+      ['[', first, second, ']', ..] => {
+        one = digit_of(first) else fail Mistake.bad_choice
+        other = digit_of(second) else fail Mistake.bad_choice
+        marks.push(if one == other { :legible(one) } else { :either(one, other) })
+        rest = rest[4..]
+        continue
+      }
+      ['[' | ']', ..] => fail Mistake.bad_choice
+      [' ' | '-' | '/' | '.', ..] => {}
+      ['?' | '*' | '_' | 'x' | 'X', ..] => marks.push(:smudged)
+      else => marks.push(:legible(digit_of(rest[0]) else fail Mistake.stray_character))
+    }
+
+    rest = rest[1..]
+  }
+
+  marks
+}
+
+fn digit_of(character: u8) -> Digit? { Digit.of(Int(character) - '0') }
+
+// The digits that are stamped on a carton that's packed on this date.
+pub fn stamp(date: Date) -> [Digit; 6] {
+  claim result[0] * 10 + result[1] == date.year % 100
+  claim result[2] * 10 + result[3] == date.month
+  claim result[4] * 10 + result[5] == date.day
+
+  (year, month, day) = (Int(date.year), Int(date.month), Int(date.day))
+  [year / 10 % 10, year % 10, month / 10, month % 10, day / 10, day % 10]
+}
+
+// Whether a carton that was packed on this date could show this code.
+pub fn DateCode.fits(self, date: Date) -> Bool {
+  claim result == every place in 0..code_length {
+    digit = stamp(date)[place]
+    match @marks[place] {
+      :legible(seen) => digit == seen
+      :either(one, other) => digit == one or digit == other
+      :smudged => true
+    }
+  }
+
+  for place, digit in stamp(date) {
+    match @marks[place] {
+      :legible(seen) if digit != seen => return false
+      :either(one, other) if digit != one and digit != other => return false
+      else => {}
+    }
+  }
+
+  true
+}
+
+pub fn DateCode.is_legible(self) -> Bool { @marks.all(mark => mark is :legible(_)) }

@@ -1,0 +1,149 @@
+// How long a carton takes to get from the packing line to a phone call.
+//
+// A plain average of the waits in the log would be too short, since the slow calls about recent
+// cartons haven't come yet. So each wait is judged only against the waits that the log could have
+// seen for that packing day.
+import time { Date, days_between }
+
+// With fewer legible codes than this, the curve is mostly the first guess.
+pub const calls_to_learn = 20
+
+// The days on which calls were being logged.
+pub data Period { first: Date, last: Date }
+
+// A call whose packing day is known for certain.
+pub data Wait { packed: Date, called: Date }
+
+// A log-normal curve. `median` is in days, and `width` is the deviation of the wait's logarithm.
+pub data Curve { median: F64, width: F64 }
+
+// `quick` and `slow` are the extremes among the curves that explain the log nearly as well as
+// `usual` does.
+pub data Delay { usual: Curve, quick: Curve, slow: Curve, learned_from: Int }
+
+const first_guess = Curve { median: 28.0, width: 0.6 }
+
+// A few calls follow no pattern, such as one from a showroom next door or a carton found in a loft.
+// Allowing for them stops one odd call from bending the curve.
+const stray_share = 0.02
+const stray_days = 60.0
+
+// A curve is plausible if its log-likelihood is within this of the best, which is about 95%.
+const plausible_margin = 2.0
+
+// The share of a day's calls that have come by the time that it's this many days old.
+pub fn Curve.share_by(self, age: Int) -> F64 {
+  if age < 0 { return 0.0 }
+  days = F64(age) + 0.5
+  deviations = (days / @median).ln() / @width
+  regular = (-deviations / F64(2).sqrt()).erfc() / 2.0
+  stray = 1.0 - (-days / stray_days).exp()
+  (1.0 - stray_share) * regular + stray_share * stray
+}
+
+// The share that come at an age from `first` to `last`. It's never quite zero, so it can divide.
+pub fn Curve.share_between(self, first: Int, last: Int) -> F64 {
+  max(@share_by(last) - @share_by(first - 1), 1e-12)
+}
+
+// The share of a packing day's calls that come during a period.
+pub fn Curve.share_during(self, packed: Date, period: Period) -> F64 {
+  @share_between(days_between(packed, period.first), days_between(packed, period.last))
+}
+
+// The first age at which this percentage of a day's calls have come.
+pub fn Curve.days_until(self, percent: Int) -> Int {
+  require percent < 100
+
+  var age = 0
+  while @share_by(age) * 100.0 < F64(percent) { age += 1 }
+  age
+}
+
+pub fn Delay.is_learned(self) -> Bool { @learned_from >= calls_to_learn }
+
+// Searches a grid of curves, and then finer grids around those that are plausible.
+pub fn learn(waits: [Wait], period: Period) -> Delay {
+  evidence = Evidence.of(waits, period)
+  var grid = Grid { log_median: (F64(2).ln(), F64(365).ln()), width: (0.15, 1.5) }
+  var fits = plausible_fits(evidence, grid)
+  for _ in 0..2 {
+    grid = grid.around(fits.map(fit => fit.curve))
+    fits = plausible_fits(evidence, grid)
+  }
+
+  usual = fits[0].curve
+  fits.sort_by(fit => fit.curve.days_until(90))
+  Delay { usual, quick: fits[0].curve, slow: fits[fits.size - 1].curve, learned_from: waits.size }
+}
+
+data Fit { curve: Curve, score: F64 }
+
+// The best comes first.
+fn plausible_fits(evidence: Evidence, grid: Grid) -> List<Fit> {
+  var fits = grid.curves().map(curve => Fit { curve, score: evidence.score(curve) })
+  fits.sort_with((a, b) => a.score > b.score)
+  best = fits[0].score
+  fits.filter(fit => fit.score >= best - plausible_margin)
+}
+
+// How many calls had each wait, and how many could only have had a wait in each range.
+data Evidence { waits: Map<Int, Int> = Map(), ranges: Map<(Int, Int), Int> = Map() }
+
+fn Evidence.of(waits: [Wait], period: Period) -> Evidence {
+  var evidence = Evidence {}
+  for wait in waits {
+    range = (days_between(wait.packed, period.first), days_between(wait.packed, period.last))
+    evidence.waits.get_or_insert(days_between(wait.packed, wait.called), 0) += 1
+    evidence.ranges.get_or_insert(range, 0) += 1
+  }
+
+  evidence
+}
+
+// The curve's log-likelihood, with a gentle pull toward the first guess.
+fn Evidence.score(self, curve: Curve) -> F64 {
+  median_gap = (curve.median / first_guess.median).ln() / 0.7
+  width_gap = (curve.width - first_guess.width) / 0.2
+  var score = -(median_gap.powi(2) + width_gap.powi(2)) / 2.0
+  for wait, calls in @waits { score += F64(calls) * curve.share_between(wait, wait).ln() }
+  for range, calls in @ranges {
+    score -= F64(calls) * curve.share_between(range.0, range.1).ln()
+  }
+
+  score
+}
+
+const grid_steps = 10
+
+data Grid { log_median: (F64, F64), width: (F64, F64) }
+
+fn Grid.curves(self) -> List<Curve> {
+  steps(@log_median).flat_map(log_median => {
+    steps(@width).map(width => Curve { median: log_median.exp(), width })
+  })
+}
+
+fn Grid.around(self, curves: [Curve]) -> Grid {
+  Grid {
+    log_median: narrowed(@log_median, curves.map(curve => curve.median.ln())),
+    width: narrowed(@width, curves.map(curve => curve.width)),
+  }
+}
+
+fn steps(range: (F64, F64)) -> List<F64> {
+  (low, high) = range
+  List.filled_by(grid_steps + 1, step => low + (high - low) * F64(step) / F64(grid_steps))
+}
+
+// The part of a range that's within one step of the values.
+fn narrowed(range: (F64, F64), values: [F64]) -> (F64, F64) {
+  step = (range.1 - range.0) / F64(grid_steps)
+  var low = range.1, high = range.0
+  for value in values {
+    low = min(low, value - step)
+    high = max(high, value + step)
+  }
+
+  (max(low, range.0), min(high, range.1))
+}

@@ -103,4 +103,7 @@ pub fn DateCode.fits(self, date: Date) -> Bool {
   true
 }
 
-pub fn DateCode.is_legible(self) -> Bool { @marks.all(mark => mark is :legible(_)) }
+// The code as it's stamped, before anything has happened to it.
+pub fn DateCode.of(date: Date) -> DateCode {
+  DateCode { marks: stamp(date).map(digit => Mark.legible(digit)) }
+}

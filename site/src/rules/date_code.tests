@@ -28,9 +28,8 @@ test "a code that can't be placed is refused" {
   expect parse("26110[3?]") fails :bad_choice
 }
 
-test "only six plain digits are legible" {
-  expect code("261103").is_legible()
-  expect not code("26110?").is_legible() and not code("26110[38]").is_legible()
+test "a fresh stamp has the year, the month and the day" {
+  expect DateCode.of(date("2026-11-03")) == code("261103")
 }
 
 test "a code that's written and read back fits the same dates" (marks: [Mark; 6], days_on: u16) {

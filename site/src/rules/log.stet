@@ -91,13 +91,13 @@ pub fn Call.could_be_from(self, batch: Batch) -> Bool {
 
 // The waits of the calls whose whole code is legible, and names a batch in the log.
 pub fn Log.known_waits(self) -> List<Wait> {
-  var by_stamp = Map<(Text, List<date_code.Mark>), Batch>()
+  var by_stamp = Map<Text, Batch>()
   for batch in @batches {
-    by_stamp[(batch.product, DateCode.of(batch.packed).marks)] = batch
+    by_stamp["{DateCode.of(batch.packed)} {batch.product}"] = batch
   }
 
   @calls.filter_map(call => {
-    batch = try by_stamp.get((call.product, call.code.marks))
+    batch = try by_stamp.get("{call.code} {call.product}")
     if call.could_be_from(batch) {
       Wait { packed: batch.packed, called: call.received }
     } else {

@@ -1,0 +1,152 @@
+// Tracing a call to the days on which its carton could have been packed.
+//
+// A complaint is split into a million whole pieces, so that its shares add up to exactly one.
+import time { days_between }
+import ./delay { Curve }
+import ./log { Batch, Call }
+
+pub const whole = 1_000_000
+
+const max_weight = 1_000_000_000
+
+type Weight = Int where 1 <= it <= max_weight
+
+// A batch that a call could be from. `odds` is its cartons, times the chance of so long a wait.
+pub data Lead { batch: Size, odds: F64 }
+
+// `shares` has the pieces of the complaint that go to each lead. A call has no leads if its code
+// fits no day with a packing total, and then it counts against no day.
+pub type Trace {
+  pub readonly call: Call,
+  pub readonly leads: List<Lead>,
+  pub readonly shares: List<Int>,
+}
+  claim @shares.size == @leads.size
+  claim every share in @shares { share >= 0 }
+  claim @leads.is_empty() or @shares.sum() == whole
+
+pub fn Trace.new(call: Call, batches: [Batch], curve: Curve) -> Trace {
+  claim identical(result.call, call)
+  claim every lead in result.leads {
+    lead.batch < batches.size and call.could_be_from(batches[lead.batch])
+  }
+
+  claim every index in 0..batches.size {
+    if call.could_be_from(batches[index]) {
+      any lead in result.leads { lead.batch == index }
+    }
+  }
+
+  var leads = List<Lead>()
+  for index, batch in batches {
+    if not call.could_be_from(batch) { continue }
+    wait = days_between(batch.packed, call.received)
+    leads.push(Lead { batch: index, odds: F64(batch.cartons) * curve.share_between(wait, wait) })
+  }
+
+  Trace { call, shares: split(weights_of(leads.map(lead => lead.odds))), leads }
+}
+
+// The lead with the largest share.
+pub fn Trace.likeliest(self) -> Lead? {
+  best = try @shares.max()
+  @leads[try @shares.find(best)]
+}
+
+pub fn Trace.share_of(self, first_batch: Size, last_batch: Size) -> Int {
+  var total = 0
+  for at, lead in @leads {
+    if first_batch <= lead.batch <= last_batch { total += @shares[at] }
+  }
+
+  total
+}
+
+fn Trace.lean(edit self, rates: [F64]) {
+  claim identical(@call, old @call) and identical(@leads, old @leads)
+
+  @shares = split(weights_of(@leads.map(lead => lead.odds * rates[lead.batch])))
+}
+
+fn weights_of(odds: [F64]) -> List<Weight> {
+  claim result.size == odds.size
+
+  var largest = 0.0
+  for value in odds { largest = max(largest, value) }
+  odds.map(value => Weight((value / largest * F64(max_weight)).to_int_clamped(1, max_weight)))
+}
+
+// Splits one complaint in proportion to the weights. What's lost in rounding one share is carried
+// into the next.
+fn split(weights: [Weight]) -> List<Int> {
+  claim result.size == weights.size
+  claim weights.is_empty() or result.sum() == whole
+  claim every share in result { share >= 0 }
+
+  if weights.is_empty() { return [] }
+  total = weights.sum(weight => Int(weight))
+  var shares = List<Int>(), carry = 0
+  for at, weight in weights {
+    invariant 0 <= carry < total
+    invariant shares.sum() * total + carry == whole * weights[..at].sum(weight => Int(weight))
+
+    due = whole * weight + carry
+    shares.push(due / total)
+    carry = due % total
+  }
+
+  shares
+}
+
+// Some calls, all traced to one list of batches.
+pub type Tracing { pub readonly batches: List<Batch>, pub readonly traces: List<Trace> }
+  claim every trace in @traces {
+    every lead in trace.leads {
+      lead.batch < @batches.size and trace.call.could_be_from(@batches[lead.batch])
+    }
+  }
+
+pub fn Tracing.new(calls: [Call], batches: [Batch], curve: Curve) -> Tracing {
+  claim result.batches == batches
+  claim result.traces.size == calls.size
+  claim every at in 0..calls.size {
+    trace = result.traces[at]
+    trace.call == calls[at]
+      and trace.leads.is_empty() == not batches.any(batch => calls[at].could_be_from(batch))
+  }
+
+  Tracing { batches, traces: calls.map(call => Trace(call, batches, curve)) }
+}
+
+// Shares out each call again, given each batch's complaints per carton. A smudged code is likelier
+// to be from a day that's known to be bad.
+pub fn Tracing.lean(edit self, rates: [F64]) {
+  require rates.size == @batches.size
+  claim identical(@batches, old @batches) and @traces.size == old @traces.size
+  claim every at, trace in @traces {
+    identical(trace.call, (old @traces)[at].call)
+      and identical(trace.leads, (old @traces)[at].leads)
+  }
+
+  for edit trace in @traces { trace.lean(rates) }
+}
+
+pub fn Tracing.traced_count(self) -> Int { @traces.count(trace => not trace.leads.is_empty()) }
+
+// The pieces of complaint that each batch gets.
+pub fn Tracing.complaints(self) -> List<Int> {
+  claim result.size == @batches.size
+  claim result.sum() == whole * @traced_count()
+
+  // A day is never blamed unless somebody's carton could have been packed on it.
+  claim every index, pieces in result {
+    pieces == 0 or any trace in @traces { trace.call.could_be_from(@batches[index]) }
+  }
+
+  var totals = List.filled(@batches.size, 0)
+  for trace in @traces {
+    for at, lead in trace.leads { totals[lead.batch] += trace.shares[at] }
+  }
+
+  totals
+}

@@ -1,0 +1,216 @@
+// The search for runs of packing days with too many complaints per carton.
+import ./trace { whole }
+
+// A run needs more than one unlucky customer.
+const least_complaints = 2 * whole
+
+// An end of a run is in doubt if moving it costs less log-likelihood than this.
+const doubt_margin = 2.0
+
+// What's known of a packing day, or of several together. `opened` is the cartons packed, times the
+// share of their calls that the log could have heard so far. Both are in millionths.
+pub data Tally { complaints: Int, opened: Int }
+
+// Positions in a list of packing days, from `first` to `last` inclusive.
+pub data Run { first: Size, last: Size } where first <= last
+
+pub fn Run.has(self, day: Int) -> Bool { @first <= day <= @last }
+
+pub fn total(days: [Tally]) -> Tally {
+  Tally { complaints: days.sum(day => day.complaints), opened: days.sum(day => day.opened) }
+}
+
+pub fn inside(days: [Tally], run: Run) -> Tally { total(days[run.first..run.last + 1]) }
+
+pub fn outside(days: [Tally], runs: [Run]) -> Tally {
+  var rest = List<Tally>()
+  for index, day in days {
+    invariant rest == ordinary_days(days, index, runs)
+
+    if not runs.any(run => run.has(index)) { rest.push(day) }
+  }
+
+  total(rest)
+}
+
+// Those of the first `count` days that are in no run.
+spec fn ordinary_days(days: [Tally], count: Int, runs: [Run]) -> [Tally] {
+  claim every day in result { days.has(day) }
+
+  if not 0 < count <= days.size { return [] }
+  is_in_run = runs.any(run => run.first < count <= run.last + 1)
+  ordinary_days(days, count - 1, runs) + if is_in_run { [] } else { [days[count - 1]] }
+}
+
+spec fn have_more_per_carton(these: [Tally], others: [Tally]) -> Bool {
+  these.sum(day => day.complaints) * others.sum(day => day.opened)
+    > others.sum(day => day.complaints) * these.sum(day => day.opened)
+}
+
+// Complaints per carton.
+pub fn Tally.rate(self) -> F64 { F64(@complaints) / F64(max(@opened, 1)) }
+
+// The same with half a complaint added, since having had none yet doesn't mean that none will come.
+pub fn Tally.cautious_rate(self) -> F64 { F64(@complaints + whole / 2) / F64(max(@opened, 1)) }
+
+pub fn Tally.is_worse_than(self, other: Tally) -> Bool {
+  i128(@complaints) * other.opened > i128(other.complaints) * @opened
+}
+
+// The log-likelihood that a run has to gain to be worth a look. A longer record has more places for
+// a fluke, so it asks for more.
+pub fn bar_to_suspect(day_count: Int) -> F64 { F64(day_count).ln() + 2.0 }
+
+pub fn bar_to_name(day_count: Int) -> F64 { F64(day_count).ln() + 5.0 }
+
+// How much better the days' own rate explains their complaints than `rate` does.
+fn Tally.gain_over(self, rate: F64) -> F64 {
+  seen = F64(@complaints) / F64(whole)
+  expected = rate * F64(@opened) / F64(whole)
+  if @complaints == 0 { expected } else { seen * (seen / expected).ln() - (seen - expected) }
+}
+
+// How much better two rates explain these days and the rest than one shared rate does.
+pub fn Tally.evidence_against(self, rest: Tally) -> F64 {
+  if not @is_worse_than(rest) { return 0.0 }
+  shared = total([self, rest]).rate()
+  @gain_over(shared) + rest.gain_over(shared)
+}
+
+// Finds the runs that stand out. Each that's found lowers the usual rate, which may reveal another.
+pub fn find_runs(days: [Tally]) -> List<Run> {
+  claim every run in result {
+    run.last < days.size
+      and have_more_per_carton(
+        days[run.first..run.last + 1],
+        ordinary_days(days, days.size, result),
+      )
+  }
+
+  var runs = List<Run>()
+  for _ in 0..5 {
+    proposed = best_runs(days, outside(days, runs).cautious_rate())
+    if proposed == runs or not all_stand_out(days, proposed) { break }
+    runs = proposed
+  }
+
+  runs
+}
+
+// A day is never blamed for being busy. If every day has the same complaints per carton, no run is
+// found, however the days differ in size.
+pub proof fn even_days_have_no_run(days: [Tally], rate: Tally) {
+  require rate.opened > 0 and days.all(day => has_rate(day, rate))
+  claim find_runs(days).is_empty()
+
+  runs = find_runs(days)
+  if runs.first() is some(run) {
+    neither_has_more(days[run.first..run.last + 1], ordinary_days(days, days.size, runs), rate)
+  }
+}
+
+spec fn has_rate(day: Tally, rate: Tally) -> Bool {
+  day.complaints * rate.opened == rate.complaints * day.opened
+}
+
+proof fn total_has_rate(days: [Tally], rate: Tally) {
+  require days.all(day => has_rate(day, rate))
+  claim days.sum(day => day.complaints) * rate.opened
+    == rate.complaints * days.sum(day => day.opened)
+
+  if days.size > 0 { total_has_rate(days[1..], rate) }
+}
+
+proof fn neither_has_more(these: [Tally], others: [Tally], rate: Tally) {
+  require rate.opened > 0 and these.all(day => has_rate(day, rate))
+  require others.all(day => has_rate(day, rate))
+  claim not have_more_per_carton(these, others)
+
+  total_has_rate(these, rate)
+  total_has_rate(others, rate)
+}
+
+fn all_stand_out(days: [Tally], runs: [Run]) -> Bool {
+  rest = outside(days, runs)
+  runs.all(run => run.last < days.size and inside(days, run).is_worse_than(rest))
+}
+
+// The best choice of runs among some first days, and the run that it ends with, if any.
+data Choice { gain: F64, final_run: Run? }
+
+// Chooses the runs that gain most over the usual rate, when each has to pay `bar_to_suspect`. All
+// are chosen together, so two bursts aren't mistaken for one long run with clean days inside it.
+fn best_runs(days: [Tally], usual: F64) -> List<Run> {
+  cost = bar_to_suspect(days.size)
+  var choices: List<Choice> = [Choice { gain: 0.0, final_run: none }]
+  for last in 0..days.size {
+    var best = Choice { gain: choices[last].gain, final_run: none }
+
+    // A run is always better off without an end that's below the usual rate.
+    if days[last].rate() > usual {
+      var sum = Tally { complaints: 0, opened: 0 }
+      for first in reverse 0..=last {
+        sum.add(days[first])
+        if days[first].rate() <= usual or sum.complaints < least_complaints { continue }
+        gain = choices[first].gain + sum.excess_over(usual) - cost
+        if gain > best.gain { best = Choice { gain, final_run: Run { first, last } } }
+      }
+    }
+
+    choices.push(best)
+  }
+
+  chosen_runs(choices)
+}
+
+fn Tally.add(edit self, other: Tally) {
+  @complaints += other.complaints
+  @opened += other.opened
+}
+
+// Unusually good days gain nothing.
+fn Tally.excess_over(self, rate: F64) -> F64 {
+  if @rate() > rate { @gain_over(rate) } else { 0.0 }
+}
+
+// Follows the choices back from the last day, and joins any runs that touch.
+fn chosen_runs(choices: [Choice]) -> List<Run> {
+  var runs = List<Run>(), end = choices.size - 1
+  while end > 0 {
+    run = choices[end].final_run else {
+      end -= 1
+      continue
+    }
+
+    if runs.last() is some(later) and later.first == end {
+      runs[runs.size - 1].first = run.first
+    } else {
+      runs.push(run)
+    }
+
+    end = run.first
+  }
+
+  runs.reversed()
+}
+
+// How far a run's ends could be moved outward, and still explain the complaints nearly as well.
+pub fn widest(days: [Tally], run: Run, usual: F64) -> Run {
+  claim result.first <= run.first and run.last <= result.last
+
+  least = inside(days, run).excess_over(usual) - doubt_margin
+  var wide = run, earlier = inside(days, run), later = inside(days, run)
+  for first in reverse 0..run.first {
+    earlier.add(days[first])
+    if earlier.excess_over(usual) < least { break }
+    wide.first = first
+  }
+
+  for last in run.last + 1..days.size {
+    later.add(days[last])
+    if later.excess_over(usual) < least { break }
+    wide.last = last
+  }
+
+  wide
+}

@@ -1,0 +1,84 @@
+fn tally(complaints: Int, cartons: Int) -> Tally {
+  Tally { complaints: complaints * whole, opened: cartons * whole }
+}
+
+// Sixty days of 100 cartons, with one complaint on every fifth day, apart from the given days.
+fn record(unusual: [(Int, Tally)]) -> List<Tally> {
+  var days = List.filled_by(60, day => tally(if day % 5 == 0 { 1 } else { 0 }, 100))
+  for (day, counted) in unusual { days[day] = counted }
+  days
+}
+
+test "a burst of complaints is found from its first day to its last" {
+  days = record([(20, tally(4, 100)), (21, tally(0, 100)), (22, tally(5, 100))])
+  expect find_runs(days) == [Run { first: 20, last: 22 }]
+}
+
+test "an ordinary record has no run" {
+  expect find_runs(record([])).is_empty()
+  expect find_runs([]).is_empty()
+  expect find_runs([tally(50, 100)]).is_empty()
+}
+
+test "a busy day isn't blamed for its many complaints, but a quiet day is for as many" {
+  days = record([(12, tally(10, 5000)), (42, tally(10, 100))])
+  expect find_runs(days) == [Run { first: 42, last: 42 }]
+}
+
+test "one complaint is never a run, however few cartons there were" {
+  expect find_runs(record([(32, tally(1, 1))])).is_empty()
+}
+
+test "two bursts are two runs, and a mild one shows beside a severe one" {
+  days =
+    record([(21, tally(90, 100)), (22, tally(90, 100)), (32, tally(4, 100)), (33, tally(4, 100))])
+  expect find_runs(days) == [Run { first: 21, last: 22 }, Run { first: 32, last: 33 }]
+}
+
+test "runs that touch are one run" {
+  days = record([(21, tally(90, 100)), (22, tally(8, 100))])
+  expect find_runs(days) == [Run { first: 21, last: 22 }]
+}
+
+test "the evidence is the log of the likelihood ratio" {
+  // One shared rate would put 2 and 18 complaints there: 10 ln(10/2) + 10 ln(10/18).
+  expect tally(10, 100).evidence_against(tally(10, 900)).is_near(10.2165, 0.0001)
+  expect tally(10, 900).evidence_against(tally(10, 100)) == 0.0
+}
+
+test "a run may reach into days that have hardly been opened, but not into clean ones" {
+  days = record([(57, tally(9, 100)), (58, tally(0, 3)), (59, tally(0, 1))])
+  expect widest(days, Run { first: 57, last: 57 }, 0.002) == Run { first: 57, last: 59 }
+}
+
+// The gain of the best choice of runs, found by trying every choice. Runs may touch here.
+fn best_gain(days: [Tally], usual: F64, cost: F64) -> F64 {
+  if days.is_empty() { return 0.0 }
+  var best = best_gain(days[1..], usual, cost)
+  for size in 1..=days.size {
+    seen = F64(days[..size].sum(day => day.complaints)) / 1e6
+    expected = F64(days[..size].sum(day => day.opened)) / 1e6 * usual
+    if seen < 2.0 or seen <= expected { continue }
+    gain = seen * (seen / expected).ln() - seen + expected - cost
+    best = max(best, gain + best_gain(days[size..], usual, cost))
+  }
+
+  best
+}
+
+type Few = Int where 0 <= it <= 6
+
+test "no choice of runs gains more than the one that's found" (counts: [(Few, Few); 9]) {
+  days = counts.map(((complaints, hundreds)) => tally(complaints, 100 * hundreds + 10))
+  cost = bar_to_suspect(9)
+  var found = 0.0
+  for run in best_runs(days, 0.003) {
+    found += best_gain(days[run.first..run.last + 1], 0.003, cost)
+  }
+
+  expect found.is_near(best_gain(days, 0.003, cost), 1e-6)
+}
+
+test "days with the same complaints per carton are never told apart" (sizes: List<u8>, rate: u8) {
+  expect find_runs(sizes.map(size => tally(Int(size) * rate, Int(size) * 1000))).is_empty()
+}

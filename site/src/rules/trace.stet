@@ -122,16 +122,34 @@ pub fn Tracing.new(calls: [Call], batches: [Batch], curve: Curve) -> Tracing {
 // to be from a day that's known to be bad.
 pub fn Tracing.lean(edit self, rates: [F64]) {
   require rates.size == @batches.size
-  claim identical(@batches, old @batches) and @traces.size == old @traces.size
-  claim every at, trace in @traces {
-    identical(trace.call, (old @traces)[at].call)
-      and identical(trace.leads, (old @traces)[at].leads)
-  }
+  claim @has_same_leads(old self)
 
   for edit trace in @traces { trace.lean(rates) }
 }
 
+pub spec fn Tracing.has_same_leads(self, other: Tracing) -> Bool {
+  identical(@batches, other.batches)
+    and @traces.size == other.traces.size
+    and every at, trace in @traces {
+      identical(trace.call, other.traces[at].call)
+        and identical(trace.leads, other.traces[at].leads)
+    }
+}
+
 pub fn Tracing.traced_count(self) -> Int { @traces.count(trace => not trace.leads.is_empty()) }
+
+// There are as many traces with leads as there are calls that could match a batch.
+pub proof fn counts_matching_calls(traces: [Trace], calls: [Call], batches: [Batch]) {
+  require traces.size == calls.size
+  require every at, call in calls {
+    traces[at].leads.is_empty() == not batches.any(batch => call.could_be_from(batch))
+  }
+
+  claim traces.count(trace => not trace.leads.is_empty())
+    == calls.count(call => batches.any(batch => call.could_be_from(batch)))
+
+  if calls.size > 0 { counts_matching_calls(traces[1..], calls[1..], batches) }
+}
 
 // The pieces of complaint that each batch gets.
 pub fn Tracing.complaints(self) -> List<Int> {

@@ -1,0 +1,62 @@
+import ./helpers { batch, call, calls_about, day, known_delay, ordinary_calls, steady_batches }
+
+fn study_of(calls: [Call], began: Int = 0, delay: Delay = known_delay()) -> Study {
+  Study(calls, steady_batches(), delay, Period { first: day(began), last: day(99) })
+}
+
+// Each verdict in turn, with the day on which it begins.
+fn verdicts(study: Study) -> List<(Int, Verdict)> {
+  var changes = List<(Int, Verdict)>()
+  for at, judged in study.days {
+    if changes.last()?.1 != judged.verdict { changes.push((at, judged.verdict)) }
+  }
+
+  changes
+}
+
+test "with nothing wrong, days are clean until they're too recent" {
+  study = study_of(ordinary_calls())
+  expect verdicts(study) == [(0, :clean), (60, :too_recent)]
+  expect study.verdict() == :clean
+}
+
+test "a burst is named, and the days around it stay clean" {
+  study = study_of(ordinary_calls() + calls_about(32, 12) + calls_about(33, 12))
+  expect verdicts(study) == [(0, :clean), (32, :bad), (34, :clean), (60, :too_recent)]
+  expect study.stretches[0].tally.complaints == 24 * whole and study.usual.complaints == 16 * whole
+}
+
+test "three calls are weak evidence against an old batch, and strong against a new one" {
+  expect study_of(ordinary_calls() + calls_about(32, 3)).days[32].verdict == :clean
+  expect study_of(ordinary_calls() + calls_about(32, 4)).days[32].verdict == :suspect
+  expect study_of(ordinary_calls() + calls_about(92, 3, wait: 6)).days[92].verdict == :bad
+}
+
+test "smudged codes lean toward a bad day, and don't blacken its month" {
+  smudged = List.filled(20, call(60, "2602??"))
+  study = study_of(ordinary_calls() + calls_about(42, 20) + smudged)
+  expect verdicts(study) == [(0, :clean), (42, :bad), (43, :clean), (60, :too_recent)]
+  expect study.days[42].complaints > 37 * whole
+  expect study.days.sum(it => it.complaints) == 56 * whole
+}
+
+test "codes that give only the month can blame no less than the month" {
+  study = study_of(ordinary_calls() + List.filled(90, call(75, "2602??")))
+  run = study.stretches[0].run
+  expect run.first <= 33 and 58 <= run.last <= 60
+}
+
+test "days whose calls came before the log began aren't declared clean" {
+  study = study_of(ordinary_calls().filter(it => it.received >= day(50)), began: 50)
+  expect verdicts(study) == [(0, :unknown), (30, :clean), (60, :too_recent)]
+}
+
+test "nothing is clean until the delay has been learned" {
+  study = study_of(ordinary_calls(), delay: known_delay(learned_from: 19))
+  expect verdicts(study) == [(0, :unknown)]
+}
+
+test "a product with no packing totals has calls but no days" {
+  study = Study([call(5, "")], [], known_delay(), Period { first: day(5), last: day(9) })
+  expect study.untraced_count() == 1 and study.verdict() == :unknown
+}

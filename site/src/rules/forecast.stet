@@ -1,0 +1,102 @@
+// How many spares will still be asked for, from the cartons that have been packed so far.
+import time { Date, days_between }
+import ./delay { Curve, Delay, Period }
+import ./study { Day, Study }
+import ./trace { whole }
+
+// A normal value is within this many deviations of its mean eight times in ten.
+const range_deviations = 1.2816
+
+// The true number should fall from `low` to `high` about eight times in ten.
+pub data Forecast { likely: Int, low: Int, high: Int, from_stretches: Int }
+  where 0 <= low <= likely <= high
+
+// Days that share one rate, and the complaints that it rests on.
+data Group { days: List<Day>, complaints: F64 }
+
+// Each stretch is a group, and the last group has the ordinary days.
+fn groups_of(study: Study) -> List<Group> {
+  var groups = study.stretches.map(stretch => {
+    Group {
+      days: study.days_in(stretch.run),
+      complaints: F64(stretch.tally.complaints) / F64(whole),
+    }
+  })
+
+  var ordinary = List<Day>()
+  for at, day in study.days {
+    if not study.stretches.any(stretch => stretch.run.has(at)) { ordinary.push(day) }
+  }
+
+  // As in the usual rate, half a complaint stands for those that chance has held back.
+  groups.push(Group { days: ordinary, complaints: F64(study.usual.complaints) / F64(whole) + 0.5 })
+  groups
+}
+
+// The calls to come from `first_day` to `last_day`, which are counted from today.
+fn Group.calls_between(self, first_day: Int, last_day: Int, curve: Curve, period: Period) -> F64 {
+  var opened = 0.0, opening = 0.0
+  for day in @days {
+    age = days_between(day.batch.packed, period.last)
+    opened += F64(day.batch.cartons) * curve.share_during(day.batch.packed, period)
+    opening += F64(day.batch.cartons) * curve.share_between(age + first_day, age + last_day)
+  }
+
+  // An early call can suggest a huge rate, but a carton can't lack the same part twice.
+  if @days.is_empty() { 0.0 } else { min(@complaints / opened, 1.0) * opening }
+}
+
+fn Group.calls_to_come(self, curve: Curve, period: Period) -> F64 {
+  @calls_between(1, 100 * 365, curve, period)
+}
+
+pub fn spares(study: Study, delay: Delay, period: Period) -> Forecast {
+  claim result.high <= study.days.sum(day => day.batch.cartons)
+  claim result.from_stretches <= result.likely
+
+  var mean = 0.0, from_stretches = 0.0, rate_variance = 0.0, delay_deviation = 0.0
+  for at, group in groups_of(study) {
+    to_come = group.calls_to_come(delay.usual, period)
+    mean += to_come
+    if at < study.stretches.size { from_stretches += to_come }
+    rate_variance += to_come.powi(2) / max(group.complaints, 0.5)
+
+    // The quick and the slow curves are about two deviations either side of the usual one.
+    gap = group.calls_to_come(delay.slow, period) - group.calls_to_come(delay.quick, period)
+    delay_deviation += gap / 4.0
+  }
+
+  // Chance, the rates and the delay each add their own doubt.
+  variance = mean + rate_variance + delay_deviation.powi(2)
+  cartons = study.days.sum(day => day.batch.cartons)
+  likely = rounded(mean, 0, cartons)
+  Forecast {
+    likely,
+    low: rounded(quantile(mean, variance, -range_deviations), 0, likely),
+    high: rounded(quantile(mean, variance, range_deviations), likely, cartons),
+    from_stretches: rounded(from_stretches, 0, likely),
+  }
+}
+
+// Wilson and Hilferty's formula for a gamma distribution, which leans upward as counts do.
+fn quantile(mean: F64, variance: F64, deviations: F64) -> F64 {
+  if mean <= 0.0 { return 0.0 }
+  skew = variance / mean.powi(2) / 9.0
+  mean * (1.0 - skew + deviations * skew.sqrt()).powi(3)
+}
+
+fn rounded(expected: F64, least: Int, most: Int) -> Int {
+  expected.round().to_int_clamped(least, most)
+}
+
+// The calls that are expected in each of the coming weeks.
+pub fn by_week(study: Study, curve: Curve, period: Period, weeks: Size) -> List<F64> {
+  var expected = List.filled(weeks, 0.0)
+  for group in groups_of(study) {
+    for week in 0..weeks {
+      expected[week] += group.calls_between(7 * week + 1, 7 * week + 7, curve, period)
+    }
+  }
+
+  expected
+}

@@ -1,0 +1,50 @@
+import ./helpers { batch, calls_about, day, known_delay }
+
+const period = Period { first: day(0), last: day(100) }
+
+// An old batch with 40 complaints in 40,000 cartons, and a bad one whose calls are half in.
+fn half_heard() -> Study {
+  calls = calls_about(0, 40) + calls_about(80, 50)
+  Study(calls, [batch(0, 40_000), batch(80, 1000)], known_delay(), period)
+}
+
+test "a batch whose calls are half in will bring as many again" {
+  // 49.6% of its calls are in, so 50.8 are to come. The old batch adds 0.2. The variance is
+  // 51.0 + 50.8² / 50, and 1.28 deviations are 13.
+  forecast = spares(half_heard(), known_delay(), period)
+  expect forecast == Forecast { likely: 51, low: 39, high: 64, from_stretches: 51 }
+}
+
+test "cartons that nobody has opened are expected to bring calls at the usual rate" {
+  batches = [batch(0, 40_000), batch(100, 20_000)]
+  study = Study(calls_about(0, 40), batches, known_delay(), period)
+  forecast = spares(study, known_delay(), period)
+  expect forecast.likely == 21 and forecast.from_stretches == 0
+}
+
+test "doubt about the delay widens the range" {
+  unsure = Delay { ..known_delay(), slow: Curve { median: 35.0, width: 0.5 } }
+  forecast = spares(half_heard(), unsure, period)
+  expect forecast.likely == 51 and forecast.low < 30 and forecast.high > 100
+}
+
+test "the weeks add up to the whole forecast" {
+  weeks = by_week(half_heard(), known_delay().usual, period, 100)
+  var total = 0.0
+  for expected in weeks { total += expected }
+  expect total.is_near(51.0, 0.1)
+
+  // From 20 days old to 27, the share that's in goes from 49.6% to 71.4%, of 100.8 calls.
+  expect weeks[0].is_near(22.05, 0.1)
+}
+
+test "one very early call doesn't ask for more spares than there are cartons" {
+  study = Study(calls_about(100, 1, wait: 0), [batch(100, 30)], known_delay(), period)
+  forecast = spares(study, known_delay(), period)
+  expect forecast.likely <= 30 and forecast.high <= 30
+}
+
+test "with nothing packed, nothing is to come" {
+  study = Study(calls_about(0, 3), [], known_delay(), period)
+  expect spares(study, known_delay(), period).high == 0
+}

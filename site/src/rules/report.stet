@@ -1,0 +1,54 @@
+// Everything that the page has to say about a log on one day.
+import time { Date }
+import ./delay { Delay, Period }
+import ./forecast { Forecast }
+import ./log { Call, Log }
+import ./study { Study }
+
+// One part of one product. Each is studied by itself, since a bin that runs out spoils only one.
+pub data Subject { product: Text, part: Text }
+
+pub data Finding { subject: Subject, study: Study, spares: Forecast }
+
+// The most urgent finding comes first. The delay is learned once, from the calls about every part.
+pub data Report { period: Period, delay: Delay, findings: List<Finding> }
+
+pub fn Report.new(whole_log: Log, today: Date) -> Report {
+  log = whole_log.as_of(today)
+  period = log.period(today)
+  learned = delay.learn(log.known_waits(), period)
+
+  var findings = List<Finding>()
+  for subject, calls in by_subject(log.calls) {
+    studied = Study(calls, log.batches_of(subject.product), learned, period)
+    spares = forecast.spares(studied, learned, period)
+    findings.push(Finding { subject, study: studied, spares })
+  }
+
+  findings.sort_by(finding => (Int(finding.study.verdict()), -finding.spares.likely))
+  Report { period, delay: learned, findings }
+}
+
+fn by_subject(calls: [Call]) -> Map<Subject, List<Call>> {
+  claim result.values().sum(group => group.size) == calls.size
+  claim every subject, group in result {
+    every call in group {
+      call.product == subject.product and call.part == subject.part
+    }
+  }
+
+  var groups = Map<Subject, List<Call>>()
+  for call in calls {
+    groups.get_or_insert(Subject { product: call.product, part: call.part }, []).push(call)
+  }
+
+  groups
+}
+
+pub fn Report.finding_for(self, subject: Subject) -> read Finding? {
+  @findings.first_where(finding => finding.subject == subject)
+}
+
+pub fn Report.untraced_count(self) -> Int {
+  @findings.sum(finding => finding.study.untraced_count())
+}

@@ -14,15 +14,13 @@ pub data Forecast { likely: Int, low: Int, high: Int, from_stretches: Int }
 // Days that share one rate, and the complaints that it rests on.
 data Group { days: List<Day>, complaints: F64 }
 
+fn Group.of(days: [Day]) -> Group {
+  Group { days, complaints: F64(days.sum(day => day.complaints)) / F64(whole) }
+}
+
 // Each stretch is a group, and the last group has the ordinary days.
 fn groups_of(study: Study) -> List<Group> {
-  var groups = study.stretches.map(stretch => {
-    Group {
-      days: study.days_in(stretch.run),
-      complaints: F64(stretch.tally.complaints) / F64(whole),
-    }
-  })
-
+  var groups = study.stretches.map(stretch => Group.of(study.days_in(stretch.run)))
   var ordinary = List<Day>()
   for at, day in study.days {
     if not study.stretches.any(stretch => stretch.run.has(at)) { ordinary.push(day) }
@@ -66,8 +64,9 @@ pub fn spares(study: Study, delay: Delay, period: Period) -> Forecast {
     delay_deviation += gap / 4.0
   }
 
-  // Chance, the rates and the delay each add their own doubt.
-  variance = mean + rate_variance + delay_deviation.powi(2)
+  // Chance, the rates, the delay and the stretches' ends each add their own doubt.
+  variance =
+    mean + rate_variance + delay_deviation.powi(2) + ends_variance(study, delay.usual, period)
   cartons = study.days.sum(day => day.batch.cartons)
   likely = rounded(mean, 0, cartons)
   Forecast {
@@ -76,6 +75,19 @@ pub fn spares(study: Study, delay: Delay, period: Period) -> Forecast {
     high: rounded(quantile(mean, variance, range_deviations), likely, cartons),
     from_stretches: rounded(from_stretches, 0, likely),
   }
+}
+
+// A stretch that runs on into unopened cartons would bring many more calls. Its widest ends are
+// about two deviations out.
+fn ends_variance(study: Study, curve: Curve, period: Period) -> F64 {
+  var variance = 0.0
+  for stretch in study.stretches {
+    found = Group.of(study.days_in(stretch.run)).calls_to_come(curve, period)
+    widest = Group.of(study.days_in(stretch.widest)).calls_to_come(curve, period)
+    variance += ((widest - found) / 2.0).powi(2)
+  }
+
+  variance
 }
 
 // Wilson and Hilferty's formula for a gamma distribution, which leans upward as counts do.

@@ -53,15 +53,21 @@ pub fn Tally.rate(self) -> F64 { F64(@complaints) / F64(max(@opened, 1)) }
 // The same with half a complaint added, since having had none yet doesn't mean that none will come.
 pub fn Tally.cautious_rate(self) -> F64 { F64(@complaints + whole / 2) / F64(max(@opened, 1)) }
 
+// The rate, pulled toward an expected one by the weight of half a complaint.
+pub fn Tally.rate_near(self, expected: F64) -> F64 {
+  half = F64(whole / 2)
+  (F64(@complaints) + half) / (F64(@opened) + half / expected)
+}
+
 pub fn Tally.is_worse_than(self, other: Tally) -> Bool {
   i128(@complaints) * other.opened > i128(other.complaints) * @opened
 }
 
 // The log-likelihood that a run has to gain to be worth a look. A longer record has more places for
 // a fluke, so it asks for more.
-pub fn bar_to_suspect(day_count: Int) -> F64 { F64(day_count).ln() + 2.0 }
+pub fn bar_to_suspect(day_count: Int) -> F64 { F64(day_count).ln() + 1.0 }
 
-pub fn bar_to_name(day_count: Int) -> F64 { F64(day_count).ln() + 5.0 }
+pub fn bar_to_name(day_count: Int) -> F64 { F64(day_count).ln() + 4.0 }
 
 // How much better the days' own rate explains their complaints than `rate` does.
 fn Tally.gain_over(self, rate: F64) -> F64 {

@@ -8,8 +8,8 @@ import ./trace { Tracing, whole }
 import ./verdict { Alarm, Facts, Standard, Verdict }
 
 // `complaints` is in millionths. `heard` is the share of the day's calls that the log could have
-// had so far. `rate` is the complaints per carton of the day's stretch, or else the usual rate.
-pub data Day { batch: Batch, complaints: Int, heard: F64, rate: F64, verdict: Verdict }
+// had so far.
+pub data Day { batch: Batch, complaints: Int, heard: F64, verdict: Verdict }
 
 // A run of days that stands out. Its true ends may be anywhere out to `widest`. It's named only if
 // the evidence is strong, and is otherwise just suspected.
@@ -51,7 +51,6 @@ pub fn Study.new(calls: [Call], batches: [Batch], delay: Delay, period: Period) 
   var stretches = runs.map(run => weigh(run, runs, tracing, heard))
   stretches.sort_with((a, b) => a.evidence > b.evidence)
 
-  rates = rates_of(counted, runs)
   standard = Standard {
     settling_days: if delay.is_learned() { verdict.settling_days(delay) } else { none },
     days_compared: heard.count(share => share >= verdict.least_heard),
@@ -67,7 +66,6 @@ pub fn Study.new(calls: [Call], batches: [Batch], delay: Delay, period: Period) 
       batch,
       complaints: counted[at].complaints,
       heard: heard[at],
-      rate: rates[at],
       verdict: verdict.judge(facts, standard),
     })
   }
@@ -114,10 +112,13 @@ fn tallies(tracing: Tracing, heard: [F64]) -> List<Tally> {
   days
 }
 
+// Ordinary days share one rate. A day in a run has its own, or else the smudged codes would keep
+// propping up a day that was only caught in the run because of them.
 fn rates_of(days: [Tally], runs: [Run]) -> List<F64> {
   var rates = List.filled(days.size, scan.outside(days, runs).cautious_rate())
   for run in runs {
-    rates[run.first..run.last + 1].fill(scan.inside(days, run).rate())
+    run_rate = scan.inside(days, run).rate()
+    for at in run.first..=run.last { rates[at] = days[at].rate_near(run_rate) }
   }
 
   rates

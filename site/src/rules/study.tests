@@ -40,10 +40,19 @@ test "smudged codes lean toward a bad day, and don't blacken its month" {
   expect study.days.sum(it => it.complaints) == 56 * whole
 }
 
-test "codes that give only the month can blame no less than the month" {
-  study = study_of(ordinary_calls() + List.filled(90, call(75, "2602??")))
-  run = study.stretches[0].run
-  expect run.first <= 33 and 58 <= run.last <= 60
+test "codes that give only the month blame the month, if their calls come over many weeks" {
+  var calls = ordinary_calls()
+  for packed in 31..=58 {
+    for wait in [13, 20, 32] { calls.push(call(packed + wait, "2602??")) }
+  }
+
+  run = study_of(calls).stretches[0].run
+  expect 30 <= run.first <= 33 and 58 <= run.last <= 60
+}
+
+test "if they all come on one day, they blame the days that make the wait a usual one" {
+  run = study_of(ordinary_calls() + List.filled(90, call(75, "2602??"))).stretches[0].run
+  expect 45 <= run.first <= 55 and 58 <= run.last <= 60
 }
 
 test "days whose calls came before the log began aren't declared clean" {

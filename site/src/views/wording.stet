@@ -1,0 +1,35 @@
+// How dates and numbers are written, so that they read the same all over the page.
+import locale
+import time { Date }
+import ../rules/scan { Run }
+import ../rules/study { Study }
+import ../rules/trace { whole }
+
+pub fn short_date(day: Date) -> Text { locale.date(day, :month_and_day) }
+
+pub fn date_span(first: Date, last: Date) -> Text {
+  if first == last { return locale.date(last) }
+  start = if first.year == last.year { short_date(first) } else { locale.date(first) }
+  "{start} to {locale.date(last)}"
+}
+
+pub fn run_dates(study: Study, run: Run) -> Text {
+  date_span(study.days[run.first].batch.packed, study.days[run.last].batch.packed)
+}
+
+pub fn decimal(value: F64) -> Text { locale.number(value, max_decimals: 1) }
+
+// A smudged code leaves fractions of a complaint on a day.
+pub fn complaints(pieces: Int) -> Text {
+  number = decimal(F64(pieces) / F64(whole))
+  if number == "1" { "1 complaint" } else { "{number} complaints" }
+}
+
+pub fn cartons(count: Int) -> Text {
+  if count == 1 { "1 carton" } else { "{locale.number(count)} cartons" }
+}
+
+pub fn per_thousand(rate: F64) -> Text { decimal(rate * 1000.0) }
+
+// It's never rounded up to 100%, since a few calls can always still come.
+pub fn percent(share: F64) -> Text { "{(share * 100.0).round().to_int_clamped(0, 99)}%" }

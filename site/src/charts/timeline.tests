@@ -1,0 +1,38 @@
+import ../rules/delay { Period }
+import ../rules/helpers { batch, call, calls_about, day, known_delay }
+
+const calendar = Calendar { first: day(0), last: day(99) }
+
+// Day 79 is bad, and half its calls are in. One call could be from day 0 or day 1.
+fn example() -> Study {
+  calls = [call(18, "26010[12]")] + calls_about(79, 10)
+  batches = [batch(0, 3000), batch(1, 1000), batch(79, 100)]
+  Study(calls, batches, known_delay(), Period { first: day(0), last: day(99) })
+}
+
+test "a column shows complaints per carton, and where a bad day's will end up" {
+  shown = columns(example(), known_delay().usual, day(99), calendar)
+  expect shown.map(it => (it.rate * 1000.0).to_fixed(2)) == ["0.25", "0.25", "100.00"]
+  expect shown.map(it => (it.final_rate * 1000.0).to_fixed(0)) == ["0", "0", "202"]
+}
+
+test "a smudged call has a thread to each day, and calls that agree share one" {
+  found = all_threads(example()).map(it => (it.called, it.batch, (it.pieces + 5000) / 10_000))
+  expect found == [(day(99), 2, 1000), (day(18), 0, 75), (day(18), 1, 25)]
+}
+
+test "each call has a dot, in a pile for its day" {
+  found = dots(example(), calendar)
+  expect found.size == 11 and not found[0].is_certain
+  expect found[10] == Dot { called: day(99), level: 9, is_certain: true, verdict: :bad }
+}
+
+test "the pointer picks the nearest packing day" {
+  shown = columns(example(), known_delay().usual, day(99), calendar)
+  expect [0.0, 39.0, 42.0].map(across => nearest(shown, calendar, across)) == [0, 1, 2]
+}
+
+test "a close-up holds the stretch, and doesn't run past today" {
+  expect close_calendar(example(), day(99)) == Calendar { first: day(30), last: day(99) }
+  expect close_calendar(example(), day(300)) == Calendar { first: day(69), last: day(138) }
+}

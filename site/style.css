@@ -15,7 +15,8 @@
   --unjudged: light-dark(#756d62, #a39a8d);
 }
 
-body { background: var(--paper) }
+html, body { background: var(--paper) }
+h1, h2, h3 { font-family: var(--font-heading); letter-spacing: 0 }
 
 /* Whatever is inside one of these takes the verdict's color from --tone. */
 .verdict-bad { --tone: var(--bad) }
@@ -58,3 +59,35 @@ main { padding-block: 1rem 3rem }
 @media (max-width: 40rem) {
   .panel { padding-inline: 0.75rem }
 }
+
+.panel h3 { margin: 0; font-size: 1.2rem }
+
+/* Every chart has its dates along the bottom, and a legend. */
+.ticks { position: relative; height: 1.4rem; overflow: hidden; border-top: 1px solid var(--input) }
+
+.ticks span {
+  position: absolute;
+  padding: 0.2rem 0 0 0.25rem;
+  border-left: 1px solid var(--input);
+  font-size: 0.72rem;
+  white-space: nowrap;
+  color: var(--muted-foreground);
+}
+
+.legend {
+  display: flex;
+  flex-wrap: wrap;
+  gap: 0.2rem 1.1rem;
+  margin: 0;
+  padding: 0;
+  list-style: none;
+  font-size: 0.78rem;
+  color: var(--muted-foreground);
+}
+
+.legend li { display: flex; align-items: center; gap: 0.35rem; margin: 0 }
+.swatch { width: 0.7rem; height: 0.7rem; border-radius: 2px; background: var(--tone) }
+.swatch:is(.verdict-too_recent, .verdict-unknown) { opacity: 0.4 }
+.swatch.expected { opacity: 0.25 }
+.legend .dot { width: 7px; height: 7px; border: 1px solid; border-radius: 50%; background: currentColor }
+.legend .dot.uncertain { background: none }

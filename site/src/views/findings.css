@@ -34,7 +34,8 @@ li { margin: 0 }
 .part:hover { background: color-mix(in srgb, var(--card) 60%, transparent) }
 .part[aria-pressed="true"] { border-color: var(--tone); background: var(--card) }
 .part small { font-size: 0.78rem; color: var(--muted-foreground) }
-.part .standing { font-weight: 600; color: var(--tone) }
+.part .standing { font-weight: 600; text-align: end; color: var(--tone) }
+.part :global(svg) { grid-column: 1 / -1 }
 .to-come { font-size: 0.82rem; text-align: end; font-variant-numeric: tabular-nums }
 
 @media (max-width: 56rem) {

@@ -1,7 +1,11 @@
 // The first tab: the parts down the side, and the case for the one that's chosen.
+import ../charts/timeline
+import ../logbook
 import ../rules/report { Finding, Report }
 import ../viewing
+import ./lanes { VerdictLane }
 import ./summary { Summary }
+import ./timeline_chart { TimelineChart }
 
 pub view Findings() {
   live report = viewing.shown_report
@@ -10,16 +14,29 @@ pub view Findings() {
     <nav aria-label="Parts">
       <h2>"Parts, worst first"</h2>
       <ul>
-        for finding in @report.findings key finding.subject { <PartButton finding={finding}/> }
+        for finding in @report.findings key finding.subject {
+          <PartButton finding={finding} report={@report}/>
+        }
       </ul>
     </nav>
     if viewing.subject is some(subject) and @report.finding_for(subject) is some(finding) {
-      <article><Summary finding={finding} report={@report}/></article>
+      <article>
+        <Summary finding={finding} report={@report}/>
+        <TimelineChart
+          key={subject}
+          study={finding.study}
+          report={@report}
+          latest={finding.study}
+          today={logbook.today}
+        />
+      </article>
     }
   </div>
 }
 
-view PartButton(finding: Finding) {
+view PartButton(finding: Finding, report: Report) {
+  live calendar = timeline.whole_calendar(finding.study, logbook.today)
+  live columns = timeline.columns(finding.study, report.delay.usual, report.period.last, @calendar)
   live verdict = finding.study.verdict()
 
   <li>
@@ -35,6 +52,7 @@ view PartButton(finding: Finding) {
       <small class="standing">
         if @verdict == :clean { "Nothing so far" } else { {@verdict.label} }
       </small>
+      <VerdictLane columns={@columns} calendar={@calendar}/>
     </button>
   </li>
 }

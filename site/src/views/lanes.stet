@@ -1,0 +1,140 @@
+// The timeline's lanes, from top to bottom. Each drawing is 100 by 100, and is stretched to fit.
+import locale
+import ../charts/axes { Calendar }
+import ../charts/timeline { Column, Thread }
+import ../rules/study { Study }
+import ../rules/trace { whole }
+import ./wording { decimal }
+
+view Lane(children: view(), ...svg) {
+  <svg viewBox="0 0 100 100" preserveAspectRatio="none" aria-hidden="true" ...>children()</svg>
+}
+
+view Bar(column: Column, calendar: Calendar, height: F64, ...rect) {
+  <rect
+    x={calendar.left_of(column.day.batch.packed) + calendar.day_width() * 0.1}
+    y={100.0 - height}
+    width={calendar.day_width() * 0.8}
+    height={height}
+    ...
+  />
+}
+
+pub view CartonLane(columns: [Column], calendar: Calendar) {
+  live most = columns.map(column => column.day.batch.cartons).max() else 0
+
+  <p class="caption">
+    "Cartons packed each day"
+    if @most > 0 { <span>", up to {locale.number(@most)}"</span> }
+  </p>
+  <Lane class="cartons">
+    for column in columns {
+      <Bar
+        column={column}
+        calendar={calendar}
+        height={100.0 * F64(column.day.batch.cartons) / F64(@most)}
+      />
+    }
+  </Lane>
+}
+
+// The axis always reaches 25, so that an ordinary scatter doesn't look like a crisis.
+fn top_rate(columns: [Column]) -> F64 {
+  var top = 25.0
+  for column in columns { top = max(top, column.final_rate * 1000.0) }
+  axes.round_up(top)
+}
+
+pub view RateLane(columns: [Column], calendar: Calendar) {
+  live top = top_rate(columns)
+
+  <p class="caption">"Complaints per 1,000 cartons packed"</p>
+  <div class="scaled">
+    <div class="gridline top"><span>{decimal(@top)}</span></div>
+    <div class="gridline half"><span>{decimal(@top / 2.0)}</span></div>
+    <Lane class="rates">
+      for column in columns {
+        <g class="verdict-{column.day.verdict.name}">
+          if column.final_rate > column.rate {
+            <Bar
+              class="expected"
+              column={column}
+              calendar={calendar}
+              height={column.final_rate * 1e5 / @top}
+            />
+          }
+          <Bar
+            class="logged"
+            column={column}
+            calendar={calendar}
+            height={column.rate * 1e5 / @top}
+          />
+        </g>
+      }
+    </Lane>
+  </div>
+}
+
+pub view VerdictLane(columns: [Column], calendar: Calendar) {
+  <Lane class="verdicts">
+    for column in columns {
+      <Bar
+        class="verdict-{column.day.verdict.name}"
+        column={column}
+        calendar={calendar}
+        height={100.0}
+      />
+    }
+  </Lane>
+}
+
+pub view ThreadLane(study: Study, calendar: Calendar, pointed: Size?) {
+  live threads = timeline.all_threads(study)
+  live shown = timeline.threads_within(@threads, study, calendar)
+  live lit = @threads.filter(thread => thread.batch == pointed)
+
+  <Lane class="threads">
+    <g class.dimmed={pointed is not none}>
+      for at, thread in @shown key at {
+        <Strand thread={thread} study={study} calendar={calendar}/>
+      }
+    </g>
+    <g class="lit">
+      for at, thread in @lit key at {
+        <Strand thread={thread} study={study} calendar={calendar}/>
+      }
+    </g>
+  </Lane>
+}
+
+// A thread is as faint as the share of a complaint that it carries.
+view Strand(thread: Thread, study: Study, calendar: Calendar) {
+  live day = study.days[thread.batch]
+  live top = calendar.middle_of(@day.batch.packed)
+  live bottom = calendar.middle_of(thread.called)
+
+  <path
+    class="verdict-{@day.verdict.name}"
+    d="M{@top} 0 C{@top} 60 {@bottom} 40 {@bottom} 100"
+    stroke-opacity={min(0.06 + 0.5 * F64(thread.pieces) / F64(whole), 0.9)}
+  />
+}
+
+pub view CallLane(study: Study, calendar: Calendar) {
+  live dots = timeline.dots(study, calendar)
+  live levels = max((@dots.map(dot => dot.level).max() else 0) + 1, 6)
+
+  // This drawing isn't stretched, so that the dots stay round.
+  <svg class="calls" aria-hidden="true">
+    for at, dot in @dots key at {
+      <circle
+        class="verdict-{dot.verdict.name}"
+        class.uncertain={not dot.is_certain}
+        cx="{calendar.middle_of(dot.called)}%"
+        cy="{100.0 * (F64(dot.level) + 0.5) / F64(@levels)}%"
+        r="2.5"
+      />
+    }
+  </svg>
+  <p class="caption below">"Calls, on the day that they came"</p>
+}

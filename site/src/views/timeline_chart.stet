@@ -1,0 +1,131 @@
+// The main chart. Packing days are along the top and calls along the bottom, with threads between.
+import locale
+import time { Date }
+import ../charts/axes { Calendar }
+import ../charts/timeline { Column }
+import ../rules/report { Report }
+import ../rules/study { Day, Study }
+import ../rules/verdict { Verdict }
+import ./lanes { CallLane, CartonLane, RateLane, ThreadLane, VerdictLane }
+import ./wording { cartons, complaints, per_thousand, percent, short_date }
+
+// `latest` is the same study as of `today`. It sets the calendar, which then stays still in a
+// replay.
+pub view TimelineChart(study: Study, report: Report, latest: Study, today: Date) {
+  var is_close_up = false
+  var pointed: Size? = none
+
+  live calendar = if @is_close_up {
+    timeline.close_calendar(latest, today)
+  } else {
+    timeline.whole_calendar(latest, today)
+  }
+
+  live columns = timeline.columns(study, report.delay.usual, report.period.last, @calendar)
+  live current = @columns.first_where(column => column.index == @pointed)
+
+  fn point_at(event: PointerEvent) {
+    @pointed = timeline.nearest(@columns, @calendar, 100.0 * event.x / event.width)
+  }
+
+  // The first press starts from the worst day, or else from the last.
+  fn step(by: Int) {
+    if @columns.is_empty() { return }
+    at = match @columns.find_where(column => column.index == @pointed) {
+      some(here) => (here + by).clamp(0, @columns.size - 1)
+      none => @columns.find_where(column => column.day.verdict == :bad) else @columns.size - 1
+    }
+
+    @pointed = @columns[at].index
+  }
+
+  <section class="panel timeline">
+    <header>
+      <h3>"From each call back to its packing day"</h3>
+      <div class="segmented" role="group" aria-label="Days shown">
+        <button class="small" aria-pressed={not @is_close_up} on.click={@is_close_up = false}>
+          "All days"
+        </button>
+        <button class="small" aria-pressed={@is_close_up} on.click={@is_close_up = true}>
+          "Ten weeks"
+        </button>
+      </div>
+    </header>
+    <div
+      class="plot"
+      tabindex="0"
+      role="group"
+      aria-label="Timeline. The left and right arrows read out each packing day."
+      on.pointerdown={point_at(event)}
+      on.pointermove={point_at(event)}
+      on.pointerleave={if not event.touch { @pointed = none }}
+      on.keydown.left.prevent={step(-1)}
+      on.keydown.right.prevent={step(1)}
+    >
+      <Backdrop columns={@columns} calendar={@calendar} last_day={report.period.last}/>
+      <CartonLane columns={@columns} calendar={@calendar}/>
+      <RateLane columns={@columns} calendar={@calendar}/>
+      <VerdictLane columns={@columns} calendar={@calendar}/>
+      <ThreadLane study={study} calendar={@calendar} pointed={@current?.index}/>
+      <CallLane study={study} calendar={@calendar}/>
+      if @current is some(column) {
+        <div class="cursor" style.left="{@calendar.middle_of(column.day.batch.packed)}%"></div>
+      }
+    </div>
+    <div class="ticks" aria-hidden="true">
+      for tick in @calendar.ticks() {
+        <span style.left="{@calendar.left_of(tick)}%">{tick_label(tick, @calendar)}</span>
+      }
+    </div>
+    <p class="readout" role="status">
+      if @current is some(column) {
+        <Readout column={column}/>
+      } else {
+        "Point at a day to read it."
+      }
+    </p>
+    <Legend days={study.days}/>
+  </section>
+}
+
+fn tick_label(tick: Date, calendar: Calendar) -> Text {
+  is_long = time.days_between(calendar.first, calendar.last) > 365
+  if is_long { "{locale.date(tick, :short_month)} {tick.year}" } else { short_date(tick) }
+}
+
+// Shades the days that are too recent to judge, and in a replay, those that are still to come.
+view Backdrop(columns: [Column], calendar: Calendar, last_day: Date) {
+  live end = (calendar.left_of(last_day) + calendar.day_width()).clamp(0.0, 100.0)
+
+  if columns.first_where(column => column.day.verdict == :too_recent) is some(column) {
+    start = calendar.left_of(column.day.batch.packed)
+    <div class="unopened" style.left="{start}%" style.width="{@end - start}%">
+      <span>"Too recent to clear"</span>
+    </div>
+  }
+  if last_day < calendar.last { <div class="future" style.left="{@end}%"></div> }
+}
+
+view Readout(column: Column) {
+  live day = column.day
+
+  <strong class="verdict-{@day.verdict.name}">
+    "{locale.date(@day.batch.packed, :short_weekday)}, {short_date(@day.batch.packed)}: "
+    "{@day.verdict.label}. "
+  </strong>
+  "{complaints(@day.complaints)} in {cartons(@day.batch.cartons)}, or {per_thousand(column.rate)} "
+  "per 1,000, with {percent(@day.heard)} of its calls in."
+}
+
+view Legend(days: [Day]) {
+  <ul class="legend">
+    for verdict in Verdict.all if days.any(day => day.verdict == verdict) {
+      <li><i class="swatch verdict-{verdict.name}"></i>{verdict.label}</li>
+    }
+    if days.any(day => day.verdict is :bad | :suspect) {
+      <li><i class="swatch expected verdict-bad"></i>"Still to come"</li>
+    }
+    <li><i class="dot"></i>"Call traced to one day"</li>
+    <li><i class="dot uncertain"></i>"Any other call"</li>
+  </ul>
+}

@@ -42,3 +42,19 @@ test "pointing at the timeline reads out the nearest packing day" {
   tab.point_at(css(".plot"), 1, 50)
   expect tab.texts(css(".readout strong")) == ["Wed, Jul 1: Clean."]
 }
+
+test "the last week's bar counts the calls from December 5 to 11" {
+  tab = open_tab("/")
+  recent = sample.sample_log().calls.count(call => {
+    call.part == "Hinge" and call.received.month == 12 and call.received.day >= 5
+  })
+
+  expect tab.texts(css(".weeks .count"))[7] == "{recent}"
+  expect tab.texts(css(".weeks .ticks span")) == ["Oct 17", "Nov 14", "Dec 12", "Jan 9"]
+}
+
+// In the made-up factory, half the calls really come within 25 days, and nine in ten within 44.
+test "the delay that's shown is close to the sample's true one" {
+  tab = open_tab("/")
+  expect tab.texts(css(".delay strong")) == ["24 days", "48 days"]
+}

@@ -4,6 +4,7 @@ import ../logbook
 import ../rules/report { Finding, Report }
 import ../viewing
 import ./lanes { VerdictLane }
+import ./outlook { Outlook }
 import ./summary { Summary }
 import ./timeline_chart { TimelineChart }
 
@@ -29,6 +30,7 @@ pub view Findings() {
           latest={finding.study}
           today={logbook.today}
         />
+        <Outlook finding={finding} report={@report}/>
       </article>
     }
   </div>

@@ -1,0 +1,120 @@
+// The two small charts: the calls to come, and the delay that the forecast rests on.
+import ../charts/weeks { Week }
+import ../rules/delay { Curve, Delay, calls_to_learn }
+import ../rules/report { Finding, Report }
+import ../rules/verdict
+import ./wording { short_date }
+
+pub view Outlook(finding: Finding, report: Report) {
+  <div class="outlook">
+    <WeeksChart finding={finding} report={report}/>
+    <DelayChart delay={report.delay}/>
+  </div>
+}
+
+view WeeksChart(finding: Finding, report: Report) {
+  live shown = weeks.around_today(finding.study, report.delay.usual, report.period)
+  live most = max(@shown.map(rounded_calls).max() else 0, 1)
+
+  <section class="panel weeks">
+    <h3>"Requests by the week"</h3>
+    <p>
+      "Cartons that are already packed should bring about "
+      <strong>{finding.spares.likely.with_noun("more request", "more requests")}</strong>
+      if not finding.study.stretches.is_empty() {
+        ", {finding.spares.from_stretches} of them from the days that stand out"
+      }
+      "."
+    </p>
+    <ol>
+      for week in @shown {
+        <li class.ahead={week.is_ahead}>
+          <span class="sr-only">
+            "Week from {short_date(week.first)}, "
+            if week.is_ahead { "expected: " } else { "logged: " }
+          </span>
+          <span class="count">"{rounded_calls(week)}"</span>
+          <i style.height="{min(week.calls / F64(@most), 1.0) * 85.0}%"></i>
+        </li>
+      }
+    </ol>
+    <div class="ticks" aria-hidden="true">
+      for at in 0..@shown.size by 4 {
+        <span style.left="{100 * at / @shown.size}%">{short_date(@shown[at].first)}</span>
+      }
+    </div>
+    <ul class="legend">
+      <li><i class="swatch logged"></i>"Logged"</li>
+      <li><i class="swatch coming"></i>"Expected"</li>
+    </ul>
+  </section>
+}
+
+fn rounded_calls(week: Week) -> Int { week.calls.round().to_int_clamped(0) }
+
+view DelayChart(delay: Delay) {
+  live typical = delay.usual.days_until(50)
+  live settled = verdict.settling_days(delay)
+
+  // The axis has four equal parts, each of whole weeks.
+  live span = (@settled + 14).ceil_div(28) * 28
+
+  <section class="panel delay">
+    <h3>"How long customers take to call"</h3>
+    <p>
+      if delay.is_learned() {
+        "Half call within " <strong>{days(@typical)}</strong> " of packing. No batch is called "
+        "clean until it's " <strong>{days(@settled)}</strong> " old."
+      } else {
+        "This is still mostly a guess. Learning it takes {calls_to_learn} traced calls with a "
+        "whole code, and there are {delay.learned_from}."
+      }
+    </p>
+    <div class="curve">
+      <svg viewBox="0 0 100 100" preserveAspectRatio="none" aria-hidden="true">
+        <polygon
+          points={joined(points(delay.quick, @span) + points(delay.slow, @span).reversed())}
+        />
+        <polyline points={joined(points(delay.usual, @span))}/>
+      </svg>
+      if delay.is_learned() {
+        <Marker curve={delay.usual} age={@typical} span={@span}/>
+        <Marker curve={delay.usual} age={@settled} span={@span}/>
+      }
+    </div>
+    <div class="ticks" aria-hidden="true">
+      for quarter in 0..4 {
+        <span style.left="{25 * quarter}%">{days(@span * quarter / 4)}</span>
+      }
+    </div>
+    <ul class="legend">
+      <li>
+        <i class="swatch logged"></i>"Calls in, learned from {delay.learned_from} whole codes"
+      </li>
+      <li><i class="swatch coming"></i>"Also plausible"</li>
+    </ul>
+  </section>
+}
+
+view Marker(curve: Curve, age: Int, span: Int) {
+  <div
+    class="marker"
+    style.left="{100.0 * F64(age) / F64(span)}%"
+    style.height="{100.0 * curve.share_by(age)}%"
+  >
+    <span>"{wording.percent(curve.share_by(age))} by day {age}"</span>
+  </div>
+}
+
+fn days(count: Int) -> Text { count.with_noun("day", "days") }
+
+fn points(curve: Curve, span: Int) -> List<(F64, F64)> {
+  List.filled_by(
+    span + 1,
+    age => (100.0 * F64(age) / F64(span), 100.0 - 100.0 * curve.share_by(age)),
+  )
+}
+
+fn joined(corners: [(F64, F64)]) -> Text {
+  corners.map(((x, y)) => "{x.to_fixed(2)},{y.to_fixed(2)}").join(" ")
+}

@@ -1,4 +1,4 @@
-import test_tabs { css, open_tab }
+import test_tabs { css, open_tab, wait }
 import ./rules/sample
 
 with test_tabs
@@ -57,4 +57,38 @@ test "the last week's bar counts the calls from December 5 to 11" {
 test "the delay that's shown is close to the sample's true one" {
   tab = open_tab("/")
   expect tab.texts(css(".delay strong")) == ["24 days", "48 days"]
+}
+
+test "looking back shows only what was known then" {
+  tab = open_tab("/")
+  tab.type("Day shown", "0")
+  expect tab.texts(css(".summary h2")) == ["Too early to say"]
+  expect tab.texts(css(".calls dd"))[0] == "0"
+  expect tab.count(css(".verdict-clean")) == 0
+  tab.click("Back to today")
+  expect tab.texts(css(".look-back strong")) == ["Dec 11, 2026"]
+  expect tab.count(css(".verdict-clean")) > 0
+}
+
+test "a replay can be paused, and runs on to today" {
+  tab = open_tab("/")
+  tab.click("Replay")
+  wait(1s)
+  tab.click("Pause")
+  paused_at = tab.value("Day shown")
+  wait(1s)
+  expect tab.value("Day shown") == paused_at and paused_at != "0"
+
+  tab.type("Day shown", "140")
+  tab.click("Play")
+  wait(3s)
+  expect tab.texts(css(".look-back strong")) == ["Dec 11, 2026"] and tab.is_visible("Replay")
+}
+
+test "moving the slider stops a replay" {
+  tab = open_tab("/")
+  tab.click("Replay")
+  tab.type("Day shown", "100")
+  wait(1s)
+  expect tab.value("Day shown") == "100"
 }

@@ -1,15 +1,45 @@
-// Which finding is on show.
+// Which finding is on show, and as of which day.
+import time { days_between }
+import ./charts/axes
 import ./logbook
-import ./rules/report { Subject }
+import ./rules/report { Report, Subject }
+
+// A replay takes about this many steps, however long the log is.
+const replay_steps = 150
 
 var chosen: Subject? = none
+var wanted_days_back = 0
 
-pub live shown_report = logbook.latest_report
+pub live most_days_back = max(days_between(logbook.latest_report.period.first, logbook.today), 0)
+pub live days_back = min(@wanted_days_back, @most_days_back)
+pub live shown_day = axes.days_after(logbook.today, -@days_back)
 
-// Until a part is chosen, it's the most urgent one.
+pub live shown_report = if @days_back == 0 {
+  logbook.latest_report
+} else {
+  Report(logbook.log, @shown_day)
+}
+
+// Until a part is chosen, it's the one that's most urgent today, so a replay follows one story.
 pub live subject: Subject? = match @chosen {
   some(picked) if logbook.latest_report.finding_for(picked) is not none => picked
   else => logbook.latest_report.findings.first()?.subject
 }
 
 pub fn choose(picked: Subject) { @chosen = picked }
+
+pub fn look_back(days: Int) {
+  replay.stop()
+  @wanted_days_back = days
+}
+
+// Plays on from the day that's shown, or if that's today, from the first call.
+pub action replay() {
+  skip if running
+
+  if @days_back == 0 { @wanted_days_back = @most_days_back }
+  while @days_back > 0 {
+    await sleep(80ms)
+    @wanted_days_back = max(@days_back - @most_days_back.ceil_div(replay_steps), 0)
+  }
+}

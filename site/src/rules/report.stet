@@ -2,7 +2,7 @@
 import time { Date }
 import ./delay { Delay, Period }
 import ./forecast { Forecast }
-import ./log { Call, Log }
+import ./log { Batch, Call, Log }
 import ./study { Study }
 
 // One part of one product. Each is studied by itself, since a bin that runs out spoils only one.
@@ -20,13 +20,28 @@ pub fn Report.new(whole_log: Log, today: Date) -> Report {
 
   var findings = List<Finding>()
   for subject, calls in by_subject(log.calls) {
-    studied = Study(calls, log.batches_of(subject.product), learned, period)
-    spares = forecast.spares(studied, learned, period)
-    findings.push(Finding { subject, study: studied, spares })
+    findings.push(Finding.of(subject, calls, log.batches_of(subject.product), learned, period))
   }
 
   findings.sort_by(finding => (Int(finding.study.verdict()), -finding.spares.likely))
   Report { period, delay: learned, findings }
+}
+
+fn Finding.of(
+  subject: Subject,
+  calls: [Call],
+  batches: [Batch],
+  learned: Delay,
+  period: Period,
+) -> Finding {
+  studied = Study(calls, batches, learned, period)
+  Finding { subject, study: studied, spares: forecast.spares(studied, learned, period) }
+}
+
+// A part that a report doesn't list, since nobody had asked for it yet.
+pub fn Finding.before_any_call(subject: Subject, log: Log, report: Report) -> Finding {
+  batches = log.as_of(report.period.last).batches_of(subject.product)
+  Finding.of(subject, [], batches, report.delay, report.period)
 }
 
 fn by_subject(calls: [Call]) -> Map<Subject, List<Call>> {

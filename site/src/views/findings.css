@@ -5,7 +5,7 @@
   gap: 1.25rem 2rem;
 }
 
-article { display: grid; grid-template-columns: minmax(0, 1fr); gap: 1rem }
+article, aside { display: grid; grid-template-columns: minmax(0, 1fr); gap: 1rem }
 
 nav h2 {
   margin: 0.25rem 0 0.6rem;

@@ -1,9 +1,10 @@
 // The first tab: the parts down the side, and the case for the one that's chosen.
 import ../charts/timeline
 import ../logbook
-import ../rules/report { Finding, Report }
+import ../rules/report { Finding, Report, Subject }
 import ../viewing
 import ./lanes { VerdictLane }
+import ./look_back { LookBack }
 import ./outlook { Outlook }
 import ./summary { Summary }
 import ./timeline_chart { TimelineChart }
@@ -12,28 +13,33 @@ pub view Findings() {
   live report = viewing.shown_report
 
   <div class="findings">
-    <nav aria-label="Parts">
-      <h2>"Parts, worst first"</h2>
-      <ul>
-        for finding in @report.findings key finding.subject {
-          <PartButton finding={finding} report={@report}/>
-        }
-      </ul>
-    </nav>
-    if viewing.subject is some(subject) and @report.finding_for(subject) is some(finding) {
-      <article>
-        <Summary finding={finding} report={@report}/>
-        <TimelineChart
-          key={subject}
-          study={finding.study}
-          report={@report}
-          latest={finding.study}
-          today={logbook.today}
-        />
-        <Outlook finding={finding} report={@report}/>
-      </article>
+    <aside>
+      <LookBack/>
+      <nav aria-label="Parts">
+        <h2>"Parts, worst first"</h2>
+        <ul>
+          for finding in @report.findings key finding.subject {
+            <PartButton finding={finding} report={@report}/>
+          }
+        </ul>
+      </nav>
+    </aside>
+    if viewing.subject is some(subject) {
+      <Case key={subject} subject={subject} report={@report}/>
     }
   </div>
+}
+
+view Case(subject: Subject, report: Report) {
+  live finding =
+    report.finding_for(subject) else Finding.before_any_call(subject, logbook.log, report)
+  live latest = logbook.latest_report.finding_for(subject)?.study else @finding.study
+
+  <article>
+    <Summary finding={@finding} report={report}/>
+    <TimelineChart study={@finding.study} report={report} latest={@latest} today={logbook.today}/>
+    <Outlook finding={@finding} report={report}/>
+  </article>
 }
 
 view PartButton(finding: Finding, report: Report) {

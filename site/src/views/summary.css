@@ -3,6 +3,7 @@
 .summary h2 { font-size: clamp(1.5rem, 3vw, 2.15rem); line-height: 1.15 }
 .summary:is(.verdict-bad, .verdict-suspect) h2 { color: var(--tone) }
 .subject { font-weight: 600; overflow-wrap: anywhere }
+.subject span { font-weight: 400 }
 .account { color: var(--muted-foreground) }
 
 .figures {

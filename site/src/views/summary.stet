@@ -4,13 +4,20 @@ import ../rules/delay { calls_to_learn }
 import ../rules/report { Finding, Report }
 import ../rules/study { Stretch, Study }
 import ../rules/trace { whole }
+import ../viewing
 import ./wording { cartons, complaints, decimal, per_thousand, run_dates }
 
 pub view Summary(finding: Finding, report: Report) {
   live study = finding.study
 
   <header class="summary verdict-{@study.verdict().name}">
-    <p class="subject">"{finding.subject.part} · {finding.subject.product}"</p>
+    <p class="subject">
+      "{finding.subject.part} · {finding.subject.product}"
+      if viewing.days_back > 0 {
+        <span>", as it looked on {locale.date(report.period.last)}. "</span>
+        <button class="link" on.click={viewing.look_back(0)}>"Back to today"</button>
+      }
+    </p>
     <h2>{headline(@study)}</h2>
     if @study.stretches.first() is some(worst) {
       <p class="account">{account_of(worst, @study)}</p>

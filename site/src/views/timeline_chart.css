@@ -5,9 +5,15 @@ header { display: flex; flex-wrap: wrap; align-items: center; justify-content: s
 .cursor { border-left: 1px solid var(--foreground); opacity: 0.45 }
 .future { right: 0; border-left: 2px solid var(--foreground); background: var(--muted) }
 
-.unopened span { display: block; padding: 0.15rem 0.4rem; font-size: 0.72rem; white-space: nowrap; color: var(--muted-foreground) }
+.unopened span {
+  display: block;
+  padding: 0.15rem 0.4rem;
+  font-size: 0.72rem;
+  text-align: end;
+  color: var(--muted-foreground);
+}
 
-@container (max-width: 7rem) {
+@container (max-width: 15rem) {
   .unopened span { display: none }
 }
 

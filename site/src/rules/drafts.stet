@@ -1,0 +1,78 @@
+// Turns what was typed, or what a file holds, into a call or a packing total.
+import time { Date }
+import unicode
+import ./date_code
+import ./log { Batch, Call, Cartons, max_cartons }
+
+// A date code has only two digits for the year, and an earlier date is surely a slip.
+const earliest_year = 2000
+
+pub data CallDraft {
+  received: Text = "",
+  product: Text = "",
+  part: Text = "",
+  code: Text = "",
+  note: Text = "",
+}
+
+pub data BatchDraft { packed: Text = "", product: Text = "", cartons: Text = "" }
+
+pub type Field = date | product | part | code | cartons
+
+pub data Problem { field: Field, message: Text }
+
+pub fn CallDraft.of(call: Call) -> CallDraft {
+  CallDraft {
+    received: "{call.received}",
+    product: call.product,
+    part: call.part,
+    code: "{call.code}",
+    note: call.note,
+  }
+}
+
+pub fn BatchDraft.of(batch: Batch) -> BatchDraft {
+  BatchDraft { packed: "{batch.packed}", product: batch.product, cartons: "{batch.cartons}" }
+}
+
+pub fn CallDraft.to_call(self, id: Str, today: Date) -> Call fails Problem {
+  product = read_name(@product, :product)
+  part = read_name(@part, :part)
+  code = date_code.parse(@code) catch mistake {
+    fail Problem { field: :code, message: mistake.message }
+  }
+
+  Call { id, received: read_date(@received, today), product, part, code, note: unicode.trim(@note) }
+}
+
+pub fn BatchDraft.to_batch(self, today: Date) -> Batch fails Problem {
+  product = read_name(@product, :product)
+  packed = read_date(@packed, today)
+  cartons = Cartons.of(@cartons.trim().to_int() else 0) else {
+    message = "Give the cartons in plain digits, from 1 to {max_cartons}."
+    fail Problem { field: :cartons, message }
+  }
+
+  Batch { packed, product, cartons }
+}
+
+fn read_name(text: Str, field: Field) -> Text fails Problem {
+  name = unicode.trim(text).words().list().join(" ")
+  if name.is_empty() {
+    fail Problem { field, message: "Say which {field.name} it was." }
+  }
+
+  name
+}
+
+fn read_date(text: Str, today: Date) -> Date fails Problem {
+  date = Date.parse(text.trim())
+    else fail Problem { field: :date, message: "Give a whole date, such as {today}." }
+
+  if date > today {
+    fail Problem { field: :date, message: "That day hasn't come yet." }
+  }
+
+  if date.year < earliest_year { fail Problem { field: :date, message: "Check the year." } }
+  date
+}

@@ -1,0 +1,46 @@
+import ./helpers { batch, call, day }
+
+const today = day(30)
+
+fn call_draft() -> CallDraft { CallDraft.of(call(20, "26010?")) }
+
+test "a draft of an entry gives the entry back" {
+  expect call_draft().to_call("20 26010?", today) == call(20, "26010?")
+  expect BatchDraft.of(batch(30, 250)).to_batch(today) == batch(30, 250)
+}
+
+test "stray spaces are dropped from names" {
+  draft = CallDraft { ..call_draft(), part: " Cam   lock\u{a0}" }
+  expect draft.to_call("", today).part == "Cam lock"
+}
+
+test "a call needs a product, a part and a code that can be placed" {
+  expect CallDraft { ..call_draft(), product: " " }.to_call("", today) fails Problem {
+    field: :product,
+    ..,
+  }
+
+  expect CallDraft { ..call_draft(), part: "" }.to_call("", today) fails Problem {
+    field: :part,
+    ..,
+  }
+
+  expect CallDraft { ..call_draft(), code: "2601" }.to_call("", today) fails Problem {
+    field: :code,
+    ..,
+  }
+}
+
+test "a date has to be real, recent enough, and not in the future" {
+  received = each("", "2026-02-30", "0026-01-05", "2026-02-01")
+  expect CallDraft { ..call_draft(), received }.to_call("", today) fails Problem {
+    field: :date,
+    ..,
+  }
+}
+
+test "cartons are a whole number from one to a million" {
+  cartons = each("", "0", "-5", "1.5", "1,200", "1000001", "99999999999999999999")
+  draft = BatchDraft { ..BatchDraft.of(batch(3, 1)), cartons }
+  expect draft.to_batch(today) fails Problem { field: :cartons, .. }
+}

@@ -1,0 +1,42 @@
+import ./helpers { batch, call }
+
+fn store(entries: [Entry]) -> Map<Text, Entry> { Map.of(entries, entry => (entry.id(), entry)) }
+
+test "a second total for a day replaces the first" {
+  var stored = store([:batch(batch(1, 10)), :batch(batch(1, 30, product: "Bed"))])
+  apply(edit stored, changes(stored, [], [:batch(batch(1, 20))]))
+  expect log_of(stored).batches == [batch(1, 30, product: "Bed"), batch(1, 20)]
+}
+
+test "undoing leaves alone what has been changed since" {
+  var stored = store([])
+  first = changes(stored, [], [:batch(batch(1, 10)), :call(call(5, ""))])
+  apply(edit stored, first)
+  apply(edit stored, changes(stored, [], [:batch(batch(1, 20))]))
+  apply(edit stored, undoing(first, stored))
+  expect stored == store([:batch(batch(1, 20))])
+}
+
+type Few = Int where 1 <= it <= 3
+
+fn totals(pairs: [(Few, Few)]) -> List<Entry> {
+  pairs.map(((packed, cartons)) => Entry.batch(batch(packed, cartons)))
+}
+
+test "any change can be undone" (
+  had: List<(Few, Few)>,
+  removed: List<(Few, Few)>,
+  added: List<(Few, Few)>,
+) {
+  var stored = store(totals(had))
+  made = changes(stored, totals(removed), totals(added))
+  apply(edit stored, made)
+  apply(edit stored, undoing(made, stored))
+  expect stored == store(totals(had))
+}
+
+test "an entry is read back as it was saved" {
+  entry = Entry.call(call(5, "26?1[38]2"))
+  expect json.decode<Entry>(json.encode(entry)) == entry
+  expect json.encode(entry).contains(`"code":"26?1[38]2"`)
+}

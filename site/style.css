@@ -24,7 +24,7 @@ h1, h2, h3 { font-family: var(--font-heading); letter-spacing: 0 }
 .verdict-clean { --tone: var(--clean) }
 .verdict-too_recent, .verdict-unknown { --tone: var(--unjudged) }
 
-.masthead, main {
+.masthead, .banner, main {
   padding-inline: max(1rem, 50% - 41rem, 2.2vw);
 }
 
@@ -46,6 +46,19 @@ h1, h2, h3 { font-family: var(--font-heading); letter-spacing: 0 }
   font-size: 1.3rem;
 }
 
+.masthead [role="tablist"] { align-self: stretch; margin: 0; border: 0; box-shadow: none }
+.masthead [role="tab"] { height: auto; min-height: 2.75rem; font-size: 0.95rem; color: inherit }
+.masthead .segmented { margin-inline-start: auto; background: color-mix(in srgb, var(--card) 45%, transparent) }
+.masthead .segmented button { color: inherit }
+
+.banner {
+  margin: 0;
+  padding-block: 0.35rem;
+  background: color-mix(in srgb, var(--kraft) 35%, var(--paper));
+  font-size: 0.85rem;
+}
+
+main [role="tabpanel"] { margin: 0; padding: 0 }
 main { padding-block: 1rem 3rem }
 
 .panel {
@@ -91,3 +104,21 @@ main { padding-block: 1rem 3rem }
 .swatch.expected { opacity: 0.25 }
 .legend .dot { width: 7px; height: 7px; border: 1px solid; border-radius: 50%; background: currentColor }
 .legend .dot.uncertain { background: none }
+
+/* A form beside the table that it adds to. */
+.desk { display: grid; grid-template-columns: 22rem minmax(0, 1fr); align-items: start; gap: 1rem }
+.desk h2, dialog h2 { margin: 0 0 0.75rem; font-size: 1.3rem }
+form { gap: 0.75rem }
+form footer { margin: 0; padding: 0; border: 0 }
+form .field-error { margin-top: -0.4rem }
+.pair { display: grid; grid-template-columns: repeat(2, minmax(0, 1fr)); gap: 0.75rem }
+.code { font-family: var(--font-stamp) }
+th.code { font-family: inherit }
+.note { display: block; max-width: 12rem; overflow-wrap: anywhere; color: var(--muted-foreground) }
+.desk tr:not(:hover), .desk th { --row-background: var(--card) }
+.desk th { background: var(--card) }
+.toned { font-weight: 500; color: var(--tone) }
+
+@media (max-width: 64rem) {
+  .desk { grid-template-columns: minmax(0, 1fr) }
+}

@@ -45,6 +45,11 @@ pub fn CallDraft.to_call(self, id: Str, today: Date) -> Call fails Problem {
   Call { id, received: read_date(@received, today), product, part, code, note: unicode.trim(@note) }
 }
 
+pub fn CallDraft.problem(self, today: Date) -> Problem? {
+  _ = @to_call("", today) catch found { return found }
+  none
+}
+
 pub fn BatchDraft.to_batch(self, today: Date) -> Batch fails Problem {
   product = read_name(@product, :product)
   packed = read_date(@packed, today)
@@ -54,6 +59,17 @@ pub fn BatchDraft.to_batch(self, today: Date) -> Batch fails Problem {
   }
 
   Batch { packed, product, cartons }
+}
+
+pub fn BatchDraft.problem(self, today: Date) -> Problem? {
+  _ = @to_batch(today) catch found { return found }
+  none
+}
+
+// Where the total would be stored, which is known before its cartons have been typed.
+pub fn BatchDraft.target_id(self, today: Date) -> Text? {
+  batch = BatchDraft { ..self, cartons: "1" }.to_batch(today) catch _ { return none }
+  batch.id()
 }
 
 fn read_name(text: Str, field: Field) -> Text fails Problem {

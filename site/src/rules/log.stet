@@ -72,6 +72,15 @@ pub fn Log.products(self) -> List<Text> {
 
 pub fn Log.parts(self) -> List<Text> { distinct(@calls.map(call => call.part)) }
 
+// A new call, with its names spelled as the log spells them.
+pub fn Log.respelled(self, call: Call) -> Call {
+  Call { ..call, product: as_among(call.product, @products()), part: as_among(call.part, @parts()) }
+}
+
+fn as_among(name: Str, known: [Text]) -> Text {
+  known.first_where(other => unicode.name_key(other) == unicode.name_key(name)) else name
+}
+
 fn distinct(names: [Text]) -> List<Text> {
   var seen = Set<Text>()
   names.filter(name => seen.add(name)).sorted()

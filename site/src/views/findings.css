@@ -38,6 +38,10 @@ li { margin: 0 }
 .part :global(svg) { grid-column: 1 / -1 }
 .to-come { font-size: 0.82rem; text-align: end; font-variant-numeric: tabular-nums }
 
+.welcome { display: grid; gap: 0.75rem; max-width: 36rem; margin: 3rem auto; padding: 2rem }
+.welcome h2 { margin: 0; font-size: 1.75rem }
+.welcome p { margin: 0 }
+
 @media (max-width: 56rem) {
   .findings { grid-template-columns: minmax(0, 1fr) }
   ul { grid-auto-flow: column; grid-auto-columns: 14.5rem; overflow-x: auto; padding-bottom: 0.4rem }

@@ -2,6 +2,7 @@
 import ../charts/timeline
 import ../logbook
 import ../rules/report { Finding, Report, Subject }
+import ../screens
 import ../viewing
 import ./lanes { VerdictLane }
 import ./look_back { LookBack }
@@ -10,24 +11,39 @@ import ./summary { Summary }
 import ./timeline_chart { TimelineChart }
 
 pub view Findings() {
-  live report = viewing.shown_report
+  if viewing.subject is some(subject) {
+    <div class="findings">
+      <aside><LookBack/><PartList report={viewing.shown_report}/></aside>
+      <Case key={subject} subject={subject} report={viewing.shown_report}/>
+    </div>
+  } else {
+    <Welcome/>
+  }
+}
 
-  <div class="findings">
-    <aside>
-      <LookBack/>
-      <nav aria-label="Parts">
-        <h2>"Parts, worst first"</h2>
-        <ul>
-          for finding in @report.findings key finding.subject {
-            <PartButton finding={finding} report={@report}/>
-          }
-        </ul>
-      </nav>
-    </aside>
-    if viewing.subject is some(subject) {
-      <Case key={subject} subject={subject} report={@report}/>
-    }
-  </div>
+view PartList(report: Report) {
+  <nav aria-label="Parts">
+    <h2>"Parts, worst first"</h2>
+    <ul>
+      for finding in report.findings key finding.subject {
+        <PartButton finding={finding} report={report}/>
+      }
+    </ul>
+  </nav>
+}
+
+view Welcome() {
+  <section class="panel welcome">
+    <h2>"No calls yet"</h2>
+    <p>
+      "Enter how many cartons were packed each day, and log each call for a missing part. The page "
+      "traces the calls back to their packing days, and tells you when a run of days stands out."
+    </p>
+    <div class="row">
+      <button class="primary" on.click={screens.show(:packing)}>"Add packing totals"</button>
+      <button on.click={screens.show(:calls)}>"Log a call"</button>
+    </div>
+  </section>
 }
 
 view Case(subject: Subject, report: Report) {

@@ -1,0 +1,33 @@
+import test_tabs { BrowserTab, css, open_tab }
+
+pub fn open_own_log(screen: Str) -> BrowserTab {
+  tab = open_tab("/")
+  tab.click("My log")
+  tab.click(screen)
+  tab
+}
+
+pub fn add_total(tab: BrowserTab, product: Str, packed: Str, cartons: Str) {
+  tab.type(css("#new-total-product"), product)
+  tab.type("Packed on", packed)
+  tab.type("Cartons packed", cartons)
+  tab.click("Save the total")
+}
+
+// The table's rows, without the buttons that follow their first `columns` cells.
+pub fn rows(tab: BrowserTab, columns: Int) -> List<Text> {
+  cells = tab.texts(css("tbody td"))
+  if cells.size <= columns { return [] }
+  cells.chunks(columns + 1).map(row => row[..columns].join(" | "))
+}
+
+pub fn fill_call(tab: BrowserTab, product: Str, part: Str, code: Str) {
+  tab.type(css("#new-call-product"), product)
+  tab.type(css("#new-call-part"), part)
+  tab.type(css("#new-call-code"), code)
+}
+
+pub fn log_call(tab: BrowserTab, product: Str, part: Str, code: Str) {
+  fill_call(tab, product, part, code)
+  tab.click("Log the call")
+}

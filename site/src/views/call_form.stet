@@ -1,0 +1,129 @@
+// Logging a call, and correcting one.
+import widgets/dialog
+import ../logbook
+import ../rules/drafts { CallDraft }
+import ../rules/log { Call }
+import ./carton_stamp { Preview, Stamp }
+import ./form_fields { FieldMessage, NameField, focus_field }
+
+// This outlasts the form, so that the clerk can add a missing total in the middle of a call.
+var new_call = CallDraft {}
+
+task start_from_today {
+  restart on logbook.today
+
+  @new_call.received = "{logbook.today}"
+}
+
+// Ids begin with the time, so that a day's calls sort in the order that they were logged.
+pub fn new_id() -> Text { "{Clock.now().ms()}-{Random.below(1 << 48).hex(12)}" }
+
+fn log_call(call: Call) {
+  logbook.change(
+    [],
+    [:call(Call { ..call, id: new_id() })],
+    "Logged {call.part} for {call.product}.",
+  )
+  @new_call = CallDraft { received: @new_call.received }
+  focus_field("new-call", :product)
+}
+
+pub view NewCall() {
+  <CallForm form_id="new-call" draft={edit @new_call} on.save={log_call(value)}>
+    <button class="primary">"Log the call"</button>
+  </CallForm>
+}
+
+pub view EditCall(call: Call, on.close) {
+  var draft = CallDraft.of(call)
+
+  fn save(changed: Call) {
+    logbook.change([], [:call(changed)], "Saved {changed.part} for {changed.product}.")
+    on.close()
+  }
+
+  <dialog.Dialog aria-label="Edit a call" on.close={on.close()}>
+    <h2>"Edit a call"</h2>
+    <CallForm form_id="edit-call" draft={edit @draft} call_id={call.id} on.save={save(value)}>
+      <button type="button" on.click={on.close()}>"Cancel"</button>
+      <button class="primary">"Save changes"</button>
+    </CallForm>
+  </dialog.Dialog>
+}
+
+view CallForm(
+  form_id: HtmlName,
+  edit draft: CallDraft,
+  call_id: Str = "",
+  on.save: Call,
+  children: view(),
+) {
+  var is_checking = false
+  live problem = if @is_checking { @draft.problem(logbook.today) } else { none }
+
+  // The note is left out, so that typing it doesn't trace the call again.
+  live traceable: Call? = CallDraft { ..@draft, note: "" }.to_call(call_id, logbook.today) catch _ {
+    none
+  }
+
+  fn submit() {
+    call = @draft.to_call(call_id, logbook.today) catch found {
+      @is_checking = true
+      focus_field(form_id, found.field)
+      return
+    }
+
+    @is_checking = false
+    on.save(call)
+  }
+
+  <form novalidate on.submit={submit()}>
+    <NameField
+      id="{form_id}-product"
+      label="Product"
+      name={edit @draft.product}
+      known={logbook.log.products()}
+    />
+    <FieldMessage problem={@problem} field={:product}/>
+    <NameField
+      id="{form_id}-part"
+      label="Missing part"
+      name={edit @draft.part}
+      known={logbook.log.parts()}
+    />
+    <FieldMessage problem={@problem} field={:part}/>
+    <label>
+      "Date code"
+      <input
+        id="{form_id}-code"
+        class="code"
+        autocomplete="off"
+        spellcheck="false"
+        value={edit @draft.code}
+      />
+      <small>
+        "Type ? for a smudge, or [38] for a 3 or an 8. Leave it blank if none can be read."
+      </small>
+    </label>
+    <FieldMessage problem={@problem} field={:code}/>
+    <Stamp typed={@draft.code}/>
+    <div class="pair">
+      <label>
+        "Called on"
+        <input id="{form_id}-date" type="date" max="{logbook.today}" value={edit @draft.received}/>
+      </label>
+      <label>
+        "Note"
+        <input
+          id="{form_id}-note"
+          autocomplete="off"
+          placeholder="Optional"
+          value={edit @draft.note}
+        />
+      </label>
+    </div>
+    <FieldMessage problem={@problem} field={:date}/>
+    <footer>children()</footer>
+    if @traceable is some(call) { <Preview call={call}/> }
+  </form>
+}

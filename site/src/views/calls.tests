@@ -1,0 +1,97 @@
+import test_tabs { BrowserTab, css, open_tab, wait }
+import ../page_helpers { add_total, fill_call, log_call, open_own_log, rows }
+
+with test_tabs
+
+// Today is March 1, 2027.
+fn with_three_totals() -> BrowserTab {
+  tab = open_own_log("Packing")
+  add_total(tab, "Desk", "2027-02-03", "300")
+  add_total(tab, "Desk", "2027-02-04", "100")
+  add_total(tab, "Desk", "2027-02-15", "900")
+  tab.click("Calls")
+  tab
+}
+
+test "a smudged code is previewed over just the days that it fits, and logged as one call" {
+  tab = with_three_totals()
+  fill_call(tab, "desk", "Hinge", "27 02 0?")
+  expect tab.texts(css(".preview p")) == ["One complaint, shared among 2 packing days."]
+  expect tab.texts(css(".preview li span")) == ["Feb 3, 2027", "74%", "Feb 4, 2027", "26%"]
+  tab.press("enter")
+  expect rows(tab, 6)
+    == ["Mar 1, 2027 | Desk | Hinge | 27020? | Feb 3 or 1 more | Too little to go on"]
+}
+
+test "pressing the button twice logs one call" {
+  tab = with_three_totals()
+  fill_call(tab, "Desk", "Hinge", "270215")
+  tab.double_click("Log the call")
+  expect rows(tab, 6).size == 1
+}
+
+test "a short code is explained, and can be finished" {
+  tab = with_three_totals()
+  log_call(tab, "Desk", "Hinge", "2702")
+  expect tab.texts(css(".field-error"))
+    == ["A code has six places. Type ? for each that can't be read."]
+  expect tab.is_focused(css("#new-call-code")) and rows(tab, 6).is_empty()
+  tab.type(css("#new-call-code"), "2702??")
+  expect tab.count(css(".field-error")) == 0 and tab.count(css(".stamp .smudged")) == 2
+}
+
+test "a call that fits no day is kept, and is traced once its total is added" {
+  tab = with_three_totals()
+  fill_call(tab, "Desk", "Hinge", "270210")
+  expect tab.has_text(css(".preview"), "No packing total for Desk fits this code by Mar 1.")
+  tab.click("Log the call")
+  expect rows(tab, 6) == ["Mar 1, 2027 | Desk | Hinge | 270210 | – | No matching day"]
+  tab.click("Findings")
+  expect tab.texts(css(".calls dd")) == ["1", "1 with no matching day"]
+
+  tab.click("Packing")
+  add_total(tab, "Desk", "2027-02-10", "50")
+  tab.click("Calls")
+  expect rows(tab, 6) == ["Mar 1, 2027 | Desk | Hinge | 270210 | Feb 10 | Too little to go on"]
+}
+
+test "a half-typed call survives a visit to another screen" {
+  tab = with_three_totals()
+  fill_call(tab, "Desk", "Hinge", "2702")
+  tab.click("Packing")
+  tab.click("Calls")
+  expect tab.value(css("#new-call-code")) == "2702"
+}
+
+test "a call can be corrected, deleted and brought back" {
+  tab = with_three_totals()
+  log_call(tab, "Desk", "Hinge", "")
+  tab.click("Edit Hinge ?????? of Mar 1")
+  tab.type(css("#edit-call-code"), "270204")
+  tab.click("Save changes")
+  corrected: List<Text> = ["Mar 1, 2027 | Desk | Hinge | 270204 | Feb 4 | Too little to go on"]
+  expect rows(tab, 6) == corrected
+  tab.click("Delete Hinge 270204 of Mar 1")
+  expect rows(tab, 6).is_empty()
+  tab.click("Undo")
+  expect rows(tab, 6) == corrected
+}
+
+test "two clerks' tabs each keep the other's calls" {
+  first = with_three_totals()
+  second = open_tab("/")
+  second.click("Calls")
+  fill_call(first, "Desk", "Hinge", "270203")
+  fill_call(second, "Desk", "Dowel", "270204")
+  first.click("Log the call")
+  second.click("Log the call")
+  wait(1s)
+  expect rows(first, 6).size == 2 and rows(second, 6) == rows(first, 6)
+}
+
+test "a page that's left open overnight moves on to the new day" {
+  tab = open_own_log("Calls")
+  expect tab.value("Called on") == "2027-03-01"
+  wait(16h)
+  expect tab.value("Called on") == "2027-03-02"
+}

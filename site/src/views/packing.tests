@@ -1,0 +1,75 @@
+import test_tabs { becomes_true, css, open_tab }
+import ../page_helpers { add_total, open_own_log, rows }
+
+with test_tabs
+
+test "totals are listed newest first, and are still there after a reload" {
+  tab = open_own_log("Packing")
+  add_total(tab, "Desk", "2025-03-03", "120")
+  expect tab.value("Packed on") == "2025-03-04" and tab.is_focused("Cartons packed")
+  tab.type("Cartons packed", "1300")
+  tab.press("enter")
+  tab.reload()
+  tab.click("Packing")
+  expect rows(tab, 3) == ["Mar 4, 2025 | Desk | 1,300", "Mar 3, 2025 | Desk | 120"]
+}
+
+test "a second total for a day gives a warning, replaces the first, and can be undone" {
+  tab = open_own_log("Packing")
+  add_total(tab, "Desk", "2025-03-03", "120")
+  tab.type("Packed on", "2025-03-03")
+  expect tab.is_visible("This will replace the 120 cartons of Desk on Mar 3.")
+  add_total(tab, "Desk", "2025-03-03", "90")
+  expect rows(tab, 3) == ["Mar 3, 2025 | Desk | 90"]
+  tab.click("Undo")
+  expect rows(tab, 3) == ["Mar 3, 2025 | Desk | 120"]
+}
+
+test "a mistake is explained, and nothing is saved" {
+  tab = open_own_log("Packing")
+  add_total(tab, "Desk", "2999-03-03", "lots")
+  expect tab.texts(css(".field-error")) == ["That day hasn't come yet."]
+    and tab.is_focused("Packed on")
+  tab.type("Packed on", "2025-03-03")
+  expect tab.texts(css(".field-error")) == ["Give the cartons in plain digits, from 1 to 1000000."]
+  expect rows(tab, 3).is_empty()
+}
+
+test "a total can be moved to another day, and deleted" {
+  tab = open_own_log("Packing")
+  add_total(tab, "Desk", "2025-03-03", "120")
+  tab.click("Edit Desk on Mar 3")
+  tab.type(css("#edit-total-date"), "2025-03-05")
+  tab.click("Save changes")
+  expect rows(tab, 3) == ["Mar 5, 2025 | Desk | 120"]
+  tab.click("Delete Desk on Mar 5")
+  expect rows(tab, 3).is_empty()
+}
+
+test "the sample and the clerk's log don't mix, even through Undo" {
+  tab = open_own_log("Packing")
+  tab.click("Sample")
+  tab.click("Delete Cove desk on Dec 11")
+  tab.click("My log")
+  tab.click("Undo")
+  expect rows(tab, 3).is_empty()
+  tab.click("Sample")
+  expect tab.is_visible("Delete Cove desk on Dec 11")
+}
+
+test "a double click deletes one total" {
+  tab = open_tab("/")
+  tab.click("Packing")
+  tab.double_click("Delete Alder wardrobe on Dec 11")
+  expect tab.is_visible("1–25 of 353")
+}
+
+test "totals can be found by their date as it's shown" {
+  tab = open_tab("/")
+  tab.click("Packing")
+  tab.type(css("input[type=search]"), "Nov 13 desk")
+  expect becomes_true(
+    1s,
+    () => rows(tab, 3).any(row => row.starts_with("Nov 13, 2026 | Cove desk")),
+  )
+}

@@ -44,6 +44,9 @@ task settle_source {
 
 pub fn open(wanted: Source) { @chosen_source = wanted }
 
+// Ids begin with the time, so that a day's calls sort in the order that they were logged.
+pub fn new_call_id() -> Text { "{Clock.now().ms()}-{Random.below(1 << 48).hex(12)}" }
+
 fn stored_in(place: Source) -> Map<Text, Entry> {
   if place == :sample { @sample_entries } else { @saved.all }
 }

@@ -31,3 +31,8 @@ pub fn log_call(tab: BrowserTab, product: Str, part: Str, code: Str) {
   fill_call(tab, product, part, code)
   tab.click("Log the call")
 }
+
+pub fn import_csv(tab: BrowserTab, text: Str) {
+  tab.add_file("sheet.csv", "text/csv", text.bytes)
+  tab.drop_files(css(".drop-zone"), ["sheet.csv"])
+}

@@ -15,13 +15,10 @@ task start_from_today {
   @new_call.received = "{logbook.today}"
 }
 
-// Ids begin with the time, so that a day's calls sort in the order that they were logged.
-pub fn new_id() -> Text { "{Clock.now().ms()}-{Random.below(1 << 48).hex(12)}" }
-
 fn log_call(call: Call) {
   logbook.change(
     [],
-    [:call(Call { ..call, id: new_id() })],
+    [:call(Call { ..call, id: logbook.new_call_id() })],
     "Logged {call.part} for {call.product}.",
   )
   @new_call = CallDraft { received: @new_call.received }

@@ -9,6 +9,7 @@ import ../rules/verdict { Verdict }
 import ../rules/whereabouts { Place }
 import ./call_form { EditCall, NewCall }
 import ./form_fields { RowButtons }
+import ./transfer { TablePanel }
 import ./wording { short_date }
 
 // `standing` and `verdict` are those of the call's likeliest day.
@@ -77,8 +78,11 @@ pub view Calls() {
       <h2>"Log a call"</h2>
       <NewCall/>
     </section>
-    <section class="panel">
-      <h2>"Calls"</h2>
+    <TablePanel
+      title="Calls"
+      columns="date, product, part, code, note"
+      on.export={transfer.export_calls()}
+    >
       <DataTable table={@table} label="Calls" empty="No calls yet.">
         view cell(row, field) {
           match field {
@@ -93,7 +97,7 @@ pub view Calls() {
           }
         }
       </DataTable>
-    </section>
+    </TablePanel>
   </div>
   if @editing is some(call) {
     <EditCall key={call.id} call={call} on.close={@editing = none}/>

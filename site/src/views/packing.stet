@@ -9,6 +9,7 @@ import ../logbook
 import ../rules/drafts { BatchDraft, Problem }
 import ../rules/log { Batch }
 import ./form_fields { FieldMessage, NameField, RowButtons, focus_field }
+import ./transfer { TablePanel }
 import ./wording { cartons, short_date }
 
 data Row { id: Text, packed: Date, day: Text, product: Text, cartons: Int }
@@ -37,8 +38,11 @@ pub view Packing() {
       <h2>"Add a day's total"</h2>
       <NewTotal/>
     </section>
-    <section class="panel">
-      <h2>"Packing totals"</h2>
+    <TablePanel
+      title="Packing totals"
+      columns="date, product, cartons"
+      on.export={transfer.export_batches()}
+    >
       <DataTable
         table={@table}
         label="Packing totals"
@@ -57,7 +61,7 @@ pub view Packing() {
           }
         }
       </DataTable>
-    </section>
+    </TablePanel>
   </div>
   if @editing is some(batch) {
     <EditTotal key={batch.id()} batch={batch} on.close={@editing = none}/>

@@ -1,0 +1,40 @@
+import ./helpers { batch, call, day }
+
+const today = day(99)
+
+test "exported totals are read back, whatever the product is called" {
+  product = each("Desk", "=SUM(A1)", "007", "Bord \"Öl\"; 2,5 m", "'tis")
+  batches: List<Batch> = [batch(1, 1200, product: product), batch(2, 5, product: product)]
+  expect read(write_batches(batches), today) == :batches(batches)
+}
+
+test "exported calls are read back, whatever their note says" (note: Text) {
+  calls: List<Call> = [Call { ..call(9, "26?1[38]2"), id: "", note: unicode.trim(note) }]
+  expect read(write_calls(calls), today) == :calls(calls)
+}
+
+test "a spreadsheet's own layout is understood" {
+  text = "Cartons;Shift; Date ;PRODUCT\r\n40;early;2026-01-02;Desk\r\n0;;2026-01-03;Desk\r\n;;;\r\n"
+  expect read(text, today) == :batches([batch(1, 40)])
+}
+
+test "a bad file is refused, with the line that's at fault" {
+  head = "date,product,cartons\n2026-01-02,Desk,40\n"
+  expect read("{head}3/1/2026,Desk,40", today) fails BadSheet { line: 3, .. }
+  expect read("{head}2026-01-02,desk,15", today) fails BadSheet { line: 3, .. }
+  expect read("{head}2026-01-03,Desk", today) fails BadSheet { line: 3, .. }
+  expect read("date,product,part,code\n2026-01-02,Desk,Hinge,26", today) fails BadSheet {
+    line: 2,
+    ..,
+  }
+
+  expect read("name,age\nAda,36", today) fails BadSheet { line: 1, .. }
+  expect read("", today) fails BadSheet { line: 1, .. }
+}
+
+test "each logged call accounts for one row of a file" {
+  same = call(9, "260102")
+  incoming = [same, same, same, call(9, "260103")]
+  logged = [call(9, "260102", part: "HINGE"), same]
+  expect unlogged(incoming, logged) == [same, call(9, "260103")]
+}

@@ -1,0 +1,47 @@
+import test_tabs { css, open_tab }
+import ../page_helpers { import_csv, open_own_log, rows }
+
+with test_tabs
+
+const two_alike =
+  "date,product,part,code\n2027-02-20,Desk,Hinge,27020?\n2027-02-20,Desk,Hinge,27020?\n"
+
+test "importing a file twice doesn't count its calls twice" {
+  tab = open_own_log("Calls")
+  import_csv(tab, two_alike)
+  expect tab.is_visible("Imported 2 calls.")
+  import_csv(tab, two_alike)
+  expect tab.is_visible("Imported 0 calls, and skipped 2 already in the log.")
+  expect rows(tab, 6).size == 2
+}
+
+test "an import that replaces totals says so, and can be undone" {
+  tab = open_own_log("Packing")
+  import_csv(tab, "date,product,cartons\n2027-02-01,Desk,10")
+  import_csv(tab, "date,product,cartons\n2027-02-01,Desk,15\n2027-02-02,Desk,20")
+  expect tab.is_visible("Imported 2 totals, replacing 1 already in the log.")
+  tab.click("Undo")
+  expect rows(tab, 3) == ["Feb 1, 2027 | Desk | 10"]
+}
+
+test "a file with one bad row adds nothing" {
+  tab = open_own_log("Calls")
+  import_csv(tab, "{two_alike}2027-02-21,Desk,,270203\n")
+  expect tab.is_visible("Nothing was imported from sheet.csv. Line 4: Say which part it was.")
+  expect rows(tab, 6).is_empty()
+}
+
+test "an exported log can be imported, and gives the same finding" {
+  tab = open_tab("/")
+  for screen in ["Packing", "Calls"] {
+    tab.click(screen)
+    tab.click("Export")
+  }
+
+  tab.click("My log")
+  for file in tab.downloads() { import_csv(tab, file.text()) }
+  tab.click("Findings")
+  tab.click("Hinge, Alder wardrobe")
+  expect tab.texts(css(".calls dd"))[0] == "89"
+  expect tab.texts(css(".summary h2")) == ["Likely bad stretch: Nov 5 to Nov 13, 2026"]
+}

@@ -70,6 +70,7 @@ main { padding-block: 1rem 3rem }
 }
 
 @media (max-width: 40rem) {
+  .masthead { padding-top: 0.6rem; column-gap: 1rem }
   .panel { padding-inline: 0.75rem }
 }
 
@@ -113,7 +114,7 @@ form footer { margin: 0; padding: 0; border: 0 }
 form .field-error { margin-top: -0.4rem }
 .pair { display: grid; grid-template-columns: repeat(2, minmax(0, 1fr)); gap: 0.75rem }
 .code { font-family: var(--font-stamp) }
-th.code { font-family: inherit }
+.row-buttons { display: inline-flex }
 .note { display: block; max-width: 12rem; overflow-wrap: anywhere; color: var(--muted-foreground) }
 .desk tr:not(:hover), .desk th { --row-background: var(--card) }
 .desk th { background: var(--card) }

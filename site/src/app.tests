@@ -15,6 +15,7 @@ test "choosing a part shows its finding" {
   expect tab.texts(css(".summary h2")) == ["Likely bad stretch: Aug 11 to Aug 14, 2026"]
   tab.click("Shelf pin, Birk bookcase")
   expect tab.texts(css(".summary h2")) == ["No bad stretch so far"]
+  expect tab.has_text(css(".account"), "Cartons packed since Oct 26 are too recent to clear.")
 }
 
 test "the timeline has a dot for each call, and a red mark for each bad day" {
@@ -91,4 +92,21 @@ test "moving the slider stops a replay" {
   tab.type("Day shown", "100")
   wait(1s)
   expect tab.value("Day shown") == "100"
+}
+
+test "every screen fits a phone" {
+  tab = open_tab("/")
+  tab.resize(360, 740)
+  for screen in ["Calls", "Packing", "Findings"] {
+    tab.click(screen)
+    expect not tab.overflows_horizontally(css("html"))
+  }
+}
+
+test "random use never breaks the page" {
+  set_time_limit(120s)
+  tab = open_tab("/")
+  tab.click(each("Sample", "My log"))
+  tab.run_random_steps(60)
+  expect tab.is_visible("Missing Parts Call Log")
 }

@@ -32,7 +32,7 @@ const columns = [
   data_table.column("received", "Called", also_shows: ["day", "note"]),
   data_table.column("product", "Product", filter: true),
   data_table.column("part", "Part", filter: true),
-  data_table.column("code", "Code", cell_class: "code"),
+  data_table.column("code", "Code"),
   data_table.column("packed", "Packed", sortable: false),
   data_table.column("standing", "Verdict", filter: true),
   data_table.actions_column("Actions", width: 96),
@@ -87,6 +87,7 @@ pub view Calls() {
         view cell(row, field) {
           match field {
             "received" => <span>{row.day}<small class="note">{row.note}</small></span>
+            "code" => <span class="code">{row.code}</span>
             "standing" => <span class="toned verdict-{row.verdict.name}">{row.standing}</span>
             "actions" => <RowButtons
               name="{row.part} {row.code} of {short_date(row.received)}"

@@ -29,12 +29,14 @@ pub view FieldMessage(problem: Problem?, field: Field) {
 }
 
 pub view RowButtons(name: Str, on.edit, on.delete) {
-  <button class="ghost icon small" aria-label="Edit {name}" on.click={on.edit()}>
-    <Icon name={icons.pencil}/>
-  </button>
-  <button class="ghost icon small" aria-label="Delete {name}" on.click={on.delete()}>
-    <Icon name={icons.trash_2}/>
-  </button>
+  <span class="row-buttons">
+    <button class="ghost icon small" aria-label="Edit {name}" on.click={on.edit()}>
+      <Icon name={icons.pencil}/>
+    </button>
+    <button class="ghost icon small" aria-label="Delete {name}" on.click={on.delete()}>
+      <Icon name={icons.trash_2}/>
+    </button>
+  </span>
 }
 
 // `form_id` sets a form's fields apart from those of another that's open at the same time.

@@ -65,7 +65,12 @@ fn quiet_account(study: Study, report: Report) -> Text {
     "No day can be called clean until the usual delay is known. That takes {calls_to_learn} "
       + "traced calls with a whole code, about any part, and there are {report.delay.learned_from}."
   } else if study.verdict() == :clean {
-    "No run of days has more complaints per carton than chance would explain."
+    var text = "No run of days has more complaints per carton than chance would explain."
+    if study.days.first_where(day => day.verdict == :too_recent) is some(day) {
+      text += " Cartons packed since {wording.short_date(day.batch.packed)} are too recent to clear."
+    }
+
+    text
   } else {
     "Nothing stands out, but too few packing days have been heard from to call any of them clean."
   }

@@ -73,7 +73,8 @@ pub view TimelineChart(study: Study, report: Report, latest: Study, today: Date)
       }
     </div>
     <div class="ticks" aria-hidden="true">
-      for tick in @calendar.ticks() {
+      // A label that begins near the right edge would be cut off on a phone.
+      for tick in @calendar.ticks() if @calendar.left_of(tick) < 88.0 {
         <span style.left="{@calendar.left_of(tick)}%">{tick_label(tick, @calendar)}</span>
       }
     </div>

@@ -32,6 +32,22 @@ pub fn columns(study: Study, curve: Curve, today: Date, calendar: Calendar) -> L
   found
 }
 
+// Packing days in a row that have one verdict.
+pub data Span { key first: Date, last: Date, verdict: Verdict }
+
+pub fn spans(study: Study) -> List<Span> {
+  var found = List<Span>()
+  for day in study.days {
+    if found.last()?.verdict == day.verdict {
+      found[found.size - 1].last = day.batch.packed
+    } else {
+      found.push(Span { first: day.batch.packed, last: day.batch.packed, verdict: day.verdict })
+    }
+  }
+
+  found
+}
+
 // The strongest come first.
 pub fn all_threads(study: Study) -> List<Thread> {
   var pieces = Map<(Date, Size), Int>()

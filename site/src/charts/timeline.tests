@@ -36,3 +36,8 @@ test "a close-up holds the stretch, and doesn't run past today" {
   expect close_calendar(example(), day(99)) == Calendar { first: day(30), last: day(99) }
   expect close_calendar(example(), day(300)) == Calendar { first: day(69), last: day(138) }
 }
+
+test "days in a row with one verdict make one span" {
+  expect spans(example()).map(span => (span.first, span.last, span.verdict))
+    == [(day(0), day(1), :unknown), (day(79), day(79), :bad)]
+}

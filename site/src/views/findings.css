@@ -42,6 +42,11 @@ li { margin: 0 }
 .welcome h2 { margin: 0; font-size: 1.75rem }
 .welcome p { margin: 0 }
 
+/* A long list of parts scrolls by itself, so that the chosen one's case stays in view. */
+@media (min-width: 56.01rem) {
+  nav ul { max-height: 56rem; overflow-y: auto }
+}
+
 @media (max-width: 56rem) {
   .findings { grid-template-columns: minmax(0, 1fr) }
   ul { grid-auto-flow: column; grid-auto-columns: 14.5rem; overflow-x: auto; padding-bottom: 0.4rem }

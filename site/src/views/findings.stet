@@ -4,7 +4,7 @@ import ../logbook
 import ../rules/report { Finding, Report, Subject }
 import ../screens
 import ../viewing
-import ./lanes { VerdictLane }
+import ./lanes { VerdictStrip }
 import ./look_back { LookBack }
 import ./outlook { Outlook }
 import ./summary { Summary }
@@ -26,7 +26,7 @@ view PartList(report: Report) {
     <h2>"Parts, worst first"</h2>
     <ul>
       for finding in report.findings key finding.subject {
-        <PartButton finding={finding} report={report}/>
+        <PartButton finding={finding}/>
       }
     </ul>
   </nav>
@@ -58,9 +58,8 @@ view Case(subject: Subject, report: Report) {
   </article>
 }
 
-view PartButton(finding: Finding, report: Report) {
+view PartButton(finding: Finding) {
   live calendar = timeline.whole_calendar(finding.study, logbook.today)
-  live columns = timeline.columns(finding.study, report.delay.usual, report.period.last, @calendar)
   live verdict = finding.study.verdict()
 
   <li>
@@ -76,7 +75,7 @@ view PartButton(finding: Finding, report: Report) {
       <small class="standing">
         if @verdict == :clean { "Nothing so far" } else { {@verdict.label} }
       </small>
-      <VerdictLane columns={@columns} calendar={@calendar}/>
+      <VerdictStrip study={finding.study} calendar={@calendar}/>
     </button>
   </li>
 }

@@ -88,6 +88,17 @@ pub view VerdictLane(columns: [Column], calendar: Calendar) {
   </Lane>
 }
 
+// The verdicts in small, for the list of parts. A short stretch is widened so that it still shows.
+pub view VerdictStrip(study: Study, calendar: Calendar) {
+  <Lane class="verdicts">
+    for span in timeline.spans(study).sorted_by(span => -Int(span.verdict)) {
+      left = calendar.left_of(span.first)
+      width = calendar.left_of(span.last) + calendar.day_width() - left
+      <rect class="verdict-{span.verdict.name}" x={left} width={max(width, 1.5)} height="100"/>
+    }
+  </Lane>
+}
+
 pub view ThreadLane(study: Study, calendar: Calendar, pointed: Size?) {
   live threads = timeline.all_threads(study)
   live shown = timeline.threads_within(@threads, study, calendar)

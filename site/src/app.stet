@@ -1,4 +1,5 @@
 import icons { Icon }
+import locale
 import site
 import widgets/tabs
 import widgets/toasts
@@ -62,7 +63,8 @@ view SourceSwitch() {
 view Notices() {
   if logbook.source == :sample {
     <p class="banner">
-      "This is a made-up factory. Change whatever you like, since none of it is saved. "
+      "This is a made-up factory, as of {locale.date(logbook.today)}. "
+      "Change whatever you like, since none of it is saved. "
       <button class="link" on.click={switch_to(:own)}>"Go to your own log"</button>
     </p>
   } else if logbook.is_storage_unavailable {

@@ -54,6 +54,7 @@ pub fn Curve.share_during(self, packed: Date, period: Period) -> F64 {
 // The first age at which this percentage of a day's calls have come.
 pub fn Curve.days_until(self, percent: Int) -> Int {
   require percent < 100
+  claim not (@share_by(result) * 100.0 < F64(percent))
 
   var age = 0
   while @share_by(age) * 100.0 < F64(percent) { age += 1 }

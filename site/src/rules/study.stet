@@ -13,10 +13,10 @@ pub data Day { batch: Batch, complaints: Int, heard: F64, verdict: Verdict }
 
 // A run of days that stands out. Its true ends may be anywhere out to `widest`. It's named only if
 // the evidence is strong, and is otherwise just suspected.
-pub data Stretch { run: Run, widest: Run, tally: Tally, evidence: F64, is_named: Bool }
+pub data Stretch { run: Run, widest: Run, tally: Tally, is_named: Bool }
 
-// The stretch with the most evidence comes first. `usual` is the total of the days that are in
-// none.
+// Named stretches come first, and among those the latest, since an old one has been dealt with.
+// `usual` is the total of the days that are in none.
 pub type Study {
   pub readonly tracing: Tracing,
   pub readonly days: List<Day>,
@@ -49,7 +49,7 @@ pub fn Study.new(calls: [Call], batches: [Batch], delay: Delay, period: Period) 
   proof trace.counts_matching_calls(tracing.traces, calls, batches)
   counted = tallies(tracing, heard)
   var stretches = runs.map(run => weigh(run, runs, tracing, heard))
-  stretches.sort_with((a, b) => a.evidence > b.evidence)
+  stretches.sort_by(stretch => (not stretch.is_named, -stretch.run.first))
 
   standard = Standard {
     settling_days: if delay.is_learned() { verdict.settling_days(delay) } else { none },
@@ -140,7 +140,6 @@ fn weigh(run: Run, runs: [Run], tracing: Tracing, heard: [F64]) -> Stretch {
     run,
     widest: scan.widest(counted, run, usual_rate),
     tally: scan.inside(counted, run),
-    evidence,
     is_named: evidence >= scan.bar_to_name(counted.size),
   }
 }

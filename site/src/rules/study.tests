@@ -26,6 +26,13 @@ test "a burst is named, and the days around it stay clean" {
   expect study.stretches[0].tally.complaints == 24 * whole and study.usual.complaints == 16 * whole
 }
 
+test "the latest named stretch leads, even if an older one was worse" {
+  study =
+    study_of(ordinary_calls() + calls_about(12, 50) + calls_about(32, 12) + calls_about(52, 4))
+  expect study.stretches.map(it => (it.run.first, it.is_named))
+    == [(32, true), (12, true), (52, false)]
+}
+
 test "three calls are weak evidence against an old batch, and strong against a new one" {
   expect study_of(ordinary_calls() + calls_about(32, 3)).days[32].verdict == :clean
   expect study_of(ordinary_calls() + calls_about(32, 4)).days[32].verdict == :suspect

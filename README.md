@@ -1,5 +1,96 @@
 # Missing Parts Call Log
 
-A furniture factory's log of missing-part requests, which traces them back to packing dates.
+Complaints about a missing hinge reach a flat-pack factory weeks after the carton was sealed. This
+page traces each one back to the days on which its carton could have been packed. It learns the
+usual delay, names the likely bad stretch, and estimates how many spares will still be requested.
 
-It's a web page written in Stet, with no server. Stet's pages are experimental.
+It's written in Stet, and has no server. Stet's pages are experimental, and this one has been tried
+only in Chromium.
+
+    stet run --watch    # serves it at http://127.0.0.1:8080
+    stet release        # writes the site to site/dist
+
+## Using it
+
+A first visit shows a made-up factory. Press **Replay** to watch its faults come to light. Nothing
+that you change there is saved. Your own entries go under **My log**, which is kept in this browser
+alone, so export it now and then.
+
+- **Packing** takes each product's total for each day. A second total for a day replaces the first.
+- **Calls** takes the product, the part and the carton's date code, which is YYMMDD. Type `?` for a
+  smudged digit, or `[38]` for "a 3 or an 8". Leave it blank if none can be read.
+- **Findings** has the case for each part of each product. Point at the timeline, or use the arrow
+  keys, to read a day. The slider shows what was known on an earlier day.
+
+Both tables import and export CSV. An import is all or nothing, and skips calls that are already in
+the log. The latest change can be undone for ten seconds.
+
+## Its rules
+
+### A partly legible code is spread only over dates that it could match, and counts as one complaint
+
+A call could match a day if the product was packed then, no later than the call, and the date fits
+every legible digit.
+
+- **Proved:** a part's days get exactly one complaint in all for each call that could match any of
+  them, and a day gets nothing unless some call could match it. Each call's own shares add up to
+  one, and go only to days that it could match.
+- **Only tested:** reading a typed code, handing each part its own calls and totals, and the size
+  of each share, which goes by the cartons, the wait and whether the day looks bad.
+
+A call that matches no day with a total is kept and flagged. It counts against no day until one does.
+
+### Days are compared by complaints per carton packed
+
+A day's cartons are counted in proportion to how many of its calls could have come in so far, or
+else every recent day would look good.
+
+- **Proved:** each run that the search returns has more complaints per carton than the days outside
+  the runs. That holds because it's checked on every call. So if all days have the same rate, none
+  is blamed, however busy it was.
+- **Only tested:** the counts of cartons that the search is given, that it finds a real fault, and
+  whether a run is "likely bad" or just "worth a look".
+
+### Batches too recent to have been opened are never declared clean
+
+- **Proved:** no day is clean until the delay has been learned from 20 calls, the day is at least
+  14 days old, and nine calls in ten would be in by the slow curve that it's given.
+- **Only tested:** learning that curve, which is the slowest that plausibly explains the log.
+
+"Clean" means no more complaints per carton than chance would explain, given that part's usual rate.
+A day also isn't clean if most of its calls would have come before the first one in the log, or if
+fewer than ten days have been heard from.
+
+### The estimates, and what's shown
+
+It's proved that the forecast is never more than the cartons packed. The rest is only tested, and so
+is all that the page draws, saves and imports. The tests run 100 made-up factories for each case:
+
+| Case | What the tests demand |
+|-|-|
+| No fault, but a rush of work | At most 1 is called likely bad, and at most 5 worth a look |
+| One week with 15 times the usual rate | At least 85 have both ends found to within three days |
+| One week with 20 times the usual rate | The range for spares holds the true number in 70 to 92 |
+
+## What it takes for granted
+
+- One call asks for one spare, and every call is logged from the first one on. A week in which
+  nobody keeps the log looks like a quiet week.
+- All products share one delay, which is roughly log-normal and doesn't change with the season.
+- Ordinary days share one rate. A line that's erratic will raise more alarms than the tests' does.
+- The forecast covers cartons that are already packed, and can't foresee a fault that nobody has
+  called about.
+
+Each change works everything out again. With three years and 7,500 calls, that took 0.4 seconds.
+
+## The code
+
+site/src/rules has the rules, with no vars or views. Begin at study.stet. site/src/charts has the
+charts' geometry, site/src/views draws the page, and logbook.stet and viewing.stet hold its state.
+
+It uses Stet's look, data table, tabs, dialog, toasts, combobox, uploads and icons. It leaves these:
+
+- **The data table's grid,** since an entry is corrected in the form that shows where it's traced.
+- **extra/undo,** which restores a whole copy, and so would erase another tab's calls.
+- **extra/zoomable,** which would enlarge the timeline's labels along with its days.
+- **Tooltips,** since a day's bar is too thin to point at, and a finger needs the readout too.

@@ -1,4 +1,5 @@
 import test_tabs { css, open_tab, wait }
+import ./page_helpers { numbers }
 import ./rules/sample
 
 with test_tabs
@@ -58,6 +59,19 @@ test "the last week's bar counts the calls from December 5 to 11" {
 test "the delay that's shown is close to the sample's true one" {
   tab = open_tab("/")
   expect tab.texts(css(".delay strong")) == ["24 days", "48 days"]
+
+  // The curve has a point for each day, whose height is measured from the top.
+  expect tab.texts(css(".marker"))[0] == "52% by day 24"
+  expect numbers(tab, ".curve polyline", "points")[2 * 24 + 1].is_near(48.0, 0.5)
+}
+
+test "a bad day's bar shows the calls that are still to come" {
+  tab = open_tab("/")
+
+  // November 5 is the 92nd weekday. With 18% of its calls to come at 78 in 1,000, it gains 14.
+  logged = numbers(tab, ".rates g:nth-of-type(92) .logged", "height")[0]
+  expected = numbers(tab, ".rates g:nth-of-type(92) .expected", "height")[0]
+  expect tab.texts(css(".gridline")) == ["100", "50"] and (expected - logged).is_near(14.0, 0.5)
 }
 
 test "looking back shows only what was known then" {

@@ -36,3 +36,10 @@ pub fn import_csv(tab: BrowserTab, text: Str) {
   tab.add_file("sheet.csv", "text/csv", text.bytes)
   tab.drop_files(css(".drop-zone"), ["sheet.csv"])
 }
+
+// The numbers in one of a drawing's attributes, such as the points of a line.
+pub fn numbers(tab: BrowserTab, selector: Str, attribute: Str) -> List<F64> {
+  var text = tab.attribute(css(selector), attribute) else panic("there's no such attribute")
+  for separator in ["M", "C", ",", "%", ";"] { text = text.replace(separator, " ") }
+  text.words().list().filter_map(word => word.to_float())
+}

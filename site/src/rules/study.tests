@@ -76,3 +76,13 @@ test "a product with no packing totals has calls but no days" {
   study = Study([call(5, "")], [], known_delay(), Period { first: day(5), last: day(9) })
   expect study.untraced_count() == 1 and study.verdict() == :unknown
 }
+
+test "codes that only lean toward a suspect day aren't the evidence that names it" {
+  study = study_of(ordinary_calls() + calls_about(42, 4) + List.filled(3, call(60, "2602??")))
+  expect study.days[42].complaints > 5 * whole and study.days[42].verdict == :suspect
+}
+
+test "unopened days just after a bad one are suspect" {
+  study = study_of(ordinary_calls() + calls_about(97, 3, wait: 2))
+  expect study.days[97..].map(it => it.verdict) == [:bad, :suspect, :suspect]
+}

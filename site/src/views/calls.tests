@@ -23,6 +23,16 @@ test "a smudged code is previewed over just the days that it fits, and logged as
     == ["Mar 1, 2027 | Desk | Hinge | 27020? | Feb 3 or 1 more | Too little to go on"]
 }
 
+test "a preview of many days accounts for those that it doesn't list" {
+  tab = with_three_totals()
+  tab.click("Packing")
+  add_total(tab, "Desk", "2027-02-05", "100")
+  add_total(tab, "Desk", "2027-03-01", "1")
+  tab.click("Calls")
+  fill_call(tab, "Desk", "Hinge", "")
+  expect tab.count(css(".preview li")) == 4 and tab.is_visible("0% is left for the other 1.")
+}
+
 test "pressing the button twice logs one call" {
   tab = with_three_totals()
   fill_call(tab, "Desk", "Hinge", "270215")

@@ -1,7 +1,7 @@
 // These tests read back a log that's small enough to work out by hand. Today is March 1, 2027.
 import test_tabs { BrowserTab, css }
 import time
-import ../page_helpers { import_csv, open_own_log }
+import ../page_helpers { import_csv, numbers, open_own_log }
 
 with test_tabs
 
@@ -57,11 +57,8 @@ test "the words and the figures are those worked out by hand" {
   expect tab.texts(css(".part .standing")) == ["Likely bad", "Nothing so far"]
 }
 
-fn heights(tab: BrowserTab, selector: Str) -> List<Int> {
-  List.filled_by(tab.count(css(selector)), at => {
-    text = tab.attribute(css(":nth-child({at + 1} of g) > rect.logged"), "height") else ""
-    (text.to_float() else -1.0).round().to_int_clamped()
-  })
+fn rate_bar(tab: BrowserTab, day: Int) -> F64 {
+  numbers(tab, ".rates g:nth-of-type({day}) .logged", "height")[0]
 }
 
 test "the bars are complaints per carton, and yesterday's cartons aren't called clean" {
@@ -69,10 +66,38 @@ test "the bars are complaints per carton, and yesterday's cartons aren't called 
 
   // The axis goes to 200, so 100 in 1,000 is half of it, and 1 in 200 is a fortieth.
   expect tab.texts(css(".gridline")) == ["200", "100"]
-  expect heights(tab, ".rates .logged")[10..18] == [3, 3, 0, 0, 50, 50, 0, 0]
+  expect List.filled_by(8, at => rate_bar(tab, 11 + at).round())
+    == [3.0, 3.0, 0.0, 0.0, 50.0, 50.0, 0.0, 0.0]
+
+  // The two smudged calls aren't split quite evenly, since their waits would differ.
+  expect (rate_bar(tab, 15) + rate_bar(tab, 16)).is_near(100.0, 1e-6)
   expect tab.count(css(".timeline .verdicts .verdict-clean")) == 28
   expect tab.count(css(".timeline .verdicts .verdict-too_recent")) == 1
   expect tab.count(css(".calls .uncertain")) == 3
+}
+
+test "cartons, threads and shading are drawn where their days are" {
+  tab = open_findings()
+  expect numbers(tab, ".cartons rect:nth-of-type(1)", "height") == [5.0]
+  expect numbers(tab, ".cartons rect:nth-of-type(15)", "height") == [2.5]
+
+  // Of the 366 days shown, March 15 is the 15th, April 4 the 35th and yesterday the 365th.
+  tab.press_in(css(".plot"), "right")
+  thread = numbers(tab, ".lit path:nth-of-type(1)", "d")
+  expect thread[0].is_near(14.5 / 3.66, 0.01) and thread[6].is_near(34.5 / 3.66, 0.01)
+  expect numbers(tab, ".unopened", "style")[0].is_near(364.0 / 3.66, 0.01)
+}
+
+test "a stretch that reaches the last packing day may still be going on" {
+  tab = open_findings()
+  expect tab.has_text(css(".weeks p"), ", 0 of them from the days that stand out.")
+  tab.click("Calls")
+  import_csv(tab, "date,product,part,code\n" + "2027-03-01,Desk,Hinge,270228\n".repeat(5))
+  tab.click("Findings")
+  expect tab.texts(css(".summary h2")) == ["Likely bad stretch: Feb 28, 2027"]
+  accounts = tab.texts(css(".account"))
+  expect accounts[0].ends_with("It may still be going on, so check the line.")
+  expect accounts[1].starts_with("Likely bad stretch: Mar 15 to Mar 17, 2026.")
 }
 
 test "the readout gives a day's own figures, and lights its threads" {

@@ -79,7 +79,7 @@ is all that the page draws, saves and imports. The tests run 100 made-up factori
 - All products share one delay, which is roughly log-normal and doesn't change with the season.
 - Ordinary days share one rate. A line that's erratic will raise more alarms than the tests' does.
 - The forecast covers cartons that are already packed, and can't foresee a fault that nobody has
-  called about.
+  called about. There's none in a log's first week.
 
 Each change works everything out again. With three years and 7,500 calls, that took 0.4 seconds.
 

@@ -44,7 +44,7 @@ test "the range for spares holds the true number about eight times in ten" {
   for seed in 0..trials {
     whole_log = desks([fault], [], seed)
     still_to_come = whole_log.calls.count(call => call.received > today)
-    spares = Report(whole_log, today).findings[0].spares
+    spares = Report(whole_log, today).findings[0].spares else panic("the log is months old")
     if spares.low <= still_to_come <= spares.high { held += 1 }
     forecast_total += spares.likely
     true_total += still_to_come

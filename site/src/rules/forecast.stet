@@ -11,6 +11,13 @@ const range_deviations = 1.2816
 pub data Forecast { likely: Int, low: Int, high: Int, from_stretches: Int }
   where 0 <= low <= likely <= high
 
+// A log begins with a call, so its first days would suggest that one comes every day.
+pub const least_days_logged = 7
+
+pub fn is_possible(study: Study, period: Period) -> Bool {
+  not study.days.is_empty() and days_between(period.first, period.last) >= least_days_logged
+}
+
 // Days that share one rate, and the complaints that it rests on.
 data Group { days: List<Day>, complaints: F64 }
 

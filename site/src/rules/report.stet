@@ -8,7 +8,7 @@ import ./study { Study }
 // One part of one product. Each is studied by itself, since a bin that runs out spoils only one.
 pub data Subject { product: Text, part: Text }
 
-pub data Finding { subject: Subject, study: Study, spares: Forecast }
+pub data Finding { subject: Subject, study: Study, spares: Forecast? }
 
 // The most urgent finding comes first. The delay is learned once, from the calls about every part.
 pub data Report { period: Period, delay: Delay, findings: List<Finding> }
@@ -23,7 +23,7 @@ pub fn Report.new(whole_log: Log, today: Date) -> Report {
     findings.push(Finding.of(subject, calls, log.batches_of(subject.product), learned, period))
   }
 
-  findings.sort_by(finding => (Int(finding.study.verdict()), -finding.spares.likely))
+  findings.sort_by(finding => (Int(finding.study.verdict()), -(finding.spares?.likely else 0)))
   Report { period, delay: learned, findings }
 }
 
@@ -35,7 +35,9 @@ fn Finding.of(
   period: Period,
 ) -> Finding {
   studied = Study(calls, batches, learned, period)
-  Finding { subject, study: studied, spares: forecast.spares(studied, learned, period) }
+  can_forecast = forecast.is_possible(studied, period)
+  spares = if can_forecast { forecast.spares(studied, learned, period) } else { none }
+  Finding { subject, study: studied, spares }
 }
 
 // A part that a report doesn't list, since nobody had asked for it yet.

@@ -19,7 +19,7 @@ fn log_call(call: Call) {
   logbook.change(
     [],
     [:call(Call { ..call, id: logbook.new_call_id() })],
-    "Logged {call.part} for {call.product}.",
+    "Logged {call.part} for {call.product}, with code {call.code}.",
   )
   @new_call = CallDraft { received: @new_call.received }
   focus_field("new-call", :product)

@@ -70,7 +70,9 @@ view PartButton(finding: Finding) {
       on.click={viewing.choose(finding.subject)}
     >
       <strong>{finding.subject.part}</strong>
-      <span class="to-come">"{finding.spares.likely} to come"</span>
+      <span class="to-come">
+        if finding.spares is some(spares) { "{spares.likely} to come" }
+      </span>
       <small>{finding.subject.product}</small>
       <small class="standing">
         if @verdict == :clean { "Nothing so far" } else { {@verdict.label} }

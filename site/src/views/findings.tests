@@ -128,3 +128,14 @@ test "calls with no totals, or too few to learn from, give no verdict" {
   expect tab.texts(css(".summary h2")) == ["Too early to say"]
   expect tab.has_text(css(".spares"), "A rough guess") and tab.count(css(".verdict-clean")) == 0
 }
+
+test "a log's first week gives no forecast" {
+  (first_call, has_forecast) = each(("2027-02-23", false), ("2027-02-22", true))
+  tab = open_own_log("Calls")
+  import_csv(tab, "date,product,cartons\n2027-02-10,Desk,80")
+  import_csv(tab, "date,product,part,code\n{first_call},Desk,Hinge,270210")
+  tab.click("Findings")
+  expect (tab.texts(css(".spares dd")) != ["–"]) == has_forecast
+  expect tab.count(css(".weeks .ahead")) == (if has_forecast { 8 } else { 0 })
+  expect tab.has_text(css(".part"), "to come") == has_forecast
+}

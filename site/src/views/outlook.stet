@@ -1,6 +1,7 @@
 // The two small charts: the calls to come, and the delay that the forecast rests on.
 import ../charts/weeks { Week }
 import ../rules/delay { Curve, Delay, calls_to_learn }
+import ../rules/forecast { least_days_logged }
 import ../rules/report { Finding, Report }
 import ../rules/verdict
 import ./wording { short_date }
@@ -13,18 +14,23 @@ pub view Outlook(finding: Finding, report: Report) {
 }
 
 view WeeksChart(finding: Finding, report: Report) {
-  live shown = weeks.around_today(finding.study, report.delay.usual, report.period)
+  live all = weeks.around_today(finding.study, report.delay.usual, report.period)
+  live shown = @all.filter(week => not week.is_ahead or finding.spares is not none)
   live most = max(@shown.map(rounded_calls).max() else 0, 1)
 
   <section class="panel weeks">
     <h3>"Requests by the week"</h3>
     <p>
-      "Cartons that are already packed should bring about "
-      <strong>{finding.spares.likely.with_noun("more request", "more requests")}</strong>
-      if not finding.study.stretches.is_empty() {
-        ", {finding.spares.from_stretches} of them from the days that stand out"
+      if finding.spares is some(spares) {
+        "Cartons that are already packed should bring about "
+        <strong>{spares.likely.with_noun("more request", "more requests")}</strong>
+        if not finding.study.stretches.is_empty() {
+          ", {spares.from_stretches} of them from the days that stand out"
+        }
+        "."
+      } else {
+        "A forecast needs packing totals, and a log that goes back {days(least_days_logged)}."
       }
-      "."
     </p>
     <ol>
       for week in @shown {

@@ -78,20 +78,19 @@ fn quiet_account(study: Study, report: Report) -> Text {
 
 view Figures(finding: Finding, report: Report) {
   live study = finding.study
-  live spares = finding.spares
   live unsettled = @study.days.filter(day => day.verdict is :too_recent | :unknown)
 
   <dl class="figures">
     <div class="spares">
       <dt>"Spares still to be requested"</dt>
-      if @study.days.is_empty() {
-        <dd>"–"</dd>
-      } else {
-        <dd>{locale.number(@spares.likely)}</dd>
+      if finding.spares is some(spares) {
+        <dd>{locale.number(spares.likely)}</dd>
         <dd>
           if report.delay.is_learned() { "Probably " } else { "A rough guess: " }
-          "{locale.number(@spares.low)} to {locale.number(@spares.high)}"
+          "{locale.number(spares.low)} to {locale.number(spares.high)}"
         </dd>
+      } else {
+        <dd>"–"</dd>
       }
     </div>
     <div class="rate">

@@ -63,7 +63,7 @@ fewer than ten days have been heard from.
 
 ### The estimates, and what's shown
 
-It's proved that the forecast is never more than the cartons packed. The rest is only tested, and so
+The forecast is capped at the cartons packed, and that's proved. The rest is only tested, and so
 is all that the page draws, saves and imports. The tests run 100 made-up factories for each case:
 
 | Case | What the tests demand |

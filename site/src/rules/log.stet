@@ -92,8 +92,10 @@ pub fn Log.batches_of(self, product: Str) -> List<Batch> {
 
 // Whether the carton that a call is about could have been in this batch.
 pub fn Call.could_be_from(self, batch: Batch) -> Bool {
-  claim if result { batch.product == @product and @code.fits(batch.packed) }
   claim if batch.packed > @received { not result }
+  claim if batch.packed <= @received {
+    result == (batch.product == @product and @code.fits(batch.packed))
+  }
 
   batch.packed <= @received and @code.fits(batch.packed) and batch.product == @product
 }

@@ -39,7 +39,7 @@ pub fn Study.new(calls: [Call], batches: [Batch], delay: Delay, period: Period) 
   claim every day in result.days {
     age = days_between(day.batch.packed, period.last)
     if day.verdict == :clean {
-      delay.is_learned() and age >= 14 and age >= delay.slow.days_until(90)
+      delay.learned_from >= 20 and age >= 14 and age >= delay.slow.days_until(90)
     }
   }
 

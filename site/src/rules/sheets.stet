@@ -58,7 +58,8 @@ fn Row.refusal(self, problem: Problem) -> BadSheet {
 }
 
 fn rows_of(text: Str) -> (List<Text>, List<Row>) fails csv.ParseError {
-  separator = csv.guess_separator(text)
+  // Only the headings decide, since a note may be full of another separator.
+  separator = csv.guess_separator(text.trim().cut('\n').0)
   repaired = csv.repair(text, separator)
   var reader = csv.named_reader(repaired, separator), rows = List<Row>()
   reader.rename_columns(name => name.trim().lower_ascii())

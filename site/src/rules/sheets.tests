@@ -13,6 +13,11 @@ test "exported calls are read back, whatever their note says" (note: Text) {
   expect read(write_calls(calls), today) == :calls(calls)
 }
 
+test "semicolons in a note aren't taken for the file's separator" {
+  calls: List<Call> = [Call { ..call(9, "260102"), id: "", note: ";\n;\n;a" }]
+  expect read(write_calls(calls), today) == :calls(calls)
+}
+
 test "a spreadsheet's own layout is understood" {
   text = "Cartons;Shift; Date ;PRODUCT\r\n40;early;2026-01-02;Desk\r\n0;;2026-01-03;Desk\r\n;;;\r\n"
   expect read(text, today) == :batches([batch(1, 40)])

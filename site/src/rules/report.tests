@@ -1,4 +1,6 @@
-import ./helpers { batch, call, calls_about, day, ordinary_calls, steady_batches }
+import ./helpers { batch, call, calls_about, date, day, ordinary_calls, steady_batches }
+import ./verdict { Verdict }
+import ./worked_logs { beds, beds_and_desks, july_24 }
 
 fn busy_log() -> Log {
   dowels = calls_about(40, 25, part: "Dowel")
@@ -40,4 +42,40 @@ test "any log gives a report in which each call counts once" (
   pieces = report.findings.sum(it => it.study.days.sum(judged => judged.complaints))
   expect pieces + report.untraced_count() * 1_000_000
     == calls.count(it => it.received <= day(today)) * 1_000_000
+}
+
+fn hinges_of(product: Str, log: Log, today: Date = july_24) -> Finding {
+  Report(log, today).finding_for(Subject { product, part: "Hinge" }) else panic("nobody has called")
+}
+
+fn verdict_on(packed: Str, finding: Finding) -> Verdict? {
+  finding.study.days.first_where(it => it.batch.packed == date(packed))?.verdict
+}
+
+fn last_clean_day(finding: Finding) -> Date {
+  finding.study.days.last_where(it => it.verdict == :clean)?.batch.packed else panic("none is")
+}
+
+test "a slow seller isn't cleared, or given too few spares, because beds sell quickly" {
+  desks = hinges_of("Desk", beds_and_desks())
+  expect last_clean_day(desks) <= date("2026-04-10")
+  expect verdict_on("2026-02-02", desks) == :clean
+
+  expect beds_and_desks().calls.count(it => it.product == "Desk" and it.received > july_24) == 23
+  spares = desks.spares else panic("the log is months old")
+  expect 17 <= spares.likely <= 30 and spares.low <= 23 <= spares.high
+}
+
+test "a slow seller with only 12 calls waits until nine in ten of them had come" {
+  desks = hinges_of("Desk", beds_and_desks(days_apart: 10))
+  expect desks.study.tracing.traces.size == 12
+  expect last_clean_day(desks) == date("2026-04-10")
+}
+
+test "a quick seller is judged as if the slow one weren't in the log" {
+  (beside_desks, alone) = (hinges_of("Bed", beds_and_desks()), hinges_of("Bed", beds()))
+  expect verdict_on("2026-07-01", beside_desks) == :clean
+  expect verdict_on("2026-07-11", beside_desks) == :too_recent
+  expect beside_desks.spares == alone.spares
+  expect beside_desks.study.days.map(it => it.verdict) == alone.study.days.map(it => it.verdict)
 }

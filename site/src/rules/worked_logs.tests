@@ -1,0 +1,37 @@
+// Two logs with no chance in them, so that the calls still to come can be counted. Every product is
+// packed on every day from January 5, 2026, which is day 0 here, to July 24, which is day 200.
+import time { Date }
+import ./helpers { batch, calls_about, day }
+import ./log { Batch, Call, Cartons, Log }
+
+const january_5 = 4
+
+pub const july_24 = day(january_5 + 200)
+
+fn daily(product: Str, cartons: Cartons) -> List<Batch> {
+  List.filled_by(201, packed => batch(january_5 + packed, cartons, product: product))
+}
+
+fn calls_after(waits: [Int], packed: Int, product: Str) -> List<Call> {
+  waits.map(wait => Call { ..calls_about(january_5 + packed, 1, wait: wait)[0], product })
+}
+
+// Beds are opened within three weeks.
+pub fn beds() -> Log {
+  var calls = List<Call>()
+  for packed in 0..=200 {
+    calls += calls_after([8, 9, 10, 11, 12, 12, 13, 14, 16, 18], packed, "Bed")
+  }
+
+  Log(calls, daily("Bed", 1000))
+}
+
+// Desks sit in shops for three months. Only every so many days draws a call about one.
+pub fn beds_and_desks(days_apart: Int = 4) -> Log {
+  var calls = beds().calls
+  for turn in 0..=200 / days_apart {
+    calls += calls_after([[75, 90, 105][turn % 3]], turn * days_apart, "Desk")
+  }
+
+  Log(calls, beds().batches + daily("Desk", 200))
+}

@@ -14,6 +14,8 @@ pub data Period { first: Date, last: Date }
 // A call whose packing day is known for certain.
 pub data Wait { packed: Date, called: Date }
 
+pub fn Wait.days(self) -> Int { days_between(@packed, @called) }
+
 // A log-normal curve. `median` is in days, and `width` is the deviation of the wait's logarithm.
 pub data Curve { median: F64, width: F64 }
 
@@ -95,7 +97,7 @@ fn Evidence.of(waits: [Wait], period: Period) -> Evidence {
   var evidence = Evidence {}
   for wait in waits {
     range = (days_between(wait.packed, period.first), days_between(wait.packed, period.last))
-    evidence.waits.get_or_insert(days_between(wait.packed, wait.called), 0) += 1
+    evidence.waits.get_or_insert(wait.days(), 0) += 1
     evidence.ranges.get_or_insert(range, 0) += 1
   }
 

@@ -116,3 +116,9 @@ pub fn Log.known_waits(self) -> List<Wait> {
     }
   })
 }
+
+// The known waits of one product's calls, about any of its parts.
+pub fn Log.known_waits_of(self, product: Str) -> List<Wait> {
+  calls = @calls.filter(call => call.product == product)
+  Log { calls, batches: @batches_of(product) }.known_waits()
+}

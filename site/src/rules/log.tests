@@ -30,3 +30,16 @@ test "a wait is known only from a whole code that names an earlier batch" {
   ]
   expect Log(calls, [batch(2, 10)]).known_waits() == [Wait { packed: day(2), called: day(20) }]
 }
+
+test "a product's waits come from all of its parts, and from no other product" {
+  calls = [
+    call(20, "260103"),
+    call(21, "260103", part: "Dowel"),
+    call(22, "260103", product: "Bed"),
+    call(23, "26010?"),
+    call(24, "260104"),
+  ]
+  log = Log(calls, [batch(2, 10), batch(2, 10, product: "Bed"), batch(3, 10, product: "Bed")])
+  expect log.known_waits_of("Desk").map(wait => wait.days()) == [18, 19]
+  expect log.known_waits_of("Bed").map(wait => wait.days()) == [20]
+}

@@ -1,5 +1,5 @@
 // Everything that the page has to say about a log on one day.
-import time { Date }
+import time { Date, days_between }
 import ./delay { Delay, Period }
 import ./forecast { Forecast }
 import ./log { Batch, Call, Log }
@@ -14,6 +14,11 @@ pub data Finding { subject: Subject, study: Study, spares: Forecast? }
 pub data Report { period: Period, delay: Delay, findings: List<Finding> }
 
 pub fn Report.new(whole_log: Log, today: Date) -> Report {
+  // No day is clean before its own product's customers have had time, whatever else is in the log.
+  claim every finding in result.findings {
+    clears_only_old_days(finding, whole_log.as_of(today), today)
+  }
+
   log = whole_log.as_of(today)
   period = log.period(today)
   learned = delay.learn(log.known_waits(), period)
@@ -25,6 +30,20 @@ pub fn Report.new(whole_log: Log, today: Date) -> Report {
 
   findings.sort_by(finding => (Int(finding.study.verdict()), -(finding.spares?.likely else 0)))
   Report { period, delay: learned, findings }
+}
+
+spec fn clears_only_old_days(finding: Finding, log: Log, today: Date) -> Bool {
+  own = log.known_waits_of(finding.subject.product)
+  waits = if own.size >= 20 { own } else { log.known_waits() }
+  slow = delay.learn(waits, log.period(today)).slow
+  every day in finding.study.days {
+    age = days_between(day.batch.packed, today)
+    if day.verdict == :clean {
+      waits.size >= 20
+        and age >= slow.days_until(90)
+        and (own.size >= 20 or own.count(wait => wait.days() <= age) * 10 >= own.size * 9)
+    }
+  }
 }
 
 fn Finding.of(

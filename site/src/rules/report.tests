@@ -1,4 +1,6 @@
 import ./helpers { batch, call, calls_about, date, day, ordinary_calls, steady_batches }
+import ./study { Day }
+import ./whereabouts { Place }
 import ./verdict { Verdict }
 import ./worked_logs { beds, beds_and_desks, july_24 }
 
@@ -78,4 +80,41 @@ test "a quick seller is judged as if the slow one weren't in the log" {
   expect verdict_on("2026-07-11", beside_desks) == :too_recent
   expect beside_desks.spares == alone.spares
   expect beside_desks.study.days.map(it => it.verdict) == alone.study.days.map(it => it.verdict)
+}
+
+// 100 cartons a day, and a call about every third day, after each of the waits in turn. Every fifth
+// call is about a dowel, and one more call has a smudged code.
+fn seller(product: Str, count: Int, waits: [Int]) -> Log {
+  var calls = List.filled_by(count, turn => {
+    part = if turn % 5 == 0 { "Dowel" } else { "Hinge" }
+    Call { ..calls_about(3 * turn, 1, wait: waits[turn % waits.size], part: part)[0], product }
+  })
+
+  calls.push(call(70, "260???", product: product))
+  Log(calls, List.filled_by(200, packed => batch(packed, 100, product: product)))
+}
+
+// All that's said of desks: of parts that have calls, of one that has none, and of a call that's
+// being typed. A call on the first day makes every log begin together.
+fn said_of_desks(sellers: [Log]) -> (List<(List<Day>, Forecast?)>, List<Place>) {
+  calls = [call(0, "", product: "Stool")] + sellers.flat_map(it => it.calls)
+  log = Log(calls, sellers.flat_map(it => it.batches))
+  report = Report(log, day(199))
+  var findings = report.findings.filter(it => it.subject.product == "Desk")
+  findings.push(Finding.before_any_call(Subject { product: "Desk", part: "Knob" }, log, report))
+  typed = call(199, "260??1")
+  (findings.map(it => (it.study.days, it.spares)), whereabouts.preview(typed, log, report))
+}
+
+type Waits = List<Days> where 1 <= it.size <= 5
+type Days = Int where 0 <= it <= 120
+type Few = Int where 0 <= it <= 5
+
+test "once a product has 20 whole codes, no other product's calls change what's said of it" (
+  more_than_20: Few,
+  desk_waits: Waits,
+  bed_waits: Waits,
+) {
+  desks = seller("Desk", 20 + more_than_20, desk_waits)
+  expect said_of_desks([desks, seller("Bed", 60, bed_waits)]) == said_of_desks([desks])
 }

@@ -53,9 +53,22 @@ else every recent day would look good.
 
 ### Batches too recent to have been opened are never declared clean
 
-- **Proved:** no day is clean until the delay has been learned from 20 calls, the day is at least
-  14 days old, and nine calls in ten would be in by the slow curve that it's given.
-- **Only tested:** learning that curve, which is the slowest that plausibly explains the log.
+The delay is learned from the traced calls that have whole codes. A product with at least 20 of them,
+about any of its parts, goes by its own delay in everything: sharing out a smudged code, the search,
+the verdicts and the forecast. A product with fewer borrows the whole log's. Looking back counts only
+the calls known by that day.
+
+- **Proved:** no day in the findings is clean until it's at least 14 days old, its product's delay
+  has been learned from 20 calls, and nine calls in ten would be in by that delay's slow curve. With
+  20 such calls of its own, that's the product's own curve, however many calls other products have.
+  With fewer, the day also has to reach the age by which nine in ten of those few had come.
+- **Only tested:** picking out those calls, and learning the slow curve, which is the slowest that
+  plausibly explains them. So is using the product's delay for the shares, the search and the
+  forecast, for the preview of a call, and for a part that has no calls yet.
+
+**A slow product with few calls or none can still be misjudged.** Its first calls are its quickest,
+and with none there's nothing to say that it's slow. So until it has 20, its days may be cleared too
+soon and its forecast may be far too low.
 
 "Clean" means no more complaints per carton than chance would explain, given that part's usual rate.
 A day also isn't clean if most of its calls would have come before the first one in the log, or if
@@ -76,7 +89,7 @@ is all that the page draws, saves and imports. The tests run 100 made-up factori
 
 - One call asks for one spare, and every call is logged from the first one on. A week in which
   nobody keeps the log looks like a quiet week.
-- All products share one delay, which is roughly log-normal and doesn't change with the season.
+- A product's parts share one delay, which is roughly log-normal and doesn't change with the season.
 - Ordinary days share one rate. A line that's erratic will raise more alarms than the tests' does.
 - The forecast covers cartons that are already packed, and can't foresee a fault that nobody has
   called about. There's none in a log's first week.

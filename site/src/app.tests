@@ -16,7 +16,7 @@ test "choosing a part shows its finding" {
   expect tab.texts(css(".summary h2")) == ["Likely bad stretch: Aug 11 to Aug 14, 2026"]
   tab.click("Shelf pin, Birk bookcase")
   expect tab.texts(css(".summary h2")) == ["No bad stretch so far"]
-  expect tab.has_text(css(".account"), "Cartons packed since Oct 26 are too recent to clear.")
+  expect tab.has_text(css(".account"), "Cartons packed since Oct 20 are too recent to clear.")
 }
 
 test "the timeline has a dot for each call, and a red mark for each bad day" {
@@ -56,22 +56,23 @@ test "the last week's bar counts the calls from December 5 to 11" {
 }
 
 // In the made-up factory, half the calls really come within 25 days, and nine in ten within 44.
+// The wardrobe's curve rests on its own 83 whole codes.
 test "the delay that's shown is close to the sample's true one" {
   tab = open_tab("/")
-  expect tab.texts(css(".delay strong")) == ["24 days", "48 days"]
+  expect tab.texts(css(".delay strong")) == ["22 days", "49 days"]
 
   // The curve has a point for each day, whose height is measured from the top.
-  expect tab.texts(css(".marker"))[0] == "52% by day 24"
-  expect numbers(tab, ".curve polyline", "points")[2 * 24 + 1].is_near(48.0, 0.5)
+  expect tab.texts(css(".marker"))[0] == "50% by day 22"
+  expect numbers(tab, ".curve polyline", "points")[2 * 22 + 1].is_near(50.0, 0.5)
 }
 
 test "a bad day's bar shows the calls that are still to come" {
   tab = open_tab("/")
 
-  // November 5 is the 92nd weekday. With 18% of its calls to come at 78 in 1,000, it gains 14.
+  // November 5 is the 92nd weekday. With 13% of its calls to come at 72 in 1,000, it gains 9.6.
   logged = numbers(tab, ".rates g:nth-of-type(92) .logged", "height")[0]
   expected = numbers(tab, ".rates g:nth-of-type(92) .expected", "height")[0]
-  expect tab.texts(css(".gridline")) == ["100", "50"] and (expected - logged).is_near(14.0, 0.5)
+  expect tab.texts(css(".gridline")) == ["100", "50"] and (expected - logged).is_near(9.6, 0.5)
 }
 
 test "looking back shows only what was known then" {

@@ -8,10 +8,16 @@ import ./study { Study }
 // One part of one product. Each is studied by itself, since a bin that runs out spoils only one.
 pub data Subject { product: Text, part: Text }
 
-pub data Finding { subject: Subject, study: Study, spares: Forecast? }
+// `delay` is the one that the product goes by.
+pub data Finding { subject: Subject, delay: Delay, study: Study, spares: Forecast? }
 
-// The most urgent finding comes first. The delay is learned once, from the calls about every part.
-pub data Report { period: Period, delay: Delay, findings: List<Finding> }
+// The most urgent finding comes first. `whole_log_delay` is private, so that nothing is judged by
+// it without asking `delay_for`.
+pub type Report {
+  pub readonly period: Period,
+  pub readonly findings: List<Finding>,
+  whole_log_delay: Delay,
+}
 
 pub fn Report.new(whole_log: Log, today: Date) -> Report {
   // No day is clean before its own product's customers have had time, whatever else is in the log.
@@ -21,17 +27,42 @@ pub fn Report.new(whole_log: Log, today: Date) -> Report {
 
   log = whole_log.as_of(today)
   period = log.period(today)
-  learned = delay.learn(log.known_waits(), period)
+  whole_log_delay = delay.learn(log.known_waits(), period)
 
   var findings = List<Finding>()
   for subject, calls in by_subject(log.calls) {
-    findings.push(Finding.of(subject, calls, log.batches_of(subject.product), learned, period))
+    invariant every finding in findings {
+      own_waits = log.known_waits_of(finding.subject.product)
+      identical(finding.delay, delay.for_product(own_waits, whole_log_delay, period))
+    }
+
+    invariant every finding in findings { clears_only_old_days(finding, log, today) }
+
+    product = subject.product
+    learned = delay_among(findings, product)
+      else delay.for_product(log.known_waits_of(product), whole_log_delay, period)
+    spec own = log.known_waits_of(product)
+    prove identical(learned, delay.for_product(own, whole_log_delay, period))
+    prove if own.size >= 20 { identical(learned.slow, delay.learn(own, period).slow) }
+    findings.push(Finding.of(subject, calls, log.batches_of(product), learned, period))
   }
 
   findings.sort_by(finding => (Int(finding.study.verdict()), -(finding.spares?.likely else 0)))
-  Report { period, delay: learned, findings }
+  Report { period, findings, whole_log_delay }
 }
 
+// A product's parts all go by one delay, so it's only learned for the first of them.
+fn delay_among(findings: [Finding], product: Str) -> Delay? {
+  findings.first_where(finding => finding.subject.product == product)?.delay
+}
+
+// A product that has no finding has no calls, and so no waits of its own.
+pub fn Report.delay_for(self, product: Str) -> Delay {
+  delay_among(@findings, product) else delay.for_product([], @whole_log_delay, @period)
+}
+
+// A product with 20 known waits goes by its own slow curve. One with fewer goes by the whole log's,
+// and also waits for nine in ten of its own.
 spec fn clears_only_old_days(finding: Finding, log: Log, today: Date) -> Bool {
   own = log.known_waits_of(finding.subject.product)
   waits = if own.size >= 20 { own } else { log.known_waits() }
@@ -53,16 +84,19 @@ fn Finding.of(
   learned: Delay,
   period: Period,
 ) -> Finding {
+  claim result.subject == subject and identical(result.delay, learned)
+  claim identical(result.study, Study(calls, batches, learned, period))
+
   studied = Study(calls, batches, learned, period)
   can_forecast = forecast.is_possible(studied, period)
   spares = if can_forecast { forecast.spares(studied, learned, period) } else { none }
-  Finding { subject, study: studied, spares }
+  Finding { subject, delay: learned, study: studied, spares }
 }
 
 // A part that a report doesn't list, since nobody had asked for it yet.
 pub fn Finding.before_any_call(subject: Subject, log: Log, report: Report) -> Finding {
   batches = log.as_of(report.period.last).batches_of(subject.product)
-  Finding.of(subject, [], batches, report.delay, report.period)
+  Finding.of(subject, [], batches, report.delay_for(subject.product), report.period)
 }
 
 fn by_subject(calls: [Call]) -> Map<Subject, List<Call>> {

@@ -60,6 +60,8 @@ fn last_clean_day(finding: Finding) -> Date {
 
 test "a slow seller isn't cleared, or given too few spares, because beds sell quickly" {
   desks = hinges_of("Desk", beds_and_desks())
+  expect desks.delay.source == :own and desks.delay.learned_from == 28
+  expect 80 <= desks.delay.usual.days_until(50) <= 100
   expect last_clean_day(desks) <= date("2026-04-10")
   expect verdict_on("2026-02-02", desks) == :clean
 
@@ -71,15 +73,28 @@ test "a slow seller isn't cleared, or given too few spares, because beds sell qu
 test "a slow seller with only 12 calls waits until nine in ten of them had come" {
   desks = hinges_of("Desk", beds_and_desks(days_apart: 10))
   expect desks.study.tracing.traces.size == 12
+  expect desks.delay.source is :borrowed(_) and desks.delay.learned_from == 1887 + 12
   expect last_clean_day(desks) == date("2026-04-10")
 }
 
 test "a quick seller is judged as if the slow one weren't in the log" {
   (beside_desks, alone) = (hinges_of("Bed", beds_and_desks()), hinges_of("Bed", beds()))
+  expect beside_desks.delay.source == :own and beside_desks.delay.learned_from == 1887
   expect verdict_on("2026-07-01", beside_desks) == :clean
   expect verdict_on("2026-07-11", beside_desks) == :too_recent
   expect beside_desks.spares == alone.spares
   expect beside_desks.study.days.map(it => it.verdict) == alone.study.days.map(it => it.verdict)
+}
+
+test "looking back, a product borrows the delay until the day of its 20th whole code" {
+  log = beds_and_desks()
+  twentieth = log.calls.filter(it => it.product == "Desk")[19].received
+  expect hinges_of("Desk", log, today: twentieth).delay.source == :own
+  eve = twentieth.plus_days(-1) else panic("that's a date")
+  expect hinges_of("Desk", log, today: eve).delay.source is :borrowed(_)
+
+  // By February no desk has been called about, so there's nothing to say that they're slow.
+  expect Report(log, date("2026-02-28")).delay_for("Desk").source == :borrowed([])
 }
 
 // 100 cartons a day, and a call about every third day, after each of the waits in turn. Every fifth

@@ -1,5 +1,5 @@
 // What the page is willing to say about one packing day.
-import ./delay { Delay }
+import ./delay { Delay, days_until_called }
 
 // However quick the customers seem, no carton is taken to have been opened sooner than this.
 pub const least_settling_days = 14
@@ -21,9 +21,14 @@ pub table Verdict | label: Str {
 }
 
 // How old a batch has to be before silence about it means anything. This goes by the slowest curve
-// that's plausible, so it's longer while the delay is uncertain.
+// that's plausible, so it's longer while the delay is uncertain. A borrowed curve may be far too
+// quick, so the product's own calls have to agree.
 pub fn settling_days(delay: Delay) -> Int {
-  max(delay.slow.days_until(settled_percent), least_settling_days)
+  by_curve = max(delay.slow.days_until(settled_percent), least_settling_days)
+  match delay.source {
+    :own => by_curve
+    :borrowed(own_waits) => max(by_curve, days_until_called(own_waits, settled_percent))
+  }
 }
 
 // What the search made of a day.

@@ -29,6 +29,7 @@ pub fn preview(call: Call, log: Log, report: Report) -> List<Place> {
   })
 
   period = Period { ..report.period, first: min(report.period.first, call.received) }
-  studied = Study([spelled] + others, log.batches_of(spelled.product), report.delay, period)
+  learned = report.delay_for(spelled.product)
+  studied = Study([spelled] + others, log.batches_of(spelled.product), learned, period)
   places(studied.tracing.traces[0], studied)
 }

@@ -1,6 +1,5 @@
 // Two logs with no chance in them, so that the calls still to come can be counted. Every product is
 // packed on every day from January 5, 2026, which is day 0 here, to July 24, which is day 200.
-import time { Date }
 import ./helpers { batch, calls_about, day }
 import ./log { Batch, Call, Cartons, Log }
 

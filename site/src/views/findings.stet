@@ -53,7 +53,7 @@ view Case(subject: Subject, report: Report) {
 
   <article>
     <Summary finding={@finding} report={report}/>
-    <TimelineChart study={@finding.study} report={report} latest={@latest} today={logbook.today}/>
+    <TimelineChart finding={@finding} report={report} latest={@latest} today={logbook.today}/>
     <Outlook finding={@finding} report={report}/>
   </article>
 }

@@ -9,12 +9,12 @@ import ./wording { short_date }
 pub view Outlook(finding: Finding, report: Report) {
   <div class="outlook">
     <WeeksChart finding={finding} report={report}/>
-    <DelayChart delay={report.delay}/>
+    <DelayChart delay={finding.delay}/>
   </div>
 }
 
 view WeeksChart(finding: Finding, report: Report) {
-  live all = weeks.around_today(finding.study, report.delay.usual, report.period)
+  live all = weeks.around_today(finding.study, finding.delay.usual, report.period)
   live shown = @all.filter(week => not week.is_ahead or finding.spares is not none)
   live most = max(@shown.map(rounded_calls).max() else 0, 1)
 

@@ -27,10 +27,10 @@ pub view Summary(finding: Finding, report: Report) {
         </p>
       }
     } else {
-      <p class="account">{quiet_account(@study, report)}</p>
+      <p class="account">{quiet_account(finding)}</p>
     }
   </header>
-  <Figures finding={finding} report={report}/>
+  <Figures finding={finding}/>
 }
 
 fn headline(study: Study) -> Text {
@@ -58,12 +58,13 @@ fn account_of(stretch: Stretch, study: Study) -> Text {
   text
 }
 
-fn quiet_account(study: Study, report: Report) -> Text {
+fn quiet_account(finding: Finding) -> Text {
+  study = finding.study
   if study.days.is_empty() {
     "This product has no packing totals yet, so there are no days to trace its calls to."
-  } else if not report.delay.is_learned() {
+  } else if not finding.delay.is_learned() {
     "No day can be called clean until the usual delay is known. That takes {calls_to_learn} "
-      + "traced calls with a whole code, about any part, and there are {report.delay.learned_from}."
+      + "traced calls with a whole code, about any part, and there are {finding.delay.learned_from}."
   } else if study.verdict() == :clean {
     var text = "No run of days has more complaints per carton than chance would explain."
     if study.days.first_where(day => day.verdict == :too_recent) is some(day) {
@@ -76,7 +77,7 @@ fn quiet_account(study: Study, report: Report) -> Text {
   }
 }
 
-view Figures(finding: Finding, report: Report) {
+view Figures(finding: Finding) {
   live study = finding.study
   live unsettled = @study.days.filter(day => day.verdict is :too_recent | :unknown)
 
@@ -86,7 +87,7 @@ view Figures(finding: Finding, report: Report) {
       if finding.spares is some(spares) {
         <dd>{locale.number(spares.likely)}</dd>
         <dd>
-          if report.delay.is_learned() { "Probably " } else { "A rough guess: " }
+          if finding.delay.is_learned() { "Probably " } else { "A rough guess: " }
           "{locale.number(spares.low)} to {locale.number(spares.high)}"
         </dd>
       } else {

@@ -3,25 +3,26 @@ import locale
 import time { Date }
 import ../charts/axes { Calendar }
 import ../charts/timeline { Column }
-import ../rules/report { Report }
+import ../rules/report { Finding, Report }
 import ../rules/study { Day, Study }
 import ../rules/verdict { Verdict }
 import ./lanes { CallLane, CartonLane, RateLane, ThreadLane, VerdictLane }
 import ./wording { cartons, complaints, per_thousand, percent, short_date }
 
-// `latest` is the same study as of `today`. It sets the calendar, which then stays still in a
+// `latest` is the finding's study as of `today`. It sets the calendar, which then stays still in a
 // replay.
-pub view TimelineChart(study: Study, report: Report, latest: Study, today: Date) {
+pub view TimelineChart(finding: Finding, report: Report, latest: Study, today: Date) {
   var is_close_up = false
   var pointed: Size? = none
 
+  live study = finding.study
   live calendar = if @is_close_up {
     timeline.close_calendar(latest, today)
   } else {
     timeline.whole_calendar(latest, today)
   }
 
-  live columns = timeline.columns(study, report.delay.usual, report.period.last, @calendar)
+  live columns = timeline.columns(@study, finding.delay.usual, report.period.last, @calendar)
   live current = @columns.first_where(column => column.index == @pointed)
 
   fn point_at(event: PointerEvent) {
@@ -66,8 +67,8 @@ pub view TimelineChart(study: Study, report: Report, latest: Study, today: Date)
       <CartonLane columns={@columns} calendar={@calendar}/>
       <RateLane columns={@columns} calendar={@calendar}/>
       <VerdictLane columns={@columns} calendar={@calendar}/>
-      <ThreadLane study={study} calendar={@calendar} pointed={@current?.index}/>
-      <CallLane study={study} calendar={@calendar}/>
+      <ThreadLane study={@study} calendar={@calendar} pointed={@current?.index}/>
+      <CallLane study={@study} calendar={@calendar}/>
       if @current is some(column) {
         <div class="cursor" style.left="{@calendar.middle_of(column.day.batch.packed)}%"></div>
       }
@@ -85,7 +86,7 @@ pub view TimelineChart(study: Study, report: Report, latest: Study, today: Date)
         "Point at a day to read it."
       }
     </p>
-    <Legend days={study.days}/>
+    <Legend days={@study.days}/>
   </section>
 }
 

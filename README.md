@@ -55,8 +55,8 @@ else every recent day would look good.
 
 The delay is learned from the traced calls that have whole codes. A product with at least 20 of them,
 about any of its parts, goes by its own delay in everything: sharing out a smudged code, the search,
-the verdicts and the forecast. A product with fewer borrows the whole log's. Looking back counts only
-the calls known by that day.
+the verdicts and the forecast. A product with fewer borrows the whole log's. The page says which it is, and from
+how many calls. Looking back counts only the calls known by that day.
 
 - **Proved:** no day in the findings is clean until it's at least 14 days old, its product's delay
   has been learned from 20 calls, and nine calls in ten would be in by that delay's slow curve. With

@@ -127,6 +127,8 @@ test "calls with no totals, or too few to learn from, give no verdict" {
   tab.click("Findings")
   expect tab.texts(css(".summary h2")) == ["Too early to say"]
   expect tab.has_text(css(".spares"), "A rough guess") and tab.count(css(".verdict-clean")) == 0
+  expect tab.has_text(css(".delay p"), "borrowed from the whole log, and is still mostly a guess.")
+  expect tab.has_text(css(".delay p"), "with a whole code, and there are 1.")
 }
 
 test "a log's first week gives no forecast" {

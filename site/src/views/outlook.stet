@@ -1,4 +1,5 @@
 // The two small charts: the calls to come, and the delay that the forecast rests on.
+import locale
 import ../charts/weeks { Week }
 import ../rules/delay { Curve, Delay, calls_to_learn }
 import ../rules/forecast { least_days_logged }
@@ -9,7 +10,7 @@ import ./wording { short_date }
 pub view Outlook(finding: Finding, report: Report) {
   <div class="outlook">
     <WeeksChart finding={finding} report={report}/>
-    <DelayChart delay={finding.delay}/>
+    <DelayChart product={finding.subject.product} delay={finding.delay}/>
   </div>
 }
 
@@ -58,7 +59,7 @@ view WeeksChart(finding: Finding, report: Report) {
 
 fn rounded_calls(week: Week) -> Int { week.calls.round().to_int_clamped(0) }
 
-view DelayChart(delay: Delay) {
+view DelayChart(product: Str, delay: Delay) {
   live typical = delay.usual.days_until(50)
   live settled = verdict.settling_days(delay)
 
@@ -70,10 +71,11 @@ view DelayChart(delay: Delay) {
     <p>
       if delay.is_learned() {
         "Half call within " <strong>{days(@typical)}</strong> " of packing. No batch is called "
-        "clean until it's " <strong>{days(@settled)}</strong> " old."
+        "clean until it's " <strong>{days(@settled)}</strong> " old. "
+        <span class="source">{source_of(delay, product)}</span>
       } else {
-        "This is still mostly a guess. Learning it takes {calls_to_learn} traced calls with a "
-        "whole code, and there are {delay.learned_from}."
+        "This delay is borrowed from the whole log, and is still mostly a guess. Learning it takes "
+        "{calls_to_learn} traced calls with a whole code, and there are {delay.learned_from}."
       }
     </p>
     <div class="curve">
@@ -95,11 +97,21 @@ view DelayChart(delay: Delay) {
     </div>
     <ul class="legend">
       <li>
-        <i class="swatch logged"></i>"Calls in, learned from {delay.learned_from} whole codes"
+        <i class="swatch logged"></i>
+        "Calls in, learned from {locale.number(delay.learned_from)} whole codes"
       </li>
       <li><i class="swatch coming"></i>"Also plausible"</li>
     </ul>
   </section>
+}
+
+fn source_of(delay: Delay, product: Str) -> Text {
+  calls = "{locale.number(delay.learned_from)} traced calls with a whole code"
+  match delay.source {
+    :own => "This delay is {product}'s own, from {calls}."
+    :borrowed(own_waits) => "This delay is borrowed from the whole log's {calls}. "
+      + "{product} has {own_waits.size}, and needs {calls_to_learn} for its own."
+  }
 }
 
 view Marker(curve: Curve, age: Int, span: Int) {

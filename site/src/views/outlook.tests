@@ -1,0 +1,56 @@
+// These tests read back the logs in rules/worked_logs.tests, on July 24, 2026.
+import clock { FakeClock }
+import test_tabs { BrowserTab, css }
+import ../page_helpers { import_csv, open_own_log }
+import ../rules/log { Log }
+import ../rules/sheets
+import ../rules/worked_logs { beds_and_desks, july_24 }
+
+with test_tabs
+with Clock = FakeClock { ms: 1_784_894_400_000 }
+
+fn open_findings(log: Log) -> BrowserTab {
+  tab = open_own_log("Calls")
+  import_csv(tab, sheets.write_batches(log.batches))
+  import_csv(tab, sheets.write_calls(log.as_of(july_24).calls))
+  tab.click("Findings")
+  tab
+}
+
+test "each product shows the delay that it goes by, as known on the day that's shown" {
+  set_time_limit(120s)
+  tab = open_findings(beds_and_desks())
+  tab.click("Hinge, Desk")
+  expect tab.texts(css(".source"))
+    == ["This delay is Desk's own, from 28 traced calls with a whole code."]
+  expect tab.texts(css(".delay strong")) == ["89 days", "119 days"]
+
+  // March 27 is 119 days old.
+  expect tab.has_text(css(".account"), "Cartons packed since Mar 28 are too recent to clear.")
+  expect tab.texts(css(".spares dd")) == ["23", "Probably 15 to 32"]
+
+  tab.click("Hinge, Bed")
+  expect tab.texts(css(".source"))
+    == ["This delay is Bed's own, from 1,887 traced calls with a whole code."]
+  expect tab.texts(css(".delay strong")) == ["12 days", "17 days"]
+
+  // The slider counts from the first call, on January 13.
+  tab.type("Day shown", "108")
+  expect tab.texts(css(".look-back strong")) == ["May 1, 2026"]
+  expect tab.has_text(css(".source"), "This delay is Bed's own, from 1,047 traced calls")
+  tab.click("Hinge, Desk")
+  expect tab.has_text(css(".source"), "borrowed from the whole log's 1,054 traced calls")
+  expect tab.has_text(css(".source"), "Desk has 7, and needs 20 for its own.")
+}
+
+test "a borrowed delay is shown with the age at which a batch is really cleared" {
+  set_time_limit(120s)
+  tab = open_findings(beds_and_desks(days_apart: 10))
+  tab.click("Hinge, Desk")
+  expect tab.texts(css(".delay p")) == [
+    "Half call within 12 days of packing. No batch is called clean until it's 105 days old. "
+      + "This delay is borrowed from the whole log's 1,899 traced calls with a whole code. "
+      + "Desk has 12, and needs 20 for its own.",
+  ]
+  expect tab.has_text(css(".account"), "Cartons packed since Apr 11 are too recent to clear.")
+}

@@ -2,7 +2,7 @@ import ./helpers { batch, call, calls_about, date, day, ordinary_calls, steady_b
 import ./study { Day }
 import ./whereabouts { Place }
 import ./verdict { Verdict }
-import ./worked_logs { beds, beds_and_desks, july_24 }
+import ./worked_logs { beds, beds_and_desks, july_24, shelves }
 
 fn busy_log() -> Log {
   dowels = calls_about(40, 25, part: "Dowel")
@@ -95,6 +95,24 @@ test "looking back, a product borrows the delay until the day of its 20th whole 
 
   // By February no desk has been called about, so there's nothing to say that they're slow.
   expect Report(log, date("2026-02-28")).delay_for("Desk").source == :borrowed([])
+}
+
+test "the range holds the spares that a fault which hasn't stopped will need" {
+  log = shelves(175, 200)
+  expect log.as_of(july_24).calls.size == 205 and log.calls.size == 205 + 230
+
+  spares = hinges_of("Shelf", log).spares else panic("the log is months old")
+  expect spares.likely == 133 and spares.low == 60
+  expect spares.high >= 230
+}
+
+test "a fault that's long over leaves the range alone" {
+  finding = hinges_of("Shelf", shelves(100, 106))
+  bad = finding.study.days.filter(it => it.verdict == :bad).map(it => it.batch.packed)
+  expect bad == date("2026-04-15").through(date("2026-04-21"))
+
+  spares = finding.spares else panic("the log is months old")
+  expect (spares.likely, spares.low, spares.high) == (30, 23, 38)
 }
 
 // 100 cartons a day, and a call about every third day, after each of the waits in turn. Every fifth

@@ -34,3 +34,18 @@ pub fn beds_and_desks(days_apart: Int = 4) -> Log {
 
   Log(calls, beds().batches + daily("Desk", 200))
 }
+
+// An ordinary day draws one call, after each of the waits in turn. A bad day draws one after each.
+pub fn shelves(first_bad: Int, last_bad: Int) -> Log {
+  waits = [12, 16, 19, 22, 25, 28, 32, 37, 44, 55]
+  var calls = List<Call>()
+  for packed in 0..=200 {
+    if first_bad <= packed <= last_bad {
+      calls += calls_after(waits, packed, "Shelf")
+    } else {
+      calls += calls_after([waits[packed % 10]], packed, "Shelf")
+    }
+  }
+
+  Log(calls, daily("Shelf", 200))
+}

@@ -1,4 +1,6 @@
-import ./helpers { batch, calls_about, day, known_delay }
+import ./helpers { batch, calls_about, day, known_delay, ordinary_calls }
+import ./log
+import ./study { Stretch }
 
 const period = Period { first: day(0), last: day(100) }
 
@@ -47,4 +49,59 @@ test "one very early call doesn't ask for more spares than there are cartons" {
 test "with nothing packed, nothing is to come" {
   study = Study(calls_about(0, 3), [], known_delay(), period)
   expect spares(study, known_delay(), period).high == 0
+}
+
+// A plain model, a day at a time: what will be requested if the line has been as bad as in this
+// stretch ever since it began.
+fn requested_if_going_on(going_on: Stretch, study: Study) -> F64 {
+  var requested = 0.0
+  for at, judged in study.days {
+    like = stretch_at(min(at, going_on.run.first), study)
+    var complaints = if like is none { 0.5 } else { 0.0 }, opened = 0.0
+    for other_at, other in study.days {
+      if stretch_at(other_at, study) != like { continue }
+      complaints += F64(other.complaints) / 1e6
+      opened += F64(other.batch.cartons) * other.heard
+    }
+
+    unopened = 1.0 - known_delay().usual.share_by(days_between(judged.batch.packed, period.last))
+    requested += min(complaints / opened, 1.0) * F64(judged.batch.cartons) * unopened
+  }
+
+  requested
+}
+
+fn stretch_at(at: Int, study: Study) -> Int? { study.stretches.find_where(it => it.run.has(at)) }
+
+fn latest_going_on(study: Study) -> Stretch? {
+  study.stretches.filter(it => it.widest.last == study.days.size - 1).max_by(it => it.run.first)
+}
+
+// For some days in a row, each packing day draws extra calls.
+data Burst { age: Age, days: Length, calls: Length, wait: Age }
+type Age = Int where 0 <= it <= 40
+type Length = Int where 1 <= it <= 6
+type Bursts = List<Burst> where it.size <= 4
+
+// Days 0 to 100 have from 100 to 160 cartons each.
+fn study_with(bursts: [Burst]) -> Study {
+  var calls = ordinary_calls()
+  for burst in bursts {
+    first = 100 - burst.age
+    for packed in first..min(first + burst.days, 101) {
+      calls += calls_about(packed, burst.calls, wait: min(burst.wait, 100 - packed))
+    }
+  }
+
+  batches = List.filled_by(101, packed => batch(packed, log.Cartons(100 + packed % 7 * 10)))
+  Study(calls, batches, known_delay(), period)
+}
+
+test "where a stretch may be going on, the range reaches what would be requested if it is" (
+  bursts: Bursts,
+) {
+  study = study_with(bursts)
+  going_on = latest_going_on(study) else return
+  forecast = spares(study, known_delay(), period)
+  expect F64(forecast.high) >= requested_if_going_on(going_on, study).round()
 }

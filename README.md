@@ -74,6 +74,24 @@ soon and its forecast may be far too low.
 A day also isn't clean if most of its calls would have come before the first one in the log, or if
 fewer than ten days have been heard from.
 
+### Where a stretch may still be going on, the range reaches what would be requested if it is
+
+The calls can't tell whether a fault has stopped. A stretch may still be going on if, at its widest,
+it reaches the last packing day. Then there's also a figure for the spares to come "if it hasn't
+stopped". That's the part's whole forecast, with every carton from the stretch's first day onward
+taken at the stretch's rate. If several may be going on, the latest is used. The top of the range is
+raised to this figure, and the main figure and the bottom don't move.
+
+- **Proved:** a forecast has this figure just when some stretch may still be going on, and the top
+  of its range is at least the figure.
+- **Only tested:** the figure itself, which is compared with a plain model.
+
+**The figure is an estimate, and not a ceiling.** The stretch's rate rests on its first few calls,
+and a fault that's too new to stand out, or that looks as if it has ended, gets no figure. In 100
+factories with ten times the usual rate over their last 26 days, 78 had the figure. The true number
+was still above the range in 32 of those, and in all the other 22. It also leaves out cartons that
+have yet to be packed. A log's first week has no forecast, and so doesn't have this figure either.
+
 ### The estimates, and what's shown
 
 The forecast is capped at the cartons packed, and that's proved. The rest is only tested, and so
@@ -84,6 +102,7 @@ is all that the page draws, saves and imports. The tests run 100 made-up factori
 | No fault, but a rush of work | At most 1 is called likely bad, and at most 5 worth a look |
 | One week with 15 times the usual rate | At least 85 have both ends found to within three days |
 | One week with 20 times the usual rate | The range for spares holds the true number in 70 to 92 |
+| 10 times the usual rate for the last 26 days | At least 75 have a figure for "if it hasn't stopped", and the range reaches the true number in at least 45 |
 
 ## What it takes for granted
 

@@ -53,3 +53,21 @@ test "the range for spares holds the true number about eight times in ten" {
   expect 70 <= held <= 92
   expect (forecast_total - true_total).abs() * 5 <= true_total
 }
+
+test "if a fault hasn't stopped, the figure for that is about right" {
+  fault = Spell { first: day(135), last: today, times: 10.0 }
+  var shown = 0, reached = 0, figure_total = 0, true_total = 0
+  for seed in 0..trials {
+    whole_log = desks([fault], [], seed)
+    still_to_come = whole_log.calls.count(call => call.received > today)
+    spares = Report(whole_log, today).findings[0].spares else panic("the log is months old")
+    figure = spares.if_not_stopped else continue
+    shown += 1
+    if still_to_come <= spares.high { reached += 1 }
+    figure_total += figure
+    true_total += still_to_come
+  }
+
+  expect shown >= 75 and reached >= 45
+  expect (figure_total - true_total).abs() * 4 <= true_total
+}

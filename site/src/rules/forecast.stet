@@ -1,14 +1,15 @@
 // How many spares will still be asked for, from the cartons that have been packed so far.
 import time { Date, days_between }
 import ./delay { Curve, Delay, Period }
-import ./study { Day, Study }
+import ./study { Day, Stretch, Study }
 import ./trace { whole }
 
 // A normal value is within this many deviations of its mean eight times in ten.
 const range_deviations = 1.2816
 
-// The true number should fall from `low` to `high` about eight times in ten.
-pub data Forecast { likely: Int, low: Int, high: Int, from_stretches: Int }
+// The true number should fall from `low` to `high` about eight times in ten. If a stretch may still
+// be going on, `if_not_stopped` is the whole forecast supposing that it is, and `high` reaches it.
+pub data Forecast { likely: Int, low: Int, high: Int, from_stretches: Int, if_not_stopped: Int? }
   where 0 <= low <= likely <= high
 
 // A log begins with a call, so its first days would suggest that one comes every day.
@@ -38,26 +39,60 @@ fn groups_of(study: Study) -> List<Group> {
   groups
 }
 
-// The calls to come from `first_day` to `last_day`, which are counted from today.
-fn Group.calls_between(self, first_day: Int, last_day: Int, curve: Curve, period: Period) -> F64 {
-  var opened = 0.0, opening = 0.0
+// Complaints per carton. An early call can suggest a huge rate, but a carton can't lack the same
+// part twice.
+fn Group.rate(self, curve: Curve, period: Period) -> F64 {
+  var opened = 0.0
   for day in @days {
-    age = days_between(day.batch.packed, period.last)
     opened += F64(day.batch.cartons) * curve.share_during(day.batch.packed, period)
-    opening += F64(day.batch.cartons) * curve.share_between(age + first_day, age + last_day)
   }
 
-  // An early call can suggest a huge rate, but a carton can't lack the same part twice.
-  if @days.is_empty() { 0.0 } else { min(@complaints / opened, 1.0) * opening }
+  if @days.is_empty() { 0.0 } else { min(@complaints / opened, 1.0) }
+}
+
+// The cartons to be heard from between `first_day` and `last_day`, which are counted from today.
+fn opening(days: [Day], first_day: Int, last_day: Int, curve: Curve, period: Period) -> F64 {
+  var cartons = 0.0
+  for day in days {
+    age = days_between(day.batch.packed, period.last)
+    cartons += F64(day.batch.cartons) * curve.share_between(age + first_day, age + last_day)
+  }
+
+  cartons
+}
+
+fn unopened(days: [Day], curve: Curve, period: Period) -> F64 {
+  opening(days, 1, 100 * 365, curve, period)
+}
+
+fn Group.calls_between(self, first_day: Int, last_day: Int, curve: Curve, period: Period) -> F64 {
+  @rate(curve, period) * opening(@days, first_day, last_day, curve, period)
 }
 
 fn Group.calls_to_come(self, curve: Curve, period: Period) -> F64 {
-  @calls_between(1, 100 * 365, curve, period)
+  @rate(curve, period) * unopened(@days, curve, period)
+}
+
+// Every day from the stretch's first is taken at its rate, and the days before keep their own.
+fn calls_if_going_on(stretch: Stretch, study: Study, curve: Curve, period: Period) -> F64 {
+  since = study.days[stretch.run.first..]
+  rate = Group.of(study.days_in(stretch.run)).rate(curve, period)
+  var calls = rate * unopened(since, curve, period)
+  for group in groups_of(study) {
+    earlier = group.days.filter(day => day.batch.packed < since[0].batch.packed)
+    calls += group.rate(curve, period) * unopened(earlier, curve, period)
+  }
+
+  calls
 }
 
 pub fn spares(study: Study, delay: Delay, period: Period) -> Forecast {
   claim result.high <= study.days.sum(day => day.batch.cartons)
   claim result.from_stretches <= result.likely
+
+  // Wherever a stretch may still be going on, there's a figure for that, and the range reaches it.
+  claim (result.if_not_stopped is not none) == study.stretches.any(it => study.may_be_going_on(it))
+  claim if result.if_not_stopped is some(figure) { figure <= result.high }
 
   var mean = 0.0, from_stretches = 0.0, rate_variance = 0.0, delay_deviation = 0.0
   for at, group in groups_of(study) {
@@ -76,11 +111,17 @@ pub fn spares(study: Study, delay: Delay, period: Period) -> Forecast {
     mean + rate_variance + delay_deviation.powi(2) + ends_variance(study, delay.usual, period)
   cartons = study.days.sum(day => day.batch.cartons)
   likely = rounded(mean, 0, cartons)
+  high = rounded(quantile(mean, variance, range_deviations), likely, cartons)
+  if_not_stopped = study.latest_going_on().map(stretch => {
+    rounded(calls_if_going_on(stretch, study, delay.usual, period), 0, cartons)
+  })
+
   Forecast {
     likely,
     low: rounded(quantile(mean, variance, -range_deviations), 0, likely),
-    high: rounded(quantile(mean, variance, range_deviations), likely, cartons),
+    high: max(high, if_not_stopped else 0),
     from_stretches: rounded(from_stretches, 0, likely),
+    if_not_stopped,
   }
 }
 

@@ -14,7 +14,8 @@ test "a batch whose calls are half in will bring as many again" {
   // 49.6% of its calls are in, so 50.8 are to come. The old batch adds 0.2. The variance is
   // 51.0 + 50.8² / 50, and 1.28 deviations are 13.
   forecast = spares(half_heard(), known_delay(), period)
-  expect forecast == Forecast { likely: 51, low: 39, high: 64, from_stretches: 51 }
+  expect forecast
+    == Forecast { likely: 51, low: 39, high: 64, from_stretches: 51, if_not_stopped: 51 }
 }
 
 test "cartons that nobody has opened are expected to bring calls at the usual rate" {
@@ -101,7 +102,23 @@ test "where a stretch may be going on, the range reaches what would be requested
   bursts: Bursts,
 ) {
   study = study_with(bursts)
-  going_on = latest_going_on(study) else return
   forecast = spares(study, known_delay(), period)
-  expect F64(forecast.high) >= requested_if_going_on(going_on, study).round()
+  going_on = latest_going_on(study) else {
+    expect forecast.if_not_stopped is none
+    return
+  }
+
+  requested = requested_if_going_on(going_on, study).round()
+  expect F64(forecast.high) >= requested
+  expect forecast.if_not_stopped == requested.to_int()
+}
+
+test "of two stretches that may be going on, the later is used" {
+  older = Burst { age: 8, days: 1, calls: 2, wait: 8 }
+  study = study_with([older, Burst { age: 1, days: 1, calls: 2, wait: 1 }])
+  expect study.stretches.map(it => (it.run.first, it.widest.last)) == [(99, 100), (92, 100)]
+
+  figures = study.stretches.map(it => requested_if_going_on(it, study).round().to_int())
+  expect figures[0] != figures[1]
+  expect spares(study, known_delay(), period).if_not_stopped == figures[0]
 }

@@ -104,6 +104,7 @@ test "the range holds the spares that a fault which hasn't stopped will need" {
   spares = hinges_of("Shelf", log).spares else panic("the log is months old")
   expect spares.likely == 133 and spares.low == 60
   expect spares.high >= 230
+  expect spares.if_not_stopped is some(figure) and 200 <= figure <= 300 and figure <= spares.high
 }
 
 test "a fault that's long over leaves the range alone" {
@@ -112,7 +113,7 @@ test "a fault that's long over leaves the range alone" {
   expect bad == date("2026-04-15").through(date("2026-04-21"))
 
   spares = finding.spares else panic("the log is months old")
-  expect (spares.likely, spares.low, spares.high) == (30, 23, 38)
+  expect (spares.likely, spares.low, spares.high) == (30, 23, 38) and spares.if_not_stopped is none
 }
 
 // 100 cartons a day, and a call about every third day, after each of the waits in turn. Every fifth

@@ -158,6 +158,22 @@ fn alarm_on(day: Int, stretches: [Stretch]) -> Alarm {
 
 pub fn Study.days_in(self, run: Run) -> [Day] { @days[run.first..run.last + 1] }
 
+// The calls can't show that a stretch has stopped if it could reach the last packing day.
+pub fn Study.may_be_going_on(self, stretch: Stretch) -> Bool {
+  stretch.widest.last == @days.size - 1
+}
+
+pub fn Study.latest_going_on(self) -> Stretch? {
+  claim (result is none) == not @stretches.any(stretch => @may_be_going_on(stretch))
+  claim if result is some(latest) {
+    @may_be_going_on(latest) and every other in @stretches {
+      if @may_be_going_on(other) { other.run.first <= latest.run.first }
+    }
+  }
+
+  @stretches.filter(stretch => @may_be_going_on(stretch)).max_by(stretch => stretch.run.first)
+}
+
 pub fn Study.untraced_count(self) -> Int { @tracing.traces.size - @tracing.traced_count() }
 
 // The worst that's said of any day, or else the best that can be said.

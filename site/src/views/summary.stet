@@ -49,7 +49,7 @@ fn account_of(stretch: Stretch, study: Study) -> Text {
   var text = "The {cartons(packed)} packed then drew {complaints(stretch.tally.complaints)}, "
   text += "where the usual rate would give {decimal(expected)}."
   if not stretch.is_named { text += " That could still be chance." }
-  if stretch.widest.last == study.days.size - 1 {
+  if study.may_be_going_on(stretch) {
     text += " It may still be going on, so check the line."
   } else if stretch.widest != stretch.run {
     text += " At its widest, it ran from {run_dates(study, stretch.widest)}."

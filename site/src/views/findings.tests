@@ -141,3 +141,13 @@ test "a log's first week gives no forecast" {
   expect tab.count(css(".weeks .ahead")) == (if has_forecast { 8 } else { 0 })
   expect tab.has_text(css(".part"), "to come") == has_forecast
 }
+
+test "in the first week, a stretch that may be going on has no figure, and the page says why" {
+  tab = open_own_log("Calls")
+  import_csv(tab, "date,product,cartons\n2027-02-10,Desk,8000\n2027-02-24,Desk,80")
+  import_csv(tab, "date,product,part,code\n" + "2027-02-28,Desk,Hinge,270224\n".repeat(5))
+  tab.click("Findings")
+  expect tab.has_text(css(".account"), "It may still be going on")
+  expect tab.texts(css(".spares dd")) == ["–"]
+  expect tab.has_text(css(".weeks p"), "a log that goes back 7 days")
+}

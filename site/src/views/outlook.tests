@@ -4,7 +4,7 @@ import test_tabs { BrowserTab, css }
 import ../page_helpers { import_csv, open_own_log }
 import ../rules/log { Log }
 import ../rules/sheets
-import ../rules/worked_logs { beds_and_desks, july_24 }
+import ../rules/worked_logs { beds_and_desks, july_24, shelves }
 
 with test_tabs
 with Clock = FakeClock { ms: 1_784_894_400_000 }
@@ -53,4 +53,17 @@ test "a borrowed delay is shown with the age at which a batch is really cleared"
       + "Desk has 12, and needs 20 for its own.",
   ]
   expect tab.has_text(css(".account"), "Cartons packed since Apr 11 are too recent to clear.")
+}
+
+test "a stretch that may still be going on shows the spares to come if it hasn't stopped" {
+  tab = open_findings(shelves(175, 200))
+  expect tab.has_text(css(".account"), "It may still be going on")
+  expect tab.texts(css(".spares dd"))
+    == ["133", "Probably 60 to 249", "249 if it hasn't stopped since Jun 29"]
+}
+
+test "a stretch that's over has no such figure" {
+  tab = open_findings(shelves(100, 106))
+  expect tab.texts(css(".summary h2")) == ["Likely bad stretch: Apr 15 to Apr 21, 2026"]
+  expect tab.texts(css(".spares dd")) == ["30", "Probably 23 to 38"]
 }

@@ -90,6 +90,12 @@ view Figures(finding: Finding) {
           if finding.delay.is_learned() { "Probably " } else { "A rough guess: " }
           "{locale.number(spares.low)} to {locale.number(spares.high)}"
         </dd>
+        if spares.if_not_stopped is some(figure) and @study.latest_going_on() is some(stretch) {
+          began = @study.days[stretch.run.first].batch.packed
+          <dd class="warning">
+            "{locale.number(figure)} if it hasn't stopped since {wording.short_date(began)}"
+          </dd>
+        }
       } else {
         <dd>"–"</dd>
       }

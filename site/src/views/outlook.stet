@@ -63,8 +63,8 @@ view DelayChart(product: Str, delay: Delay) {
   live typical = delay.usual.days_until(50)
   live settled = verdict.settling_days(delay)
 
-  // The axis has four equal parts, each of whole weeks.
-  live span = (@settled + 14).ceil_div(28) * 28
+  // The axis has four equal parts, each of whole weeks. The last is left for a marker's label.
+  live span = (@settled + max(@settled.ceil_div(3), 14)).ceil_div(28) * 28
 
   <section class="panel delay">
     <h3>"How long customers take to call"</h3>

@@ -67,3 +67,11 @@ test "a stretch that's over has no such figure" {
   expect tab.texts(css(".summary h2")) == ["Likely bad stretch: Apr 15 to Apr 21, 2026"]
   expect tab.texts(css(".spares dd")) == ["30", "Probably 23 to 38"]
 }
+
+test "a slow seller's delay fits a phone" {
+  set_time_limit(120s)
+  tab = open_findings(beds_and_desks())
+  tab.click("Hinge, Desk")
+  tab.resize(360, 740)
+  expect not tab.overflows_horizontally(css("html"))
+}

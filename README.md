@@ -84,7 +84,8 @@ raised to this figure, and the main figure and the bottom don't move.
 
 - **Proved:** a forecast has this figure just when some stretch may still be going on, and the top
   of its range is at least the figure.
-- **Only tested:** the figure itself, which is compared with a plain model.
+- **Only tested:** telling whether a stretch may be going on, and the figure itself, which is
+  compared with a plain model.
 
 **The figure is an estimate, and not a ceiling.** The stretch's rate rests on its first few calls,
 and a fault that's too new to stand out, or that looks as if it has ended, gets no figure. In 100
@@ -113,7 +114,8 @@ is all that the page draws, saves and imports. The tests run 100 made-up factori
 - The forecast covers cartons that are already packed, and can't foresee a fault that nobody has
   called about. There's none in a log's first week.
 
-Each change works everything out again. With three years and 7,500 calls, that took 0.4 seconds.
+Each change works everything out again. With three years and 7,500 calls, that took 0.5 seconds for
+3 products, and 0.8 for 30.
 
 ## The code
 

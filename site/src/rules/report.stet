@@ -71,6 +71,7 @@ spec fn clears_only_old_days(finding: Finding, log: Log, today: Date) -> Bool {
     age = days_between(day.batch.packed, today)
     if day.verdict == :clean {
       waits.size >= 20
+        and age >= 14
         and age >= slow.days_until(90)
         and (own.size >= 20 or own.count(wait => wait.days() <= age) * 10 >= own.size * 9)
     }

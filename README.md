@@ -53,10 +53,10 @@ else every recent day would look good.
 
 ### Batches too recent to have been opened are never declared clean
 
-The delay is learned from the traced calls that have whole codes. A product with at least 20 of them,
-about any of its parts, goes by its own delay in everything: sharing out a smudged code, the search,
-the verdicts and the forecast. A product with fewer borrows the whole log's. The page says which it is, and from
-how many calls. Looking back counts only the calls known by that day.
+The delay is learned from the traced calls that have whole codes. A product with at least 20 of
+them, about any of its parts, goes by its own delay in everything: sharing out a smudged code, the
+search, the verdicts and the forecast. A product with fewer borrows the whole log's. The page says
+which it is, and from how many calls. Looking back counts only the calls known by that day.
 
 - **Proved:** no day in the findings is clean until it's at least 14 days old, its product's delay
   has been learned from 20 calls, and nine calls in ten would be in by that delay's slow curve. With
@@ -95,7 +95,7 @@ have yet to be packed. A log's first week has no forecast, and so doesn't have t
 
 ### The estimates, and what's shown
 
-The forecast is capped at the cartons packed, and that's proved. The rest is only tested, and so
+The forecast is capped at the cartons packed, and that's proved. Its accuracy is only tested, and so
 is all that the page draws, saves and imports. The tests run 100 made-up factories for each case:
 
 | Case | What the tests demand |

@@ -105,5 +105,14 @@ pub fn DateCode.fits(self, date: Date) -> Bool {
 
 // The code as it's stamped, before anything has happened to it.
 pub fn DateCode.of(date: Date) -> DateCode {
+  claim every place in 0..code_length { result.marks[place] == :legible(stamp(date)[place]) }
+
   DateCode { marks: stamp(date).map(digit => Mark.legible(digit)) }
+}
+
+pub spec fn DateCode.is_whole(self) -> Bool { @marks.all(mark => mark is :legible(_)) }
+
+// So a whole code can be looked up by a batch's stamp, and no other can.
+pub proof fn only_the_stamp_is_whole_and_fits(code: DateCode, date: Date) {
+  claim (code == DateCode.of(date)) == (code.is_whole() and code.fits(date))
 }

@@ -26,16 +26,47 @@ pub fn Batch.id(self) -> Text { "{@packed} {unicode.name_key(@product)}" }
 
 // Both lists are in order of date, and each name is spelled in one way.
 pub type Log { pub readonly calls: List<Call>, pub readonly batches: List<Batch> }
+  claim every later in 0..@calls.size {
+    every earlier in 0..later { @calls[earlier].received <= @calls[later].received }
+  }
+  claim are_in_order(@batches)
+
+pub spec fn are_in_order(batches: [Batch]) -> Bool {
+  every later in 0..batches.size {
+    every earlier in 0..later { batches[earlier].packed <= batches[later].packed }
+  }
+}
 
 pub fn Log.new(take calls: List<Call>, take batches: List<Batch>) -> Log {
   claim result.calls.size == (old calls).size and result.batches.size == (old batches).size
+
+  // Only the order and the spelling change.
+  claim is_permutation(result.calls.map(call_by_keys), (old calls).map(call_by_keys))
+  claim is_permutation(result.batches.map(batch_by_keys), (old batches).map(batch_by_keys))
+
+  // However the clerk spelled a product, its calls meet its totals.
+  claim every call in result.calls {
+    every batch in result.batches {
+      if unicode.name_key(call.product) == unicode.name_key(batch.product) {
+        call.product == batch.product
+      }
+    }
+  }
 
   calls.sort_by(call => (call.received, call.id[..]))
   batches.sort_by(batch => (batch.packed, batch.product[..]))
 
   var products = Spellings {}, parts = Spellings {}
-  for edit batch in batches { batch.product = products.usual(batch.product) }
-  for edit call in calls {
+  for at, edit batch in batches {
+    invariant every done in batches[..at] { products.has(done.product) }
+
+    batch.product = products.usual(batch.product)
+  }
+
+  for at, edit call in calls {
+    invariant every batch in batches { products.has(batch.product) }
+    invariant every done in calls[..at] { products.has(done.product) }
+
     call.product = products.usual(call.product)
     call.part = parts.usual(call.part)
   }
@@ -43,10 +74,25 @@ pub fn Log.new(take calls: List<Call>, take batches: List<Batch>) -> Log {
   Log { calls, batches }
 }
 
+spec fn call_by_keys(call: Call) -> Call {
+  Call { ..call, product: unicode.name_key(call.product), part: unicode.name_key(call.part) }
+}
+
+spec fn batch_by_keys(batch: Batch) -> Batch {
+  Batch { ..batch, product: unicode.name_key(batch.product) }
+}
+
 // "Hinge" and "hinge" are one part, which goes by whichever spelling came first.
-data Spellings { by_key: Map<Text, Text> = Map() }
+type Spellings { by_key: Map<Text, Text> = Map() }
+  claim every key, name in @by_key { unicode.name_key(name) == key }
+
+spec fn Spellings.has(self, name: Text) -> Bool { @by_key.get(unicode.name_key(name)) == name }
 
 fn Spellings.usual(edit self, name: Str) -> Text {
+  claim unicode.name_key(result) == unicode.name_key(name)
+  claim @has(result)
+  claim every key, other in old @by_key { @by_key.get(key) == other }
+
   @by_key.get_or_insert(unicode.name_key(name), name)
 }
 
@@ -63,6 +109,14 @@ pub fn Log.as_of(self, day: Date) -> Log {
 
 // Nobody is known to have been listening before the first call.
 pub fn Log.period(self, today: Date) -> Period {
+  claim result.last == today
+  claim every call in @calls { result.first <= call.received }
+  claim if @calls.is_empty() {
+    result.first == today
+  } else {
+    @calls.any(call => call.received == result.first)
+  }
+
   Period { first: @calls.first()?.received else today, last: today }
 }
 
@@ -87,6 +141,8 @@ fn distinct(names: [Text]) -> List<Text> {
 }
 
 pub fn Log.batches_of(self, product: Str) -> List<Batch> {
+  claim are_in_order(result)
+
   @batches.filter(batch => batch.product == product)
 }
 
@@ -100,25 +156,60 @@ pub fn Call.could_be_from(self, batch: Batch) -> Bool {
   batch.packed <= @received and @code.fits(batch.packed) and batch.product == @product
 }
 
-// The waits of the calls whose whole code is legible, and names a batch in the log.
-pub fn Log.known_waits(self) -> List<Wait> {
-  var by_stamp = Map<Text, Batch>()
-  for batch in @batches {
-    by_stamp["{DateCode.of(batch.packed)} {batch.product}"] = batch
-  }
+// A call's wait is known if all of its code is legible, and it could be from one of the batches.
+pub spec fn known_wait(call: Call, batches: [Batch]) -> Wait? {
+  if not call.code.is_whole() { return none }
+  batch = try batches.last_where(batch => call.could_be_from(batch))
+  Wait { packed: batch.packed, called: call.received }
+}
 
-  @calls.filter_map(call => {
-    batch = try by_stamp.get("{call.code} {call.product}")
-    if call.could_be_from(batch) {
-      Wait { packed: batch.packed, called: call.received }
-    } else {
-      none
-    }
-  })
+pub fn Log.known_waits(self) -> List<Wait> {
+  claim result == @calls.filter_map(call => known_wait(call, @batches))
+
+  waits_among(@calls, @batches)
 }
 
 // The known waits of one product's calls, about any of its parts.
 pub fn Log.known_waits_of(self, product: Str) -> List<Wait> {
-  calls = @calls.filter(call => call.product == product)
-  Log { calls, batches: @batches_of(product) }.known_waits()
+  claim result
+    == @calls.filter(call => call.product == product).filter_map(call => known_wait(call, @batches))
+
+  waits_among(@calls.filter(call => call.product == product), @batches)
+}
+
+// Looking a call up by its code saves trying every batch.
+fn waits_among(calls: [Call], batches: [Batch]) -> List<Wait> {
+  claim result == calls.filter_map(call => known_wait(call, batches))
+
+  by_label = batches.group_by(label_of)
+  var waits = List<Wait>()
+  for at, call in calls {
+    invariant waits == calls[..at].filter_map(call => known_wait(call, batches))
+
+    proof found_by_label(call, batches)
+    labeled = by_label.get((copy call.code, copy call.product)) else continue
+    batch = labeled.last_where(batch => call.could_be_from(batch)) else continue
+    waits.push(Wait { packed: batch.packed, called: call.received })
+  }
+
+  waits
+}
+
+// What a batch's cartons say on the outside.
+fn label_of(batch: Batch) -> (DateCode, Text) { (DateCode.of(batch.packed), batch.product) }
+
+proof fn found_by_label(call: Call, batches: [Batch]) {
+  claim batches
+      .filter(batch => label_of(batch) == (call.code, call.product))
+      .last_where(batch => call.could_be_from(batch))
+    == if call.code.is_whole() {
+      batches.last_where(batch => call.could_be_from(batch))
+    } else {
+      none
+    }
+
+  if batches.last() is some(last) {
+    date_code.only_the_stamp_is_whole_and_fits(call.code, last.packed)
+    found_by_label(call, batches[..batches.size - 1])
+  }
 }

@@ -2,6 +2,8 @@
 // reads the stamp over the phone, some of it may be torn or smudged.
 import time { Date }
 
+part proofs/date_code
+
 pub const code_length = 6
 
 pub type Digit = Int where 0 <= it <= 9
@@ -19,13 +21,31 @@ pub table Mistake | message: Str {
 }
 
 pub DateCode is Shown, FromText {
-  fn text(self) -> Text { @marks.map(mark_text).join("") }
+  fn text(self) -> Text { marks_text(@marks) }
   fn read(text: Str) -> DateCode? {
     parse(text) catch _ { none }
   }
 }
 
+spec fn written(mark: Mark) -> [u8] {
+  match mark {
+    :legible(digit) => [u8(48 + digit)]
+    :either(one, other) => ['[', u8(48 + one), u8(48 + other), ']']
+    :smudged => ['?']
+  }
+}
+
+fn marks_text(marks: [Mark]) -> Text {
+  claim result.bytes == marks.flat_map(written)
+
+  var text = ""
+  for mark in marks { text += mark_text(mark) }
+  text
+}
+
 fn mark_text(mark: Mark) -> Text {
+  claim result.bytes == written(mark)
+
   match mark {
     :legible(digit) => "{digit}"
     :either(one, other) => "[{one}{other}]"
@@ -35,6 +55,13 @@ fn mark_text(mark: Mark) -> Text {
 
 // Reads a code such as "26 11 0?" or "2611[38]0". A blank one is a stamp that can't be read at all.
 pub fn parse(text: Str) -> DateCode fails Mistake {
+  claim if text.is_blank() {
+    succeeds and result.marks.all(mark => mark == :smudged)
+  } else {
+    succeeds == (marks_in(text) is some(marks) and marks.size == 6)
+      and if succeeds { marks_in(text) == some(result.marks) }
+  }
+
   if text.is_blank() {
     return DateCode { marks: List.filled(code_length, Mark.smudged) }
   }
@@ -47,8 +74,12 @@ pub fn parse(text: Str) -> DateCode fails Mistake {
 
 // Reads any number of marks, so that a code can be shown while it's still being typed.
 pub fn parse_marks(text: Str) -> List<Mark> fails Mistake {
+  claim if succeeds { marks_in(text) == some(result) } else { marks_in(text) is none }
+
   var marks = List<Mark>(), rest = text.bytes
   while not rest.is_empty() {
+    invariant marks_in(text) == preceded(marks, marks_in(rest))
+
     match rest {
       ['[', first, second, ']', ..] => {
         one = digit_of(first) else fail Mistake.bad_choice
@@ -67,6 +98,39 @@ pub fn parse_marks(text: Str) -> List<Mark> fails Mistake {
   }
 
   marks
+}
+
+// What a typed code means, a piece at a time. It's none if any piece means nothing.
+spec fn marks_in(typed: [u8]) -> [Mark]? {
+  first = typed.first() else return some([])
+  if " -/.".bytes.has(first) { return marks_in(typed[1..]) }
+  if "?*_xX".bytes.has(first) { return preceded([:smudged], marks_in(typed[1..])) }
+  if first.is_digit() {
+    return preceded([:legible(first - '0')], marks_in(typed[1..]))
+  }
+
+  if typed.size < 4 or first != '[' or typed[3] != ']' { return none }
+  if not typed[1].is_digit() or not typed[2].is_digit() { return none }
+  preceded([tidied(:either(typed[1] - '0', typed[2] - '0'))], marks_in(typed[4..]))
+}
+
+spec fn preceded(first: [Mark], rest: [Mark]?) -> [Mark]? { first + try rest }
+
+// "A 3 or a 3" is just a 3.
+spec fn tidied(mark: Mark) -> Mark {
+  if mark is :either(one, other) and one == other { :legible(one) } else { mark }
+}
+
+// A code is saved, exported and edited as its text, and comes back from that with the same marks.
+pub proof fn text_reads_back(code: DateCode) {
+  claim parse("{code}").marks == code.marks.map(tidied)
+  claim DateCode.read("{code}") == parse("{code}")
+
+  marks_read_back(code.marks)
+  prove "{code}".bytes == code.marks.flat_map(written)
+  prove marks_in("{code}") == some(code.marks.map(tidied))
+  prove "{code}".size > 0 and not "{code}".bytes[0].is_space()
+  prove not "{code}".is_blank()
 }
 
 fn digit_of(character: u8) -> Digit? { Digit.of(Int(character) - '0') }

@@ -39,3 +39,26 @@ test "a code that's written and read back fits the same dates" (marks: [Mark; 6]
   expect read_back.fits(day) == original.fits(day)
   expect code("{read_back}") == read_back
 }
+
+type Place = digit | smudge | star | choice_first(Digit) | choice_second(Digit)
+type Gap = nothing | space | slash
+
+test "however a carton's stamp is read out, the code fits the day that it was packed" (
+  days_on: u16,
+  places: [(Place, Gap); 6],
+) {
+  day = date("2000-01-01").plus_days(Int(days_on)) else return
+  var typed = ""
+  for at, digit in "{day}"[2..].replace("-", "").chars.list() {
+    typed += ["", " ", "/"][Int(places[at].1)]
+    typed += match places[at].0 {
+      :digit => "{digit}"
+      :smudge => "?"
+      :star => "*"
+      :choice_first(other) => "[{digit}{other}]"
+      :choice_second(other) => "[{other}{digit}]"
+    }
+  }
+
+  expect code(typed).fits(day)
+}

@@ -4,6 +4,8 @@ import unicode
 import ./date_code { DateCode }
 import ./delay { Period, Wait }
 
+part proofs/log
+
 pub const max_cartons = 1_000_000
 
 pub type Cartons = Int where 1 <= it <= max_cartons
@@ -197,19 +199,3 @@ fn waits_among(calls: [Call], batches: [Batch]) -> List<Wait> {
 
 // What a batch's cartons say on the outside.
 fn label_of(batch: Batch) -> (DateCode, Text) { (DateCode.of(batch.packed), batch.product) }
-
-proof fn found_by_label(call: Call, batches: [Batch]) {
-  claim batches
-      .filter(batch => label_of(batch) == (call.code, call.product))
-      .last_where(batch => call.could_be_from(batch))
-    == if call.code.is_whole() {
-      batches.last_where(batch => call.could_be_from(batch))
-    } else {
-      none
-    }
-
-  if batches.last() is some(last) {
-    date_code.only_the_stamp_is_whole_and_fits(call.code, last.packed)
-    found_by_label(call, batches[..batches.size - 1])
-  }
-}

@@ -1,5 +1,6 @@
 // The log as it's stored, with each entry under an id, and changes to it that can be undone.
 import json { Json }
+import unicode
 import ./log { Batch, Call, Log }
 
 pub type Entry = call(Call) | batch(Batch)
@@ -13,11 +14,24 @@ pub fn Entry.id(self) -> Text {
   }
 }
 
+// An entry can only take the place of the same call, or of the same product's total for that day.
+pub proof fn ids_tell_entries_apart(one: Entry, other: Entry) {
+  claim (one.id() == other.id()) == match (one, other) {
+    (:call(first), :call(second)) => first.id == second.id
+    (:batch(first), :batch(second)) => first.packed == second.packed
+      and unicode.name_key(first.product) == unicode.name_key(second.product)
+    else => false
+  }
+}
+
 pub fn entries_of(log: Log) -> List<Entry> {
   log.batches.map(batch => Entry.batch(batch)) + log.calls.map(call => Entry.call(call))
 }
 
 pub fn log_of(stored: Map<Text, Entry>) -> Log {
+  claim result.calls.size == stored.values().count(entry => entry is :call(_))
+  claim result.batches.size == stored.values().count(entry => entry is :batch(_))
+
   var calls = List<Call>(), batches = List<Batch>()
   for _, entry in stored {
     match entry {
@@ -34,9 +48,37 @@ pub data Change { id: Text, before: Entry?, after: Entry? }
 
 // There's one change for each id. An entry that's added takes the place of any that has its id.
 pub fn changes(stored: Map<Text, Entry>, removed: [Entry], added: [Entry]) -> List<Change> {
+  claim every change in result { change.before == stored.get(change.id) }
+  claim every one in result {
+    every other in result { one.id != other.id or one == other }
+  }
+
+  // Nothing is touched but what's named.
+  claim every id: Text {
+    entry_after(stored, result, id) == match added.last_where(entry => entry.id() == id) {
+      some(entry) => some(entry)
+      none => if removed.any(entry => entry.id() == id) { none } else { stored.get(id) }
+    }
+  }
+
   var wanted = Map<Text, Entry?>()
-  for entry in removed { wanted[entry.id()] = none }
-  for entry in added { wanted[entry.id()] = entry }
+  for at, entry in removed {
+    invariant every id: Text { wanted.has(id) == removed[..at].any(it => it.id() == id) }
+    invariant every _, after in wanted { after is none }
+
+    wanted[entry.id()] = none
+  }
+
+  for at, entry in added {
+    invariant every id: Text {
+      wanted.has(id) == (removed.any(it => it.id() == id) or added[..at].any(it => it.id() == id))
+    }
+
+    invariant every id, after in wanted { after == added[..at].last_where(it => it.id() == id) }
+
+    wanted[entry.id()] = entry
+  }
+
   wanted.map((id, after) => Change { id, before: stored.get(id), after })
 }
 
@@ -47,7 +89,32 @@ pub fn undoing(made: [Change], stored: Map<Text, Entry>) -> List<Change> {
     .map(change => Change { id: change.id, before: change.after, after: change.before })
 }
 
+// Whatever has happened since a change, undoing it puts back each entry that's still as the change
+// left it, and touches no other. So if nothing has happened, the log is just as it was.
+pub proof fn undoing_restores(
+  before: Map<Text, Entry>,
+  removed: [Entry],
+  added: [Entry],
+  now: Map<Text, Entry>,
+  id: Text,
+) {
+  made = changes(before, removed, added)
+  is_as_left = now.get(id) == entry_after(before, made, id)
+  claim entry_after(now, undoing(made, now), id)
+    == if is_as_left { before.get(id) } else { now.get(id) }
+}
+
+// What's under an id once some changes have been made.
+spec fn entry_after(stored: Map<Text, Entry>, made: [Change], id: Text) -> Entry? {
+  match made.last_where(change => change.id == id) {
+    some(change) => change.after
+    none => stored.get(id)
+  }
+}
+
 pub fn apply(edit stored: Map<Text, Entry>, made: [Change]) {
+  claim every id: Text { stored.get(id) == entry_after(old stored, made, id) }
+
   for change in made {
     match change.after {
       some(entry) => stored[change.id] = entry

@@ -1,5 +1,5 @@
-import test_tabs { becomes_true, css, open_tab }
-import ../page_helpers { add_total, open_own_log, rows }
+import test_tabs { becomes_true, css, open_tab, wait }
+import ../page_helpers { add_total, import_csv, open_own_log, rows }
 
 with test_tabs
 
@@ -23,6 +23,40 @@ test "a second total for a day gives a warning, replaces the first, and can be u
   expect rows(tab, 3) == ["Mar 3, 2025 | Desk | 90"]
   tab.click("Undo")
   expect rows(tab, 3) == ["Mar 3, 2025 | Desk | 120"]
+}
+
+test "only the latest change can be undone, and only for ten seconds" {
+  tab = open_own_log("Packing")
+  add_total(tab, "Desk", "2025-03-03", "120")
+  wait(5s)
+  add_total(tab, "Desk", "2025-03-04", "90")
+  wait(9s)
+  tab.click("Undo")
+  expect rows(tab, 3) == ["Mar 3, 2025 | Desk | 120"] and not tab.is_visible("Undo")
+
+  add_total(tab, "Desk", "2025-03-05", "70")
+  wait(11s)
+  expect not tab.is_visible("Undo")
+}
+
+test "an undo keeps what another clerk has changed meanwhile, and is saved" {
+  first = open_own_log("Packing")
+  second = open_own_log("Packing")
+  add_total(first, "Desk", "2025-03-03", "10")
+  import_csv(
+    first,
+    "date,product,cartons\n2025-03-03,Desk,11\n2025-03-04,Desk,21\n2025-03-05,Desk,31",
+  )
+  wait(1s)
+  add_total(second, "Desk", "2025-03-04", "22")
+  wait(1s)
+  first.click("Undo")
+  wait(1s)
+  left: List<Text> = ["Mar 4, 2025 | Desk | 22", "Mar 3, 2025 | Desk | 10"]
+  expect rows(first, 3) == left and rows(second, 3) == left
+  first.reload()
+  first.click("Packing")
+  expect rows(first, 3) == left
 }
 
 test "a mistake is explained, and nothing is saved" {

@@ -103,6 +103,17 @@ pub fn find_runs(days: [Tally]) -> List<Run> {
   runs
 }
 
+// Those of some runs that stand out among these days, which may have changed since the search.
+pub fn still_standing(days: [Tally], runs: [Run]) -> List<Run> {
+  var kept: List<Run> = runs
+  while not all_stand_out(days, kept) {
+    rest = outside(days, kept)
+    kept.retain(run => stands_out(days, run, rest))
+  }
+
+  kept
+}
+
 // A day is never blamed for being busy. If every day has the same complaints per carton, no run is
 // found, however the days differ in size.
 pub proof fn even_days_have_no_run(days: [Tally], rate: Tally) {
@@ -138,7 +149,11 @@ proof fn neither_has_more(these: [Tally], others: [Tally], rate: Tally) {
 
 fn all_stand_out(days: [Tally], runs: [Run]) -> Bool {
   rest = outside(days, runs)
-  runs.all(run => run.last < days.size and inside(days, run).is_worse_than(rest))
+  runs.all(run => stands_out(days, run, rest))
+}
+
+fn stands_out(days: [Tally], run: Run, rest: Tally) -> Bool {
+  run.last < days.size and inside(days, run).is_worse_than(rest)
 }
 
 // The best choice of runs among some first days, and the run that it ends with, if any.

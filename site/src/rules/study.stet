@@ -52,9 +52,12 @@ pub fn Study.new(calls: [Call], batches: [Batch], delay: Delay, period: Period) 
 
   heard = batches.map(batch => delay.usual.share_during(batch.packed, period))
   var tracing = Tracing(calls, batches, delay.usual)
-  runs = search(edit tracing, heard)
+  found = search(edit tracing, heard)
   proof trace.counts_matching_calls(tracing.traces, calls, batches)
   counted = tallies(tracing, heard)
+
+  // The codes lean once more after the last search, which can take a run's complaints away.
+  runs = scan.still_standing(counted, found)
   var stretches = runs.map(run => weigh(run, runs, tracing, heard))
   stretches.sort_by(stretch => (not stretch.is_named, -stretch.run.first))
 

@@ -86,3 +86,23 @@ test "unopened days just after a bad one are suspect" {
   study = study_of(ordinary_calls() + calls_about(97, 3, wait: 2))
   expect study.days[97..].map(it => it.verdict) == [:bad, :suspect, :suspect]
 }
+
+// Days in a row from day 0, and calls as (how many, the day they came, the code).
+fn rates_against_usual(cartons: [log.Cartons], heard: [(Int, Int, Str)], today: Int) -> List<F64> {
+  batches = List.filled_by(cartons.size, packed => batch(packed, cartons[packed]))
+  calls = heard.flat_map(((count, received, stamp)) => List.filled(count, call(received, stamp)))
+  study = Study(calls, batches, known_delay(), Period { first: day(0), last: day(today) })
+  study.stretches.map(it => it.tally.rate() / study.usual.rate())
+}
+
+// In these logs the search doesn't settle, and the codes' last lean empties one of its runs.
+test "a run that the smudged codes have left isn't shown, and the others still are" {
+  first = [(12, 10, "26010[16]"), (37, 10, "26010[28]"), (14, 10, "26010[56]")]
+  second = [(9, 14, "26010[49]"), (14, 2, "26010[35]"), (11, 14, "26010?"), (27, 14, "26010[14]")]
+  ratios = each(
+    rates_against_usual([2, 815, 2, 1, 290, 11, 1, 1], first, 10),
+    rates_against_usual([753, 875, 1132, 1], second, 14),
+  )
+
+  expect not ratios.is_empty() and ratios.all(ratio => ratio > 1.0)
+}

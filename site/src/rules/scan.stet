@@ -23,6 +23,8 @@ pub fn total(days: [Tally]) -> Tally {
 pub fn inside(days: [Tally], run: Run) -> Tally { total(days[run.first..run.last + 1]) }
 
 pub fn outside(days: [Tally], runs: [Run]) -> Tally {
+  claim is_total_of(result, ordinary_days(days, days.size, runs))
+
   var rest = List<Tally>()
   for index, day in days {
     invariant rest == ordinary_days(days, index, runs)
@@ -34,12 +36,17 @@ pub fn outside(days: [Tally], runs: [Run]) -> Tally {
 }
 
 // Those of the first `count` days that are in no run.
-spec fn ordinary_days(days: [Tally], count: Int, runs: [Run]) -> [Tally] {
+pub spec fn ordinary_days(days: [Tally], count: Int, runs: [Run]) -> [Tally] {
   claim every day in result { days.has(day) }
 
   if not 0 < count <= days.size { return [] }
   is_in_run = runs.any(run => run.first < count <= run.last + 1)
   ordinary_days(days, count - 1, runs) + if is_in_run { [] } else { [days[count - 1]] }
+}
+
+pub spec fn is_total_of(tally: Tally, days: [Tally]) -> Bool {
+  tally.complaints == days.sum(day => day.complaints)
+    and tally.opened == days.sum(day => day.opened)
 }
 
 spec fn have_more_per_carton(these: [Tally], others: [Tally]) -> Bool {
@@ -105,6 +112,16 @@ pub fn find_runs(days: [Tally]) -> List<Run> {
 
 // Those of some runs that stand out among these days, which may have changed since the search.
 pub fn still_standing(days: [Tally], runs: [Run]) -> List<Run> {
+  claim every run in result {
+    run.last < days.size
+      and have_more_per_carton(
+        days[run.first..run.last + 1],
+        ordinary_days(days, days.size, result),
+      )
+  }
+
+  claim if all_stand_out(days, runs) { result == runs }
+
   var kept: List<Run> = runs
   while not all_stand_out(days, kept) {
     rest = outside(days, kept)
@@ -126,8 +143,16 @@ pub proof fn even_days_have_no_run(days: [Tally], rate: Tally) {
   }
 }
 
-spec fn has_rate(day: Tally, rate: Tally) -> Bool {
+pub spec fn has_rate(day: Tally, rate: Tally) -> Bool {
   day.complaints * rate.opened == rate.complaints * day.opened
+}
+
+// The order of the runs makes no difference to which days are ordinary.
+pub proof fn same_ordinary_days(days: [Tally], count: Int, runs: [Run], reordered: [Run]) {
+  require runs.all(run => reordered.has(run)) and reordered.all(run => runs.has(run))
+  claim ordinary_days(days, count, runs) == ordinary_days(days, count, reordered)
+
+  if 0 < count <= days.size { same_ordinary_days(days, count - 1, runs, reordered) }
 }
 
 proof fn total_has_rate(days: [Tally], rate: Tally) {
@@ -138,7 +163,7 @@ proof fn total_has_rate(days: [Tally], rate: Tally) {
   if days.size > 0 { total_has_rate(days[1..], rate) }
 }
 
-proof fn neither_has_more(these: [Tally], others: [Tally], rate: Tally) {
+pub proof fn neither_has_more(these: [Tally], others: [Tally], rate: Tally) {
   require rate.opened > 0 and these.all(day => has_rate(day, rate))
   require others.all(day => has_rate(day, rate))
   claim not have_more_per_carton(these, others)
@@ -218,6 +243,7 @@ fn chosen_runs(choices: [Choice]) -> List<Run> {
 // How far a run's ends could be moved outward, and still explain the complaints nearly as well.
 pub fn widest(days: [Tally], run: Run, usual: F64) -> Run {
   claim result.first <= run.first and run.last <= result.last
+  claim result.last < days.size
 
   least = inside(days, run).excess_over(usual) - doubt_margin
   var wide = run, earlier = inside(days, run), later = inside(days, run)

@@ -23,10 +23,55 @@ pub type Study {
   pub readonly stretches: List<Stretch>,
   pub readonly usual: Tally,
 }
+  // A day is called bad just when it's in a named stretch. It's worth a look just when it isn't,
+  // but some stretch could reach it.
+  claim every at, day in @days {
+    (day.verdict == :bad) == @stretches.any(it => it.is_named and it.run.first <= at <= it.run.last)
+      and (day.verdict is :bad | :suspect)
+        == @stretches.any(it => it.widest.first <= at <= it.widest.last)
+  }
+
+  // A stretch's figures are those of its own days, and the usual ones are those of the days that
+  // are in none. By those figures, every stretch has more complaints per carton than is usual.
+  claim scan.is_total_of(@usual, ordinary_tallies(@days, @stretches))
+  claim every stretch in @stretches {
+    stretch.widest.first <= stretch.run.first
+      and stretch.run.last <= stretch.widest.last < @days.size
+      and scan.is_total_of(
+        stretch.tally,
+        @days.map(tally_of)[stretch.run.first..stretch.run.last + 1],
+      )
+      and stretch.tally.complaints * @usual.opened > @usual.complaints * stretch.tally.opened
+  }
+
+// Each of a day's own cartons counts for the share that's been heard, to the nearest millionth.
+spec fn tally_of(day: Day) -> Tally {
+  Tally { complaints: day.complaints, opened: day.batch.cartons * millionths(day.heard) }
+}
+
+spec fn millionths(share: F64) -> Int { (share * 1e6).round().to_int_clamped(1, 1_000_000) }
+
+spec fn ordinary_tallies(days: [Day], stretches: [Stretch]) -> [Tally] {
+  scan.ordinary_days(days.map(tally_of), days.size, stretches.map(stretch => stretch.run))
+}
+
+// No day is blamed for being busy. If all have the same complaints per carton, none is accused.
+pub proof fn even_days_are_not_blamed(study: Study, rate: Tally) {
+  require rate.opened > 0 and study.days.all(day => scan.has_rate(tally_of(day), rate))
+  claim study.days.all(day => day.verdict != :bad and day.verdict != :suspect)
+
+  if study.stretches.first() is some(stretch) {
+    these = study.days.map(tally_of)[stretch.run.first..stretch.run.last + 1]
+    scan.neither_has_more(these, ordinary_tallies(study.days, study.stretches), rate)
+  }
+}
 
 pub fn Study.new(calls: [Call], batches: [Batch], delay: Delay, period: Period) -> Study {
   claim result.days.size == batches.size
   claim every at, day in result.days { day.batch == batches[at] }
+  claim every day in result.days {
+    identical(day.heard, delay.usual.share_during(day.batch.packed, period))
+  }
 
   // Each call that could match a batch counts as exactly one complaint, and only where it could.
   claim result.days.sum(day => day.complaints)
@@ -47,6 +92,15 @@ pub fn Study.new(calls: [Call], batches: [Batch], delay: Delay, period: Period) 
     age = days_between(day.batch.packed, period.last)
     if day.verdict == :clean and delay.source is :borrowed(own_waits) {
       own_waits.count(wait => wait.days() <= age) * 10 >= own_waits.size * 9
+    }
+  }
+
+  // Nor is a verdict held back from a day that has waited, and that no stretch could reach.
+  claim every day in result.days {
+    age = days_between(day.batch.packed, period.last)
+    has_enough = day.heard >= 0.5 and result.days.count(other => other.heard >= 0.5) >= 10
+    if delay.learned_from >= 20 and age >= verdict.settling_days(delay) and has_enough {
+      day.verdict is :clean | :suspect | :bad
     }
   }
 
@@ -80,6 +134,9 @@ pub fn Study.new(calls: [Call], batches: [Batch], delay: Delay, period: Period) 
     })
   }
 
+  prove days.map(tally_of) == counted
+  prove every stretch in stretches { runs.has(stretch.run) }
+  proof scan.same_ordinary_days(counted, counted.size, runs, stretches.map(stretch => stretch.run))
   Study { tracing, days, stretches, usual: scan.outside(counted, runs) }
 }
 
@@ -113,10 +170,14 @@ fn tallies(tracing: Tracing, heard: [F64]) -> List<Tally> {
     day.complaints == 0 or tracing.traces.any(it => it.call.could_be_from(tracing.batches[at]))
   }
 
+  claim every at, day in result {
+    day.opened == tracing.batches[at].cartons * millionths(heard[at])
+  }
+
   var days = List<Tally>()
   for at, complaints in tracing.complaints() {
-    millionths = (heard[at] * F64(whole)).round().to_int_clamped(1, whole)
-    days.push(Tally { complaints, opened: tracing.batches[at].cartons * millionths })
+    share = (heard[at] * F64(whole)).round().to_int_clamped(1, whole)
+    days.push(Tally { complaints, opened: tracing.batches[at].cartons * share })
   }
 
   days
@@ -135,6 +196,10 @@ fn rates_of(days: [Tally], runs: [Run]) -> List<F64> {
 }
 
 fn weigh(run: Run, runs: [Run], tracing: Tracing, heard: [F64]) -> Stretch {
+  claim result.run == run
+  claim result.widest.first <= run.first and run.last <= result.widest.last < tracing.batches.size
+  claim scan.is_total_of(result.tally, tallies(tracing, heard)[run.first..run.last + 1])
+
   counted = tallies(tracing, heard)
 
   // Codes that lean toward a run because it's suspected can't also be the evidence against it.

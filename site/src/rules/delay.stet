@@ -91,6 +91,11 @@ pub fn days_until_called(waits: [Wait], percent: Int) -> Int {
 
 // Searches a grid of curves, and then finer grids around those that are plausible.
 pub fn learn(waits: [Wait], period: Period) -> Delay {
+  claim result.learned_from == waits.size and result.source == :own
+
+  // Doubt about the delay can only put off the day on which a batch is cleared.
+  claim result.quick.days_until(90) <= result.usual.days_until(90) <= result.slow.days_until(90)
+
   evidence = Evidence.of(waits, period)
   var grid = Grid { log_median: (F64(2).ln(), F64(365).ln()), width: (0.15, 1.5) }
   var fits = plausible_fits(evidence, grid)

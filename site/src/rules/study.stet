@@ -23,6 +23,12 @@ pub type Study {
   pub readonly stretches: List<Stretch>,
   pub readonly usual: Tally,
 }
+  // A day's complaints are just the shares that its calls' traces give it.
+  claim @days.size == @tracing.batches.size
+  claim every at, day in @days {
+    day.batch == @tracing.batches[at] and day.complaints == @tracing.pieces_for(at)
+  }
+
   // A day is called bad just when it's in a named stretch. It's worth a look just when it isn't,
   // but some stretch could reach it.
   claim every at, day in @days {
@@ -69,6 +75,7 @@ pub proof fn even_days_are_not_blamed(study: Study, rate: Tally) {
 pub fn Study.new(calls: [Call], batches: [Batch], delay: Delay, period: Period) -> Study {
   claim result.days.size == batches.size
   claim every at, day in result.days { day.batch == batches[at] }
+  claim result.tracing.traces.map(traced => traced.call) == calls
   claim every day in result.days {
     identical(day.heard, delay.usual.share_during(day.batch.packed, period))
   }
@@ -165,6 +172,7 @@ fn lean_toward(edit tracing: Tracing, heard: [F64], runs: [Run]) {
 
 fn tallies(tracing: Tracing, heard: [F64]) -> List<Tally> {
   claim result.size == tracing.batches.size
+  claim every at, day in result { day.complaints == tracing.pieces_for(at) }
   claim result.sum(day => day.complaints) == whole * tracing.traced_count()
   claim every at, day in result {
     day.complaints == 0 or tracing.traces.any(it => it.call.could_be_from(tracing.batches[at]))

@@ -105,6 +105,13 @@ pub type Tracing { pub readonly batches: List<Batch>, pub readonly traces: List<
       lead.batch < @batches.size and trace.call.could_be_from(@batches[lead.batch])
     }
   }
+  claim every trace in @traces {
+    every index, batch in @batches {
+      if trace.call.could_be_from(batch) {
+        any lead in trace.leads { lead.batch == index }
+      }
+    }
+  }
 
 pub fn Tracing.new(calls: [Call], batches: [Batch], curve: Curve) -> Tracing {
   claim result.batches == batches
@@ -151,10 +158,22 @@ pub proof fn counts_matching_calls(traces: [Trace], calls: [Call], batches: [Bat
   if calls.size > 0 { counts_matching_calls(traces[1..], calls[1..], batches) }
 }
 
+// The pieces that the first `count` of a call's leads give to a batch.
+spec fn Trace.pieces_for(self, batch: Int, count: Int) -> Int {
+  if not 0 < count <= @leads.size { return 0 }
+  @pieces_for(batch, count - 1)
+    + if @leads[count - 1].batch == batch { @shares[count - 1] } else { 0 }
+}
+
+pub spec fn Tracing.pieces_for(self, batch: Int) -> Int {
+  @traces.sum(trace => trace.pieces_for(batch, trace.leads.size))
+}
+
 // The pieces of complaint that each batch gets.
 pub fn Tracing.complaints(self) -> List<Int> {
   claim result.size == @batches.size
   claim result.sum() == whole * @traced_count()
+  claim every index, pieces in result { pieces == @pieces_for(index) }
 
   // A day is never blamed unless somebody's carton could have been packed on it.
   claim every index, pieces in result {
@@ -162,8 +181,19 @@ pub fn Tracing.complaints(self) -> List<Int> {
   }
 
   var totals = List.filled(@batches.size, 0)
-  for trace in @traces {
-    for at, lead in trace.leads { totals[lead.batch] += trace.shares[at] }
+  for done, trace in @traces {
+    invariant every index, pieces in totals {
+      pieces == @traces[..done].sum(it => it.pieces_for(index, it.leads.size))
+    }
+
+    spec before = totals
+    for at, lead in trace.leads {
+      invariant every index, pieces in totals {
+        pieces == before[index] + trace.pieces_for(index, at)
+      }
+
+      totals[lead.batch] += trace.shares[at]
+    }
   }
 
   totals

@@ -11,15 +11,33 @@ pub data Subject { product: Text, part: Text }
 // `delay` is the one that the product goes by.
 pub data Finding { subject: Subject, delay: Delay, study: Study, spares: Forecast? }
 
-// The most urgent finding comes first. `whole_log_delay` is private, so that nothing is judged by
-// it without asking `delay_for`.
+// `log` is as it stood on the report's day. The most urgent finding comes first. `whole_log_delay`
+// is private, so that nothing is judged by it without asking `delay_for`.
 pub type Report {
+  pub readonly log: Log,
   pub readonly period: Period,
   pub readonly findings: List<Finding>,
   whole_log_delay: Delay,
 }
+  claim @period == @log.period(@period.last)
+  claim identical(@whole_log_delay, delay.learn(@log.known_waits(), @period))
+  claim every finding in @findings {
+    identical(
+      finding.delay,
+      delay.for_product(@log.known_waits_of(finding.subject.product), @whole_log_delay, @period),
+    )
+  }
+
+  // Each call is in exactly one finding.
+  claim every call in @log.calls { @findings.any(finding => is_about(call, finding.subject)) }
+  claim every later in 0..@findings.size {
+    every earlier in 0..later { @findings[earlier].subject != @findings[later].subject }
+  }
+  claim every finding in @findings { counts_its_own_calls(finding, @log) }
 
 pub fn Report.new(whole_log: Log, today: Date) -> Report {
+  claim identical(result.log, whole_log.as_of(today)) and result.period.last == today
+
   // No day is clean before its own product's customers have had time, whatever else is in the log.
   claim every finding in result.findings {
     clears_only_old_days(finding, whole_log.as_of(today), today)
@@ -30,13 +48,23 @@ pub fn Report.new(whole_log: Log, today: Date) -> Report {
   whole_log_delay = delay.learn(log.known_waits(), period)
 
   var findings = List<Finding>()
-  for subject, calls in by_subject(log.calls) {
+  groups = by_subject(log.calls)
+  for subject, calls in groups {
     invariant every finding in findings {
       own_waits = log.known_waits_of(finding.subject.product)
       identical(finding.delay, delay.for_product(own_waits, whole_log_delay, period))
     }
 
     invariant every finding in findings { clears_only_old_days(finding, log, today) }
+    invariant every finding in findings { counts_its_own_calls(finding, log) }
+    invariant every finding in findings { not _rest.has(finding.subject) }
+    invariant every call in log.calls {
+      _rest.has(subject_of(call)) or findings.any(finding => is_about(call, finding.subject))
+    }
+
+    invariant every later in 0..findings.size {
+      every earlier in 0..later { findings[earlier].subject != findings[later].subject }
+    }
 
     product = subject.product
     learned = delay_among(findings, product)
@@ -48,7 +76,26 @@ pub fn Report.new(whole_log: Log, today: Date) -> Report {
   }
 
   findings.sort_by(finding => (Int(finding.study.verdict()), -(finding.spares?.likely else 0)))
-  Report { period, findings, whole_log_delay }
+  Report { log, period, findings, whole_log_delay }
+}
+
+spec fn is_about(call: Call, subject: Subject) -> Bool {
+  call.product == subject.product and call.part == subject.part
+}
+
+// A finding has all of its part's calls, all of its product's totals, and no others. Each call that
+// could match a total is exactly one complaint, and a day has none unless a call could match it.
+spec fn counts_its_own_calls(finding: Finding, log: Log) -> Bool {
+  calls = log.calls.filter(call => is_about(call, finding.subject))
+  batches = log.batches.filter(batch => batch.product == finding.subject.product)
+  days = finding.study.days
+  finding.study.tracing.traces.map(traced => traced.call) == calls
+    and days.map(day => day.batch) == batches
+    and days.sum(day => day.complaints)
+      == 1_000_000 * calls.count(call => batches.any(batch => call.could_be_from(batch)))
+    and every day in days {
+      day.complaints == 0 or calls.any(call => call.could_be_from(day.batch))
+    }
 }
 
 // A product's parts all go by one delay, so it's only learned for the first of them.
@@ -102,6 +149,8 @@ pub fn Finding.before_any_call(subject: Subject, log: Log, report: Report) -> Fi
 
 fn by_subject(calls: [Call]) -> Map<Subject, List<Call>> {
   claim result.values().sum(group => group.size) == calls.size
+  claim every call in calls { result.has(subject_of(call)) }
+  claim every subject, group in result { group == calls.filter(call => is_about(call, subject)) }
   claim every subject, group in result {
     every call in group {
       call.product == subject.product and call.part == subject.part
@@ -109,12 +158,19 @@ fn by_subject(calls: [Call]) -> Map<Subject, List<Call>> {
   }
 
   var groups = Map<Subject, List<Call>>()
-  for call in calls {
-    groups.get_or_insert(Subject { product: call.product, part: call.part }, []).push(call)
+  for at, call in calls {
+    invariant every done in calls[..at] { groups.has(subject_of(done)) }
+    invariant every subject, group in groups {
+      group == calls[..at].filter(it => is_about(it, subject))
+    }
+
+    groups.get_or_insert(subject_of(call), []).push(call)
   }
 
   groups
 }
+
+fn subject_of(call: Call) -> Subject { Subject { product: call.product, part: call.part } }
 
 pub fn Report.finding_for(self, subject: Subject) -> read Finding? {
   @findings.first_where(finding => finding.subject == subject)

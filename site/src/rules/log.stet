@@ -159,22 +159,27 @@ pub fn Call.could_be_from(self, batch: Batch) -> Bool {
 }
 
 // A call's wait is known if all of its code is legible, and it could be from one of the batches.
-pub spec fn known_wait(call: Call, batches: [Batch]) -> Wait? {
+spec fn known_wait(call: Call, batches: [Batch]) -> Wait? {
   if not call.code.is_whole() { return none }
   batch = try batches.last_where(batch => call.could_be_from(batch))
   Wait { packed: batch.packed, called: call.received }
 }
 
+pub spec fn Log.all_waits(self) -> [Wait] { @calls.filter_map(call => known_wait(call, @batches)) }
+
+pub spec fn Log.own_waits(self, product: Str) -> [Wait] {
+  @calls.filter(call => call.product == product).filter_map(call => known_wait(call, @batches))
+}
+
 pub fn Log.known_waits(self) -> List<Wait> {
-  claim result == @calls.filter_map(call => known_wait(call, @batches))
+  claim result == @all_waits()
 
   waits_among(@calls, @batches)
 }
 
 // The known waits of one product's calls, about any of its parts.
 pub fn Log.known_waits_of(self, product: Str) -> List<Wait> {
-  claim result
-    == @calls.filter(call => call.product == product).filter_map(call => known_wait(call, @batches))
+  claim result == @own_waits(product)
 
   waits_among(@calls.filter(call => call.product == product), @batches)
 }

@@ -2,7 +2,8 @@
 import time { Date, days_between }
 import ./delay { Delay, Period }
 import ./forecast { Forecast }
-import ./log { Batch, Call, Log }
+import ./log { Call, Log }
+import ./promises { clears_only_old_days, goes_by, is_about, keeps_the_rules }
 import ./study { Study }
 
 // One part of one product. Each is studied by itself, since a bin that runs out spoils only one.
@@ -20,20 +21,15 @@ pub type Report {
   whole_log_delay: Delay,
 }
   claim @period == @log.period(@period.last)
-  claim identical(@whole_log_delay, delay.learn(@log.known_waits(), @period))
-  claim every finding in @findings {
-    identical(
-      finding.delay,
-      delay.for_product(@log.known_waits_of(finding.subject.product), @whole_log_delay, @period),
-    )
-  }
+  claim @whole_log_delay.learned_from == @log.all_waits().size
+  claim identical(@whole_log_delay, delay.learn(@log.all_waits(), @period))
 
   // Each call is in exactly one finding.
   claim every call in @log.calls { @findings.any(finding => is_about(call, finding.subject)) }
   claim every later in 0..@findings.size {
     every earlier in 0..later { @findings[earlier].subject != @findings[later].subject }
   }
-  claim every finding in @findings { counts_its_own_calls(finding, @log) }
+  claim every finding in @findings { keeps_the_rules(finding, @log, @period.last) }
 
 pub fn Report.new(whole_log: Log, today: Date) -> Report {
   claim identical(result.log, whole_log.as_of(today)) and result.period.last == today
@@ -50,13 +46,7 @@ pub fn Report.new(whole_log: Log, today: Date) -> Report {
   var findings = List<Finding>()
   groups = by_subject(log.calls)
   for subject, calls in groups {
-    invariant every finding in findings {
-      own_waits = log.known_waits_of(finding.subject.product)
-      identical(finding.delay, delay.for_product(own_waits, whole_log_delay, period))
-    }
-
-    invariant every finding in findings { clears_only_old_days(finding, log, today) }
-    invariant every finding in findings { counts_its_own_calls(finding, log) }
+    invariant every finding in findings { keeps_the_rules(finding, log, today) }
     invariant every finding in findings { not _rest.has(finding.subject) }
     invariant every call in log.calls {
       _rest.has(subject_of(call)) or findings.any(finding => is_about(call, finding.subject))
@@ -69,33 +59,11 @@ pub fn Report.new(whole_log: Log, today: Date) -> Report {
     product = subject.product
     learned = delay_among(findings, product)
       else delay.for_product(log.known_waits_of(product), whole_log_delay, period)
-    spec own = log.known_waits_of(product)
-    prove identical(learned, delay.for_product(own, whole_log_delay, period))
-    prove if own.size >= 20 { identical(learned.slow, delay.learn(own, period).slow) }
-    findings.push(Finding.of(subject, calls, log.batches_of(product), learned, period))
+    findings.push(Finding.of(subject, calls, log, learned, period))
   }
 
   findings.sort_by(finding => (Int(finding.study.verdict()), -(finding.spares?.likely else 0)))
   Report { log, period, findings, whole_log_delay }
-}
-
-spec fn is_about(call: Call, subject: Subject) -> Bool {
-  call.product == subject.product and call.part == subject.part
-}
-
-// A finding has all of its part's calls, all of its product's totals, and no others. Each call that
-// could match a total is exactly one complaint, and a day has none unless a call could match it.
-spec fn counts_its_own_calls(finding: Finding, log: Log) -> Bool {
-  calls = log.calls.filter(call => is_about(call, finding.subject))
-  batches = log.batches.filter(batch => batch.product == finding.subject.product)
-  days = finding.study.days
-  finding.study.tracing.traces.map(traced => traced.call) == calls
-    and days.map(day => day.batch) == batches
-    and days.sum(day => day.complaints)
-      == 1_000_000 * calls.count(call => batches.any(batch => call.could_be_from(batch)))
-    and every day in days {
-      day.complaints == 0 or calls.any(call => call.could_be_from(day.batch))
-    }
 }
 
 // A product's parts all go by one delay, so it's only learned for the first of them.
@@ -105,46 +73,43 @@ fn delay_among(findings: [Finding], product: Str) -> Delay? {
 
 // A product that has no finding has no calls, and so no waits of its own.
 pub fn Report.delay_for(self, product: Str) -> Delay {
-  delay_among(@findings, product) else delay.for_product([], @whole_log_delay, @period)
-}
+  claim goes_by(result, product, @log, @period)
 
-// A product with 20 known waits goes by its own slow curve. One with fewer goes by the whole log's,
-// and also waits for nine in ten of its own.
-spec fn clears_only_old_days(finding: Finding, log: Log, today: Date) -> Bool {
-  own = log.known_waits_of(finding.subject.product)
-  waits = if own.size >= 20 { own } else { log.known_waits() }
-  slow = delay.learn(waits, log.period(today)).slow
-  every day in finding.study.days {
-    age = days_between(day.batch.packed, today)
-    if day.verdict == :clean {
-      waits.size >= 20
-        and age >= 14
-        and age >= slow.days_until(90)
-        and (own.size >= 20 or own.count(wait => wait.days() <= age) * 10 >= own.size * 9)
-    }
-  }
+  delay_among(@findings, product) else delay.for_product([], @whole_log_delay, @period)
 }
 
 fn Finding.of(
   subject: Subject,
   calls: [Call],
-  batches: [Batch],
+  log: Log,
   learned: Delay,
   period: Period,
 ) -> Finding {
+  proved require calls == log.calls.filter(call => is_about(call, subject))
+  proved require period == log.period(period.last)
+  proved require goes_by(learned, subject.product, log, period)
   claim result.subject == subject and identical(result.delay, learned)
-  claim identical(result.study, Study(calls, batches, learned, period))
+  claim identical(result.study, Study(calls, log.batches_of(subject.product), learned, period))
+  claim keeps_the_rules(result, log, period.last)
 
+  batches = log.batches_of(subject.product)
   studied = Study(calls, batches, learned, period)
+  prove batches == log.batches.filter(batch => batch.product == subject.product)
+  prove studied.days.map(day => day.batch) == batches
+  prove studied.days.sum(day => day.batch.cartons) == batches.sum(batch => batch.cartons)
+  prove (days_between(period.first, period.last) >= 7)
+    == log.calls.any(call => days_between(call.received, period.last) >= 7)
   can_forecast = forecast.is_possible(studied, period)
   spares = if can_forecast { forecast.spares(studied, learned, period) } else { none }
   Finding { subject, delay: learned, study: studied, spares }
 }
 
-// A part that a report doesn't list, since nobody had asked for it yet.
-pub fn Finding.before_any_call(subject: Subject, log: Log, report: Report) -> Finding {
-  batches = log.as_of(report.period.last).batches_of(subject.product)
-  Finding.of(subject, [], batches, report.delay_for(subject.product), report.period)
+// The finding for any part, even one that isn't listed since nobody had asked for it yet.
+pub fn Report.case_for(self, subject: Subject) -> Finding {
+  claim result.subject == subject and keeps_the_rules(result, @log, @period.last)
+  claim every finding in @findings { finding.subject != subject or identical(result, finding) }
+
+  @finding_for(subject) else Finding.of(subject, [], @log, @delay_for(subject.product), @period)
 }
 
 fn by_subject(calls: [Call]) -> Map<Subject, List<Call>> {

@@ -26,6 +26,15 @@ test "a report on an earlier day knows nothing of what came later" {
   expect report.findings.all(it => it.study.days.all(judged => judged.batch.packed <= day(59)))
 }
 
+test "a part that has no calls yet is judged on its product's days, as they stood then" {
+  report = Report(busy_log(), day(80))
+  knobs = report.case_for(Subject { product: "Desk", part: "Knob" })
+  expect knobs.study.days.map(it => it.batch) == steady_batches()[..=80]
+  expect knobs.study.days.all(it => it.complaints == 0) and knobs.spares is not none
+  expect report.case_for(Subject { product: "Sofa", part: "Knob" }).spares is none
+  expect report.case_for(Subject { product: "Desk", part: "Dowel" }).study.verdict() == :bad
+}
+
 test "an empty log has no findings" { expect Report(Log([], []), day(0)).findings.is_empty() }
 
 type Small = Int where 0 <= it <= 40
@@ -135,7 +144,7 @@ fn said_of_desks(sellers: [Log]) -> (List<(List<Day>, Forecast?)>, List<Place>) 
   log = Log(calls, sellers.flat_map(it => it.batches))
   report = Report(log, day(199))
   var findings = report.findings.filter(it => it.subject.product == "Desk")
-  findings.push(Finding.before_any_call(Subject { product: "Desk", part: "Knob" }, log, report))
+  findings.push(report.case_for(Subject { product: "Desk", part: "Knob" }))
   typed = call(199, "260??1")
   (findings.map(it => (it.study.days, it.spares)), whereabouts.preview(typed, log, report))
 }

@@ -47,8 +47,7 @@ view Welcome() {
 }
 
 view Case(subject: Subject, report: Report) {
-  live finding =
-    report.finding_for(subject) else Finding.before_any_call(subject, logbook.log, report)
+  live finding = report.case_for(subject)
   live latest = logbook.latest_report.finding_for(subject)?.study else @finding.study
 
   <article>

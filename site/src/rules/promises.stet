@@ -1,0 +1,82 @@
+// What holds for every finding, in terms of the log that it's from. Nothing here is run, and the
+// numbers are written out, so that a slip in the code can't also change what's claimed of it.
+import time { Date, days_between }
+import ./delay { Delay, Period }
+import ./forecast
+import ./log { Batch, Call, Log }
+import ./report { Finding, Subject }
+
+pub spec fn keeps_the_rules(finding: Finding, log: Log, today: Date) -> Bool {
+  counts_its_own_calls(finding, log)
+    and goes_by(finding.delay, finding.subject.product, log, log.period(today))
+    and allows_for_the_delay(finding, log.period(today))
+    and clears_only_old_days(finding, log, today)
+    and has_its_forecast(finding, log, today)
+}
+
+pub spec fn is_about(call: Call, subject: Subject) -> Bool {
+  call.product == subject.product and call.part == subject.part
+}
+
+// A finding has all of its part's calls, all of its product's totals, and no others. Each call that
+// could match a total is exactly one complaint, and a day has none unless a call could match it.
+spec fn counts_its_own_calls(finding: Finding, log: Log) -> Bool {
+  calls = log.calls.filter(call => is_about(call, finding.subject))
+  batches = log.batches.filter(batch => batch.product == finding.subject.product)
+  days = finding.study.days
+  finding.study.tracing.traces.map(traced => traced.call) == calls
+    and days.map(day => day.batch) == batches
+    and days.sum(day => day.complaints)
+      == 1_000_000 * calls.count(call => batches.any(batch => call.could_be_from(batch)))
+    and every day in days {
+      day.complaints == 0 or calls.any(call => call.could_be_from(day.batch))
+    }
+}
+
+// A product with 20 known waits goes by what's learned from those, and any other by the whole log.
+pub spec fn goes_by(learned: Delay, product: Str, log: Log, period: Period) -> Bool {
+  own = log.own_waits(product)
+  waits = if own.size >= 20 { own } else { log.all_waits() }
+  learned.learned_from == waits.size
+    and learned.source == (if own.size >= 20 { :own } else { :borrowed(own) })
+    and identical(learned, Delay { ..delay.learn(waits, period), source: learned.source })
+}
+
+// The share of each day's cartons that's taken as opened comes from the finding's own delay.
+spec fn allows_for_the_delay(finding: Finding, period: Period) -> Bool {
+  every day in finding.study.days {
+    identical(day.heard, finding.delay.usual.share_during(day.batch.packed, period))
+  }
+}
+
+pub spec fn clears_only_old_days(finding: Finding, log: Log, today: Date) -> Bool {
+  every day in finding.study.days {
+    if day.verdict == :clean { has_had_time(day.batch, finding.delay, log, today) }
+  }
+}
+
+// Whether a batch is old enough to be cleared, given the delay that its product `goes_by`. One with
+// fewer than 20 known waits of its own also waits for nine in ten of those.
+pub spec fn has_had_time(batch: Batch, learned: Delay, log: Log, today: Date) -> Bool {
+  own = log.own_waits(batch.product)
+  age = days_between(batch.packed, today)
+  (own.size >= 20 or log.all_waits().size >= 20)
+    and age >= 14
+    and age >= learned.slow.days_until(90)
+    and (own.size >= 20 or own.count(wait => wait.days() <= age) * 10 >= own.size * 9)
+}
+
+// A finding has a forecast once its product has a total and the log's first call is a week old.
+// That's worked out from its own study and delay.
+spec fn has_its_forecast(finding: Finding, log: Log, today: Date) -> Bool {
+  batches = log.batches.filter(batch => batch.product == finding.subject.product)
+  can_have_one =
+    not batches.is_empty() and log.calls.any(call => days_between(call.received, today) >= 7)
+  spares = finding.spares else return not can_have_one
+  may_be_going_on = finding.study.stretches.any(it => it.widest.last == batches.size - 1)
+  can_have_one
+    and spares == forecast.spares(finding.study, finding.delay, log.period(today))
+    and spares.high <= batches.sum(batch => batch.cartons)
+    and (spares.if_not_stopped is not none) == may_be_going_on
+    and (spares.if_not_stopped else 0) <= spares.high
+}

@@ -33,6 +33,27 @@ pub type Log { pub readonly calls: List<Call>, pub readonly batches: List<Batch>
   }
   claim are_in_order(@batches)
 
+  // However the clerk spelled them, a product's calls meet its totals, and a part's calls meet.
+  claim every one in @batches {
+    every other in @batches { are_spelled_alike(one.product, other.product) }
+  }
+  claim every call in @calls {
+    every batch in @batches { are_spelled_alike(call.product, batch.product) }
+  }
+  claim every one in @calls {
+    every other in @calls {
+      are_spelled_alike(one.product, other.product) and are_spelled_alike(one.part, other.part)
+    }
+  }
+
+pub spec fn are_one_name(one: Str, other: Str) -> Bool {
+  unicode.name_key(one) == unicode.name_key(other)
+}
+
+spec fn are_spelled_alike(one: Str, other: Str) -> Bool {
+  one == other or not are_one_name(one, other)
+}
+
 pub spec fn are_in_order(batches: [Batch]) -> Bool {
   every later in 0..batches.size {
     every earlier in 0..later { batches[earlier].packed <= batches[later].packed }
@@ -46,15 +67,6 @@ pub fn Log.new(take calls: List<Call>, take batches: List<Batch>) -> Log {
   claim is_permutation(result.calls.map(call_by_keys), (old calls).map(call_by_keys))
   claim is_permutation(result.batches.map(batch_by_keys), (old batches).map(batch_by_keys))
 
-  // However the clerk spelled a product, its calls meet its totals.
-  claim every call in result.calls {
-    every batch in result.batches {
-      if unicode.name_key(call.product) == unicode.name_key(batch.product) {
-        call.product == batch.product
-      }
-    }
-  }
-
   calls.sort_by(call => (call.received, call.id[..]))
   batches.sort_by(batch => (batch.packed, batch.product[..]))
 
@@ -67,7 +79,7 @@ pub fn Log.new(take calls: List<Call>, take batches: List<Batch>) -> Log {
 
   for at, edit call in calls {
     invariant every batch in batches { products.has(batch.product) }
-    invariant every done in calls[..at] { products.has(done.product) }
+    invariant every done in calls[..at] { products.has(done.product) and parts.has(done.part) }
 
     call.product = products.usual(call.product)
     call.part = parts.usual(call.part)
@@ -123,6 +135,11 @@ pub fn Log.period(self, today: Date) -> Period {
 }
 
 pub fn Log.products(self) -> List<Text> {
+  claim every batch in @batches { result.has(batch.product) }
+  claim every name in result {
+    @batches.any(batch => batch.product == name) or @calls.any(call => call.product == name)
+  }
+
   distinct(@batches.map(batch => batch.product) + @calls.map(call => call.product))
 }
 
@@ -130,6 +147,11 @@ pub fn Log.parts(self) -> List<Text> { distinct(@calls.map(call => call.part)) }
 
 // A new call, with its names spelled as the log spells them.
 pub fn Log.respelled(self, call: Call) -> Call {
+  claim result == Call { ..call, product: result.product, part: result.part }
+  claim every batch in @batches {
+    (batch.product == result.product) == are_one_name(batch.product, call.product)
+  }
+
   Call { ..call, product: as_among(call.product, @products()), part: as_among(call.part, @parts()) }
 }
 
@@ -138,8 +160,17 @@ fn as_among(name: Str, known: [Text]) -> Text {
 }
 
 fn distinct(names: [Text]) -> List<Text> {
-  var seen = Set<Text>()
-  names.filter(name => seen.add(name)).sorted()
+  claim names.all(name => result.has(name)) and result.all(name => names.has(name))
+
+  var seen = Set<Text>(), firsts = List<Text>()
+  for at, name in names {
+    invariant every other in seen { firsts.has(other) }
+    invariant names[..at].all(other => firsts.has(other)) and firsts.all(other => names.has(other))
+
+    if seen.add(name) { firsts.push(name) }
+  }
+
+  firsts.sorted()
 }
 
 pub fn Log.batches_of(self, product: Str) -> List<Batch> {

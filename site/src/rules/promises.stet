@@ -3,7 +3,7 @@
 import time { Date, days_between }
 import ./delay { Delay, Period }
 import ./forecast
-import ./log { Batch, Call, Log }
+import ./log { Call, Log }
 import ./report { Finding, Subject }
 
 pub spec fn keeps_the_rules(finding: Finding, log: Log, today: Date) -> Bool {
@@ -51,15 +51,23 @@ spec fn allows_for_the_delay(finding: Finding, period: Period) -> Bool {
 
 pub spec fn clears_only_old_days(finding: Finding, log: Log, today: Date) -> Bool {
   every day in finding.study.days {
-    if day.verdict == :clean { has_had_time(day.batch, finding.delay, log, today) }
+    if day.verdict == :clean {
+      has_had_time(day.batch.packed, day.batch.product, finding.delay, log, today)
+    }
   }
 }
 
 // Whether a batch is old enough to be cleared, given the delay that its product `goes_by`. One with
 // fewer than 20 known waits of its own also waits for nine in ten of those.
-pub spec fn has_had_time(batch: Batch, learned: Delay, log: Log, today: Date) -> Bool {
-  own = log.own_waits(batch.product)
-  age = days_between(batch.packed, today)
+pub spec fn has_had_time(
+  packed: Date,
+  product: Str,
+  learned: Delay,
+  log: Log,
+  today: Date,
+) -> Bool {
+  own = log.own_waits(product)
+  age = days_between(packed, today)
   (own.size >= 20 or log.all_waits().size >= 20)
     and age >= 14
     and age >= learned.slow.days_until(90)

@@ -146,7 +146,7 @@ fn said_of_desks(sellers: [Log]) -> (List<(List<Day>, Forecast?)>, List<Place>) 
   var findings = report.findings.filter(it => it.subject.product == "Desk")
   findings.push(report.case_for(Subject { product: "Desk", part: "Knob" }))
   typed = call(199, "260??1")
-  (findings.map(it => (it.study.days, it.spares)), whereabouts.preview(typed, log, report))
+  (findings.map(it => (it.study.days, it.spares)), whereabouts.preview(typed, report))
 }
 
 type Waits = List<Days> where 1 <= it.size <= 5

@@ -37,7 +37,7 @@ pub view Stamp(typed: Str) {
 }
 
 pub view Preview(call: Call) {
-  live places = whereabouts.preview(call, logbook.log, logbook.latest_report)
+  live places = whereabouts.preview(call, logbook.latest_report)
 
   <div class="preview">
     if @places.is_empty() {

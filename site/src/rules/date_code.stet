@@ -62,6 +62,8 @@ pub fn parse(text: Str) -> DateCode fails Mistake {
       and if succeeds { marks_in(text) == some(result.marks) }
   }
 
+  claim if succeeds { result.is_tidy() }
+
   if text.is_blank() {
     return DateCode { marks: List.filled(code_length, Mark.smudged) }
   }
@@ -75,6 +77,7 @@ pub fn parse(text: Str) -> DateCode fails Mistake {
 // Reads any number of marks, so that a code can be shown while it's still being typed.
 pub fn parse_marks(text: Str) -> List<Mark> fails Mistake {
   claim if succeeds { marks_in(text) == some(result) } else { marks_in(text) is none }
+  claim if succeeds { result.all(mark => tidied(mark) == mark) }
 
   var marks = List<Mark>(), rest = text.bytes
   while not rest.is_empty() {
@@ -121,9 +124,12 @@ spec fn tidied(mark: Mark) -> Mark {
   if mark is :either(one, other) and one == other { :legible(one) } else { mark }
 }
 
+pub spec fn DateCode.is_tidy(self) -> Bool { @marks.all(mark => tidied(mark) == mark) }
+
 // A code is saved, exported and edited as its text, and comes back from that with the same marks.
 pub proof fn text_reads_back(code: DateCode) {
   claim parse("{code}").marks == code.marks.map(tidied)
+  claim if code.is_tidy() { parse("{code}") == code }
   claim DateCode.read("{code}") == parse("{code}")
 
   marks_read_back(code.marks)

@@ -36,6 +36,18 @@ pub fn BatchDraft.of(batch: Batch) -> BatchDraft {
 }
 
 pub fn CallDraft.to_call(self, id: Str, today: Date) -> Call fails Problem {
+  claim if succeeds {
+    result.id == id
+      and result.product == tidied(@product)
+      and result.part == tidied(@part)
+      and result.code == date_code.parse(@code)
+      and "{result.received}" == @received.trim()
+      and result.received.year >= 2000
+      and result.received <= today
+  }
+
+  tested claim if succeeds { is_tidy_call(result, today) }
+
   product = read_name(@product, :product)
   part = read_name(@part, :part)
   code = date_code.parse(@code) catch mistake {
@@ -51,6 +63,16 @@ pub fn CallDraft.problem(self, today: Date) -> Problem? {
 }
 
 pub fn BatchDraft.to_batch(self, today: Date) -> Batch fails Problem {
+  claim if succeeds {
+    result.product == tidied(@product)
+      and @cartons.trim().to_int() == some(Int(result.cartons))
+      and "{result.packed}" == @packed.trim()
+      and result.packed.year >= 2000
+      and result.packed <= today
+  }
+
+  tested claim if succeeds { is_tidy_batch(result, today) }
+
   product = read_name(@product, :product)
   packed = read_date(@packed, today)
   cartons = Cartons.of(@cartons.trim().to_int() else 0) else {
@@ -72,8 +94,39 @@ pub fn BatchDraft.target_id(self, today: Date) -> Text? {
   batch.id()
 }
 
+// Whether an entry is one that a form or a file could have given by today.
+pub spec fn is_tidy_call(call: Call, today: Date) -> Bool {
+  is_tidy_name(call.product)
+    and is_tidy_name(call.part)
+    and call.code.is_tidy()
+    and unicode.trim(call.note) == call.note
+    and call.received.year >= 2000
+    and call.received <= today
+}
+
+pub spec fn is_tidy_batch(batch: Batch, today: Date) -> Bool {
+  is_tidy_name(batch.product) and batch.packed.year >= 2000 and batch.packed <= today
+}
+
+spec fn is_tidy_name(name: Str) -> Bool { not name.is_empty() and tidied(name) == name }
+
+// An entry that's opened for editing, and saved as it is, doesn't change.
+pub proof fn a_calls_draft_reads_back(call: Call, today: Date) {
+  require is_tidy_call(call, today)
+  claim CallDraft.of(call).to_call(call.id, today) == call
+
+  date_code.text_reads_back(call.code)
+}
+
+pub proof fn a_totals_draft_reads_back(batch: Batch, today: Date) {
+  require is_tidy_batch(batch, today)
+  claim BatchDraft.of(batch).to_batch(today) == batch
+}
+
+fn tidied(name: Str) -> Text { unicode.trim(name).words().list().join(" ") }
+
 fn read_name(text: Str, field: Field) -> Text fails Problem {
-  name = unicode.trim(text).words().list().join(" ")
+  name = tidied(text)
   if name.is_empty() {
     fail Problem { field, message: "Say which {field.name} it was." }
   }

@@ -44,3 +44,21 @@ test "cartons are a whole number from one to a million" {
   draft = BatchDraft { ..BatchDraft.of(batch(3, 1)), cartons }
   expect draft.to_batch(today) fails Problem { field: :cartons, .. }
 }
+
+test "a code that can't be read is refused, with the reason" {
+  (code, mistake) = each(
+    ("2601023", date_code.Mistake.too_long),
+    ("26010o", :stray_character),
+    ("26010[3", :bad_choice),
+    ("26010[?3]", :bad_choice),
+    ("26010[3?]", :bad_choice),
+  )
+
+  expect CallDraft { ..call_draft(), code }.problem(today)
+    == Problem { field: :code, message: mistake.message }
+}
+
+test "a code is tidied as it's typed, so it's the same when the call is edited" {
+  typed = CallDraft { ..call_draft(), code: "26-01 [00][38]" }.to_call("", today)
+  expect CallDraft.of(typed).code == "26010[38]"
+}

@@ -2,8 +2,9 @@
 import csv
 import time { Date }
 import unicode
+import ./date_code { DateCode }
 import ./drafts { BatchDraft, CallDraft, Problem }
-import ./log { Batch, Call }
+import ./log { Batch, Call, are_one_name }
 
 const call_columns: List<Text> = ["date", "product", "part", "code", "note"]
 const batch_columns: List<Text> = ["date", "product", "cartons"]
@@ -19,21 +20,42 @@ pub data BadSheet { line: Int, message: Text }
 pub fn write_calls(calls: [Call]) -> Text {
   var out = csv.Writer.for_people(',', [:general, :words, :words, :codes, :words])
   out.write_row(call_columns)
-  for call in calls {
-    out.write_row(["{call.received}", call.product, call.part, "{call.code}", call.note])
-  }
-
+  for call in calls { out.write_row(call_cells(call)) }
   "{byte_order_mark}{out.take_text()}"
 }
 
 pub fn write_batches(batches: [Batch]) -> Text {
   var out = csv.Writer.for_people(',', [:general, :words, :general])
   out.write_row(batch_columns)
-  for batch in batches {
-    out.write_row(["{batch.packed}", batch.product, "{batch.cartons}"])
-  }
-
+  for batch in batches { out.write_row(batch_cells(batch)) }
   "{byte_order_mark}{out.take_text()}"
+}
+
+fn call_cells(call: Call) -> List<Text> {
+  ["{call.received}", call.product, call.part, "{call.code}", call.note]
+}
+
+fn batch_cells(batch: Batch) -> List<Text> { ["{batch.packed}", batch.product, "{batch.cartons}"] }
+
+// The cells that are exported for an entry are imported as that entry. Their trip through the csv
+// library's writer and reader is only tested.
+pub proof fn a_calls_row_reads_back(call: Call, line: Int, today: Date) {
+  require drafts.is_tidy_call(call, today)
+  claim Row.of(line, call_columns, call_cells(call)).call_draft().to_call(call.id, today) == call
+
+  prove Row.of(line, call_columns, call_cells(call)).call_draft() == CallDraft.of(call)
+
+  drafts.a_calls_draft_reads_back(call, today)
+}
+
+pub proof fn a_totals_row_reads_back(batch: Batch, line: Int, today: Date) {
+  require drafts.is_tidy_batch(batch, today)
+
+  row = Row.of(line, batch_columns, batch_cells(batch))
+  claim not row.is_idle_day() and row.batch_draft().to_batch(today) == batch
+
+  prove row.batch_draft() == BatchDraft.of(batch)
+  drafts.a_totals_draft_reads_back(batch, today)
 }
 
 // The headings say which kind of file it is. One bad row refuses it all, since a log that silently
@@ -51,6 +73,34 @@ pub fn read(text: Str, today: Date) -> Sheet fails BadSheet {
 
 data Row { line: Int, cells: Map<Text, Text> }
 
+fn Row.of(line: Int, headings: [Text], cells: [Text]) -> Row {
+  require cells.size == headings.size
+  claim every at, heading in headings {
+    if not headings[at + 1..].has(heading) { result.cells.get(heading) == cells[at] }
+  }
+
+  var row = Row { line, cells: Map() }
+  for at, heading in headings { row.cells[heading] = cells[at] }
+  row
+}
+
+fn Row.call_draft(self) -> CallDraft {
+  CallDraft {
+    received: @cell("date"),
+    product: @cell("product"),
+    part: @cell("part"),
+    code: @cell("code"),
+    note: @cell("note"),
+  }
+}
+
+fn Row.batch_draft(self) -> BatchDraft {
+  BatchDraft { packed: @cell("date"), product: @cell("product"), cartons: @cell("cartons") }
+}
+
+// A day with no cartons isn't a packing day, so its row is passed over.
+fn Row.is_idle_day(self) -> Bool { @cell("cartons").trim() == "0" }
+
 fn Row.cell(self, heading: Str) -> Text { @cells.get(heading) else "" }
 
 fn Row.refusal(self, problem: Problem) -> BadSheet {
@@ -65,40 +115,45 @@ fn rows_of(text: Str) -> (List<Text>, List<Row>) fails csv.ParseError {
   reader.rename_columns(name => name.trim().lower_ascii())
   while reader.next() {
     if reader.row.all(cell => cell.is_blank()) { continue }
-    var cells = Map<Text, Text>()
-    for at, name in reader.names { cells[name] = csv.unescape_formula(reader.row[at]) }
-    rows.push(Row { line: reader.line, cells })
+    rows.push(Row.of(reader.line, reader.names, reader.row.map(cell => csv.unescape_formula(cell))))
   }
 
   (reader.names, rows)
 }
 
 fn read_calls(rows: [Row], today: Date) -> List<Call> fails BadSheet {
-  rows.map(row => {
-    draft = CallDraft {
-      received: row.cell("date"),
-      product: row.cell("product"),
-      part: row.cell("part"),
-      code: row.cell("code"),
-      note: row.cell("note"),
-    }
+  claim succeeds == every row in rows { row.call_draft().to_call("", today) succeeds }
+  claim if succeeds {
+    result.size == rows.size
+      and every at, row in rows { result[at] == row.call_draft().to_call("", today) }
+  }
 
-    draft.to_call("", today) catch problem { fail row.refusal(problem) }
-  })
+  rows.map(row => row.call_draft().to_call("", today) catch problem { fail row.refusal(problem) })
 }
 
-// A day with no cartons isn't a packing day, so its row is passed over.
 fn read_batches(rows: [Row], today: Date) -> List<Batch> fails BadSheet {
+  claim if succeeds {
+    result.size == rows.count(row => not row.is_idle_day()) and every row in rows {
+      row.is_idle_day() or result.has(row.batch_draft().to_batch(today))
+    }
+  }
+
+  // No total takes the place of another from the same file.
+  claim if succeeds {
+    every later in 0..result.size {
+      every earlier in 0..later { result[earlier].id() != result[later].id() }
+    }
+  }
+
   var batches = List<Batch>(), ids = Set<Text>()
   for row in rows {
-    draft = BatchDraft {
-      packed: row.cell("date"),
-      product: row.cell("product"),
-      cartons: row.cell("cartons"),
+    invariant every batch in batches { ids.has(batch.id()) }
+    invariant every later in 0..batches.size {
+      every earlier in 0..later { batches[earlier].id() != batches[later].id() }
     }
 
-    if draft.cartons.trim() == "0" { continue }
-    batch = draft.to_batch(today) catch problem { fail row.refusal(problem) }
+    if row.is_idle_day() { continue }
+    batch = row.batch_draft().to_batch(today) catch problem { fail row.refusal(problem) }
     if not ids.add(batch.id()) {
       fail BadSheet { line: row.line, message: "This product already has a row for this day." }
     }
@@ -112,9 +167,26 @@ fn read_batches(rows: [Row], today: Date) -> List<Batch> fails BadSheet {
 // The calls in a file that the log doesn't have yet. Two customers can make the same complaint on
 // one day, so each logged call accounts for just one row.
 pub fn unlogged(incoming: [Call], logged: [Call]) -> List<Call> {
-  var unmatched = Map<List<Text>, Int>(), fresh = List<Call>()
-  for call in logged { unmatched.get_or_insert(likeness(call), 0) += 1 }
-  for call in incoming {
+  claim result.all(call => incoming.has(call))
+  claim every kind: Likeness {
+    count_like(result, kind) == max(count_like(incoming, kind) - count_like(logged, kind), 0)
+  }
+
+  var unmatched = Map<Likeness, Int>(), fresh = List<Call>()
+  for at, call in logged {
+    invariant every kind: Likeness {
+      (unmatched.get(kind) else 0) == count_like(logged[..at], kind)
+    }
+
+    unmatched.get_or_insert(likeness(call), 0) += 1
+  }
+
+  for at, call in incoming {
+    invariant every kind: Likeness {
+      spare = count_like(logged, kind) - count_like(incoming[..at], kind)
+      (unmatched.get(kind) else 0) == max(spare, 0) and count_like(fresh, kind) == max(-spare, 0)
+    }
+
     edit count = unmatched.get_or_insert(likeness(call), 0)
     if count > 0 { count -= 1 } else { fresh.push(call) }
   }
@@ -122,11 +194,28 @@ pub fn unlogged(incoming: [Call], logged: [Call]) -> List<Call> {
   fresh
 }
 
-fn likeness(call: Call) -> List<Text> {
-  [
-    "{call.received} {call.code}",
-    unicode.name_key(call.product),
-    unicode.name_key(call.part),
-    call.note,
-  ]
+spec fn count_like(calls: [Call], kind: Likeness) -> Int {
+  calls.count(call => likeness(call) == kind)
+}
+
+// A row is only ever skipped for a call that differs in nothing but its id and its spelling.
+pub proof fn only_the_same_call_is_alike(one: Call, other: Call) {
+  claim (likeness(one) == likeness(other))
+    == (one.received == other.received
+      and one.code == other.code
+      and are_one_name(one.product, other.product)
+      and are_one_name(one.part, other.part)
+      and one.note == other.note)
+}
+
+data Likeness { received: Date, code: DateCode, product: Text, part: Text, note: Text }
+
+fn likeness(call: Call) -> Likeness {
+  Likeness {
+    received: call.received,
+    code: call.code,
+    product: unicode.name_key(call.product),
+    part: unicode.name_key(call.part),
+    note: call.note,
+  }
 }

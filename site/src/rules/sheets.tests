@@ -1,3 +1,4 @@
+import ./date_code { Mark }
 import ./helpers { batch, call, day }
 
 const today = day(99)
@@ -11,6 +12,58 @@ test "exported totals are read back, whatever the product is called" {
 test "exported calls are read back, whatever their note says" (note: Text) {
   calls: List<Call> = [Call { ..call(9, "26?1[38]2"), id: "", note: unicode.trim(note) }]
   expect read(write_calls(calls), today) == :calls(calls)
+}
+
+// Whatever CSV or a spreadsheet treats specially, and spaces that ASCII doesn't have.
+const awkward: List<Text> = [
+  "a", "Ö", "0", "12", ",", ";", "|", "\t", "\"", "'", "=", "+", "-", "@", "\\", " ", "\r", "\n",
+  "\u{a0}", "\u{feff}", "\u{200b}", "\u{0}", "sep=",
+]
+
+type Typing = List<u8> where it.size <= 5
+
+data Typed {
+  product: Typing,
+  part: Typing,
+  note: Typing,
+  marks: [Mark; 6],
+  days_ago: u8,
+  cartons: log.Cartons,
+}
+
+fn text_of(typing: [u8]) -> Text { typing.map(key => awkward[Int(key) % awkward.size]).join("") }
+
+test "any calls that the form takes are imported as they were exported, and only once" (
+  forms: List<Typed>,
+) {
+  calls = forms.filter_map(form => {
+    draft = CallDraft {
+      received: "{day(99 - form.days_ago)}",
+      product: text_of(form.product),
+      part: text_of(form.part),
+      code: "{DateCode { marks: form.marks.map(mark => mark) }}",
+      note: text_of(form.note),
+    }
+
+    draft.to_call("", today) catch _ { none }
+  })
+
+  expect read(write_calls(calls), today) == :calls(calls)
+
+  // The log gives them ids, and may spell their names another way.
+  logged = List.filled_by(calls.size, at => Call { ..calls[at], id: "{at}" })
+  expect unlogged(calls, log.Log(logged, []).calls).is_empty()
+}
+
+test "any totals that the form takes are imported as they were exported" (forms: List<Typed>) {
+  typed = forms.filter_map(form => {
+    packed = "{day(99 - form.days_ago)}"
+    draft = BatchDraft { packed, product: text_of(form.product), cartons: "{form.cartons}" }
+    draft.to_batch(today) catch _ { none }
+  })
+
+  batches = Map.of(typed, it => (it.id(), it)).values()
+  expect read(write_batches(batches), today) == :batches(batches)
 }
 
 test "semicolons in a note aren't taken for the file's separator" {

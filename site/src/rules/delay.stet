@@ -19,13 +19,20 @@ pub fn Wait.days(self) -> Int { days_between(@packed, @called) }
 // A log-normal curve. `median` is in days, and `width` is the deviation of the wait's logarithm.
 pub data Curve { median: F64, width: F64 }
 
-// Whether a product's delay was learned from its own calls, or from the whole log's. One that
-// borrows keeps the few waits that it has, since they may show that it's slower than the rest.
-pub type Source = own | borrowed(own_waits: List<Wait>)
+// Whether a product's delay was learned from its own calls, or from the whole log's.
+pub type Source = own | borrowed
 
 // `quick` and `slow` are the extremes among the curves that explain the log nearly as well as
-// `usual` does.
-pub data Delay { usual: Curve, quick: Curve, slow: Curve, learned_from: Int, source: Source = :own }
+// `usual` does. A product keeps its `own_waits`, since they may show that it's slower than a curve
+// can tell.
+pub data Delay {
+  usual: Curve,
+  quick: Curve,
+  slow: Curve,
+  learned_from: Int,
+  source: Source = :own,
+  own_waits: List<Wait> = [],
+}
 
 const first_guess = Curve { median: 28.0, width: 0.6 }
 
@@ -71,8 +78,8 @@ pub fn Delay.is_learned(self) -> Bool { @learned_from >= calls_to_learn }
 
 // The delay that a product with these waits goes by.
 pub fn for_product(own_waits: [Wait], whole_log: Delay, period: Period) -> Delay {
-  if own_waits.size >= calls_to_learn { return learn(own_waits, period) }
-  Delay { ..whole_log, source: :borrowed(own_waits) }
+  if own_waits.size >= calls_to_learn { return Delay { ..learn(own_waits, period), own_waits } }
+  Delay { ..whole_log, source: :borrowed, own_waits }
 }
 
 // The first age by which at least this percentage of the calls had come.
@@ -84,8 +91,9 @@ pub fn days_until_called(waits: [Wait], percent: Int) -> Int {
     }
   }
 
+  taken = waits.map(wait => wait.days())
   var age = 0
-  while waits.count(wait => wait.days() <= age) * 100 < waits.size * percent { age += 1 }
+  while taken.count(days => days <= age) * 100 < waits.size * percent { age += 1 }
   age
 }
 

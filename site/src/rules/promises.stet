@@ -38,8 +38,13 @@ pub spec fn goes_by(learned: Delay, product: Str, log: Log, period: Period) -> B
   own = log.own_waits(product)
   waits = if own.size >= 20 { own } else { log.all_waits() }
   learned.learned_from == waits.size
-    and learned.source == (if own.size >= 20 { :own } else { :borrowed(own) })
-    and identical(learned, Delay { ..delay.learn(waits, period), source: learned.source })
+    and learned.source == (if own.size >= 20 { :own } else { :borrowed })
+    and learned.own_waits == own
+    and identical(learned, Delay {
+      ..delay.learn(waits, period),
+      source: learned.source,
+      own_waits: learned.own_waits,
+    })
 }
 
 // The share of each day's cartons that's taken as opened comes from the finding's own delay.
@@ -57,8 +62,8 @@ pub spec fn clears_only_old_days(finding: Finding, log: Log, today: Date) -> Boo
   }
 }
 
-// Whether a batch is old enough to be cleared, given the delay that its product `goes_by`. One with
-// fewer than 20 known waits of its own also waits for nine in ten of those.
+// Whether a batch is old enough to be cleared, given the delay that its product `goes_by`. Whatever
+// the curve says, nine in ten of the product's own known waits have to be no longer.
 pub spec fn has_had_time(
   packed: Date,
   product: Str,
@@ -71,7 +76,7 @@ pub spec fn has_had_time(
   (own.size >= 20 or log.all_waits().size >= 20)
     and age >= 14
     and age >= learned.slow.days_until(90)
-    and (own.size >= 20 or own.count(wait => wait.days() <= age) * 10 >= own.size * 9)
+    and own.count(wait => wait.days() <= age) * 10 >= own.size * 9
 }
 
 // A finding has a forecast once its product has a total and the log's first call is a week old.

@@ -63,6 +63,9 @@ pub fn Report.new(whole_log: Log, today: Date) -> Report {
   }
 
   findings.sort_by(finding => (Int(finding.study.verdict()), -(finding.spares?.likely else 0)))
+
+  // Sorting changes no finding. Saying so makes the proof much quicker.
+  prove period.last == today and every finding in findings { keeps_the_rules(finding, log, today) }
   Report { log, period, findings, whole_log_delay }
 }
 

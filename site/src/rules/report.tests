@@ -82,7 +82,7 @@ test "a slow seller isn't cleared, or given too few spares, because beds sell qu
 test "a slow seller with only 12 calls waits until nine in ten of them had come" {
   desks = hinges_of("Desk", beds_and_desks(days_apart: 10))
   expect desks.study.tracing.traces.size == 12
-  expect desks.delay.source is :borrowed(_) and desks.delay.learned_from == 1887 + 12
+  expect desks.delay.source == :borrowed and desks.delay.learned_from == 1887 + 12
   expect last_clean_day(desks) == date("2026-04-10")
 }
 
@@ -100,10 +100,11 @@ test "looking back, a product borrows the delay until the day of its 20th whole 
   twentieth = log.calls.filter(it => it.product == "Desk")[19].received
   expect hinges_of("Desk", log, today: twentieth).delay.source == :own
   eve = twentieth.plus_days(-1) else panic("that's a date")
-  expect hinges_of("Desk", log, today: eve).delay.source is :borrowed(_)
+  expect hinges_of("Desk", log, today: eve).delay.source == :borrowed
 
   // By February no desk has been called about, so there's nothing to say that they're slow.
-  expect Report(log, date("2026-02-28")).delay_for("Desk").source == :borrowed([])
+  in_february = Report(log, date("2026-02-28")).delay_for("Desk")
+  expect in_february.source == :borrowed and in_february.own_waits.is_empty()
 }
 
 test "the range holds the spares that a fault which hasn't stopped will need" {
@@ -147,6 +148,14 @@ fn said_of_desks(sellers: [Log]) -> (List<(List<Day>, Forecast?)>, List<Place>) 
   findings.push(report.case_for(Subject { product: "Desk", part: "Knob" }))
   typed = call(199, "260??1")
   (findings.map(it => (it.study.days, it.spares)), whereabouts.preview(typed, report))
+}
+
+// A curve with one hump can't fit these calls, and takes the slow ones for strays.
+test "a product that's sold both online and in shops waits for the shops' customers" {
+  whole_codes = each(19, 20, 30)
+  desks = seller("Desk", whole_codes, [9, 10, 11, 9, 10, 90])
+  log = Log(desks.calls + beds().calls, desks.batches + beds().batches)
+  expect last_clean_day(hinges_of("Desk", log, today: day(199))) == day(199 - 90)
 }
 
 type Waits = List<Days> where 1 <= it.size <= 5

@@ -97,8 +97,8 @@ pub fn Study.new(calls: [Call], batches: [Batch], delay: Delay, period: Period) 
 
   claim every day in result.days {
     age = days_between(day.batch.packed, period.last)
-    if day.verdict == :clean and delay.source is :borrowed(own_waits) {
-      own_waits.count(wait => wait.days() <= age) * 10 >= own_waits.size * 9
+    if day.verdict == :clean {
+      delay.own_waits.count(wait => wait.days() <= age) * 10 >= delay.own_waits.size * 9
     }
   }
 

@@ -21,14 +21,11 @@ pub table Verdict | label: Str {
 }
 
 // How old a batch has to be before silence about it means anything. This goes by the slowest curve
-// that's plausible, so it's longer while the delay is uncertain. A borrowed curve may be far too
-// quick, so the product's own calls have to agree.
+// that's plausible, so it's longer while the delay is uncertain. A curve may be far too quick, if
+// it's borrowed or if the calls come in two waves, so the product's own calls have to agree.
 pub fn settling_days(delay: Delay) -> Int {
   by_curve = max(delay.slow.days_until(settled_percent), least_settling_days)
-  match delay.source {
-    :own => by_curve
-    :borrowed(own_waits) => max(by_curve, days_until_called(own_waits, settled_percent))
-  }
+  max(by_curve, days_until_called(delay.own_waits, settled_percent))
 }
 
 // What the search made of a day.

@@ -12,7 +12,7 @@ test "even the quickest customers leave a batch unsettled for two weeks" {
 
 fn settling_if_borrowed(own_days: [Int]) -> Int {
   own_waits = own_days.map(days => Wait { packed: day(0), called: day(days) })
-  settling_days(Delay { ..known_delay(), source: :borrowed(own_waits) })
+  settling_days(Delay { ..known_delay(), source: :borrowed, own_waits })
 }
 
 test "a product that borrows the delay also waits for nine in ten of its own calls" {

@@ -109,8 +109,8 @@ fn source_of(delay: Delay, product: Str) -> Text {
   calls = "{locale.number(delay.learned_from)} traced calls with a whole code"
   match delay.source {
     :own => "This delay is {product}'s own, from {calls}."
-    :borrowed(own_waits) => "This delay is borrowed from the whole log's {calls}. "
-      + "{product} has {own_waits.size}, and needs {calls_to_learn} for its own."
+    :borrowed => "This delay is borrowed from the whole log's {calls}. "
+      + "{product} has {delay.own_waits.size}, and needs {calls_to_learn} for its own."
   }
 }
 

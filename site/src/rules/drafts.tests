@@ -62,3 +62,10 @@ test "a code is tidied as it's typed, so it's the same when the call is edited" 
   typed = CallDraft { ..call_draft(), code: "26-01 [00][38]" }.to_call("", today)
   expect CallDraft.of(typed).code == "26010[38]"
 }
+
+test "a total needs a product, and a date that's real, recent enough, and not in the future" {
+  draft = BatchDraft.of(batch(3, 1))
+  expect BatchDraft { ..draft, product: "\u{a0}" }.problem(today)?.field == :product
+  packed = each("", "2026-02-30", "0026-01-05", "2026-02-01")
+  expect BatchDraft { ..draft, packed }.problem(today)?.field == :date
+}

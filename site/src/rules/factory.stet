@@ -11,7 +11,18 @@ pub data Spell { first: Date, last: Date, times: F64 }
 // A part's spells multiply how often it's missing, and a product's multiply how many are packed.
 pub data Part { name: Text, missing_per_thousand: F64, spells: List<Spell> = [] }
 
-pub data Product { name: Text, cartons_a_day: Int, parts: List<Part>, spells: List<Spell> = [] }
+// After some days in transit, a carton waits at each of its stops, such as a warehouse, a shop and
+// a hall. That isn't the kind of curve that the page fits, and a real factory's wouldn't be either.
+pub data Route { transit_days: F64 = 5.0, stops: Int = 3, days_a_stop: F64 = 7.5 }
+
+// Each carton takes one of the routes, by chance.
+pub data Product {
+  name: Text,
+  cartons_a_day: Int,
+  parts: List<Part>,
+  spells: List<Spell> = [],
+  routes: List<Route> = [Route {}],
+}
 
 // Packs on weekdays from `first` to `last`. The log has every call that will ever come.
 pub fn run(products: [Product], first: Date, last: Date, seed: Int) -> Log {
@@ -24,7 +35,8 @@ pub fn run(products: [Product], first: Date, last: Date, seed: Int) -> Log {
       for part in product.parts {
         expected = F64(cartons) * part.missing_per_thousand / 1000.0 * factor(part.spells, packed)
         for _ in 0..poisson(edit rng, expected) {
-          calls.push(complaint(edit rng, batch, part, calls.size))
+          wait = wait_on(edit rng, product.routes)
+          calls.push(complaint(edit rng, batch, part, wait, calls.size))
         }
       }
 
@@ -51,13 +63,18 @@ fn poisson(edit rng: Rng, mean: F64) -> Int {
   count
 }
 
-// After five days in transit, a carton waits in a warehouse, in a shop and in a hall. That isn't
-// the kind of curve that the page fits, and a real factory's wouldn't be either.
-fn complaint(edit rng: Rng, batch: Batch, part: Part, number: Int) -> Call {
-  wait = 5.0 + 7.5 * (exponential(edit rng) + exponential(edit rng) + exponential(edit rng))
+// The days from packing to a call.
+fn wait_on(edit rng: Rng, routes: [Route]) -> Int {
+  route = if routes is [only] { only } else { routes[rng.below(routes.size)] }
+  var stays = 0.0
+  for _ in 0..route.stops { stays += exponential(edit rng) }
+  (route.transit_days + route.days_a_stop * stays).to_int_clamped(0)
+}
+
+fn complaint(edit rng: Rng, batch: Batch, part: Part, wait: Int, number: Int) -> Call {
   Call {
     id: number.zero_pad(6),
-    received: batch.packed.plus_days(wait.to_int_clamped(0)) else panic("the date is far off"),
+    received: batch.packed.plus_days(wait) else panic("the date is far off"),
     product: batch.product,
     part: part.name,
     code: worn(edit rng, DateCode.of(batch.packed)),

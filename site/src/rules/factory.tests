@@ -1,6 +1,7 @@
 // These tests run many made-up factories, and count how often the page is right about them.
 import ./helpers { day }
-import ./report { Report }
+import ./report { Report, Subject }
+import ./verdict { Verdict }
 
 const today = day(160)
 const trials = 100
@@ -70,4 +71,73 @@ test "if a fault hasn't stopped, the figure for that is about right" {
 
   expect shown >= 75 and reached >= 45
   expect (figure_total - true_total).abs() * 4 <= true_total
+}
+
+const online = Route { transit_days: 2.0, stops: 2, days_a_stop: 4.0 }
+const through_shops = Route { transit_days: 30.0, stops: 6, days_a_stop: 10.0 }
+const with_a_long_tail = Route { transit_days: 3.0, stops: 1, days_a_stop: 25.0 }
+
+const ten_months_on = day(300)
+const bad_week = Spell { first: day(207), last: day(211), times: 15.0 }
+
+// Desks have one bad week for hinges, and none for dowels. Beds are sound, and sell online.
+fn desks_beside_beds(routes: [Route], seed: Int) -> Log {
+  hinge = Part { name: "Hinge", missing_per_thousand: 3.0 }
+  parts: List<Part> = [Part { ..hinge, spells: [bad_week] }, Part { ..hinge, name: "Dowel" }]
+  desk = Product { name: "Desk", cartons_a_day: 200, parts, routes }
+  bed = Product { name: "Bed", cartons_a_day: 400, parts: [hinge], routes: [online] }
+  run([desk, bed], day(0), ten_months_on, seed)
+}
+
+// `percent_in` is the true share of its calls that the youngest clean day of desks has had.
+data Outcome { is_found: Bool, is_in_range: Bool, sound_parts: List<Verdict>, percent_in: Int }
+
+fn outcomes(routes: [Route]) -> List<Outcome> {
+  var rng = random.new(1)
+  true_waits = List.filled_by(10_000, _ => wait_on(edit rng, routes))
+  List.filled_by(trials, seed => {
+    whole_log = desks_beside_beds(routes, seed)
+    report = Report(whole_log, ten_months_on)
+    hinges = report.case_for(Subject { product: "Desk", part: "Hinge" })
+    dowels = report.case_for(Subject { product: "Desk", part: "Dowel" }).study
+    beds = report.case_for(Subject { product: "Bed", part: "Hinge" }).study
+
+    bad = hinges.study.days.filter(it => it.verdict == :bad).map(it => it.batch.packed)
+    spares = hinges.spares else panic("the log is months old")
+    still_to_come = whole_log.calls.count(call => {
+      call.product == "Desk" and call.part == "Hinge" and call.received > ten_months_on
+    })
+
+    cleared = dowels.days.last_where(it => it.verdict == :clean) else panic("no day is clean")
+    age = time.days_between(cleared.batch.packed, ten_months_on)
+    Outcome {
+      is_found: is_near(bad.first(), bad_week.first) and is_near(bad.last(), bad_week.last),
+      is_in_range: spares.low <= still_to_come <= spares.high,
+      sound_parts: [dowels.verdict(), beds.verdict()],
+      percent_in: true_waits.count(wait => wait <= age) / 100,
+    }
+  })
+}
+
+fn is_near(found: Date?, truth: Date) -> Bool {
+  found is some(date) and time.days_between(date, truth).abs() <= 3
+}
+
+test "beside a quick seller, a product is judged well however long its customers take" {
+  set_time_limit(180s)
+  results = outcomes([each(online, Route {}, with_a_long_tail, through_shops)])
+  expect results.count(it => it.is_found) >= 90
+  expect results.flat_map(it => it.sound_parts).count(it => it == :bad) <= 2
+  expect 70 <= results.count(it => it.is_in_range) <= 92
+  expect results.all(it => it.percent_in >= 85)
+}
+
+// The page's curve has one hump, so these figures are worse. README.md gives them as a limit.
+test "if calls come in two waves, a fault is still found, and most days wait for the second" {
+  set_time_limit(120s)
+  results = outcomes([online, online, online, through_shops])
+  expect results.count(it => it.is_found) >= 90
+  expect results.flat_map(it => it.sound_parts).count(it => it == :bad) <= 3
+  expect results.count(it => it.is_in_range) >= 50
+  expect results.count(it => it.percent_in >= 80) >= 90
 }

@@ -16,6 +16,13 @@ pub data Run { first: Size, last: Size } where first <= last
 
 pub fn Run.has(self, day: Int) -> Bool { @first <= day <= @last }
 
+// Whether each run ends before the next begins.
+pub spec fn are_apart(runs: [Run]) -> Bool {
+  every later in 0..runs.size {
+    every earlier in 0..later { runs[earlier].last < runs[later].first }
+  }
+}
+
 pub fn total(days: [Tally]) -> Tally {
   Tally { complaints: days.sum(day => day.complaints), opened: days.sum(day => day.opened) }
 }
@@ -100,6 +107,8 @@ pub fn find_runs(days: [Tally]) -> List<Run> {
       )
   }
 
+  claim are_apart(result)
+
   var runs = List<Run>()
   for _ in 0..5 {
     proposed = best_runs(days, outside(days, runs).cautious_rate())
@@ -120,6 +129,7 @@ pub fn still_standing(days: [Tally], runs: [Run]) -> List<Run> {
       )
   }
 
+  claim if are_apart(runs) { are_apart(result) }
   claim if all_stand_out(days, runs) { result == runs }
 
   var kept: List<Run> = runs
@@ -187,9 +197,13 @@ data Choice { gain: F64, final_run: Run? }
 // Chooses the runs that gain most over the usual rate, when each has to pay `bar_to_suspect`. All
 // are chosen together, so two bursts aren't mistaken for one long run with clean days inside it.
 fn best_runs(days: [Tally], usual: F64) -> List<Run> {
+  claim are_apart(result)
+
   cost = bar_to_suspect(days.size)
   var choices: List<Choice> = [Choice { gain: 0.0, final_run: none }]
   for last in 0..days.size {
+    invariant choices.size == last + 1 and end_in_place(choices)
+
     var best = Choice { gain: choices[last].gain, final_run: none }
 
     // A run is always better off without an end that's below the usual rate.
@@ -219,10 +233,24 @@ fn Tally.excess_over(self, rate: F64) -> F64 {
   if @rate() > rate { @gain_over(rate) } else { 0.0 }
 }
 
+spec fn end_in_place(choices: [Choice]) -> Bool {
+  every count, choice in choices {
+    if choice.final_run is some(run) { run.last == count - 1 }
+  }
+}
+
 // Follows the choices back from the last day, and joins any runs that touch.
 fn chosen_runs(choices: [Choice]) -> List<Run> {
+  proved require end_in_place(choices)
+  claim are_apart(result)
+
   var runs = List<Run>(), end = choices.size - 1
   while end > 0 {
+    invariant every run in runs { end <= run.first }
+    invariant every later in 0..runs.size {
+      every earlier in 0..later { runs[later].last < runs[earlier].first }
+    }
+
     run = choices[end].final_run else {
       end -= 1
       continue

@@ -50,6 +50,14 @@ pub type Study {
       and stretch.tally.complaints * @usual.opened > @usual.complaints * stretch.tally.opened
   }
 
+  // No day is in two stretches, where its spares would be forecast twice.
+  claim every later in 0..@stretches.size {
+    every earlier in 0..later {
+      (one, other) = (@stretches[earlier].run, @stretches[later].run)
+      one.last < other.first or other.last < one.first
+    }
+  }
+
 // Each of a day's own cartons counts for the share that's been heard, to the nearest millionth.
 spec fn tally_of(day: Day) -> Tally {
   Tally { complaints: day.complaints, opened: day.batch.cartons * millionths(day.heard) }
@@ -150,6 +158,7 @@ pub fn Study.new(calls: [Call], batches: [Batch], delay: Delay, period: Period) 
 // The first search gives no day the benefit of a smudged code. Once a run is found, such codes lean
 // toward it, which sharpens its ends and takes false blame off the days around it.
 fn search(edit tracing: Tracing, heard: [F64]) -> List<Run> {
+  claim scan.are_apart(result)
   claim tracing.has_same_leads(old tracing)
 
   var runs = List<Run>()

@@ -212,7 +212,9 @@ pub fn Log.known_waits(self) -> List<Wait> {
 pub fn Log.known_waits_of(self, product: Str) -> List<Wait> {
   claim result == @own_waits(product)
 
-  waits_among(@calls.filter(call => call.product == product), @batches)
+  calls = @calls.filter(call => call.product == product)
+  proof other_products_give_no_waits(calls, @batches, product)
+  waits_among(calls, @batches_of(product))
 }
 
 // Looking a call up by its code saves trying every batch.

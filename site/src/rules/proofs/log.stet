@@ -16,3 +16,28 @@ proof fn found_by_label(call: Call, batches: [Batch]) {
     found_by_label(call, batches[..batches.size - 1])
   }
 }
+
+proof fn other_products_give_no_waits(calls: [Call], batches: [Batch], product: Str) {
+  require calls.all(call => call.product == product)
+
+  own = batches.filter(batch => batch.product == product)
+  claim calls.filter_map(call => known_wait(call, own))
+    == calls.filter_map(call => known_wait(call, batches))
+
+  if calls.last() is some(last) {
+    found_among_its_product(last, batches, product)
+    other_products_give_no_waits(calls[..calls.size - 1], batches, product)
+  }
+}
+
+proof fn found_among_its_product(call: Call, batches: [Batch], product: Str) {
+  require call.product == product
+  claim batches
+      .filter(batch => batch.product == product)
+      .last_where(batch => call.could_be_from(batch))
+    == batches.last_where(batch => call.could_be_from(batch))
+
+  if batches.size > 0 {
+    found_among_its_product(call, batches[..batches.size - 1], product)
+  }
+}

@@ -1,7 +1,7 @@
 // The log as it's stored, with each entry under an id, and changes to it that can be undone.
 import json { Json }
 import unicode
-import ./log { Batch, Call, Log }
+import ./log { Batch, Call, Log, batch_by_keys, call_by_keys }
 
 pub type Entry = call(Call) | batch(Batch)
 
@@ -31,6 +31,14 @@ pub fn entries_of(log: Log) -> List<Entry> {
 pub fn log_of(stored: Map<Text, Entry>) -> Log {
   claim result.calls.size == stored.values().count(entry => entry is :call(_))
   claim result.batches.size == stored.values().count(entry => entry is :batch(_))
+  claim is_permutation(
+    result.calls.map(call_by_keys),
+    stored.values().filter_map(call_in).map(call_by_keys),
+  )
+  claim is_permutation(
+    result.batches.map(batch_by_keys),
+    stored.values().filter_map(batch_in).map(batch_by_keys),
+  )
 
   var calls = List<Call>(), batches = List<Batch>()
   for _, entry in stored {
@@ -40,7 +48,17 @@ pub fn log_of(stored: Map<Text, Entry>) -> Log {
     }
   }
 
+  prove calls == stored.values().filter_map(call_in)
+    and batches == stored.values().filter_map(batch_in)
   Log(calls, batches)
+}
+
+spec fn call_in(entry: Entry) -> Call? {
+  if entry is :call(call) { call } else { none }
+}
+
+spec fn batch_in(entry: Entry) -> Batch? {
+  if entry is :batch(batch) { batch } else { none }
 }
 
 // What's under one id before and after. None means that nothing is.

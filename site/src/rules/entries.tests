@@ -8,6 +8,11 @@ test "a second total for a day replaces the first" {
   expect log_of(stored).batches == [batch(1, 30, product: "Bed"), batch(1, 20)]
 }
 
+test "a log that's stored comes back whole" {
+  whole = Log([Call { ..call(5, "26?1[38]2"), note: "Order 7" }, call(4, "")], [batch(1, 10)])
+  expect log_of(store(entries_of(whole))) == whole
+}
+
 test "undoing leaves alone what has been changed since" {
   var stored = store([])
   first = changes(stored, [], [:batch(batch(1, 10)), :call(call(5, ""))])

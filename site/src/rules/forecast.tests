@@ -18,6 +18,19 @@ test "a batch whose calls are half in will bring as many again" {
     == Forecast { likely: 51, low: 39, high: 64, from_stretches: 51, if_not_stopped: 51 }
 }
 
+test "the spares from stretches count every stretch, and no ordinary day" {
+  // The bad batches have had 90.5% and 49.6% of their calls, so 9.5 and 50.8 are to come. The
+  // other days go at about 1 in 1,000, and have 22,200 cartons unopened.
+  batches = [
+    batch(0, 20_000), batch(60, 1000), batch(61, 20_000), batch(80, 1000), batch(100, 20_000),
+  ]
+  calls = calls_about(0, 20) + calls_about(60, 90) + calls_about(61, 18) + calls_about(80, 50)
+  study = Study(calls, batches, known_delay(), period)
+  forecast = spares(study, known_delay(), period)
+  expect study.stretches.size == 2
+  expect (forecast.from_stretches, forecast.likely) == (60, 83)
+}
+
 test "cartons that nobody has opened are expected to bring calls at the usual rate" {
   batches = [batch(0, 40_000), batch(100, 20_000)]
   study = Study(calls_about(0, 40), batches, known_delay(), period)

@@ -88,11 +88,12 @@ pub fn Log.new(take calls: List<Call>, take batches: List<Batch>) -> Log {
   Log { calls, batches }
 }
 
-spec fn call_by_keys(call: Call) -> Call {
+// An entry with the spelling of its names left out.
+pub spec fn call_by_keys(call: Call) -> Call {
   Call { ..call, product: unicode.name_key(call.product), part: unicode.name_key(call.part) }
 }
 
-spec fn batch_by_keys(batch: Batch) -> Batch {
+pub spec fn batch_by_keys(batch: Batch) -> Batch {
   Batch { ..batch, product: unicode.name_key(batch.product) }
 }
 

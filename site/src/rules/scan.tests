@@ -51,6 +51,11 @@ test "a run may reach into days that have hardly been opened, but not into clean
   expect widest(days, Run { first: 57, last: 57 }, 0.002) == Run { first: 57, last: 59 }
 }
 
+test "a run may also have begun earlier, on days that had too few cartons to show it" {
+  days = record([(31, tally(0, 1)), (32, tally(0, 3)), (33, tally(9, 100))])
+  expect widest(days, Run { first: 33, last: 33 }, 0.002) == Run { first: 31, last: 33 }
+}
+
 // The gain of the best choice of runs, found by trying every choice. Runs may touch here.
 fn best_gain(days: [Tally], usual: F64, cost: F64) -> F64 {
   if days.is_empty() { return 0.0 }

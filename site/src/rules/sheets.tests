@@ -66,6 +66,11 @@ test "any totals that the form takes are imported as they were exported" (forms:
   expect read(write_batches(batches), today) == :batches(batches)
 }
 
+test "a spreadsheet won't take an exported code or name for a number, or a note for a formula" {
+  exported = write_calls([Call { ..call(9, "060102", product: "007"), note: "=1+1" }])
+  expect exported.lines()[1] == `"2026-01-10","'007","Hinge","'060102","'=1+1"`
+}
+
 test "semicolons in a note aren't taken for the file's separator" {
   calls: List<Call> = [Call { ..call(9, "260102"), id: "", note: ";\n;\n;a" }]
   expect read(write_calls(calls), today) == :calls(calls)

@@ -49,3 +49,15 @@ test "a preview leaves out calls that are dated after today, as the findings do"
   log = Log(ordinary_calls() + calls_about(62, 4) + calls_about(32, 30, wait: 90), steady_batches())
   expect preview(calls_about(32, 1)[0], Report(log, day(99))).map(it => it.verdict) == [:clean]
 }
+
+test "a call that's dated before any other shows that the log was open by then" {
+  report = Report(
+    Log(
+      ordinary_calls().filter(it => it.received >= day(50)) + calls_about(42, 30),
+      steady_batches(),
+    ),
+    day(99),
+  )
+  expect preview(calls_about(10, 1, wait: 45)[0], report).map(it => it.verdict) == [:unknown]
+  expect preview(calls_about(10, 1, wait: 2)[0], report).map(it => it.verdict) == [:clean]
+}

@@ -1,7 +1,7 @@
 // These tests read back a log that's small enough to work out by hand. Today is March 1, 2027.
 import test_tabs { BrowserTab, css }
 import time
-import ../page_helpers { import_csv, numbers, open_own_log }
+import ../page_helpers { fill_call, import_csv, numbers, open_own_log, rows }
 
 with test_tabs
 
@@ -109,6 +109,16 @@ test "the readout gives a day's own figures, and lights its threads" {
     == ["Thu, Mar 12: Clean. 1 complaint in 200 cartons, or 5 per 1,000, with 99% of its calls in."]
 }
 
+// March 15 is in the bad stretch, and March 12 is clean.
+test "a call takes its likeliest day's verdict, and its preview gives each day's own" {
+  tab = open_findings()
+  tab.click("Calls")
+  fill_call(tab, "Desk", "Hinge", "26031[25]")
+  expect tab.texts(css(".preview li small")) == ["Likely bad", "Clean"]
+  tab.click("Log the call")
+  expect rows(tab, 6)[0] == "Mar 1, 2027 | Desk | Hinge | 26031[25] | Mar 15 or 1 more | Likely bad"
+}
+
 test "an empty log says how to begin" {
   tab = open_own_log("Findings")
   tab.click("Add packing totals")
@@ -127,6 +137,7 @@ test "calls with no totals, or too few to learn from, give no verdict" {
   tab.click("Findings")
   expect tab.texts(css(".summary h2")) == ["Too early to say"]
   expect tab.has_text(css(".spares"), "A rough guess") and tab.count(css(".verdict-clean")) == 0
+  expect tab.texts(css(".unsettled dd")) == ["9,800", "From 31 packing days"]
   expect tab.has_text(css(".delay p"), "borrowed from the whole log, and is still mostly a guess.")
   expect tab.has_text(css(".delay p"), "with a whole code, and there are 1.")
 }

@@ -14,7 +14,11 @@ pub data Period { first: Date, last: Date }
 // A call whose packing day is known for certain.
 pub data Wait { packed: Date, called: Date }
 
-pub fn Wait.days(self) -> Int { days_between(@packed, @called) }
+pub fn Wait.days(self) -> Int {
+  claim @packed.plus_days(result) == some(@called)
+
+  days_between(@packed, @called)
+}
 
 // A log-normal curve. `median` is in days, and `width` is the deviation of the wait's logarithm.
 pub data Curve { median: F64, width: F64 }
@@ -68,6 +72,7 @@ pub fn Curve.share_during(self, packed: Date, period: Period) -> F64 {
 pub fn Curve.days_until(self, percent: Int) -> Int {
   require percent < 100
   claim not (@share_by(result) * 100.0 < F64(percent))
+  claim every sooner in 0..result { @share_by(sooner) * 100.0 < F64(percent) }
 
   var age = 0
   while @share_by(age) * 100.0 < F64(percent) { age += 1 }
@@ -89,6 +94,10 @@ pub fn days_until_called(waits: [Wait], percent: Int) -> Int {
     if age >= result {
       waits.count(wait => wait.days() <= age) * 100 >= waits.size * percent
     }
+  }
+
+  claim every sooner in 0..result {
+    waits.count(wait => wait.days() <= sooner) * 100 < waits.size * percent
   }
 
   taken = waits.map(wait => wait.days())

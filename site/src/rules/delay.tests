@@ -27,6 +27,15 @@ test "a curve gives the shares that a table of the normal distribution does" {
   expect curve.days_until(50) == 21 and curve.days_until(90) == 40
 }
 
+test "a day's share leaves out its calls before the log began, and those still to come" {
+  // By the test above, 49.58% have come after 20 days, and 90.49% after 40.
+  curve = Curve { median: 20.5, width: 0.5 }
+  expect curve.share_during(day(10), Period { first: day(0), last: day(30) })
+    .is_near(0.4958, 0.0001)
+  expect curve.share_during(day(10), Period { first: day(31), last: day(50) })
+    .is_near(0.4091, 0.0002)
+}
+
 test "the delay is learned from a long log" {
   median = each(8.0, 25.0, 60.0)
   period = Period { first: day(0), last: day(300) }

@@ -24,6 +24,13 @@ pub table Verdict | label: Str {
 // that's plausible, so it's longer while the delay is uncertain. A curve may be far too quick, if
 // it's borrowed or if the calls come in two waves, so the product's own calls have to agree.
 pub fn settling_days(delay: Delay) -> Int {
+  // No batch is kept waiting without one of these reasons.
+  claim every age in 0..result {
+    age < 14
+      or delay.slow.share_by(age) * 100.0 < 90.0
+      or delay.own_waits.count(wait => wait.days() <= age) * 10 < delay.own_waits.size * 9
+  }
+
   by_curve = max(delay.slow.days_until(settled_percent), least_settling_days)
   max(by_curve, days_until_called(delay.own_waits, settled_percent))
 }

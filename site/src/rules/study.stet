@@ -263,5 +263,15 @@ pub fn Study.untraced_count(self) -> Int { @tracing.traces.size - @tracing.trace
 
 // The worst that's said of any day, or else the best that can be said.
 pub fn Study.verdict(self) -> Verdict {
+  // However many days are clean, they never hide a stretch.
+  claim (result == :bad) == @stretches.any(stretch => stretch.is_named)
+  claim (result is :bad | :suspect) == not @stretches.is_empty()
+  claim (result == :clean) == (@stretches.is_empty() and @days.any(day => day.verdict == :clean))
+
+  prove every stretch in @stretches {
+    first = @days[stretch.run.first].verdict
+    first == :bad or (first == :suspect and not stretch.is_named)
+  }
+
   Verdict.all.first_where(it => @days.any(day => day.verdict == it)) else :unknown
 }

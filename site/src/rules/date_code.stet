@@ -133,10 +133,6 @@ pub proof fn text_reads_back(code: DateCode) {
   claim DateCode.read("{code}") == parse("{code}")
 
   marks_read_back(code.marks)
-  prove "{code}".bytes == code.marks.flat_map(written)
-  prove marks_in("{code}") == some(code.marks.map(tidied))
-  prove "{code}".size > 0 and not "{code}".bytes[0].is_space()
-  prove not "{code}".is_blank()
 }
 
 fn digit_of(character: u8) -> Digit? { Digit.of(Int(character) - '0') }

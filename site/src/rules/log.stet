@@ -164,9 +164,8 @@ fn distinct(names: [Text]) -> List<Text> {
   claim names.all(name => result.has(name)) and result.all(name => names.has(name))
 
   var seen = Set<Text>(), firsts = List<Text>()
-  for at, name in names {
+  for name in names {
     invariant every other in seen { firsts.has(other) }
-    invariant names[..at].all(other => firsts.has(other)) and firsts.all(other => names.has(other))
 
     if seen.add(name) { firsts.push(name) }
   }

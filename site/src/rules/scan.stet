@@ -247,6 +247,8 @@ fn chosen_runs(choices: [Choice]) -> List<Run> {
   var runs = List<Run>(), end = choices.size - 1
   while end > 0 {
     invariant every run in runs { end <= run.first }
+
+    // The runs are gathered latest first.
     invariant every later in 0..runs.size {
       every earlier in 0..later { runs[later].last < runs[earlier].first }
     }

@@ -181,11 +181,7 @@ pub fn Tracing.complaints(self) -> List<Int> {
   }
 
   var totals = List.filled(@batches.size, 0)
-  for done, trace in @traces {
-    invariant every index, pieces in totals {
-      pieces == @traces[..done].sum(it => it.pieces_for(index, it.leads.size))
-    }
-
+  for trace in @traces {
     spec before = totals
     for at, lead in trace.leads {
       invariant every index, pieces in totals {

@@ -12,6 +12,7 @@ proof fn found_by_label(call: Call, batches: [Batch]) {
     }
 
   if batches.last() is some(last) {
+    // A code equals the one on a label just when it's whole and fits that day.
     date_code.only_the_stamp_is_whole_and_fits(call.code, last.packed)
     found_by_label(call, batches[..batches.size - 1])
   }

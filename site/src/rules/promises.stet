@@ -7,6 +7,8 @@ import ./log { Call, Log }
 import ./report { Finding, Subject }
 
 pub spec fn keeps_the_rules(finding: Finding, log: Log, today: Date) -> Bool {
+  opaque  // Most proofs only pass this along, and are much quicker if they don't look inside.
+
   counts_its_own_calls(finding, log)
     and goes_by(finding.delay, finding.subject.product, log, log.period(today))
     and allows_for_the_delay(finding, log.period(today))

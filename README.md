@@ -10,6 +10,13 @@ only in Chromium.
     stet run --watch    # serves it at http://127.0.0.1:8080
     stet release        # writes the site to site/dist
 
+## An open question
+
+Should a product with its own delay also wait for nine in ten of its own calls before a day is clean?
+That was asked only of one that borrows its delay. But if one call in six takes 90 days and the rest
+take 10, the curve treats the slow ones as strays, and would clear a day at 14. So every product
+waits, which can only put "clean" off.
+
 ## Using it
 
 A first visit shows a made-up factory. Press **Replay** to watch its faults come to light. Nothing
@@ -27,16 +34,25 @@ the log. The latest change can be undone for ten seconds.
 
 ## Its rules
 
+What's proved of a finding holds on whichever day is shown, and for a part that has no calls yet too.
+The proofs stop at the values that the views are given, so all that's drawn is only tested. They
+don't say that the work always finishes, or never panics.
+
 ### A partly legible code is spread only over dates that it could match, and counts as one complaint
 
 A call could match a day if the product was packed then, no later than the call, and the date fits
 every legible digit.
 
-- **Proved:** a part's days get exactly one complaint in all for each call that could match any of
-  them, and a day gets nothing unless some call could match it. Each call's own shares add up to
-  one, and go only to days that it could match.
-- **Only tested:** reading a typed code, handing each part its own calls and totals, and the size
-  of each share, which goes by the cartons, the wait and whether the day looks bad.
+- **Proved:** each call is in exactly one finding, which has all of its part's calls, all of its
+  product's totals, and no others, in whatever case the names were typed.
+- **Proved:** each call's shares add up to one, and go only to days that it could match. A day's
+  complaints are just the shares that it gets.
+- **Proved:** the form's preview is one complaint, over all the days that the call could match and no
+  others.
+- **Proved:** a typed code can be read just when it's blank or has six places, and each place means
+  what was typed there.
+- **Only tested:** the size of each share, which goes by the cartons, the wait and whether the day
+  looks bad, and that a smudged call gets the shares that its preview showed.
 
 A call that matches no day with a total is kept and flagged. It counts against no day until one does.
 
@@ -45,11 +61,15 @@ A call that matches no day with a total is kept and flagged. It counts against n
 A day's cartons are counted in proportion to how many of its calls could have come in so far, or
 else every recent day would look good.
 
-- **Proved:** each run that the search returns has more complaints per carton than the days outside
-  the runs. That holds because it's checked on every call. So if all days have the same rate, none
-  is blamed, however busy it was.
-- **Only tested:** the counts of cartons that the search is given, that it finds a real fault, and
-  whether a run is "likely bad" or just "worth a look".
+- **Proved:** a day is "likely bad" just when it's in a named stretch. Any other is "worth a look"
+  just when some stretch, at its widest, reaches it. A part with a stretch is never judged clean.
+- **Proved:** a stretch's figures come from its own days' complaints and cartons, and the usual rate
+  from the days that are in no stretch. No day is in two.
+- **Proved:** by those figures, every stretch has more complaints per carton than usual. That holds
+  because it's checked on every call, and a run that fails is dropped. So if all days have the same
+  rate, none is blamed, however busy it was.
+- **Only tested:** the share of a day's calls that the delay's curve says could have come, that the
+  search finds a real fault, how wide a stretch could be, and whether it's named.
 
 ### Batches too recent to have been opened are never declared clean
 
@@ -58,17 +78,25 @@ them, about any of its parts, goes by its own delay in everything: sharing out a
 search, the verdicts and the forecast. A product with fewer borrows the whole log's. The page says
 which it is, and from how many calls. Looking back counts only the calls known by that day.
 
-- **Proved:** no day in the findings is clean until it's at least 14 days old, its product's delay
-  has been learned from 20 calls, and nine calls in ten would be in by that delay's slow curve. With
-  20 such calls of its own, that's the product's own curve, however many calls other products have.
-  With fewer, the day also has to reach the age by which nine in ten of those few had come.
-- **Only tested:** picking out those calls, and learning the slow curve, which is the slowest that
-  plausibly explains them. So is using the product's delay for the shares, the search and the
-  forecast, for the preview of a call, and for a part that has no calls yet.
+- **Proved:** the delay is learned from just those calls. With 20 of its own, they're the product's
+  alone, however many calls other products have.
+- **Proved:** no day in a finding or a preview is clean until it's at least 14 days old, its
+  product's delay has been learned from 20 calls, and nine calls in ten would be in by that delay's
+  slow curve, which is never sooner than by its usual one. The day also has to reach the age by which
+  nine in ten of the product's own such calls had come.
+- **Proved:** a day that has waited that long, and that no stretch reaches, is clean unless too
+  little has been heard, as below.
+- **Only tested:** the curves' arithmetic, and fitting them to the calls. The slow curve is the
+  slowest that plausibly explains them. Using the product's delay to size the shares is only tested
+  too.
 
 **A slow product with few calls or none can still be misjudged.** Its first calls are its quickest,
 and with none there's nothing to say that it's slow. So until it has 20, its days may be cleared too
 soon and its forecast may be far too low.
+
+**So can one whose calls come in two waves,** as from sales online and in shops, since a curve has
+only one hump. In 100 such factories, the youngest clean day had typically had 86% of its calls, and
+at worst 75%. The range for spares held the true number in only 53.
 
 "Clean" means no more complaints per carton than chance would explain, given that part's usual rate.
 A day also isn't clean if most of its calls would have come before the first one in the log, or if
@@ -82,10 +110,10 @@ stopped". That's the part's whole forecast, with every carton from the stretch's
 taken at the stretch's rate. If several may be going on, the latest is used. The top of the range is
 raised to this figure, and the main figure and the bottom don't move.
 
-- **Proved:** a forecast has this figure just when some stretch may still be going on, and the top
-  of its range is at least the figure.
-- **Only tested:** telling whether a stretch may be going on, and the figure itself, which is
-  compared with a plain model.
+- **Proved:** a finding's forecast has this figure just when one of its stretches, at its widest,
+  reaches the product's last packing day. The top of its range is at least the figure.
+- **Only tested:** how wide a stretch could be, and the figure itself, which is compared with a plain
+  model.
 
 **The figure is an estimate, and not a ceiling.** The stretch's rate rests on its first few calls,
 and a fault that's too new to stand out, or that looks as if it has ended, gets no figure. In 100
@@ -93,10 +121,14 @@ factories with ten times the usual rate over their last 26 days, 78 had the figu
 was still above the range in 32 of those, and in all the other 22. It also leaves out cartons that
 have yet to be packed. A log's first week has no forecast, and so doesn't have this figure either.
 
-### The estimates, and what's shown
+### The estimates
 
-The forecast is capped at the cartons packed, and that's proved. Its accuracy is only tested, and so
-is all that the page draws, saves and imports. The tests run 100 made-up factories for each case:
+- **Proved:** a finding has a forecast just when its product has a total and the log's first call is
+  at least a week old. It's worked out from that finding's own days and delay, and is capped at the
+  cartons packed.
+- **Only tested:** its accuracy.
+
+The tests run 100 made-up factories for each case:
 
 | Case | What the tests demand |
 |-|-|
@@ -104,6 +136,23 @@ is all that the page draws, saves and imports. The tests run 100 made-up factori
 | One week with 15 times the usual rate | At least 85 have both ends found to within three days |
 | One week with 20 times the usual rate | The range for spares holds the true number in 70 to 92 |
 | 10 times the usual rate for the last 26 days | At least 75 have a figure for "if it hasn't stopped", and the range reaches the true number in at least 45 |
+| A week with 15 times the usual rate, beside a sound part and a sound quick seller. It's run with a quick, a middling, a long-tailed and a slow delay | At least 90 have both ends found to within three days, and the range holds in 70 to 92. At most 2 of the 200 sound parts are called likely bad. The youngest clean day has always had 85% of its calls |
+| The same, with calls that come in two waves | At least 90 are found, and the range holds in at least 50. At most 3 sound parts are called likely bad. In at least 90, the youngest clean day has had 80% of its calls |
+
+### An entry isn't lost or changed by an edit, an undo, or an export and import
+
+- **Proved:** the log has just the stored entries, with only their order and the spelling of their
+  names changed. An entry can only replace the same call, or the same product's total for that day.
+- **Proved:** a change touches only the entries that it names. Undoing it puts back each that's still
+  as the change left it, and touches no other.
+- **Proved:** the cells that are exported for a tidy entry are imported as that entry, apart from a
+  call's id. One that's opened for editing and saved as it is doesn't change. "Tidy" means that it has
+  no stray spaces, no blank name, no `[33]` in its code, and a date from 2000 to today.
+- **Proved:** an import skips a call only for a logged one that differs in nothing but its id and
+  spelling, and skips just one for each. No total replaces another from the same file.
+- **Only tested:** that the forms and the import give tidy entries, which is two `tested claim`s. So
+  are writing and reading the CSV text, refusing a whole file for one bad row, saving changes in the
+  browser, two tabs at once, and the ten seconds.
 
 ## What it takes for granted
 
@@ -119,8 +168,9 @@ Each change works everything out again. With three years and 7,500 calls, that t
 
 ## The code
 
-site/src/rules has the rules, with no vars or views. Begin at study.stet. site/src/charts has the
-charts' geometry, site/src/views draws the page, and logbook.stet and viewing.stet hold its state.
+site/src/rules has the rules, with no vars or views. Begin at study.stet. promises.stet states
+what's proved of every finding. site/src/charts has the charts' geometry, site/src/views draws the
+page, and logbook.stet and viewing.stet hold its state.
 
 It uses Stet's look, data table, tabs, dialog, toasts, combobox, uploads and icons. It leaves these:
 

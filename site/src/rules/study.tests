@@ -26,6 +26,13 @@ test "a burst is named, and the days around it stay clean" {
   expect study.stretches[0].tally.complaints == 24 * whole and study.usual.complaints == 16 * whole
 }
 
+// At the same rate, the days since would have drawn about 18 calls by now.
+test "a fault that took up most of the record isn't taken for the usual rate" {
+  study = study_of(List.filled_by(60, packed => calls_about(packed, 1)[0]))
+  expect study.days[..60].all(it => it.verdict == :bad)
+  expect study.stretches.map(it => it.run) == [Run { first: 0, last: 59 }]
+}
+
 test "the latest named stretch leads, even if an older one was worse" {
   study =
     study_of(ordinary_calls() + calls_about(12, 50) + calls_about(32, 12) + calls_about(52, 4))

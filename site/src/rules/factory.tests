@@ -38,6 +38,18 @@ test "a bad week is found to within three days, whether it's old or recent" {
   expect found >= 85
 }
 
+test "a fault that took up most of the record is found, wherever it lies" {
+  (began, ended) = each((0, 110), (25, 160), (14, 120))
+  fault = Spell { first: day(began), last: day(ended), times: 10.0 }
+  parts: List<Part> = [Part { name: "Hinge", missing_per_thousand: 1.0, spells: [fault] }]
+  verdicts = List.filled_by(trials, seed => {
+    whole_log = run([Product { name: "Desk", cartons_a_day: 200, parts }], day(0), today, seed)
+    Report(whole_log, today).findings[0].study.verdict()
+  })
+
+  expect verdicts.count(it => it == :bad) >= 80
+}
+
 test "the range for spares holds the true number about eight times in ten" {
   began = each(67, 130, 144)
   fault = Spell { first: day(began), last: day(began + 4), times: 20.0 }
@@ -140,4 +152,19 @@ test "if calls come in two waves, a fault is still found, and most days wait for
   expect results.flat_map(it => it.sound_parts).count(it => it == :bad) <= 3
   expect results.count(it => it.is_in_range) >= 50
   expect results.count(it => it.percent_in >= 80) >= 90
+}
+
+// By the beds' delay, the desks' recent days have been heard from, and look far better than the
+// old.
+test "a slow product that borrows a quick delay isn't often accused of its older days" {
+  set_time_limit(120s)
+  parts: List<Part> = [Part { name: "Hinge", missing_per_thousand: 3.0 }]
+  desk = Product { name: "Desk", cartons_a_day: 200, parts, routes: [through_shops] }
+  bed = Product { ..desk, name: "Bed", routes: [online] }
+  verdicts = List.filled_by(trials, seed => {
+    report = Report(run([desk, bed], day(0), day(130), seed), day(130))
+    report.case_for(Subject { product: "Desk", part: "Hinge" }).study.verdict()
+  })
+
+  expect verdicts.count(it => it == :bad) <= 12
 }

@@ -87,3 +87,28 @@ test "no choice of runs gains more than the one that's found" (counts: [(Few, Fe
 test "days with the same complaints per carton are never told apart" (sizes: List<u8>, rate: u8) {
   expect find_runs(sizes.map(size => tally(Int(size) * rate, Int(size) * 1000))).is_empty()
 }
+
+type DayCount = Int where 0 <= it <= 60
+type Tenths = Int where 0 <= it <= 30
+
+fn steady(count: Int, tenths_of_a_complaint: Int) -> List<Tally> {
+  List.filled(count, Tally { ..tally(0, 100), complaints: tenths_of_a_complaint * whole / 10 })
+}
+
+// A burst comes first, which may be far worse than the fault, or may have no days at all.
+test "a fault that's clear enough to name is found, however much of the record it takes up" (
+  burst: Few,
+  before: DayCount,
+  during: DayCount,
+  after: Few,
+  usual: Few,
+  extra: Tenths,
+) {
+  (start, fault, end) =
+    (steady(before + 5, usual), steady(during, usual + extra), steady(after, usual))
+  days = steady(burst, 300) + start + fault + end
+  if total(fault).evidence_against(total(start + end)) < bar_to_name(days.size) { return }
+
+  runs = find_runs(days)
+  for at in 0..during { expect runs.any(run => run.has(burst + start.size + at)) }
+}

@@ -71,6 +71,10 @@ else every recent day would look good.
 - **Only tested:** the share of a day's calls that the delay's curve says could have come, that the
   search finds a real fault, how wide a stretch could be, and whether it's named.
 
+**A fault that covers nearly the whole record can pass for the usual rate,** and its days are then
+called clean. It shows only once enough sound days have been heard from, and may not show at all
+while the product borrows its delay.
+
 ### Batches too recent to have been opened are never declared clean
 
 The delay is learned from the traced calls that have whole codes. A product with at least 20 of
@@ -134,6 +138,8 @@ The tests run 100 made-up factories for each case:
 |-|-|
 | No fault, but a rush of work | At most 1 is called likely bad, and at most 5 worth a look |
 | One week with 15 times the usual rate | At least 85 have both ends found to within three days |
+| 10 times the usual rate for 15 to 19 weeks out of 23 | At least 80 are called likely bad |
+| No fault, in a slow product that borrows a quick delay | At most 12 are called likely bad |
 | One week with 20 times the usual rate | The range for spares holds the true number in 70 to 92 |
 | 10 times the usual rate for the last 26 days | At least 75 have a figure for "if it hasn't stopped", and the range reaches the true number in at least 45 |
 | A week with 15 times the usual rate, beside a sound part and a sound quick seller. It's run with a quick, a middling, a long-tailed and a slow delay | At least 90 have both ends found to within three days, and the range holds in 70 to 92. At most 2 of the 200 sound parts are called likely bad. The youngest clean day has always had 85% of its calls |

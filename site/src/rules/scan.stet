@@ -32,6 +32,12 @@ pub fn inside(days: [Tally], run: Run) -> Tally { total(days[run.first..run.last
 pub fn outside(days: [Tally], runs: [Run]) -> Tally {
   claim is_total_of(result, ordinary_days(days, days.size, runs))
 
+  total(days_outside(days, runs))
+}
+
+fn days_outside(days: [Tally], runs: [Run]) -> List<Tally> {
+  claim result == ordinary_days(days, days.size, runs)
+
   var rest = List<Tally>()
   for index, day in days {
     invariant rest == ordinary_days(days, index, runs)
@@ -39,7 +45,7 @@ pub fn outside(days: [Tally], runs: [Run]) -> Tally {
     if not runs.any(run => run.has(index)) { rest.push(day) }
   }
 
-  total(rest)
+  rest
 }
 
 // Those of the first `count` days that are in no run.
@@ -98,7 +104,10 @@ pub fn Tally.evidence_against(self, rest: Tally) -> F64 {
 }
 
 // Finds the runs that stand out. Each that's found lowers the usual rate, which may reveal another.
-pub fn find_runs(days: [Tally]) -> List<Run> {
+//
+// A run that takes up most of the record shows only because the other days are so quiet. Under a
+// borrowed delay they may just be unopened, so such a run is only sought if `trusts_quiet_days`.
+pub fn find_runs(days: [Tally], trusts_quiet_days: Bool = true) -> List<Run> {
   claim every run in result {
     run.last < days.size
       and have_more_per_carton(
@@ -111,13 +120,47 @@ pub fn find_runs(days: [Tally]) -> List<Run> {
 
   var runs = List<Run>()
   for _ in 0..5 {
-    proposed = best_runs(days, outside(days, runs).cautious_rate())
+    rest = days_outside(days, runs)
+    usual = if trusts_quiet_days { without_long_fault(rest) } else { total(rest) }
+    proposed = best_runs(days, usual.cautious_rate())
     if proposed == runs or not all_stand_out(days, proposed) { break }
     runs = proposed
   }
 
   runs
 }
+
+// The total of some days, less any run that's clear enough to name. A long one would otherwise
+// raise the usual rate nearly to its own, and so hide. It's sought at each tenth of the days' rate.
+fn without_long_fault(days: [Tally]) -> Tally {
+  all = total(days)
+  var sound = all, strongest = bar_to_name(days.size)
+  for tenths in 1..=10 {
+    run = furthest_above(days, all.rate() * F64(tenths) / 10.0)
+    rest = Tally { complaints: all.complaints - run.complaints, opened: all.opened - run.opened }
+    evidence = run.evidence_against(rest)
+    if evidence >= strongest {
+      sound = rest
+      strongest = evidence
+    }
+  }
+
+  sound
+}
+
+// The total of the run that has the most complaints beyond those that a rate would give.
+fn furthest_above(days: [Tally], rate: F64) -> Tally {
+  var best = total([]), run = total([])
+  for day in days {
+    if run.surplus_over(rate) <= 0.0 { run = total([]) }
+    run.add(day)
+    if run.surplus_over(rate) > best.surplus_over(rate) { best = run }
+  }
+
+  best
+}
+
+fn Tally.surplus_over(self, rate: F64) -> F64 { F64(@complaints) - rate * F64(@opened) }
 
 // Those of some runs that stand out among these days, which may have changed since the search.
 pub fn still_standing(days: [Tally], runs: [Run]) -> List<Run> {
@@ -143,11 +186,11 @@ pub fn still_standing(days: [Tally], runs: [Run]) -> List<Run> {
 
 // A day is never blamed for being busy. If every day has the same complaints per carton, no run is
 // found, however the days differ in size.
-pub proof fn even_days_have_no_run(days: [Tally], rate: Tally) {
+pub proof fn even_days_have_no_run(days: [Tally], rate: Tally, trusts_quiet_days: Bool) {
   require rate.opened > 0 and days.all(day => has_rate(day, rate))
-  claim find_runs(days).is_empty()
+  claim find_runs(days, trusts_quiet_days).is_empty()
 
-  runs = find_runs(days)
+  runs = find_runs(days, trusts_quiet_days)
   if runs.first() is some(run) {
     neither_has_more(days[run.first..run.last + 1], ordinary_days(days, days.size, runs), rate)
   }

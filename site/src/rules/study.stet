@@ -1,7 +1,7 @@
 // The whole case for one part of one product: where its calls lead, which days stand out, and what
 // can be said of each day.
 import time { Date, days_between }
-import ./delay { Delay, Period }
+import ./delay { Delay, Period, Source }
 import ./log { Batch, Call }
 import ./scan { Run, Tally }
 import ./trace { Tracing, whole }
@@ -121,7 +121,7 @@ pub fn Study.new(calls: [Call], batches: [Batch], delay: Delay, period: Period) 
 
   heard = batches.map(batch => delay.usual.share_during(batch.packed, period))
   var tracing = Tracing(calls, batches, delay.usual)
-  found = search(edit tracing, heard)
+  found = search(edit tracing, heard, delay.source)
   proof trace.counts_matching_calls(tracing.traces, calls, batches)
   counted = tallies(tracing, heard)
 
@@ -157,13 +157,13 @@ pub fn Study.new(calls: [Call], batches: [Batch], delay: Delay, period: Period) 
 
 // The first search gives no day the benefit of a smudged code. Once a run is found, such codes lean
 // toward it, which sharpens its ends and takes false blame off the days around it.
-fn search(edit tracing: Tracing, heard: [F64]) -> List<Run> {
+fn search(edit tracing: Tracing, heard: [F64], source: Source) -> List<Run> {
   claim scan.are_apart(result)
   claim tracing.has_same_leads(old tracing)
 
   var runs = List<Run>()
   for _ in 0..4 {
-    runs = scan.find_runs(tallies(tracing, heard))
+    runs = scan.find_runs(tallies(tracing, heard), trusts_quiet_days: source == :own)
     lean_toward(edit tracing, heard, runs)
     if runs.is_empty() { break }
   }

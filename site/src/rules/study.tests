@@ -40,6 +40,14 @@ test "the latest named stretch leads, even if an older one was worse" {
     == [(32, true), (12, true), (52, false)]
 }
 
+test "a mild stretch just before a severe one doesn't cast doubt on the months since" {
+  mild = List.filled_by(8, at => calls_about(11 + at, 2)).flat_map(it => it)
+  study = study_of(ordinary_calls() + mild + calls_about(21, 150))
+  expect study.stretches.map(it => (it.run.first, it.run.last)) == [(21, 21), (10, 18)]
+  expect study.latest_going_on() is none
+  expect study.days[25..60].all(it => it.verdict == :clean)
+}
+
 test "three calls are weak evidence against an old batch, and strong against a new one" {
   expect study_of(ordinary_calls() + calls_about(32, 3)).days[32].verdict == :clean
   expect study_of(ordinary_calls() + calls_about(32, 4)).days[32].verdict == :suspect

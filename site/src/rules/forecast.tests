@@ -1,4 +1,4 @@
-import ./helpers { batch, calls_about, day, known_delay, ordinary_calls }
+import ./helpers { batch, calls_about, day, known_delay, ordinary_calls, steady_batches }
 import ./log
 import ./study { Stretch }
 
@@ -134,4 +134,18 @@ test "of two stretches that may be going on, the later is used" {
   figures = study.stretches.map(it => requested_if_going_on(it, study).round().to_int())
   expect figures[0] != figures[1]
   expect spares(study, known_delay(), period).if_not_stopped == figures[0]
+}
+
+type Severe = Int where 50 <= it <= 300
+
+fn doubt_about_ends(severe_calls: Int) -> F64 {
+  mild = List.filled_by(8, at => calls_about(71 + at, 2)).flat_map(it => it)
+  calls = ordinary_calls() + mild + calls_about(80, severe_calls)
+  ends_variance(Study(calls, steady_batches(), known_delay(), period), known_delay().usual, period)
+}
+
+test "the doubt about one stretch's ends doesn't grow with the spares that another will need" (
+  severe_calls: Severe,
+) {
+  expect doubt_about_ends(severe_calls).is_near(doubt_about_ends(50), 1e-6)
 }

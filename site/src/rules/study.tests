@@ -121,3 +121,26 @@ test "a run that the smudged codes have left isn't shown, and the others still a
 
   expect not ratios.is_empty() and ratios.all(ratio => ratio > 1.0)
 }
+
+data Burst { gap: Gap, days: Length, calls_a_day: Calls }
+type Gap = Int where 0 <= it <= 3
+type Length = Int where 1 <= it <= 6
+type Calls = Int where 2 <= it <= 60
+
+// The bursts follow each other from day 20, and are over by day 38.
+test "days that are well clear of every burst are clean, however the bursts lie together" (
+  bursts: [Burst; 2],
+) {
+  var calls = ordinary_calls(), packed = 20
+  for burst in bursts {
+    packed += burst.gap
+    for _ in 0..burst.days {
+      calls += calls_about(packed, burst.calls_a_day)
+      packed += 1
+    }
+  }
+
+  study = study_of(calls)
+  expect (study.days[..10] + study.days[48..60]).all(it => it.verdict == :clean)
+  expect study.latest_going_on() is none
+}

@@ -29,14 +29,21 @@ fn Group.of(days: [Day]) -> Group {
 // Each stretch is a group, and the last group has the ordinary days.
 fn groups_of(study: Study) -> List<Group> {
   var groups = study.stretches.map(stretch => Group.of(study.days_in(stretch.run)))
-  var ordinary = List<Day>()
-  for at, day in study.days {
-    if not study.stretches.any(stretch => stretch.run.has(at)) { ordinary.push(day) }
-  }
+  ordinary = ordinary_days(study, 0, study.days.size)
 
   // As in the usual rate, half a complaint stands for those that chance has held back.
   groups.push(Group { days: ordinary, complaints: F64(study.usual.complaints) / F64(whole) + 0.5 })
   groups
+}
+
+// The days from `start` up to `end` that are in no stretch.
+fn ordinary_days(study: Study, start: Int, end: Int) -> List<Day> {
+  var ordinary = List<Day>()
+  for at in start..end {
+    if not study.stretches.any(stretch => stretch.run.has(at)) { ordinary.push(study.days[at]) }
+  }
+
+  ordinary
 }
 
 // Complaints per carton. An early call can suggest a huge rate, but a carton can't lack the same
@@ -131,7 +138,8 @@ fn ends_variance(study: Study, curve: Curve, period: Period) -> F64 {
   var variance = 0.0
   for stretch in study.stretches {
     found = Group.of(study.days_in(stretch.run)).calls_to_come(curve, period)
-    widest = Group.of(study.days_in(stretch.widest)).calls_to_come(curve, period)
+    fringe = ordinary_days(study, stretch.widest.first, stretch.widest.last + 1)
+    widest = Group.of(study.days_in(stretch.run) + fringe).calls_to_come(curve, period)
     variance += ((widest - found) / 2.0).powi(2)
   }
 

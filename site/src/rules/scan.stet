@@ -314,20 +314,21 @@ fn chosen_runs(choices: [Choice]) -> List<Run> {
 }
 
 // How far a run's ends could be moved outward, and still explain the complaints nearly as well.
-pub fn widest(days: [Tally], run: Run, usual: F64) -> Run {
+// Days that are in any of the `runs` are explained already, so they count neither way.
+pub fn widest(days: [Tally], run: Run, runs: [Run], usual: F64) -> Run {
   claim result.first <= run.first and run.last <= result.last
   claim result.last < days.size
 
   least = inside(days, run).excess_over(usual) - doubt_margin
   var wide = run, earlier = inside(days, run), later = inside(days, run)
   for first in reverse 0..run.first {
-    earlier.add(days[first])
+    if not runs.any(other => other.has(first)) { earlier.add(days[first]) }
     if earlier.excess_over(usual) < least { break }
     wide.first = first
   }
 
   for last in run.last + 1..days.size {
-    later.add(days[last])
+    if not runs.any(other => other.has(last)) { later.add(days[last]) }
     if later.excess_over(usual) < least { break }
     wide.last = last
   }

@@ -48,12 +48,12 @@ test "the evidence is the log of the likelihood ratio" {
 
 test "a run may reach into days that have hardly been opened, but not into clean ones" {
   days = record([(57, tally(9, 100)), (58, tally(0, 3)), (59, tally(0, 1))])
-  expect widest(days, Run { first: 57, last: 57 }, 0.002) == Run { first: 57, last: 59 }
+  expect widest(days, Run { first: 57, last: 57 }, [], 0.002) == Run { first: 57, last: 59 }
 }
 
 test "a run may also have begun earlier, on days that had too few cartons to show it" {
   days = record([(31, tally(0, 1)), (32, tally(0, 3)), (33, tally(9, 100))])
-  expect widest(days, Run { first: 33, last: 33 }, 0.002) == Run { first: 31, last: 33 }
+  expect widest(days, Run { first: 33, last: 33 }, [], 0.002) == Run { first: 31, last: 33 }
 }
 
 // The gain of the best choice of runs, found by trying every choice. Runs may touch here.

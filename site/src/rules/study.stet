@@ -230,7 +230,7 @@ fn weigh(run: Run, runs: [Run], tracing: Tracing, heard: [F64]) -> Stretch {
 
   Stretch {
     run,
-    widest: scan.widest(counted, run, usual_rate),
+    widest: scan.widest(counted, run, runs, usual_rate),
     tally: scan.inside(counted, run),
     is_named: evidence >= scan.bar_to_name(counted.size),
   }

@@ -107,6 +107,15 @@ test "looking back, a product borrows the delay until the day of its 20th whole 
   expect in_february.source == :borrowed and in_february.own_waits.is_empty()
 }
 
+// Shelves take 26 days, and draw one call for 200 cartons. At that rate, lamps will need 8 spares.
+test "a new product's first call isn't taken for hundreds of spares" {
+  lamps = List.filled_by(8, age => batch(204 - age, 200, product: "Lamp"))
+  early = Call { ..calls_about(197, 1, wait: 6)[0], product: "Lamp" }
+  sound = shelves(0, -1)
+  spares = hinges_of("Lamp", Log(sound.calls + [early], sound.batches + lamps)).spares
+  expect (spares?.likely else 0) <= 30
+}
+
 test "the range holds the spares that a fault which hasn't stopped will need" {
   log = shelves(175, 200)
   expect log.as_of(july_24).calls.size == 205 and log.calls.size == 205 + 230

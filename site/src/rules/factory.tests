@@ -1,4 +1,5 @@
 // These tests run many made-up factories, and count how often the page is right about them.
+import ./forecast { Forecast }
 import ./helpers { day }
 import ./report { Report, Subject }
 import ./verdict { Verdict }
@@ -167,4 +168,28 @@ test "a slow product that borrows a quick delay isn't often accused of its older
   })
 
   expect verdicts.count(it => it == :bad) <= 12
+}
+
+// What's said of a sound product at this age, in a log that's months older, and what will come.
+fn new_product_spares(age: Int, missing_per_thousand: F64, seed: Int) -> (Forecast?, Int) {
+  hinge = Part { name: "Hinge", missing_per_thousand: 3.0 }
+  bed = Product { name: "Bed", cartons_a_day: 200, parts: [hinge] }
+  desk = Product { ..bed, name: "Desk", parts: [Part { ..hinge, missing_per_thousand }] }
+  beds = run([bed], day(0), today, trials + seed)
+  desks = run([desk], day(160 - age), today, seed)
+  report = Report(Log(beds.calls + desks.calls, beds.batches + desks.batches), today)
+  spares = report.case_for(Subject { product: "Desk", part: "Hinge" }).spares
+  (spares, desks.calls.count(call => call.received > today))
+}
+
+test "however new a product is, its forecast is seldom far more than will be requested" {
+  set_time_limit(120s)
+  (age, rate) = (each(3, 7, 14, 30), each(1.0, 10.0))
+  results = List.filled_by(trials, seed => new_product_spares(age, rate, seed))
+  expect results.count(((spares, to_come)) => (spares?.likely else 0) > 3 * to_come + 30) <= 5
+
+  // Withholding every forecast won't do.
+  if age == 30 {
+    expect results.count(((spares, _)) => spares is not none) >= 95
+  }
 }

@@ -128,8 +128,10 @@ have yet to be packed. A log's first week has no forecast, and so doesn't have t
 ### The estimates
 
 - **Proved:** a finding has a forecast just when its product has a total and the log's first call is
-  at least a week old. It's worked out from that finding's own days and delay, and is capped at the
-  cartons packed.
+  at least a week old, unless it would make too much of too few calls. That's when the part has no
+  stretch and under five traced calls, and would be given over ten spares for each (or for none).
+- **Proved:** it's worked out from that finding's own days and delay, and is capped at the cartons
+  packed.
 - **Only tested:** its accuracy.
 
 The tests run 100 made-up factories for each case:
@@ -142,6 +144,7 @@ The tests run 100 made-up factories for each case:
 | No fault, in a slow product that borrows a quick delay | At most 12 are called likely bad |
 | One week with 20 times the usual rate | The range for spares holds the true number in 70 to 92 |
 | 10 times the usual rate for the last 26 days | At least 75 have a figure for "if it hasn't stopped", and the range reaches the true number in at least 45 |
+| A sound product that's 3 to 30 days old, in an older log | At most 5 forecasts are over three times the true number plus 30. At 30 days, at least 95 have one |
 | A week with 15 times the usual rate, beside a sound part and a sound quick seller. It's run with a quick, a middling, a long-tailed and a slow delay | At least 90 have both ends found to within three days, and the range holds in 70 to 92. At most 2 of the 200 sound parts are called likely bad. The youngest clean day has always had 85% of its calls |
 | The same, with calls that come in two waves | At least 90 are found, and the range holds in at least 50. At most 3 sound parts are called likely bad. In at least 90, the youngest clean day has had 80% of its calls |
 
@@ -167,7 +170,7 @@ The tests run 100 made-up factories for each case:
 - A product's parts share one delay, which is roughly log-normal and doesn't change with the season.
 - Ordinary days share one rate. A line that's erratic will raise more alarms than the tests' does.
 - The forecast covers cartons that are already packed, and can't foresee a fault that nobody has
-  called about. There's none in a log's first week.
+  called about. There's none in a log's first week, and seldom one in a new product's first two.
 
 Each change works everything out again. With three years and 7,500 calls, that took 0.5 seconds for
 3 products, and 0.8 for 30.

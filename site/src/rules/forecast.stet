@@ -19,6 +19,20 @@ pub fn is_possible(study: Study, period: Period) -> Bool {
   not study.days.is_empty() and days_between(period.first, period.last) >= least_days_logged
 }
 
+// While few cartons have been opened, one early call would suggest hundreds more. So until there
+// are this many calls, or a stretch, each can only stand for so many spares.
+const calls_to_trust = 5
+const most_spares_a_call = 10
+
+// The forecast, if there's enough for it to rest on.
+pub fn if_supported(study: Study, delay: Delay, period: Period) -> Forecast? {
+  if not is_possible(study, period) { return none }
+  forecast = spares(study, delay, period)
+  calls = study.tracing.traced_count()
+  is_thin = calls < calls_to_trust and study.stretches.is_empty()
+  if is_thin and forecast.likely > most_spares_a_call * max(calls, 1) { none } else { forecast }
+}
+
 // Days that share one rate, and the complaints that it rests on.
 data Group { days: List<Day>, complaints: F64 }
 

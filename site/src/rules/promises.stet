@@ -82,15 +82,21 @@ pub spec fn has_had_time(
 }
 
 // A finding has a forecast once its product has a total and the log's first call is a week old.
-// That's worked out from its own study and delay.
+// That's worked out from its own study and delay. With no stretch and under five traced calls, it's
+// withheld if it's over ten spares for each of them, or over ten for none.
 spec fn has_its_forecast(finding: Finding, log: Log, today: Date) -> Bool {
   batches = log.batches.filter(batch => batch.product == finding.subject.product)
-  can_have_one =
-    not batches.is_empty() and log.calls.any(call => days_between(call.received, today) >= 7)
+  estimate = forecast.spares(finding.study, finding.delay, log.period(today))
+  traced = finding.study.tracing.traces.count(it => not it.leads.is_empty())
+  can_have_one = not batches.is_empty()
+    and log.calls.any(call => days_between(call.received, today) >= 7)
+    and (traced >= 5
+      or not finding.study.stretches.is_empty()
+      or estimate.likely <= 10 * max(traced, 1))
   spares = finding.spares else return not can_have_one
   may_be_going_on = finding.study.stretches.any(it => it.widest.last == batches.size - 1)
   can_have_one
-    and spares == forecast.spares(finding.study, finding.delay, log.period(today))
+    and spares == estimate
     and spares.high <= batches.sum(batch => batch.cartons)
     and (spares.if_not_stopped is not none) == may_be_going_on
     and (spares.if_not_stopped else 0) <= spares.high

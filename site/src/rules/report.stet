@@ -102,9 +102,12 @@ fn Finding.of(
   prove studied.days.sum(day => day.batch.cartons) == batches.sum(batch => batch.cartons)
   prove (days_between(period.first, period.last) >= 7)
     == log.calls.any(call => days_between(call.received, period.last) >= 7)
-  can_forecast = forecast.is_possible(studied, period)
-  spares = if can_forecast { forecast.spares(studied, learned, period) } else { none }
-  Finding { subject, delay: learned, study: studied, spares }
+  Finding {
+    subject,
+    delay: learned,
+    study: studied,
+    spares: forecast.if_supported(studied, learned, period),
+  }
 }
 
 // The finding for any part, even one that isn't listed since nobody had asked for it yet.

@@ -162,3 +162,14 @@ test "in the first week, a stretch that may be going on has no figure, and the p
   expect tab.texts(css(".spares dd")) == ["–"]
   expect tab.has_text(css(".weeks p"), "a log that goes back 7 days")
 }
+
+test "a new product's first call gives no forecast, and the page says why" {
+  tab = open_findings()
+  tab.click("Calls")
+  import_csv(tab, "date,product,cartons\n2027-02-22,Lamp,2000")
+  import_csv(tab, "date,product,part,code\n2027-02-26,Lamp,Hinge,270222")
+  tab.click("Findings")
+  tab.click("Hinge, Lamp")
+  expect tab.texts(css(".spares dd")) == ["–"] and tab.count(css(".weeks .ahead")) == 0
+  expect tab.has_text(css(".weeks p"), "Too few of this product's cartons have been opened")
+}

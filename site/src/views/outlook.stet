@@ -29,6 +29,8 @@ view WeeksChart(finding: Finding, report: Report) {
           ", {spares.from_stretches} of them from the days that stand out"
         }
         "."
+      } else if forecast.is_possible(finding.study, report.period) {
+        "Too few of this product's cartons have been opened to forecast from so few calls."
       } else {
         "A forecast needs packing totals, and a log that goes back {days(least_days_logged)}."
       }

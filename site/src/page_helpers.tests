@@ -37,6 +37,12 @@ pub fn import_csv(tab: BrowserTab, text: Str) {
   tab.drop_files(css(".drop-zone"), ["sheet.csv"])
 }
 
+pub fn import_together(tab: BrowserTab, texts: [Text]) {
+  names = List.filled_by(texts.size, at => "sheet-{at + 1}.csv")
+  for at, text in texts { tab.add_file(names[at], "text/csv", text.bytes) }
+  tab.drop_files(css(".drop-zone"), names.map(name => name[..]))
+}
+
 // The numbers in one of a drawing's attributes, such as the points of a line.
 pub fn numbers(tab: BrowserTab, selector: Str, attribute: Str) -> List<F64> {
   var text = tab.attribute(css(selector), attribute) else panic("there's no such attribute")

@@ -1,5 +1,5 @@
 import test_tabs { css, open_tab }
-import ../page_helpers { import_csv, open_own_log, rows }
+import ../page_helpers { add_total, import_csv, import_together, open_own_log, rows }
 
 with test_tabs
 
@@ -20,6 +20,15 @@ test "an import that replaces totals says so, and can be undone" {
   import_csv(tab, "date,product,cartons\n2027-02-01,Desk,10")
   import_csv(tab, "date,product,cartons\n2027-02-01,Desk,15\n2027-02-02,Desk,20")
   expect tab.is_visible("Imported 2 totals, replacing 1 already in the log.")
+  tab.click("Undo")
+  expect rows(tab, 3) == ["Feb 1, 2027 | Desk | 10"]
+}
+
+test "totals that are imported along with calls don't replace the log's unannounced" {
+  tab = open_own_log("Packing")
+  add_total(tab, "Desk", "2027-02-01", "10")
+  import_together(tab, ["date,product,cartons\n2027-02-01,Desk,15", two_alike])
+  expect tab.is_visible("Imported 1 total, replacing 1 already in the log. Imported 2 calls.")
   tab.click("Undo")
   expect rows(tab, 3) == ["Feb 1, 2027 | Desk | 10"]
 }

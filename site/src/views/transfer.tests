@@ -1,4 +1,4 @@
-import test_tabs { css, open_tab }
+import test_tabs { BrowserTab, css, open_tab }
 import ../page_helpers { add_total, import_csv, import_together, open_own_log, rows }
 
 with test_tabs
@@ -31,6 +31,37 @@ test "totals that are imported along with calls don't replace the log's unannoun
   expect tab.is_visible("Imported 1 total, replacing 1 already in the log. Imported 2 calls.")
   tab.click("Undo")
   expect rows(tab, 3) == ["Feb 1, 2027 | Desk | 10"]
+}
+
+fn exported(tab: BrowserTab) -> List<Text> {
+  ["Calls", "Packing"].map(screen => {
+    tab.click(screen)
+    tab.click("Export")
+    tab.downloads().last()?.text() else panic("nothing was exported")
+  })
+}
+
+const overlapping: List<Text> = [
+  "date,product,cartons\n2027-02-01,Desk,15\n2027-02-02,Desk,20",
+  "date,product,cartons\n2027-02-02,desk,25",
+  two_alike,
+  "{two_alike}2027-02-21,Desk,Dowel,270201",
+]
+
+test "files that are imported together add what they would in turn, and one Undo takes it back" {
+  set_time_limit(120s)
+  order: List<Int> = each([0, 1], [2, 3], [3, 0, 2, 1])
+  files = order.map(at => overlapping[at])
+  tab = open_own_log("Packing")
+  add_total(tab, "Desk", "2027-02-01", "10")
+  before = exported(tab)
+  import_together(tab, files)
+  together = exported(tab)
+  tab.click("Undo")
+  expect exported(tab) == before
+
+  for file in files { import_csv(tab, file) }
+  expect exported(tab) == together
 }
 
 test "a file with one bad row adds nothing" {

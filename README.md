@@ -29,8 +29,9 @@ alone, so export it now and then.
 - **Findings** has the case for each part of each product. Point at the timeline, or use the arrow
   keys, to read a day. The slider shows what was known on an earlier day.
 
-Both tables import and export CSV. An import is all or nothing, and skips calls that are already in
-the log. The latest change can be undone for ten seconds.
+Both tables import and export CSV. A file is imported whole or not at all, and calls that are already
+in the log are skipped. The latest change can be undone for ten seconds, and files that are chosen
+together make one change.
 
 ## Its rules
 

@@ -4,19 +4,15 @@ import uploads
 import widgets/toasts
 import ../logbook
 import ../rules/entries { Entry }
-import ../rules/log { Batch, Call }
+import ../rules/log { Batch, Call, Log }
 import ../rules/sheets
 
 // A panel that takes a dropped file, with buttons to choose one and to export its table.
 pub view TablePanel(title: Str, columns: Str, on.export, children: view()) {
-  <uploads.DropZone class="panel" on.files={for file in value { import_file(file) }}>
+  <uploads.DropZone class="panel" on.files={import_files(value)}>
     <header>
       <h2>{title}</h2>
-      <uploads.FileButton
-        class="small"
-        accept=".csv,.tsv,.txt"
-        on.files={for file in value { import_file(file) }}
-      >
+      <uploads.FileButton class="small" accept=".csv,.tsv,.txt" on.files={import_files(value)}>
         <Icon name={icons.upload}/>"Import"
       </uploads.FileButton>
       <button class="small" on.click={on.export()}><Icon name={icons.download}/>"Export"</button>
@@ -40,55 +36,73 @@ fn download(text: Text, name: Str) {
   Files.download(Files.from_bytes("{name}-{logbook.today}.csv", "text/csv", text))
 }
 
-action import_file(file: File) {
+// Files that are chosen together make one change, since only the latest is shown and can be undone.
+action import_files(files: List<File>) {
   queue if running
 
   source = logbook.source
-  text = await Files.read_text(file) else {
-    refuse(file, "Save it as CSV in UTF-8.")
-    return
+  var texts = List<Text?>()
+  for file in files { texts.push(await Files.read_text(file)) }
+
+  var found = Import {}
+  for at, file in files {
+    if logbook.source != source {
+      refuse(file, "The log was switched while it was being read.")
+      continue
+    }
+
+    text = texts[at] else {
+      refuse(file, "Save it as CSV in UTF-8.")
+      continue
+    }
+
+    sheet = sheets.read(text, logbook.today) catch bad {
+      refuse(file, "Line {bad.line}: {bad.message}")
+      continue
+    }
+
+    match sheet {
+      :calls(calls) => found.add_calls(calls, logbook.log)
+      :batches(batches) => found.add_batches(batches, logbook.log)
+    }
   }
 
-  if logbook.source != source {
-    refuse(file, "The log was switched while it was being read.")
-    return
-  }
-
-  sheet = sheets.read(text, logbook.today) catch bad {
-    refuse(file, "Line {bad.line}: {bad.message}")
-    return
-  }
-
-  match sheet {
-    :calls(calls) => import_calls(calls)
-    :batches(batches) => import_batches(batches)
-  }
+  if not found.notices.is_empty() { logbook.change([], found.entries(), found.notices.join(" ")) }
 }
 
 fn refuse(file: File, reason: Str) {
   toasts.show("Nothing was imported from {Files.name(file)}. {reason}", kind: :error, duration: 0s)
 }
 
-fn import_calls(calls: [Call]) {
-  fresh = sheets.unlogged(calls, logbook.log.calls)
-  first_id = logbook.new_call_id()
-  added = List.filled_by(fresh.size, at => Entry.call(Call {
-    ..fresh[at],
-    id: "{first_id}-{at.zero_pad(6)}",
-  }))
+// What some files add to the log, with a sentence about each. The calls have no ids yet.
+data Import { calls: List<Call> = [], batches: List<Batch> = [], notices: List<Text> = [] }
 
+fn Import.add_calls(edit self, calls: [Call], log: Log) {
+  fresh = sheets.unlogged(calls, log.calls + @calls)
   var notice = "Imported {fresh.size.with_noun("call", "calls")}"
   if fresh.size < calls.size {
     notice += ", and skipped {calls.size - fresh.size} already in the log"
   }
 
-  logbook.change([], added, "{notice}.")
+  @calls += fresh
+  @notices.push("{notice}.")
 }
 
-fn import_batches(batches: [Batch]) {
-  known = Set.of(logbook.log.batches.map(batch => batch.id()))
+fn Import.add_batches(edit self, batches: [Batch], log: Log) {
+  known = Set.of((log.batches + @batches).map(batch => batch.id()))
   replaced = batches.count(batch => known.has(batch.id()))
   var notice = "Imported {batches.size.with_noun("total", "totals")}"
   if replaced > 0 { notice += ", replacing {replaced} already in the log" }
-  logbook.change([], batches.map(batch => Entry.batch(batch)), "{notice}.")
+  @batches += batches
+  @notices.push("{notice}.")
+}
+
+fn Import.entries(self) -> List<Entry> {
+  first_id = logbook.new_call_id()
+  calls = List.filled_by(@calls.size, at => Entry.call(Call {
+    ..@calls[at],
+    id: "{first_id}-{at.zero_pad(6)}",
+  }))
+
+  calls + @batches.map(batch => Entry.batch(batch))
 }

@@ -71,6 +71,13 @@ test "a file with one bad row adds nothing" {
   expect rows(tab, 6).is_empty()
 }
 
+test "a bad file doesn't stop a good one that's chosen with it" {
+  tab = open_own_log("Calls")
+  import_together(tab, ["date,product,cartons\n2027-02-01,,15", two_alike])
+  expect tab.is_visible("Nothing was imported from sheet-1.csv. Line 2: Say which product it was.")
+  expect tab.is_visible("Imported 2 calls.") and rows(tab, 6).size == 2
+}
+
 test "an exported log can be imported, and gives the same finding" {
   tab = open_tab("/")
   for screen in ["Packing", "Calls"] {

@@ -99,6 +99,19 @@ test "two clerks' tabs each keep the other's calls" {
   expect rows(first, 6).size == 2 and rows(second, 6) == rows(first, 6)
 }
 
+test "an edit that would wipe out another tab's correction says so" {
+  first = with_three_totals()
+  log_call(first, "Desk", "Hinge", "")
+  second = open_own_log("Calls")
+  for tab in [first, second] { tab.click("Edit Hinge ?????? of Mar 1") }
+  second.type(css("#edit-call-code"), "270204")
+  second.click("Save changes")
+  wait(1s)
+  expect first.is_visible(
+    "This call has been changed or deleted since you opened it. Saving will put back what's here."
+  )
+}
+
 test "a page that's left open overnight moves on to the new day" {
   tab = open_own_log("Calls")
   expect tab.value("Called on") == "2027-03-01"

@@ -31,7 +31,7 @@ alone, so export it now and then.
 
 Both tables import and export CSV. A file is imported whole or not at all, and calls that are already
 in the log are skipped. The latest change can be undone for ten seconds, and files that are chosen
-together make one change.
+together make one change. An edit warns you if its entry changes while it's open, as in another tab.
 
 ## Its rules
 

@@ -4,7 +4,7 @@ import ../logbook
 import ../rules/drafts { CallDraft }
 import ../rules/log { Call }
 import ./carton_stamp { Preview, Stamp }
-import ./form_fields { FieldMessage, NameField, focus_field }
+import ./form_fields { ChangedWarning, FieldMessage, NameField, focus_field }
 
 // This outlasts the form, so that the clerk can add a missing total in the middle of a call.
 var new_call = CallDraft {}
@@ -41,6 +41,7 @@ pub view EditCall(call: Call, on.close) {
 
   <dialog.Dialog aria-label="Edit a call" on.close={on.close()}>
     <h2>"Edit a call"</h2>
+    if not logbook.log.calls.has(call) { <ChangedWarning noun="call"/> }
     <CallForm form_id="edit-call" draft={edit @draft} call_id={call.id} on.save={save(value)}>
       <button type="button" on.click={on.close()}>"Cancel"</button>
       <button class="primary">"Save changes"</button>

@@ -28,6 +28,13 @@ pub view FieldMessage(problem: Problem?, field: Field) {
   }
 }
 
+// An edit's form keeps the entry as it was opened, while another tab or an Undo may change it.
+pub view ChangedWarning(noun: Str) {
+  <p class="alert warning" role="alert">
+    "This {noun} has been changed or deleted since you opened it. Saving will put back what's here."
+  </p>
+}
+
 pub view RowButtons(name: Str, on.edit, on.delete) {
   <span class="row-buttons">
     <button class="ghost icon small" aria-label="Edit {name}" on.click={on.edit()}>

@@ -8,7 +8,7 @@ import ../charts/axes
 import ../logbook
 import ../rules/drafts { BatchDraft, Problem }
 import ../rules/log { Batch }
-import ./form_fields { FieldMessage, NameField, RowButtons, focus_field }
+import ./form_fields { ChangedWarning, FieldMessage, NameField, RowButtons, focus_field }
 import ./transfer { TablePanel }
 import ./wording { cartons, short_date }
 
@@ -111,6 +111,7 @@ view EditTotal(batch: Batch, on.close) {
 
   <dialog.Dialog aria-label="Edit a total" on.close={on.close()}>
     <h2>"Edit a total"</h2>
+    if not logbook.log.batches.has(batch) { <ChangedWarning noun="total"/> }
     <TotalForm
       form_id="edit-total"
       draft={edit @draft}

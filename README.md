@@ -10,12 +10,33 @@ only in Chromium.
     stet run --watch    # serves it at http://127.0.0.1:8080
     stet release        # writes the site to site/dist
 
-## An open question
+## Open questions
 
-Should a product with its own delay also wait for nine in ten of its own calls before a day is clean?
-That was asked only of one that borrows its delay. But if one call in six takes 90 days and the rest
-take 10, the curve treats the slow ones as strays, and would clear a day at 14. So every product
-waits, which can only put "clean" off.
+The first four can give a wrong answer, and the figures are from 100 made-up factories each.
+
+1. **Should a product that borrows its delay ever be called clean?** It is now, as was asked. But
+   when a product that takes three months to sell was 100 days old, 65 cleared a day that hadn't had
+   half its calls. Waiting for 20 of its own would stop that, and a rare seller might never be
+   cleared.
+2. **Should the clerk say when the log began?** It's taken to begin with its earliest call. With 13
+   months of totals and three of calls, one call dated a year back made all 100 sound parts "likely
+   bad", since the months between looked perfect.
+3. **Should "if it hasn't stopped" be a figure that's safe to order by?** It's a middle estimate, as
+   was asked, and a fault that was going on needed more spares than the top of the range in 55.
+4. **Do any products sell both online and through shops?** Their range for spares held in only 52.
+   Mending that needs a delay with two humps.
+5. **Should a product with its own delay also wait for nine in ten of its own calls?** That was
+   asked only of one that borrows its delay. But if one call in six takes 90 days and the rest take
+   10, the curve would clear a day at 14. So every product waits, which can only put "clean" off.
+6. **Should an exported call carry its id?** It doesn't, so a call that has been corrected since a
+   backup is counted twice if that backup is imported into the same log.
+7. **Should an imported total of 0 delete that day's total?** The row is passed over, and the old
+   total stays.
+8. **Should a date that's typed in a form stay put at midnight?** It moves on to today, so that the
+   morning's calls aren't backdated, even in the middle of an entry. A look at the sample does that
+   too.
+9. **Should a no-break space inside a name count as a plain one?** It makes a second name that looks
+   the same. Joining them would mean changing the keys of totals that are already saved.
 
 ## Using it
 
@@ -29,15 +50,16 @@ alone, so export it now and then.
 - **Findings** has the case for each part of each product. Point at the timeline, or use the arrow
   keys, to read a day. The slider shows what was known on an earlier day.
 
-Both tables import and export CSV. A file is imported whole or not at all, and calls that are already
-in the log are skipped. The latest change can be undone for ten seconds, and files that are chosen
-together make one change. An edit warns you if its entry changes while it's open, as in another tab.
+Both tables import and export CSV. A file is imported whole or not at all, and calls that are
+already in the log are skipped. The latest change can be undone for ten seconds, and files that are
+chosen together make one change. An edit warns you if its entry changes while it's open, as in
+another tab.
 
 ## Its rules
 
-What's proved of a finding holds on whichever day is shown, and for a part that has no calls yet too.
-The proofs stop at the values that the views are given, so all that's drawn is only tested. They
-don't say that the work always finishes, or never panics.
+What's proved of a finding holds on whichever day is shown, and for a part that has no calls yet
+too. The proofs stop at the values that the views are given, so all that's drawn is only tested.
+They don't say that the work always finishes, or never panics.
 
 ### A partly legible code is spread only over dates that it could match, and counts as one complaint
 
@@ -48,14 +70,15 @@ every legible digit.
   product's totals, and no others, in whatever case the names were typed.
 - **Proved:** each call's shares add up to one, and go only to days that it could match. A day's
   complaints are just the shares that it gets.
-- **Proved:** the form's preview is one complaint, over all the days that the call could match and no
-  others.
+- **Proved:** the form's preview is one complaint, over all the days that the call could match and
+  no others.
 - **Proved:** a typed code can be read just when it's blank or has six places, and each place means
   what was typed there.
 - **Only tested:** the size of each share, which goes by the cartons, the wait and whether the day
   looks bad, and that a smudged call gets the shares that its preview showed.
 
-A call that matches no day with a total is kept and flagged. It counts against no day until one does.
+A call that matches no day with a total is kept and flagged. It counts against no day until one
+does.
 
 ### Days are compared by complaints per carton packed
 
@@ -87,8 +110,8 @@ which it is, and from how many calls. Looking back counts only the calls known b
   alone, however many calls other products have.
 - **Proved:** no day in a finding or a preview is clean until it's at least 14 days old, its
   product's delay has been learned from 20 calls, and nine calls in ten would be in by that delay's
-  slow curve, which is never sooner than by its usual one. The day also has to reach the age by which
-  nine in ten of the product's own such calls had come.
+  slow curve, which is never sooner than by its usual one. The day also has to reach the age by
+  which nine in ten of the product's own such calls had come.
 - **Proved:** a day that has waited that long, and that no stretch reaches, is clean unless too
   little has been heard, as below.
 - **Only tested:** the curves' arithmetic, and fitting them to the calls. The slow curve is the
@@ -101,7 +124,7 @@ soon and its forecast may be far too low.
 
 **So can one whose calls come in two waves,** as from sales online and in shops, since a curve has
 only one hump. In 100 such factories, the youngest clean day had typically had 86% of its calls, and
-at worst 75%. The range for spares held the true number in only 53.
+at worst 75%. The range for spares held the true number in only 52.
 
 "Clean" means no more complaints per carton than chance would explain, given that part's usual rate.
 A day also isn't clean if most of its calls would have come before the first one in the log, or if
@@ -117,13 +140,13 @@ raised to this figure, and the main figure and the bottom don't move.
 
 - **Proved:** a finding's forecast has this figure just when one of its stretches, at its widest,
   reaches the product's last packing day. The top of its range is at least the figure.
-- **Only tested:** how wide a stretch could be, and the figure itself, which is compared with a plain
-  model.
+- **Only tested:** how wide a stretch could be, and the figure itself, which is compared with a
+  plain model.
 
 **The figure is an estimate, and not a ceiling.** The stretch's rate rests on its first few calls,
 and a fault that's too new to stand out, or that looks as if it has ended, gets no figure. In 100
 factories with ten times the usual rate over their last 26 days, 78 had the figure. The true number
-was still above the range in 32 of those, and in all the other 22. It also leaves out cartons that
+was still above the range in 33 of those, and in all the other 22. It also leaves out cartons that
 have yet to be packed. A log's first week has no forecast, and so doesn't have this figure either.
 
 ### The estimates
@@ -153,11 +176,11 @@ The tests run 100 made-up factories for each case:
 
 - **Proved:** the log has just the stored entries, with only their order and the spelling of their
   names changed. An entry can only replace the same call, or the same product's total for that day.
-- **Proved:** a change touches only the entries that it names. Undoing it puts back each that's still
-  as the change left it, and touches no other.
+- **Proved:** a change touches only the entries that it names. Undoing it puts back each that's
+  still as the change left it, and touches no other.
 - **Proved:** the cells that are exported for a tidy entry are imported as that entry, apart from a
-  call's id. One that's opened for editing and saved as it is doesn't change. "Tidy" means that it has
-  no stray spaces, no blank name, no `[33]` in its code, and a date from 2000 to today.
+  call's id. One that's opened for editing and saved as it is doesn't change. "Tidy" means that it
+  has no stray spaces, no blank name, no `[33]` in its code, and a date from 2000 to today.
 - **Proved:** an import skips a call only for a logged one that differs in nothing but its id and
   spelling, and skips just one for each. No total replaces another from the same file.
 - **Only tested:** that the forms and the import give tidy entries, which is two `tested claim`s. So
@@ -168,6 +191,8 @@ The tests run 100 made-up factories for each case:
 
 - One call asks for one spare, and every call is logged from the first one on. A week in which
   nobody keeps the log looks like a quiet week.
+- The totals go back as far as the calls' cartons do. If both begin on the same day, smudged codes
+  from older cartons land on the first days, and a month later the forecast is about twice too high.
 - A product's parts share one delay, which is roughly log-normal and doesn't change with the season.
 - Ordinary days share one rate. A line that's erratic will raise more alarms than the tests' does.
 - The forecast covers cartons that are already packed, and can't foresee a fault that nobody has

@@ -12,7 +12,7 @@ only in Chromium.
 
 ## Open questions
 
-The first four can give a wrong answer, and the figures are from 100 made-up factories each.
+The first four matter most. Their counts are out of 100 made-up factories.
 
 1. **Should a product that borrows its delay ever be called clean?** It is now, as was asked. But
    when a product that takes three months to sell was 100 days old, 65 cleared a day that hadn't had

@@ -2,7 +2,7 @@ import ./helpers { batch, call, calls_about, date, day, ordinary_calls, steady_b
 import ./study { Day }
 import ./whereabouts { Place }
 import ./verdict { Verdict }
-import ./worked_logs { beds, beds_and_desks, july_24, shelves }
+import ./worked_logs { beds, beds_and_desks, beds_and_sofas, july_24, shelves }
 
 fn busy_log() -> Log {
   dowels = calls_about(40, 25, part: "Dowel")
@@ -84,6 +84,18 @@ test "a slow seller with only 12 calls waits until nine in ten of them had come"
   expect desks.study.tracing.traces.size == 12
   expect desks.delay.source == :borrowed and desks.delay.learned_from == 1887 + 12
   expect last_clean_day(desks) == date("2026-04-10")
+}
+
+test "a slow product isn't cleared on the strength of its few quick calls" {
+  sofas = hinges_of("Sofa", beds_and_sofas())
+  expect sofas.study.days.size == 100 and sofas.delay.own_waits.size == 7
+  expect sofas.study.days.count(it => it.verdict == :unknown) == 100
+  expect sofas.spares.map(it => (it.likely, it.low, it.high)) == (1, 0, 3)
+
+  quick = hinges_of("Bed", beds_and_sofas())
+  expect last_clean_day(quick) == date("2026-07-07")
+  expect verdict_on("2026-07-08", quick) == :too_recent
+  expect quick.spares.map(it => (it.likely, it.low, it.high)) == (133, 118, 149)
 }
 
 test "a quick seller is judged as if the slow one weren't in the log" {

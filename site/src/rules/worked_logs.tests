@@ -1,5 +1,5 @@
-// Two logs with no chance in them, so that the calls still to come can be counted. Every product is
-// packed on every day from January 5, 2026, which is day 0 here, to July 24, which is day 200.
+// Logs with no chance in them, so that the calls still to come can be counted. Day 0 here is
+// January 5, 2026. Each product is packed every day from its first until July 24, which is day 200.
 import ./helpers { batch, calls_about, day }
 import ./log { Batch, Call, Cartons, Log }
 
@@ -7,8 +7,8 @@ const january_5 = 4
 
 pub const july_24 = day(january_5 + 200)
 
-fn daily(product: Str, cartons: Cartons) -> List<Batch> {
-  List.filled_by(201, packed => batch(january_5 + packed, cartons, product: product))
+fn daily(product: Str, cartons: Cartons, first: Int = 0) -> List<Batch> {
+  List.filled_by(201 - first, at => batch(january_5 + first + at, cartons, product: product))
 }
 
 fn calls_after(waits: [Int], packed: Int, product: Str) -> List<Call> {
@@ -33,6 +33,18 @@ pub fn beds_and_desks(days_apart: Int = 4) -> Log {
   }
 
   Log(calls, beds().batches + daily("Desk", 200))
+}
+
+// Sofas are new on day 101. Each day draws a call after four months, and every tenth draws another
+// after one.
+pub fn beds_and_sofas() -> Log {
+  var calls = beds().calls
+  for packed in 101..=200 {
+    calls += calls_after([120], packed, "Sofa")
+    if packed % 10 == 1 { calls += calls_after([30], packed, "Sofa") }
+  }
+
+  Log(calls, beds().batches + daily("Sofa", 200, first: 101))
 }
 
 // An ordinary day draws one call, after each of the waits in turn. A bad day draws one after each.

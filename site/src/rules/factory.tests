@@ -170,6 +170,26 @@ test "a slow product that borrows a quick delay isn't often accused of its older
   expect verdicts.count(it => it == :bad) <= 12
 }
 
+test "however new a slow product is, a day is seldom cleared before half its calls have come" {
+  set_time_limit(180s)
+  age = each(40, 70, 100)
+  parts: List<Part> = [Part { name: "Hinge", missing_per_thousand: 3.0 }]
+  desk = Product { name: "Desk", cartons_a_day: 200, parts, routes: [through_shops] }
+  bed = Product { ..desk, name: "Bed", routes: [online] }
+  var rng = random.new(1), cleared_too_soon = 0
+  median_wait = List.filled_by(1001, _ => wait_on(edit rng, desk.routes)).sorted()[500]
+  for seed in 0..trials {
+    beds = run([bed], day(0), today, trials + seed)
+    desks = run([desk], day(160 - age), today, seed)
+    report = Report(Log(beds.calls + desks.calls, beds.batches + desks.batches), today)
+    days = report.case_for(Subject { product: "Desk", part: "Hinge" }).study.days
+    cleared = days.last_where(it => it.verdict == :clean) else continue
+    if time.days_between(cleared.batch.packed, today) < median_wait { cleared_too_soon += 1 }
+  }
+
+  expect cleared_too_soon <= 1
+}
+
 // What's said of a sound product at this age, in a log that's months older, and what will come.
 fn new_product_spares(age: Int, missing_per_thousand: F64, seed: Int) -> (Forecast?, Int) {
   hinge = Part { name: "Hinge", missing_per_thousand: 3.0 }

@@ -64,8 +64,8 @@ pub spec fn clears_only_old_days(finding: Finding, log: Log, today: Date) -> Boo
   }
 }
 
-// Whether a batch is old enough to be cleared, given the delay that its product `goes_by`. Whatever
-// the curve says, nine in ten of the product's own known waits have to be no longer.
+// Whether a batch is old enough to be cleared, given the delay that its product `goes_by`. That has
+// to be its own. Whatever the curve says, nine in ten of its known waits have to be no longer.
 pub spec fn has_had_time(
   packed: Date,
   product: Str,
@@ -75,7 +75,7 @@ pub spec fn has_had_time(
 ) -> Bool {
   own = log.own_waits(product)
   age = days_between(packed, today)
-  (own.size >= 20 or log.all_waits().size >= 20)
+  own.size >= 20
     and age >= 14
     and age >= learned.slow.days_until(90)
     and own.count(wait => wait.days() <= age) * 10 >= own.size * 9

@@ -14,10 +14,6 @@ only in Chromium.
 
 The first four matter most. Their counts are out of 100 made-up factories.
 
-1. **Should a product that borrows its delay ever be called clean?** It is now, as was asked. But
-   when a product that takes three months to sell was 100 days old, 65 cleared a day that hadn't had
-   half its calls. Waiting for 20 of its own would stop that, and a rare seller might never be
-   cleared.
 2. **Should the clerk say when the log began?** It's taken to begin with its earliest call. With 13
    months of totals and three of calls, one call dated a year back made all 100 sound parts "likely
    bad", since the months between looked perfect.
@@ -106,24 +102,26 @@ them, about any of its parts, goes by its own delay in everything: sharing out a
 search, the verdicts and the forecast. A product with fewer borrows the whole log's. The page says
 which it is, and from how many calls. Looking back counts only the calls known by that day.
 
+No day is clean while its product borrows its delay, even if a rare seller is then never cleared.
+Its days that no stretch reaches have "Too little to go on", and its range is "A rough guess".
+
 - **Proved:** the delay is learned from just those calls. With 20 of its own, they're the product's
   alone, however many calls other products have.
-- **Proved:** no day in a finding or a preview is clean until it's at least 14 days old, its
-  product's delay has been learned from 20 calls, and nine calls in ten would be in by that delay's
-  slow curve, which is never sooner than by its usual one. The day also has to reach the age by
-  which nine in ten of the product's own such calls had come.
+- **Proved:** no day in a finding or a preview is clean until its product has 20 such calls of its
+  own, it's at least 14 days old, and nine calls in ten would be in by that delay's slow curve,
+  which is never sooner than by its usual one. The day also has to reach the age by which nine in
+  ten of those calls had come.
 - **Proved:** a day that has waited that long, and that no stretch reaches, is clean unless too
   little has been heard, as below.
 - **Only tested:** the curves' arithmetic, and fitting them to the calls. The slow curve is the
   slowest that plausibly explains them. Using the product's delay to size the shares is only tested
   too.
 
-**A slow product with few calls or none can still be misjudged.** Its first calls are its quickest,
-and with none there's nothing to say that it's slow. So until it has 20, its days may be cleared too
-soon and its forecast may be far too low.
+**A slow product's forecast may be far too low while it borrows its delay.** Its first calls are its
+quickest, and with none there's nothing to say that it's slow.
 
-**So can one whose calls come in two waves,** as from sales online and in shops, since a curve has
-only one hump. In 100 such factories, the youngest clean day had typically had 86% of its calls, and
+**A product whose calls come in two waves can be misjudged,** as from sales online and in shops,
+since a curve has only one hump. In 100 such factories, the youngest clean day had typically had 86% of its calls, and
 at worst 75%. The range for spares held the true number in only 52.
 
 "Clean" means no more complaints per carton than chance would explain, given that part's usual rate.
@@ -166,6 +164,7 @@ The tests run 100 made-up factories for each case:
 | One week with 15 times the usual rate | At least 85 have both ends found to within three days |
 | 10 times the usual rate for 15 to 19 weeks out of 23 | At least 80 are called likely bad |
 | No fault, in a slow product that borrows a quick delay | At most 12 are called likely bad |
+| A slow product that's 40, 70 or 100 days old | At most 1 clears a day before half its calls have come |
 | One week with 20 times the usual rate | The range for spares holds the true number in 70 to 92 |
 | 10 times the usual rate for the last 26 days | At least 75 have a figure for "if it hasn't stopped", and the range reaches the true number in at least 45 |
 | A sound product that's 3 to 30 days old, in an older log | At most 5 forecasts are over three times the true number plus 30. At 30 days, at least 95 have one |

@@ -81,6 +81,10 @@ pub fn Curve.days_until(self, percent: Int) -> Int {
 
 pub fn Delay.is_learned(self) -> Bool { @learned_from >= calls_to_learn }
 
+// A borrowed delay may be far too quick, and a product's first few calls can't show that, since
+// they're its quickest.
+pub fn Delay.is_trusted(self) -> Bool { @source == :own and @is_learned() }
+
 // The delay that a product with these waits goes by.
 pub fn for_product(own_waits: [Wait], whole_log: Delay, period: Period) -> Delay {
   if own_waits.size >= calls_to_learn { return Delay { ..learn(own_waits, period), own_waits } }

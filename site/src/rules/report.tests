@@ -2,7 +2,9 @@ import ./helpers { batch, call, calls_about, date, day, ordinary_calls, steady_b
 import ./study { Day }
 import ./whereabouts { Place }
 import ./verdict { Verdict }
-import ./worked_logs { beds, beds_and_desks, beds_and_sofas, july_24, shelves }
+import ./worked_logs {
+  beds, beds_and_desks, beds_and_quick_sofas, beds_and_sofas, july_24, shelves,
+}
 
 fn busy_log() -> Log {
   dowels = calls_about(40, 25, part: "Dowel")
@@ -79,11 +81,18 @@ test "a slow seller isn't cleared, or given too few spares, because beds sell qu
   expect 17 <= spares.likely <= 30 and spares.low <= 23 <= spares.high
 }
 
-test "a slow seller with only 12 calls waits until nine in ten of them had come" {
+test "a slow seller with only 12 calls borrows the delay, and has no clean day" {
   desks = hinges_of("Desk", beds_and_desks(days_apart: 10))
   expect desks.study.tracing.traces.size == 12
   expect desks.delay.source == :borrowed and desks.delay.learned_from == 1887 + 12
-  expect last_clean_day(desks) == date("2026-04-10")
+  expect desks.study.days.all(it => it.verdict == :unknown)
+}
+
+test "a product's days are first cleared by its 20th whole code" {
+  expect hinges_of("Sofa", beds_and_quick_sofas(19)).study.days.all(it => it.verdict == :unknown)
+  sofas = hinges_of("Sofa", beds_and_quick_sofas(20))
+  expect last_clean_day(sofas) == date("2026-06-15")
+  expect verdict_on("2026-06-16", sofas) == :too_recent
 }
 
 test "a slow product isn't cleared on the strength of its few quick calls" {
@@ -176,7 +185,9 @@ test "a product that's sold both online and in shops waits for the shops' custom
   whole_codes = each(19, 20, 30)
   desks = seller("Desk", whole_codes, [9, 10, 11, 9, 10, 90])
   log = Log(desks.calls + beds().calls, desks.batches + beds().batches)
-  expect last_clean_day(hinges_of("Desk", log, today: day(199))) == day(199 - 90)
+  cleared =
+    hinges_of("Desk", log, today: day(199)).study.days.last_where(it => it.verdict == :clean)
+  expect cleared?.batch.packed == if whole_codes < 20 { none } else { some(day(199 - 90)) }
 }
 
 type Waits = List<Days> where 1 <= it.size <= 5

@@ -98,9 +98,12 @@ pub fn Study.new(calls: [Call], batches: [Batch], delay: Delay, period: Period) 
   // No batch is called clean while its customers may not have opened it.
   claim every day in result.days {
     age = days_between(day.batch.packed, period.last)
-    if day.verdict == :clean {
-      delay.learned_from >= 20 and age >= 14 and age >= delay.slow.days_until(90)
-    }
+    if day.verdict == :clean { age >= 14 and age >= delay.slow.days_until(90) }
+  }
+
+  // Without a delay of its own, a product's days are never clean, nor said to be waiting to be.
+  claim every day in result.days {
+    if day.verdict is :clean | :too_recent { delay.source == :own and delay.learned_from >= 20 }
   }
 
   claim every day in result.days {
@@ -114,7 +117,8 @@ pub fn Study.new(calls: [Call], batches: [Batch], delay: Delay, period: Period) 
   claim every day in result.days {
     age = days_between(day.batch.packed, period.last)
     has_enough = day.heard >= 0.5 and result.days.count(other => other.heard >= 0.5) >= 10
-    if delay.learned_from >= 20 and age >= verdict.settling_days(delay) and has_enough {
+    has_own_delay = delay.source == :own and delay.learned_from >= 20
+    if has_own_delay and age >= verdict.settling_days(delay) and has_enough {
       day.verdict is :clean | :suspect | :bad
     }
   }
@@ -131,7 +135,7 @@ pub fn Study.new(calls: [Call], batches: [Batch], delay: Delay, period: Period) 
   stretches.sort_by(stretch => (not stretch.is_named, -stretch.run.first))
 
   standard = Standard {
-    settling_days: if delay.is_learned() { verdict.settling_days(delay) } else { none },
+    settling_days: if delay.is_trusted() { verdict.settling_days(delay) } else { none },
     days_compared: heard.count(share => share >= verdict.least_heard),
   }
 

@@ -21,8 +21,8 @@ pub table Verdict | label: Str {
 }
 
 // How old a batch has to be before silence about it means anything. This goes by the slowest curve
-// that's plausible, so it's longer while the delay is uncertain. A curve may be far too quick, if
-// it's borrowed or if the calls come in two waves, so the product's own calls have to agree.
+// that's plausible, so it's longer while the delay is uncertain. A curve may be far too quick if
+// the calls come in two waves, so the product's own calls have to agree.
 pub fn settling_days(delay: Delay) -> Int {
   // No batch is kept waiting without one of these reasons.
   claim every age in 0..result {
@@ -41,8 +41,8 @@ pub type Alarm = named | suspected | quiet
 // `heard` is the share of the day's calls that the log could have had by now.
 pub data Facts { alarm: Alarm, age: Int, heard: F64 }
 
-// What holds for all the days that are compared. `settling_days` is none until the delay is
-// learned.
+// What holds for all the days that are compared. `settling_days` is none until the product has its
+// own delay.
 pub data Standard { settling_days: Int?, days_compared: Int }
 
 pub fn judge(day: Facts, standard: Standard) -> Verdict {

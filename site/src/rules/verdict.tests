@@ -10,19 +10,19 @@ test "even the quickest customers leave a batch unsettled for two weeks" {
   expect settling_days(Delay { ..known_delay(), slow: Curve { median: 2.0, width: 0.2 } }) == 14
 }
 
-fn settling_if_borrowed(own_days: [Int]) -> Int {
+fn settling_after(own_days: [Int]) -> Int {
   own_waits = own_days.map(days => Wait { packed: day(0), called: day(days) })
-  settling_days(Delay { ..known_delay(), source: :borrowed, own_waits })
+  settling_days(Delay { ..known_delay(), own_waits })
 }
 
-test "a product that borrows the delay also waits for nine in ten of its own calls" {
-  expect settling_if_borrowed([]) == 40 and settling_if_borrowed([3, 5]) == 40
-  expect settling_if_borrowed([70]) == 70
+test "whatever the curve says, a product also waits for nine in ten of its own calls" {
+  expect settling_after([]) == 40 and settling_after([3, 5]) == 40
+  expect settling_after([70]) == 70
 
   // The slowest is left out of ten calls, but not of nine, and only one is left out of nineteen.
-  expect settling_if_borrowed([90, 60] + List.filled(7, 50)) == 90
-  expect settling_if_borrowed([90, 60] + List.filled(8, 50)) == 60
-  expect settling_if_borrowed([90, 60, 55] + List.filled(16, 50)) == 60
+  expect settling_after([90, 60] + List.filled(7, 50)) == 90
+  expect settling_after([90, 60] + List.filled(8, 50)) == 60
+  expect settling_after([90, 60, 55] + List.filled(16, 50)) == 60
 }
 
 test "a quiet day is clean only once there's enough to go on" {

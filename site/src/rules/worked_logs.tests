@@ -47,6 +47,12 @@ pub fn beds_and_sofas() -> Log {
   Log(calls, beds().batches + daily("Sofa", 200, first: 101))
 }
 
+// Here the only calls about sofas come after a month, from every third day.
+pub fn beds_and_quick_sofas(count: Int) -> Log {
+  calls = List.filled_by(count, turn => calls_after([30], 101 + 3 * turn, "Sofa")[0])
+  Log(beds().calls + calls, beds_and_sofas().batches)
+}
+
 // An ordinary day draws one call, after each of the waits in turn. A bad day draws one after each.
 pub fn shelves(first_bad: Int, last_bad: Int) -> Log {
   waits = [12, 16, 19, 22, 25, 28, 32, 37, 44, 55]

@@ -140,6 +140,7 @@ test "calls with no totals, or too few to learn from, give no verdict" {
   expect tab.texts(css(".unsettled dd")) == ["9,800", "From 31 packing days"]
   expect tab.has_text(css(".delay p"), "borrowed from the whole log, and is still mostly a guess.")
   expect tab.has_text(css(".delay p"), "with a whole code, and there are 1.")
+  expect tab.has_text(css(".delay p"), "Desk has 1, and needs 20 for its own.")
 }
 
 test "a log's first week gives no forecast" {

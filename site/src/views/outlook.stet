@@ -72,13 +72,12 @@ view DelayChart(product: Str, delay: Delay) {
     <h3>"How long customers take to call"</h3>
     <p>
       if delay.is_learned() {
-        "Half call within " <strong>{days(@typical)}</strong> " of packing. No batch is called "
-        "clean until it's " <strong>{days(@settled)}</strong> " old. "
-        <span class="source">{source_of(delay, product)}</span>
-      } else {
-        "This delay is borrowed from the whole log, and is still mostly a guess. Learning it takes "
-        "{calls_to_learn} traced calls with a whole code, and there are {delay.learned_from}."
+        "Half call within " <strong>{days(@typical)}</strong> " of packing. "
       }
+      if delay.is_trusted() {
+        "No batch is called clean until it's " <strong>{days(@settled)}</strong> " old. "
+      }
+      <span class="source">{source_of(delay, product)}</span>
     </p>
     <div class="curve">
       <svg viewBox="0 0 100 100" preserveAspectRatio="none" aria-hidden="true">
@@ -89,6 +88,8 @@ view DelayChart(product: Str, delay: Delay) {
       </svg>
       if delay.is_learned() {
         <Marker curve={delay.usual} age={@typical} span={@span}/>
+      }
+      if delay.is_trusted() {
         <Marker curve={delay.usual} age={@settled} span={@span}/>
       }
     </div>
@@ -109,11 +110,15 @@ view DelayChart(product: Str, delay: Delay) {
 
 fn source_of(delay: Delay, product: Str) -> Text {
   calls = "{locale.number(delay.learned_from)} traced calls with a whole code"
-  match delay.source {
-    :own => "This delay is {product}'s own, from {calls}."
-    :borrowed => "This delay is borrowed from the whole log's {calls}. "
-      + "{product} has {delay.own_waits.size}, and needs {calls_to_learn} for its own."
+  if delay.is_trusted() { return "This delay is {product}'s own, from {calls}." }
+  borrowing = if delay.is_learned() {
+    "This delay is borrowed from the whole log's {calls}."
+  } else {
+    "This delay is borrowed from the whole log, and is still mostly a guess. Learning it takes "
+      + "{calls_to_learn} traced calls with a whole code, and there are {delay.learned_from}."
   }
+
+  "{borrowing} {product} has {delay.own_waits.size}, and needs {calls_to_learn} for its own."
 }
 
 view Marker(curve: Curve, age: Int, span: Int) {

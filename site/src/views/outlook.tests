@@ -1,10 +1,10 @@
 // These tests read back the logs in rules/worked_logs.tests, on July 24, 2026.
 import clock { FakeClock }
-import test_tabs { BrowserTab, css }
-import ../page_helpers { import_csv, open_own_log }
+import test_tabs { BrowserTab, css, wait }
+import ../page_helpers { fill_call, import_csv, open_own_log }
 import ../rules/log { Log }
 import ../rules/sheets
-import ../rules/worked_logs { beds_and_desks, july_24, shelves }
+import ../rules/worked_logs { beds_and_desks, beds_and_sofas, july_24, shelves }
 
 with test_tabs
 with Clock = FakeClock { ms: 1_784_894_400_000 }
@@ -43,16 +43,33 @@ test "each product shows the delay that it goes by, as known on the day that's s
   expect tab.has_text(css(".source"), "Desk has 7, and needs 20 for its own.")
 }
 
-test "a borrowed delay is shown with the age at which a batch is really cleared" {
+test "a borrowed delay is shown with no age for clearing, and its range is a rough guess" {
   set_time_limit(120s)
-  tab = open_findings(beds_and_desks(days_apart: 10))
-  tab.click("Hinge, Desk")
+  tab = open_findings(beds_and_sofas())
+  expect tab.texts(css(".subject")) == ["Hinge · Bed"] and tab.count(css(".marker")) == 2
+  expect tab.texts(css(".spares dd")) == ["133", "Probably 118 to 149"]
+
+  tab.click("Hinge, Sofa")
   expect tab.texts(css(".delay p")) == [
-    "Half call within 12 days of packing. No batch is called clean until it's 105 days old. "
-      + "This delay is borrowed from the whole log's 1,899 traced calls with a whole code. "
-      + "Desk has 12, and needs 20 for its own.",
+    "Half call within 12 days of packing. "
+      + "This delay is borrowed from the whole log's 1,894 traced calls with a whole code. "
+      + "Sofa has 7, and needs 20 for its own.",
   ]
-  expect tab.has_text(css(".account"), "Cartons packed since Apr 11 are too recent to clear.")
+  expect tab.count(css(".marker")) == 1 and tab.count(css(".unopened")) == 0
+  expect tab.has_text(css(".account"), "Sofa has 7 of 20.")
+  expect tab.texts(css(".spares dd")) == ["1", "A rough guess: 0 to 3"]
+  expect tab.count(css(".timeline .verdicts .verdict-unknown")) == 100
+}
+
+test "while a product borrows its delay, its calls and their previews have too little to go on" {
+  set_time_limit(120s)
+  tab = open_findings(beds_and_sofas())
+  tab.click("Calls")
+  fill_call(tab, "Sofa", "Hinge", "260416")
+  expect tab.texts(css(".preview li small")) == ["Too little to go on"]
+  tab.type(css("input[type=search]"), "Sofa")
+  wait(1s)
+  expect tab.texts(css("tbody .toned")) == List.filled(7, "Too little to go on")
 }
 
 test "a stretch that may still be going on shows the spares to come if it hasn't stopped" {

@@ -62,9 +62,10 @@ fn quiet_account(finding: Finding) -> Text {
   study = finding.study
   if study.days.is_empty() {
     "This product has no packing totals yet, so there are no days to trace its calls to."
-  } else if not finding.delay.is_learned() {
-    "No day can be called clean until the usual delay is known. That takes {calls_to_learn} "
-      + "traced calls with a whole code, about any part, and there are {finding.delay.learned_from}."
+  } else if not finding.delay.is_trusted() {
+    "No day can be called clean until this product has its own delay. That takes traced calls with "
+      + "a whole code, about any part, and {finding.subject.product} has "
+      + "{finding.delay.own_waits.size} of {calls_to_learn}."
   } else if study.verdict() == :clean {
     var text = "No run of days has more complaints per carton than chance would explain."
     if study.days.first_where(day => day.verdict == :too_recent) is some(day) {
@@ -87,7 +88,7 @@ view Figures(finding: Finding) {
       if finding.spares is some(spares) {
         <dd>{locale.number(spares.likely)}</dd>
         <dd>
-          if finding.delay.is_learned() { "Probably " } else { "A rough guess: " }
+          if finding.delay.is_trusted() { "Probably " } else { "A rough guess: " }
           "{locale.number(spares.low)} to {locale.number(spares.high)}"
         </dd>
         if spares.if_not_stopped is some(figure) and @study.latest_going_on() is some(stretch) {

@@ -1,4 +1,7 @@
 import test_tabs { BrowserTab, css, open_tab }
+import ./rules/log { Log }
+import ./rules/sheets
+import ./rules/worked_logs { july_24 }
 
 pub fn open_own_log(screen: Str) -> BrowserTab {
   tab = open_tab("/")
@@ -41,6 +44,15 @@ pub fn import_together(tab: BrowserTab, texts: [Text]) {
   names = List.filled_by(texts.size, at => "sheet-{at + 1}.csv")
   for at, text in texts { tab.add_file(names[at], "text/csv", text.bytes) }
   tab.drop_files(css(".drop-zone"), names.map(name => name[..]))
+}
+
+// Shows the findings for one of rules/worked_logs.tests. The test's clock has to say July 24, 2026.
+pub fn open_worked_log(log: Log) -> BrowserTab {
+  tab = open_own_log("Calls")
+  import_csv(tab, sheets.write_batches(log.batches))
+  import_csv(tab, sheets.write_calls(log.as_of(july_24).calls))
+  tab.click("Findings")
+  tab
 }
 
 // The numbers in one of a drawing's attributes, such as the points of a line.

@@ -1,6 +1,7 @@
 // Logs with no chance in them, so that the calls still to come can be counted. Day 0 here is
 // January 5, 2026. Each product is packed every day from its first until July 24, which is day 200.
-import ./helpers { batch, calls_about, day }
+import time { Date }
+import ./helpers { batch, call, calls_about, date, day }
 import ./log { Batch, Call, Cartons, Log }
 
 const january_5 = 4
@@ -53,17 +54,28 @@ pub fn beds_and_quick_sofas(count: Int) -> Log {
   Log(beds().calls + calls, beds_and_sofas().batches)
 }
 
+const shelf_waits = [12, 16, 19, 22, 25, 28, 32, 37, 44, 55]
+
 // An ordinary day draws one call, after each of the waits in turn. A bad day draws one after each.
 pub fn shelves(first_bad: Int, last_bad: Int) -> Log {
-  waits = [12, 16, 19, 22, 25, 28, 32, 37, 44, 55]
   var calls = List<Call>()
   for packed in 0..=200 {
     if first_bad <= packed <= last_bad {
-      calls += calls_after(waits, packed, "Shelf")
+      calls += calls_after(shelf_waits, packed, "Shelf")
     } else {
-      calls += calls_after([waits[packed % 10]], packed, "Shelf")
+      calls += calls_after([shelf_waits[packed % 10]], packed, "Shelf")
     }
   }
 
   Log(calls, daily("Shelf", 200))
 }
+
+pub const may_2 = date("2026-05-02")
+
+// Sound shelves, with totals from day -200, but only the calls from May 2 on, and these others.
+pub fn shelves_logged_late(others: [Call]) -> Log {
+  calls = List.filled_by(401, at => calls_after([shelf_waits[at % 10]], at - 200, "Shelf")[0])
+  Log(calls.filter(it => it.received >= may_2) + others, daily("Shelf", 200, first: -200))
+}
+
+pub fn blank_call_on(received: Date) -> Call { Call { ..call(0, "", product: "Shelf"), received } }

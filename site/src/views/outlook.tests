@@ -1,25 +1,15 @@
 // These tests read back the logs in rules/worked_logs.tests, on July 24, 2026.
 import clock { FakeClock }
-import test_tabs { BrowserTab, css, wait }
-import ../page_helpers { fill_call, import_csv, open_own_log }
-import ../rules/log { Log }
-import ../rules/sheets
-import ../rules/worked_logs { beds_and_desks, beds_and_sofas, july_24, shelves }
+import test_tabs { css, wait }
+import ../page_helpers { fill_call, open_worked_log }
+import ../rules/worked_logs { beds_and_desks, beds_and_sofas, shelves }
 
 with test_tabs
 with Clock = FakeClock { ms: 1_784_894_400_000 }
 
-fn open_findings(log: Log) -> BrowserTab {
-  tab = open_own_log("Calls")
-  import_csv(tab, sheets.write_batches(log.batches))
-  import_csv(tab, sheets.write_calls(log.as_of(july_24).calls))
-  tab.click("Findings")
-  tab
-}
-
 test "each product shows the delay that it goes by, as known on the day that's shown" {
   set_time_limit(120s)
-  tab = open_findings(beds_and_desks())
+  tab = open_worked_log(beds_and_desks())
   tab.click("Hinge, Desk")
   expect tab.texts(css(".source"))
     == ["This delay is Desk's own, from 28 traced calls with a whole code."]
@@ -45,7 +35,7 @@ test "each product shows the delay that it goes by, as known on the day that's s
 
 test "a borrowed delay is shown with no age for clearing, and its range is a rough guess" {
   set_time_limit(120s)
-  tab = open_findings(beds_and_sofas())
+  tab = open_worked_log(beds_and_sofas())
   expect tab.texts(css(".subject")) == ["Hinge · Bed"] and tab.count(css(".marker")) == 2
   expect tab.texts(css(".spares dd")) == ["133", "Probably 118 to 149"]
 
@@ -63,7 +53,7 @@ test "a borrowed delay is shown with no age for clearing, and its range is a rou
 
 test "while a product borrows its delay, its calls and their previews have too little to go on" {
   set_time_limit(120s)
-  tab = open_findings(beds_and_sofas())
+  tab = open_worked_log(beds_and_sofas())
   tab.click("Calls")
   fill_call(tab, "Sofa", "Hinge", "260416")
   expect tab.texts(css(".preview li small")) == ["Too little to go on"]
@@ -73,21 +63,21 @@ test "while a product borrows its delay, its calls and their previews have too l
 }
 
 test "a stretch that may still be going on shows the spares to come if it hasn't stopped" {
-  tab = open_findings(shelves(175, 200))
+  tab = open_worked_log(shelves(175, 200))
   expect tab.has_text(css(".account"), "It may still be going on")
   expect tab.texts(css(".spares dd"))
     == ["133", "Probably 60 to 249", "249 if it hasn't stopped since Jun 29"]
 }
 
 test "a stretch that's over has no such figure" {
-  tab = open_findings(shelves(100, 106))
+  tab = open_worked_log(shelves(100, 106))
   expect tab.texts(css(".summary h2")) == ["Likely bad stretch: Apr 15 to Apr 21, 2026"]
   expect tab.texts(css(".spares dd")) == ["30", "Probably 23 to 38"]
 }
 
 test "a slow seller's delay fits a phone" {
   set_time_limit(120s)
-  tab = open_findings(beds_and_desks())
+  tab = open_worked_log(beds_and_desks())
   tab.click("Hinge, Desk")
   tab.resize(360, 740)
   expect not tab.overflows_horizontally(css("html"))

@@ -1,0 +1,31 @@
+// These tests read back the log in rules/worked_logs.tests that was begun late, on July 24, 2026.
+import clock { FakeClock }
+import test_tabs { BrowserTab, css }
+import ../page_helpers { open_worked_log }
+import ../rules/helpers { date }
+import ../rules/worked_logs { blank_call_on, shelves_logged_late }
+
+with test_tabs
+with Clock = FakeClock { ms: 1_784_894_400_000 }
+
+fn with_a_call_on(received: Str) -> BrowserTab {
+  open_worked_log(shelves_logged_late([blank_call_on(date(received))]))
+}
+
+fn keep_since(tab: BrowserTab, since: Str) {
+  tab.click(css(".log-start button"))
+  tab.type("Log kept since", since)
+  tab.click("Save the date")
+}
+
+const false_alarm: Text = "Likely bad stretch: Mar 24 to Jul 5, 2026"
+
+test "a call with the wrong year blames a sound line only until the log's start is given" {
+  set_time_limit(120s)
+  tab = with_a_call_on("2025-07-20")
+  expect tab.texts(css(".summary h2")) == [false_alarm]
+  keep_since(tab, "2026-05-02")
+  expect tab.texts(css(".summary h2")) == ["No bad stretch so far"]
+  expect tab.texts(css(".calls dd"))[0] == "83"
+  expect tab.texts(css(".spares dd")) == ["29", "Probably 21 to 38"]
+}

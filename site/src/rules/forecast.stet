@@ -12,7 +12,7 @@ const range_deviations = 1.2816
 pub data Forecast { likely: Int, low: Int, high: Int, from_stretches: Int, if_not_stopped: Int? }
   where 0 <= low <= likely <= high
 
-// A log begins with a call, so its first days would suggest that one comes every day.
+// A log may begin with a call, so its first days would suggest that one comes every day.
 pub const least_days_logged = 7
 
 pub fn is_possible(study: Study, period: Period) -> Bool {

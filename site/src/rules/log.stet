@@ -26,8 +26,13 @@ pub data Batch { packed: Date, product: Text, cartons: Cartons }
 // A product has one total for each day, so a second one is stored in the first one's place.
 pub fn Batch.id(self) -> Text { "{@packed} {unicode.name_key(@product)}" }
 
-// Both lists are in order of date, and each name is spelled in one way.
-pub type Log { pub readonly calls: List<Call>, pub readonly batches: List<Batch> }
+// Both lists are in order of date, and each name is spelled in one way. `kept_since` is the day on
+// which the clerk says that the log began. `calls` has any that are dated before it too.
+pub type Log {
+  pub readonly calls: List<Call>,
+  pub readonly batches: List<Batch>,
+  pub readonly kept_since: Date?,
+}
   claim every later in 0..@calls.size {
     every earlier in 0..later { @calls[earlier].received <= @calls[later].received }
   }
@@ -60,7 +65,8 @@ pub spec fn are_in_order(batches: [Batch]) -> Bool {
   }
 }
 
-pub fn Log.new(take calls: List<Call>, take batches: List<Batch>) -> Log {
+pub fn Log.new(take calls: List<Call>, take batches: List<Batch>, kept_since: Date? = none) -> Log {
+  claim result.kept_since == kept_since
   claim result.calls.size == (old calls).size and result.batches.size == (old batches).size
 
   // Only the order and the spelling change.
@@ -77,6 +83,17 @@ pub fn Log.new(take calls: List<Call>, take batches: List<Batch>) -> Log {
     batch.product = products.usual(batch.product)
   }
 
+  // The calls that count are spelled first, so that an early one can't even rename a finding.
+  if kept_since is some(since) {
+    for call in calls {
+      invariant every batch in batches { products.has(batch.product) }
+
+      if call.received < since { continue }
+      _ = products.usual(call.product)
+      _ = parts.usual(call.part)
+    }
+  }
+
   for at, edit call in calls {
     invariant every batch in batches { products.has(batch.product) }
     invariant every done in calls[..at] { products.has(done.product) and parts.has(done.part) }
@@ -85,7 +102,7 @@ pub fn Log.new(take calls: List<Call>, take batches: List<Batch>) -> Log {
     call.part = parts.usual(call.part)
   }
 
-  Log { calls, batches }
+  Log { calls, batches, kept_since }
 }
 
 // An entry with the spelling of its names left out.
@@ -111,28 +128,36 @@ fn Spellings.usual(edit self, name: Str) -> Text {
   @by_key.get_or_insert(unicode.name_key(name), name)
 }
 
-// The log as it stood at the end of a day.
+// Whether a call on this day would be from before the log was kept.
+pub fn Log.is_early(self, received: Date) -> Bool {
+  @kept_since is some(since) and received < since
+}
+
+// What counted at the end of a day, which leaves out the early calls.
 pub fn Log.as_of(self, day: Date) -> Log {
-  claim result.calls == @calls.filter(call => call.received <= day)
+  claim result.calls
+    == @calls.filter(call => (@kept_since else call.received) <= call.received <= day)
   claim result.batches == @batches.filter(batch => batch.packed <= day)
+  claim result.kept_since == @kept_since
 
   Log {
-    calls: @calls.filter(call => call.received <= day),
+    calls: @calls.filter(call => call.received <= day and not @is_early(call.received)),
     batches: @batches.filter(batch => batch.packed <= day),
+    kept_since: @kept_since,
   }
 }
 
-// Nobody is known to have been listening before the first call.
+// Unless the clerk has said, nobody is known to have been listening before the first call.
 pub fn Log.period(self, today: Date) -> Period {
   claim result.last == today
-  claim every call in @calls { result.first <= call.received }
-  claim if @calls.is_empty() {
-    result.first == today
-  } else {
-    @calls.any(call => call.received == result.first)
+  claim every call in @calls { (call.received < result.first) == @is_early(call.received) }
+  claim match @kept_since {
+    some(since) => result.first == since
+    none if @calls.is_empty() => result.first == today
+    none => @calls.any(call => call.received == result.first)
   }
 
-  Period { first: @calls.first()?.received else today, last: today }
+  Period { first: @kept_since else (@calls.first()?.received else today), last: today }
 }
 
 pub fn Log.products(self) -> List<Text> {

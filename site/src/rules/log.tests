@@ -43,3 +43,12 @@ test "a product's waits come from all of its parts, and from no other product" {
   expect log.known_waits_of("Desk").map(wait => wait.days()) == [18, 19]
   expect log.known_waits_of("Bed").map(wait => wait.days()) == [20]
 }
+
+test "a log that's kept since a day begins then, and holds earlier calls without counting them" {
+  calls = [call(4, "", part: "hinge"), call(6, ""), call(9, "")]
+  log = Log(calls, [batch(1, 10)], kept_since: day(6))
+  expect log.calls == [call(4, ""), call(6, ""), call(9, "")]
+  expect log.as_of(day(30)).calls == [call(6, ""), call(9, "")]
+    and log.as_of(day(30)).batches.size == 1
+  expect Log(calls, [], kept_since: day(2)).period(day(30)).first == day(2)
+}

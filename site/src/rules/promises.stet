@@ -81,7 +81,7 @@ pub spec fn has_had_time(
     and own.count(wait => wait.days() <= age) * 10 >= own.size * 9
 }
 
-// A finding has a forecast once its product has a total and the log's first call is a week old.
+// A finding has a forecast once its product has a total and the log is a week old.
 // That's worked out from its own study and delay. With no stretch and under five traced calls, it's
 // withheld if it's over ten spares for each of them, or over ten for none.
 spec fn has_its_forecast(finding: Finding, log: Log, today: Date) -> Bool {
@@ -89,7 +89,7 @@ spec fn has_its_forecast(finding: Finding, log: Log, today: Date) -> Bool {
   estimate = forecast.spares(finding.study, finding.delay, log.period(today))
   traced = finding.study.tracing.traces.count(it => not it.leads.is_empty())
   can_have_one = not batches.is_empty()
-    and log.calls.any(call => days_between(call.received, today) >= 7)
+    and is_a_week_old(log, today)
     and (traced >= 5
       or not finding.study.stretches.is_empty()
       or estimate.likely <= 10 * max(traced, 1))
@@ -100,4 +100,11 @@ spec fn has_its_forecast(finding: Finding, log: Log, today: Date) -> Bool {
     and spares.high <= batches.sum(batch => batch.cartons)
     and (spares.if_not_stopped is not none) == may_be_going_on
     and (spares.if_not_stopped else 0) <= spares.high
+}
+
+pub spec fn is_a_week_old(log: Log, today: Date) -> Bool {
+  match log.kept_since {
+    some(since) => days_between(since, today) >= 7
+    none => log.calls.any(call => days_between(call.received, today) >= 7)
+  }
 }

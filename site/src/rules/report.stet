@@ -3,7 +3,7 @@ import time { Date, days_between }
 import ./delay { Delay, Period }
 import ./forecast { Forecast }
 import ./log { Call, Log }
-import ./promises { clears_only_old_days, goes_by, is_about, keeps_the_rules }
+import ./promises { clears_only_old_days, goes_by, is_a_week_old, is_about, keeps_the_rules }
 import ./study { Study }
 
 // One part of one product. Each is studied by itself, since a bin that runs out spoils only one.
@@ -12,7 +12,7 @@ pub data Subject { product: Text, part: Text }
 // `delay` is the one that the product goes by.
 pub data Finding { subject: Subject, delay: Delay, study: Study, spares: Forecast? }
 
-// `log` is as it stood on the report's day. The most urgent finding comes first. `whole_log_delay`
+// `log` is what counted on the report's day. The most urgent finding comes first. `whole_log_delay`
 // is private, so that nothing is judged by it without asking `delay_for`.
 pub type Report {
   pub readonly log: Log,
@@ -39,7 +39,20 @@ pub fn Report.new(whole_log: Log, today: Date) -> Report {
     clears_only_old_days(finding, whole_log.as_of(today), today)
   }
 
-  log = whole_log.as_of(today)
+  Report.of(whole_log.as_of(today), today)
+}
+
+// Logs that differ only in the calls from before they were kept have the same report, on any day.
+pub proof fn early_calls_change_nothing(one: Log, other: Log, since: Date, today: Date) {
+  require one.kept_since == since and other.kept_since == since and one.batches == other.batches
+  require one.calls.filter(call => call.received >= since)
+    == other.calls.filter(call => call.received >= since)
+  claim identical(Report(one, today), Report(other, today))
+}
+
+fn Report.of(take log: Log, today: Date) -> Report {
+  claim identical(result.log, old log) and result.period.last == today
+
   period = log.period(today)
   whole_log_delay = delay.learn(log.known_waits(), period)
 
@@ -100,8 +113,7 @@ fn Finding.of(
   prove batches == log.batches.filter(batch => batch.product == subject.product)
   prove studied.days.map(day => day.batch) == batches
   prove studied.days.sum(day => day.batch.cartons) == batches.sum(batch => batch.cartons)
-  prove (days_between(period.first, period.last) >= 7)
-    == log.calls.any(call => days_between(call.received, period.last) >= 7)
+  prove (days_between(period.first, period.last) >= 7) == is_a_week_old(log, period.last)
   Finding {
     subject,
     delay: learned,

@@ -3,7 +3,8 @@ import ./study { Day }
 import ./whereabouts { Place }
 import ./verdict { Verdict }
 import ./worked_logs {
-  beds, beds_and_desks, beds_and_quick_sofas, beds_and_sofas, july_24, shelves,
+  blank_call_on, may_2, shelves_logged_late, beds, beds_and_desks, beds_and_quick_sofas,
+  beds_and_sofas, july_24, shelves,
 }
 
 fn busy_log() -> Log {
@@ -154,6 +155,29 @@ test "a fault that's long over leaves the range alone" {
 
   spares = finding.spares else panic("the log is months old")
   expect (spares.likely, spares.low, spares.high) == (30, 23, 38) and spares.if_not_stopped is none
+}
+
+fn kept_since(since: Date, log: Log) -> Log { Log(log.calls, log.batches, kept_since: since) }
+
+test "once the log's start is given, a misdated call might as well have been deleted" {
+  misdated = shelves_logged_late([blank_call_on(date("2025-07-20"))])
+  finding = hinges_of("Shelf", kept_since(may_2, misdated))
+  clean = finding.study.days.filter(it => it.verdict == :clean).map(it => it.batch.packed)
+  expect finding.study.stretches.is_empty() and finding.study.tracing.traces.size == 83
+  expect clean == date("2026-04-06").through(date("2026-05-26"))
+  expect finding.spares.map(it => (it.likely, it.low, it.high)) == (29, 21, 38)
+  expect finding == hinges_of("Shelf", shelves_logged_late([]))
+}
+
+test "the week before a forecast is counted from the log's start, and not from its first call" {
+  log = Log([call(29, "260101")], [batch(0, 100)])
+  expect hinges_of("Desk", kept_since(day(23), log), today: day(30)).spares is not none
+  expect hinges_of("Desk", kept_since(day(24), log), today: day(30)).spares is none
+}
+
+// The computer's clock may have been put back since the date was set.
+test "a log that's kept since a day that hasn't come has no findings" {
+  expect Report(kept_since(day(100), busy_log()), day(99)).findings.is_empty()
 }
 
 // 100 cartons a day, and a call about every third day, after each of the waits in turn. Every fifth

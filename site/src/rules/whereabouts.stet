@@ -40,10 +40,14 @@ spec fn shows(place: Place, day: Day) -> Bool {
 // Where a call would be traced if it were saved. One that's being edited replaces its old self. The
 // delay isn't learned again, so it doesn't yet allow for this call.
 pub fn preview(call: Call, report: Report) -> List<Place> {
-  // It's one complaint, over all the days that it could match and no others.
+  // It's one complaint, over all the days that it could match and no others, unless it's early.
+  spec is_early = report.log.is_early(call.received)
+  claim if is_early { result.is_empty() }
   claim result.is_empty() or result.sum(place => place.pieces) == 1_000_000
   claim every batch in report.log.batches {
-    if could_match(call, batch) { result.any(place => place.packed == batch.packed) }
+    if could_match(call, batch) and not is_early {
+      result.any(place => place.packed == batch.packed)
+    }
   }
 
   claim every place in result {
@@ -58,6 +62,7 @@ pub fn preview(call: Call, report: Report) -> List<Place> {
     }
   }
 
+  if report.log.is_early(call.received) { return [] }
   spelled = report.log.respelled(call)
   others = report.log.calls.filter(other => {
     other.product == spelled.product and other.part == spelled.part and other.id != call.id

@@ -61,3 +61,10 @@ test "a call that's dated before any other shows that the log was open by then" 
   expect preview(calls_about(10, 1, wait: 45)[0], report).map(it => it.verdict) == [:unknown]
   expect preview(calls_about(10, 1, wait: 2)[0], report).map(it => it.verdict) == [:clean]
 }
+
+test "a call from before the log was kept has no places, and doesn't move the log's start" {
+  log = Log(ordinary_calls() + calls_about(42, 30), steady_batches(), kept_since: day(50))
+  report = Report(log, day(99))
+  expect preview(calls_about(10, 1, wait: 39)[0], report).is_empty()
+  expect preview(calls_about(10, 1, wait: 40)[0], report).map(it => it.verdict) == [:unknown]
+}

@@ -14,9 +14,6 @@ only in Chromium.
 
 The first four matter most. Their counts are out of 100 made-up factories.
 
-2. **Should the clerk say when the log began?** It's taken to begin with its earliest call. With 13
-   months of totals and three of calls, one call dated a year back made all 100 sound parts "likely
-   bad", since the months between looked perfect.
 3. **Should "if it hasn't stopped" be a figure that's safe to order by?** It's a middle estimate, as
    was asked, and a fault that was going on needed more spares than the top of the range in 55.
 4. **Do any products sell both online and through shops?** Their range for spares held in only 52.
@@ -45,6 +42,10 @@ alone, so export it now and then.
   smudged digit, or `[38]` for "a 3 or an 8". Leave it blank if none can be read.
 - **Findings** has the case for each part of each product. Point at the timeline, or use the arrow
   keys, to read a day. The slider shows what was known on an earlier day.
+
+Findings also says when the log begins, and there you can set, change or clear **Log kept since**.
+That's a date from 2000 to today, which is saved but not exported, so set it again after restoring a
+backup.
 
 Both tables import and export CSV. A file is imported whole or not at all, and calls that are
 already in the log are skipped. The latest change can be undone for ten seconds, and files that are
@@ -125,8 +126,20 @@ since a curve has only one hump. In 100 such factories, the youngest clean day h
 at worst 75%. The range for spares held the true number in only 52.
 
 "Clean" means no more complaints per carton than chance would explain, given that part's usual rate.
-A day also isn't clean if most of its calls would have come before the first one in the log, or if
+A day also isn't clean if most of its calls would have come before the log began, or if
 fewer than ten days have been heard from.
+
+### A call from before the log was kept changes no finding, and is never lost
+
+The log begins on the day that's set as "Log kept since", or else with its earliest call. Every rule
+goes by that day, and so does looking back. A call that's dated before it is kept and exported, is
+flagged in the table and the form, and is counted at the top of Findings. The rules on this page are
+about the other calls.
+
+- **Proved:** two logs that differ only in such calls have the same findings, delays and forecasts,
+  on every day. Such a call has no preview, and the log still has it.
+- **Only tested:** that it can't change how another call's names are spelled, that it's exported and
+  flagged, and saving the date.
 
 ### Where a stretch may still be going on, the range reaches what would be requested if it is
 
@@ -149,7 +162,7 @@ have yet to be packed. A log's first week has no forecast, and so doesn't have t
 
 ### The estimates
 
-- **Proved:** a finding has a forecast just when its product has a total and the log's first call is
+- **Proved:** a finding has a forecast just when its product has a total and the log is
   at least a week old, unless it would make too much of too few calls. That's when the part has no
   stretch and under five traced calls, and would be given over ten spares for each (or for none).
 - **Proved:** it's worked out from that finding's own days and delay, and is capped at the cartons
@@ -188,8 +201,8 @@ The tests run 100 made-up factories for each case:
 
 ## What it takes for granted
 
-- One call asks for one spare, and every call is logged from the first one on. A week in which
-  nobody keeps the log looks like a quiet week.
+- One call asks for one spare, and every call is logged from the day that the log begins. A week in
+  which nobody keeps the log looks like a quiet week.
 - The totals go back as far as the calls' cartons do. If both begin on the same day, smudged codes
   from older cartons land on the first days, and a month later the forecast is about twice too high.
 - A product's parts share one delay, which is roughly log-normal and doesn't change with the season.

@@ -33,7 +33,7 @@ pub fn look_back(days: Int) {
   @wanted_days_back = days
 }
 
-// Plays on from the day that's shown, or if that's today, from the first call.
+// Plays on from the day that's shown, or if that's today, from the log's start.
 pub action replay() {
   skip if running
 

@@ -134,7 +134,10 @@ fn read_name(text: Str, field: Field) -> Text fails Problem {
   name
 }
 
-fn read_date(text: Str, today: Date) -> Date fails Problem {
+pub fn read_date(text: Str, today: Date) -> Date fails Problem {
+  claim succeeds == (Date.parse(text.trim()) is some(date) and date.year >= 2000 and date <= today)
+  claim if succeeds { Date.parse(text.trim()) == result }
+
   date = Date.parse(text.trim())
     else fail Problem { field: :date, message: "Give a whole date, such as {today}." }
 

@@ -1,9 +1,10 @@
 // The log as it's stored, with each entry under an id, and changes to it that can be undone.
 import json { Json }
+import time { Date }
 import unicode
 import ./log { Batch, Call, Log, batch_by_keys, call_by_keys }
 
-pub type Entry = call(Call) | batch(Batch)
+pub type Entry = call(Call) | batch(Batch) | kept_since(Date)
 
 pub Entry is Json
 
@@ -11,21 +12,26 @@ pub fn Entry.id(self) -> Text {
   match self {
     :call(call) => "call {call.id}"
     :batch(batch) => "batch {batch.id()}"
+    :kept_since(_) => "kept since"
   }
 }
 
-// An entry can only take the place of the same call, or of the same product's total for that day.
+// An entry can only take the place of the same call, of the same product's total for that day, or
+// of the log's start.
 pub proof fn ids_tell_entries_apart(one: Entry, other: Entry) {
   claim (one.id() == other.id()) == match (one, other) {
     (:call(first), :call(second)) => first.id == second.id
     (:batch(first), :batch(second)) => first.packed == second.packed
       and unicode.name_key(first.product) == unicode.name_key(second.product)
+    (:kept_since(_), :kept_since(_)) => true
     else => false
   }
 }
 
 pub fn entries_of(log: Log) -> List<Entry> {
-  log.batches.map(batch => Entry.batch(batch)) + log.calls.map(call => Entry.call(call))
+  var all = log.batches.map(batch => Entry.batch(batch)) + log.calls.map(call => Entry.call(call))
+  if log.kept_since is some(since) { all.push(:kept_since(since)) }
+  all
 }
 
 pub fn log_of(stored: Map<Text, Entry>) -> Log {
@@ -39,18 +45,20 @@ pub fn log_of(stored: Map<Text, Entry>) -> Log {
     result.batches.map(batch_by_keys),
     stored.values().filter_map(batch_in).map(batch_by_keys),
   )
+  claim result.kept_since == stored.values().filter_map(start_in).last()
 
-  var calls = List<Call>(), batches = List<Batch>()
+  var calls = List<Call>(), batches = List<Batch>(), starts = List<Date>()
   for _, entry in stored {
     match entry {
       :call(call) => calls.push(call)
       :batch(batch) => batches.push(batch)
+      :kept_since(since) => starts.push(since)
     }
   }
 
   prove calls == stored.values().filter_map(call_in)
     and batches == stored.values().filter_map(batch_in)
-  Log(calls, batches)
+  Log(calls, batches, kept_since: starts.last())
 }
 
 spec fn call_in(entry: Entry) -> Call? {
@@ -59,6 +67,10 @@ spec fn call_in(entry: Entry) -> Call? {
 
 spec fn batch_in(entry: Entry) -> Batch? {
   if entry is :batch(batch) { batch } else { none }
+}
+
+spec fn start_in(entry: Entry) -> Date? {
+  if entry is :kept_since(since) { since } else { none }
 }
 
 // What's under one id before and after. None means that nothing is.

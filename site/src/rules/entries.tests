@@ -1,4 +1,4 @@
-import ./helpers { batch, call }
+import ./helpers { batch, call, day }
 
 fn store(entries: [Entry]) -> Map<Text, Entry> { Map.of(entries, entry => (entry.id(), entry)) }
 
@@ -9,7 +9,11 @@ test "a second total for a day replaces the first" {
 }
 
 test "a log that's stored comes back whole" {
-  whole = Log([Call { ..call(5, "26?1[38]2"), note: "Order 7" }, call(4, "")], [batch(1, 10)])
+  whole = Log(
+    [Call { ..call(5, "26?1[38]2"), note: "Order 7" }, call(4, "")],
+    [batch(1, 10)],
+    kept_since: each(none, some(day(5))),
+  )
   expect log_of(store(entries_of(whole))) == whole
 }
 

@@ -1,4 +1,6 @@
 // Logging a call, and correcting one.
+import locale
+import time { Date }
 import widgets/dialog
 import ../logbook
 import ../rules/drafts { CallDraft }
@@ -58,6 +60,8 @@ view CallForm(
 ) {
   var is_checking = false
   live problem = if @is_checking { @draft.problem(logbook.today) } else { none }
+
+  live is_early = Date.parse(@draft.received) is some(day) and logbook.log.is_early(day)
 
   // The note is left out, so that typing it doesn't trace the call again.
   live traceable: Call? = CallDraft { ..@draft, note: "" }.to_call(call_id, logbook.today) catch _ {
@@ -121,7 +125,13 @@ view CallForm(
       </label>
     </div>
     <FieldMessage problem={@problem} field={:date}/>
+    if @is_early {
+      <p class="alert warning">
+        "That's before the log began, on {locale.date(logbook.latest_report.period.first)}. "
+        "The call will be kept, but will count in no finding."
+      </p>
+    }
     <footer>children()</footer>
-    if @traceable is some(call) { <Preview call={call}/> }
+    if not @is_early and @traceable is some(call) { <Preview call={call}/> }
   </form>
 }

@@ -47,10 +47,13 @@ live rows = {
     }
   }
 
-  logbook.log.calls.reversed().map(call => row_for(call, places.get(call.id) else []))
+  logbook.log.calls.reversed().map(call => {
+    row_for(call, places.get(call.id) else [], logbook.log.is_early(call.received))
+  })
 }
 
-fn row_for(call: Call, places: [Place]) -> Row {
+fn row_for(call: Call, places: [Place], is_early: Bool) -> Row {
+  untraced = if is_early { "Before the log began" } else { "No matching day" }
   Row {
     id: call.id,
     received: call.received,
@@ -63,7 +66,7 @@ fn row_for(call: Call, places: [Place]) -> Row {
       [only] => short_date(only.packed)
       [likeliest, ..] => "{short_date(likeliest.packed)} or {places.size - 1} more"
     },
-    standing: places.first()?.verdict.label else "No matching day",
+    standing: places.first()?.verdict.label else untraced,
     verdict: places.first()?.verdict else :suspect,
     note: call.note,
   }

@@ -5,12 +5,14 @@ import ../rules/report { Finding, Report, Subject }
 import ../screens
 import ../viewing
 import ./lanes { VerdictStrip }
+import ./log_start { LogStart }
 import ./look_back { LookBack }
 import ./outlook { Outlook }
 import ./summary { Summary }
 import ./timeline_chart { TimelineChart }
 
 pub view Findings() {
+  <LogStart/>
   if viewing.subject is some(subject) {
     <div class="findings">
       <aside><LookBack/><PartList report={viewing.shown_report}/></aside>
@@ -34,7 +36,7 @@ view PartList(report: Report) {
 
 view Welcome() {
   <section class="panel welcome">
-    <h2>"No calls yet"</h2>
+    <h2>if logbook.log.calls.is_empty() { "No calls yet" } else { "No calls count yet" }</h2>
     <p>
       "Enter how many cartons were packed each day, and log each call for a missing part. The page "
       "traces the calls back to their packing days, and tells you when a run of days stands out."

@@ -1,7 +1,7 @@
 // These tests read back the log in rules/worked_logs.tests that was begun late, on July 24, 2026.
 import clock { FakeClock }
-import test_tabs { BrowserTab, css }
-import ../page_helpers { import_csv, open_worked_log }
+import test_tabs { BrowserTab, becomes_true, css, wait }
+import ../page_helpers { fill_call, import_csv, open_own_log, open_worked_log, rows }
 import ../rules/helpers { date }
 import ../rules/worked_logs { blank_call_on, shelves_logged_late }
 
@@ -64,4 +64,93 @@ test "whatever calls are dated before the log was kept, they change no finding a
   keep_since(tab, "2026-05-02")
   expect findings_shown(tab) == without
   expect exported_calls(tab).size == 83 + early_rows.lines().size
+}
+
+fn start_shown(tab: BrowserTab) -> Text { tab.texts(css(".log-start")).join("") }
+
+test "the date is saved but not exported, and clearing it brings back the earliest call" {
+  set_time_limit(120s)
+  tab = with_a_call_on("2025-07-20")
+  unset = "The log begins with its earliest call, on Jul 20, 2025. Set when the log began"
+  expect start_shown(tab) == unset
+  exported = exported_calls(tab)
+  tab.click("Findings")
+  keep_since(tab, "2026-05-02")
+  tab.reload()
+  expect becomes_true(5s, () => tab.is_visible("No bad stretch so far"))
+  expect start_shown(tab)
+    == "Log kept since May 2, 2026. 1 call is dated before that, and not counted. "
+      + "Change when the log began"
+  expect exported.size == 84 and exported_calls(tab) == exported
+
+  tab.click("Findings")
+  tab.click("Change when the log began")
+  expect tab.value("Log kept since") == "2026-05-02"
+  tab.click("Clear the date")
+  expect start_shown(tab) == unset and tab.texts(css(".summary h2")) == [false_alarm]
+}
+
+test "the date has to be from 2000 to today" {
+  tab = open_own_log("Findings")
+  tab.click("Set when the log began")
+  for (typed, message) in [
+    ("2026-07-25", "That day hasn't come yet."),
+    ("1999-12-31", "Check the year."),
+    ("", "Give a whole date, such as 2026-07-24."),
+  ] {
+    tab.type("Log kept since", typed)
+    tab.click("Save the date")
+    expect tab.texts(css(".field-error")) == [message]
+  }
+
+  tab.click("Cancel")
+  expect start_shown(tab).starts_with("The log will begin with its earliest call.")
+  keep_since(tab, "2000-01-01")
+  expect start_shown(tab).starts_with("Log kept since Jan 1, 2000.")
+  keep_since(tab, "2026-07-24")
+  expect start_shown(tab).starts_with("Log kept since Jul 24, 2026.")
+}
+
+test "the date reaches another tab, can be undone, and isn't the sample's" {
+  first = open_own_log("Findings")
+  second = open_own_log("Findings")
+  keep_since(first, "2026-05-02")
+  keep_since(first, "2026-06-01")
+  first.click("Undo")
+  wait(1s)
+  expect start_shown(second).starts_with("Log kept since May 2, 2026.")
+  second.click("Sample")
+  expect start_shown(second).starts_with("The log begins with its earliest call")
+}
+
+test "looking back goes to the day that's set, even if no call had come by then" {
+  set_time_limit(120s)
+  tab = with_a_call_on("2025-07-20")
+  keep_since(tab, "2026-04-20")
+  tab.type("Day shown", "0")
+  expect tab.texts(css(".look-back strong")) == ["Apr 20, 2026"]
+  expect tab.texts(css(".calls dd"))[0] == "0"
+}
+
+test "an early call is flagged in the form and the table, until its date is corrected" {
+  tab = open_own_log("Findings")
+  keep_since(tab, "2026-05-02")
+  tab.click("Calls")
+  flag = "That's before the log began, on May 2, 2026. "
+    + "The call will be kept, but will count in no finding."
+  fill_call(tab, "Shelf", "Hinge", "")
+  tab.type("Called on", "2026-05-01")
+  expect tab.texts(css("form .alert")) == [flag] and tab.count(css(".preview")) == 0
+  tab.click("Log the call")
+  expect rows(tab, 6) == ["May 1, 2026 | Shelf | Hinge | ?????? | – | Before the log began"]
+  tab.click("Findings")
+  expect tab.is_visible("No calls count yet")
+
+  tab.click("Calls")
+  tab.click("Edit Hinge ?????? of May 1")
+  expect tab.texts(css("dialog .alert")) == [flag]
+  tab.type(css("#edit-call-date"), "2026-05-02")
+  expect tab.count(css("dialog .alert")) == 0
+  tab.click("Save changes")
+  expect rows(tab, 6) == ["May 2, 2026 | Shelf | Hinge | ?????? | – | No matching day"]
 }

@@ -1,0 +1,1 @@
+.log-start { margin: 0 0 1rem; font-size: 0.85rem; color: var(--muted-foreground) }

@@ -58,6 +58,7 @@ pub fn log_of(stored: Map<Text, Entry>) -> Log {
 
   prove calls == stored.values().filter_map(call_in)
     and batches == stored.values().filter_map(batch_in)
+    and starts == stored.values().filter_map(start_in)
   Log(calls, batches, kept_since: starts.last())
 }
 

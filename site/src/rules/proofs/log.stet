@@ -42,3 +42,24 @@ proof fn found_among_its_product(call: Call, batches: [Batch], product: Str) {
     found_among_its_product(call, batches[..batches.size - 1], product)
   }
 }
+
+// The calls that count on a day depend only on those since the log began.
+pub proof fn counts_among_those_since(log: Log, since: Date, day: Date) {
+  require log.kept_since == since
+  claim log.as_of(day).calls
+    == log.calls.filter(call => call.received >= since).filter(call => call.received <= day)
+
+  filters_in_turn(log.calls, since, day)
+  filter_same(
+    log.calls,
+    call => (log.kept_since else call.received) <= call.received <= day,
+    call => since <= call.received <= day,
+  )
+}
+
+proof fn filters_in_turn(calls: [Call], since: Date, day: Date) {
+  claim calls.filter(call => since <= call.received <= day)
+    == calls.filter(call => call.received >= since).filter(call => call.received <= day)
+
+  if calls.size > 0 { filters_in_turn(calls[..calls.size - 1], since, day) }
+}

@@ -138,7 +138,9 @@ about the other calls.
 
 - **Proved:** two logs that differ only in such calls have the same findings, delays and forecasts,
   on every day. Such a call has no preview, and the log still has it.
-- **Only tested:** that it can't change how another call's names are spelled, that it's exported and
+- **Proved:** the start is put in doubt just when no date is set and the earliest call is more than
+  30 days before the next. Findings then warns of it, since the gap would look perfect.
+- **Only tested:** that an early call can't change how another call's names are spelled, that it's exported and
   flagged, and saving the date.
 
 ### Where a stretch may still be going on, the range reaches what would be requested if it is

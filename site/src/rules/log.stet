@@ -1,5 +1,5 @@
 // What the clerk writes down: the calls, and the daily packing totals.
-import time { Date }
+import time { Date, days_between }
 import unicode
 import ./date_code { DateCode }
 import ./delay { Period, Wait }
@@ -158,6 +158,22 @@ pub fn Log.period(self, today: Date) -> Period {
   }
 
   Period { first: @kept_since else (@calls.first()?.received else today), last: today }
+}
+
+const longest_first_gap = 30
+
+// The dates of the first two calls, if the log begins with one that's so far ahead of all the
+// others that it may be misdated.
+pub fn Log.doubtful_start(self) -> (Date, Date)? {
+  claim (result is not none)
+    == (@kept_since is none
+      and @calls.size >= 2
+      and @calls[1..].all(call => days_between(@calls[0].received, call.received) > 30))
+  claim if result is some(dates) { dates == (@calls[0].received, @calls[1].received) }
+
+  if @kept_since is not none or @calls.size < 2 { return none }
+  (earliest, next) = (@calls[0].received, @calls[1].received)
+  if days_between(earliest, next) > longest_first_gap { (earliest, next) } else { none }
 }
 
 pub fn Log.products(self) -> List<Text> {

@@ -52,3 +52,11 @@ test "a log that's kept since a day begins then, and holds earlier calls without
     and log.as_of(day(30)).batches.size == 1
   expect Log(calls, [], kept_since: day(2)).period(day(30)).first == day(2)
 }
+
+test "the start is in doubt if the earliest call is over 30 days before the next" {
+  expect Log([call(40, ""), call(9, "")], []).doubtful_start() == (day(9), day(40))
+  expect Log([call(40, ""), call(10, "")], []).doubtful_start() is none
+  expect Log([call(40, ""), call(9, ""), call(9, "")], []).doubtful_start() is none
+  expect Log([call(9, "")], []).doubtful_start() is none
+  expect Log([call(40, ""), call(9, "")], [], kept_since: day(9)).doubtful_start() is none
+}

@@ -36,7 +36,9 @@ view PartList(report: Report) {
 
 view Welcome() {
   <section class="panel welcome">
-    <h2>if logbook.log.calls.is_empty() { "No calls yet" } else { "No calls count yet" }</h2>
+    <h2>
+      if logbook.log.calls.is_empty() { "No calls yet" } else { "No calls count yet" }
+    </h2>
     <p>
       "Enter how many cartons were packed each day, and log each call for a missing part. The page "
       "traces the calls back to their packing days, and tells you when a run of days stands out."

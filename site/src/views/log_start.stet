@@ -28,6 +28,16 @@ pub view LogStart() {
       if @log.kept_since is none { "Set when the log began" } else { "Change when the log began" }
     </button>
   </p>
+  if logbook.latest_report.log.doubtful_start() is some((earliest, next)) {
+    <p class="alert warning doubt">
+      <span>
+        "The earliest call is on {locale.date(earliest)}, and the next on {locale.date(next)}. "
+        "If calls weren't being logged in between, sound days may be blamed. Check its date, or "
+        <button class="link" on.click={@is_setting = true}>"say when the log began"</button>
+        "."
+      </span>
+    </p>
+  }
   if @is_setting { <SetStart on.close={@is_setting = false}/> }
 }
 

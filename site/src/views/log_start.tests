@@ -154,3 +154,24 @@ test "an early call is flagged in the form and the table, until its date is corr
   tab.click("Save changes")
   expect rows(tab, 6) == ["May 2, 2026 | Shelf | Hinge | ?????? | – | No matching day"]
 }
+
+test "a first call that's long before the next is warned of, with a way to the setting" {
+  set_time_limit(120s)
+  tab = with_a_call_on("2025-07-20")
+  expect tab.has_text(
+    css(".doubt"),
+    "The earliest call is on Jul 20, 2025, and the next on May 2, 2026.",
+  )
+  tab.click("say when the log began")
+  tab.type("Log kept since", "2026-05-02")
+  tab.press("enter")
+  expect tab.count(css(".doubt")) == 0
+  tab.click("Undo")
+  expect tab.count(css(".doubt")) == 1
+}
+
+test "the warning takes more than 30 days" {
+  set_time_limit(120s)
+  (received, warnings) = each(("2026-04-02", 0), ("2026-04-01", 1))
+  expect with_a_call_on(received).count(css(".doubt")) == warnings
+}

@@ -71,6 +71,17 @@ test "a file with one bad row adds nothing" {
   expect rows(tab, 6).is_empty()
 }
 
+test "a file of calls that has cartons but no codes isn't taken for totals" {
+  tab = open_own_log("Packing")
+  add_total(tab, "Oak desk", "2026-02-02", "200")
+  import_csv(tab, "date,product,part,cartons\n2026-02-02,Oak desk,Hinge,1")
+  expect rows(tab, 3) == ["Feb 2, 2026 | Oak desk | 200"]
+  expect tab.is_visible(
+    "Nothing was imported from sheet.csv. Line 1: "
+      + "It has a part heading, so it's a file of calls, but it has no heading for code."
+  )
+}
+
 test "a bad file doesn't stop a good one that's chosen with it" {
   tab = open_own_log("Calls")
   import_together(tab, ["date,product,cartons\n2027-02-01,,15", two_alike])

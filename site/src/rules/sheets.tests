@@ -95,6 +95,21 @@ test "a bad file is refused, with the line that's at fault" {
   expect read("", today) fails BadSheet { line: 1, .. }
 }
 
+test "whatever its headings, a file is only read as the kind that it's plainly meant to be" {
+  row = [
+    ("date", "2026-01-02"), ("product", "Desk"), ("part", "Hinge"), ("code", "260101"),
+    ("cartons", "1"), ("note", "Order 7"),
+  ].filter(_ => each(false, true))
+  headings = row.map(cell => cell.0)
+  text = "{headings.join(",")}\n{row.map(cell => cell.1).join(",")}"
+  sheet: Sheet? = read(text, today) catch _ { none }
+
+  is_dated = headings.has("date") and headings.has("product")
+  expect (sheet is some(:calls(_))) == (is_dated and headings.has("part") and headings.has("code"))
+  expect (sheet is some(:batches(_)))
+    == (is_dated and headings.has("cartons") and not headings.has("part"))
+}
+
 test "each logged call accounts for one row of a file" {
   same = call(9, "260102")
   incoming = [same, same, same, call(9, "260103")]

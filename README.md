@@ -47,10 +47,13 @@ Findings also says when the log begins, and there you can set, change or clear *
 That's a date from 2000 to today, which is saved but not exported, so set it again after restoring a
 backup.
 
-Both tables import and export CSV. A file is imported whole or not at all, and calls that are
-already in the log are skipped. The latest change can be undone for ten seconds, and files that are
-chosen together make one change. An edit warns you if its entry changes while it's open, as in
-another tab.
+Both tables import and export CSV. A file is imported whole or not at all.
+
+- A file with a `part` heading is one of calls, and is refused if it has no `code`.
+- Calls that are already in the log are skipped.
+
+The latest change can be undone for ten seconds, and files that are chosen together make one change.
+An edit warns you if its entry changes while it's open, as in another tab.
 
 ## Its rules
 

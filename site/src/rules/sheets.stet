@@ -65,7 +65,13 @@ pub fn read(text: Str, today: Date) -> Sheet fails BadSheet {
     fail BadSheet { line: error.line, message: "It isn't valid CSV: {error.kind.message()}." }
   }
 
-  if call_columns[..4].all(name => headings.has(name)) { return :calls(read_calls(rows, today)) }
+  if headings.has("part") {
+    missing = call_columns[..4].filter(name => not headings.has(name))
+    if missing.is_empty() { return :calls(read_calls(rows, today)) }
+    message = "It has a part heading, so it's a file of calls, but it has no heading for "
+    fail BadSheet { line: 1, message: "{message}{missing.join(" or ")}." }
+  }
+
   if batch_columns.all(name => headings.has(name)) { return :batches(read_batches(rows, today)) }
   message = "The headings should be date, product, part and code, or date, product and cartons."
   fail BadSheet { line: 1, message }

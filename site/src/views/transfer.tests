@@ -1,5 +1,5 @@
 import test_tabs { BrowserTab, css, open_tab }
-import ../page_helpers { add_total, import_csv, import_together, open_own_log, rows }
+import ../page_helpers { add_total, import_csv, import_together, log_call, open_own_log, rows }
 
 with test_tabs
 
@@ -39,6 +39,29 @@ fn exported(tab: BrowserTab) -> List<Text> {
     tab.click("Export")
     tab.downloads().last()?.text() else panic("nothing was exported")
   })
+}
+
+fn correct_and_import(tab: BrowserTab, backup: Str) {
+  tab.click("Edit Hinge 260202 of Mar 1")
+  tab.type(css("#edit-call-code"), "260203")
+  tab.click("Save changes")
+  import_csv(tab, backup)
+  expect rows(tab, 6) == ["Mar 1, 2027 | Desk | Hinge | 260203 | – | No matching day"]
+  expect tab.is_visible("Imported 0 calls, and skipped 1 already in the log.")
+}
+
+test "a call that's been corrected since a backup isn't counted twice, here or where it's restored" {
+  tab = open_own_log("Calls")
+  log_call(tab, "Desk", "Hinge", "260202")
+  backup = exported(tab)[0]
+  tab.click("Calls")
+  correct_and_import(tab, backup)
+
+  elsewhere = open_tab("/", browser: "another")
+  elsewhere.click("My log")
+  elsewhere.click("Calls")
+  import_csv(elsewhere, backup)
+  correct_and_import(elsewhere, backup)
 }
 
 const overlapping: List<Text> = [

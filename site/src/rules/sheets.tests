@@ -116,3 +116,37 @@ test "each logged call accounts for one row of a file" {
   logged = [call(9, "260102", part: "HINGE"), same]
   expect unlogged(incoming, logged) == [same, call(9, "260103")]
 }
+
+// There are so few kinds of call that many are alike, and a correction may make one like another.
+data Sketch { is_later: Bool, is_smudged: Bool, is_dowel: Bool, has_note: Bool }
+type Fate = kept | corrected(Sketch) | deleted
+
+fn Sketch.call(self, id: Int) -> Call {
+  received = if @is_later { 10 } else { 9 }
+  stamp = if @is_smudged { "26010?" } else { "260102" }
+  part = if @is_dowel { "Dowel" } else { "Hinge" }
+  Call {
+    ..call(received, stamp, part: part),
+    id: "{id}",
+    note: if @has_note { "Late" } else { "" },
+  }
+}
+
+test "whatever has happened since an export, importing it adds just the calls that were deleted" (
+  histories: List<(Sketch, Fate)>,
+) {
+  var exported = List<Call>(), logged = List<Call>(), deleted = List<Call>()
+  for id, (sketch, fate) in histories {
+    exported.push(sketch.call(id))
+    match fate {
+      :kept => logged.push(sketch.call(id))
+      :corrected(correction) => logged.push(correction.call(id))
+      :deleted => deleted.push(sketch.call(id))
+    }
+  }
+
+  :calls(incoming) = read(write_calls(exported), today) else panic("those were calls")
+  added = unlogged(incoming, logged)
+  expect added.size == deleted.size
+  expect added == deleted
+}

@@ -21,8 +21,6 @@ The first four matter most. Their counts are out of 100 made-up factories.
 5. **Should a product with its own delay also wait for nine in ten of its own calls?** That was
    asked only of one that borrows its delay. But if one call in six takes 90 days and the rest take
    10, the curve would clear a day at 14. So every product waits, which can only put "clean" off.
-6. **Should an exported call carry its id?** It doesn't, so a call that has been corrected since a
-   backup is counted twice if that backup is imported into the same log.
 7. **Should an imported total of 0 delete that day's total?** The row is passed over, and the old
    total stays.
 8. **Should a date that's typed in a form stay put at midnight?** It moves on to today, so that the
@@ -50,7 +48,10 @@ backup.
 Both tables import and export CSV. A file is imported whole or not at all.
 
 - A file with a `part` heading is one of calls, and is refused if it has no `code`.
-- Calls that are already in the log are skipped.
+- An exported call has its `id`, and a row whose id is in the log is skipped, even if the call has
+  been corrected since. Any other row is skipped if one of the remaining calls says the same, and
+  otherwise is added with its id. An id may be blank or absent, but the same one twice refuses the
+  file.
 
 The latest change can be undone for ten seconds, and files that are chosen together make one change.
 An edit warns you if its entry changes while it's open, as in another tab.
@@ -195,11 +196,13 @@ The tests run 100 made-up factories for each case:
   names changed. An entry can only replace the same call, or the same product's total for that day.
 - **Proved:** a change touches only the entries that it names. Undoing it puts back each that's
   still as the change left it, and touches no other.
-- **Proved:** the cells that are exported for a tidy entry are imported as that entry, apart from a
-  call's id. One that's opened for editing and saved as it is doesn't change. "Tidy" means that it
+- **Proved:** the cells that are exported for a tidy entry are imported as that entry, with its
+  id. One that's opened for editing and saved as it is doesn't change. "Tidy" means that it
   has no stray spaces, no blank name, no `[33]` in its code, and a date from 2000 to today.
-- **Proved:** an import skips a call only for a logged one that differs in nothing but its id and
-  spelling, and skips just one for each. No total replaces another from the same file.
+- **Proved:** an import adds no row whose id is in the log, so a log's own export never duplicates or
+  alters a call that's still in it. It skips any other row only for a remaining call that differs in
+  nothing but its id and spelling, and skips just one for each.
+- **Proved:** no two calls in a file share an id, and no total replaces another from the same file.
 - **Only tested:** that the forms and the import give tidy entries, which is two `tested claim`s. So
   are writing and reading the CSV text, refusing a whole file for one bad row, saving changes in the
   browser, two tabs at once, and the ten seconds.

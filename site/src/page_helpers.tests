@@ -1,5 +1,5 @@
 import test_tabs { BrowserTab, css, open_tab }
-import ./rules/log { Log }
+import ./rules/log { Call, Log }
 import ./rules/sheets
 import ./rules/worked_logs { july_24 }
 
@@ -50,7 +50,7 @@ pub fn import_together(tab: BrowserTab, texts: [Text]) {
 pub fn open_worked_log(log: Log) -> BrowserTab {
   tab = open_own_log("Calls")
   import_csv(tab, sheets.write_batches(log.batches))
-  import_csv(tab, sheets.write_calls(log.as_of(july_24).calls))
+  import_csv(tab, sheets.write_calls(log.as_of(july_24).calls.map(it => Call { ..it, id: "" })))
   tab.click("Findings")
   tab
 }

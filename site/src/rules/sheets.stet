@@ -6,19 +6,19 @@ import ./date_code { DateCode }
 import ./drafts { BatchDraft, CallDraft, Problem }
 import ./log { Batch, Call, are_one_name }
 
-const call_columns: List<Text> = ["date", "product", "part", "code", "note"]
+const call_columns: List<Text> = ["date", "product", "part", "code", "note", "id"]
 const batch_columns: List<Text> = ["date", "product", "cartons"]
 
 // Excel needs this to read letters outside ASCII.
 const byte_order_mark = "\u{feff}"
 
-// The calls have no ids yet.
+// A call's id is blank if its row has none.
 pub type Sheet = calls(List<Call>) | batches(List<Batch>)
 
 pub data BadSheet { line: Int, message: Text }
 
 pub fn write_calls(calls: [Call]) -> Text {
-  var out = csv.Writer.for_people(',', [:general, :words, :words, :codes, :words])
+  var out = csv.Writer.for_people(',', [:general, :words, :words, :codes, :words, :codes])
   out.write_row(call_columns)
   for call in calls { out.write_row(call_cells(call)) }
   "{byte_order_mark}{out.take_text()}"
@@ -32,7 +32,7 @@ pub fn write_batches(batches: [Batch]) -> Text {
 }
 
 fn call_cells(call: Call) -> List<Text> {
-  ["{call.received}", call.product, call.part, "{call.code}", call.note]
+  ["{call.received}", call.product, call.part, "{call.code}", call.note, call.id]
 }
 
 fn batch_cells(batch: Batch) -> List<Text> { ["{batch.packed}", batch.product, "{batch.cartons}"] }
@@ -41,10 +41,11 @@ fn batch_cells(batch: Batch) -> List<Text> { ["{batch.packed}", batch.product, "
 // library's writer and reader is only tested.
 pub proof fn a_calls_row_reads_back(call: Call, line: Int, today: Date) {
   require drafts.is_tidy_call(call, today)
-  claim Row.of(line, call_columns, call_cells(call)).call_draft().to_call(call.id, today) == call
 
-  prove Row.of(line, call_columns, call_cells(call)).call_draft() == CallDraft.of(call)
+  row = Row.of(line, call_columns, call_cells(call))
+  claim row.call_draft().to_call(call.id, today) == call and row.id() == unicode.trim(call.id)
 
+  prove row.call_draft() == CallDraft.of(call)
   drafts.a_calls_draft_reads_back(call, today)
 }
 
@@ -100,6 +101,8 @@ fn Row.call_draft(self) -> CallDraft {
   }
 }
 
+fn Row.id(self) -> Text { unicode.trim(@cell("id")) }
+
 fn Row.batch_draft(self) -> BatchDraft {
   BatchDraft { packed: @cell("date"), product: @cell("product"), cartons: @cell("cartons") }
 }
@@ -128,13 +131,37 @@ fn rows_of(text: Str) -> (List<Text>, List<Row>) fails csv.ParseError {
 }
 
 fn read_calls(rows: [Row], today: Date) -> List<Call> fails BadSheet {
-  claim succeeds == every row in rows { row.call_draft().to_call("", today) succeeds }
+  claim succeeds
+    == (have_own_ids(rows)
+      and every row in rows { row.call_draft().to_call(row.id(), today) succeeds })
   claim if succeeds {
     result.size == rows.size
-      and every at, row in rows { result[at] == row.call_draft().to_call("", today) }
+      and every at, row in rows { result[at] == row.call_draft().to_call(row.id(), today) }
   }
 
-  rows.map(row => row.call_draft().to_call("", today) catch problem { fail row.refusal(problem) })
+  var calls = List<Call>(), ids = Set<Text>()
+  for at, row in rows {
+    invariant every id: Text {
+      ids.has(id) == (not id.is_empty() and rows[..at].any(it => it.id() == id))
+    }
+
+    call = row.call_draft().to_call(row.id(), today) catch problem { fail row.refusal(problem) }
+    if not call.id.is_empty() and not ids.add(call.id) {
+      fail BadSheet { line: row.line, message: "An earlier row has the same id." }
+    }
+
+    calls.push(call)
+  }
+
+  calls
+}
+
+spec fn have_own_ids(rows: [Row]) -> Bool {
+  every later in 0..rows.size {
+    every earlier in 0..later {
+      rows[later].id().is_empty() or rows[earlier].id() != rows[later].id()
+    }
+  }
 }
 
 fn read_batches(rows: [Row], today: Date) -> List<Batch> fails BadSheet {
@@ -170,9 +197,34 @@ fn read_batches(rows: [Row], today: Date) -> List<Batch> fails BadSheet {
   batches
 }
 
-// The calls in a file that the log doesn't have yet. Two customers can make the same complaint on
-// one day, so each logged call accounts for just one row.
+// The calls in a file that the log doesn't have yet. A row and a logged call that share an id are
+// one call, however it's been corrected. The rest can only be matched by what they say.
 pub fn unlogged(incoming: [Call], logged: [Call]) -> List<Call> {
+  // A call that's in the log is never added again, or overwritten.
+  claim every call in result { incoming.has(call) and not has_id_among(call, logged) }
+
+  spec rows = incoming.filter(call => not has_id_among(call, logged))
+  spec remaining = logged.filter(call => not has_id_among(call, incoming))
+  claim every kind: Likeness {
+    count_like(result, kind) == max(count_like(rows, kind) - count_like(remaining, kind), 0)
+  }
+
+  unlike(without_ids_of(incoming, logged), without_ids_of(logged, incoming))
+}
+
+spec fn has_id_among(call: Call, others: [Call]) -> Bool {
+  not call.id.is_empty() and others.any(other => other.id == call.id)
+}
+
+fn without_ids_of(calls: [Call], others: [Call]) -> List<Call> {
+  claim result == calls.filter(call => not has_id_among(call, others))
+
+  ids = Set.of(others.map(other => other.id))
+  calls.filter(call => call.id.is_empty() or not ids.has(call.id))
+}
+
+// Two customers can make the same complaint on one day, so each logged call accounts for one row.
+fn unlike(incoming: [Call], logged: [Call]) -> List<Call> {
   claim result.all(call => incoming.has(call))
   claim every kind: Likeness {
     count_like(result, kind) == max(count_like(incoming, kind) - count_like(logged, kind), 0)
@@ -204,7 +256,7 @@ spec fn count_like(calls: [Call], kind: Likeness) -> Int {
   calls.count(call => likeness(call) == kind)
 }
 
-// A row is only ever skipped for a call that differs in nothing but its id and its spelling.
+// A row is only like a call that differs in nothing but its id and its spelling.
 pub proof fn only_the_same_call_is_alike(one: Call, other: Call) {
   claim (likeness(one) == likeness(other))
     == (one.received == other.received

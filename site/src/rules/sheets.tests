@@ -67,8 +67,8 @@ test "any totals that the form takes are imported as they were exported" (forms:
 }
 
 test "a spreadsheet won't take an exported code or name for a number, or a note for a formula" {
-  exported = write_calls([Call { ..call(9, "060102", product: "007"), note: "=1+1" }])
-  expect exported.lines()[1] == `"2026-01-10","'007","Hinge","'060102","'=1+1"`
+  exported = write_calls([Call { ..call(9, "060102", product: "007"), id: "000123", note: "=1+1" }])
+  expect exported.lines()[1] == `"2026-01-10","'007","Hinge","'060102","'=1+1","'000123"`
 }
 
 test "semicolons in a note aren't taken for the file's separator" {
@@ -111,10 +111,30 @@ test "whatever its headings, a file is only read as the kind that it's plainly m
 }
 
 test "each logged call accounts for one row of a file" {
-  same = call(9, "260102")
+  same = Call { ..call(9, "260102"), id: "" }
   incoming = [same, same, same, call(9, "260103")]
   logged = [call(9, "260102", part: "HINGE"), same]
   expect unlogged(incoming, logged) == [same, call(9, "260103")]
+}
+
+test "a logged call that one row names by its id doesn't also account for another" {
+  logged = Call { ..call(9, "260102"), id: "a" }
+  other = Call { ..logged, id: each("", "b") }
+  expect unlogged([other, logged], [logged]) == [other]
+  expect unlogged([other], [logged]).is_empty()
+}
+
+test "ids may be blank, but the same one twice refuses the file" {
+  row = "2026-01-10,Desk,Hinge,260102"
+  head = "date,product,part,code,id\n{row}, a \n{row},\n{row}, \n"
+  calls = ["a", "", ""].map(id => Call { ..call(9, "260102"), id })
+  expect read(head, today) == :calls(calls)
+  expect read("{head}2026-01-11,Bed,Knob,,a", today) fails BadSheet { line: 5, .. }
+}
+
+test "any id that a file gave is exported and read back" (typing: Typing) {
+  calls: List<Call> = [Call { ..call(9, "260102"), id: unicode.trim(text_of(typing)) }]
+  expect read(write_calls(calls), today) == :calls(calls)
 }
 
 // There are so few kinds of call that many are alike, and a correction may make one like another.

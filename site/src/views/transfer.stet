@@ -74,7 +74,7 @@ fn refuse(file: File, reason: Str) {
   toasts.show("Nothing was imported from {Files.name(file)}. {reason}", kind: :error, duration: 0s)
 }
 
-// What some files add to the log, with a sentence about each. The calls have no ids yet.
+// What some files add to the log, with a sentence about each. A call's id may still be blank.
 data Import { calls: List<Call> = [], batches: List<Batch> = [], notices: List<Text> = [] }
 
 fn Import.add_calls(edit self, calls: [Call], log: Log) {
@@ -99,10 +99,10 @@ fn Import.add_batches(edit self, batches: [Batch], log: Log) {
 
 fn Import.entries(self) -> List<Entry> {
   first_id = logbook.new_call_id()
-  calls = List.filled_by(@calls.size, at => Entry.call(Call {
-    ..@calls[at],
-    id: "{first_id}-{at.zero_pad(6)}",
-  }))
+  var calls = @calls
+  for at, edit call in calls {
+    if call.id.is_empty() { call.id = "{first_id}-{at.zero_pad(6)}" }
+  }
 
-  calls + @batches.map(batch => Entry.batch(batch))
+  calls.map(call => Entry.call(call)) + @batches.map(batch => Entry.batch(batch))
 }

@@ -84,7 +84,24 @@ test "files that are imported together add what they would in turn, and one Undo
   expect exported(tab) == before
 
   for file in files { import_csv(tab, file) }
-  expect exported(tab) == together
+  expect without_ids(exported(tab)) == without_ids(together)
+}
+
+// A call that comes with no id gets a new one at each import.
+fn without_ids(exports: [Text]) -> (List<Text>, Text) {
+  (exports[0].lines().map(line => "{line.cut_last(',').0}"), exports[1])
+}
+
+test "two backups of one call that are imported together add it once, and it keeps its id" {
+  tab = open_own_log("Calls")
+  head = "date,product,part,code,note,id"
+  import_together(tab, [
+    "{head}\n2027-02-20,Desk,Hinge,,,=é/1",
+    "{head}\n2027-02-21,Desk,Knob,,,=é/1",
+  ])
+  expect tab.is_visible("Imported 1 call. Imported 0 calls, and skipped 1 already in the log.")
+  tab.reload()
+  expect exported(tab)[0].lines()[1..] == [`"2027-02-20","Desk","Hinge","??????","","'=é/1"`]
 }
 
 test "a file with one bad row adds nothing" {

@@ -59,6 +59,17 @@ test "an undo keeps what another clerk has changed meanwhile, and is saved" {
   expect rows(first, 3) == left
 }
 
+// Today is March 1, 2027.
+test "a date that's typed before midnight is the one that's saved after it" {
+  tab = open_own_log("Packing")
+  tab.type(css("#new-total-product"), "Desk")
+  tab.type("Packed on", "2027-02-26")
+  tab.type("Cartons packed", "200")
+  wait(16h)
+  tab.click("Save the total")
+  expect rows(tab, 3) == ["Feb 26, 2027 | Desk | 200"]
+}
+
 test "a mistake is explained, and nothing is saved" {
   tab = open_own_log("Packing")
   add_total(tab, "Desk", "2999-03-03", "lots")

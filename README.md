@@ -23,9 +23,6 @@ The first four matter most. Their counts are out of 100 made-up factories.
    10, the curve would clear a day at 14. So every product waits, which can only put "clean" off.
 7. **Should an imported total of 0 delete that day's total?** The row is passed over, and the old
    total stays.
-8. **Should a date that's typed in a form stay put at midnight?** It moves on to today, so that the
-   morning's calls aren't backdated, even in the middle of an entry. A look at the sample does that
-   too.
 9. **Should a no-break space inside a name count as a plain one?** It makes a second name that looks
    the same. Joining them would mean changing the keys of totals that are already saved.
 
@@ -40,6 +37,10 @@ alone, so export it now and then.
   smudged digit, or `[38]` for "a 3 or an 8". Leave it blank if none can be read.
 - **Findings** has the case for each part of each product. Point at the timeline, or use the arrow
   keys, to read a day. The slider shows what was known on an earlier day.
+
+A form's date moves on at midnight only if it's today's, and no call or number of cartons is half
+entered. Once a call that was held over midnight is logged, the next has the new day. What's typed
+stays through a visit to another screen or to the sample, which has forms of its own.
 
 Findings also says when the log begins, and there you can set, change or clear **Log kept since**.
 That's a date from 2000 to today, which is saved but not exported, so set it again after restoring a

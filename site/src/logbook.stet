@@ -13,7 +13,7 @@ pub type Source = sample | own
 live saved = storage.records<Entry>("log")
 var sample_entries = Map.of(entries.entries_of(sample.sample_log()), entry => (entry.id(), entry))
 var chosen_source: Source? = none
-var local_today = local_date()
+pub var local_today = local_date()
 
 pub live is_loading = @saved.is_loading
 pub live is_storage_unavailable = @saved.is_unavailable

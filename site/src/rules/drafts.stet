@@ -35,6 +35,13 @@ pub fn BatchDraft.of(batch: Batch) -> BatchDraft {
   BatchDraft { packed: "{batch.packed}", product: batch.product, cartons: "{batch.cartons}" }
 }
 
+pub fn CallDraft.is_idle(self) -> Bool {
+  @product.is_blank() and @part.is_blank() and @code.is_blank() and @note.is_blank()
+}
+
+// The product doesn't count, since it stays in the form from one total to the next.
+pub fn BatchDraft.is_idle(self) -> Bool { @cartons.is_blank() }
+
 pub fn CallDraft.to_call(self, id: Str, today: Date) -> Call fails Problem {
   claim if succeeds {
     result.id == id

@@ -5,30 +5,58 @@ import widgets/dialog
 import ../logbook
 import ../rules/drafts { CallDraft }
 import ../rules/log { Call }
+import ../rules/sample
 import ./carton_stamp { Preview, Stamp }
 import ./form_fields { ChangedWarning, FieldMessage, NameField, focus_field }
 
-// This outlasts the form, so that the clerk can add a missing total in the middle of a call.
-var new_call = CallDraft {}
+// These outlast the form, so that the clerk can add a missing total in the middle of a call. The
+// sample has its own, since its today is another day.
+var own_draft = CallDraft { received: "{logbook.local_today}" }
+var sample_draft = CallDraft { received: "{sample.today}" }
 
-task start_from_today {
-  restart on logbook.today
+// A day that the form only stayed on because a call was half entered when it ended.
+var held_over: Date? = none
 
-  @new_call.received = "{logbook.today}"
-}
-
-fn log_call(call: Call) {
-  logbook.change(
-    [],
-    [:call(Call { ..call, id: logbook.new_call_id() })],
-    "Logged {call.part} for {call.product}, with code {call.code}.",
-  )
-  @new_call = CallDraft { received: @new_call.received }
-  focus_field("new-call", :product)
+task move_on_at_midnight {
+  loop {
+    ending = logbook.local_today
+    await until logbook.local_today != ending
+    if @own_draft.received != "{ending}" { continue }
+    if @own_draft.is_idle() {
+      @own_draft.received = "{logbook.local_today}"
+    } else {
+      @held_over = ending
+    }
+  }
 }
 
 pub view NewCall() {
-  <CallForm form_id="new-call" draft={edit @new_call} on.save={log_call(value)}>
+  if logbook.source == :own {
+    <NewCallForm draft={edit @own_draft} on.logged={release_held_day(value)}/>
+  } else {
+    <NewCallForm draft={edit @sample_draft}/>
+  }
+}
+
+// Otherwise one call at midnight would backdate all of the morning's.
+fn release_held_day(call: Call) {
+  if call.received == @held_over { @own_draft.received = "{logbook.local_today}" }
+  @held_over = none
+}
+
+view NewCallForm(edit draft: CallDraft, on.logged: Call) {
+  fn log_call(call: Call) {
+    logbook.change(
+      [],
+      [:call(Call { ..call, id: logbook.new_call_id() })],
+      "Logged {call.part} for {call.product}, with code {call.code}.",
+    )
+    @draft = CallDraft { received: @draft.received }
+    on.logged(call)
+    focus_field("new-call", :product)
+  }
+
+  <CallForm form_id="new-call" draft={edit @draft} on.save={log_call(value)}>
     <button class="primary">"Log the call"</button>
   </CallForm>
 }

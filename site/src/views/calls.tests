@@ -118,3 +118,28 @@ test "a page that's left open overnight moves on to the new day" {
   wait(16h)
   expect tab.value("Called on") == "2027-03-02"
 }
+
+test "a call that's half entered at midnight keeps its day, and the next has the new one" {
+  tab = open_own_log("Calls")
+  fill_call(tab, "Desk", "", "")
+  wait(16h)
+  log_call(tab, "Desk", "Hinge", "")
+  expect rows(tab, 6) == ["Mar 1, 2027 | Desk | Hinge | ?????? | – | No matching day"]
+  expect tab.value("Called on") == "2027-03-02"
+
+  // A day that the clerk chooses still stays from one call to the next.
+  tab.type("Called on", "2027-03-01")
+  log_call(tab, "Desk", "Knob", "")
+  expect tab.value("Called on") == "2027-03-01"
+}
+
+test "a call in the sample has the sample's date, and leaves a half-entered one alone" {
+  tab = open_own_log("Calls")
+  fill_call(tab, "Desk", "", "")
+  tab.click("Sample")
+  expect tab.value("Called on") == "2026-12-11"
+  log_call(tab, "Cove desk", "Knob", "")
+  expect tab.value(css("#new-call-product")) == ""
+  tab.click("My log")
+  expect tab.value("Called on") == "2027-03-01" and tab.value(css("#new-call-product")) == "Desk"
+}

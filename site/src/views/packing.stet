@@ -8,6 +8,7 @@ import ../charts/axes
 import ../logbook
 import ../rules/drafts { BatchDraft, Problem }
 import ../rules/log { Batch }
+import ../rules/sample
 import ./form_fields { ChangedWarning, FieldMessage, NameField, RowButtons, focus_field }
 import ./transfer { TablePanel }
 import ./wording { cartons, short_date }
@@ -36,7 +37,11 @@ pub view Packing() {
   <div class="desk">
     <section class="panel">
       <h2>"Add a day's total"</h2>
-      <NewTotal/>
+      if logbook.source == :own {
+        <NewTotal draft={edit @own_draft}/>
+      } else {
+        <NewTotal draft={edit @sample_draft}/>
+      }
     </section>
     <TablePanel
       title="Packing totals"
@@ -79,15 +84,21 @@ fn delete(id: Str) {
   logbook.change([:batch(batch)], [], "Deleted {describe(batch)}.")
 }
 
-view NewTotal() {
-  var draft = BatchDraft {}
+// These outlast the form, as a new call's do.
+var own_draft = BatchDraft { packed: "{logbook.local_today}" }
+var sample_draft = BatchDraft { packed: "{sample.today}" }
 
-  task start_from_today {
-    restart on logbook.today
-
-    @draft.packed = "{logbook.today}"
+task move_on_at_midnight {
+  loop {
+    ending = logbook.local_today
+    await until logbook.local_today != ending
+    if @own_draft.packed == "{ending}" and @own_draft.is_idle() {
+      @own_draft.packed = "{logbook.local_today}"
+    }
   }
+}
 
+view NewTotal(edit draft: BatchDraft) {
   // The date moves on by itself, so that a run of days takes only a number and Enter for each.
   fn add(batch: Batch) {
     logbook.change([], [:batch(batch)], "Saved {describe(batch)}.")

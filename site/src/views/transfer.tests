@@ -24,6 +24,22 @@ test "an import that replaces totals says so, and can be undone" {
   expect rows(tab, 3) == ["Feb 1, 2027 | Desk | 10"]
 }
 
+test "an imported 0 deletes that day's total, says so, and can be undone" {
+  tab = open_own_log("Packing")
+  add_total(tab, "Oak desk", "2026-02-02", "200")
+  import_csv(tab, "date,product,cartons\n2026-02-02,Oak desk,0")
+  expect rows(tab, 3).is_empty()
+  expect tab.is_visible("Imported 0 totals, and deleted 1 that the file gives as 0.")
+  tab.click("Undo")
+  expect rows(tab, 3) == ["Feb 2, 2026 | Oak desk | 200"]
+
+  import_csv(tab, "date,product,cartons\n2026-02-02,Oak desk,0\n2026-02-02,oak desk,150")
+  expect tab.is_visible(
+    "Nothing was imported from sheet.csv. Line 3: This product already has a row for this day."
+  )
+  expect rows(tab, 3) == ["Feb 2, 2026 | Oak desk | 200"]
+}
+
 test "totals that are imported along with calls don't replace the log's unannounced" {
   tab = open_own_log("Packing")
   add_total(tab, "Desk", "2027-02-01", "10")

@@ -120,6 +120,41 @@ test "two backups of one call that are imported together add it once, and it kee
   expect exported(tab)[0].lines()[1..] == [`"2027-02-20","Desk","Hinge","??????","","'=é/1"`]
 }
 
+// A row for each day that has a number, from February 1 on.
+fn totals_sheet(days: [Int?], product: Str) -> Text {
+  var text = "date,product,cartons\r\n"
+  for at, day in days {
+    if day is some(cartons) {
+      text += "2027-02-{(at + 1).zero_pad(2)},{product},{cartons}\r\n"
+    }
+  }
+
+  text
+}
+
+// Each of 18 days has its own mix of what the log and two files say of it.
+test "after an import, each day has the total that was last given for it, or none for a 0" {
+  set_time_limit(120s)
+  logged: List<Int?> = List.filled_by(18, at => if at < 9 { some(10) } else { none })
+  first: List<Int?> = List.filled_by(18, at => [none, some(0), some(20)][at / 3 % 3])
+  second: List<Int?> = List.filled_by(18, at => [none, some(0), some(30)][at % 3])
+  wanted: List<Int?> = List.filled_by(18, at => {
+    cartons = second[at] else (first[at] else (logged[at] else 0))
+    if cartons == 0 { none } else { some(cartons) }
+  })
+
+  tab = open_own_log("Packing")
+  import_csv(tab, totals_sheet(logged, "Desk"))
+  before = exported(tab)
+  import_together(tab, [totals_sheet(first, "Desk"), totals_sheet(second, "DESK")])
+  expect exported(tab)[1].lower_ascii() == "\u{feff}{totals_sheet(wanted, "desk")}"
+  notice =
+    "Imported 6 totals, replacing 3 already in the log, and deleted 3 that the file gives as 0."
+  expect tab.is_visible("{notice} {notice}")
+  tab.click("Undo")
+  expect exported(tab) == before
+}
+
 test "a file with one bad row adds nothing" {
   tab = open_own_log("Calls")
   import_csv(tab, "{two_alike}2027-02-21,Desk,,270203\n")

@@ -21,8 +21,6 @@ The first four matter most. Their counts are out of 100 made-up factories.
 5. **Should a product with its own delay also wait for nine in ten of its own calls?** That was
    asked only of one that borrows its delay. But if one call in six takes 90 days and the rest take
    10, the curve would clear a day at 14. So every product waits, which can only put "clean" off.
-7. **Should an imported total of 0 delete that day's total?** The row is passed over, and the old
-   total stays.
 9. **Should a no-break space inside a name count as a plain one?** It makes a second name that looks
    the same. Joining them would mean changing the keys of totals that are already saved.
 
@@ -53,6 +51,8 @@ Both tables import and export CSV. A file is imported whole or not at all.
   been corrected since. Any other row is skipped if one of the remaining calls says the same, and
   otherwise is added with its id. An id may be blank or absent, but the same one twice refuses the
   file.
+- A total of 0 deletes that day's total, if there is one. A 0 and another total for one product and
+  day refuse the file, but two 0s don't.
 
 The latest change can be undone for ten seconds, and files that are chosen together make one change.
 An edit warns you if its entry changes while it's open, as in another tab.

@@ -12,8 +12,9 @@ const batch_columns: List<Text> = ["date", "product", "cartons"]
 // Excel needs this to read letters outside ASCII.
 const byte_order_mark = "\u{feff}"
 
-// A call's id is blank if its row has none.
-pub type Sheet = calls(List<Call>) | batches(List<Batch>)
+// A call's id is blank if its row has none. `idle_days` has the ids of the totals that are given
+// as 0.
+pub type Sheet = calls(List<Call>) | batches(List<Batch>, idle_days: Set<Text>)
 
 pub data BadSheet { line: Int, message: Text }
 
@@ -73,7 +74,11 @@ pub fn read(text: Str, today: Date) -> Sheet fails BadSheet {
     fail BadSheet { line: 1, message: "{message}{missing.join(" or ")}." }
   }
 
-  if batch_columns.all(name => headings.has(name)) { return :batches(read_batches(rows, today)) }
+  if batch_columns.all(name => headings.has(name)) {
+    idle_days = read_idle_days(rows, today)
+    return :batches(read_batches(rows, idle_days, today), idle_days)
+  }
+
   message = "The headings should be date, product, part and code, or date, product and cartons."
   fail BadSheet { line: 1, message }
 }
@@ -107,7 +112,7 @@ fn Row.batch_draft(self) -> BatchDraft {
   BatchDraft { packed: @cell("date"), product: @cell("product"), cartons: @cell("cartons") }
 }
 
-// A day with no cartons isn't a packing day, so its row is passed over.
+// A day with no cartons isn't a packing day, so it has no total.
 fn Row.is_idle_day(self) -> Bool { @cell("cartons").trim() == "0" }
 
 fn Row.cell(self, heading: Str) -> Text { @cells.get(heading) else "" }
@@ -164,14 +169,22 @@ spec fn have_own_ids(rows: [Row]) -> Bool {
   }
 }
 
-fn read_batches(rows: [Row], today: Date) -> List<Batch> fails BadSheet {
+// A 0 with no product, or for a day that hasn't come, names no total, and is passed over.
+fn read_idle_days(rows: [Row], today: Date) -> Set<Text> {
+  Set.of(
+    rows.filter(row => row.is_idle_day()).filter_map(row => row.batch_draft().target_id(today))
+  )
+}
+
+fn read_batches(rows: [Row], idle_days: Set<Text>, today: Date) -> List<Batch> fails BadSheet {
   claim if succeeds {
     result.size == rows.count(row => not row.is_idle_day()) and every row in rows {
       row.is_idle_day() or result.has(row.batch_draft().to_batch(today))
     }
   }
 
-  // No total takes the place of another from the same file.
+  // No total takes the place of another from the same file, or of a 0.
+  claim if succeeds { result.all(batch => not idle_days.has(batch.id())) }
   claim if succeeds {
     every later in 0..result.size {
       every earlier in 0..later { result[earlier].id() != result[later].id() }
@@ -187,6 +200,10 @@ fn read_batches(rows: [Row], today: Date) -> List<Batch> fails BadSheet {
 
     if row.is_idle_day() { continue }
     batch = row.batch_draft().to_batch(today) catch problem { fail row.refusal(problem) }
+    if idle_days.has(batch.id()) {
+      fail BadSheet { line: row.line, message: "Another row gives 0 for this product and day." }
+    }
+
     if not ids.add(batch.id()) {
       fail BadSheet { line: row.line, message: "This product already has a row for this day." }
     }

@@ -6,7 +6,7 @@ const today = day(99)
 test "exported totals are read back, whatever the product is called" {
   product = each("Desk", "=SUM(A1)", "007", "Bord \"Öl\"; 2,5 m", "'tis")
   batches: List<Batch> = [batch(1, 1200, product: product), batch(2, 5, product: product)]
-  expect read(write_batches(batches), today) == :batches(batches)
+  expect read(write_batches(batches), today) == :batches(batches, Set())
 }
 
 test "exported calls are read back, whatever their note says" (note: Text) {
@@ -63,7 +63,7 @@ test "any totals that the form takes are imported as they were exported" (forms:
   })
 
   batches = Map.of(typed, it => (it.id(), it)).values()
-  expect read(write_batches(batches), today) == :batches(batches)
+  expect read(write_batches(batches), today) == :batches(batches, Set())
 }
 
 test "a spreadsheet won't take an exported code or name for a number, or a note for a formula" {
@@ -78,7 +78,18 @@ test "semicolons in a note aren't taken for the file's separator" {
 
 test "a spreadsheet's own layout is understood" {
   text = "Cartons;Shift; Date ;PRODUCT\r\n40;early;2026-01-02;Desk\r\n0;;2026-01-03;Desk\r\n;;;\r\n"
-  expect read(text, today) == :batches([batch(1, 40)])
+  expect read(text, today) == :batches([batch(1, 40)], Set.of([batch(2, 1).id()]))
+}
+
+test "a 0 and a total for one product and day refuse the file, in either order" {
+  (head, idle, busy) = ("date,product,cartons\n", "2026-01-02,Desk,0\n", "2026-01-02,desk,150\n")
+  expect read("{head}{idle}{busy}", today) fails BadSheet { line: 3, .. }
+  expect read("{head}{busy}{idle}", today) fails BadSheet { line: 2, .. }
+  expect read("{head}{idle}{idle}", today) == :batches([], Set.of([batch(1, 1).id()]))
+}
+
+test "a 0 that names no total is passed over, as for the days that a sheet has yet to fill in" {
+  expect read("date,product,cartons\n2026-12-31,Desk,0\n,,0", today) == :batches([], Set())
 }
 
 test "a bad file is refused, with the line that's at fault" {
@@ -106,7 +117,7 @@ test "whatever its headings, a file is only read as the kind that it's plainly m
 
   is_dated = headings.has("date") and headings.has("product")
   expect (sheet is some(:calls(_))) == (is_dated and headings.has("part") and headings.has("code"))
-  expect (sheet is some(:batches(_)))
+  expect (sheet is some(:batches(_, _)))
     == (is_dated and headings.has("cartons") and not headings.has("part"))
 }
 

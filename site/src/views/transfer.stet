@@ -63,19 +63,27 @@ action import_files(files: List<File>) {
 
     match sheet {
       :calls(calls) => found.add_calls(calls, logbook.log)
-      :batches(batches) => found.add_batches(batches, logbook.log)
+      :batches(batches, idle_days) => found.add_batches(batches, idle_days, logbook.log)
     }
   }
 
-  if not found.notices.is_empty() { logbook.change([], found.entries(), found.notices.join(" ")) }
+  if not found.notices.is_empty() {
+    logbook.change(found.removed(logbook.log), found.added(), found.notices.join(" "))
+  }
 }
 
 fn refuse(file: File, reason: Str) {
   toasts.show("Nothing was imported from {Files.name(file)}. {reason}", kind: :error, duration: 0s)
 }
 
-// What some files add to the log, with a sentence about each. A call's id may still be blank.
-data Import { calls: List<Call> = [], batches: List<Batch> = [], notices: List<Text> = [] }
+// What some files do to the log, with a sentence about each. A call's id may still be blank.
+// The log's totals for `idle_days` are deleted, and then `batches` are stored.
+data Import {
+  calls: List<Call> = [],
+  batches: List<Batch> = [],
+  idle_days: Set<Text> = Set(),
+  notices: List<Text> = [],
+}
 
 fn Import.add_calls(edit self, calls: [Call], log: Log) {
   fresh = sheets.unlogged(calls, log.calls + @calls)
@@ -88,16 +96,24 @@ fn Import.add_calls(edit self, calls: [Call], log: Log) {
   @notices.push("{notice}.")
 }
 
-fn Import.add_batches(edit self, batches: [Batch], log: Log) {
-  known = Set.of((log.batches + @batches).map(batch => batch.id()))
+fn Import.add_batches(edit self, batches: [Batch], idle_days: Set<Text>, log: Log) {
+  standing = log.batches.filter(batch => not @idle_days.has(batch.id())) + @batches
+  known = Set.of(standing.map(batch => batch.id()))
   replaced = batches.count(batch => known.has(batch.id()))
+  deleted = known.count(id => idle_days.has(id))
   var notice = "Imported {batches.size.with_noun("total", "totals")}"
   if replaced > 0 { notice += ", replacing {replaced} already in the log" }
-  @batches += batches
+  if deleted > 0 { notice += ", and deleted {deleted} that the file gives as 0" }
+  @batches = @batches.filter(batch => not idle_days.has(batch.id())) + batches
+  for id in idle_days { _ = @idle_days.add(id) }
   @notices.push("{notice}.")
 }
 
-fn Import.entries(self) -> List<Entry> {
+fn Import.removed(self, log: Log) -> List<Entry> {
+  log.batches.filter(batch => @idle_days.has(batch.id())).map(batch => Entry.batch(batch))
+}
+
+fn Import.added(self) -> List<Entry> {
   first_id = logbook.new_call_id()
   var calls = @calls
   for at, edit call in calls {

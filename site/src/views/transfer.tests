@@ -35,7 +35,7 @@ test "an imported 0 deletes that day's total, says so, and can be undone" {
 
   import_csv(tab, "date,product,cartons\n2026-02-02,Oak desk,0\n2026-02-02,oak desk,150")
   expect tab.is_visible(
-    "Nothing was imported from sheet.csv. Line 3: This product already has a row for this day."
+    "Nothing was imported from sheet.csv. Line 3: Another row gives 0 for this product and day."
   )
   expect rows(tab, 3) == ["Feb 2, 2026 | Oak desk | 200"]
 }

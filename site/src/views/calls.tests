@@ -1,5 +1,5 @@
 import test_tabs { BrowserTab, css, open_tab, wait }
-import ../page_helpers { add_total, fill_call, log_call, open_own_log, rows }
+import ../page_helpers { add_total, fill_call, import_csv, log_call, open_own_log, rows }
 
 with test_tabs
 
@@ -63,6 +63,18 @@ test "a call that fits no day is kept, and is traced once its total is added" {
   add_total(tab, "Desk", "2027-02-10", "50")
   tab.click("Calls")
   expect rows(tab, 6) == ["Mar 1, 2027 | Desk | Hinge | 270210 | Feb 10 | Too little to go on"]
+}
+
+test "a name with a no-break space is traced to the plain name's totals, typed or imported" {
+  tab = open_own_log("Packing")
+  add_total(tab, "Oak desk", "2027-02-03", "300")
+  tab.click("Calls")
+  log_call(tab, "Oak\u{a0}desk", "Hinge", "270203")
+  import_csv(tab, "date,product,part,code\n2027-02-20,Oak\u{a0}desk,Hinge,270203")
+  expect rows(tab, 6) == [
+    "Mar 1, 2027 | Oak desk | Hinge | 270203 | Feb 3 | Too little to go on",
+    "Feb 20, 2027 | Oak desk | Hinge | 270203 | Feb 3 | Too little to go on",
+  ]
 }
 
 test "a half-typed call survives a visit to another screen" {

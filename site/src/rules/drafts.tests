@@ -14,6 +14,22 @@ test "stray spaces are dropped from names" {
   expect draft.to_call("", today).part == "Cam lock"
 }
 
+// Every character that Unicode calls white space.
+const spaces =
+  "\t\n\u{b}\u{c}\r \u{85}\u{a0}\u{1680}\u{2000}\u{2001}\u{2002}\u{2003}\u{2004}\u{2005}"
+    + "\u{2006}\u{2007}\u{2008}\u{2009}\u{200a}\u{2028}\u{2029}\u{202f}\u{205f}\u{3000}"
+
+test "in any name, any run of white space becomes one plain space" {
+  for space in spaces.chars {
+    for gap in ["{space}", "{space}{space}", " {space}", spaces] {
+      typed = "{gap}Big{gap}oak{gap}desk{gap}"
+      logged = CallDraft { ..call_draft(), product: typed, part: typed }.to_call("", today)
+      total = BatchDraft { ..BatchDraft.of(batch(3, 1)), product: typed }.to_batch(today)
+      for name in [logged.product, logged.part, total.product] { expect name == "Big oak desk" }
+    }
+  }
+}
+
 test "a call needs a product, a part and a code that can be placed" {
   expect CallDraft { ..call_draft(), product: " " }.to_call("", today) fails Problem {
     field: :product,

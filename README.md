@@ -21,9 +21,6 @@ The first four matter most. Their counts are out of 100 made-up factories.
 5. **Should a product with its own delay also wait for nine in ten of its own calls?** That was
    asked only of one that borrows its delay. But if one call in six takes 90 days and the rest take
    10, the curve would clear a day at 14. So every product waits, which can only put "clean" off.
-9. **Should a no-break space inside a name count as a plain one?** It makes a second name that looks
-   the same. Joining them would mean changing the keys of totals that are already saved.
-
 ## Using it
 
 A first visit shows a made-up factory. Press **Replay** to watch its faults come to light. Nothing
@@ -35,6 +32,10 @@ alone, so export it now and then.
   smudged digit, or `[38]` for "a 3 or an 8". Leave it blank if none can be read.
 - **Findings** has the case for each part of each product. Point at the timeline, or use the arrow
   keys, to read a day. The slider shows what was known on an earlier day.
+
+In a name that's typed or imported, any run of white space becomes one plain space. An entry that
+was saved with a no-break space keeps it until it's edited, and until then is another product's or
+part's. If that gives a product two totals for a day, delete one, or their export will be refused.
 
 A form's date moves on at midnight only if it's today's, and no call or number of cartons is half
 entered. Once a call that was held over midnight is logged, the next has the new day. What's typed

@@ -130,7 +130,10 @@ pub proof fn a_totals_draft_reads_back(batch: Batch, today: Date) {
   claim BatchDraft.of(batch).to_batch(today) == batch
 }
 
-fn tidied(name: Str) -> Text { unicode.trim(name).words().list().join(" ") }
+pub fn tidied(name: Str) -> Text {
+  words = unicode.split_where(unicode.trim(name), letter => letter.is_space())
+  words.filter(word => not word.is_empty()).join(" ")
+}
 
 fn read_name(text: Str, field: Field) -> Text fails Problem {
   name = tidied(text)

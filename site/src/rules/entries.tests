@@ -17,6 +17,12 @@ test "a log that's stored comes back whole" {
   expect log_of(store(entries_of(whole))) == whole
 }
 
+test "a saved name with a no-break space stays as it is, beside the plain one" {
+  totals_saved = [batch(1, 20, product: "Oak\u{a0}desk"), batch(1, 30, product: "Oak desk")]
+  stored = store(totals_saved.map(it => Entry.batch(it)))
+  expect log_of(stored).products() == ["Oak desk", "Oak\u{a0}desk"]
+}
+
 test "undoing leaves alone what has been changed since" {
   var stored = store([])
   first = changes(stored, [], [:batch(batch(1, 10)), :call(call(5, ""))])

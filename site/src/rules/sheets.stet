@@ -3,7 +3,7 @@ import csv
 import time { Date }
 import unicode
 import ./date_code { DateCode }
-import ./drafts { BatchDraft, CallDraft, Problem }
+import ./drafts { BatchDraft, CallDraft, Problem, tidied }
 import ./log { Batch, Call, are_one_name }
 
 const call_columns: List<Text> = ["date", "product", "part", "code", "note", "id"]
@@ -278,19 +278,20 @@ pub proof fn only_the_same_call_is_alike(one: Call, other: Call) {
   claim (likeness(one) == likeness(other))
     == (one.received == other.received
       and one.code == other.code
-      and are_one_name(one.product, other.product)
-      and are_one_name(one.part, other.part)
+      and are_one_name(tidied(one.product), tidied(other.product))
+      and are_one_name(tidied(one.part), tidied(other.part))
       and one.note == other.note)
 }
 
 data Likeness { received: Date, code: DateCode, product: Text, part: Text, note: Text }
 
+// A saved name may still have a no-break space, which its own row loses as it's read.
 fn likeness(call: Call) -> Likeness {
   Likeness {
     received: call.received,
     code: call.code,
-    product: unicode.name_key(call.product),
-    part: unicode.name_key(call.part),
+    product: unicode.name_key(tidied(call.product)),
+    part: unicode.name_key(tidied(call.part)),
     note: call.note,
   }
 }

@@ -135,6 +135,13 @@ test "a logged call that one row names by its id doesn't also account for anothe
   expect unlogged([other], [logged]).is_empty()
 }
 
+test "a saved call with a no-break space isn't duplicated by its own row, even one with no id" {
+  saved = call(9, "260102", product: "Oak\u{a0}desk", part: "Cam\u{a0}lock")
+  backup = write_calls([Call { ..saved, id: each("", saved.id) }])
+  :calls(incoming) = read(backup, today) else panic("those were calls")
+  expect incoming[0].product == "Oak desk" and unlogged(incoming, [saved]).is_empty()
+}
+
 test "ids may be blank, but the same one twice refuses the file" {
   row = "2026-01-10,Desk,Hinge,260102"
   head = "date,product,part,code,id\n{row}, a \n{row},\n{row}, \n"

@@ -10,17 +10,6 @@ only in Chromium.
     stet run --watch    # serves it at http://127.0.0.1:8080
     stet release        # writes the site to site/dist
 
-## Open questions
-
-The first four matter most. Their counts are out of 100 made-up factories.
-
-3. **Should "if it hasn't stopped" be a figure that's safe to order by?** It's a middle estimate, as
-   was asked, and a fault that was going on needed more spares than the top of the range in 55.
-4. **Do any products sell both online and through shops?** Their range for spares held in only 52.
-   Mending that needs a delay with two humps.
-5. **Should a product with its own delay also wait for nine in ten of its own calls?** That was
-   asked only of one that borrows its delay. But if one call in six takes 90 days and the rest take
-   10, the curve would clear a day at 14. So every product waits, which can only put "clean" off.
 ## Using it
 
 A first visit shows a made-up factory. Press **Replay** to watch its faults come to light. Nothing
@@ -117,7 +106,7 @@ Its days that no stretch reaches have "Too little to go on", and its range is "A
 - **Proved:** no day in a finding or a preview is clean until its product has 20 such calls of its
   own, it's at least 14 days old, and nine calls in ten would be in by that delay's slow curve,
   which is never sooner than by its usual one. The day also has to reach the age by which nine in
-  ten of those calls had come.
+  ten of those calls had come. Every product waits for that, whatever its curve says.
 - **Proved:** a day that has waited that long, and that no stretch reaches, is clean unless too
   little has been heard, as below.
 - **Only tested:** the curves' arithmetic, and fitting them to the calls. The slow curve is the
@@ -128,26 +117,26 @@ Its days that no stretch reaches have "Too little to go on", and its range is "A
 quickest, and with none there's nothing to say that it's slow.
 
 **A product whose calls come in two waves can be misjudged,** as from sales online and in shops,
-since a curve has only one hump. In 100 such factories, the youngest clean day had typically had 86% of its calls, and
-at worst 75%. The range for spares held the true number in only 52.
+since a curve has only one hump. In 100 such factories, the youngest clean day had typically had 86%
+of its calls, and at worst 75%. The range for spares held the true number in only 52.
 
 "Clean" means no more complaints per carton than chance would explain, given that part's usual rate.
-A day also isn't clean if most of its calls would have come before the log began, or if
-fewer than ten days have been heard from.
+A day also isn't clean if most of its calls would have come before the log began, or if fewer than
+ten days have been heard from.
 
 ### A call from before the log was kept changes no finding, and is never lost
 
 The log begins on the day that's set as "Log kept since", or else with its earliest call. Every rule
 goes by that day, and so does looking back. A call that's dated before it is kept and exported, is
-flagged in the table and the form, and is counted at the top of Findings. The rules on this page are
-about the other calls.
+flagged in the table and the form, and is counted at the top of Findings. All the other rules of a
+finding are about the calls that count.
 
 - **Proved:** two logs that differ only in such calls have the same findings, delays and forecasts,
   on every day. Such a call has no preview, and the log still has it.
 - **Proved:** the start is put in doubt just when no date is set and the earliest call is more than
   30 days before the next. Findings then warns of it, since the gap would look perfect.
-- **Only tested:** that an early call can't change how another call's names are spelled, that it's exported and
-  flagged, and saving the date.
+- **Only tested:** that an early call can't change how another call's names are spelled, that it's
+  exported and flagged, and saving the date.
 
 ### Where a stretch may still be going on, the range reaches what would be requested if it is
 
@@ -162,17 +151,18 @@ raised to this figure, and the main figure and the bottom don't move.
 - **Only tested:** how wide a stretch could be, and the figure itself, which is compared with a
   plain model.
 
-**The figure is an estimate, and not a ceiling.** The stretch's rate rests on its first few calls,
-and a fault that's too new to stand out, or that looks as if it has ended, gets no figure. In 100
-factories with ten times the usual rate over their last 26 days, 78 had the figure. The true number
-was still above the range in 33 of those, and in all the other 22. It also leaves out cartons that
-have yet to be packed. A log's first week has no forecast, and so doesn't have this figure either.
+**The figure is a middle estimate, and not a ceiling.** The stretch's rate rests on its first few
+calls, and a fault that's too new to stand out, or that looks as if it has ended, gets no figure. In
+100 factories with ten times the usual rate over their last 26 days, 78 had the figure. The true
+number was still above the range in 33 of those, and in all the other 22. It also leaves out cartons
+that have yet to be packed. A log's first week has no forecast, and so doesn't have this figure
+either.
 
 ### The estimates
 
-- **Proved:** a finding has a forecast just when its product has a total and the log is
-  at least a week old, unless it would make too much of too few calls. That's when the part has no
-  stretch and under five traced calls, and would be given over ten spares for each (or for none).
+- **Proved:** a finding has a forecast just when its product has a total and the log is at least a
+  week old, unless it would make too much of too few calls. That's when the part has no stretch and
+  under five traced calls, and would be given over ten spares for each (or for none).
 - **Proved:** it's worked out from that finding's own days and delay, and is capped at the cartons
   packed.
 - **Only tested:** its accuracy.
@@ -194,20 +184,24 @@ The tests run 100 made-up factories for each case:
 
 ### An entry isn't lost or changed by an edit, an undo, or an export and import
 
+Importing a log's own export never duplicates or alters a call that's still in it. A file with no
+ids can't promise that of a call that has been corrected since.
+
 - **Proved:** the log has just the stored entries, with only their order and the spelling of their
-  names changed. An entry can only replace the same call, or the same product's total for that day.
+  names changed. An entry can only replace the same call, the same product's total for that day, or
+  the log's start.
 - **Proved:** a change touches only the entries that it names. Undoing it puts back each that's
   still as the change left it, and touches no other.
-- **Proved:** the cells that are exported for a tidy entry are imported as that entry, with its
-  id. One that's opened for editing and saved as it is doesn't change. "Tidy" means that it
-  has no stray spaces, no blank name, no `[33]` in its code, and a date from 2000 to today.
-- **Proved:** an import adds no row whose id is in the log, so a log's own export never duplicates or
-  alters a call that's still in it. It skips any other row only for a remaining call that differs in
-  nothing but its id and spelling, and skips just one for each.
+- **Proved:** the cells that are exported for a tidy entry are imported as that entry, with its id.
+  One that's opened for editing and saved as it is doesn't change. "Tidy" means that it has no stray
+  spaces, no blank name, no `[33]` in its code, and a date from 2000 to today.
+- **Proved:** an import adds no row whose id is in the log. It skips any other row only for a
+  remaining call that differs in nothing but its id and spelling, and skips just one for each.
 - **Proved:** no two calls in a file share an id, and no total replaces another from the same file.
 - **Only tested:** that the forms and the import give tidy entries, which is two `tested claim`s. So
-  are writing and reading the CSV text, refusing a whole file for one bad row, saving changes in the
-  browser, two tabs at once, and the ten seconds.
+  are writing and reading the CSV text, telling which kind a file is, refusing a whole file for one
+  bad row, giving new calls their ids, what a 0 deletes, when a form's date moves, saving changes in
+  the browser, two tabs at once, and the ten seconds.
 
 ## What it takes for granted
 

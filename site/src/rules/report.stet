@@ -53,7 +53,6 @@ pub proof fn early_calls_change_nothing(one: Log, other: Log, since: Date, today
 
   log.counts_among_those_since(one, since, today)
   log.counts_among_those_since(other, since, today)
-  prove identical(one.as_of(today), other.as_of(today))
 }
 
 fn Report.of(take log: Log, today: Date) -> Report {

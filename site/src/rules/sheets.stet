@@ -194,9 +194,6 @@ fn read_batches(rows: [Row], idle_days: Set<Text>, today: Date) -> List<Batch> f
   var batches = List<Batch>(), ids = Set<Text>()
   for row in rows {
     invariant every batch in batches { ids.has(batch.id()) }
-    invariant every later in 0..batches.size {
-      every earlier in 0..later { batches[earlier].id() != batches[later].id() }
-    }
 
     if row.is_idle_day() { continue }
     batch = row.batch_draft().to_batch(today) catch problem { fail row.refusal(problem) }

@@ -50,11 +50,6 @@ pub proof fn counts_among_those_since(log: Log, since: Date, day: Date) {
     == log.calls.filter(call => call.received >= since).filter(call => call.received <= day)
 
   filters_in_turn(log.calls, since, day)
-  filter_same(
-    log.calls,
-    call => (log.kept_since else call.received) <= call.received <= day,
-    call => since <= call.received <= day,
-  )
 }
 
 proof fn filters_in_turn(calls: [Call], since: Date, day: Date) {

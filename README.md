@@ -203,6 +203,44 @@ ids can't promise that of a call that has been corrected since.
   bad row, giving new calls their ids, what a 0 deletes, when a form's date moves, saving changes in
   the browser, two tabs at once, and the ten seconds.
 
+## One part across all its products
+
+One bin of hinges feeds many products, and when it runs short each draws only a few extra calls. So
+a part with a counted call and two or more products also has an **All products** finding. It changes
+no product's own verdicts or figures, nor the table of calls, the preview or the exports.
+
+### A part's products are those with a counted call for it, and those that the clerk chooses
+
+From any of the part's findings you can add a product that has totals, leave one out, or take either
+choice back. A choice is saved, can be undone, and holds on whichever day is shown. It isn't
+exported, so make it again after restoring a backup.
+
+### In "All products", each traced call of its products is exactly one complaint
+
+Its days are those on which any of its products was packed. A call is spread only over the days that
+it could match for its own product, and no other call counts.
+
+### No day is blamed for its mix of products
+
+Each product keeps its own delay and its own usual rate. A shared stretch is a run of days with too
+many complaints, against what those rates would give for the cartons heard from. If a likely bad one
+covers one of a product's packing days, that product's finding says so and leads there.
+
+### A day is clean for all products only if it's clean for every one that was packed that day
+
+A day that no shared stretch reaches goes by the own findings of the products packed that day. It's
+"Worth a look" if any says that or "Likely bad", or else "Too little to go on" if any says so, or
+else "Too recent to tell" if any says so, or else "Clean". If only a product has a stretch, the
+summary names that product.
+
+### The spares for all products
+
+With no shared stretch, the figure is the sum of the products' figures. With one, it allows for the
+stretch in each product, by that product's delay. A product with no forecast of its own is left out
+and named, and if all are, there's no figure. The one range is "A rough guess" if any product
+borrows its delay. If a shared stretch or a product's may be going on, the range reaches a figure
+for "if it hasn't stopped".
+
 ## What it takes for granted
 
 - One call asks for one spare, and every call is logged from the day that the log begins. A week in

@@ -2,9 +2,10 @@
 import json { Json }
 import time { Date }
 import unicode
+import ./choices { Choice }
 import ./log { Batch, Call, Log, batch_by_keys, call_by_keys }
 
-pub type Entry = call(Call) | batch(Batch) | kept_since(Date)
+pub type Entry = call(Call) | batch(Batch) | kept_since(Date) | choice(Choice)
 
 pub Entry is Json
 
@@ -13,17 +14,20 @@ pub fn Entry.id(self) -> Text {
     :call(call) => "call {call.id}"
     :batch(batch) => "batch {batch.id()}"
     :kept_since(_) => "kept since"
+    :choice(choice) => "choice {choice.id()}"
   }
 }
 
-// An entry can only take the place of the same call, of the same product's total for that day, or
-// of the log's start.
+// An entry can only take the place of the same call, of the same product's total for that day, of
+// the log's start, or of the choice about the same part and product.
 pub proof fn ids_tell_entries_apart(one: Entry, other: Entry) {
   claim (one.id() == other.id()) == match (one, other) {
     (:call(first), :call(second)) => first.id == second.id
     (:batch(first), :batch(second)) => first.packed == second.packed
       and unicode.name_key(first.product) == unicode.name_key(second.product)
     (:kept_since(_), :kept_since(_)) => true
+    (:choice(first), :choice(second)) =>
+      log.are_one_name(first.part, second.part) and log.are_one_name(first.product, second.product)
     else => false
   }
 }
@@ -53,6 +57,7 @@ pub fn log_of(stored: Map<Text, Entry>) -> Log {
       :call(call) => calls.push(call)
       :batch(batch) => batches.push(batch)
       :kept_since(since) => starts.push(since)
+      :choice(_) => {}
     }
   }
 
@@ -60,6 +65,18 @@ pub fn log_of(stored: Map<Text, Entry>) -> Log {
     and batches == stored.values().filter_map(batch_in)
     and starts == stored.values().filter_map(start_in)
   Log(calls, batches, kept_since: starts.last())
+}
+
+// The choices are kept out of the Log, so that they can't change a product's own finding.
+pub fn choices_of(stored: Map<Text, Entry>) -> List<Choice> {
+  claim every choice: Choice { result.has(choice) == stored.values().has(:choice(choice)) }
+
+  var found = List<Choice>()
+  for _, entry in stored {
+    if entry is :choice(choice) { found.push(choice) }
+  }
+
+  found
 }
 
 spec fn call_in(entry: Entry) -> Call? {

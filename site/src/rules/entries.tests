@@ -55,3 +55,12 @@ test "an entry is read back as it was saved" {
   expect json.decode<Entry>(json.encode(entry)) == entry
   expect json.encode(entry).contains(`"code":"26?1[38]2"`)
 }
+
+test "a second choice about a product replaces the first, and neither changes the log" {
+  added = Choice { part: "Hinge", product: "Desk", is_added: true }
+  left_out = Choice { ..added, product: "desk", is_added: false }
+  var stored = store([:call(call(5, "")), :choice(added)])
+  apply(edit stored, changes(stored, [], [:choice(left_out)]))
+  expect choices_of(stored) == [left_out] and log_of(stored) == Log([call(5, "")], [])
+  expect json.decode<Entry>(json.encode(Entry.choice(left_out))) == :choice(left_out)
+}

@@ -197,12 +197,13 @@ pub fn Log.respelled(self, call: Call) -> Call {
   Call { ..call, product: as_among(call.product, @products()), part: as_among(call.part, @parts()) }
 }
 
-fn as_among(name: Str, known: [Text]) -> Text {
+pub fn as_among(name: Str, known: [Text]) -> Text {
   known.first_where(other => unicode.name_key(other) == unicode.name_key(name)) else name
 }
 
-fn distinct(names: [Text]) -> List<Text> {
+pub fn distinct(names: [Text]) -> List<Text> {
   claim names.all(name => result.has(name)) and result.all(name => names.has(name))
+  claim result.all(name => result.count(other => other == name) == 1)
 
   var seen = Set<Text>(), firsts = List<Text>()
   for name in names {

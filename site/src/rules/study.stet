@@ -183,7 +183,7 @@ fn lean_toward(edit tracing: Tracing, heard: [F64], runs: [Run]) {
   for _ in 0..rounds { tracing.lean(rates_of(tallies(tracing, heard), runs)) }
 }
 
-fn tallies(tracing: Tracing, heard: [F64]) -> List<Tally> {
+pub fn tallies(tracing: Tracing, heard: [F64]) -> List<Tally> {
   claim result.size == tracing.batches.size
   claim every at, day in result { day.complaints == tracing.pieces_for(at) }
   claim result.sum(day => day.complaints) == whole * tracing.traced_count()

@@ -8,11 +8,11 @@ const january_5 = 4
 
 pub const july_24 = day(january_5 + 200)
 
-fn daily(product: Str, cartons: Cartons, first: Int = 0) -> List<Batch> {
+pub fn daily(product: Str, cartons: Cartons, first: Int = 0) -> List<Batch> {
   List.filled_by(201 - first, at => batch(january_5 + first + at, cartons, product: product))
 }
 
-fn calls_after(waits: [Int], packed: Int, product: Str) -> List<Call> {
+pub fn calls_after(waits: [Int], packed: Int, product: Str) -> List<Call> {
   waits.map(wait => Call { ..calls_about(january_5 + packed, 1, wait: wait)[0], product })
 }
 
@@ -79,3 +79,35 @@ pub fn shelves_logged_late(others: [Call]) -> Log {
 }
 
 pub fn blank_call_on(received: Date) -> Call { Call { ..call(0, "", product: "Shelf"), received } }
+
+pub fn joined(logs: [Log]) -> Log {
+  Log(logs.flat_map(it => it.calls), logs.flat_map(it => it.batches))
+}
+
+pub const six_products: List<Text> = ["Bed", "Cot", "Desk", "Shelf", "Sofa", "Table"]
+
+// The ticket's log E. Each day draws one call, about the products in turn. For four days the bin
+// runs short, and each of those draws another for every product.
+pub fn short_bin() -> Log {
+  var calls = List<Call>()
+  for packed in 0..=200 {
+    calls += calls_after([shelf_waits[packed % 10]], packed, six_products[packed % 6])
+    if 100 <= packed <= 103 { calls += six_products.flat_map(it => calls_after([20], packed, it)) }
+  }
+
+  Log(calls, six_products.flat_map(product => daily(product, 100)))
+}
+
+// Lamps are packed every day, and nobody has called about them.
+pub fn short_bin_and_lamps() -> Log { joined([short_bin(), Log([], daily("Lamp", 100))]) }
+
+// The ticket's log F. Desks always draw 20 times the beds' calls, and are packed for just 20 days.
+pub fn run_of_desks() -> Log {
+  var calls = List<Call>()
+  for packed in 0..=200 {
+    calls += calls_after([shelf_waits[packed % 10]], packed, "Bed")
+    if 100 <= packed <= 119 { calls += calls_after([15, 20, 25, 30], packed, "Desk") }
+  }
+
+  Log(calls, daily("Bed", 1000) + daily("Desk", 200, first: 100)[..20])
+}

@@ -1,21 +1,98 @@
 // The case for one part across all its products, which draw on one bin.
 import time { Date }
-import ./line { Line }
+import ./line { Line, pooled_days }
 import ./report { Finding }
+import ./scan { Contrast, Run, Tally }
+import ./study { Stretch, alarm_on }
+import ./trace { whole }
 import ./verdict { Verdict }
 
 // A day on which any of the products was packed. `complaints` is in millionths.
 pub data PoolDay { packed: Date, cartons: Int, complaints: Int, verdict: Verdict }
 
-pub type Pool { pub readonly lines: List<Line>, pub readonly days: List<PoolDay> }
+// The stretches are in the same order as a Study's. Their tallies are from `pooled_days`, so a rate
+// is a multiple of what's usual.
+pub type Pool {
+  pub readonly lines: List<Line>,
+  pub readonly days: List<PoolDay>,
+  pub readonly stretches: List<Stretch>,
+}
 
 // `findings` are the products' own, for one part.
-pub fn Pool.new(take findings: List<Finding>) -> Pool {
+pub fn Pool.new(take findings: List<Finding>, today: Date) -> Pool {
   dates = packing_days(findings)
   var lines = List<Line>()
-  for finding in take findings { lines.push(Line(finding, dates)) }
+  for finding in take findings { lines.push(Line(finding, dates, today)) }
 
-  Pool { days: added_up(lines, dates), lines }
+  found = search(edit lines, dates.size)
+  runs = still_standing(lines, found, dates.size)
+  var stretches = runs.map(run => weigh(run, runs, lines, dates.size))
+  stretches.sort_by(stretch => (not stretch.is_named, -stretch.run.first))
+
+  var days = added_up(lines, dates)
+  for at, edit day in days {
+    match alarm_on(at, stretches) {
+      :named => day.verdict = :bad
+      :suspected => day.verdict = :suspect
+      :quiet => {}
+    }
+  }
+
+  Pool { lines, days, stretches }
+}
+
+// Each run that's found lowers the usual rates and draws the smudged codes, which may move its ends
+// or reveal another.
+fn search(edit lines: List<Line>, day_count: Size) -> List<Run> {
+  // `find_runs` can see through a fault that takes up most of the record, but it sets the usual
+  // rate afresh from all the other days, and so trusts the quiet ones.
+  trusts_quiet_days = lines.all(it => it.own.delay.is_trusted() or it.tracing.traced_count() == 0)
+  var runs = List<Run>()
+  for _ in 0..5 {
+    pooled = pooled_days(lines, runs, day_count)
+    proposed = if trusts_quiet_days { scan.find_runs(pooled) } else { scan.best_runs(pooled, 1.0) }
+    if proposed == runs { break }
+    runs = proposed
+    for _ in 0..3 {
+      latest = pooled_days(lines, runs, day_count)
+      for edit line in lines { line.lean(runs, latest) }
+    }
+  }
+
+  runs
+}
+
+// Dropping a run makes its days usual, so the rest have to be looked at again.
+fn still_standing(lines: [Line], runs: [Run], day_count: Size) -> List<Run> {
+  var kept: List<Run> = runs
+  while not kept.is_empty() {
+    pooled = pooled_days(lines, kept, day_count)
+    standing = kept.filter(run => stands_out(run, kept, lines, pooled))
+    if standing.size == kept.size { break }
+    kept = standing
+  }
+
+  kept
+}
+
+// The search takes the usual rates as known. This allows for how few calls they may rest on.
+fn stands_out(run: Run, runs: [Run], lines: [Line], pooled: [Tally]) -> Bool {
+  contrasts = lines.map(line => Contrast { inside: line.inside(run), usual: line.usual(runs) })
+  tally = scan.inside(pooled, run)
+  tally.complaints > tally.opened
+    and contrasts.any(it => it.inside.is_worse_than(it.usual))
+    and scan.shared_evidence(contrasts) >= scan.bar_to_suspect(pooled.size)
+}
+
+fn weigh(run: Run, runs: [Run], lines: [Line], day_count: Size) -> Stretch {
+  pooled = pooled_days(lines, runs, day_count)
+  evidence = scan.shared_evidence(lines.map(line => line.impartial_contrast(run, runs, pooled)))
+  Stretch {
+    run,
+    widest: scan.widest(pooled, run, runs, 1.0),
+    tally: scan.inside(pooled, run),
+    is_named: evidence >= scan.bar_to_name(day_count),
+  }
 }
 
 fn packing_days(findings: [Finding]) -> List<Date> {
@@ -58,6 +135,17 @@ table together(one: Verdict, other: Verdict) -> Verdict {
 // The worst that's said of any day, or else the best that can be said.
 pub fn Pool.verdict(self) -> Verdict {
   Verdict.all.first_where(it => @days.any(day => day.verdict == it)) else :unknown
+}
+
+pub fn Pool.runs(self) -> List<Run> { @stretches.map(stretch => stretch.run) }
+
+pub fn Pool.dates_of(self, run: Run) -> (Date, Date) {
+  (@days[run.first].packed, @days[run.last].packed)
+}
+
+// The complaints that a product's usual rate would give in a run.
+pub fn Pool.expected_of(self, line: Line, run: Run) -> F64 {
+  line.usual_rate(@runs()) * F64(line.inside(run).opened) / F64(whole)
 }
 
 pub fn Pool.call_count(self) -> Int { @lines.sum(line => line.tracing.traces.size) }

@@ -1,12 +1,16 @@
 import ./helpers { call, date }
-import ./log { Batch, Call, Log }
+import ./log { Call, Cartons, Log }
 import ./report { Report, Subject }
-import ./worked_logs { beds_and_desks, beds_and_sofas, joined, july_24, run_of_desks }
+import ./worked_logs {
+  beds, beds_and_desks, beds_and_sofas, calls_after, daily, joined, july_24, run_of_desks, shelves,
+  short_bin, short_bin_and_lamps, six_products,
+}
 
 // For the hinges of every product in the log.
 pub fn hinge_pool(log: Log, today: Date = july_24) -> Pool {
   report = Report(log, today)
-  Pool(report.log.products().map(product => report.case_for(Subject { product, part: "Hinge" })))
+  products = report.log.products()
+  Pool(products.map(product => report.case_for(Subject { product, part: "Hinge" })), today)
 }
 
 fn Pool.day_at(self, packed: Str) -> PoolDay {
@@ -54,4 +58,100 @@ test "a product that borrows its delay holds back just the days on which it was 
 test "products with no totals have no days" {
   pool = hinge_pool(Log([call(5, ""), call(6, "", product: "Bed")], []))
   expect pool.days.is_empty() and pool.untraced_count() == 2 and pool.verdict() == :unknown
+}
+
+fn Pool.found(self) -> List<Text> {
+  @stretches.map(stretch => {
+    (first, last) = @dates_of(stretch.run)
+    "{if stretch.is_named { "bad" } else { "suspect" }} {first} {last}"
+  })
+}
+
+// Each product's complaints in the worst stretch, and the number expected.
+fn Pool.table(self) -> List<Text> {
+  run = @stretches[0].run
+  @lines.map(line => {
+    complaints = F64(line.inside(run).complaints) / 1e6
+    "{line.own.subject.product} {complaints.to_fixed(0)} {@expected_of(line, run).to_fixed(0)}"
+  })
+}
+
+test "a bad week that every product calls clean is found among them all" {
+  pool = hinge_pool(short_bin())
+  expect pool.lines.all(line => line.own.study.stretches.is_empty())
+  expect pool.found() == ["bad 2026-04-15 2026-04-18"] and pool.call_count() == 195
+  expect pool.stretches[0].tally.complaints == 28_000_000
+  expect pool.table() == ["Bed 5 1", "Cot 5 1", "Desk 4 1", "Shelf 4 1", "Sofa 5 1", "Table 5 1"]
+  expect pool.verdicts_on(["2026-03-01", "2026-04-15", "2026-05-22", "2026-05-23"])
+    == [:clean, :bad, :clean, :too_recent]
+  expect hinge_pool(short_bin(), today: date("2026-04-30")).stretches.is_empty()
+}
+
+test "a product with no calls hides no stretch, but keeps its days from being clean" {
+  pool = hinge_pool(short_bin_and_lamps())
+  expect pool.found() == ["bad 2026-04-15 2026-04-18"] and pool.call_count() == 195
+  expect pool.verdicts_on(["2026-03-01"]) == [:unknown]
+}
+
+test "packing more of a product that always draws more calls is no fault" {
+  expect hinge_pool(run_of_desks()).stretches.is_empty()
+}
+
+test "one line's fault shows in its own row, and not in the others" {
+  pool = hinge_pool(joined([beds(), shelves(100, 106)]))
+  expect pool.found() == ["bad 2026-04-15 2026-04-21"]
+  expect pool.table() == ["Bed 70 70", "Shelf 70 7"]
+}
+
+// Ten calls are many for shelves, but few beside the beds'.
+test "a day that only one product finds bad is worth a look" {
+  pool = hinge_pool(joined([beds(), shelves(100, 100)]))
+  expect pool.lines[1].own.study.verdict() == :bad and pool.stretches.is_empty()
+  expect pool.verdicts_on(["2026-04-14", "2026-04-15"]) == [:clean, :suspect]
+  expect pool.verdict() == :suspect
+}
+
+// Five slow sellers have 12 calls each, and borrow the delay of the beds, which lack only dowels.
+fn slow_sellers(extra: [Call]) -> Log {
+  var calls = beds().calls.map(it => Call { ..it, part: "Dowel" }) + extra
+  for packed in 0..=200 by 10 {
+    for at, product in six_products[1..] {
+      calls += calls_after([[75, 90, 105][packed / 10 % 3]], min(packed + 2 * at, 200), product)
+    }
+  }
+
+  Log(calls, beds().batches + six_products[1..].flat_map(product => daily(product, 200)))
+}
+
+test "slow products that borrow a quick delay don't add up to a stretch, or hide a real one" {
+  expect hinge_pool(slow_sellers([])).stretches.is_empty()
+  burst = six_products[1..].flat_map(it => calls_after([80], 50, it) + calls_after([95], 51, it))
+  expect hinge_pool(slow_sellers(burst + burst)).found() == ["bad 2026-02-24 2026-02-25"]
+}
+
+// From its first day to its last, a product draws this many calls for each lot that's packed.
+data Steady { first: Few, days: Days, calls: Few, lot: Lot, rush: Few, is_slow: Bool }
+type Few = Int where 1 <= it <= 4
+type Days = Int where 1 <= it <= 60
+type Lot = Int where 1 <= it <= 5000
+type Steadies = List<Steady> where 2 <= it.size <= 4
+
+test "products that each keep a steady rate have no shared stretch" (products: Steadies) {
+  var logs = List<Log>()
+  for number, steady in products {
+    product = six_products[number]
+    for packed in 15 * steady.first..15 * steady.first + steady.days {
+      lots = if 50 <= packed < 60 { 2 * steady.rush } else { 1 }
+      waits = List.filled_by(lots * steady.calls, at => {
+        15 + (packed + at) % 10 + if steady.is_slow { 40 } else { 0 }
+      })
+
+      total = daily(product, Cartons(lots * steady.lot), first: packed)[..1]
+      logs.push(Log(calls_after(waits, packed, product), total))
+    }
+  }
+
+  expect hinge_pool(
+    Log(joined(logs).calls, joined(logs).batches, kept_since: date("2026-01-01"))
+  ).stretches.is_empty()
 }

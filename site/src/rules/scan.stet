@@ -74,9 +74,11 @@ pub fn Tally.rate(self) -> F64 { F64(@complaints) / F64(max(@opened, 1)) }
 pub fn Tally.cautious_rate(self) -> F64 { F64(@complaints + whole / 2) / F64(max(@opened, 1)) }
 
 // The rate, pulled toward an expected one by the weight of half a complaint.
-pub fn Tally.rate_near(self, expected: F64) -> F64 {
-  half = F64(whole / 2)
-  (F64(@complaints) + half) / (F64(@opened) + half / expected)
+pub fn Tally.rate_near(self, expected: F64) -> F64 { @rate_pulled_to(expected, 0.5) }
+
+pub fn Tally.rate_pulled_to(self, expected: F64, complaints: F64) -> F64 {
+  weight = complaints * F64(whole)
+  (F64(@complaints) + weight) / (F64(@opened) + weight / expected)
 }
 
 pub fn Tally.is_worse_than(self, other: Tally) -> Bool {
@@ -101,6 +103,38 @@ pub fn Tally.evidence_against(self, rest: Tally) -> F64 {
   if not @is_worse_than(rest) { return 0.0 }
   shared = total([self, rest]).rate()
   @gain_over(shared) + rest.gain_over(shared)
+}
+
+// One product's days in a run, and the days that they're compared with.
+pub data Contrast { inside: Tally, usual: Tally }
+
+// How much better it explains several products' complaints if all their rates rose by one factor in
+// a run. Each is compared only with itself, so one that has no days on either side says nothing.
+pub fn shared_evidence(contrasts: [Contrast]) -> F64 {
+  // The gain has one peak, and this closes in on the logarithm of the factor that's there.
+  var low = 0.0, high = 30.0
+  for _ in 0..40 {
+    third = (high - low) / 3.0
+    if gain_at(low + third, contrasts) < gain_at(high - third, contrasts) {
+      low += third
+    } else {
+      high -= third
+    }
+  }
+
+  gain_at(low, contrasts)
+}
+
+fn gain_at(log_factor: F64, contrasts: [Contrast]) -> F64 {
+  var gain = 0.0
+  for contrast in contrasts {
+    both = total([contrast.inside, contrast.usual])
+    share_inside = F64(contrast.inside.opened) / F64(max(both.opened, 1))
+    growth = 1.0 + share_inside * (log_factor.exp() - 1.0)
+    gain += F64(contrast.inside.complaints) * log_factor - F64(both.complaints) * growth.ln()
+  }
+
+  gain / F64(whole)
 }
 
 // Finds the runs that stand out. Each that's found lowers the usual rate, which may reveal another.
@@ -239,7 +273,7 @@ data Choice { gain: F64, final_run: Run? }
 
 // Chooses the runs that gain most over the usual rate, when each has to pay `bar_to_suspect`. All
 // are chosen together, so two bursts aren't mistaken for one long run with clean days inside it.
-fn best_runs(days: [Tally], usual: F64) -> List<Run> {
+pub fn best_runs(days: [Tally], usual: F64) -> List<Run> {
   claim are_apart(result)
 
   cost = bar_to_suspect(days.size)

@@ -112,3 +112,14 @@ test "a fault that's clear enough to name is found, however much of the record i
   runs = find_runs(days)
   for at in 0..during { expect runs.any(run => run.has(burst + start.size + at)) }
 }
+
+test "the evidence among several products compares each only with itself" {
+  inside = Tally { complaints: 12 * whole, opened: 500 * whole }
+  usual = Tally { complaints: 30 * whole, opened: 9000 * whole }
+  alone = inside.evidence_against(usual)
+  one = Contrast { inside, usual }
+  expect shared_evidence([one]).is_near(alone, 1e-6)
+  expect shared_evidence([one, one]).is_near(2.0 * alone, 1e-6)
+  expect shared_evidence([one, Contrast { inside, usual: total([]) }]).is_near(alone, 1e-6)
+  expect shared_evidence([Contrast { inside: usual, usual: inside }]) == 0.0
+}

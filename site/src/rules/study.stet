@@ -206,7 +206,7 @@ pub fn tallies(tracing: Tracing, heard: [F64]) -> List<Tally> {
 
 // Ordinary days share one rate. A day in a run has its own, or else the smudged codes would keep
 // propping up a day that was only caught in the run because of them.
-fn rates_of(days: [Tally], runs: [Run]) -> List<F64> {
+pub fn rates_of(days: [Tally], runs: [Run]) -> List<F64> {
   var rates = List.filled(days.size, scan.outside(days, runs).cautious_rate())
   for run in runs {
     run_rate = scan.inside(days, run).rate()
@@ -240,7 +240,7 @@ fn weigh(run: Run, runs: [Run], tracing: Tracing, heard: [F64]) -> Stretch {
   }
 }
 
-fn alarm_on(day: Int, stretches: [Stretch]) -> Alarm {
+pub fn alarm_on(day: Int, stretches: [Stretch]) -> Alarm {
   if stretches.any(stretch => stretch.is_named and stretch.run.has(day)) { return :named }
   if stretches.any(stretch => stretch.widest.has(day)) { :suspected } else { :quiet }
 }

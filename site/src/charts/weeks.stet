@@ -17,7 +17,7 @@ pub fn around_today(study: Study, curve: Curve, period: Period) -> List<Week> {
     if weeks_ago < weeks_each_way { logged[weeks_each_way - 1 - weeks_ago] += 1.0 }
   }
 
-  calls = logged + forecast.by_week(study, curve, period, weeks_each_way)
+  calls = logged + forecast.by_week(forecast.groups_of(study), curve, period, weeks_each_way)
   List.filled_by(calls.size, at => {
     first = axes.days_after(period.last, 7 * (at - weeks_each_way) + 1)
     Week { first, calls: calls[at], is_ahead: at >= weeks_each_way }

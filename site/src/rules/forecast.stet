@@ -34,14 +34,17 @@ pub fn if_supported(study: Study, delay: Delay, period: Period) -> Forecast? {
 }
 
 // Days that share one rate, and the complaints that it rests on.
-data Group { days: List<Day>, complaints: F64 }
+pub data Group { days: List<Day>, complaints: F64, pull: Pull? = none }
 
-fn Group.of(days: [Day]) -> Group {
-  Group { days, complaints: F64(days.sum(day => day.complaints)) / F64(whole) }
+// A rate that's expected from other days, and how many complaints that counts for.
+pub data Pull { rate: F64, complaints: F64 }
+
+pub fn Group.of(days: [Day], pull: Pull? = none) -> Group {
+  Group { days, complaints: F64(days.sum(day => day.complaints)) / F64(whole), pull }
 }
 
 // Each stretch is a group, and the last group has the ordinary days.
-fn groups_of(study: Study) -> List<Group> {
+pub fn groups_of(study: Study) -> List<Group> {
   var groups = study.stretches.map(stretch => Group.of(study.days_in(stretch.run)))
   ordinary = ordinary_days(study, 0, study.days.size)
 
@@ -62,10 +65,14 @@ fn ordinary_days(study: Study, start: Int, end: Int) -> List<Day> {
 
 // Complaints per carton. An early call can suggest a huge rate, but a carton can't lack the same
 // part twice.
-fn Group.rate(self, curve: Curve, period: Period) -> F64 {
+pub fn Group.rate(self, curve: Curve, period: Period) -> F64 {
   var opened = 0.0
   for day in @days {
     opened += F64(day.batch.cartons) * curve.share_during(day.batch.packed, period)
+  }
+
+  if @pull is some(pull) {
+    return min((@complaints + pull.complaints) / (opened + pull.complaints / pull.rate), 1.0)
   }
 
   if @days.is_empty() { 0.0 } else { min(@complaints / opened, 1.0) }
@@ -90,21 +97,66 @@ fn Group.calls_between(self, first_day: Int, last_day: Int, curve: Curve, period
   @rate(curve, period) * opening(@days, first_day, last_day, curve, period)
 }
 
-fn Group.calls_to_come(self, curve: Curve, period: Period) -> F64 {
+pub fn Group.calls_to_come(self, curve: Curve, period: Period) -> F64 {
   @rate(curve, period) * unopened(@days, curve, period)
 }
 
-// Every day from the stretch's first is taken at its rate, and the days before keep their own.
-fn calls_if_going_on(stretch: Stretch, study: Study, curve: Curve, period: Period) -> F64 {
-  since = study.days[stretch.run.first..]
-  rate = Group.of(study.days_in(stretch.run)).rate(curve, period)
-  var calls = rate * unopened(since, curve, period)
-  for group in groups_of(study) {
-    earlier = group.days.filter(day => day.batch.packed < since[0].batch.packed)
+// Every day from `since` is taken at this rate, and the days before keep their group's.
+pub fn calls_if_going_on(
+  since: Date,
+  rate: F64,
+  groups: [Group],
+  curve: Curve,
+  period: Period,
+) -> F64 {
+  var calls = 0.0
+  for group in groups {
+    later = group.days.filter(day => day.batch.packed >= since)
+    earlier = group.days.filter(day => day.batch.packed < since)
+    calls += rate * unopened(later, curve, period)
     calls += group.rate(curve, period) * unopened(earlier, curve, period)
   }
 
   calls
+}
+
+// The same for one of a study's own stretches.
+pub fn calls_if_not_stopped(
+  stretch: Stretch,
+  study: Study,
+  groups: [Group],
+  curve: Curve,
+  period: Period,
+) -> F64 {
+  days = study.days_in(stretch.run)
+  calls_if_going_on(days[0].batch.packed, Group.of(days).rate(curve, period), groups, curve, period)
+}
+
+// The calls to come, before they're rounded. `variance` is from chance and from doubt about the
+// rates.
+pub data Estimate { mean: F64, from_stretches: F64, variance: F64, delay_deviation: F64 }
+
+// The last group has the ordinary days.
+pub fn Estimate.of(groups: [Group], delay: Delay, period: Period) -> Estimate {
+  var mean = 0.0, from_stretches = 0.0, rate_variance = 0.0, delay_deviation = 0.0
+  for at, group in groups {
+    to_come = group.calls_to_come(delay.usual, period)
+    mean += to_come
+    if at < groups.size - 1 { from_stretches += to_come }
+    rate_variance += to_come.powi(2) / max(group.complaints, 0.5)
+
+    // The quick and the slow curves are about two deviations either side of the usual one.
+    gap = group.calls_to_come(delay.slow, period) - group.calls_to_come(delay.quick, period)
+    delay_deviation += gap / 4.0
+  }
+
+  Estimate { mean, from_stretches, variance: mean + rate_variance, delay_deviation }
+}
+
+// The bottom and the top of the range, which hold `likely` and stay within the cartons packed.
+pub fn range_around(likely: Int, mean: F64, variance: F64, cartons: Int) -> (Int, Int) {
+  low = rounded(quantile(mean, variance, -range_deviations), 0, likely)
+  (low, rounded(quantile(mean, variance, range_deviations), likely, cartons))
 }
 
 pub fn spares(study: Study, delay: Delay, period: Period) -> Forecast {
@@ -115,49 +167,44 @@ pub fn spares(study: Study, delay: Delay, period: Period) -> Forecast {
   claim (result.if_not_stopped is not none) == study.stretches.any(it => study.may_be_going_on(it))
   claim if result.if_not_stopped is some(figure) { figure <= result.high }
 
-  var mean = 0.0, from_stretches = 0.0, rate_variance = 0.0, delay_deviation = 0.0
-  for at, group in groups_of(study) {
-    to_come = group.calls_to_come(delay.usual, period)
-    mean += to_come
-    if at < study.stretches.size { from_stretches += to_come }
-    rate_variance += to_come.powi(2) / max(group.complaints, 0.5)
-
-    // The quick and the slow curves are about two deviations either side of the usual one.
-    gap = group.calls_to_come(delay.slow, period) - group.calls_to_come(delay.quick, period)
-    delay_deviation += gap / 4.0
-  }
+  groups = groups_of(study)
+  estimate = Estimate.of(groups, delay, period)
 
   // Chance, the rates, the delay and the stretches' ends each add their own doubt.
   variance =
-    mean + rate_variance + delay_deviation.powi(2) + ends_variance(study, delay.usual, period)
+    estimate.variance + estimate.delay_deviation.powi(2) + ends_variance(study, delay.usual, period)
   cartons = study.days.sum(day => day.batch.cartons)
-  likely = rounded(mean, 0, cartons)
-  high = rounded(quantile(mean, variance, range_deviations), likely, cartons)
+  likely = rounded(estimate.mean, 0, cartons)
+  (low, high) = range_around(likely, estimate.mean, variance, cartons)
   if_not_stopped = study.latest_going_on().map(stretch => {
-    rounded(calls_if_going_on(stretch, study, delay.usual, period), 0, cartons)
+    rounded(calls_if_not_stopped(stretch, study, groups, delay.usual, period), 0, cartons)
   })
 
   Forecast {
     likely,
-    low: rounded(quantile(mean, variance, -range_deviations), 0, likely),
+    low,
     high: max(high, if_not_stopped else 0),
-    from_stretches: rounded(from_stretches, 0, likely),
+    from_stretches: rounded(estimate.from_stretches, 0, likely),
     if_not_stopped,
   }
 }
 
-// A stretch that runs on into unopened cartons would bring many more calls. Its widest ends are
-// about two deviations out.
 fn ends_variance(study: Study, curve: Curve, period: Period) -> F64 {
   var variance = 0.0
   for stretch in study.stretches {
-    found = Group.of(study.days_in(stretch.run)).calls_to_come(curve, period)
-    fringe = ordinary_days(study, stretch.widest.first, stretch.widest.last + 1)
-    widest = Group.of(study.days_in(stretch.run) + fringe).calls_to_come(curve, period)
-    variance += ((widest - found) / 2.0).powi(2)
+    variance += ends_deviation(stretch, study, curve, period).powi(2)
   }
 
   variance
+}
+
+// A stretch that runs on into unopened cartons would bring many more calls. Its widest ends are
+// about two deviations out.
+pub fn ends_deviation(stretch: Stretch, study: Study, curve: Curve, period: Period) -> F64 {
+  found = Group.of(study.days_in(stretch.run)).calls_to_come(curve, period)
+  fringe = ordinary_days(study, stretch.widest.first, stretch.widest.last + 1)
+  widest = Group.of(study.days_in(stretch.run) + fringe).calls_to_come(curve, period)
+  (widest - found) / 2.0
 }
 
 // Wilson and Hilferty's formula for a gamma distribution, which leans upward as counts do.
@@ -167,14 +214,14 @@ fn quantile(mean: F64, variance: F64, deviations: F64) -> F64 {
   mean * (1.0 - skew + deviations * skew.sqrt()).powi(3)
 }
 
-fn rounded(expected: F64, least: Int, most: Int) -> Int {
+pub fn rounded(expected: F64, least: Int, most: Int) -> Int {
   expected.round().to_int_clamped(least, most)
 }
 
 // The calls that are expected in each of the coming weeks.
-pub fn by_week(study: Study, curve: Curve, period: Period, weeks: Size) -> List<F64> {
+pub fn by_week(groups: [Group], curve: Curve, period: Period, weeks: Size) -> List<F64> {
   var expected = List.filled(weeks, 0.0)
-  for group in groups_of(study) {
+  for group in groups {
     for week in 0..weeks {
       expected[week] += group.calls_between(7 * week + 1, 7 * week + 7, curve, period)
     }

@@ -45,7 +45,7 @@ test "doubt about the delay widens the range" {
 }
 
 test "the weeks add up to the whole forecast" {
-  weeks = by_week(half_heard(), known_delay().usual, period, 100)
+  weeks = by_week(groups_of(half_heard()), known_delay().usual, period, 100)
   var total = 0.0
   for expected in weeks { total += expected }
   expect total.is_near(51.0, 0.1)
@@ -148,4 +148,13 @@ test "the doubt about one stretch's ends doesn't grow with the spares that anoth
   severe_calls: Severe,
 ) {
   expect doubt_about_ends(severe_calls).is_near(doubt_about_ends(50), 1e-6)
+}
+
+test "a group's rate is pulled toward the one expected, the more so the less has been heard" {
+  (curve, pull) = (known_delay().usual, Pull { rate: 0.01, complaints: 3.0 })
+  expect Group.of([], pull: pull).rate(curve, period).is_near(0.01, 1e-9)
+
+  // The bad batch has 50 complaints from 496 opened cartons, and the pull adds 3 from 300.
+  bad = half_heard().days[1..]
+  expect Group.of(bad, pull: pull).rate(curve, period).is_near(53.0 / 796.0, 1e-4)
 }

@@ -71,6 +71,11 @@ pub fn Line.part_of(self, run: Run) -> Run? {
   if first < end { Run { first, last: end - 1 } } else { none }
 }
 
+// Whether a run of the product's own days has any in common with a run of the shared ones.
+pub fn Line.meets(self, own: Run, run: Run) -> Bool {
+  @part_of(run) is some(part) and part.first <= own.last and own.first <= part.last
+}
+
 fn Line.parts_of(self, runs: [Run]) -> List<Run> { runs.filter_map(run => @part_of(run)) }
 
 fn Line.total_in(self, run: Run, tallies: [Tally]) -> Tally {

@@ -148,6 +148,15 @@ pub fn Pool.expected_of(self, line: Line, run: Run) -> F64 {
   line.usual_rate(@runs()) * F64(line.inside(run).opened) / F64(whole)
 }
 
+// The calls can't show that a stretch has stopped if it could reach the last packing day.
+pub fn Pool.may_be_going_on(self, stretch: Stretch) -> Bool { stretch.widest.last == @days.size - 1 }
+
+pub fn Pool.latest_going_on(self) -> Stretch? {
+  claim (result is none) == not @stretches.any(stretch => @may_be_going_on(stretch))
+
+  @stretches.filter(stretch => @may_be_going_on(stretch)).max_by(stretch => stretch.run.first)
+}
+
 pub fn Pool.call_count(self) -> Int { @lines.sum(line => line.tracing.traces.size) }
 
 pub fn Pool.untraced_count(self) -> Int { @lines.sum(line => line.own.study.untraced_count()) }

@@ -1,0 +1,186 @@
+// How many spares will still be asked for, over all of a part's products.
+import ./delay { Period }
+import ./forecast { Estimate, Forecast, Group, Pull, rounded }
+import ./line { Line, pooled_days, pull_of_the_bin }
+import ./pool { Pool }
+import ./scan { Run, Tally }
+import ./study { Day, Stretch }
+
+// A product that has no forecast of its own is left out.
+pub fn spares(pool: Pool, period: Period) -> Forecast? {
+  claim (result is none) == pool.lines.all(line => line.own.spares is none)
+  claim if result is some(total) and pool.stretches.is_empty() {
+    total.likely == pool.lines.sum(line => line.own.spares?.likely else 0)
+  }
+
+  // Wherever a shared stretch or a product's may be going on, the range reaches a figure for that.
+  claim if result is some(total) {
+    (total.if_not_stopped is not none)
+        == (pool.stretches.any(stretch => stretch.widest.last == pool.days.size - 1)
+          or pool.lines.any(line => line.own.spares?.if_not_stopped is not none))
+      and (total.if_not_stopped else 0) <= total.high
+  }
+
+  if pool.lines.all(line => line.own.spares is none) { return none }
+  sum = Sum.over(pool, period)
+  cartons = pool.days.sum(day => day.cartons)
+  (likely, if_going_on) = if pool.stretches.is_empty() {
+    (pool.lines.sum(own_figure), pool.lines.sum(own_figure_if_going_on))
+  } else {
+    (rounded(sum.mean, 0, cartons), rounded(sum.if_going_on, 0, cartons))
+  }
+
+  (low, high) = forecast.range_around(likely, sum.mean, sum.variance, max(cartons, likely))
+  is_going_on = pool.latest_going_on() is not none or pool.lines.any(has_figure_if_going_on)
+  Forecast {
+    likely,
+    low,
+    high: if is_going_on { max(high, if_going_on) } else { high },
+    from_stretches: rounded(sum.from_stretches, 0, likely),
+    if_not_stopped: if is_going_on { if_going_on } else { none },
+  }
+}
+
+fn own_figure(line: Line) -> Int { line.own.spares?.likely else 0 }
+
+fn own_figure_if_going_on(line: Line) -> Int {
+  line.own.spares?.if_not_stopped else own_figure(line)
+}
+
+fn has_figure_if_going_on(line: Line) -> Bool { line.own.spares?.if_not_stopped is not none }
+
+// The products' estimates, added up.
+data Sum { mean: F64 = 0.0, from_stretches: F64 = 0.0, variance: F64 = 0.0, if_going_on: F64 = 0.0 }
+
+fn Sum.over(pool: Pool, period: Period) -> Sum {
+  var sum = Sum {}, borrowed_deviation = 0.0
+  for line in pool.lines {
+    if line.own.spares is none { continue }
+    groups = groups_of(line, pool)
+    estimate = Estimate.of(groups, line.own.delay, period)
+    sum.mean += estimate.mean
+    sum.from_stretches += estimate.from_stretches
+    sum.variance += estimate.variance + own_ends_variance(line, pool, period)
+    sum.if_going_on += max(estimate.mean, calls_if_going_on(line, groups, pool, period))
+
+    // The products that borrow a delay all have the same one, so they're all wrong together.
+    if line.own.delay.is_trusted() {
+      sum.variance += estimate.delay_deviation.powi(2)
+    } else {
+      borrowed_deviation += estimate.delay_deviation
+    }
+  }
+
+  sum.variance += borrowed_deviation.powi(2)
+  for stretch in pool.stretches {
+    sum.variance += ends_deviation(stretch, pool, period).powi(2)
+  }
+
+  sum
+}
+
+// Each shared stretch is a group, and then what's left of each of the product's own. The last group
+// has the ordinary days.
+fn groups_of(line: Line, pool: Pool) -> List<Group> {
+  runs = pool.runs()
+  if runs.all(run => line.part_of(run) is none) { return forecast.groups_of(line.own.study) }
+
+  var groups = pool.stretches.map(it => group_in(it.run, [], it.tally.rate(), line, pool))
+  own = line.own.study.stretches.map(stretch => stretch.run)
+  for run in own {
+    groups.push(Group.of(days_of(line, (at, place) => run.has(at) and not is_in(runs, place))))
+  }
+
+  ordinary = days_of(line, (at, place) => not is_in(own, at) and not is_in(runs, place))
+  groups.push(Group.of(ordinary, pull: Pull { rate: line.usual_rate(runs), complaints: 0.5 }))
+  groups
+}
+
+// A product's days in a run, apart from those in `others`. A slow product may have had no call from
+// them yet, so it's expected to be `factor` times as bad as usual, as the products are together.
+// One that has a stretch of its own there speaks for itself, since its line may be far worse.
+fn group_in(run: Run, others: [Run], factor: F64, line: Line, pool: Pool) -> Group {
+  days = days_of(line, (_, place) => run.has(place) and not is_in(others, place))
+  if line.own.study.stretches.any(own => line.meets(own.run, run)) { return Group.of(days) }
+  pull = Pull { rate: factor * line.usual_rate(pool.runs()), complaints: pull_of_the_bin }
+  Group.of(days, pull: pull)
+}
+
+fn is_in(runs: [Run], day: Int) -> Bool { runs.any(run => run.has(day)) }
+
+// `is_wanted` is given a day's position among the product's own days, and among the shared ones.
+fn days_of(line: Line, is_wanted: fn(Int, Int) -> Bool) -> List<Day> {
+  var days = List<Day>()
+  for at, day in line.own.study.days {
+    if is_wanted(at, line.places[at]) {
+      days.push(Day { ..day, complaints: line.tallies[at].complaints })
+    }
+  }
+
+  days
+}
+
+// The more that a product would need, if either its own stretch or a shared one hasn't stopped.
+fn calls_if_going_on(line: Line, groups: [Group], pool: Pool, period: Period) -> F64 {
+  (study, curve) = (line.own.study, line.own.delay.usual)
+  own = study.latest_going_on().map(stretch => {
+    forecast.calls_if_not_stopped(stretch, study, groups, curve, period)
+  })
+
+  stretch = pool.latest_going_on() else return (own else 0.0)
+  rate = group_in(stretch.run, [], stretch.tally.rate(), line, pool).rate(curve, period)
+  since = pool.days[stretch.run.first].packed
+  max(own else 0.0, forecast.calls_if_going_on(since, rate, groups, curve, period))
+}
+
+// Where a product's stretch is also a shared one, the doubt about its ends is only counted once.
+fn own_ends_variance(line: Line, pool: Pool, period: Period) -> F64 {
+  var variance = 0.0
+  for stretch in line.own.study.stretches {
+    if pool.stretches.any(it => line.meets(stretch.run, it.run)) { continue }
+    variance += forecast.ends_deviation(stretch, line.own.study, line.own.delay.usual, period)
+      .powi(2)
+  }
+
+  variance
+}
+
+// As for one product's stretch, but its ends move for all the products together.
+fn ends_deviation(stretch: Stretch, pool: Pool, period: Period) -> F64 {
+  others = pool.runs().filter(run => run != stretch.run)
+  pooled = pooled_days(pool.lines, pool.runs(), pool.days.size)
+  var wide = List<Tally>()
+  for place in stretch.widest.first..=stretch.widest.last {
+    if not is_in(others, place) { wide.push(pooled[place]) }
+  }
+
+  factor = scan.total(wide).rate()
+  var gap = 0.0
+  for line in pool.lines {
+    if line.own.spares is none { continue }
+    found = group_in(stretch.run, [], stretch.tally.rate(), line, pool)
+    widest = group_in(stretch.widest, others, factor, line, pool)
+    curve = line.own.delay.usual
+    gap += widest.calls_to_come(curve, period) - found.calls_to_come(curve, period)
+  }
+
+  gap / 2.0
+}
+
+// The calls that are expected in each of the coming weeks.
+pub fn by_week(pool: Pool, period: Period, weeks: Size) -> List<F64> {
+  var expected = List.filled(weeks, 0.0)
+  for line in pool.lines {
+    if line.own.spares is none { continue }
+    for week, calls in forecast.by_week(
+      groups_of(line, pool),
+      line.own.delay.usual,
+      period,
+      weeks,
+    ) {
+      expected[week] += calls
+    }
+  }
+
+  expected
+}

@@ -1,0 +1,94 @@
+import time { Date }
+import ./helpers { date }
+import ./log { Log }
+import ./pool { hinge_pool }
+import ./worked_logs {
+  beds, beds_and_desks, beds_and_sofas, calls_after, daily, joined, july_24, run_of_desks, shelves,
+}
+
+fn total_for(log: Log, today: Date = july_24) -> Forecast {
+  spares(hinge_pool(log, today: today), log.period(today)) else panic("the log is months old")
+}
+
+fn still_to_come(log: Log) -> Int { log.calls.count(call => call.received > july_24) }
+
+test "with no shared stretch, the figure is the sum of the products' figures" {
+  expect [run_of_desks(), beds_and_desks(), beds_and_sofas()].map(it => total_for(it).likely)
+    == [30, 156, 134]
+
+  // The products' own ranges are 118 to 149 and 15 to 32, and their margins add up as squares.
+  total = total_for(beds_and_desks())
+  expect (total.low, total.high, total.if_not_stopped) == (139, 174, none)
+}
+
+test "a product with no forecast of its own is left out, and if all are, there's no figure" {
+  lamps = Log(calls_after([6], 193, "Lamp"), daily("Lamp", 200, first: 193))
+  log = joined([shelves(0, -1), lamps])
+  own = hinge_pool(log).lines.map(line => line.own.spares)
+  expect own[0] is none and own[1] == total_for(log)
+
+  first_week = date("2026-01-19")
+  expect spares(hinge_pool(log, today: first_week), log.period(first_week)) is none
+}
+
+// Each of these days draws so many more calls about a product, after each of the waits.
+fn fault(product: Str, first: Int, last: Int, waits: [Int], times: Int) -> Log {
+  days = List.filled_by((last - first + 1) * times, at => first + at / times)
+  Log(days.flat_map(packed => calls_after(waits, packed, product)), [])
+}
+
+const bed_waits = [8, 9, 10, 11, 12, 12, 13, 14, 16, 18]
+
+// Beds and desks are both 13 times as bad as usual, but no desk from then has been opened.
+fn short_bin_for(first: Int, last: Int) -> Log {
+  desks = fault("Desk", first, last, [75, 90, 105], 1)
+  joined([beds_and_desks(), fault("Bed", first, last, bed_waits, 12), desks])
+}
+
+test "a shared stretch is allowed for in a slow product that has had no call from it yet" {
+  log = short_bin_for(160, 169)
+  expect hinge_pool(log).lines.map(own_figure) == [146, 23]
+
+  // The desks' 10 days will bring 30 more calls. Their silence so far takes a tenth off that.
+  total = total_for(log)
+  expect total.likely == 146 + 23 + 27 and total.if_not_stopped is none
+}
+
+test "one line's fault is neither passed on to a sound product, nor watered down by it" {
+  log = joined([beds(), shelves(0, -1), fault("Shelf", 178, 184, [12, 16, 19, 22, 25, 28], 6)])
+  pool = hinge_pool(log)
+  expect pool.stretches.size == 1
+  expect (total_for(log).likely - pool.lines.sum(own_figure)).abs() <= 10
+}
+
+test "a product's own stretch still counts beside a shared one" {
+  recent = fault("Shelf", 180, 180, [12, 16, 19, 22, 25, 28, 32, 37, 44, 55], 3)
+  log = joined([beds(), shelves(100, 106), recent])
+  pool = hinge_pool(log)
+  expect pool.stretches.size == 1 and pool.lines[1].own.study.stretches.size == 2
+  expect (total_for(log).likely - pool.lines.sum(own_figure)).abs() <= 1
+}
+
+test "if a shared stretch may be going on, the range reaches what every product would need" {
+  desks = Log(beds_and_desks().calls.filter(it => it.product == "Desk"), daily("Desk", 200))
+  log = joined([shelves(175, 200), desks, fault("Desk", 175, 200, [75, 90], 1)])
+  total = total_for(log)
+  figure = total.if_not_stopped else panic("the stretch hasn't stopped")
+  expect figure <= total.high and (figure - still_to_come(log)).abs() * 10 <= figure
+  expect figure - hinge_pool(log).lines.sum(own_figure_if_going_on) >= 40
+}
+
+test "if only a product's stretch may be going on, its figure is added to the others'" {
+  log = joined([beds(), shelves(175, 200)])
+  pool = hinge_pool(log)
+  own = pool.lines[1].own.spares?.if_not_stopped else panic("the stretch hasn't stopped")
+  expect pool.stretches.is_empty()
+  expect total_for(log).if_not_stopped == 133 + own and total_for(log).high >= 133 + own
+}
+
+test "the weeks add up to the whole forecast" {
+  log = short_bin_for(160, 169)
+  var total = 0.0
+  for calls in by_week(hinge_pool(log), log.period(july_24), 200) { total += calls }
+  expect total.is_near(F64(total_for(log).likely), 0.5)
+}

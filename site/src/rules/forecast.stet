@@ -34,13 +34,18 @@ pub fn if_supported(study: Study, delay: Delay, period: Period) -> Forecast? {
 }
 
 // Days that share one rate, and the complaints that it rests on.
-pub data Group { days: List<Day>, complaints: F64, pull: Pull? = none }
+pub data Group { days: List<Day>, complaints: F64 }
 
-// A rate that's expected from other days, and how many complaints that counts for.
-pub data Pull { rate: F64, complaints: F64 }
+pub fn Group.of(days: [Day]) -> Group {
+  Group { days, complaints: F64(days.sum(day => day.complaints)) / F64(whole) }
+}
 
-pub fn Group.of(days: [Day], pull: Pull? = none) -> Group {
-  Group { days, complaints: F64(days.sum(day => day.complaints)) / F64(whole), pull }
+// The same, with its rate pulled toward an expected one by the weight of so many complaints.
+pub fn Group.pulled_to(take self, expected: F64, weight: F64) -> Group {
+  var opened = 0.0
+  for day in @days { opened += F64(day.batch.cartons) * day.heard }
+  rate = (@complaints + weight) / (opened + weight / expected)
+  Group { ..self, complaints: rate * opened }
 }
 
 // Each stretch is a group, and the last group has the ordinary days.
@@ -69,10 +74,6 @@ pub fn Group.rate(self, curve: Curve, period: Period) -> F64 {
   var opened = 0.0
   for day in @days {
     opened += F64(day.batch.cartons) * curve.share_during(day.batch.packed, period)
-  }
-
-  if @pull is some(pull) {
-    return min((@complaints + pull.complaints) / (opened + pull.complaints / pull.rate), 1.0)
   }
 
   if @days.is_empty() { 0.0 } else { min(@complaints / opened, 1.0) }

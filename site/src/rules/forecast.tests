@@ -151,10 +151,10 @@ test "the doubt about one stretch's ends doesn't grow with the spares that anoth
 }
 
 test "a group's rate is pulled toward the one expected, the more so the less has been heard" {
-  (curve, pull) = (known_delay().usual, Pull { rate: 0.01, complaints: 3.0 })
-  expect Group.of([], pull: pull).rate(curve, period).is_near(0.01, 1e-9)
+  rates = half_heard().days.map(day => {
+    Group.of([day]).pulled_to(0.01, 3.0).rate(known_delay().usual, period)
+  })
 
-  // The bad batch has 50 complaints from 496 opened cartons, and the pull adds 3 from 300.
-  bad = half_heard().days[1..]
-  expect Group.of(bad, pull: pull).rate(curve, period).is_near(53.0 / 796.0, 1e-4)
+  // The batches have 40 complaints from 39,800 opened and 50 from 496. The pull adds 3 from 300.
+  expect rates[0].is_near(43.0 / 40_100.0, 1e-5) and rates[1].is_near(53.0 / 796.0, 1e-4)
 }

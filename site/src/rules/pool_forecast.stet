@@ -1,6 +1,6 @@
 // How many spares will still be asked for, over all of a part's products.
 import ./delay { Period }
-import ./forecast { Estimate, Forecast, Group, Pull, rounded }
+import ./forecast { Estimate, Forecast, Group, rounded }
 import ./line { Line, pooled_days, pull_of_the_bin }
 import ./pool { Pool }
 import ./scan { Run, Tally }
@@ -92,7 +92,7 @@ fn groups_of(line: Line, pool: Pool) -> List<Group> {
   }
 
   ordinary = days_of(line, (at, place) => not is_in(own, at) and not is_in(runs, place))
-  groups.push(Group.of(ordinary, pull: Pull { rate: line.usual_rate(runs), complaints: 0.5 }))
+  groups.push(Group.of(ordinary).pulled_to(line.usual_rate(runs), 0.5))
   groups
 }
 
@@ -102,8 +102,7 @@ fn groups_of(line: Line, pool: Pool) -> List<Group> {
 fn group_in(run: Run, others: [Run], factor: F64, line: Line, pool: Pool) -> Group {
   days = days_of(line, (_, place) => run.has(place) and not is_in(others, place))
   if line.own.study.stretches.any(own => line.meets(own.run, run)) { return Group.of(days) }
-  pull = Pull { rate: factor * line.usual_rate(pool.runs()), complaints: pull_of_the_bin }
-  Group.of(days, pull: pull)
+  Group.of(days).pulled_to(factor * line.usual_rate(pool.runs()), pull_of_the_bin)
 }
 
 fn is_in(runs: [Run], day: Int) -> Bool { runs.any(run => run.has(day)) }
@@ -128,7 +127,13 @@ fn calls_if_going_on(line: Line, groups: [Group], pool: Pool, period: Period) ->
   })
 
   stretch = pool.latest_going_on() else return (own else 0.0)
-  rate = group_in(stretch.run, [], stretch.tally.rate(), line, pool).rate(curve, period)
+  factor = stretch.tally.rate()
+  rate = if line.part_of(stretch.run) is none {
+    min(factor * line.usual_rate(pool.runs()), 1.0)
+  } else {
+    group_in(stretch.run, [], factor, line, pool).rate(curve, period)
+  }
+
   since = pool.days[stretch.run.first].packed
   max(own else 0.0, forecast.calls_if_going_on(since, rate, groups, curve, period))
 }

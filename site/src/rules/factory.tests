@@ -1,8 +1,11 @@
 // These tests run many made-up factories, and count how often the page is right about them.
 import ./forecast { Forecast }
 import ./helpers { day }
+import ./pool { hinge_pool }
+import ./pool_forecast
 import ./report { Report, Subject }
 import ./verdict { Verdict }
+import ./worked_logs { july_24, six_products }
 
 const today = day(160)
 const trials = 100
@@ -212,4 +215,71 @@ test "however new a product is, its forecast is seldom far more than will be req
   if age == 30 {
     expect results.count(((spares, _)) => spares is not none) >= 95
   }
+}
+
+// The rest are about one part across all its products. Their days count from January 5.
+fn spell(first: Int, last: Int, times: F64) -> Spell {
+  Spell { first: day(4 + first), last: day(4 + last), times }
+}
+
+fn hinged(name: Str, cartons_a_day: Int, missing_per_thousand: F64, faults: [Spell]) -> Product {
+  hinge = Part { name: "Hinge", missing_per_thousand, spells: faults }
+  Product { name, cartons_a_day, parts: [hinge] }
+}
+
+fn six_small(faults: [Spell]) -> List<Product> {
+  six_products.map(it => hinged(it, 60, 3.0, faults))
+}
+
+// `named` has the dates of each likely bad shared stretch, and `suspected` counts the others.
+data PoolOutcome { named: List<(Date, Date)>, suspected: Int, is_in_range: Bool }
+
+fn pool_outcomes(products: [Product], last: Date = july_24) -> List<PoolOutcome> {
+  List.filled_by(trials, seed => {
+    whole_log = run(products, day(4), last, seed)
+    pool = hinge_pool(whole_log, today: last)
+    spares = pool_forecast.spares(pool, whole_log.period(last)) else panic("the log is months old")
+    to_come = whole_log.calls.count(call => call.part == "Hinge" and call.received > last)
+    PoolOutcome {
+      named: pool.stretches.filter(it => it.is_named).map(it => pool.dates_of(it.run)),
+      suspected: pool.stretches.count(it => not it.is_named),
+      is_in_range: spares.low <= to_come <= spares.high,
+    }
+  })
+}
+
+fn PoolOutcome.has_found(self, fault: Spell) -> Bool {
+  @named.any(((first, last)) => first <= fault.last and fault.first <= last)
+}
+
+test "a short bin is found among six small products, and the range for its spares holds" {
+  set_time_limit(120s)
+  fault = each(spell(98, 102, 6.0), spell(175, 179, 10.0), spell(0, 4, 10.0), spell(30, 170, 4.0))
+  results = pool_outcomes(six_small([fault]))
+  expect results.count(it => it.has_found(fault)) >= 85
+  expect 65 <= results.count(it => it.is_in_range) <= 92
+}
+
+test "six sound products are seldom accused together" {
+  set_time_limit(120s)
+  results = pool_outcomes(six_small([]))
+  expect results.count(it => not it.named.is_empty()) <= 1
+  expect results.count(it => it.suspected > 0) <= 5
+  expect 65 <= results.count(it => it.is_in_range) <= 92
+}
+
+test "a rush of a product that always draws more calls is seldom called likely bad" {
+  set_time_limit(120s)
+  desk = Product { ..hinged("Desk", 30, 20.0, []), spells: [spell(98, 116, 400.0 / 30.0)] }
+  results = pool_outcomes([hinged("Bed", 400, 2.0, []), desk])
+  expect results.count(it => not it.named.is_empty()) <= 2
+}
+
+test "six slow products that borrow a quick delay are seldom accused of their older days" {
+  set_time_limit(120s)
+  dowel = Part { name: "Dowel", missing_per_thousand: 5.0 }
+  quick = Product { name: "Stool", cartons_a_day: 400, parts: [dowel], routes: [online] }
+  slow = six_small([]).map(it => Product { ..it, routes: [through_shops] })
+  results = pool_outcomes(slow + [quick], last: each(day(130), july_24))
+  expect results.count(it => not it.named.is_empty()) <= 3
 }

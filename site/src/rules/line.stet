@@ -43,13 +43,13 @@ pub fn Line.new(take own: Finding, dates: [Date], today: Date) -> Line {
 
 // A product's own stretches say nothing of what's usual. Under a borrowed delay its recent days may
 // only look good because they're unopened, and several such products would add up to a stretch. So
-// there the days that are younger than half of its own waits are left out too.
+// there a day is left out too, until it's the age by which three in four of its own calls had come.
 fn unfit_to_compare(own: Finding, today: Date) -> List<Run> {
   var runs = own.study.stretches.map(stretch => stretch.run)
   if own.delay.is_trusted() { return runs }
-  typical = days_until_called(own.delay.own_waits, 50)
+  mostly_in = days_until_called(own.delay.own_waits, 75)
   days = own.study.days
-  if days.find_where(day => days_between(day.batch.packed, today) < typical) is some(first) {
+  if days.find_where(day => days_between(day.batch.packed, today) < mostly_in) is some(first) {
     runs.push(Run { first, last: days.size - 1 })
   }
 

@@ -149,7 +149,9 @@ pub fn Pool.expected_of(self, line: Line, run: Run) -> F64 {
 }
 
 // The calls can't show that a stretch has stopped if it could reach the last packing day.
-pub fn Pool.may_be_going_on(self, stretch: Stretch) -> Bool { stretch.widest.last == @days.size - 1 }
+pub fn Pool.may_be_going_on(self, stretch: Stretch) -> Bool {
+  stretch.widest.last == @days.size - 1
+}
 
 pub fn Pool.latest_going_on(self) -> Stretch? {
   claim (result is none) == not @stretches.any(stretch => @may_be_going_on(stretch))

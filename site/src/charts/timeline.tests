@@ -10,31 +10,33 @@ fn example() -> Study {
   Study(calls, batches, known_delay(), Period { first: day(0), last: day(99) })
 }
 
+fn plot() -> Plot { Plot.of(example(), known_delay().usual, day(99)) }
+
 test "a column shows complaints per carton, and where a bad day's will end up" {
-  shown = columns(example(), known_delay().usual, day(99), calendar)
+  shown = plot().columns
   expect shown.map(it => (it.rate * 1000.0).to_fixed(2)) == ["0.25", "0.25", "100.00"]
   expect shown.map(it => (it.final_rate * 1000.0).to_fixed(0)) == ["0", "0", "202"]
 }
 
 test "a smudged call has a thread to each day, and calls that agree share one" {
-  found = all_threads(example()).map(it => (it.called, it.batch, (it.pieces + 5000) / 10_000))
+  found = plot().threads.map(it => (it.called, it.batch, (it.pieces + 5000) / 10_000))
   expect found == [(day(99), 2, 1000), (day(18), 0, 75), (day(18), 1, 25)]
 }
 
 test "each call has a dot, in a pile for its day" {
-  found = dots(example(), calendar)
+  found = plot().dots
   expect found.size == 11 and not found[0].is_certain
   expect found[10] == Dot { called: day(99), level: 9, is_certain: true, verdict: :bad }
 }
 
 test "the pointer picks the nearest packing day" {
-  shown = columns(example(), known_delay().usual, day(99), calendar)
+  shown = plot().columns
   expect [0.0, 39.0, 42.0].map(across => nearest(shown, calendar, across)) == [0, 1, 2]
 }
 
 test "a close-up holds the stretch, and doesn't run past today" {
-  expect close_calendar(example(), day(99)) == Calendar { first: day(30), last: day(99) }
-  expect close_calendar(example(), day(300)) == Calendar { first: day(69), last: day(138) }
+  expect Calendars.of(example(), day(99)).close == Calendar { first: day(30), last: day(99) }
+  expect Calendars.of(example(), day(300)).close == Calendar { first: day(69), last: day(138) }
 }
 
 test "days in a row with one verdict make one span" {

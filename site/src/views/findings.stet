@@ -1,5 +1,5 @@
 // The first tab: the parts down the side, and the case for the one that's chosen.
-import ../charts/timeline
+import ../charts/timeline { Calendars, Plot }
 import ../logbook
 import ../rules/report { Finding, Report, Subject }
 import ../screens
@@ -56,13 +56,17 @@ view Case(subject: Subject, report: Report) {
 
   <article>
     <Summary finding={@finding} report={report}/>
-    <TimelineChart finding={@finding} report={report} latest={@latest} today={logbook.today}/>
+    <TimelineChart
+      plot={Plot.of(@finding.study, @finding.delay.usual, report.period.last)}
+      calendars={Calendars.of(@latest, logbook.today)}
+      last_day={report.period.last}
+    />
     <Outlook finding={@finding} report={report}/>
   </article>
 }
 
 view PartButton(finding: Finding) {
-  live calendar = timeline.whole_calendar(finding.study, logbook.today)
+  live calendar = Calendars.of(finding.study, logbook.today).all
   live verdict = finding.study.verdict()
 
   <li>
@@ -80,7 +84,7 @@ view PartButton(finding: Finding) {
       <small class="standing">
         if @verdict == :clean { "Nothing so far" } else { {@verdict.label} }
       </small>
-      <VerdictStrip study={finding.study} calendar={@calendar}/>
+      <VerdictStrip spans={timeline.spans(finding.study)} calendar={@calendar}/>
     </button>
   </li>
 }

@@ -1,8 +1,7 @@
 // The timeline's lanes, from top to bottom. Each drawing is 100 by 100, and is stretched to fit.
 import locale
 import ../charts/axes { Calendar }
-import ../charts/timeline { Column, Thread }
-import ../rules/study { Study }
+import ../charts/timeline { Column, Plot, Span, Thread }
 import ../rules/trace { whole }
 import ./wording { decimal }
 
@@ -12,7 +11,7 @@ view Lane(children: view(), ...svg) {
 
 view Bar(column: Column, calendar: Calendar, height: F64, ...rect) {
   <rect
-    x={calendar.left_of(column.day.batch.packed) + calendar.day_width() * 0.1}
+    x={calendar.left_of(column.packed) + calendar.day_width() * 0.1}
     y={100.0 - height}
     width={calendar.day_width() * 0.8}
     height={height}
@@ -21,7 +20,7 @@ view Bar(column: Column, calendar: Calendar, height: F64, ...rect) {
 }
 
 pub view CartonLane(columns: [Column], calendar: Calendar) {
-  live most = columns.map(column => column.day.batch.cartons).max() else 0
+  live most = columns.map(column => column.cartons).max() else 0
 
   <p class="caption">
     "Cartons packed each day"
@@ -32,7 +31,7 @@ pub view CartonLane(columns: [Column], calendar: Calendar) {
       <Bar
         column={column}
         calendar={calendar}
-        height={100.0 * F64(column.day.batch.cartons) / F64(@most)}
+        height={100.0 * F64(column.cartons) / F64(@most)}
       />
     }
   </Lane>
@@ -54,7 +53,7 @@ pub view RateLane(columns: [Column], calendar: Calendar) {
     <div class="gridline half"><span>{decimal(@top / 2.0)}</span></div>
     <Lane class="rates">
       for column in columns {
-        <g class="verdict-{column.day.verdict.name}">
+        <g class="verdict-{column.verdict.name}">
           if column.final_rate > column.rate {
             <Bar
               class="expected"
@@ -79,7 +78,7 @@ pub view VerdictLane(columns: [Column], calendar: Calendar) {
   <Lane class="verdicts">
     for column in columns {
       <Bar
-        class="verdict-{column.day.verdict.name}"
+        class="verdict-{column.verdict.name}"
         column={column}
         calendar={calendar}
         height={100.0}
@@ -89,9 +88,9 @@ pub view VerdictLane(columns: [Column], calendar: Calendar) {
 }
 
 // The verdicts in small, for the list of parts. A short stretch is widened so that it still shows.
-pub view VerdictStrip(study: Study, calendar: Calendar) {
+pub view VerdictStrip(spans: [Span], calendar: Calendar) {
   <Lane class="verdicts">
-    for span in timeline.spans(study).sorted_by(span => -Int(span.verdict)) {
+    for span in spans.sorted_by(span => -Int(span.verdict)) {
       left = calendar.left_of(span.first)
       width = calendar.left_of(span.last) + calendar.day_width() - left
       <rect class="verdict-{span.verdict.name}" x={left} width={max(width, 1.5)} height="100"/>
@@ -99,40 +98,38 @@ pub view VerdictStrip(study: Study, calendar: Calendar) {
   </Lane>
 }
 
-pub view ThreadLane(study: Study, calendar: Calendar, pointed: Size?) {
-  live threads = timeline.all_threads(study)
-  live shown = timeline.threads_within(@threads, study, calendar)
-  live lit = @threads.filter(thread => thread.batch == pointed)
+pub view ThreadLane(plot: Plot, calendar: Calendar, pointed: Size?) {
+  live shown = plot.threads_within(calendar)
+  live lit = plot.threads.filter(thread => thread.batch == pointed)
 
   <Lane class="threads">
     <g class.dimmed={pointed is not none}>
       for at, thread in @shown key at {
-        <Strand thread={thread} study={study} calendar={calendar}/>
+        <Strand thread={thread} column={plot.columns[thread.batch]} calendar={calendar}/>
       }
     </g>
     <g class="lit">
       for at, thread in @lit key at {
-        <Strand thread={thread} study={study} calendar={calendar}/>
+        <Strand thread={thread} column={plot.columns[thread.batch]} calendar={calendar}/>
       }
     </g>
   </Lane>
 }
 
 // A thread is as faint as the share of a complaint that it carries.
-view Strand(thread: Thread, study: Study, calendar: Calendar) {
-  live day = study.days[thread.batch]
-  live top = calendar.middle_of(@day.batch.packed)
+view Strand(thread: Thread, column: Column, calendar: Calendar) {
+  live top = calendar.middle_of(column.packed)
   live bottom = calendar.middle_of(thread.called)
 
   <path
-    class="verdict-{@day.verdict.name}"
+    class="verdict-{column.verdict.name}"
     d="M{@top} 0 C{@top} 60 {@bottom} 40 {@bottom} 100"
     stroke-opacity={min(0.06 + 0.5 * F64(thread.pieces) / F64(whole), 0.9)}
   />
 }
 
-pub view CallLane(study: Study, calendar: Calendar) {
-  live dots = timeline.dots(study, calendar)
+pub view CallLane(plot: Plot, calendar: Calendar) {
+  live dots = plot.dots.filter(dot => calendar.has(dot.called))
   live levels = max((@dots.map(dot => dot.level).max() else 0) + 1, 6)
 
   // This drawing isn't stretched, so that the dots stay round.

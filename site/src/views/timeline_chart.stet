@@ -2,27 +2,18 @@
 import locale
 import time { Date }
 import ../charts/axes { Calendar }
-import ../charts/timeline { Column }
-import ../rules/report { Finding, Report }
-import ../rules/study { Day, Study }
+import ../charts/timeline { Calendars, Column, Plot }
 import ../rules/verdict { Verdict }
 import ./lanes { CallLane, CartonLane, RateLane, ThreadLane, VerdictLane }
 import ./wording { cartons, complaints, per_thousand, percent, short_date }
 
-// `latest` is the finding's study as of `today`. It sets the calendar, which then stays still in a
-// replay.
-pub view TimelineChart(finding: Finding, report: Report, latest: Study, today: Date) {
+// `plot` is as of `last_day`. The `calendars` are as of today, so that they stay still in a replay.
+pub view TimelineChart(plot: Plot, calendars: Calendars, last_day: Date) {
   var is_close_up = false
   var pointed: Size? = none
 
-  live study = finding.study
-  live calendar = if @is_close_up {
-    timeline.close_calendar(latest, today)
-  } else {
-    timeline.whole_calendar(latest, today)
-  }
-
-  live columns = timeline.columns(@study, finding.delay.usual, report.period.last, @calendar)
+  live calendar = if @is_close_up { calendars.close } else { calendars.all }
+  live columns = plot.columns.filter(column => @calendar.has(column.packed))
   live current = @columns.first_where(column => column.index == @pointed)
 
   fn point_at(event: PointerEvent) {
@@ -34,7 +25,7 @@ pub view TimelineChart(finding: Finding, report: Report, latest: Study, today: D
     if @columns.is_empty() { return }
     at = match @columns.find_where(column => column.index == @pointed) {
       some(here) => (here + by).clamp(0, @columns.size - 1)
-      none => @columns.find_where(column => column.day.verdict == :bad) else @columns.size - 1
+      none => @columns.find_where(column => column.verdict == :bad) else @columns.size - 1
     }
 
     @pointed = @columns[at].index
@@ -63,14 +54,14 @@ pub view TimelineChart(finding: Finding, report: Report, latest: Study, today: D
       on.keydown.left.prevent={step(-1)}
       on.keydown.right.prevent={step(1)}
     >
-      <Backdrop columns={@columns} calendar={@calendar} last_day={report.period.last}/>
+      <Backdrop columns={@columns} calendar={@calendar} last_day={last_day}/>
       <CartonLane columns={@columns} calendar={@calendar}/>
       <RateLane columns={@columns} calendar={@calendar}/>
       <VerdictLane columns={@columns} calendar={@calendar}/>
-      <ThreadLane study={@study} calendar={@calendar} pointed={@current?.index}/>
-      <CallLane study={@study} calendar={@calendar}/>
+      <ThreadLane plot={plot} calendar={@calendar} pointed={@current?.index}/>
+      <CallLane plot={plot} calendar={@calendar}/>
       if @current is some(column) {
-        <div class="cursor" style.left="{@calendar.middle_of(column.day.batch.packed)}%"></div>
+        <div class="cursor" style.left="{@calendar.middle_of(column.packed)}%"></div>
       }
     </div>
     <div class="ticks" aria-hidden="true">
@@ -86,7 +77,7 @@ pub view TimelineChart(finding: Finding, report: Report, latest: Study, today: D
         "Point at a day to read it."
       }
     </p>
-    <Legend days={@study.days}/>
+    <Legend days={plot.columns}/>
   </section>
 }
 
@@ -99,8 +90,8 @@ fn tick_label(tick: Date, calendar: Calendar) -> Text {
 view Backdrop(columns: [Column], calendar: Calendar, last_day: Date) {
   live end = (calendar.left_of(last_day) + calendar.day_width()).clamp(0.0, 100.0)
 
-  if columns.first_where(column => column.day.verdict == :too_recent) is some(column) {
-    start = calendar.left_of(column.day.batch.packed)
+  if columns.first_where(column => column.verdict == :too_recent) is some(column) {
+    start = calendar.left_of(column.packed)
     <div class="unopened" style.left="{start}%" style.width="{@end - start}%">
       <span>"Too recent to clear"</span>
     </div>
@@ -109,17 +100,15 @@ view Backdrop(columns: [Column], calendar: Calendar, last_day: Date) {
 }
 
 view Readout(column: Column) {
-  live day = column.day
-
-  <strong class="verdict-{@day.verdict.name}">
-    "{locale.date(@day.batch.packed, :short_weekday)}, {short_date(@day.batch.packed)}: "
-    "{@day.verdict.label}. "
+  <strong class="verdict-{column.verdict.name}">
+    "{locale.date(column.packed, :short_weekday)}, {short_date(column.packed)}: "
+    "{column.verdict.label}. "
   </strong>
-  "{complaints(@day.complaints)} in {cartons(@day.batch.cartons)}, or {per_thousand(column.rate)} "
-  "per 1,000, with {percent(@day.heard)} of its calls in."
+  "{complaints(column.complaints)} in {cartons(column.cartons)}, or {per_thousand(column.rate)} "
+  "per 1,000, with {percent(column.heard)} of its calls in."
 }
 
-view Legend(days: [Day]) {
+view Legend(days: [Column]) {
   <ul class="legend">
     for verdict in Verdict.all if days.any(day => day.verdict == verdict) {
       <li><i class="swatch verdict-{verdict.name}"></i>{verdict.label}</li>

@@ -1,6 +1,8 @@
 // The shapes of the main chart, which ties each call to the days that it could be from.
 import time { Date, days_between }
-import ../rules/delay { Curve }
+import ../rules/delay { Curve, Period }
+import ../rules/pool { Pool }
+import ../rules/pool_forecast
 import ../rules/study { Study }
 import ../rules/trace { Tracing, whole }
 import ../rules/verdict { Verdict }
@@ -10,7 +12,8 @@ import ./axes { Calendar }
 const max_threads = 700
 
 // A packing day. `rate` is its complaints per carton packed. For a day in a stretch, `final_rate`
-// is where that's expected to end up, once all its cartons have been opened.
+// is where that's expected to end up, once all its cartons have been opened. Among several
+// products, `expected` is the complaints that their usual rates would give.
 pub data Column {
   key index: Size,
   packed: Date,
@@ -20,6 +23,7 @@ pub data Column {
   verdict: Verdict,
   rate: F64,
   final_rate: F64,
+  expected: F64? = none,
 }
 
 // All the pieces of complaint that one day's calls put on one packing day.
@@ -52,6 +56,53 @@ pub fn Plot.of(study: Study, curve: Curve, today: Date) -> Plot {
   var calls = Calls {}
   calls.add(study.tracing, columns.map(column => column.index), columns)
   calls.under(columns)
+}
+
+pub fn Plot.of_pool(pool: Pool, period: Period) -> Plot {
+  var columns = List<Column>()
+  for index, calls in prospects(pool, period) {
+    day = pool.days[index]
+    rate = F64(day.complaints) / F64(whole) / F64(day.cartons)
+    columns.push(Column {
+      index,
+      packed: day.packed,
+      cartons: day.cartons,
+      complaints: day.complaints,
+      heard: calls.usual_so_far / calls.usual_in_all,
+      verdict: day.verdict,
+      rate,
+      final_rate: rate + calls.from_stretches / F64(day.cartons),
+      expected: calls.usual_so_far,
+    })
+  }
+
+  var calls = Calls {}
+  for line in pool.lines { calls.add(line.tracing, line.places, columns) }
+  calls.under(columns)
+}
+
+// The calls that the usual rates give for a day, and those that stretches are still to bring.
+data Prospect { usual_so_far: F64 = 0.0, usual_in_all: F64 = 0.0, from_stretches: F64 = 0.0 }
+
+fn prospects(pool: Pool, period: Period) -> List<Prospect> {
+  var found = List.filled(pool.days.size, Prospect {})
+  for line in pool.lines {
+    usual_rate = line.usual_rate(pool.runs())
+    rates = pool.stretches.map(stretch => pool_forecast.rate_in(stretch, line, pool, period))
+    for at, day in line.own.study.days {
+      (place, cartons) = (line.places[at], F64(day.batch.cartons))
+      found[place].usual_so_far += usual_rate * cartons * day.heard
+      found[place].usual_in_all += usual_rate * cartons
+
+      shared_stretch = pool.stretches.find_where(stretch => stretch.run.has(place))
+      rate = shared_stretch.map(which => rates[which]) else stretch_rate_on(at, line.own.study)
+      if rate == 0.0 { continue }
+      age = days_between(day.batch.packed, period.last)
+      found[place].from_stretches += rate * cartons * (1.0 - line.own.delay.usual.share_by(age))
+    }
+  }
+
+  found
 }
 
 fn stretch_rate_on(day: Int, study: Study) -> F64 {
@@ -105,6 +156,12 @@ pub fn spans(study: Study) -> List<Span> {
   found
 }
 
+pub fn pool_spans(pool: Pool) -> List<Span> {
+  var found = List<Span>()
+  for day in pool.days { extend(edit found, day.packed, day.verdict) }
+  found
+}
+
 fn extend(edit found: List<Span>, packed: Date, verdict: Verdict) {
   if found.last()?.verdict == verdict {
     found[found.size - 1].last = packed
@@ -122,6 +179,17 @@ pub fn Calendars.of(study: Study, today: Date) -> Calendars {
   Calendars.around(first_day_of(study, today), worst, today)
 }
 
+// With no shared stretch, the close-up is of the first day that a product has doubts about.
+pub fn Calendars.of_pool(pool: Pool, today: Date) -> Calendars {
+  first = pool.lines.map(line => first_day_of(line.own.study, today)).min() else today
+  worst = match pool.stretches.first() {
+    some(stretch) => some(pool.days[stretch.run.first].packed)
+    none => pool.days.first_where(day => day.verdict == :suspect)?.packed
+  }
+
+  Calendars.around(first, worst, today)
+}
+
 fn first_day_of(study: Study, today: Date) -> Date {
   first_call = study.tracing.traces.first()?.call.received else today
   min(study.days.first()?.batch.packed else today, first_call)
@@ -133,6 +201,13 @@ fn Calendars.around(first: Date, worst: Date?, today: Date) -> Calendars {
     all: Calendar { first: min(first, axes.days_after(today, -27)), last: today },
     close: Calendar { first: axes.days_after(last, -69), last },
   }
+}
+
+// The first of the days that are too recent, and have no clean day after them. Among several
+// products, a slow one's days may be followed by days on which only a quick one was packed.
+pub fn first_unopened(shown: [Column]) -> Date? {
+  start = shown.find_last_where(column => column.verdict == :clean) else 0
+  shown[start..].first_where(column => column.verdict == :too_recent)?.packed
 }
 
 pub fn nearest(shown: [Column], calendar: Calendar, across: F64) -> Size? {

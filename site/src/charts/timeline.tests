@@ -1,5 +1,7 @@
-import ../rules/delay { Period }
 import ../rules/helpers { batch, call, calls_about, day, known_delay }
+import ../rules/log { Log }
+import ../rules/pool { hinge_pool }
+import ../rules/worked_logs { beds, beds_and_desks, daily, joined, july_24, run_of_desks, shelves }
 
 const calendar = Calendar { first: day(0), last: day(99) }
 
@@ -42,4 +44,32 @@ test "a close-up holds the stretch, and doesn't run past today" {
 test "days in a row with one verdict make one span" {
   expect spans(example()).map(span => (span.first, span.last, span.verdict))
     == [(day(0), day(1), :unknown), (day(79), day(79), :bad)]
+}
+
+fn pool_plot(log: Log) -> Plot { Plot.of_pool(hinge_pool(log), log.period(july_24)) }
+
+// Day 104 is the first of the desks' 20.
+test "among several products, a column has them all, and each call leads to its own day" {
+  shown = pool_plot(run_of_desks())
+  column = shown.columns[100]
+  expect (column.packed, column.cartons, column.complaints) == (day(104), 1200, 5_000_000)
+  expect (column.expected else 0.0).is_near(5.0, 0.05) and column.heard.is_near(1.0, 0.01)
+  expect shown.dots.size == 251 and shown.threads.sum(thread => thread.pieces) == 251_000_000
+  expect shown.threads.filter(thread => thread.batch == 100).map(it => it.called).sorted()
+    == [116, 119, 124, 129, 134].map(day)
+}
+
+test "a day in a shared stretch shows the calls that each product is still to bring" {
+  shown = pool_plot(joined([beds(), shelves(165, 171)]))
+  to_come = shown.columns.map(it => (it.final_rate - it.rate) * F64(it.cartons))
+
+  // The shelves' curve has 23% of that day's ten calls to come, and the beds' has 1% of their ten.
+  expect to_come[165].is_near(2.3 + 0.1, 0.05) and to_come[164] == 0.0
+}
+
+test "a slow product's last days don't shade the clean days that follow them" {
+  desks = beds_and_desks().calls.filter(it => it.product == "Desk")
+  shown = pool_plot(joined([beds(), Log(desks, daily("Desk", 200)[..150])])).columns
+  expect shown[149].verdict == :too_recent and shown[150].verdict == :clean
+  expect first_unopened(shown) == day(188)
 }

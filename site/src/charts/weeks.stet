@@ -2,6 +2,8 @@
 import time { Date, days_between }
 import ../rules/delay { Curve, Period }
 import ../rules/forecast
+import ../rules/pool { Pool }
+import ../rules/pool_forecast
 import ../rules/study { Study }
 import ./axes
 
@@ -9,15 +11,27 @@ pub const weeks_each_way = 8
 
 pub data Week { key first: Date, calls: F64, is_ahead: Bool }
 
-// The last of the past weeks ends today.
 pub fn around_today(study: Study, curve: Curve, period: Period) -> List<Week> {
+  ahead = forecast.by_week(forecast.groups_of(study), curve, period, weeks_each_way)
+  weeks_of(call_dates(study), ahead, period)
+}
+
+pub fn around_today_for_pool(pool: Pool, period: Period) -> List<Week> {
+  ahead = pool_forecast.by_week(pool, period, weeks_each_way)
+  weeks_of(pool.lines.flat_map(line => call_dates(line.own.study)), ahead, period)
+}
+
+fn call_dates(study: Study) -> List<Date> { study.tracing.traces.map(it => it.call.received) }
+
+// The last of the past weeks ends today.
+fn weeks_of(called: [Date], ahead: [F64], period: Period) -> List<Week> {
   var logged = List.filled(weeks_each_way, 0.0)
-  for traced in study.tracing.traces {
-    weeks_ago = days_between(traced.call.received, period.last) / 7
+  for received in called {
+    weeks_ago = days_between(received, period.last) / 7
     if weeks_ago < weeks_each_way { logged[weeks_each_way - 1 - weeks_ago] += 1.0 }
   }
 
-  calls = logged + forecast.by_week(forecast.groups_of(study), curve, period, weeks_each_way)
+  calls = logged + ahead
   List.filled_by(calls.size, at => {
     first = axes.days_after(period.last, 7 * (at - weeks_each_way) + 1)
     Week { first, calls: calls[at], is_ahead: at >= weeks_each_way }

@@ -119,6 +119,13 @@ fn days_of(line: Line, is_wanted: fn(Int, Int) -> Bool) -> List<Day> {
   days
 }
 
+// The complaints per carton that a product is taken to have in a shared stretch.
+pub fn rate_in(stretch: Stretch, line: Line, pool: Pool, period: Period) -> F64 {
+  factor = stretch.tally.rate()
+  if line.part_of(stretch.run) is none { return min(factor * line.usual_rate(pool.runs()), 1.0) }
+  group_in(stretch.run, [], factor, line, pool).rate(line.own.delay.usual, period)
+}
+
 // The more that a product would need, if either its own stretch or a shared one hasn't stopped.
 fn calls_if_going_on(line: Line, groups: [Group], pool: Pool, period: Period) -> F64 {
   (study, curve) = (line.own.study, line.own.delay.usual)
@@ -127,13 +134,7 @@ fn calls_if_going_on(line: Line, groups: [Group], pool: Pool, period: Period) ->
   })
 
   stretch = pool.latest_going_on() else return (own else 0.0)
-  factor = stretch.tally.rate()
-  rate = if line.part_of(stretch.run) is none {
-    min(factor * line.usual_rate(pool.runs()), 1.0)
-  } else {
-    group_in(stretch.run, [], factor, line, pool).rate(curve, period)
-  }
-
+  rate = rate_in(stretch, line, pool, period)
   since = pool.days[stretch.run.first].packed
   max(own else 0.0, forecast.calls_if_going_on(since, rate, groups, curve, period))
 }

@@ -5,7 +5,7 @@ import ../charts/axes { Calendar }
 import ../charts/timeline { Calendars, Column, Plot }
 import ../rules/verdict { Verdict }
 import ./lanes { CallLane, CartonLane, RateLane, ThreadLane, VerdictLane }
-import ./wording { cartons, complaints, per_thousand, percent, short_date }
+import ./wording { cartons, complaints, decimal, per_thousand, percent, short_date }
 
 // `plot` is as of `last_day`. The `calendars` are as of today, so that they stay still in a replay.
 pub view TimelineChart(plot: Plot, calendars: Calendars, last_day: Date) {
@@ -90,8 +90,8 @@ fn tick_label(tick: Date, calendar: Calendar) -> Text {
 view Backdrop(columns: [Column], calendar: Calendar, last_day: Date) {
   live end = (calendar.left_of(last_day) + calendar.day_width()).clamp(0.0, 100.0)
 
-  if columns.first_where(column => column.verdict == :too_recent) is some(column) {
-    start = calendar.left_of(column.packed)
+  if timeline.first_unopened(columns) is some(first) {
+    start = calendar.left_of(first)
     <div class="unopened" style.left="{start}%" style.width="{@end - start}%">
       <span>"Too recent to clear"</span>
     </div>
@@ -106,6 +106,7 @@ view Readout(column: Column) {
   </strong>
   "{complaints(column.complaints)} in {cartons(column.cartons)}, or {per_thousand(column.rate)} "
   "per 1,000, with {percent(column.heard)} of its calls in."
+  if column.expected is some(expected) { " The usual rates would give {decimal(expected)}." }
 }
 
 view Legend(days: [Column]) {

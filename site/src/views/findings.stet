@@ -55,7 +55,7 @@ view Case(subject: Subject, report: Report) {
   live latest = logbook.latest_report.finding_for(subject)?.study else @finding.study
 
   <article>
-    <Summary finding={@finding} report={report}/>
+    <Summary finding={@finding}/>
     <TimelineChart
       plot={Plot.of(@finding.study, @finding.delay.usual, report.period.last)}
       calendars={Calendars.of(@latest, logbook.today)}

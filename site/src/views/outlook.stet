@@ -2,35 +2,43 @@
 import locale
 import ../charts/weeks { Week }
 import ../rules/delay { Curve, Delay, calls_to_learn }
-import ../rules/forecast { least_days_logged }
+import ../rules/forecast { Forecast, least_days_logged }
 import ../rules/report { Finding, Report }
 import ../rules/verdict
 import ./wording { short_date }
 
 pub view Outlook(finding: Finding, report: Report) {
   <div class="outlook">
-    <WeeksChart finding={finding} report={report}/>
+    <WeeksChart
+      all={weeks.around_today(finding.study, finding.delay.usual, report.period)}
+      total={finding.spares}
+      has_stretch={not finding.study.stretches.is_empty()}
+      too_few={
+        if forecast.is_possible(finding.study, report.period) { "this product's" } else { none }
+      }
+    />
     <DelayChart product={finding.subject.product} delay={finding.delay}/>
   </div>
 }
 
-view WeeksChart(finding: Finding, report: Report) {
-  live all = weeks.around_today(finding.study, finding.delay.usual, report.period)
-  live shown = @all.filter(week => not week.is_ahead or finding.spares is not none)
+// `too_few` says whose cartons they are, if it's only for want of opened ones that there's no
+// total.
+pub view WeeksChart(all: [Week], total: Forecast?, has_stretch: Bool, too_few: Text?) {
+  live shown = all.filter(week => not week.is_ahead or total is not none)
   live most = max(@shown.map(rounded_calls).max() else 0, 1)
 
   <section class="panel weeks">
     <h3>"Requests by the week"</h3>
     <p>
-      if finding.spares is some(spares) {
+      if total is some(spares) {
         "Cartons that are already packed should bring about "
         <strong>{spares.likely.with_noun("more request", "more requests")}</strong>
-        if not finding.study.stretches.is_empty() {
+        if has_stretch {
           ", {spares.from_stretches} of them from the days that stand out"
         }
         "."
-      } else if forecast.is_possible(finding.study, report.period) {
-        "Too few of this product's cartons have been opened to forecast from so few calls."
+      } else if too_few is some(whose) {
+        "Too few of {whose} cartons have been opened to forecast from so few calls."
       } else {
         "A forecast needs packing totals, and a log that goes back {days(least_days_logged)}."
       }

@@ -1,58 +1,87 @@
 // A finding in words and figures.
 import locale
 import ../rules/delay { calls_to_learn }
-import ../rules/report { Finding, Report }
+import ../rules/forecast { Forecast }
+import ../rules/report { Finding }
+import ../rules/scan { Tally }
 import ../rules/study { Stretch, Study }
 import ../rules/trace { whole }
+import ../rules/verdict { Verdict }
 import ../viewing
 import ./wording { cartons, complaints, decimal, per_thousand, run_dates }
 
-pub view Summary(finding: Finding, report: Report) {
-  live study = finding.study
+// A paragraph under the headline.
+pub data Account { title: Text? = none, text: Text }
 
-  <header class="summary verdict-{@study.verdict().name}">
+pub view Summary(finding: Finding) {
+  <Heading
+    subject="{finding.subject.part} · {finding.subject.product}"
+    verdict={finding.study.verdict()}
+    headline={headline(finding.study)}
+    accounts={accounts(finding)}
+  />
+  <FigureList figures={figures_of(finding)}/>
+}
+
+pub view Heading(subject: Str, verdict: Verdict, headline: Str, accounts: [Account]) {
+  <header class="summary verdict-{verdict.name}">
     <p class="subject">
-      "{finding.subject.part} · {finding.subject.product}"
+      {subject}
       if viewing.days_back > 0 {
-        <span>", as it looked on {locale.date(report.period.last)}. "</span>
+        <span>", as it looked on {locale.date(viewing.shown_day)}. "</span>
         <button class="link" on.click={viewing.look_back(0)}>"Back to today"</button>
       }
     </p>
-    <h2>{headline(@study)}</h2>
-    if @study.stretches.first() is some(worst) {
-      <p class="account">{account_of(worst, @study)}</p>
-      for other in @study.stretches[1..] key other.run.first {
-        <p class="account">
-          <strong>"{title_of(other, @study)}. "</strong>{account_of(other, @study)}
-        </p>
-      }
-    } else {
-      <p class="account">{quiet_account(finding)}</p>
+    <h2>{headline}</h2>
+    for at, account in accounts key at {
+      <p class="account">
+        if account.title is some(title) { <strong>"{title}. "</strong> }
+        {account.text}
+      </p>
     }
   </header>
-  <Figures finding={finding}/>
 }
 
 fn headline(study: Study) -> Text {
-  if study.stretches.first() is some(worst) { return title_of(worst, study) }
-  if study.verdict() == :clean { "No bad stretch so far" } else { "Too early to say" }
+  worst = study.stretches.first() else return quiet_headline(study.verdict())
+  title_of(worst, run_dates(study, worst.run))
 }
 
-fn title_of(stretch: Stretch, study: Study) -> Text {
-  kind = if stretch.is_named { "Likely bad stretch" } else { "Worth a look" }
-  "{kind}: {run_dates(study, stretch.run)}"
+pub fn quiet_headline(verdict: Verdict) -> Text {
+  if verdict == :clean { "No bad stretch so far" } else { "Too early to say" }
+}
+
+pub fn title_of(stretch: Stretch, dates: Str) -> Text {
+  "{if stretch.is_named { "Likely bad stretch" } else { "Worth a look" }}: {dates}"
+}
+
+// The worst stretch's title is the headline.
+fn accounts(finding: Finding) -> List<Account> {
+  study = finding.study
+  if study.stretches.is_empty() { return [Account { text: quiet_account(finding) }] }
+  var found = study.stretches.map(it => {
+    Account { title: title_of(it, run_dates(study, it.run)), text: account_of(it, study) }
+  })
+
+  found[0].title = none
+  found
 }
 
 fn account_of(stretch: Stretch, study: Study) -> Text {
   packed = study.days_in(stretch.run).sum(day => day.batch.cartons)
   expected = study.usual.rate() * F64(stretch.tally.opened) / F64(whole)
-  var text = "The {cartons(packed)} packed then drew {complaints(stretch.tally.complaints)}, "
-  text += "where the usual rate would give {decimal(expected)}."
+  "The {cartons(packed)} packed then drew {complaints(stretch.tally.complaints)}, "
+    + "where the usual rate would give {decimal(expected)}."
+    + doubts_about(stretch, study.may_be_going_on(stretch), run_dates(study, stretch.widest))
+}
+
+pub fn doubts_about(stretch: Stretch, may_be_going_on: Bool, widest_dates: Str) -> Text {
+  var text = ""
   if not stretch.is_named { text += " That could still be chance." }
-  if study.may_be_going_on(stretch) {
+  if may_be_going_on {
     text += " It may still be going on, so check the line."
   } else if stretch.widest != stretch.run {
-    text += " At its widest, it ran from {run_dates(study, stretch.widest)}."
+    text += " At its widest, it ran from {widest_dates}."
   }
 
   text
@@ -78,24 +107,58 @@ fn quiet_account(finding: Finding) -> Text {
   }
 }
 
-view Figures(finding: Finding) {
-  live study = finding.study
-  live unsettled = @study.days.filter(day => day.verdict is :too_recent | :unknown)
+// Complaints per carton opened, in the worst stretch if there is one.
+pub type Rate = in_stretch(worst: F64, usual: F64) | overall(F64) | unknown
 
+// `going_on` ends the words "if it hasn't stopped". `unsettled` has the cartons of each day that has
+// yet to be judged.
+pub data Figures {
+  spares: Forecast?,
+  is_rough: Bool,
+  going_on: Text?,
+  rate: Rate,
+  calls: Int,
+  untraced: Int,
+  spread: Int,
+  unsettled: List<Int>,
+}
+
+fn figures_of(finding: Finding) -> Figures {
+  study = finding.study
+  began = study.latest_going_on().map(stretch => study.days[stretch.run.first].batch.packed)
+  Figures {
+    spares: finding.spares,
+    is_rough: not finding.delay.is_trusted(),
+    going_on: began.map(first => "since {wording.short_date(first)}"),
+    rate: match study.stretches.first() {
+      some(worst) => :in_stretch(worst.tally.rate(), study.usual.rate())
+      none => overall_rate(study.usual)
+    },
+    calls: study.tracing.traces.size,
+    untraced: study.untraced_count(),
+    spread: study.tracing.traces.count(it => it.leads.size > 1),
+    unsettled: study.days.filter(day => is_unsettled(day.verdict)).map(day => Int(day.batch.cartons)),
+  }
+}
+
+pub fn overall_rate(tally: Tally) -> Rate {
+  if tally.opened < 10 * whole { :unknown } else { :overall(tally.rate()) }
+}
+
+pub fn is_unsettled(verdict: Verdict) -> Bool { verdict is :too_recent | :unknown }
+
+pub view FigureList(figures: Figures) {
   <dl class="figures">
     <div class="spares">
       <dt>"Spares still to be requested"</dt>
-      if finding.spares is some(spares) {
+      if figures.spares is some(spares) {
         <dd>{locale.number(spares.likely)}</dd>
         <dd>
-          if finding.delay.is_trusted() { "Probably " } else { "A rough guess: " }
+          if figures.is_rough { "A rough guess: " } else { "Probably " }
           "{locale.number(spares.low)} to {locale.number(spares.high)}"
         </dd>
-        if spares.if_not_stopped is some(figure) and @study.latest_going_on() is some(stretch) {
-          began = @study.days[stretch.run.first].batch.packed
-          <dd class="warning">
-            "{locale.number(figure)} if it hasn't stopped since {wording.short_date(began)}"
-          </dd>
+        if spares.if_not_stopped is some(figure) and figures.going_on is some(going_on) {
+          <dd class="warning">"{locale.number(figure)} if it hasn't stopped {going_on}"</dd>
         }
       } else {
         <dd>"–"</dd>
@@ -103,30 +166,34 @@ view Figures(finding: Finding) {
     </div>
     <div class="rate">
       <dt>"Complaints per 1,000 opened"</dt>
-      if @study.stretches.first() is some(worst) {
-        <dd>{per_thousand(worst.tally.rate())}</dd>
-        <dd>"Usually {per_thousand(@study.usual.rate())}"</dd>
-      } else if @study.usual.opened < 10 * whole {
-        <dd>"–"</dd>
-        <dd>"Too few have been opened"</dd>
-      } else {
-        <dd>{per_thousand(@study.usual.rate())}</dd>
-        <dd>"Over all packing days"</dd>
+      match figures.rate {
+        :in_stretch(worst, usual) => {
+          <dd>{per_thousand(worst)}</dd>
+          <dd>"Usually {per_thousand(usual)}"</dd>
+        }
+        :overall(rate) => {
+          <dd>{per_thousand(rate)}</dd>
+          <dd>"Over all packing days"</dd>
+        }
+        :unknown => {
+          <dd>"–"</dd>
+          <dd>"Too few have been opened"</dd>
+        }
       }
     </div>
     <div class="calls">
       <dt>"Calls logged"</dt>
-      <dd>{locale.number(@study.tracing.traces.size)}</dd>
-      if @study.untraced_count() > 0 {
-        <dd class="warning">"{@study.untraced_count()} with no matching day"</dd>
+      <dd>{locale.number(figures.calls)}</dd>
+      if figures.untraced > 0 {
+        <dd class="warning">"{figures.untraced} with no matching day"</dd>
       } else {
-        <dd>"{@study.tracing.traces.count(it => it.leads.size > 1)} spread over several days"</dd>
+        <dd>"{figures.spread} spread over several days"</dd>
       }
     </div>
     <div class="unsettled">
       <dt>"Cartons not yet judged"</dt>
-      <dd>{locale.number(@unsettled.sum(day => day.batch.cartons))}</dd>
-      <dd>"From {@unsettled.size.with_noun("packing day", "packing days")}"</dd>
+      <dd>{locale.number(figures.unsettled.sum())}</dd>
+      <dd>"From {figures.unsettled.size.with_noun("packing day", "packing days")}"</dd>
     </div>
   </dl>
 }

@@ -5,6 +5,7 @@ import storage
 import time { Date }
 import widgets/toasts
 import ./rules/entries { Change, Entry }
+import ./rules/overview { Overview }
 import ./rules/report { Report }
 import ./rules/sample
 
@@ -23,7 +24,9 @@ pub live unreadable_count = @saved.unreadable.size
 pub live source: Source = @chosen_source else (if @saved.all.is_empty() { :sample } else { :own })
 pub live today = if @source == :sample { sample.today } else { @local_today }
 pub live log = entries.log_of(stored_in(@source))
+pub live choices = entries.choices_of(stored_in(@source))
 pub live latest_report = Report(@log, @today)
+pub live latest_overview = Overview(@latest_report, @choices)
 
 fn local_date() -> Date { locale.local_date(Clock.now()) else time.date(Clock.now()) }
 

@@ -2,12 +2,13 @@
 import time { days_between }
 import ./charts/axes
 import ./logbook
-import ./rules/report { Report, Subject }
+import ./rules/overview { Overview, Topic }
+import ./rules/report { Report }
 
 // A replay takes about this many steps, however long the log is.
 const replay_steps = 150
 
-var chosen: Subject? = none
+var chosen: Topic? = none
 var wanted_days_back = 0
 
 pub live most_days_back = max(days_between(logbook.latest_report.period.first, logbook.today), 0)
@@ -20,13 +21,25 @@ pub live shown_report = if @days_back == 0 {
   Report(logbook.log, @shown_day)
 }
 
-// Until a part is chosen, it's the one that's most urgent today, so a replay follows one story.
-pub live subject: Subject? = match @chosen {
-  some(picked) if logbook.latest_report.finding_for(picked) is not none => picked
-  else => logbook.latest_report.findings.first()?.subject
+pub live shown_overview = if @days_back == 0 {
+  logbook.latest_overview
+} else {
+  Overview(@shown_report, logbook.choices)
 }
 
-pub fn choose(picked: Subject) { @chosen = picked }
+// Until a part is chosen, it's the one that's most urgent today, so a replay follows one story. A
+// part that's down to one product stays on show, so that the others can be brought back.
+pub live topic: Topic? = {
+  listed = logbook.latest_overview.listed
+  match @chosen {
+    some(picked) if logbook.latest_overview.has(picked) => picked
+    some(:all_products(part)) if listed.first_where(it => it.topic.part() == part) is some(same) =>
+      same.topic
+    else => listed.first()?.topic
+  }
+}
+
+pub fn choose(picked: Topic) { @chosen = picked }
 
 pub fn look_back(days: Int) {
   replay.stop()

@@ -159,6 +159,8 @@ pub fn Pool.latest_going_on(self) -> Stretch? {
   @stretches.filter(stretch => @may_be_going_on(stretch)).max_by(stretch => stretch.run.first)
 }
 
+pub fn Pool.borrows_a_delay(self) -> Bool { @lines.any(line => not line.own.delay.is_trusted()) }
+
 pub fn Pool.call_count(self) -> Int { @lines.sum(line => line.tracing.traces.size) }
 
 pub fn Pool.untraced_count(self) -> Int { @lines.sum(line => line.own.study.untraced_count()) }

@@ -1,34 +1,57 @@
 // The first tab: the parts down the side, and the case for the one that's chosen.
-import ../charts/timeline { Calendars, Plot }
+import ../charts/axes { Calendar }
+import ../charts/timeline { Calendars, Plot, Span }
 import ../logbook
-import ../rules/report { Finding, Report, Subject }
+import ../rules/overview { Listing, Overview, PoolFinding }
+import ../rules/report { Report, Subject }
 import ../screens
 import ../viewing
 import ./lanes { VerdictStrip }
 import ./log_start { LogStart }
 import ./look_back { LookBack }
-import ./outlook { Outlook }
+import ./outlook { Outlook, PoolOutlook }
+import ./pool_summary { PoolSummary }
 import ./summary { Summary }
 import ./timeline_chart { TimelineChart }
 
 pub view Findings() {
   <LogStart/>
-  if viewing.subject is some(subject) {
+  if viewing.topic is some(topic) {
     <div class="findings">
-      <aside><LookBack/><PartList report={viewing.shown_report}/></aside>
-      <Case key={subject} subject={subject} report={viewing.shown_report}/>
+      <aside><LookBack/><PartList report={viewing.shown_report} overview={viewing.shown_overview}/></aside>
+      match topic {
+        :one_product(subject) => <Case key={subject} subject={subject} report={viewing.shown_report}/>
+        :all_products(part) => <PoolCase key={part} part={part} report={viewing.shown_report}/>
+      }
     </div>
   } else {
     <Welcome/>
   }
 }
 
-view PartList(report: Report) {
+view PartList(report: Report, overview: Overview) {
   <nav aria-label="Parts">
     <h2>"Parts, worst first"</h2>
     <ul>
-      for finding in report.findings key finding.subject {
-        <PartButton finding={finding}/>
+      for listing in overview.listed {
+        match listing.topic {
+          :one_product(subject) => if report.finding_for(subject) is some(finding) {
+            <PartButton
+              listing={listing}
+              product={subject.product}
+              spans={timeline.spans(finding.study)}
+              calendar={Calendars.of(finding.study, logbook.today).all}
+            />
+          }
+          :all_products(part) => if overview.pooled_for(part) is some(finding) {
+            <PartButton
+              listing={listing}
+              product="All products"
+              spans={timeline.pool_spans(finding.pool)}
+              calendar={Calendars.of_pool(finding.pool, logbook.today).all}
+            />
+          }
+        }
       }
     </ul>
   </nav>
@@ -65,26 +88,39 @@ view Case(subject: Subject, report: Report) {
   </article>
 }
 
-view PartButton(finding: Finding) {
-  live calendar = Calendars.of(finding.study, logbook.today).all
-  live verdict = finding.study.verdict()
+// On a day before the part had this finding, it's shown with no products.
+view PoolCase(part: Str, report: Report) {
+  live finding = viewing.shown_overview.pooled_for(part) else PoolFinding.of(part, [], report)
+  live latest = logbook.latest_overview.pooled_for(part)?.pool else @finding.pool
 
+  <article>
+    <PoolSummary finding={@finding}/>
+    <TimelineChart
+      plot={Plot.of_pool(@finding.pool, report.period)}
+      calendars={Calendars.of_pool(@latest, logbook.today)}
+      last_day={report.period.last}
+    />
+    if not @finding.pool.lines.is_empty() { <PoolOutlook finding={@finding} report={report}/> }
+  </article>
+}
+
+view PartButton(listing: Listing, product: Str, spans: [Span], calendar: Calendar) {
   <li>
     <button
-      class="plain part verdict-{@verdict.name}"
-      aria-label="{finding.subject.part}, {finding.subject.product}"
-      aria-pressed={viewing.subject == finding.subject}
-      on.click={viewing.choose(finding.subject)}
+      class="plain part verdict-{listing.verdict.name}"
+      aria-label="{listing.topic.part()}, {product}"
+      aria-pressed={viewing.topic == listing.topic}
+      on.click={viewing.choose(listing.topic)}
     >
-      <strong>{finding.subject.part}</strong>
+      <strong>{listing.topic.part()}</strong>
       <span class="to-come">
-        if finding.spares is some(spares) { "{spares.likely} to come" }
+        if listing.to_come is some(spares) { "{spares} to come" }
       </span>
-      <small>{finding.subject.product}</small>
+      <small>{product}</small>
       <small class="standing">
-        if @verdict == :clean { "Nothing so far" } else { {@verdict.label} }
+        if listing.verdict == :clean { "Nothing so far" } else { {listing.verdict.label} }
       </small>
-      <VerdictStrip spans={timeline.spans(finding.study)} calendar={@calendar}/>
+      <VerdictStrip spans={spans} calendar={calendar}/>
     </button>
   </li>
 }

@@ -3,6 +3,7 @@ import locale
 import ../charts/weeks { Week }
 import ../rules/delay { Curve, Delay, calls_to_learn }
 import ../rules/forecast { Forecast, least_days_logged }
+import ../rules/overview { PoolFinding }
 import ../rules/report { Finding, Report }
 import ../rules/verdict
 import ./wording { short_date }
@@ -21,9 +22,20 @@ pub view Outlook(finding: Finding, report: Report) {
   </div>
 }
 
+pub view PoolOutlook(finding: PoolFinding, report: Report) {
+  live is_possible = finding.pool.lines.any(it => forecast.is_possible(it.own.study, report.period))
+
+  <WeeksChart
+    all={weeks.around_today_for_pool(finding.pool, report.period)}
+    total={finding.spares}
+    has_stretch={finding.pool.verdict() is :bad | :suspect}
+    too_few={if @is_possible { "these products'" } else { none }}
+  />
+}
+
 // `too_few` says whose cartons they are, if it's only for want of opened ones that there's no
 // total.
-pub view WeeksChart(all: [Week], total: Forecast?, has_stretch: Bool, too_few: Text?) {
+view WeeksChart(all: [Week], total: Forecast?, has_stretch: Bool, too_few: Text?) {
   live shown = all.filter(week => not week.is_ahead or total is not none)
   live most = max(@shown.map(rounded_calls).max() else 0, 1)
 

@@ -36,6 +36,7 @@ test "each product shows the delay that it goes by, as known on the day that's s
 test "a borrowed delay is shown with no age for clearing, and its range is a rough guess" {
   set_time_limit(120s)
   tab = open_worked_log(beds_and_sofas())
+  tab.click("Hinge, Bed")
   expect tab.texts(css(".subject")) == ["Hinge · Bed"] and tab.count(css(".marker")) == 2
   expect tab.texts(css(".spares dd")) == ["133", "Probably 118 to 149"]
 

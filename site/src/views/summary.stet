@@ -110,12 +110,13 @@ fn quiet_account(finding: Finding) -> Text {
 // Complaints per carton opened, in the worst stretch if there is one.
 pub type Rate = in_stretch(worst: F64, usual: F64) | overall(F64) | unknown
 
-// `going_on` ends the words "if it hasn't stopped". `unsettled` has the cartons of each day that has
-// yet to be judged.
+// `going_on` ends the words "if it hasn't stopped". `left_out` names any products that `spares`
+// doesn't cover. `unsettled` has the cartons of each day that has yet to be judged.
 pub data Figures {
   spares: Forecast?,
   is_rough: Bool,
   going_on: Text?,
+  left_out: Text? = none,
   rate: Rate,
   calls: Int,
   untraced: Int,
@@ -162,6 +163,9 @@ pub view FigureList(figures: Figures) {
         }
       } else {
         <dd>"–"</dd>
+      }
+      if figures.left_out is some(names) {
+        <dd class="warning">"Leaves out {names}, with no forecast yet"</dd>
       }
     </div>
     <div class="rate">

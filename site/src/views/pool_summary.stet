@@ -1,0 +1,134 @@
+// An "All products" finding in words and figures.
+import locale
+import ../rules/line { Line }
+import ../rules/overview { PoolFinding }
+import ../rules/pool { Pool }
+import ../rules/scan { Run }
+import ../rules/study { Stretch }
+import ../rules/trace { whole }
+import ./summary { Account, FigureList, Figures, Heading, Rate, is_unsettled, title_of }
+import ./wording { cartons, complaints, decimal, short_date }
+
+pub view PoolSummary(finding: PoolFinding) {
+  <Heading
+    subject="{finding.part} · All products"
+    verdict={finding.pool.verdict()}
+    headline={headline(finding.pool)}
+    accounts={accounts(finding)}
+  />
+  if not finding.pool.lines.is_empty() { <FigureList figures={figures_of(finding)}/> }
+}
+
+fn names_of(lines: [Line]) -> Text { locale.list(lines.map(line => line.own.subject.product)) }
+
+pub fn dates_of(run: Run, pool: Pool) -> Text {
+  (first, last) = pool.dates_of(run)
+  wording.date_span(first, last)
+}
+
+fn headline(pool: Pool) -> Text {
+  if pool.stretches.first() is some(worst) { return title_of(worst, dates_of(worst.run, pool)) }
+  troubled = pool.lines.filter(has_own_stretch)
+  if troubled.is_empty() { return summary.quiet_headline(pool.verdict()) }
+  "Worth a look: {if troubled.size == 1 { "a stretch" } else { "stretches" }} in {names_of(troubled)}"
+}
+
+fn has_own_stretch(line: Line) -> Bool { not line.own.study.stretches.is_empty() }
+
+// The shared stretches come first, and then each product's own.
+fn accounts(finding: PoolFinding) -> List<Account> {
+  pool = finding.pool
+  var found = pool.stretches.map(it => {
+    Account { title: title_of(it, dates_of(it.run, pool)), text: account_of(it, pool) }
+  })
+
+  if found.is_empty() { found.push(Account { text: quiet_account(finding) }) }
+  found[0].title = none
+  for line in pool.lines {
+    study = line.own.study
+    if study.stretches.is_empty() { continue }
+    titles = study.stretches.map(it => "{title_of(it, wording.run_dates(study, it.run))}.")
+    found.push(Account {
+      title: "{line.own.subject.product}'s own finding",
+      text: titles.join(" "),
+    })
+  }
+
+  found
+}
+
+fn account_of(stretch: Stretch, pool: Pool) -> Text {
+  packed = pool.days[stretch.run.first..stretch.run.last + 1].sum(day => day.cartons)
+  "The {cartons(packed)} packed then drew {complaints(stretch.tally.complaints)}, "
+    + "where the usual rates would give {decimal(F64(stretch.tally.opened) / F64(whole))}."
+    + summary.doubts_about(stretch, pool.may_be_going_on(stretch), dates_of(stretch.widest, pool))
+}
+
+fn quiet_account(finding: PoolFinding) -> Text {
+  pool = finding.pool
+  if pool.lines.is_empty() {
+    return "It takes a counted call and two products, and {finding.part} didn't have those yet."
+  }
+
+  if pool.days.is_empty() {
+    return "These products have no packing totals yet, so there are no days to trace their calls to."
+  }
+
+  var text = match pool.verdict() {
+    :bad | :suspect => "No run of days stands out for the products taken together."
+    :clean => "No run of days has more complaints than chance would explain, at each product's "
+      + "usual rate."
+    :too_recent | :unknown => "Nothing stands out, but no day can be called clean yet."
+  }
+
+  if pool.days.find_where(day => day.verdict == :too_recent) is some(first) {
+    which = if pool.days[first..].any(day => day.verdict == :clean) {
+      "Some cartons"
+    } else {
+      "Cartons"
+    }
+
+    text += " {which} packed since {short_date(pool.days[first].packed)} are too recent to clear."
+  }
+
+  borrowers = pool.lines.filter(line => not (line.own.delay.is_trusted() or line.places.is_empty()))
+  if not borrowers.is_empty() {
+    text += " A day isn't clean while a product that was packed then borrows its delay, as "
+    text += "{names_of(borrowers)} {if borrowers.size == 1 { "does" } else { "do" }}."
+  }
+
+  text
+}
+
+fn figures_of(finding: PoolFinding) -> Figures {
+  pool = finding.pool
+  left_out = pool.lines.filter(line => line.own.spares is none)
+  Figures {
+    spares: finding.spares,
+    is_rough: pool.borrows_a_delay(),
+    going_on: going_on(pool),
+    left_out: if left_out.is_empty() { none } else { names_of(left_out) },
+    rate: rate_of(pool),
+    calls: pool.call_count(),
+    untraced: pool.untraced_count(),
+    spread: pool.lines.sum(line => line.tracing.traces.count(it => it.leads.size > 1)),
+    unsettled: pool.days.filter(day => is_unsettled(day.verdict)).map(day => day.cartons),
+  }
+}
+
+fn going_on(pool: Pool) -> Text {
+  if pool.latest_going_on() is some(stretch) {
+    return "since {short_date(pool.days[stretch.run.first].packed)}"
+  }
+
+  "in {names_of(pool.lines.filter(line => line.own.spares?.if_not_stopped is not none))}"
+}
+
+// The usual rate is for the mix of products that was packed in the stretch.
+fn rate_of(pool: Pool) -> Rate {
+  worst = pool.stretches.first()
+    else return summary.overall_rate(scan.total(pool.lines.map(line => scan.total(line.tallies))))
+
+  rate = scan.total(pool.lines.map(line => line.inside(worst.run))).rate()
+  :in_stretch(rate, rate / worst.tally.rate())
+}

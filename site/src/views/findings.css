@@ -7,6 +7,8 @@
 
 article, aside { display: grid; grid-template-columns: minmax(0, 1fr); gap: 1rem }
 
+.shared { margin: 0 }
+
 nav h2 {
   margin: 0.25rem 0 0.6rem;
   font: 600 0.75rem var(--font-sans);

@@ -1,4 +1,5 @@
 // The first tab: the parts down the side, and the case for the one that's chosen.
+import locale
 import ../charts/axes { Calendar }
 import ../charts/timeline { Calendars, Plot, Span }
 import ../logbook
@@ -11,8 +12,10 @@ import ./log_start { LogStart }
 import ./look_back { LookBack }
 import ./outlook { Outlook, PoolOutlook }
 import ./pool_summary { PoolSummary }
+import ./product_table { ProductTable }
 import ./summary { Summary }
 import ./timeline_chart { TimelineChart }
+import ./wording
 
 pub view Findings() {
   <LogStart/>
@@ -78,7 +81,7 @@ view Case(subject: Subject, report: Report) {
   live latest = logbook.latest_report.finding_for(subject)?.study else @finding.study
 
   <article>
-    <Summary finding={@finding}/>
+    <Summary finding={@finding}><SharedNotice subject={subject}/></Summary>
     <TimelineChart
       plot={Plot.of(@finding.study, @finding.delay.usual, report.period.last)}
       calendars={Calendars.of(@latest, logbook.today)}
@@ -86,6 +89,23 @@ view Case(subject: Subject, report: Report) {
     />
     <Outlook finding={@finding} report={report}/>
   </article>
+}
+
+view SharedNotice(subject: Subject) {
+  live stretches = viewing.shown_overview.shared_stretches_of(subject)
+  live dates = locale.list(@stretches.map(((first, last)) => wording.date_span(first, last)))
+
+  if not @stretches.is_empty() {
+    <p class="alert danger shared">
+      <span>
+        "Across all the products that use this part, {@dates} "
+        if @stretches.size == 1 { "is a likely bad stretch. " } else { "are likely bad stretches. " }
+        <button class="link" on.click={viewing.choose(:all_products(subject.part))}>
+          "See all products"
+        </button>
+      </span>
+    </p>
+  }
 }
 
 // On a day before the part had this finding, it's shown with no products.
@@ -100,7 +120,10 @@ view PoolCase(part: Str, report: Report) {
       calendars={Calendars.of_pool(@latest, logbook.today)}
       last_day={report.period.last}
     />
-    if not @finding.pool.lines.is_empty() { <PoolOutlook finding={@finding} report={report}/> }
+    if not @finding.pool.lines.is_empty() {
+      <ProductTable finding={@finding}/>
+      <PoolOutlook finding={@finding} report={report}/>
+    }
   </article>
 }
 
@@ -117,9 +140,7 @@ view PartButton(listing: Listing, product: Str, spans: [Span], calendar: Calenda
         if listing.to_come is some(spares) { "{spares} to come" }
       </span>
       <small>{product}</small>
-      <small class="standing">
-        if listing.verdict == :clean { "Nothing so far" } else { {listing.verdict.label} }
-      </small>
+      <small class="standing">{wording.standing(listing.verdict)}</small>
       <VerdictStrip spans={spans} calendar={calendar}/>
     </button>
   </li>

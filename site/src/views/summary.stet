@@ -13,13 +13,14 @@ import ./wording { cartons, complaints, decimal, per_thousand, run_dates }
 // A paragraph under the headline.
 pub data Account { title: Text? = none, text: Text }
 
-pub view Summary(finding: Finding) {
+pub view Summary(finding: Finding, children: view()) {
   <Heading
     subject="{finding.subject.part} · {finding.subject.product}"
     verdict={finding.study.verdict()}
     headline={headline(finding.study)}
     accounts={accounts(finding)}
   />
+  children()
   <FigureList figures={figures_of(finding)}/>
 }
 

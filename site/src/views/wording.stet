@@ -4,6 +4,7 @@ import time { Date }
 import ../rules/scan { Run }
 import ../rules/study { Study }
 import ../rules/trace { whole }
+import ../rules/verdict { Verdict }
 
 pub fn short_date(day: Date) -> Text { locale.date(day, :month_and_day) }
 
@@ -28,6 +29,9 @@ pub fn complaints(pieces: Int) -> Text {
 pub fn cartons(count: Int) -> Text {
   if count == 1 { "1 carton" } else { "{locale.number(count)} cartons" }
 }
+
+// A finding isn't called clean as a whole, since its latest days have yet to be heard from.
+pub fn standing(verdict: Verdict) -> Text { if verdict == :clean { "Nothing so far" } else { verdict.label } }
 
 pub fn per_thousand(rate: F64) -> Text { decimal(rate * 1000.0) }
 

@@ -1,0 +1,57 @@
+// These tests read back the logs in rules/worked_logs.tests, on July 24, 2026.
+import clock { FakeClock }
+import test_tabs { BrowserTab, css }
+import ../page_helpers { open_worked_log }
+import ../rules/worked_logs { beds, beds_and_sofas, joined, shelves, short_bin }
+
+with test_tabs
+with Clock = FakeClock { ms: 1_784_894_400_000 }
+
+fn table_rows(tab: BrowserTab) -> List<Text> {
+  tab.texts(css("tbody td")).chunks(tab.count(css("thead th"))).map(row => row.join(" | "))
+}
+
+test "the table tells one line's fault from the bin's" {
+  set_time_limit(120s)
+  tab = open_worked_log(joined([beds(), shelves(100, 106)]))
+  expect tab.texts(css("thead th"))[3] == "Apr 15 to Apr 21, 2026"
+  expect table_rows(tab) == [
+    "Bed | 1,887 | 12 days | 70 complaints, 70.1 expected | Nothing so far",
+    "Shelf | 234 | 27 days | 70 complaints, 7 expected | Likely bad",
+  ]
+}
+
+test "with no stretch, the table has each product's calls and delay" {
+  set_time_limit(120s)
+  expect table_rows(open_worked_log(beds_and_sofas())) == [
+    "Bed | 1,887 | 12 days | Nothing so far",
+    "Sofa | 7 | 12 days, borrowed | Too little to go on",
+  ]
+}
+
+test "a row leads to its product's finding, which tells of the shared stretch and leads back" {
+  set_time_limit(120s)
+  tab = open_worked_log(short_bin())
+  expect tab.texts(css("tbody td:nth-child(4)")).map(cell => copy cell.cut(',').0)
+    == [5, 5, 4, 4, 5, 5].map(count => "{count} complaints")
+
+  tab.click(css("tbody button", text: "Bed"))
+  expect tab.texts(css(".subject")) == ["Hinge · Bed"]
+  expect tab.texts(css(".summary h2")) == ["No bad stretch so far"]
+  expect tab.texts(css(".spares dd")) == ["5", "Probably 2 to 8"]
+  expect tab.has_text(css(".shared"), "Apr 15 to Apr 18, 2026 is a likely bad stretch.")
+
+  // Nothing was known of it on April 30.
+  tab.type("Day shown", "103")
+  expect tab.count(css(".shared")) == 0
+  tab.click("Back to today")
+  tab.click("See all products")
+  expect tab.texts(css(".subject")) == ["Hinge · All products"]
+}
+
+test "the finding for all products fits a phone" {
+  set_time_limit(120s)
+  tab = open_worked_log(short_bin())
+  tab.resize(360, 740)
+  expect tab.count(css(".product-table")) == 1 and not tab.overflows_horizontally(css("html"))
+}

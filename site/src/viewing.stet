@@ -41,6 +41,9 @@ pub live topic: Topic? = {
 
 pub fn choose(picked: Topic) { @chosen = picked }
 
+// Keeps the finding on show through a change that may reorder the list.
+pub fn stay() { @chosen = @topic }
+
 pub fn look_back(days: Int) {
   replay.stop()
   @wanted_days_back = days

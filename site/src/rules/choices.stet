@@ -51,3 +51,25 @@ pub fn products_of(part: Str, log: Log, choices: [Choice]) -> List<Text> {
 fn called_about(part: Str, log: Log) -> List<Text> {
   log.calls.filter(call => call.part == part).map(call => call.product)
 }
+
+// A product that's one of a part's, or that would be if it hadn't been left out.
+pub data Candidate { key product: Text, has_call: Bool, choice: Choice? }
+
+// In order of name.
+pub fn candidates(part: Str, log: Log, choices: [Choice]) -> List<Candidate> {
+  made = choices.filter(choice => choice.is_about(part))
+  called = distinct(called_about(part, log))
+  distinct(called + made.map(choice => as_among(choice.product, called))).map(product => {
+    Candidate {
+      product,
+      has_call: called.has(product),
+      choice: made.first_where(it => it.names(product)),
+    }
+  })
+}
+
+// The products that have totals, and aren't candidates already.
+pub fn addable(taken: [Candidate], log: Log) -> List<Text> {
+  keys = Set.of(taken.map(it => unicode.name_key(it.product)))
+  distinct(log.batches.map(batch => batch.product)).filter(it => not keys.has(unicode.name_key(it)))
+}

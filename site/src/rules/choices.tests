@@ -42,3 +42,14 @@ test "a space can't make two choices one" {
   expect one.id() != Choice { ..one, part: "Cam", product: "lock desk" }.id()
   expect one.id() == Choice { part: "CAM LOCK", product: "Desk", is_added: false }.id()
 }
+
+test "a product that's left out can still be brought back, and only one with totals can be added" {
+  left_out = Choice { part: "Hinge", product: "DESK", is_added: false }
+  found = candidates("Hinge", example(), [left_out])
+  expect found.map(it => (it.product, it.has_call, it.choice))
+    == [("Bed", true, none), ("Desk", true, left_out)]
+  expect addable(found, example()) == ["Lamp"]
+
+  added = Choice { part: "Hinge", product: "lamp", is_added: true }
+  expect addable(candidates("Hinge", example(), [added]), example()).is_empty()
+}

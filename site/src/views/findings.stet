@@ -11,6 +11,7 @@ import ./lanes { VerdictStrip }
 import ./log_start { LogStart }
 import ./look_back { LookBack }
 import ./outlook { Outlook, PoolOutlook }
+import ./part_products { PartProducts }
 import ./pool_summary { PoolSummary }
 import ./product_table { ProductTable }
 import ./summary { Summary }
@@ -88,6 +89,7 @@ view Case(subject: Subject, report: Report) {
       last_day={report.period.last}
     />
     <Outlook finding={@finding} report={report}/>
+    <PartProducts part={subject.part}/>
   </article>
 }
 
@@ -124,6 +126,7 @@ view PoolCase(part: Str, report: Report) {
       <ProductTable finding={@finding}/>
       <PoolOutlook finding={@finding} report={report}/>
     }
+    <PartProducts part={part}/>
   </article>
 }
 

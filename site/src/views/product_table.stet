@@ -46,7 +46,7 @@ fn row_for(line: Line, pool: Pool) -> Row {
 fn columns_for(pool: Pool) -> List<data_table.Column> {
   var columns: List<data_table.Column> = [
     data_table.column("product", "Product"),
-    data_table.column("calls", "Calls"),
+    data_table.column("calls", "Calls logged"),
     data_table.column("delay", "Half call within"),
   ]
 

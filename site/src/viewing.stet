@@ -41,6 +41,12 @@ pub live topic: Topic? = {
 
 pub fn choose(picked: Topic) { @chosen = picked }
 
+// Follows a link from one finding to another, which may have been far down the page.
+pub fn follow(picked: Topic) {
+  @chosen = picked
+  Window.focus("finding")
+}
+
 // Keeps the finding on show through a change that may reorder the list.
 pub fn stay() { @chosen = @topic }
 

@@ -102,7 +102,7 @@ view SharedNotice(subject: Subject) {
       <span>
         "Across all the products that use this part, {@dates} "
         if @stretches.size == 1 { "is a likely bad stretch. " } else { "are likely bad stretches. " }
-        <button class="link" on.click={viewing.choose(:all_products(subject.part))}>
+        <button class="link" on.click={viewing.follow(:all_products(subject.part))}>
           "See all products"
         </button>
       </span>

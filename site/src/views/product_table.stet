@@ -70,7 +70,7 @@ pub view ProductTable(finding: PoolFinding) {
         match field {
           "product" => <button
             class="link"
-            on.click={viewing.choose(:one_product(Subject {
+            on.click={viewing.follow(:one_product(Subject {
               product: row.product,
               part: finding.part,
             }))}

@@ -1,4 +1,4 @@
-.summary { display: grid; gap: 0.3rem }
+.summary { display: grid; gap: 0.3rem; outline: none }
 .summary p, .summary h2 { margin: 0 }
 .summary h2 { font-size: clamp(1.5rem, 3vw, 2.15rem); line-height: 1.15 }
 .summary:is(.verdict-bad, .verdict-suspect) h2 { color: var(--tone) }

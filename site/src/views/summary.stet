@@ -25,7 +25,7 @@ pub view Summary(finding: Finding, children: view()) {
 }
 
 pub view Heading(subject: Str, verdict: Verdict, headline: Str, accounts: [Account]) {
-  <header class="summary verdict-{verdict.name}">
+  <header id="finding" tabindex="-1" class="summary verdict-{verdict.name}">
     <p class="subject">
       {subject}
       if viewing.days_back > 0 {

@@ -87,12 +87,11 @@ data Prospect { usual_so_far: F64 = 0.0, usual_in_all: F64 = 0.0, from_stretches
 fn prospects(pool: Pool, period: Period) -> List<Prospect> {
   var found = List.filled(pool.days.size, Prospect {})
   for line in pool.lines {
-    usual_rate = line.usual_rate(pool.runs())
-    rates = pool.stretches.map(stretch => pool_forecast.rate_in(stretch, line, pool, period))
+    rates = pool.stretches.map(stretch => pool_forecast.rate_in(stretch, line, period))
     for at, day in line.own.study.days {
       (place, cartons) = (line.places[at], F64(day.batch.cartons))
-      found[place].usual_so_far += usual_rate * cartons * day.heard
-      found[place].usual_in_all += usual_rate * cartons
+      found[place].usual_so_far += line.usual_rate * cartons * day.heard
+      found[place].usual_in_all += line.usual_rate * cartons
 
       shared_stretch = pool.stretches.find_where(stretch => stretch.run.has(place))
       rate = shared_stretch.map(which => rates[which]) else stretch_rate_on(at, line.own.study)

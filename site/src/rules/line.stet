@@ -4,7 +4,7 @@ import ./delay { days_until_called }
 import ./report { Finding }
 import ./scan { Contrast, Run, Tally }
 import ./study
-import ./trace { Tracing }
+import ./trace { Tracing, whole }
 
 // A few calls say little of how hard a stretch hit one product, so its rate there is pulled toward
 // what the others suggest, by the weight of this many complaints.
@@ -13,11 +13,17 @@ pub const pull_of_the_bin = 3.0
 // `own` is the product's own finding, which is never changed. `places` says where each of its days
 // is among those of all the products. `tracing` and `tallies` have the same calls and days, but
 // here the smudged codes lean toward the shared stretches too.
+//
+// `usual` is the total of the days that aren't `set_aside`. Those are the days that are `unfit` to
+// compare with, and the ones in the shared runs.
 pub type Line {
   pub readonly own: Finding,
   pub readonly places: List<Size>,
   pub readonly tracing: Tracing,
   pub readonly tallies: List<Tally>,
+  pub readonly usual: Tally,
+  pub readonly usual_rate: F64,
+  unfit: List<Run>,
   set_aside: List<Run>,
 }
   claim @tracing.has_same_leads(@own.study.tracing)
@@ -37,8 +43,16 @@ pub fn Line.new(take own: Finding, dates: [Date], today: Date) -> Line {
   }
 
   tracing = own.study.tracing
-  tallies = study.tallies(tracing, heard_in(own))
-  Line { set_aside: unfit_to_compare(own, today), tallies, tracing, places, own }
+  tallies = study.tallies(tracing, own.study.days.map(day => day.heard))
+  unfit = unfit_to_compare(own, today)
+  usual = scan.outside(tallies, unfit)
+  usual_rate = rate_from(usual, tallies)
+  Line { own, places, tracing, tallies, usual, usual_rate, set_aside: unfit, unfit }
+}
+
+// A product that has few usual days, or none, falls back on its rate over all of its days.
+fn rate_from(usual: Tally, tallies: [Tally]) -> F64 {
+  usual.rate_near(scan.total(tallies).cautious_rate())
 }
 
 // A product's own stretches say nothing of what's usual. Under a borrowed delay its recent days may
@@ -62,8 +76,6 @@ pub spec fn Line.is_placed_among(self, dates: [Date]) -> Bool {
   }
 }
 
-fn heard_in(finding: Finding) -> List<F64> { finding.study.days.map(day => day.heard) }
-
 // Which of the product's own days are in a run of the shared ones.
 pub fn Line.part_of(self, run: Run) -> Run? {
   first = @places.partition_point(place => place < run.first)
@@ -76,42 +88,57 @@ pub fn Line.meets(self, own: Run, run: Run) -> Bool {
   @part_of(run) is some(part) and part.first <= own.last and own.first <= part.last
 }
 
-fn Line.parts_of(self, runs: [Run]) -> List<Run> { runs.filter_map(run => @part_of(run)) }
-
-fn Line.total_in(self, run: Run, tallies: [Tally]) -> Tally {
-  scan.inside(tallies, @part_of(run) else return scan.total([]))
+pub fn Line.inside(self, run: Run) -> Tally {
+  scan.inside(@tallies, @part_of(run) else return scan.total([]))
 }
 
-fn Line.usual_among(self, runs: [Run], tallies: [Tally]) -> Tally {
-  scan.outside(tallies, @set_aside + @parts_of(runs))
+// The complaints that the usual rate would give in a run.
+pub fn Line.expected_in(self, run: Run) -> F64 {
+  @usual_rate * F64(@inside(run).opened) / F64(whole)
 }
 
-pub fn Line.inside(self, run: Run) -> Tally { @total_in(run, @tallies) }
+// Takes these shared runs out of the usual rate, in place of any that were taken out before.
+pub fn Line.set_apart(edit self, runs: [Run]) {
+  claim identical(@own, old @own) and @places == old @places
 
-// The days that set the usual rate, given the shared runs.
-pub fn Line.usual(self, runs: [Run]) -> Tally { @usual_among(runs, @tallies) }
-
-// A product that has few such days, or none, falls back on its rate over all of its days.
-pub fn Line.usual_rate(self, runs: [Run]) -> F64 {
-  @usual(runs).rate_near(scan.total(@tallies).cautious_rate())
+  set_aside = @unfit + runs.filter_map(run => @part_of(run))
+  @usual = scan.outside(@tallies, set_aside)
+  @set_aside = set_aside
+  @usual_rate = rate_from(@usual, @tallies)
 }
 
-// Shares out the smudged codes again. `pooled` is what `pooled_days` gave for these runs.
+// Shares out the smudged codes again. The runs have been set apart, and `pooled` is `pooled_days`.
 pub fn Line.lean(edit self, runs: [Run], pooled: [Tally]) {
   claim identical(@own, old @own) and @places == old @places
 
-  @tracing.lean(@rates(runs, pooled))
-  @tallies = study.tallies(@tracing, heard_in(@own))
+  rates = @rates(runs, pooled)
+  @tracing.lean(rates)
+  @tallies = recounted(@tallies, @tracing)
+  @usual = scan.outside(@tallies, @set_aside)
+  @usual_rate = rate_from(@usual, @tallies)
 }
 
-// As in a product's own finding, each day in a run has a rate of its own. Here that goes by all the
-// products' complaints for the day.
+fn recounted(tallies: [Tally], tracing: Tracing) -> List<Tally> {
+  var days = List<Tally>()
+  for at, complaints in tracing.complaints() {
+    days.push(Tally { complaints, opened: tallies[at].opened })
+  }
+
+  days
+}
+
+// As in a product's own finding, each day in a stretch has a rate of its own. In a shared one, that
+// goes by all the products' complaints for the day.
 fn Line.rates(self, runs: [Run], pooled: [Tally]) -> List<F64> {
-  var rates = study.rates_of(@tallies, @all_runs(runs))
+  var rates = List.filled(@tallies.size, @usual_rate)
+  for own in @own.study.stretches {
+    for at in own.run.first..=own.run.last { rates[at] = @tallies[at].rate_near(own.tally.rate()) }
+  }
+
   for run in runs {
     part = @part_of(run) else continue
     factor = scan.inside(pooled, run).cautious_rate()
-    rate = @inside(run).rate_pulled_to(factor * @usual_rate(runs), pull_of_the_bin)
+    rate = scan.inside(@tallies, part).rate_pulled_to(factor * @usual_rate, pull_of_the_bin)
     for at in part.first..=part.last {
       rates[at] = rate * pooled[@places[at]].rate_near(factor) / factor
     }
@@ -120,31 +147,27 @@ fn Line.rates(self, runs: [Run], pooled: [Tally]) -> List<F64> {
   rates
 }
 
-fn Line.all_runs(self, runs: [Run]) -> List<Run> {
-  @own.study.stretches.map(stretch => stretch.run) + @parts_of(runs)
-}
-
 // Codes that lean toward a run because it's suspected can't also be the evidence against it.
 pub fn Line.impartial_contrast(self, run: Run, runs: [Run], pooled: [Tally]) -> Contrast {
+  part = @part_of(run) else return Contrast { inside: scan.total([]), usual: @usual }
   var impartial = copy @tracing, rates = @rates(runs, pooled)
-  if @part_of(run) is some(part) { rates[part.first..part.last + 1].fill(@usual_rate(runs)) }
+  rates[part.first..part.last + 1].fill(@usual_rate)
   impartial.lean(rates)
-  fair = study.tallies(impartial, heard_in(@own))
-  Contrast { inside: @total_in(run, fair), usual: @usual_among(runs, fair) }
+  fair = recounted(@tallies, impartial)
+  Contrast { inside: scan.inside(fair, part), usual: scan.outside(fair, @set_aside) }
 }
 
 // The days of all the products. Here each carton that's been heard from is weighed by its product's
 // usual rate, so `opened` is the complaints that were expected, and a rate of 1 is usual.
-pub fn pooled_days(lines: [Line], runs: [Run], day_count: Size) -> List<Tally> {
+pub fn pooled_days(lines: [Line], day_count: Size) -> List<Tally> {
   claim result.size == day_count
 
   var days = List.filled(day_count, scan.total([]))
   for line in lines {
-    rate = line.usual_rate(runs)
     for at, own in line.tallies {
       edit day = days[line.places[at]]
       day.complaints += own.complaints
-      day.opened += (rate * F64(own.opened)).round().to_int_clamped(1)
+      day.opened += (line.usual_rate * F64(own.opened)).round().to_int_clamped(1)
     }
   }
 

@@ -1,6 +1,7 @@
 // A report's findings, together with an "All products" finding for each part that has several.
 import time { Date }
 import ./choices { Choice, products_of }
+import ./delay { Period }
 import ./forecast { Forecast }
 import ./pool { Pool }
 import ./pool_forecast
@@ -22,23 +23,20 @@ pub data PoolFinding { part: Text, pool: Pool, spares: Forecast? }
 // A row in the list of findings.
 pub data Listing { key topic: Topic, verdict: Verdict, to_come: Int? }
 
-// The most urgent is listed first. The report is only read, so nothing here can change a product's
-// own finding, or be counted with it.
-pub type Overview { pub readonly pooled: List<PoolFinding>, pub readonly listed: List<Listing> }
+// `pools` goes by part, and the most urgent is listed first. The report is only read, so nothing
+// here can change a product's own finding, or be counted with it.
+pub type Overview { pub readonly pools: Map<Text, Pool>, pub readonly listed: List<Listing> }
 
 pub fn Overview.new(report: Report, choices: [Choice]) -> Overview {
-  var pooled = List<PoolFinding>()
+  var pools = Map<Text, Pool>()
   for part in report.log.parts() {
     products = products_of(part, report.log, choices)
-    if products.size >= 2 { pooled.push(PoolFinding.of(part, products, report)) }
+    if products.size >= 2 { pools[part] = pool_of(part, products, report) }
   }
 
-  var listed = pooled.map(it => {
-    Listing {
-      topic: :all_products(it.part),
-      verdict: it.pool.verdict(),
-      to_come: it.spares?.likely,
-    }
+  var listed = pools.map((part, pool) => {
+    to_come = pool_forecast.to_come(pool, report.period)
+    Listing { topic: :all_products(part), verdict: pool.verdict(), to_come }
   })
 
   listed += report.findings.map(it => {
@@ -50,32 +48,32 @@ pub fn Overview.new(report: Report, choices: [Choice]) -> Overview {
   })
 
   listed.sort_by(it => (Int(it.verdict), -(it.to_come else 0)))
-  Overview { pooled, listed }
+  Overview { pools, listed }
 }
 
-pub fn PoolFinding.of(part: Str, products: [Text], report: Report) -> PoolFinding {
-  findings = products.map(product => report.case_for(Subject { product, part }))
-  pool = Pool(findings, report.period.last)
-  PoolFinding { part, spares: pool_forecast.spares(pool, report.period), pool }
+fn pool_of(part: Str, products: [Text], report: Report) -> Pool {
+  Pool(products.map(product => report.case_for(Subject { product, part })), report.period.last)
 }
 
-pub fn Overview.pooled_for(self, part: Str) -> read PoolFinding? {
-  @pooled.first_where(finding => finding.part == part)
+// On a day before the part had this finding, it has no products.
+pub fn Overview.case_for(self, part: Str, period: Period) -> PoolFinding {
+  pool = @pools.get(part) else Pool([], period.last)
+  PoolFinding { part, spares: pool_forecast.spares(pool, period), pool }
 }
 
 // A product that was added has a finding too, though it isn't listed until it has a call.
 pub fn Overview.has(self, topic: Topic) -> Bool {
   if @listed.any(it => it.topic == topic) { return true }
   :one_product(subject) = topic else return false
-  finding = @pooled_for(subject.part) else return false
-  finding.pool.lines.any(line => line.own.subject == subject)
+  pool = @pools.get(subject.part) else return false
+  pool.lines.any(line => line.own.subject == subject)
 }
 
 // The dates of each likely bad shared stretch that covers one of a product's packing days.
 pub fn Overview.shared_stretches_of(self, subject: Subject) -> List<(Date, Date)> {
-  finding = @pooled_for(subject.part) else return []
-  line = finding.pool.lines.first_where(it => it.own.subject == subject) else return []
-  finding.pool.stretches
+  pool = @pools.get(subject.part) else return []
+  line = pool.lines.first_where(it => it.own.subject == subject) else return []
+  pool.stretches
     .filter(stretch => stretch.is_named and line.part_of(stretch.run) is not none)
-    .map(stretch => finding.pool.dates_of(stretch.run))
+    .map(stretch => pool.dates_of(stretch.run))
 }

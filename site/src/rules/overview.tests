@@ -17,7 +17,7 @@ fn leaving_out(products: [Text]) -> List<Choice> {
 
 const adding_lamps = Choice { part: "Hinge", product: "Lamp", is_added: true }
 
-fn calls_in(overview: Overview) -> Int? { overview.pooled_for("Hinge")?.pool.call_count() }
+fn calls_in(overview: Overview) -> Int? { overview.pools.get("Hinge")?.call_count() }
 
 test "a short bin is listed first, and its products keep their order" {
   report = Report(short_bin(), july_24)
@@ -31,13 +31,13 @@ test "a product with no calls counts only once it's added" {
   expect not overview_of(short_bin_and_lamps()).has(:one_product(hinge("Lamp")))
 
   with_lamps = overview_of(short_bin_and_lamps(), choices: [adding_lamps])
-  expect with_lamps.pooled[0].pool.lines.size == 7 and calls_in(with_lamps) == 195
+  expect with_lamps.pools["Hinge"].lines.size == 7 and calls_in(with_lamps) == 195
   expect with_lamps.listed.size == 7 and with_lamps.has(:one_product(hinge("Lamp")))
 }
 
 test "it takes two products, and the calls of those that are left out don't count" {
   alone = overview_of(short_bin(), choices: leaving_out(six_products[1..]))
-  expect alone.pooled.is_empty() and alone.listed == overview_of(short_bin()).listed[1..]
+  expect alone.pools.is_empty() and alone.listed == overview_of(short_bin()).listed[1..]
   expect calls_in(overview_of(short_bin(), choices: leaving_out(six_products[2..]))) == 67
 }
 
@@ -68,13 +68,14 @@ test "a product is told of a shared stretch only if it was packed then, and isn'
 test "a stretch that's only worth a look is told to no product" {
   extra = six_products.flat_map(it => calls_after([20], 50, it))
   overview = overview_of(joined([short_bin(), Log(extra, [])]))
-  expect overview.pooled[0].pool.stretches.map(it => it.is_named) == [true, false]
+  expect overview.pools["Hinge"].stretches.map(it => it.is_named) == [true, false]
   expect overview.shared_stretches_of(hinge("Bed")).size == 1
 }
 
 test "the sample's only shared part is the cam lock" {
-  [cam_lock] = overview_of(sample.sample_log(), today: sample.today).pooled else panic("it has one")
-  expect cam_lock.part == "Cam lock" and cam_lock.pool.call_count() == 66
+  overview = overview_of(sample.sample_log(), today: sample.today)
+  cam_lock = overview.case_for("Cam lock", sample.sample_log().period(sample.today))
+  expect overview.pools.size == 1 and cam_lock.pool.call_count() == 66
   expect cam_lock.pool.stretches.is_empty() and cam_lock.spares?.likely == 13
   days = cam_lock.pool.days.filter(it => date("2026-10-14") <= it.packed <= date("2026-10-15"))
   expect days.map(it => it.verdict) == [:clean, :too_recent]

@@ -4,7 +4,6 @@ import ./line { Line, pooled_days }
 import ./report { Finding }
 import ./scan { Contrast, Run, Tally }
 import ./study { Stretch, alarm_on }
-import ./trace { whole }
 import ./verdict { Verdict }
 
 // A day on which any of the products was packed. `complaints` is in millionths.
@@ -25,8 +24,9 @@ pub fn Pool.new(take findings: List<Finding>, today: Date) -> Pool {
   for finding in take findings { lines.push(Line(finding, dates, today)) }
 
   found = search(edit lines, dates.size)
-  runs = still_standing(lines, found, dates.size)
-  var stretches = runs.map(run => weigh(run, runs, lines, dates.size))
+  runs = still_standing(edit lines, found, dates.size)
+  pooled = pooled_days(lines, dates.size)
+  var stretches = runs.map(run => weigh(run, runs, lines, pooled))
   stretches.sort_by(stretch => (not stretch.is_named, -stretch.run.first))
 
   var days = added_up(lines, dates)
@@ -44,17 +44,20 @@ pub fn Pool.new(take findings: List<Finding>, today: Date) -> Pool {
 // Each run that's found lowers the usual rates and draws the smudged codes, which may move its ends
 // or reveal another.
 fn search(edit lines: List<Line>, day_count: Size) -> List<Run> {
-  // `find_runs` can see through a fault that takes up most of the record, but it sets the usual
-  // rate afresh from all the other days, and so trusts the quiet ones.
+  // `find_runs` makes the better start, since it can see through a fault that takes up most of the
+  // record. But it sets the usual rate afresh from all the other days, and so trusts the quiet
+  // ones.
   trusts_quiet_days = lines.all(it => it.own.delay.is_trusted() or it.tracing.traced_count() == 0)
   var runs = List<Run>()
-  for _ in 0..5 {
-    pooled = pooled_days(lines, runs, day_count)
-    proposed = if trusts_quiet_days { scan.find_runs(pooled) } else { scan.best_runs(pooled, 1.0) }
+  for round in 0..5 {
+    pooled = pooled_days(lines, day_count)
+    starts_wide = round == 0 and trusts_quiet_days
+    proposed = if starts_wide { scan.find_runs(pooled) } else { scan.best_runs(pooled, 1.0) }
     if proposed == runs { break }
     runs = proposed
-    for _ in 0..3 {
-      latest = pooled_days(lines, runs, day_count)
+    for edit line in lines { line.set_apart(runs) }
+    for _ in 0..2 {
+      latest = pooled_days(lines, day_count)
       for edit line in lines { line.lean(runs, latest) }
     }
   }
@@ -63,35 +66,35 @@ fn search(edit lines: List<Line>, day_count: Size) -> List<Run> {
 }
 
 // Dropping a run makes its days usual, so the rest have to be looked at again.
-fn still_standing(lines: [Line], runs: [Run], day_count: Size) -> List<Run> {
+fn still_standing(edit lines: List<Line>, runs: [Run], day_count: Size) -> List<Run> {
   var kept: List<Run> = runs
   while not kept.is_empty() {
-    pooled = pooled_days(lines, kept, day_count)
-    standing = kept.filter(run => stands_out(run, kept, lines, pooled))
+    pooled = pooled_days(lines, day_count)
+    standing = kept.filter(run => stands_out(run, lines, pooled))
     if standing.size == kept.size { break }
     kept = standing
+    for edit line in lines { line.set_apart(kept) }
   }
 
   kept
 }
 
 // The search takes the usual rates as known. This allows for how few calls they may rest on.
-fn stands_out(run: Run, runs: [Run], lines: [Line], pooled: [Tally]) -> Bool {
-  contrasts = lines.map(line => Contrast { inside: line.inside(run), usual: line.usual(runs) })
+fn stands_out(run: Run, lines: [Line], pooled: [Tally]) -> Bool {
+  contrasts = lines.map(line => Contrast { inside: line.inside(run), usual: line.usual })
   tally = scan.inside(pooled, run)
   tally.complaints > tally.opened
     and contrasts.any(it => it.inside.is_worse_than(it.usual))
     and scan.shared_evidence(contrasts) >= scan.bar_to_suspect(pooled.size)
 }
 
-fn weigh(run: Run, runs: [Run], lines: [Line], day_count: Size) -> Stretch {
-  pooled = pooled_days(lines, runs, day_count)
+fn weigh(run: Run, runs: [Run], lines: [Line], pooled: [Tally]) -> Stretch {
   evidence = scan.shared_evidence(lines.map(line => line.impartial_contrast(run, runs, pooled)))
   Stretch {
     run,
     widest: scan.widest(pooled, run, runs, 1.0),
     tally: scan.inside(pooled, run),
-    is_named: evidence >= scan.bar_to_name(day_count),
+    is_named: evidence >= scan.bar_to_name(pooled.size),
   }
 }
 
@@ -141,11 +144,6 @@ pub fn Pool.runs(self) -> List<Run> { @stretches.map(stretch => stretch.run) }
 
 pub fn Pool.dates_of(self, run: Run) -> (Date, Date) {
   (@days[run.first].packed, @days[run.last].packed)
-}
-
-// The complaints that a product's usual rate would give in a run.
-pub fn Pool.expected_of(self, line: Line, run: Run) -> F64 {
-  line.usual_rate(@runs()) * F64(line.inside(run).opened) / F64(whole)
 }
 
 // The calls can't show that a stretch has stopped if it could reach the last packing day.

@@ -72,7 +72,7 @@ fn Pool.table(self) -> List<Text> {
   run = @stretches[0].run
   @lines.map(line => {
     complaints = F64(line.inside(run).complaints) / 1e6
-    "{line.own.subject.product} {complaints.to_fixed(0)} {@expected_of(line, run).to_fixed(0)}"
+    "{line.own.subject.product} {complaints.to_fixed(0)} {line.expected_in(run).to_fixed(0)}"
   })
 }
 

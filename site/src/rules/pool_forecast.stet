@@ -3,15 +3,30 @@ import ./delay { Period }
 import ./forecast { Estimate, Forecast, Group, rounded }
 import ./line { Line, pooled_days, pull_of_the_bin }
 import ./pool { Pool }
-import ./scan { Run, Tally }
+import ./scan { Run, Tally, is_in }
 import ./study { Day, Stretch }
 
-// A product that has no forecast of its own is left out.
-pub fn spares(pool: Pool, period: Period) -> Forecast? {
+// The figure alone, which is much quicker to work out than its range. A product that has no
+// forecast of its own is left out.
+pub fn to_come(pool: Pool, period: Period) -> Int? {
   claim (result is none) == pool.lines.all(line => line.own.spares is none)
-  claim if result is some(total) and pool.stretches.is_empty() {
-    total.likely == pool.lines.sum(line => line.own.spares?.likely else 0)
+  claim if result is some(figure) and pool.stretches.is_empty() {
+    figure == pool.lines.sum(line => line.own.spares?.likely else 0)
   }
+
+  if pool.lines.all(line => line.own.spares is none) { return none }
+  if pool.stretches.is_empty() { return pool.lines.sum(own_figure) }
+  var mean = 0.0
+  for line in pool.lines {
+    if line.own.spares is none { continue }
+    for group in groups_of(line, pool) { mean += group.calls_to_come(line.own.delay.usual, period) }
+  }
+
+  rounded(mean, 0, pool.days.sum(day => day.cartons))
+}
+
+pub fn spares(pool: Pool, period: Period) -> Forecast? {
+  claim result?.likely == to_come(pool, period)
 
   // Wherever a shared stretch or a product's may be going on, the range reaches a figure for that.
   claim if result is some(total) {
@@ -21,13 +36,13 @@ pub fn spares(pool: Pool, period: Period) -> Forecast? {
       and (total.if_not_stopped else 0) <= total.high
   }
 
-  if pool.lines.all(line => line.own.spares is none) { return none }
+  likely = try to_come(pool, period)
   sum = Sum.over(pool, period)
   cartons = pool.days.sum(day => day.cartons)
-  (likely, if_going_on) = if pool.stretches.is_empty() {
-    (pool.lines.sum(own_figure), pool.lines.sum(own_figure_if_going_on))
+  if_going_on = if pool.stretches.is_empty() {
+    pool.lines.sum(own_figure_if_going_on)
   } else {
-    (rounded(sum.mean, 0, cartons), rounded(sum.if_going_on, 0, cartons))
+    rounded(sum.if_going_on, 0, cartons)
   }
 
   (low, high) = forecast.range_around(likely, sum.mean, sum.variance, max(cartons, likely))
@@ -72,8 +87,9 @@ fn Sum.over(pool: Pool, period: Period) -> Sum {
   }
 
   sum.variance += borrowed_deviation.powi(2)
+  pooled = pooled_days(pool.lines, pool.days.size)
   for stretch in pool.stretches {
-    sum.variance += ends_deviation(stretch, pool, period).powi(2)
+    sum.variance += ends_deviation(stretch, pool, pooled, period).powi(2)
   }
 
   sum
@@ -85,34 +101,35 @@ fn groups_of(line: Line, pool: Pool) -> List<Group> {
   runs = pool.runs()
   if runs.all(run => line.part_of(run) is none) { return forecast.groups_of(line.own.study) }
 
-  var groups = pool.stretches.map(it => group_in(it.run, [], it.tally.rate(), line, pool))
+  var groups = pool.stretches.map(it => group_in(it.run, [], it.tally.rate(), line))
   own = line.own.study.stretches.map(stretch => stretch.run)
   for run in own {
-    groups.push(Group.of(days_of(line, (at, place) => run.has(at) and not is_in(runs, place))))
+    groups.push(Group.of(days_of(line, run, (_, place) => not is_in(runs, place))))
   }
 
-  ordinary = days_of(line, (at, place) => not is_in(own, at) and not is_in(runs, place))
-  groups.push(Group.of(ordinary).pulled_to(line.usual_rate(runs), 0.5))
+  all = Run { first: 0, last: line.places.size - 1 }
+  ordinary = days_of(line, all, (at, place) => not is_in(own, at) and not is_in(runs, place))
+  groups.push(Group.of(ordinary).pulled_to(line.usual_rate, 0.5))
   groups
 }
 
 // A product's days in a run, apart from those in `others`. A slow product may have had no call from
 // them yet, so it's expected to be `factor` times as bad as usual, as the products are together.
 // One that has a stretch of its own there speaks for itself, since its line may be far worse.
-fn group_in(run: Run, others: [Run], factor: F64, line: Line, pool: Pool) -> Group {
-  days = days_of(line, (_, place) => run.has(place) and not is_in(others, place))
+fn group_in(run: Run, others: [Run], factor: F64, line: Line) -> Group {
+  part = line.part_of(run) else return Group.of([])
+  days = days_of(line, part, (_, place) => not is_in(others, place))
   if line.own.study.stretches.any(own => line.meets(own.run, run)) { return Group.of(days) }
-  Group.of(days).pulled_to(factor * line.usual_rate(pool.runs()), pull_of_the_bin)
+  Group.of(days).pulled_to(factor * line.usual_rate, pull_of_the_bin)
 }
 
-fn is_in(runs: [Run], day: Int) -> Bool { runs.any(run => run.has(day)) }
-
-// `is_wanted` is given a day's position among the product's own days, and among the shared ones.
-fn days_of(line: Line, is_wanted: fn(Int, Int) -> Bool) -> List<Day> {
+// Some of a run of the product's own days. `is_wanted` is given a day's position among those, and
+// among the shared ones.
+fn days_of(line: Line, own: Run, is_wanted: fn(Int, Int) -> Bool) -> List<Day> {
   var days = List<Day>()
-  for at, day in line.own.study.days {
+  for at in own.first..=own.last {
     if is_wanted(at, line.places[at]) {
-      days.push(Day { ..day, complaints: line.tallies[at].complaints })
+      days.push(Day { ..line.own.study.days[at], complaints: line.tallies[at].complaints })
     }
   }
 
@@ -120,10 +137,10 @@ fn days_of(line: Line, is_wanted: fn(Int, Int) -> Bool) -> List<Day> {
 }
 
 // The complaints per carton that a product is taken to have in a shared stretch.
-pub fn rate_in(stretch: Stretch, line: Line, pool: Pool, period: Period) -> F64 {
+pub fn rate_in(stretch: Stretch, line: Line, period: Period) -> F64 {
   factor = stretch.tally.rate()
-  if line.part_of(stretch.run) is none { return min(factor * line.usual_rate(pool.runs()), 1.0) }
-  group_in(stretch.run, [], factor, line, pool).rate(line.own.delay.usual, period)
+  if line.part_of(stretch.run) is none { return min(factor * line.usual_rate, 1.0) }
+  group_in(stretch.run, [], factor, line).rate(line.own.delay.usual, period)
 }
 
 // The more that a product would need, if either its own stretch or a shared one hasn't stopped.
@@ -134,7 +151,7 @@ fn calls_if_going_on(line: Line, groups: [Group], pool: Pool, period: Period) ->
   })
 
   stretch = pool.latest_going_on() else return (own else 0.0)
-  rate = rate_in(stretch, line, pool, period)
+  rate = rate_in(stretch, line, period)
   since = pool.days[stretch.run.first].packed
   max(own else 0.0, forecast.calls_if_going_on(since, rate, groups, curve, period))
 }
@@ -152,9 +169,8 @@ fn own_ends_variance(line: Line, pool: Pool, period: Period) -> F64 {
 }
 
 // As for one product's stretch, but its ends move for all the products together.
-fn ends_deviation(stretch: Stretch, pool: Pool, period: Period) -> F64 {
+fn ends_deviation(stretch: Stretch, pool: Pool, pooled: [Tally], period: Period) -> F64 {
   others = pool.runs().filter(run => run != stretch.run)
-  pooled = pooled_days(pool.lines, pool.runs(), pool.days.size)
   var wide = List<Tally>()
   for place in stretch.widest.first..=stretch.widest.last {
     if not is_in(others, place) { wide.push(pooled[place]) }
@@ -164,8 +180,8 @@ fn ends_deviation(stretch: Stretch, pool: Pool, period: Period) -> F64 {
   var gap = 0.0
   for line in pool.lines {
     if line.own.spares is none { continue }
-    found = group_in(stretch.run, [], stretch.tally.rate(), line, pool)
-    widest = group_in(stretch.widest, others, factor, line, pool)
+    found = group_in(stretch.run, [], stretch.tally.rate(), line)
+    widest = group_in(stretch.widest, others, factor, line)
     curve = line.own.delay.usual
     gap += widest.calls_to_come(curve, period) - found.calls_to_come(curve, period)
   }

@@ -16,6 +16,16 @@ pub data Run { first: Size, last: Size } where first <= last
 
 pub fn Run.has(self, day: Int) -> Bool { @first <= day <= @last }
 
+pub fn is_in(runs: [Run], day: Int) -> Bool {
+  claim result == runs.any(run => run.has(day))
+
+  for run in runs {
+    if run.has(day) { return true }
+  }
+
+  false
+}
+
 // Whether each run ends before the next begins.
 pub spec fn are_apart(runs: [Run]) -> Bool {
   every later in 0..runs.size {
@@ -32,7 +42,14 @@ pub fn inside(days: [Tally], run: Run) -> Tally { total(days[run.first..run.last
 pub fn outside(days: [Tally], runs: [Run]) -> Tally {
   claim is_total_of(result, ordinary_days(days, days.size, runs))
 
-  total(days_outside(days, runs))
+  var sum = total([])
+  for index, day in days {
+    invariant is_total_of(sum, ordinary_days(days, index, runs))
+
+    if not is_in(runs, index) { sum.add(day) }
+  }
+
+  sum
 }
 
 fn days_outside(days: [Tally], runs: [Run]) -> List<Tally> {

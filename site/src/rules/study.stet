@@ -206,7 +206,7 @@ pub fn tallies(tracing: Tracing, heard: [F64]) -> List<Tally> {
 
 // Ordinary days share one rate. A day in a run has its own, or else the smudged codes would keep
 // propping up a day that was only caught in the run because of them.
-pub fn rates_of(days: [Tally], runs: [Run]) -> List<F64> {
+fn rates_of(days: [Tally], runs: [Run]) -> List<F64> {
   var rates = List.filled(days.size, scan.outside(days, runs).cautious_rate())
   for run in runs {
     run_rate = scan.inside(days, run).rate()

@@ -92,7 +92,9 @@ pub fn short_bin() -> Log {
   var calls = List<Call>()
   for packed in 0..=200 {
     calls += calls_after([shelf_waits[packed % 10]], packed, six_products[packed % 6])
-    if 100 <= packed <= 103 { calls += six_products.flat_map(it => calls_after([20], packed, it)) }
+    if 100 <= packed <= 103 {
+      calls += six_products.flat_map(it => calls_after([20], packed, it))
+    }
   }
 
   Log(calls, six_products.flat_map(product => daily(product, 100)))

@@ -3,7 +3,7 @@ import locale
 import ../charts/axes { Calendar }
 import ../charts/timeline { Calendars, Plot, Span }
 import ../logbook
-import ../rules/overview { Listing, Overview, PoolFinding }
+import ../rules/overview { Listing, Overview }
 import ../rules/report { Report, Subject }
 import ../screens
 import ../viewing
@@ -22,9 +22,15 @@ pub view Findings() {
   <LogStart/>
   if viewing.topic is some(topic) {
     <div class="findings">
-      <aside><LookBack/><PartList report={viewing.shown_report} overview={viewing.shown_overview}/></aside>
+      <aside>
+        <LookBack/><PartList report={viewing.shown_report} overview={viewing.shown_overview}/>
+      </aside>
       match topic {
-        :one_product(subject) => <Case key={subject} subject={subject} report={viewing.shown_report}/>
+        :one_product(subject) => <Case
+          key={subject}
+          subject={subject}
+          report={viewing.shown_report}
+        />
         :all_products(part) => <PoolCase key={part} part={part} report={viewing.shown_report}/>
       }
     </div>
@@ -47,12 +53,12 @@ view PartList(report: Report, overview: Overview) {
               calendar={Calendars.of(finding.study, logbook.today).all}
             />
           }
-          :all_products(part) => if overview.pooled_for(part) is some(finding) {
+          :all_products(part) => if overview.pools.get(part) is some(pool) {
             <PartButton
               listing={listing}
               product="All products"
-              spans={timeline.pool_spans(finding.pool)}
-              calendar={Calendars.of_pool(finding.pool, logbook.today).all}
+              spans={timeline.pool_spans(pool)}
+              calendar={Calendars.of_pool(pool, logbook.today).all}
             />
           }
         }
@@ -101,7 +107,11 @@ view SharedNotice(subject: Subject) {
     <p class="alert danger shared">
       <span>
         "Across all the products that use this part, {@dates} "
-        if @stretches.size == 1 { "is a likely bad stretch. " } else { "are likely bad stretches. " }
+        if @stretches.size == 1 {
+          "is a likely bad stretch. "
+        } else {
+          "are likely bad stretches. "
+        }
         <button class="link" on.click={viewing.follow(:all_products(subject.part))}>
           "See all products"
         </button>
@@ -110,10 +120,9 @@ view SharedNotice(subject: Subject) {
   }
 }
 
-// On a day before the part had this finding, it's shown with no products.
 view PoolCase(part: Str, report: Report) {
-  live finding = viewing.shown_overview.pooled_for(part) else PoolFinding.of(part, [], report)
-  live latest = logbook.latest_overview.pooled_for(part)?.pool else @finding.pool
+  live finding = viewing.shown_overview.case_for(part, report.period)
+  live latest = logbook.latest_overview.pools.get(part) else @finding.pool
 
   <article>
     <PoolSummary finding={@finding}/>

@@ -28,11 +28,7 @@ pub view CartonLane(columns: [Column], calendar: Calendar) {
   </p>
   <Lane class="cartons">
     for column in columns {
-      <Bar
-        column={column}
-        calendar={calendar}
-        height={100.0 * F64(column.cartons) / F64(@most)}
-      />
+      <Bar column={column} calendar={calendar} height={100.0 * F64(column.cartons) / F64(@most)}/>
     }
   </Lane>
 }

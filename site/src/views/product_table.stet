@@ -35,7 +35,7 @@ fn row_for(line: Line, pool: Pool) -> Row {
     is_borrowed: not line.own.delay.is_trusted(),
     in_stretches: pool.runs().map(run => {
       if line.part_of(run) is none { return "Not packed" }
-      "{complaints(line.inside(run).complaints)}, {decimal(pool.expected_of(line, run))} expected"
+      "{complaints(line.inside(run).complaints)}, {decimal(line.expected_in(run))} expected"
     }),
     standing: wording.standing(verdict),
     verdict,

@@ -139,7 +139,9 @@ fn figures_of(finding: Finding) -> Figures {
     calls: study.tracing.traces.size,
     untraced: study.untraced_count(),
     spread: study.tracing.traces.count(it => it.leads.size > 1),
-    unsettled: study.days.filter(day => is_unsettled(day.verdict)).map(day => Int(day.batch.cartons)),
+    unsettled: study.days
+      .filter(day => is_unsettled(day.verdict))
+      .map(day => Int(day.batch.cartons)),
   }
 }
 

@@ -31,7 +31,9 @@ pub fn cartons(count: Int) -> Text {
 }
 
 // A finding isn't called clean as a whole, since its latest days have yet to be heard from.
-pub fn standing(verdict: Verdict) -> Text { if verdict == :clean { "Nothing so far" } else { verdict.label } }
+pub fn standing(verdict: Verdict) -> Text {
+  if verdict == :clean { "Nothing so far" } else { verdict.label }
+}
 
 pub fn per_thousand(rate: F64) -> Text { decimal(rate * 1000.0) }
 

@@ -19,13 +19,7 @@ pub fn Choice.names(self, product: Str) -> Bool {
   unicode.name_key(@product) == unicode.name_key(product)
 }
 
-// Whether a product is one of a part's, in whatever case the choices have the names.
-pub spec fn uses_part(product: Str, part: Str, log: Log, choices: [Choice]) -> Bool {
-  has_call = log.calls.any(call => call.part == part and are_one_name(call.product, product))
-  (has_call or is_chosen(product, part, true, choices))
-    and not is_chosen(product, part, false, choices)
-}
-
+// A choice may have the names in any case.
 spec fn is_chosen(product: Str, part: Str, is_added: Bool, choices: [Choice]) -> Bool {
   choices.any(it => {
     it.is_added == is_added and are_one_name(it.part, part) and are_one_name(it.product, product)
@@ -34,17 +28,62 @@ spec fn is_chosen(product: Str, part: Str, is_added: Bool, choices: [Choice]) ->
 
 // In order of name. `log` is what counted on the day that's shown.
 pub fn products_of(part: Str, log: Log, choices: [Choice]) -> List<Text> {
-  claim every product: Text {
-    result.any(name => are_one_name(name, product)) == uses_part(product, part, log, choices)
+  // It has each product that has a call for the part or was added, unless that was left out.
+  claim every call in log.calls {
+    if call.part == part and not is_chosen(call.product, part, false, choices) {
+      result.has(call.product)
+    }
   }
 
-  claim result.all(name => result.count(other => other == name) == 1)
+  claim every choice in choices {
+    if choice.is_added
+        and are_one_name(choice.part, part)
+        and not is_chosen(choice.product, part, false, choices) {
+      result.any(name => are_one_name(name, choice.product))
+    }
+  }
 
-  made = choices.filter(choice => choice.is_about(part))
-  known = if made.is_empty() { List<Text>() } else { log.products() }
-  added = made.filter(it => it.is_added).map(it => as_among(it.product, known))
-  distinct(called_about(part, log) + added)
-    .filter(product => not made.any(it => not it.is_added and it.names(product)))
+  // It has no others, and none twice.
+  claim every name in result {
+    (log.calls.any(call => call.part == part and call.product == name)
+        or is_chosen(name, part, true, choices))
+      and not is_chosen(name, part, false, choices)
+      and result.count(other => other == name) == 1
+  }
+
+  var names = called_about(part, log)
+  known = if choices.any(it => it.is_about(part)) { log.products() } else { List<Text>() }
+  for at, choice in choices {
+    invariant every call in log.calls { call.part != part or names.has(call.product) }
+    invariant every done in choices[..at] {
+      if done.is_added and are_one_name(done.part, part) {
+        names.any(name => are_one_name(name, done.product))
+      }
+    }
+
+    invariant every name in names {
+      log.calls.any(call => call.part == part and call.product == name)
+        or is_chosen(name, part, true, choices)
+    }
+
+    if choice.is_added and choice.is_about(part) { names.push(as_among(choice.product, known)) }
+  }
+
+  var products = List<Text>()
+  sorted = distinct(names)
+  for at, name in sorted {
+    invariant products == sorted[..at].filter(it => not is_chosen(it, part, false, choices))
+
+    if not is_left_out(name, part, choices) { products.push(name) }
+  }
+
+  products
+}
+
+fn is_left_out(product: Str, part: Str, choices: [Choice]) -> Bool {
+  claim result == is_chosen(product, part, false, choices)
+
+  choices.any(it => not it.is_added and it.is_about(part) and it.names(product))
 }
 
 // The product of each call for a part.

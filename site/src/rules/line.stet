@@ -24,12 +24,14 @@ pub type Line {
   pub readonly usual: Tally,
   pub readonly usual_rate: F64,
   unfit: List<Run>,
-  set_aside: List<Run>,
+  pub readonly set_aside: List<Run>,
 }
   claim @tracing.has_same_leads(@own.study.tracing)
   claim @places.size == @own.study.days.size and @tallies.size == @own.study.days.size
   claim every at, day in @tallies { day.complaints == @tracing.pieces_for(at) }
   claim @tallies.sum(day => day.complaints) == 1_000_000 * @tracing.traced_count()
+  claim every at, day in @tallies { day.opened == study.tally_of(@own.study.days[at]).opened }
+  claim scan.is_total_of(@usual, scan.ordinary_days(@tallies, @tallies.size, @set_aside))
 
 // `dates` are in order, and include all of the product's packing days.
 pub fn Line.new(take own: Finding, dates: [Date], today: Date) -> Line {
@@ -97,6 +99,32 @@ pub fn Line.expected_in(self, run: Run) -> F64 {
   @usual_rate * F64(@inside(run).opened) / F64(whole)
 }
 
+pub spec fn Line.is_worse_in(self, run: Run) -> Bool {
+  @part_of(run) is some(part)
+    and part.last < @tallies.size
+    and scan.have_more_per_carton(
+      @tallies[part.first..part.last + 1],
+      scan.ordinary_days(@tallies, @tallies.size, @set_aside),
+    )
+}
+
+pub proof fn steady_line_is_never_worse(line: Line, rate: Tally, run: Run) {
+  require rate.opened > 0 and line.tallies.all(day => scan.has_rate(day, rate))
+  claim not line.is_worse_in(run)
+
+  if line.part_of(run) is some(part) and part.last < line.tallies.size {
+    usual = scan.ordinary_days(line.tallies, line.tallies.size, line.set_aside)
+    scan.neither_has_more(line.tallies[part.first..part.last + 1], usual, rate)
+  }
+}
+
+// The pieces of complaint that the product's first `count` days put on one of the shared days.
+pub spec fn Line.pieces_at(self, place: Int, count: Int) -> Int {
+  if not 0 < count <= @places.size { return 0 }
+  @pieces_at(place, count - 1)
+    + if @places[count - 1] == place { @tracing.pieces_for(count - 1) } else { 0 }
+}
+
 // Takes these shared runs out of the usual rate, in place of any that were taken out before.
 pub fn Line.set_apart(edit self, runs: [Run]) {
   claim identical(@own, old @own) and @places == old @places
@@ -119,6 +147,14 @@ pub fn Line.lean(edit self, runs: [Run], pooled: [Tally]) {
 }
 
 fn recounted(tallies: [Tally], tracing: Tracing) -> List<Tally> {
+  require tallies.size == tracing.batches.size
+  claim result.size == tallies.size
+  claim every at, day in result {
+    day.complaints == tracing.pieces_for(at) and day.opened == tallies[at].opened
+  }
+
+  claim result.sum(day => day.complaints) == whole * tracing.traced_count()
+
   var days = List<Tally>()
   for at, complaints in tracing.complaints() {
     days.push(Tally { complaints, opened: tallies[at].opened })

@@ -185,7 +185,11 @@ pub fn Log.products(self) -> List<Text> {
   distinct(@batches.map(batch => batch.product) + @calls.map(call => call.product))
 }
 
-pub fn Log.parts(self) -> List<Text> { distinct(@calls.map(call => call.part)) }
+pub fn Log.parts(self) -> List<Text> {
+  claim every part: Text { result.has(part) == @calls.any(call => call.part == part) }
+
+  distinct(@calls.map(call => call.part))
+}
 
 // A new call, with its names spelled as the log spells them.
 pub fn Log.respelled(self, call: Call) -> Call {
@@ -198,6 +202,8 @@ pub fn Log.respelled(self, call: Call) -> Call {
 }
 
 pub fn as_among(name: Str, known: [Text]) -> Text {
+  claim are_one_name(result, name)
+
   known.first_where(other => unicode.name_key(other) == unicode.name_key(name)) else name
 }
 
@@ -208,6 +214,9 @@ pub fn distinct(names: [Text]) -> List<Text> {
   var seen = Set<Text>(), firsts = List<Text>()
   for name in names {
     invariant every other in seen { firsts.has(other) }
+    invariant every any_name: Text {
+      firsts.count(other => other == any_name) == if seen.has(any_name) { 1 } else { 0 }
+    }
 
     if seen.add(name) { firsts.push(name) }
   }

@@ -5,6 +5,7 @@ import ./delay { Period }
 import ./forecast { Forecast }
 import ./pool { Pool }
 import ./pool_forecast
+import ./promises { keeps_the_rules }
 import ./report { Report, Subject }
 import ./verdict { Verdict }
 
@@ -28,8 +29,45 @@ pub data Listing { key topic: Topic, verdict: Verdict, to_come: Int? }
 pub type Overview { pub readonly pools: Map<Text, Pool>, pub readonly listed: List<Listing> }
 
 pub fn Overview.new(report: Report, choices: [Choice]) -> Overview {
+  // A part has this finding just when it has a counted call and two or more products.
+  claim every part: Text {
+    result.pools.has(part)
+      == (report.log.calls.any(call => call.part == part)
+        and products_of(part, report.log, choices).size >= 2)
+  }
+
+  claim every part, pool in result.pools {
+    is_made_of(pool, part, products_of(part, report.log, choices), report)
+  }
+
+  // So a line has just its product's calls for the part, its totals and its delay.
+  claim every _, pool in result.pools {
+    every line in pool.lines { keeps_the_rules(line.own, report.log, report.period.last) }
+  }
+
+  claim every part, _ in result.pools { result.listed.any(it => it.topic == :all_products(part)) }
+  claim every finding in report.findings {
+    result.listed.any(it => it.topic == :one_product(finding.subject))
+  }
+
+  claim result.listed.size == result.pools.size + report.findings.size
+
   var pools = Map<Text, Pool>()
-  for part in report.log.parts() {
+  parts = report.log.parts()
+  for at, part in parts {
+    invariant every done: Text {
+      pools.has(done)
+        == (parts[..at].has(done) and products_of(done, report.log, choices).size >= 2)
+    }
+
+    invariant every done, pool in pools {
+      is_made_of(pool, done, products_of(done, report.log, choices), report)
+    }
+
+    invariant every _, pool in pools {
+      every line in pool.lines { keeps_the_rules(line.own, report.log, report.period.last) }
+    }
+
     products = products_of(part, report.log, choices)
     if products.size >= 2 { pools[part] = pool_of(part, products, report) }
   }
@@ -51,7 +89,21 @@ pub fn Overview.new(report: Report, choices: [Choice]) -> Overview {
   Overview { pools, listed }
 }
 
+// A pool has a line for each product and no other. Each has that product's own finding.
+spec fn is_made_of(pool: Pool, part: Text, products: [Text], report: Report) -> Bool {
+  pool.lines.size == products.size and every at, line in pool.lines {
+    line.own.subject.part == part
+      and line.own.subject.product == products[at]
+      and every finding in report.findings {
+        finding.subject != line.own.subject or identical(finding, line.own)
+      }
+  }
+}
+
 fn pool_of(part: Str, products: [Text], report: Report) -> Pool {
+  claim is_made_of(result, part, products, report)
+  claim every line in result.lines { keeps_the_rules(line.own, report.log, report.period.last) }
+
   Pool(products.map(product => report.case_for(Subject { product, part })), report.period.last)
 }
 

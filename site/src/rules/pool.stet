@@ -1,9 +1,9 @@
 // The case for one part across all its products, which draw on one bin.
 import time { Date }
-import ./line { Line, pooled_days }
+import ./line { Line, pooled_days, steady_line_is_never_worse }
 import ./report { Finding }
 import ./scan { Contrast, Run, Tally }
-import ./study { Stretch, alarm_on }
+import ./study { Day, Stretch, alarm_on }
 import ./verdict { Verdict }
 
 // A day on which any of the products was packed. `complaints` is in millionths.
@@ -16,9 +16,95 @@ pub type Pool {
   pub readonly days: List<PoolDay>,
   pub readonly stretches: List<Stretch>,
 }
+  // Its days are those on which any of the products was packed, each once and in order.
+  claim are_in_order(@days.map(day => day.packed))
+  claim every line in @lines { line.is_placed_among(@days.map(day => day.packed)) }
+  claim every day in @days { @lines.any(line => was_packed(line.own, day.packed)) }
+
+  // Each traced call is exactly one complaint, and a day has just its products' shares for it.
+  claim @days.sum(day => day.complaints)
+    == 1_000_000 * @lines.sum(line => line.tracing.traced_count())
+  claim every at, day in @days {
+    day.complaints == @lines.sum(line => line.pieces_at(at, line.places.size))
+  }
+
+  claim every at, day in @days {
+    if @stretches.any(it => it.is_named and it.run.first <= at <= it.run.last) {
+      day.verdict == :bad
+    } else if @stretches.any(it => it.widest.first <= at <= it.widest.last) {
+      day.verdict == :suspect
+    } else {
+      day.verdict == by_own_findings(@lines, day.packed)
+    }
+  }
+
+  // In every stretch, some product has more complaints per carton than on its own usual days.
+  claim every stretch in @stretches { @lines.any(line => line.is_worse_in(stretch.run)) }
+
+spec fn are_in_order(dates: [Date]) -> Bool {
+  every later in 0..dates.size {
+    every earlier in 0..later { dates[earlier] < dates[later] }
+  }
+}
+
+spec fn was_packed(finding: Finding, packed: Date) -> Bool {
+  finding.study.days.any(day => day.batch.packed == packed)
+}
+
+spec fn by_own_findings(lines: [Line], packed: Date) -> Verdict {
+  first_that_applies(
+    any_says(lines, packed, :bad) or any_says(lines, packed, :suspect),
+    any_says(lines, packed, :unknown),
+    any_says(lines, packed, :too_recent),
+  )
+}
+
+spec fn first_that_applies(is_suspect: Bool, is_unknown: Bool, is_too_recent: Bool) -> Verdict {
+  if is_suspect { return :suspect }
+  if is_unknown { return :unknown }
+  if is_too_recent { :too_recent } else { :clean }
+}
+
+spec fn any_says(lines: [Line], packed: Date, verdict: Verdict) -> Bool {
+  lines.any(line => says(line.own.study.days, packed, verdict))
+}
+
+spec fn says(days: [Day], packed: Date, verdict: Verdict) -> Bool {
+  days.any(day => day.batch.packed == packed and day.verdict == verdict)
+}
+
+// A day is clean for all products only if it's clean for every one that was packed that day.
+pub proof fn clean_days_are_clean_for_each(pool: Pool) {
+  claim every day in pool.days {
+    every line in pool.lines {
+      every own in line.own.study.days {
+        if day.verdict == :clean and own.batch.packed == day.packed { own.verdict == :clean }
+      }
+    }
+  }
+}
+
+// No day is blamed for its mix. If each product keeps a steady rate of its own, however the rates
+// differ and whenever each is packed, there's no shared stretch.
+pub proof fn a_mix_is_not_blamed(pool: Pool, rates: [Tally]) {
+  require rates.size == pool.lines.size
+  require every at, line in pool.lines {
+    rates[at].opened > 0 and line.tallies.all(day => scan.has_rate(day, rates[at]))
+  }
+
+  claim pool.stretches.is_empty()
+
+  if pool.stretches.first() is some(stretch) {
+    prove every at, line in pool.lines { not line.is_worse_in(stretch.run) } by {
+      steady_line_is_never_worse(line, rates[at], stretch.run)
+    }
+  }
+}
 
 // `findings` are the products' own, for one part.
 pub fn Pool.new(take findings: List<Finding>, today: Date) -> Pool {
+  claim identical(result.lines.map(line => line.own), old findings)
+
   dates = packing_days(findings)
   var lines = List<Line>()
   for finding in take findings { lines.push(Line(finding, dates, today)) }
@@ -41,9 +127,17 @@ pub fn Pool.new(take findings: List<Finding>, today: Date) -> Pool {
   Pool { lines, days, stretches }
 }
 
+spec fn have_same_days(lines: [Line], others: [Line]) -> Bool {
+  lines.size == others.size and every at, line in lines {
+    identical(line.own, others[at].own) and line.places == others[at].places
+  }
+}
+
 // Each run that's found lowers the usual rates and draws the smudged codes, which may move its ends
 // or reveal another.
 fn search(edit lines: List<Line>, day_count: Size) -> List<Run> {
+  claim have_same_days(lines, old lines)
+
   // `find_runs` makes the better start, since it can see through a fault that takes up most of the
   // record. But it sets the usual rate afresh from all the other days, and so trusts the quiet
   // ones.
@@ -67,6 +161,9 @@ fn search(edit lines: List<Line>, day_count: Size) -> List<Run> {
 
 // Dropping a run makes its days usual, so the rest have to be looked at again.
 fn still_standing(edit lines: List<Line>, runs: [Run], day_count: Size) -> List<Run> {
+  claim have_same_days(lines, old lines)
+  claim every run in result { lines.any(line => line.is_worse_in(run)) }
+
   var kept: List<Run> = runs
   while not kept.is_empty() {
     pooled = pooled_days(lines, day_count)
@@ -81,6 +178,8 @@ fn still_standing(edit lines: List<Line>, runs: [Run], day_count: Size) -> List<
 
 // The search takes the usual rates as known. This allows for how few calls they may rest on.
 fn stands_out(run: Run, lines: [Line], pooled: [Tally]) -> Bool {
+  claim if result { lines.any(line => line.is_worse_in(run)) }
+
   contrasts = lines.map(line => Contrast { inside: line.inside(run), usual: line.usual })
   tally = scan.inside(pooled, run)
   tally.complaints > tally.opened
@@ -89,6 +188,8 @@ fn stands_out(run: Run, lines: [Line], pooled: [Tally]) -> Bool {
 }
 
 fn weigh(run: Run, runs: [Run], lines: [Line], pooled: [Tally]) -> Stretch {
+  claim result.run == run
+
   evidence = scan.shared_evidence(lines.map(line => line.impartial_contrast(run, runs, pooled)))
   Stretch {
     run,
@@ -99,29 +200,87 @@ fn weigh(run: Run, runs: [Run], lines: [Line], pooled: [Tally]) -> Stretch {
 }
 
 fn packing_days(findings: [Finding]) -> List<Date> {
-  var seen = Set<Date>(), dates = List<Date>()
+  claim are_in_order(result)
+  claim every packed in result { findings.any(finding => was_packed(finding, packed)) }
+
+  var dates = List<Date>()
   for finding in findings {
+    invariant are_in_order(dates)
+    invariant every packed in dates { findings.any(it => was_packed(it, packed)) }
+
     for day in finding.study.days {
-      if seen.add(day.batch.packed) { dates.push(day.batch.packed) }
+      invariant are_in_order(dates)
+      invariant every packed in dates { findings.any(it => was_packed(it, packed)) }
+
+      at = dates.partition_point(date => date < day.batch.packed)
+      if dates.get(at) != day.batch.packed { dates.insert(at, day.batch.packed) }
     }
   }
 
-  dates.sorted()
+  dates
 }
 
 // Each day's figures, and what its products' own findings say of it.
 fn added_up(lines: [Line], dates: [Date]) -> List<PoolDay> {
+  proved require are_in_order(dates) and lines.all(line => line.is_placed_among(dates))
+  claim result.map(day => day.packed) == dates
+  claim result.sum(day => day.complaints)
+    == 1_000_000 * lines.sum(line => line.tracing.traced_count())
+  claim every at, day in result {
+    day.complaints == lines.sum(line => line.pieces_at(at, line.places.size))
+      and day.verdict == by_own_findings(lines, day.packed)
+  }
+
   var days = dates.map(packed => PoolDay { packed, cartons: 0, complaints: 0, verdict: :clean })
-  for line in lines {
-    for at, own in line.own.study.days {
-      edit day = days[line.places[at]]
-      day.cartons += own.batch.cartons
-      day.complaints += line.tallies[at].complaints
-      day.verdict = together(day.verdict, own.verdict)
+  for done, line in lines {
+    invariant days.map(day => day.packed) == dates
+    invariant days.sum(day => day.complaints)
+      == 1_000_000 * lines[..done].sum(it => it.tracing.traced_count())
+    invariant every at, day in days {
+      day.complaints == lines[..done].sum(it => it.pieces_at(at, it.places.size))
+        and day.verdict == by_own_findings(lines[..done], day.packed)
     }
+
+    add(edit days, line)
   }
 
   days
+}
+
+fn add(edit days: List<PoolDay>, line: Line) {
+  proved require are_in_order(days.map(day => day.packed))
+  proved require days.all(day => day.verdict != :bad)
+  proved require line.is_placed_among(days.map(day => day.packed))
+  claim days.map(day => day.packed) == (old days).map(day => day.packed)
+  claim days.sum(day => day.complaints)
+    == (old days).sum(day => day.complaints) + 1_000_000 * line.tracing.traced_count()
+  claim every place, day in days {
+    is_added(day, (old days)[place], place, line, line.places.size)
+  }
+
+  for at, own in line.own.study.days {
+    invariant days.size == (old days).size
+    invariant every place, day in days { is_added(day, (old days)[place], place, line, at) }
+    invariant days.sum(day => day.complaints)
+      == (old days).sum(day => day.complaints) + line.tallies[..at].sum(day => day.complaints)
+
+    edit day = days[line.places[at]]
+    day.cartons += own.batch.cartons
+    day.complaints += line.tallies[at].complaints
+    day.verdict = together(day.verdict, own.verdict)
+  }
+}
+
+// Whether a day has had the first `count` of a product's days added to it.
+spec fn is_added(day: PoolDay, before: PoolDay, place: Int, line: Line, count: Int) -> Bool {
+  own = line.own.study.days[..count]
+  day.packed == before.packed
+    and day.complaints == before.complaints + line.pieces_at(place, count)
+    and day.verdict == first_that_applies(
+      before.verdict == :suspect or says(own, day.packed, :bad) or says(own, day.packed, :suspect),
+      before.verdict == :unknown or says(own, day.packed, :unknown),
+      before.verdict == :too_recent or says(own, day.packed, :too_recent),
+    )
 }
 
 // One product's fault may be its own line's, so it doesn't make the day likely bad for them all.
@@ -137,6 +296,17 @@ table together(one: Verdict, other: Verdict) -> Verdict {
 
 // The worst that's said of any day, or else the best that can be said.
 pub fn Pool.verdict(self) -> Verdict {
+  // However many days are clean, they never hide a product's stretch.
+  claim if @lines.any(line => not line.own.study.stretches.is_empty()) { result is :bad | :suspect }
+
+  prove every line in @lines {
+    if line.own.study.stretches.first() is some(stretch) {
+      own = line.own.study.days[stretch.run.first]
+      own.verdict is :bad | :suspect
+        and @days[line.places[stretch.run.first]].verdict is :bad | :suspect
+    }
+  }
+
   Verdict.all.first_where(it => @days.any(day => day.verdict == it)) else :unknown
 }
 

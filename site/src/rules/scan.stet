@@ -79,7 +79,7 @@ pub spec fn is_total_of(tally: Tally, days: [Tally]) -> Bool {
     and tally.opened == days.sum(day => day.opened)
 }
 
-spec fn have_more_per_carton(these: [Tally], others: [Tally]) -> Bool {
+pub spec fn have_more_per_carton(these: [Tally], others: [Tally]) -> Bool {
   these.sum(day => day.complaints) * others.sum(day => day.opened)
     > others.sum(day => day.complaints) * these.sum(day => day.opened)
 }

@@ -59,7 +59,7 @@ pub type Study {
   }
 
 // Each of a day's own cartons counts for the share that's been heard, to the nearest millionth.
-spec fn tally_of(day: Day) -> Tally {
+pub spec fn tally_of(day: Day) -> Tally {
   Tally { complaints: day.complaints, opened: day.batch.cartons * millionths(day.heard) }
 }
 

@@ -1,5 +1,5 @@
-import ./helpers { date }
-import ./log { Log }
+import ./helpers { batch, calls_about, code, date, day }
+import ./log { Batch, Call, Log }
 import ./sample
 import ./worked_logs {
   calls_after, daily, joined, july_24, short_bin, short_bin_and_lamps, six_products,
@@ -79,4 +79,64 @@ test "the sample's only shared part is the cam lock" {
   expect cam_lock.pool.stretches.is_empty() and cam_lock.spares?.likely == 13
   days = cam_lock.pool.days.filter(it => date("2026-10-14") <= it.packed <= date("2026-10-15"))
   expect days.map(it => it.verdict) == [:clean, :too_recent]
+}
+
+type Small = Int where 0 <= it <= 30
+type Which = Int where 0 <= it <= 2
+
+// Bursts of calls, so that there are often stretches.
+data Heard { product: Which, packed: Small, wait: Small, count: Small, is_smudged: Bool }
+
+test "in any log, each traced call of a part's products is one complaint, and its figures are sound" (
+  packing: List<(Which, Small, Small, log.Cartons)>,
+  heard: List<Heard>,
+  chosen: List<(Which, Bool)>,
+  days_on: u8,
+) {
+  var totals = Map<Text, Batch>()
+  for (which, first, count, cartons) in packing {
+    for packed in first..=first + count {
+      total = batch(packed, cartons, product: six_products[which])
+      totals[total.id()] = total
+    }
+  }
+
+  calls = heard.flat_map(it => {
+    calls_about(it.packed, it.count, wait: it.wait).map(whole => Call {
+      ..whole,
+      product: six_products[it.product],
+      code: if it.is_smudged { code("2601??") } else { whole.code },
+    })
+  })
+
+  choices = Map.of(chosen, it => it).map((which, is_added) => {
+    Choice { part: "Hinge", product: six_products[which], is_added }
+  })
+
+  report = Report(Log(calls, totals.values()), day(days_on))
+  products = six_products.filter(product => {
+    choices.first_where(it => it.product == product)?.is_added
+      else report.log.calls.any(call => call.product == product)
+  })
+
+  finding = Overview(report, choices).case_for("Hinge", report.period)
+  if products.size < 2 or report.log.calls.is_empty() {
+    expect finding.pool.lines.is_empty()
+    return
+  }
+
+  traced = report.log.calls.count(call => {
+    products.has(call.product) and report.log.batches.any(it => call.could_be_from(it))
+  })
+
+  expect finding.pool.days.sum(it => it.complaints) == traced * 1_000_000
+  expect (finding.spares?.high else 0) <= finding.pool.days.sum(it => it.cartons)
+  for stretch in finding.pool.stretches {
+    (first, last) = finding.pool.dates_of(stretch.run)
+    within = finding.pool.days.filter(it => first <= it.packed <= last)
+    expect within.sum(it => it.complaints) == stretch.tally.complaints
+    expect finding.pool.lines.sum(it => it.inside(stretch.run).complaints)
+      == stretch.tally.complaints
+    expect stretch.tally.rate() > 1.0
+  }
 }

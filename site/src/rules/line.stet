@@ -1,6 +1,6 @@
 // One product's side of a part's "All products" finding.
 import time { Date, days_between }
-import ./delay { days_until_called }
+import ./delay { Period, days_until_called }
 import ./report { Finding }
 import ./scan { Contrast, Run, Tally }
 import ./study
@@ -24,6 +24,7 @@ pub type Line {
   pub readonly usual: Tally,
   pub readonly usual_rate: F64,
   unfit: List<Run>,
+  older: Older,
   pub readonly set_aside: List<Run>,
 }
   claim @tracing.has_same_leads(@own.study.tracing)
@@ -34,7 +35,7 @@ pub type Line {
   claim scan.is_total_of(@usual, scan.ordinary_days(@tallies, @tallies.size, @set_aside))
 
 // `dates` are in order, and include all of the product's packing days.
-pub fn Line.new(take own: Finding, dates: [Date], today: Date) -> Line {
+pub fn Line.new(take own: Finding, dates: [Date], period: Period) -> Line {
   claim identical(result.own, old own) and result.is_placed_among(dates)
 
   var places = List<Size>()
@@ -46,10 +47,40 @@ pub fn Line.new(take own: Finding, dates: [Date], today: Date) -> Line {
 
   tracing = own.study.tracing
   tallies = study.tallies(tracing, own.study.days.map(day => day.heard))
-  unfit = unfit_to_compare(own, today)
+  mostly_in = days_until_called(own.delay.own_waits, 90)
+  unfit = unfit_to_compare(own, mostly_in, period.last)
+  older = Older.of(own, mostly_in, period.last)
   usual = scan.outside(tallies, unfit)
   usual_rate = rate_from(usual, tallies)
-  Line { own, places, tracing, tallies, usual, usual_rate, set_aside: unfit, unfit }
+  Line { own, places, tracing, tallies, usual, usual_rate, set_aside: unfit, unfit, older }
+}
+
+// The known waits, in order, of the days that are old enough to compare with. `heard` is the share
+// of those days' calls that's in, since the slowest are still missing.
+data Older { waits: List<Int>, heard: F64 }
+
+fn Older.of(own: Finding, mostly_in: Int, today: Date) -> Older {
+  var opened = 0.0, weighted = 0.0
+  for day in own.study.days {
+    if days_between(day.batch.packed, today) < mostly_in { break }
+    opened += F64(day.batch.cartons) * day.heard
+    weighted += F64(day.batch.cartons) * day.heard * day.heard
+  }
+
+  waits = own.delay.own_waits.filter(wait => days_between(wait.packed, today) >= mostly_in)
+  Older {
+    waits: waits.map(wait => wait.days()).sorted(),
+    heard: if opened > 0.0 { weighted / opened } else { 0.0 },
+  }
+}
+
+// The share of a packing day's calls that would come during a period, going by these waits.
+fn Older.share_during(self, packed: Date, period: Period) -> F64 {
+  if @waits.is_empty() { return 0.0 }
+  (least, most) = (days_between(packed, period.first), days_between(packed, period.last))
+  count =
+    @waits.partition_point(wait => wait <= most) - @waits.partition_point(wait => wait < least)
+  @heard * F64(count) / F64(@waits.size)
 }
 
 // A product that has few usual days, or none, falls back on its rate over all of its days.
@@ -57,13 +88,11 @@ fn rate_from(usual: Tally, tallies: [Tally]) -> F64 {
   usual.rate_near(scan.total(tallies).cautious_rate())
 }
 
-// A product's own stretches say nothing of what's usual. Under a borrowed delay its recent days may
-// only look good because they're unopened, and several such products would add up to a stretch. So
-// there a day is left out too, until it's the age by which three in four of its own calls had come.
-fn unfit_to_compare(own: Finding, today: Date) -> List<Run> {
+// A product's own stretches say nothing of what's usual. Its recent days may only look good because
+// its delay is a little off, or borrowed, and several such products would add up to a stretch. So a
+// day is left out too, until it's the age by which nine in ten of the product's own calls had come.
+fn unfit_to_compare(own: Finding, mostly_in: Int, today: Date) -> List<Run> {
   var runs = own.study.stretches.map(stretch => stretch.run)
-  if own.delay.is_trusted() { return runs }
-  mostly_in = days_until_called(own.delay.own_waits, 75)
   days = own.study.days
   if days.find_where(day => days_between(day.batch.packed, today) < mostly_in) is some(first) {
     runs.push(Run { first, last: days.size - 1 })
@@ -183,14 +212,42 @@ fn Line.rates(self, runs: [Run], pooled: [Tally]) -> List<F64> {
   rates
 }
 
+// The product's side of the evidence against a run.
+pub fn Line.contrast(self, run: Run, period: Period) -> Contrast {
+  part = @part_of(run) else return Contrast { inside: scan.total([]), usual: @usual }
+  inside = Tally { ..scan.inside(@tallies, part), opened: @most_opened(part, period) }
+  Contrast { inside, usual: @usual }
+}
+
+// A curve may underrate how many of some days' calls are in, and over several products that would
+// add up to a stretch. So a day counts as heard from as far as either the curve or the older waits
+// say.
+fn Line.most_opened(self, part: Run, period: Period) -> Int {
+  var opened = 0
+  for at in part.first..=part.last {
+    batch = @own.study.days[at].batch
+    share = (@older.share_during(batch.packed, period) * F64(whole)).to_int_clamped(0, whole)
+    opened += max(@tallies[at].opened, batch.cartons * share)
+  }
+
+  opened
+}
+
 // Codes that lean toward a run because it's suspected can't also be the evidence against it.
-pub fn Line.impartial_contrast(self, run: Run, runs: [Run], pooled: [Tally]) -> Contrast {
+pub fn Line.impartial_contrast(
+  self,
+  run: Run,
+  runs: [Run],
+  pooled: [Tally],
+  period: Period,
+) -> Contrast {
   part = @part_of(run) else return Contrast { inside: scan.total([]), usual: @usual }
   var impartial = copy @tracing, rates = @rates(runs, pooled)
   rates[part.first..part.last + 1].fill(@usual_rate)
   impartial.lean(rates)
   fair = recounted(@tallies, impartial)
-  Contrast { inside: scan.inside(fair, part), usual: scan.outside(fair, @set_aside) }
+  inside = Tally { ..scan.inside(fair, part), opened: @most_opened(part, period) }
+  Contrast { inside, usual: scan.outside(fair, @set_aside) }
 }
 
 // The days of all the products. Here each carton that's been heard from is weighed by its product's

@@ -104,12 +104,12 @@ fn pool_of(part: Str, products: [Text], report: Report) -> Pool {
   claim is_made_of(result, part, products, report)
   claim every line in result.lines { keeps_the_rules(line.own, report.log, report.period.last) }
 
-  Pool(products.map(product => report.case_for(Subject { product, part })), report.period.last)
+  Pool(products.map(product => report.case_for(Subject { product, part })), report.period)
 }
 
 // On a day before the part had this finding, it has no products.
 pub fn Overview.case_for(self, part: Str, period: Period) -> PoolFinding {
-  pool = @pools.get(part) else Pool([], period.last)
+  pool = @pools.get(part) else Pool([], period)
   PoolFinding { part, spares: pool_forecast.spares(pool, period), pool }
 }
 

@@ -1,8 +1,9 @@
 // The case for one part across all its products, which draw on one bin.
 import time { Date }
+import ./delay { Period }
 import ./line { Line, pooled_days, steady_line_is_never_worse }
 import ./report { Finding }
-import ./scan { Contrast, Run, Tally }
+import ./scan { Run, Tally }
 import ./study { Day, Stretch, alarm_on }
 import ./verdict { Verdict }
 
@@ -102,17 +103,17 @@ pub proof fn a_mix_is_not_blamed(pool: Pool, rates: [Tally]) {
 }
 
 // `findings` are the products' own, for one part.
-pub fn Pool.new(take findings: List<Finding>, today: Date) -> Pool {
+pub fn Pool.new(take findings: List<Finding>, period: Period) -> Pool {
   claim identical(result.lines.map(line => line.own), old findings)
 
   dates = packing_days(findings)
   var lines = List<Line>()
-  for finding in take findings { lines.push(Line(finding, dates, today)) }
+  for finding in take findings { lines.push(Line(finding, dates, period)) }
 
   found = search(edit lines, dates.size)
-  runs = still_standing(edit lines, found, dates.size)
+  runs = still_standing(edit lines, found, dates.size, period)
   pooled = pooled_days(lines, dates.size)
-  var stretches = runs.map(run => weigh(run, runs, lines, pooled))
+  var stretches = runs.map(run => weigh(run, runs, lines, pooled, period))
   stretches.sort_by(stretch => (not stretch.is_named, -stretch.run.first))
 
   var days = added_up(lines, dates)
@@ -160,14 +161,19 @@ fn search(edit lines: List<Line>, day_count: Size) -> List<Run> {
 }
 
 // Dropping a run makes its days usual, so the rest have to be looked at again.
-fn still_standing(edit lines: List<Line>, runs: [Run], day_count: Size) -> List<Run> {
+fn still_standing(
+  edit lines: List<Line>,
+  runs: [Run],
+  day_count: Size,
+  period: Period,
+) -> List<Run> {
   claim have_same_days(lines, old lines)
   claim every run in result { lines.any(line => line.is_worse_in(run)) }
 
   var kept: List<Run> = runs
   while not kept.is_empty() {
     pooled = pooled_days(lines, day_count)
-    standing = kept.filter(run => stands_out(run, lines, pooled))
+    standing = kept.filter(run => stands_out(run, lines, pooled, period))
     if standing.size == kept.size { break }
     kept = standing
     for edit line in lines { line.set_apart(kept) }
@@ -177,20 +183,21 @@ fn still_standing(edit lines: List<Line>, runs: [Run], day_count: Size) -> List<
 }
 
 // The search takes the usual rates as known. This allows for how few calls they may rest on.
-fn stands_out(run: Run, lines: [Line], pooled: [Tally]) -> Bool {
+fn stands_out(run: Run, lines: [Line], pooled: [Tally], period: Period) -> Bool {
   claim if result { lines.any(line => line.is_worse_in(run)) }
 
-  contrasts = lines.map(line => Contrast { inside: line.inside(run), usual: line.usual })
   tally = scan.inside(pooled, run)
   tally.complaints > tally.opened
-    and contrasts.any(it => it.inside.is_worse_than(it.usual))
-    and scan.shared_evidence(contrasts) >= scan.bar_to_suspect(pooled.size)
+    and lines.any(line => line.inside(run).is_worse_than(line.usual))
+    and scan.shared_evidence(lines.map(line => line.contrast(run, period)))
+      >= scan.bar_to_suspect(pooled.size)
 }
 
-fn weigh(run: Run, runs: [Run], lines: [Line], pooled: [Tally]) -> Stretch {
+fn weigh(run: Run, runs: [Run], lines: [Line], pooled: [Tally], period: Period) -> Stretch {
   claim result.run == run
 
-  evidence = scan.shared_evidence(lines.map(line => line.impartial_contrast(run, runs, pooled)))
+  evidence =
+    scan.shared_evidence(lines.map(line => line.impartial_contrast(run, runs, pooled, period)))
   Stretch {
     run,
     widest: scan.widest(pooled, run, runs, 1.0),

@@ -10,7 +10,7 @@ import ./worked_logs {
 pub fn hinge_pool(log: Log, today: Date = july_24) -> Pool {
   report = Report(log, today)
   products = report.log.products()
-  Pool(products.map(product => report.case_for(Subject { product, part: "Hinge" })), today)
+  Pool(products.map(product => report.case_for(Subject { product, part: "Hinge" })), report.period)
 }
 
 fn Pool.day_at(self, packed: Str) -> PoolDay {
@@ -154,4 +154,18 @@ test "products that each keep a steady rate have no shared stretch" (products: S
   expect hinge_pool(
     Log(joined(logs).calls, joined(logs).batches, kept_since: date("2026-01-01"))
   ).stretches.is_empty()
+}
+
+// No curve fits such waits exactly, and the same small error is made in every product.
+test "however many steady products there are, their delays' errors don't add up to a stretch" {
+  set_time_limit(120s)
+  waits: List<Int> =
+    each([15, 20, 25, 30], [30, 30, 30, 30], [75, 90, 105], [9, 10, 11, 90], [3, 40, 80])
+  logs = List.filled_by(each(2, 6, 20), number => {
+    product = "Product {number}"
+    calls = List.filled_by(201, packed => calls_after(waits, packed, product)).flatten()
+    Log(calls, daily(product, 1000))
+  })
+
+  expect hinge_pool(joined(logs)).stretches.is_empty()
 }

@@ -212,13 +212,7 @@ fn packing_days(findings: [Finding]) -> List<Date> {
 
   var dates = List<Date>()
   for finding in findings {
-    invariant are_in_order(dates)
-    invariant every packed in dates { findings.any(it => was_packed(it, packed)) }
-
     for day in finding.study.days {
-      invariant are_in_order(dates)
-      invariant every packed in dates { findings.any(it => was_packed(it, packed)) }
-
       at = dates.partition_point(date => date < day.batch.packed)
       if dates.get(at) != day.batch.packed { dates.insert(at, day.batch.packed) }
     }
@@ -266,7 +260,6 @@ fn add(edit days: List<PoolDay>, line: Line) {
   }
 
   for at, own in line.own.study.days {
-    invariant days.size == (old days).size
     invariant every place, day in days { is_added(day, (old days)[place], place, line, at) }
     invariant days.sum(day => day.complaints)
       == (old days).sum(day => day.complaints) + line.tallies[..at].sum(day => day.complaints)

@@ -19,8 +19,9 @@ alone, so export it now and then.
 - **Packing** takes each product's total for each day. A second total for a day replaces the first.
 - **Calls** takes the product, the part and the carton's date code, which is YYMMDD. Type `?` for a
   smudged digit, or `[38]` for "a 3 or an 8". Leave it blank if none can be read.
-- **Findings** has the case for each part of each product. Point at the timeline, or use the arrow
-  keys, to read a day. The slider shows what was known on an earlier day.
+- **Findings** has the case for each part of each product, and for each part across all its
+  products. Point at the timeline, or use the arrow keys, to read a day. The slider shows what was
+  known on an earlier day.
 
 In a name that's typed or imported, any run of white space becomes one plain space. An entry that
 was saved with a no-break space keeps it until it's edited, and until then is another product's or
@@ -49,9 +50,10 @@ An edit warns you if its entry changes while it's open, as in another tab.
 
 ## Its rules
 
-What's proved of a finding holds on whichever day is shown, and for a part that has no calls yet
-too. The proofs stop at the values that the views are given, so all that's drawn is only tested.
-They don't say that the work always finishes, or never panics.
+These are about one product's own finding, and the next section is about "All products". What's
+proved holds on whichever day is shown, and for a part that has no calls yet too. The proofs stop at
+the values that the views are given, so all that's drawn is only tested. They don't say that the
+work always finishes, or never panics.
 
 ### A partly legible code is spread only over dates that it could match, and counts as one complaint
 
@@ -187,9 +189,9 @@ The tests run 100 made-up factories for each case:
 Importing a log's own export never duplicates or alters a call that's still in it. A file with no
 ids can't promise that of a call that has been corrected since.
 
-- **Proved:** the log has just the stored entries, with only their order and the spelling of their
-  names changed. An entry can only replace the same call, the same product's total for that day, or
-  the log's start.
+- **Proved:** the page has just the stored entries, with only their order and the spelling of their
+  names changed. An entry can only replace the same call, the same product's total for that day, the
+  log's start, or the choice about the same part and product.
 - **Proved:** a change touches only the entries that it names. Undoing it puts back each that's
   still as the change left it, and touches no other.
 - **Proved:** the cells that are exported for a tidy entry are imported as that entry, with its id.
@@ -211,35 +213,97 @@ no product's own verdicts or figures, nor the table of calls, the preview or the
 
 ### A part's products are those with a counted call for it, and those that the clerk chooses
 
-From any of the part's findings you can add a product that has totals, leave one out, or take either
-choice back. A choice is saved, can be undone, and holds on whichever day is shown. It isn't
-exported, so make it again after restoring a backup.
+At the foot of any of the part's findings you can add a product that has totals, leave one out, or
+take either choice back. A choice is saved, can be undone, and holds on whichever day is shown. It
+lasts until it's taken back, even if the product's totals are deleted. It isn't exported, so make it
+again after restoring a backup.
+
+An added product with no calls isn't listed, but its row in the table leads to its finding. If you
+look back to before the part had a call and two products, "All products" leaves the list, and its
+page says so.
+
+- **Proved:** the part's products are just those, each once, and it has this finding just when it
+  has a counted call and two or more of them. The finding is listed, and so is every product's own.
+- **Only tested:** the list's order, and the controls.
 
 ### In "All products", each traced call of its products is exactly one complaint
 
 Its days are those on which any of its products was packed. A call is spread only over the days that
 it could match for its own product, and no other call counts.
 
+- **Proved:** all of that, and that a day's complaints are just the shares that it gets. It's built
+  from the products' own findings as they are, so an early call counts here no more than there.
+- **Only tested:** the size of each share. A smudged code leans toward a shared stretch here, so its
+  shares can differ from those in the table of calls.
+
 ### No day is blamed for its mix of products
 
 Each product keeps its own delay and its own usual rate. A shared stretch is a run of days with too
-many complaints, against what those rates would give for the cartons heard from. If a likely bad one
-covers one of a product's packing days, that product's finding says so and leads there.
+many complaints, against what those rates would give for the cartons heard from. It's "Likely bad"
+or "Worth a look" by the same bars as one product's. The table gives each product's complaints in it
+beside the number expected: a short bin raises them all, and a bad line just one. If a likely bad
+one covers one of a product's packing days, that product's finding says so and leads there, unless
+the product is left out.
+
+A small error in each product's delay could add up to a stretch. So a product's usual rate comes
+only from days that have reached the age by which nine in ten of its own calls had come, and that
+are in no stretch, shared or its own. A run also has to stand out if its calls came as quickly as
+those days' did.
+
+- **Proved:** if every day of each product has that product's same complaints per carton heard from,
+  there's no shared stretch, however the rates and the mix differ. That holds because it's checked
+  on every call: a run is dropped unless some product is worse in it than usual.
+- **Only tested:** which days set the usual rate, that chance and errors in the delays seldom make a
+  stretch, that a real fault is found, its ends, whether it's named, the table, and which products
+  are told.
+
+**A fault can only show against a product's older, sound days.** One that's packed only during the
+fault adds no evidence, and a fault that has run since the record began can pass for the usual rate.
+A young log is slower too. Six times the usual rate in the third week was called likely bad in 34 of
+100 factories when the log was 46 days old, and in 91 at 96 days.
+
+**A second wave of one call in ten or fewer can still make the old days look bad,** given enough calls.
+It did with 20 products that drew ten calls a day each, though not with six.
 
 ### A day is clean for all products only if it's clean for every one that was packed that day
 
 A day that no shared stretch reaches goes by the own findings of the products packed that day. It's
 "Worth a look" if any says that or "Likely bad", or else "Too little to go on" if any says so, or
-else "Too recent to tell" if any says so, or else "Clean". If only a product has a stretch, the
+else "Too recent to tell" if any says so, or else "Clean". So one product that borrows its delay
+keeps every day on which it was packed from being clean. If only a product has a stretch, the
 summary names that product.
+
+- **Proved:** every day's verdict follows those rules, and so is clean only if each product's is. If
+  any product has a stretch, the finding as a whole is "Likely bad" or "Worth a look".
+- **Only tested:** the summary's words.
 
 ### The spares for all products
 
 With no shared stretch, the figure is the sum of the products' figures. With one, it allows for the
-stretch in each product, by that product's delay. A product with no forecast of its own is left out
-and named, and if all are, there's no figure. The one range is "A rough guess" if any product
-borrows its delay. If a shared stretch or a product's may be going on, the range reaches a figure
-for "if it hasn't stopped".
+stretch in each product, by that product's delay. A product that has a stretch of its own there goes
+by its own complaints. Any other is taken to be about as much worse than usual as the products are
+together, until its own calls say otherwise. So a slow product is allowed for before anyone has
+called, **even if the fault was really another line's.**
+
+A product with no forecast of its own is left out and named, and if all are, there's no figure. The
+one range is "A rough guess" if any of the part's products borrows its delay. If a shared stretch or
+a product's may be going on, the range reaches a figure for "if it hasn't stopped", which is again a
+middle estimate.
+
+- **Proved:** there's a figure just when some product has one, and with no shared stretch it's their
+  sum. It has one for "if it hasn't stopped" just when a product's forecast does, or a shared
+  stretch at its widest reaches the last packing day. The top of the range is at least that.
+- **Only tested:** the figure with a shared stretch, the one for "if it hasn't stopped", the range,
+  and when it's called rough.
+
+The tests run 100 made-up factories for each case. Most have six products of about 60 cartons a day:
+
+| Case | What the tests demand |
+|-|-|
+| A week with 6 or 10 times the usual rate, whether first, old or recent, or 20 weeks with 4 times | At least 85 have a likely bad shared stretch there, and the range holds in 65 to 92 |
+| No fault | At most 1 is called likely bad, and at most 5 worth a look. The range holds in 65 to 92 |
+| No fault, but a rush of a product that always draws ten times another's calls | At most 2 are called likely bad |
+| No fault, in slow products that borrow a quick delay | At most 3 are called likely bad |
 
 ## What it takes for granted
 
@@ -252,18 +316,23 @@ for "if it hasn't stopped".
 - The forecast covers cartons that are already packed, and can't foresee a fault that nobody has
   called about. There's none in a log's first week, and seldom one in a new product's first two.
 
-Each change works everything out again. With three years and 7,500 calls, that took 0.5 seconds for
-3 products, and 0.8 for 30.
+Each change works everything out again. With three years and 7,500 calls, that took 0.5 seconds on
+Findings for 3 products, and 1.2 for 30. That's about 1.4 times as long as without "All products".
+The worst that was tried, 30 products that share 20 parts with six faults each, took 2.3 seconds, or
+1.9 times as long. The other screens don't work it out.
 
 ## The code
 
 site/src/rules has the rules, with no vars or views. Begin at study.stet. promises.stet states
-what's proved of every finding. site/src/charts has the charts' geometry, site/src/views draws the
-page, and logbook.stet and viewing.stet hold its state.
+what's proved of every product's finding, and "All products" begins at pool.stet. site/src/charts
+has the charts' geometry, site/src/views draws the page, and logbook.stet and viewing.stet hold its
+state.
 
 It uses Stet's look, data table, tabs, dialog, toasts, combobox, uploads and icons. It leaves these:
 
 - **The data table's grid,** since an entry is corrected in the form that shows where it's traced.
+- **The combobox's MultiSelect,** since a part's product can be there by its calls, added or left
+  out, and a chip is only there or not.
 - **extra/undo,** which restores a whole copy, and so would erase another tab's calls.
 - **extra/zoomable,** which would enlarge the timeline's labels along with its days.
 - **Tooltips,** since a day's bar is too thin to point at, and a finger needs the readout too.

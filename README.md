@@ -262,8 +262,8 @@ fault adds no evidence, and a fault that has run since the record began can pass
 A young log is slower too. Six times the usual rate in the third week was called likely bad in 34 of
 100 factories when the log was 46 days old, and in 91 at 96 days.
 
-**A second wave of one call in ten or fewer can still make the old days look bad,** given enough calls.
-It did with 20 products that drew ten calls a day each, though not with six.
+**A second wave of one call in ten or fewer can still make the old days look bad,** given enough
+calls. It did with 20 products that drew ten calls a day each, though not with six.
 
 ### A day is clean for all products only if it's clean for every one that was packed that day
 

@@ -14,9 +14,9 @@ test "a short bin is listed first, with its stretch, its timeline and its weeks"
   expect tab.texts(css(".subject")) == ["Hinge · All products"]
   expect tab.texts(css(".summary h2")) == ["Likely bad stretch: Apr 15 to Apr 18, 2026"]
 
-  // An ordinary day draws about one call from 600 cartons.
+  // An ordinary day draws one call from 600 cartons.
   expect tab.texts(css(".account"))
-    == ["The 2,400 cartons packed then drew 28 complaints, where the usual rates would give 3.9."]
+    == ["The 2,400 cartons packed then drew 28 complaints, where the usual rates would give 4."]
   expect tab.texts(css(".rate dd")) == ["11.7", "Usually 1.7"]
   expect tab.texts(css(".calls dd"))[0] == "195" and tab.count(css(".timeline circle")) == 195
   expect tab.texts(css(".unsettled dd")) == ["37,800", "From 63 packing days"]

@@ -18,7 +18,8 @@ alone, so export it now and then.
 
 - **Packing** takes each product's total for each day. A second total for a day replaces the first.
 - **Calls** takes the product, the part and the carton's date code, which is YYMMDD. Type `?` for a
-  smudged digit, or `[38]` for "a 3 or an 8". Leave it blank if none can be read.
+  smudged digit, or `[38]` for "a 3 or an 8". Leave it blank if none can be read. **How many** is a
+  whole number from 1 to 99, and blank means 1. It goes back to 1 once a call is logged.
 - **Findings** has the case for each part of each product, and for each part across all its
   products. Point at the timeline, or use the arrow keys, to read a day. The slider shows what was
   known on an earlier day.
@@ -28,8 +29,9 @@ was saved with a no-break space keeps it until it's edited, and until then is an
 part's. If that gives a product two totals for a day, delete one, or their export will be refused.
 
 A form's date moves on at midnight only if it's today's, and no call or number of cartons is half
-entered. Once a call that was held over midnight is logged, the next has the new day. What's typed
-stays through a visit to another screen or to the sample, which has forms of its own.
+entered. A "How many" other than 1 half enters a call. Once a call that was held over midnight is
+logged, the next has the new day. What's typed stays through a visit to another screen or to the
+sample, which has forms of its own.
 
 Findings also says when the log begins, and there you can set, change or clear **Log kept since**.
 That's a date from 2000 to today, which is saved but not exported, so set it again after restoring a
@@ -42,6 +44,8 @@ Both tables import and export CSV. A file is imported whole or not at all.
   been corrected since. Any other row is skipped if one of the remaining calls says the same, and
   otherwise is added with its id. An id may be blank or absent, but the same one twice refuses the
   file.
+- A call's "How many" is in the last column, `quantity`, and is 1 if that's blank or absent. It's
+  part of what a call says, so a row with no id isn't skipped for a call that has another number.
 - A total of 0 deletes that day's total, if there is one. A 0 and another total for one product and
   day refuse the file, but two 0s don't.
 
@@ -305,10 +309,30 @@ The tests run 100 made-up factories for each case. Most have six products of abo
 | No fault, but a rush of a product that always draws ten times another's calls | At most 2 are called likely bad |
 | No fault, in slow products that borrow a quick delay | At most 3 are called likely bad |
 
+## Spares are counted in pieces
+
+A call is one complaint however many pieces it asks for, so its number changes no verdict, stretch,
+rate or delay. The spares are in pieces: the figure and its range, "if it hasn't stopped", the
+list's "to come", and the weekly chart. Calls that were saved without a number ask for 1, as the
+sample's do.
+
+Each request that's still to come is taken to ask for the average of the finding's calls, or for 1
+if it has none. That's all the calls that count on the day that's shown, even those with no matching
+day. In "All products", each product goes by its own average. An average that isn't 1 is shown to
+one decimal place, but isn't rounded for the forecast. Whether there's a forecast goes by the
+requests, and not by the pieces. Its cap is the cartons packed times the average.
+
+Two rules must hold:
+
+- A log in which every call asks for one has the same findings and figures as before calls had a
+  number.
+- A call keeps its number through a reload, an undo, an edit of anything else, and an export and
+  import.
+
 ## What it takes for granted
 
-- One call asks for one spare, and every call is logged from the day that the log begins. A week in
-  which nobody keeps the log looks like a quiet week.
+- Every call is logged from the day that the log begins. A week in which nobody keeps the log looks
+  like a quiet week.
 - The totals go back as far as the calls' cartons do. If both begin on the same day, smudged codes
   from older cartons land on the first days, and a month later the forecast is about twice too high.
 - A product's parts share one delay, which is roughly log-normal and doesn't change with the season.

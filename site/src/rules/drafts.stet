@@ -2,7 +2,7 @@
 import time { Date }
 import unicode
 import ./date_code
-import ./log { Batch, Call, Cartons, max_cartons }
+import ./log { Batch, Call, Cartons, Quantity, max_cartons, max_quantity }
 
 // A date code has only two digits for the year, and an earlier date is surely a slip.
 const earliest_year = 2000
@@ -13,11 +13,12 @@ pub data CallDraft {
   part: Text = "",
   code: Text = "",
   note: Text = "",
+  quantity: Text = "1",
 }
 
 pub data BatchDraft { packed: Text = "", product: Text = "", cartons: Text = "" }
 
-pub type Field = date | product | part | code | cartons
+pub type Field = date | product | part | code | quantity | cartons
 
 pub data Problem { field: Field, message: Text }
 
@@ -28,6 +29,7 @@ pub fn CallDraft.of(call: Call) -> CallDraft {
     part: call.part,
     code: "{call.code}",
     note: call.note,
+    quantity: "{call.quantity}",
   }
 }
 
@@ -48,6 +50,7 @@ pub fn CallDraft.to_call(self, id: Str, today: Date) -> Call fails Problem {
       and result.product == tidied(@product)
       and result.part == tidied(@part)
       and result.code == date_code.parse(@code)
+      and some(Int(result.quantity)) == typed_quantity(@quantity)
       and "{result.received}" == @received.trim()
       and result.received.year >= 2000
       and result.received <= today
@@ -57,11 +60,13 @@ pub fn CallDraft.to_call(self, id: Str, today: Date) -> Call fails Problem {
 
   product = read_name(@product, :product)
   part = read_name(@part, :part)
+  quantity = read_quantity(@quantity)
   code = date_code.parse(@code) catch mistake {
     fail Problem { field: :code, message: mistake.message }
   }
 
-  Call { id, received: read_date(@received, today), product, part, code, note: unicode.trim(@note) }
+  received = read_date(@received, today)
+  Call { id, received, product, part, code, note: unicode.trim(@note), quantity }
 }
 
 pub fn CallDraft.problem(self, today: Date) -> Problem? {
@@ -142,6 +147,22 @@ fn read_name(text: Str, field: Field) -> Text fails Problem {
   }
 
   name
+}
+
+spec fn typed_quantity(text: Str) -> Int? {
+  if text.trim().is_empty() { 1 } else { text.trim().to_int() }
+}
+
+fn read_quantity(text: Str) -> Quantity fails Problem {
+  claim succeeds == (typed_quantity(text) is some(number) and 1 <= number <= 99)
+  claim if succeeds { typed_quantity(text) == some(Int(result)) }
+
+  digits = text.trim()
+  if digits.is_empty() { return 1 }
+  Quantity.of(digits.to_int() else 0) else {
+    message = "Give how many in plain digits, from 1 to {max_quantity}."
+    fail Problem { field: :quantity, message }
+  }
 }
 
 pub fn read_date(text: Str, today: Date) -> Date fails Problem {

@@ -61,6 +61,16 @@ test "cartons are a whole number from one to a million" {
   expect draft.to_batch(today) fails Problem { field: :cartons, .. }
 }
 
+test "how many is a whole number from 1 to 99, and blank means 1" {
+  (quantity, wanted) = each(("1", 1), ("99", 99), (" 4 ", 4), ("", 1), (" ", 1))
+  expect CallDraft { ..call_draft(), quantity }.to_call("", today).quantity == wanted
+}
+
+test "any other number of pieces is refused" {
+  quantity = each("0", "100", "-1", "2.5", "two", "1 2", "1e1", "99999999999999999999")
+  expect CallDraft { ..call_draft(), quantity }.problem(today)?.field == :quantity
+}
+
 test "a code that can't be read is refused, with the reason" {
   (code, mistake) = each(
     ("2601023", date_code.Mistake.too_long),

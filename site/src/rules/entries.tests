@@ -56,6 +56,17 @@ test "an entry is read back as it was saved" {
   expect json.encode(entry).contains(`"code":"26?1[38]2"`)
 }
 
+test "a call is saved with its quantity, and one that was saved with none asks for 1" (
+  quantity: log.Quantity,
+) {
+  entry = Entry.call(Call { ..call(5, "260102"), quantity })
+  saved = json.encode(entry)
+  expect json.decode<Entry>(saved) == entry
+
+  older = saved.replace(",\"quantity\":{quantity}", "")
+  expect not older.contains("quantity") and json.decode<Entry>(older) == :call(call(5, "260102"))
+}
+
 test "a second choice about a product replaces the first, and neither changes the log" {
   added = Choice { part: "Hinge", product: "Desk", is_added: true }
   left_out = Choice { ..added, product: "desk", is_added: false }

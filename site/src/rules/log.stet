@@ -10,7 +10,11 @@ pub const max_cartons = 1_000_000
 
 pub type Cartons = Int where 1 <= it <= max_cartons
 
-// One request for one missing part.
+pub const max_quantity = 99
+
+pub type Quantity = Int where 1 <= it <= max_quantity
+
+// One request for a missing part. It's one complaint, whatever the `quantity` that it asks for.
 pub data Call {
   key id: Text,
   received: Date,
@@ -18,6 +22,7 @@ pub data Call {
   part: Text,
   code: DateCode,
   note: Text = "",
+  quantity: Quantity = 1,
 }
 
 // All the cartons of one product that were packed on one day.

@@ -6,7 +6,7 @@ import ./date_code { DateCode }
 import ./drafts { BatchDraft, CallDraft, Problem, tidied }
 import ./log { Batch, Call, are_one_name }
 
-const call_columns: List<Text> = ["date", "product", "part", "code", "note", "id"]
+const call_columns: List<Text> = ["date", "product", "part", "code", "note", "id", "quantity"]
 const batch_columns: List<Text> = ["date", "product", "cartons"]
 
 // Excel needs this to read letters outside ASCII.
@@ -19,7 +19,7 @@ pub type Sheet = calls(List<Call>) | batches(List<Batch>, idle_days: Set<Text>)
 pub data BadSheet { line: Int, message: Text }
 
 pub fn write_calls(calls: [Call]) -> Text {
-  var out = csv.Writer.for_people(',', [:general, :words, :words, :codes, :words, :codes])
+  var out = csv.Writer.for_people(',', [:general, :words, :words, :codes, :words, :codes, :general])
   out.write_row(call_columns)
   for call in calls { out.write_row(call_cells(call)) }
   "{byte_order_mark}{out.take_text()}"
@@ -33,7 +33,7 @@ pub fn write_batches(batches: [Batch]) -> Text {
 }
 
 fn call_cells(call: Call) -> List<Text> {
-  ["{call.received}", call.product, call.part, "{call.code}", call.note, call.id]
+  ["{call.received}", call.product, call.part, "{call.code}", call.note, call.id, "{call.quantity}"]
 }
 
 fn batch_cells(batch: Batch) -> List<Text> { ["{batch.packed}", batch.product, "{batch.cartons}"] }
@@ -103,6 +103,7 @@ fn Row.call_draft(self) -> CallDraft {
     part: @cell("part"),
     code: @cell("code"),
     note: @cell("note"),
+    quantity: @cell("quantity"),
   }
 }
 
@@ -277,10 +278,18 @@ pub proof fn only_the_same_call_is_alike(one: Call, other: Call) {
       and one.code == other.code
       and are_one_name(tidied(one.product), tidied(other.product))
       and are_one_name(tidied(one.part), tidied(other.part))
-      and one.note == other.note)
+      and one.note == other.note
+      and one.quantity == other.quantity)
 }
 
-data Likeness { received: Date, code: DateCode, product: Text, part: Text, note: Text }
+data Likeness {
+  received: Date,
+  code: DateCode,
+  product: Text,
+  part: Text,
+  note: Text,
+  quantity: Int,
+}
 
 // A saved name may still have a no-break space, which its own row loses as it's read.
 fn likeness(call: Call) -> Likeness {
@@ -290,5 +299,6 @@ fn likeness(call: Call) -> Likeness {
     product: unicode.name_key(tidied(call.product)),
     part: unicode.name_key(tidied(call.part)),
     note: call.note,
+    quantity: call.quantity,
   }
 }

@@ -29,6 +29,7 @@ data Typed {
   marks: [Mark; 6],
   days_ago: u8,
   cartons: log.Cartons,
+  quantity: log.Quantity,
 }
 
 fn text_of(typing: [u8]) -> Text { typing.map(key => awkward[Int(key) % awkward.size]).join("") }
@@ -43,6 +44,7 @@ test "any calls that the form takes are imported as they were exported, and only
       part: text_of(form.part),
       code: "{DateCode { marks: form.marks.map(mark => mark) }}",
       note: text_of(form.note),
+      quantity: "{form.quantity}",
     }
 
     draft.to_call("", today) catch _ { none }
@@ -68,7 +70,7 @@ test "any totals that the form takes are imported as they were exported" (forms:
 
 test "a spreadsheet won't take an exported code or name for a number, or a note for a formula" {
   exported = write_calls([Call { ..call(9, "060102", product: "007"), id: "000123", note: "=1+1" }])
-  expect exported.lines()[1] == `"2026-01-10","'007","Hinge","'060102","'=1+1","'000123"`
+  expect exported.lines()[1] == `"2026-01-10","'007","Hinge","'060102","'=1+1","'000123","1"`
 }
 
 test "semicolons in a note aren't taken for the file's separator" {
@@ -128,6 +130,34 @@ test "each logged call accounts for one row of a file" {
   expect unlogged(incoming, logged) == [same, call(9, "260103")]
 }
 
+test "a row with no id isn't taken for a call that asks for another number" {
+  logged = call(9, "260102")
+  row = Call { ..logged, id: "", quantity: 4 }
+  expect unlogged([row], [logged]) == [row]
+  expect unlogged([row], [Call { ..logged, quantity: 4 }]).is_empty()
+}
+
+fn quantities_in(text: Str) -> List<Int> {
+  :calls(calls) = read(text, today) else panic("those were calls")
+  calls.map(it => Int(it.quantity))
+}
+
+test "a blank quantity means 1, and a bad one refuses the file at its line" {
+  row = "2026-01-10,Bed,Hinge,260102"
+  head = "date,product,part,code,quantity\n{row},3\n{row},"
+  expect quantities_in(head) == [3, 1]
+  expect read("{head}{each("0", "100", "-1", "2.5", "two")}", today) fails BadSheet { line: 3, .. }
+}
+
+test "a file that was exported before calls had a quantity asks for 1 in each" {
+  rows = [
+    "\u{feff}date,product,part,code,note,id",
+    `"2026-01-10","Bed","Hinge","260102","","'000123"`,
+    `"2026-01-11","Bed","Hinge","'26010?","Order 7","'1784894400000-00a1b2c3d4e5"`,
+  ]
+  expect quantities_in(rows.join("\r\n")) == [1, 1]
+}
+
 test "a logged call that one row names by its id doesn't also account for another" {
   logged = Call { ..call(9, "260102"), id: "a" }
   other = Call { ..logged, id: each("", "b") }
@@ -156,7 +186,7 @@ test "any id that a file gave is exported and read back" (typing: Typing) {
 }
 
 // There are so few kinds of call that many are alike, and a correction may make one like another.
-data Sketch { is_later: Bool, is_smudged: Bool, is_dowel: Bool, has_note: Bool }
+data Sketch { is_later: Bool, is_smudged: Bool, is_dowel: Bool, has_note: Bool, is_pair: Bool }
 type Fate = kept | corrected(Sketch) | deleted
 
 fn Sketch.call(self, id: Int) -> Call {
@@ -167,6 +197,7 @@ fn Sketch.call(self, id: Int) -> Call {
     ..call(received, stamp, part: part),
     id: "{id}",
     note: if @has_note { "Late" } else { "" },
+    quantity: if @is_pair { 2 } else { 1 },
   }
 }
 

@@ -83,7 +83,7 @@ pub view Calls() {
     </section>
     <TablePanel
       title="Calls"
-      columns="date, product, part, code, note"
+      columns="date, product, part, code, note, quantity"
       on.export={transfer.export_calls()}
     >
       <DataTable table={@table} label="Calls" empty="No calls yet.">

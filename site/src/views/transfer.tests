@@ -105,7 +105,12 @@ test "files that are imported together add what they would in turn, and one Undo
 
 // A call that comes with no id gets a new one at each import.
 fn without_ids(exports: [Text]) -> (List<Text>, Text) {
-  (exports[0].lines().map(line => "{line.cut_last(',').0}"), exports[1])
+  rows = exports[0].lines().map(line => {
+    (rest, quantity) = line.cut_last(',')
+    "{rest.cut_last(',').0},{quantity else ""}"
+  })
+
+  (rows, exports[1])
 }
 
 test "two backups of one call that are imported together add it once, and it keeps its id" {
@@ -117,7 +122,7 @@ test "two backups of one call that are imported together add it once, and it kee
   ])
   expect tab.is_visible("Imported 1 call. Imported 0 calls, and skipped 1 already in the log.")
   tab.reload()
-  expect exported(tab)[0].lines()[1..] == [`"2027-02-20","Desk","Hinge","??????","","'=é/1"`]
+  expect exported(tab)[0].lines()[1..] == [`"2027-02-20","Desk","Hinge","??????","","'=é/1","1"`]
 }
 
 // A row for each day that has a number, from February 1 on.

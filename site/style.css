@@ -113,11 +113,18 @@ form { gap: 0.75rem }
 form footer { margin: 0; padding: 0; border: 0 }
 form .field-error { margin-top: -0.4rem }
 .pair { display: grid; grid-template-columns: repeat(2, minmax(0, 1fr)); gap: 0.75rem }
+.pair.counted { grid-template-columns: minmax(0, 1fr) 5.5rem }
 .code { font-family: var(--font-stamp) }
 .row-buttons { display: inline-flex }
 .note { display: block; max-width: 12rem; overflow-wrap: anywhere; color: var(--muted-foreground) }
 .desk tr:not(:hover), .desk th { --row-background: var(--card) }
 .desk th { background: var(--card) }
+
+/* A call's buttons stay in sight beside the form. */
+@media (min-width: 64.01rem) {
+  .desk :is(th, td):not(:first-child) { padding-inline-start: 0.1rem }
+}
+
 .toned { font-weight: 500; color: var(--tone) }
 
 @media (max-width: 64rem) {

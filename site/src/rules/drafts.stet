@@ -38,7 +38,11 @@ pub fn BatchDraft.of(batch: Batch) -> BatchDraft {
 }
 
 pub fn CallDraft.is_idle(self) -> Bool {
-  @product.is_blank() and @part.is_blank() and @code.is_blank() and @note.is_blank()
+  @product.is_blank()
+    and @part.is_blank()
+    and @code.is_blank()
+    and @note.is_blank()
+    and @quantity.trim() is "" | "1"
 }
 
 // The product doesn't count, since it stays in the form from one total to the next.

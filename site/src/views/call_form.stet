@@ -91,10 +91,9 @@ view CallForm(
 
   live is_early = Date.parse(@draft.received) is some(day) and logbook.log.is_early(day)
 
-  // The note is left out, so that typing it doesn't trace the call again.
-  live traceable: Call? = CallDraft { ..@draft, note: "" }.to_call(call_id, logbook.today) catch _ {
-    none
-  }
+  // The note and the quantity are left out, so that typing them doesn't trace the call again.
+  live bare = CallDraft { ..@draft, note: "", quantity: "" }
+  live traceable: Call? = @bare.to_call(call_id, logbook.today) catch _ { none }
 
   fn submit() {
     call = @draft.to_call(call_id, logbook.today) catch found {
@@ -115,13 +114,25 @@ view CallForm(
       known={logbook.log.products()}
     />
     <FieldMessage problem={@problem} field={:product}/>
-    <NameField
-      id="{form_id}-part"
-      label="Missing part"
-      name={edit @draft.part}
-      known={logbook.log.parts()}
-    />
+    <div class="pair counted">
+      <NameField
+        id="{form_id}-part"
+        label="Missing part"
+        name={edit @draft.part}
+        known={logbook.log.parts()}
+      />
+      <label>
+        "How many"
+        <input
+          id="{form_id}-quantity"
+          inputmode="numeric"
+          autocomplete="off"
+          value={edit @draft.quantity}
+        />
+      </label>
+    </div>
     <FieldMessage problem={@problem} field={:part}/>
+    <FieldMessage problem={@problem} field={:quantity}/>
     <label>
       "Date code"
       <input

@@ -19,6 +19,7 @@ data Row {
   day: Text,
   product: Text,
   part: Text,
+  quantity: Int,
   code: Text,
   packed: Text,
   standing: Text,
@@ -32,6 +33,7 @@ const columns = [
   data_table.column("received", "Called", also_shows: ["day", "note"]),
   data_table.column("product", "Product", filter: true),
   data_table.column("part", "Part", filter: true),
+  data_table.column("quantity", "Qty", searchable: false),
   data_table.column("code", "Code"),
   data_table.column("packed", "Packed", sortable: false),
   data_table.column("standing", "Verdict", filter: true),
@@ -60,6 +62,7 @@ fn row_for(call: Call, places: [Place], is_early: Bool) -> Row {
     day: locale.date(call.received),
     product: call.product,
     part: call.part,
+    quantity: call.quantity,
     code: "{call.code}",
     packed: match places {
       [] => "–"

@@ -19,8 +19,8 @@ test "a smudged code is previewed over just the days that it fits, and logged as
   expect tab.texts(css(".preview p")) == ["One complaint, shared among 2 packing days."]
   expect tab.texts(css(".preview li span")) == ["Feb 3, 2027", "74%", "Feb 4, 2027", "26%"]
   tab.press("enter")
-  expect rows(tab, 6)
-    == ["Mar 1, 2027 | Desk | Hinge | 27020? | Feb 3 or 1 more | Too little to go on"]
+  expect rows(tab, 7)
+    == ["Mar 1, 2027 | Desk | Hinge | 1 | 27020? | Feb 3 or 1 more | Too little to go on"]
 }
 
 test "a preview of many days accounts for those that it doesn't list" {
@@ -37,7 +37,7 @@ test "pressing the button twice logs one call" {
   tab = with_three_totals()
   fill_call(tab, "Desk", "Hinge", "270215")
   tab.double_click("Log the call")
-  expect rows(tab, 6).size == 1
+  expect rows(tab, 7).size == 1
 }
 
 test "a short code is explained, and can be finished" {
@@ -45,7 +45,7 @@ test "a short code is explained, and can be finished" {
   log_call(tab, "Desk", "Hinge", "2702")
   expect tab.texts(css(".field-error"))
     == ["A code has six places. Type ? for each that can't be read."]
-  expect tab.is_focused(css("#new-call-code")) and rows(tab, 6).is_empty()
+  expect tab.is_focused(css("#new-call-code")) and rows(tab, 7).is_empty()
   tab.type(css("#new-call-code"), "2702??")
   expect tab.count(css(".field-error")) == 0 and tab.count(css(".stamp .smudged")) == 2
 }
@@ -55,14 +55,14 @@ test "a call that fits no day is kept, and is traced once its total is added" {
   fill_call(tab, "Desk", "Hinge", "270210")
   expect tab.has_text(css(".preview"), "No packing total for Desk fits this code by Mar 1.")
   tab.click("Log the call")
-  expect rows(tab, 6) == ["Mar 1, 2027 | Desk | Hinge | 270210 | – | No matching day"]
+  expect rows(tab, 7) == ["Mar 1, 2027 | Desk | Hinge | 1 | 270210 | – | No matching day"]
   tab.click("Findings")
   expect tab.texts(css(".calls dd")) == ["1", "1 with no matching day"]
 
   tab.click("Packing")
   add_total(tab, "Desk", "2027-02-10", "50")
   tab.click("Calls")
-  expect rows(tab, 6) == ["Mar 1, 2027 | Desk | Hinge | 270210 | Feb 10 | Too little to go on"]
+  expect rows(tab, 7) == ["Mar 1, 2027 | Desk | Hinge | 1 | 270210 | Feb 10 | Too little to go on"]
 }
 
 test "a name with a no-break space is traced to the plain name's totals, typed or imported" {
@@ -71,9 +71,9 @@ test "a name with a no-break space is traced to the plain name's totals, typed o
   tab.click("Calls")
   log_call(tab, "Oak\u{a0}desk", "Hinge", "270203")
   import_csv(tab, "date,product,part,code\n2027-02-20,Oak\u{a0}desk,Hinge,270203")
-  expect rows(tab, 6) == [
-    "Mar 1, 2027 | Oak desk | Hinge | 270203 | Feb 3 | Too little to go on",
-    "Feb 20, 2027 | Oak desk | Hinge | 270203 | Feb 3 | Too little to go on",
+  expect rows(tab, 7) == [
+    "Mar 1, 2027 | Oak desk | Hinge | 1 | 270203 | Feb 3 | Too little to go on",
+    "Feb 20, 2027 | Oak desk | Hinge | 1 | 270203 | Feb 3 | Too little to go on",
   ]
 }
 
@@ -91,12 +91,98 @@ test "a call can be corrected, deleted and brought back" {
   tab.click("Edit Hinge ?????? of Mar 1")
   tab.type(css("#edit-call-code"), "270204")
   tab.click("Save changes")
-  corrected: List<Text> = ["Mar 1, 2027 | Desk | Hinge | 270204 | Feb 4 | Too little to go on"]
-  expect rows(tab, 6) == corrected
+  corrected: List<Text> = ["Mar 1, 2027 | Desk | Hinge | 1 | 270204 | Feb 4 | Too little to go on"]
+  expect rows(tab, 7) == corrected
   tab.click("Delete Hinge 270204 of Mar 1")
-  expect rows(tab, 6).is_empty()
+  expect rows(tab, 7).is_empty()
   tab.click("Undo")
-  expect rows(tab, 6) == corrected
+  expect rows(tab, 7) == corrected
+}
+
+// What the table of calls shows for how many.
+fn quantities(tab: BrowserTab) -> List<Text> { tab.texts(css("tbody td:nth-child(4)")) }
+
+fn log_hinges(tab: BrowserTab, how_many: Str) {
+  tab.type("How many", how_many)
+  log_call(tab, "Bed", "Hinge", "270203")
+}
+
+fn edit_hinges(tab: BrowserTab, field: Str, value: Str) {
+  tab.click(css("[aria-label^='Edit Hinge']"))
+  tab.type(css("#edit-call-{field}"), value)
+  tab.click("Save changes")
+}
+
+test "a call keeps its number through a reload, an undo, and an edit of anything else" {
+  set_time_limit(120s)
+  tab = open_own_log("Calls")
+  expect tab.value("How many") == "1"
+  log_hinges(tab, "4")
+  expect quantities(tab) == ["4"] and tab.value("How many") == "1"
+  tab.reload()
+  tab.click("Calls")
+  expect quantities(tab) == ["4"]
+
+  edit_hinges(tab, "quantity", "6")
+  expect quantities(tab) == ["6"]
+  tab.click("Undo")
+  expect quantities(tab) == ["4"]
+  tab.click("Delete Hinge 270203 of Mar 1")
+  tab.click("Undo")
+  expect quantities(tab) == ["4"]
+
+  edits = [
+    ("note", "Order 7"), ("product", "Cot"), ("code", "27020?"), ("date", "2027-02-20"),
+    ("part", "Pin"),
+  ]
+  for (field, value) in edits { edit_hinges(tab, field, value) }
+  expect rows(tab, 7) == ["Feb 20, 2027 Order 7 | Cot | Pin | 4 | 27020? | – | No matching day"]
+}
+
+test "how many takes 1 and 99, and blank gives 1" {
+  (typed, shown) = each(("1", "1"), ("99", "99"), ("", "1"))
+  tab = open_own_log("Calls")
+  log_hinges(tab, typed)
+  expect quantities(tab) == [shown] and tab.value("How many") == "1"
+}
+
+test "any other number is refused with a message, in a new call and in an edit" {
+  set_time_limit(120s)
+  typed = each("0", "100", "-1", "2.5", "two")
+  refusal: List<Text> = ["Give how many in plain digits, from 1 to 99."]
+  tab = open_own_log("Calls")
+  log_hinges(tab, typed)
+  expect tab.texts(css(".field-error")) == refusal and tab.is_focused("How many")
+  expect rows(tab, 7).is_empty()
+
+  log_hinges(tab, "4")
+  edit_hinges(tab, "quantity", typed)
+  expect tab.texts(css(".field-error")) == refusal
+  tab.click("Cancel")
+  expect quantities(tab) == ["4"]
+}
+
+test "the table sorts the numbers by size" {
+  tab = open_own_log("Calls")
+  for how_many in ["10", "2", "9"] { log_hinges(tab, how_many) }
+  tab.click("Qty")
+  expect quantities(tab) == ["2", "9", "10"]
+}
+
+test "on a laptop's screen, a call's buttons are still in sight" {
+  tab = open_tab("/")
+  tab.resize(1280, 800)
+  tab.click("Calls")
+  (button, panel) =
+    (tab.bounding_box("Delete Shelf pin 261130 of Dec 11"), tab.bounding_box(css(".drop-zone")))
+  expect button.x + button.width <= panel.x + panel.width
+}
+
+test "the preview is one complaint, whatever is typed for how many" {
+  tab = with_three_totals()
+  fill_call(tab, "Desk", "Hinge", "27020?")
+  tab.type("How many", each("4", "two"))
+  expect tab.texts(css(".preview p")) == ["One complaint, shared among 2 packing days."]
 }
 
 test "two clerks' tabs each keep the other's calls" {
@@ -108,7 +194,7 @@ test "two clerks' tabs each keep the other's calls" {
   first.click("Log the call")
   second.click("Log the call")
   wait(1s)
-  expect rows(first, 6).size == 2 and rows(second, 6) == rows(first, 6)
+  expect rows(first, 7).size == 2 and rows(second, 7) == rows(first, 7)
 }
 
 test "an edit that would wipe out another tab's correction says so" {
@@ -136,7 +222,7 @@ test "a call that's half entered at midnight keeps its day, and the next has the
   fill_call(tab, "Desk", "", "")
   wait(16h)
   log_call(tab, "Desk", "Hinge", "")
-  expect rows(tab, 6) == ["Mar 1, 2027 | Desk | Hinge | ?????? | – | No matching day"]
+  expect rows(tab, 7) == ["Mar 1, 2027 | Desk | Hinge | 1 | ?????? | – | No matching day"]
   expect tab.value("Called on") == "2027-03-02"
 
   // A day that the clerk chooses still stays from one call to the next.

@@ -116,7 +116,8 @@ test "a call takes its likeliest day's verdict, and its preview gives each day's
   fill_call(tab, "Desk", "Hinge", "26031[25]")
   expect tab.texts(css(".preview li small")) == ["Likely bad", "Clean"]
   tab.click("Log the call")
-  expect rows(tab, 6)[0] == "Mar 1, 2027 | Desk | Hinge | 26031[25] | Mar 15 or 1 more | Likely bad"
+  expect rows(tab, 7)[0]
+    == "Mar 1, 2027 | Desk | Hinge | 1 | 26031[25] | Mar 15 or 1 more | Likely bad"
 }
 
 test "an empty log says how to begin" {

@@ -16,6 +16,7 @@ const a_call = Editable {
   fields: [
     ("#edit-call-product", "Bed"),
     ("#edit-call-part", "Dowel"),
+    ("#edit-call-quantity", "4"),
     ("#edit-call-code", "27020?"),
     ("#edit-call-date", "2027-02-20"),
     ("#edit-call-note", "Order 7"),
@@ -80,6 +81,7 @@ const fillings = [
   idle_call,
   Filling { ..idle_call, field: "#new-call-product", holds_today: true },
   Filling { ..idle_call, field: "#new-call-part", holds_today: true },
+  Filling { ..idle_call, field: "#new-call-quantity", holds_today: true },
   Filling { ..idle_call, field: "#new-call-code", holds_today: true },
   Filling { ..idle_call, field: "#new-call-note", holds_today: true },
   idle_total,

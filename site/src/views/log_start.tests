@@ -142,7 +142,7 @@ test "an early call is flagged in the form and the table, until its date is corr
   tab.type("Called on", "2026-05-01")
   expect tab.texts(css("form .alert")) == [flag] and tab.count(css(".preview")) == 0
   tab.click("Log the call")
-  expect rows(tab, 6) == ["May 1, 2026 | Shelf | Hinge | ?????? | – | Before the log began"]
+  expect rows(tab, 7) == ["May 1, 2026 | Shelf | Hinge | 1 | ?????? | – | Before the log began"]
   tab.click("Findings")
   expect tab.is_visible("No calls count yet")
 
@@ -152,7 +152,7 @@ test "an early call is flagged in the form and the table, until its date is corr
   tab.type(css("#edit-call-date"), "2026-05-02")
   expect tab.count(css("dialog .alert")) == 0
   tab.click("Save changes")
-  expect rows(tab, 6) == ["May 2, 2026 | Shelf | Hinge | ?????? | – | No matching day"]
+  expect rows(tab, 7) == ["May 2, 2026 | Shelf | Hinge | 1 | ?????? | – | No matching day"]
 }
 
 test "a first call that's long before the next is warned of, with a way to the setting" {

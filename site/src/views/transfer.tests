@@ -12,7 +12,7 @@ test "importing a file twice doesn't count its calls twice" {
   expect tab.is_visible("Imported 2 calls.")
   import_csv(tab, two_alike)
   expect tab.is_visible("Imported 0 calls, and skipped 2 already in the log.")
-  expect rows(tab, 6).size == 2
+  expect rows(tab, 7).size == 2
 }
 
 test "an import that replaces totals says so, and can be undone" {
@@ -62,7 +62,7 @@ fn correct_and_import(tab: BrowserTab, backup: Str) {
   tab.type(css("#edit-call-code"), "260203")
   tab.click("Save changes")
   import_csv(tab, backup)
-  expect rows(tab, 6) == ["Mar 1, 2027 | Desk | Hinge | 260203 | – | No matching day"]
+  expect rows(tab, 7) == ["Mar 1, 2027 | Desk | Hinge | 1 | 260203 | – | No matching day"]
   expect tab.is_visible("Imported 0 calls, and skipped 1 already in the log.")
 }
 
@@ -78,6 +78,36 @@ test "a call that's been corrected since a backup isn't counted twice, here or w
   elsewhere.click("Calls")
   import_csv(elsewhere, backup)
   correct_and_import(elsewhere, backup)
+}
+
+test "a call keeps its number through an export and an import, and is only imported once" {
+  tab = open_own_log("Calls")
+  tab.type("How many", "4")
+  log_call(tab, "Bed", "Hinge", "260202")
+  backup = exported(tab)[0]
+  expect backup.lines()[0] == "date,product,part,code,note,id,quantity"
+  expect backup.lines()[1].ends_with(`,"4"`)
+
+  elsewhere = open_tab("/", browser: "another")
+  elsewhere.click("My log")
+  elsewhere.click("Calls")
+  for notice in ["Imported 1 call.", "Imported 0 calls, and skipped 1 already in the log."] {
+    import_csv(elsewhere, backup)
+    expect elsewhere.is_visible(notice)
+    expect rows(elsewhere, 7) == ["Mar 1, 2027 | Bed | Hinge | 4 | 260202 | – | No matching day"]
+  }
+}
+
+test "a file with a bad quantity adds nothing, and the message gives its line" {
+  tab = open_own_log("Calls")
+  sheet = "date,product,part,code,quantity\n2027-02-21,Bed,Hinge,,3\n2027-02-20,Bed,Hinge,,"
+  import_csv(tab, "{sheet}0")
+  expect tab.is_visible(
+    "Nothing was imported from sheet.csv. Line 3: Give how many in plain digits, from 1 to 99."
+  )
+  expect rows(tab, 7).is_empty()
+  import_csv(tab, sheet)
+  expect tab.texts(css("tbody td:nth-child(4)")) == ["3", "1"]
 }
 
 const overlapping: List<Text> = [
@@ -164,7 +194,7 @@ test "a file with one bad row adds nothing" {
   tab = open_own_log("Calls")
   import_csv(tab, "{two_alike}2027-02-21,Desk,,270203\n")
   expect tab.is_visible("Nothing was imported from sheet.csv. Line 4: Say which part it was.")
-  expect rows(tab, 6).is_empty()
+  expect rows(tab, 7).is_empty()
 }
 
 test "a file of calls that has cartons but no codes isn't taken for totals" {
@@ -182,7 +212,7 @@ test "a bad file doesn't stop a good one that's chosen with it" {
   tab = open_own_log("Calls")
   import_together(tab, ["date,product,cartons\n2027-02-01,,15", two_alike])
   expect tab.is_visible("Nothing was imported from sheet-1.csv. Line 2: Say which product it was.")
-  expect tab.is_visible("Imported 2 calls.") and rows(tab, 6).size == 2
+  expect tab.is_visible("Imported 2 calls.") and rows(tab, 7).size == 2
 }
 
 test "an exported log can be imported, and gives the same finding" {

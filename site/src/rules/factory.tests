@@ -283,3 +283,73 @@ test "six slow products that borrow a quick delay are seldom accused of their ol
   results = pool_outcomes(slow + [quick], last: each(day(130), july_24))
   expect results.count(it => not it.named.is_empty()) <= 3
 }
+
+// Each call asks for one of these, by chance.
+fn asking_at_random(quantities: [log.Quantity], plain: Log, seed: Int) -> Log {
+  var rng = random.new(trials + seed)
+  calls = plain.calls.map(it => Call { ..it, quantity: quantities[rng.below(quantities.size)] })
+  Log(calls, plain.batches)
+}
+
+// For a lone product's hinges, or else for all the products'.
+fn range_holds(whole_log: Log) -> Bool {
+  pool = hinge_pool(whole_log)
+  found = if pool.lines is [only] {
+    only.own.spares
+  } else {
+    pool_forecast.spares(pool, whole_log.period(july_24))
+  }
+
+  spares = found else return false
+  to_come = whole_log.calls.filter(it => it.received > july_24).sum(it => Int(it.quantity))
+  spares.low <= to_come <= spares.high
+}
+
+const mixes: List<List<log.Quantity>> = [
+  [4],
+  [1, 4],
+  [1, 2, 3, 4, 5, 6, 7, 8],
+  [1, 1, 1, 1, 1, 1, 1, 1, 1, 12],
+]
+
+test "the range holds the spares about as often as it holds the calls, whatever they ask for" {
+  set_time_limit(180s)
+  products: List<Product> = each(
+    [hinged("Desk", 20, 3.0, [])],
+    [hinged("Desk", 200, 3.0, [])],
+    [hinged("Desk", 200, 3.0, [spell(175, 179, 20.0)])],
+    six_small([spell(175, 179, 10.0)]),
+  )
+
+  logs = List.filled_by(trials, seed => run(products, day(4), july_24, seed))
+  held_for_calls = logs.count(range_holds)
+  for quantities in mixes {
+    held = List
+      .filled_by(trials, seed => asking_at_random(quantities, logs[seed], seed))
+      .count(range_holds)
+    expect (held - held_for_calls).abs() <= 10
+  }
+}
+
+// The forecasts are counted, and each of their figures is added up. The totals are from the last
+// release before calls had a quantity.
+test "where every call asks for one, the figures are what they were before calls had a quantity" {
+  set_time_limit(120s)
+  var totals = [0; 6]
+  for seed in 0..40 {
+    today_is = day([20, 60, 160, 204][seed % 4])
+    fault = spell(seed * 5, seed * 5 + 12, 8.0)
+    whole_log =
+      run(six_small([fault]) + [hinged("Wardrobe", 300, 3.0, [fault])], day(4), today_is, seed)
+    pool = hinge_pool(whole_log, today: today_is)
+    forecasts = pool.lines.map(line => line.own.spares)
+      + [pool_forecast.spares(pool, whole_log.period(today_is))]
+    for found in forecasts {
+      it = found else continue
+      figures = [1, it.likely, it.low, it.high, it.from_stretches, it.if_not_stopped else 0]
+      for at, figure in figures { totals[at] += figure }
+    }
+  }
+
+  expect totals == [248, 3618, 1849, 6133, 925, 1953]
+}

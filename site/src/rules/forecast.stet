@@ -1,14 +1,16 @@
 // How many spares will still be asked for, from the cartons that have been packed so far.
 import time { Date, days_between }
 import ./delay { Curve, Delay, Period }
+import ./demand { Demand, one_each }
 import ./study { Day, Stretch, Study }
 import ./trace { whole }
 
 // A normal value is within this many deviations of its mean eight times in ten.
 const range_deviations = 1.2816
 
-// The true number should fall from `low` to `high` about eight times in ten. If a stretch may still
-// be going on, `if_not_stopped` is the whole forecast supposing that it is, and `high` reaches it.
+// These count spares, and a call may ask for several. The true number should fall from `low` to
+// `high` about eight times in ten. If a stretch may still be going on, `if_not_stopped` is the
+// whole forecast supposing that it is, and `high` reaches it.
 pub data Forecast { likely: Int, low: Int, high: Int, from_stretches: Int, if_not_stopped: Int? }
   where 0 <= low <= likely <= high
 
@@ -20,17 +22,18 @@ pub fn is_possible(study: Study, period: Period) -> Bool {
 }
 
 // While few cartons have been opened, one early call would suggest hundreds more. So until there
-// are this many calls, or a stretch, each can only stand for so many spares.
+// are this many calls, or a stretch, each can only stand for so many more.
 const calls_to_trust = 5
-const most_spares_a_call = 10
+const most_to_come_a_call = 10
 
-// The forecast, if there's enough for it to rest on.
+// The forecast, if there's enough for it to rest on. That goes by the calls, whatever they ask for.
 pub fn if_supported(study: Study, delay: Delay, period: Period) -> Forecast? {
   if not is_possible(study, period) { return none }
-  forecast = spares(study, delay, period)
   calls = study.tracing.traced_count()
   is_thin = calls < calls_to_trust and study.stretches.is_empty()
-  if is_thin and forecast.likely > most_spares_a_call * max(calls, 1) { none } else { forecast }
+  most = most_to_come_a_call * max(calls, 1)
+  if is_thin and spares_for(one_each, study, delay, period).likely > most { return none }
+  spares(study, delay, period)
 }
 
 // Days that share one rate, and the complaints that it rests on.
@@ -133,12 +136,12 @@ pub fn calls_if_not_stopped(
   calls_if_going_on(days[0].batch.packed, Group.of(days).rate(curve, period), groups, curve, period)
 }
 
-// The calls to come, before they're rounded. `variance` is from chance and from doubt about the
-// rates.
+// The spares to come, before they're rounded. `variance` is from chance and from doubt about the
+// rates and the quantities.
 pub data Estimate { mean: F64, from_stretches: F64, variance: F64, delay_deviation: F64 }
 
 // The last group has the ordinary days.
-pub fn Estimate.of(groups: [Group], delay: Delay, period: Period) -> Estimate {
+pub fn Estimate.of(groups: [Group], demand: Demand, delay: Delay, period: Period) -> Estimate {
   var mean = 0.0, from_stretches = 0.0, rate_variance = 0.0, delay_deviation = 0.0
   for at, group in groups {
     to_come = group.calls_to_come(delay.usual, period)
@@ -151,17 +154,32 @@ pub fn Estimate.of(groups: [Group], delay: Delay, period: Period) -> Estimate {
     delay_deviation += gap / 4.0
   }
 
-  Estimate { mean, from_stretches, variance: mean + rate_variance, delay_deviation }
+  Estimate {
+    mean: mean * demand.average(),
+    from_stretches: from_stretches * demand.average(),
+    variance: demand.variance_for(mean, mean + rate_variance),
+    delay_deviation: delay_deviation * demand.average(),
+  }
 }
 
-// The bottom and the top of the range, which hold `likely` and stay within the cartons packed.
-pub fn range_around(likely: Int, mean: F64, variance: F64, cartons: Int) -> (Int, Int) {
-  low = rounded(quantile(mean, variance, -range_deviations), 0, likely)
-  (low, rounded(quantile(mean, variance, range_deviations), likely, cartons))
+// The bottom and the top of the range, which hold `likely` and stay within the cap. `average` is
+// the spares that a call asks for.
+pub fn range_around(likely: Int, mean: F64, variance: F64, average: F64, cap: Int) -> (Int, Int) {
+  low = quantile(mean, variance, -range_deviations)
+  high = quantile(mean, variance, range_deviations)
+
+  // Rounding reaches half a spare further out. But spares come a call at a time, so it takes half a
+  // call for a small range to hold as often. A top that's next to nothing is only doubled.
+  reach = (average - 1.0) / 2.0
+  (rounded(low - reach, 0, likely), rounded(high + min(reach, high), likely, cap))
 }
 
 pub fn spares(study: Study, delay: Delay, period: Period) -> Forecast {
-  claim result.high <= study.days.sum(day => day.batch.cartons)
+  spares_for(study.demand(), study, delay, period)
+}
+
+pub fn spares_for(demand: Demand, study: Study, delay: Delay, period: Period) -> Forecast {
+  claim result.high * demand.calls <= study.days.sum(day => day.batch.cartons) * demand.spares
   claim result.from_stretches <= result.likely
 
   // Wherever a stretch may still be going on, there's a figure for that, and the range reaches it.
@@ -169,16 +187,18 @@ pub fn spares(study: Study, delay: Delay, period: Period) -> Forecast {
   claim if result.if_not_stopped is some(figure) { figure <= result.high }
 
   groups = groups_of(study)
-  estimate = Estimate.of(groups, delay, period)
+  estimate = Estimate.of(groups, demand, delay, period)
+  average = demand.average()
 
   // Chance, the rates, the delay and the stretches' ends each add their own doubt.
-  variance =
-    estimate.variance + estimate.delay_deviation.powi(2) + ends_variance(study, delay.usual, period)
-  cartons = study.days.sum(day => day.batch.cartons)
-  likely = rounded(estimate.mean, 0, cartons)
-  (low, high) = range_around(likely, estimate.mean, variance, cartons)
+  variance = estimate.variance
+    + estimate.delay_deviation.powi(2)
+    + ends_variance(study, delay.usual, period) * average.powi(2)
+  cap = demand.cap(study.cartons())
+  likely = rounded(estimate.mean, 0, cap)
+  (low, high) = range_around(likely, estimate.mean, variance, average, cap)
   if_not_stopped = study.latest_going_on().map(stretch => {
-    rounded(calls_if_not_stopped(stretch, study, groups, delay.usual, period), 0, cartons)
+    rounded(calls_if_not_stopped(stretch, study, groups, delay.usual, period) * average, 0, cap)
   })
 
   Forecast {

@@ -1,4 +1,5 @@
-// How many spares will still be asked for, over all of a part's products.
+// How many spares will still be asked for, over all of a part's products. Each product's calls
+// are taken to ask for its own average.
 import ./delay { Period }
 import ./forecast { Estimate, Forecast, Group, rounded }
 import ./line { Line, pooled_days, pull_of_the_bin }
@@ -19,10 +20,17 @@ pub fn to_come(pool: Pool, period: Period) -> Int? {
   var mean = 0.0
   for line in pool.lines {
     if line.own.spares is none { continue }
-    for group in groups_of(line, pool) { mean += group.calls_to_come(line.own.delay.usual, period) }
+    average = line.own.study.demand().average()
+    for group in groups_of(line, pool) {
+      mean += group.calls_to_come(line.own.delay.usual, period) * average
+    }
   }
 
-  rounded(mean, 0, pool.days.sum(day => day.cartons))
+  rounded(mean, 0, cap_of(pool))
+}
+
+fn cap_of(pool: Pool) -> Int {
+  pool.lines.sum(line => line.own.study.demand().cap(line.own.study.cartons()))
 }
 
 pub fn spares(pool: Pool, period: Period) -> Forecast? {
@@ -38,14 +46,15 @@ pub fn spares(pool: Pool, period: Period) -> Forecast? {
 
   likely = try to_come(pool, period)
   sum = Sum.over(pool, period)
-  cartons = pool.days.sum(day => day.cartons)
+  cap = cap_of(pool)
   if_going_on = if pool.stretches.is_empty() {
     pool.lines.sum(own_figure_if_going_on)
   } else {
-    rounded(sum.if_going_on, 0, cartons)
+    rounded(sum.if_going_on, 0, cap)
   }
 
-  (low, high) = forecast.range_around(likely, sum.mean, sum.variance, max(cartons, likely))
+  average = if sum.calls > 0.0 { sum.mean / sum.calls } else { 1.0 }
+  (low, high) = forecast.range_around(likely, sum.mean, sum.variance, average, max(cap, likely))
   is_going_on = pool.latest_going_on() is not none or pool.lines.any(has_figure_if_going_on)
   Forecast {
     likely,
@@ -64,19 +73,28 @@ fn own_figure_if_going_on(line: Line) -> Int {
 
 fn has_figure_if_going_on(line: Line) -> Bool { line.own.spares?.if_not_stopped is not none }
 
-// The products' estimates, added up.
-data Sum { mean: F64 = 0.0, from_stretches: F64 = 0.0, variance: F64 = 0.0, if_going_on: F64 = 0.0 }
+// The products' estimates, added up. All but `calls` are in spares.
+data Sum {
+  calls: F64 = 0.0,
+  mean: F64 = 0.0,
+  from_stretches: F64 = 0.0,
+  variance: F64 = 0.0,
+  if_going_on: F64 = 0.0,
+}
 
 fn Sum.over(pool: Pool, period: Period) -> Sum {
   var sum = Sum {}, borrowed_deviation = 0.0
   for line in pool.lines {
     if line.own.spares is none { continue }
     groups = groups_of(line, pool)
-    estimate = Estimate.of(groups, line.own.delay, period)
+    demand = line.own.study.demand()
+    average = demand.average()
+    estimate = Estimate.of(groups, demand, line.own.delay, period)
+    sum.calls += estimate.mean / average
     sum.mean += estimate.mean
     sum.from_stretches += estimate.from_stretches
-    sum.variance += estimate.variance + own_ends_variance(line, pool, period)
-    sum.if_going_on += max(estimate.mean, calls_if_going_on(line, groups, pool, period))
+    sum.variance += estimate.variance + own_ends_variance(line, pool, period) * average.powi(2)
+    sum.if_going_on += max(estimate.mean, calls_if_going_on(line, groups, pool, period) * average)
 
     // The products that borrow a delay all have the same one, so they're all wrong together.
     if line.own.delay.is_trusted() {
@@ -183,7 +201,8 @@ fn ends_deviation(stretch: Stretch, pool: Pool, pooled: [Tally], period: Period)
     found = group_in(stretch.run, [], stretch.tally.rate(), line)
     widest = group_in(stretch.widest, others, factor, line)
     curve = line.own.delay.usual
-    gap += widest.calls_to_come(curve, period) - found.calls_to_come(curve, period)
+    calls = widest.calls_to_come(curve, period) - found.calls_to_come(curve, period)
+    gap += calls * line.own.study.demand().average()
   }
 
   gap / 2.0

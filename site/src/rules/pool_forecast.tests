@@ -1,9 +1,10 @@
 import time { Date }
 import ./helpers { date }
-import ./log { Log }
+import ./log { Call, Log }
 import ./pool { hinge_pool }
 import ./worked_logs {
-  beds, beds_and_desks, beds_and_sofas, calls_after, daily, joined, july_24, run_of_desks, shelves,
+  asking_for, beds_by_four_and_desks_by_two, beds, beds_and_desks, beds_and_sofas, calls_after,
+  daily, joined, july_24, run_of_desks, shelves,
 }
 
 fn total_for(log: Log, today: Date = july_24) -> Forecast {
@@ -84,6 +85,36 @@ test "if only a product's stretch may be going on, its figure is added to the ot
   own = pool.lines[1].own.spares?.if_not_stopped else panic("the stretch hasn't stopped")
   expect pool.stretches.is_empty()
   expect total_for(log).if_not_stopped == 133 + own and total_for(log).high >= 133 + own
+}
+
+test "each product goes by its own average" {
+  log = beds_by_four_and_desks_by_two()
+  expect hinge_pool(log).lines.map(own_figure) == [533, 46]
+
+  // The products' own ranges are 471 to 596 and 30 to 64, and their margins add up as squares.
+  total = total_for(log)
+  expect (total.likely, total.low, total.high) == (533 + 46, 515, 644)
+}
+
+test "in a shared stretch too, each product goes by its own average" {
+  // With one to a call, the beds bring 146 and the desks 50.
+  log = asking_for([10], "Desk", asking_for([2], "Bed", short_bin_for(160, 169)))
+  expect (total_for(log).likely - (2 * 146 + 10 * 50)).abs() <= 6
+}
+
+test "if every call asks for seven, each figure is seven times as much" {
+  desks = Log(beds_and_desks().calls.filter(it => it.product == "Desk"), daily("Desk", 200))
+  going_on = joined([shelves(175, 200), desks, fault("Desk", 175, 200, [75, 90], 1)])
+  plain = each(going_on, short_bin_for(160, 169), joined([beds(), shelves(175, 200)]))
+  log = Log(plain.calls.map(it => Call { ..it, quantity: 7 }), plain.batches)
+  expect hinge_pool(log).days == hinge_pool(plain).days
+
+  (calls, spares) = (figures_in(total_for(plain)), figures_in(total_for(log)))
+  for at, figure in spares { expect (figure - 7 * calls[at]).abs() <= 7 }
+}
+
+fn figures_in(total: Forecast) -> List<Int> {
+  [total.likely, total.low, total.high, total.from_stretches, total.if_not_stopped else 0]
 }
 
 test "the weeks add up to the whole forecast" {

@@ -2,6 +2,7 @@
 // can be said of each day.
 import time { Date, days_between }
 import ./delay { Delay, Period, Source }
+import ./demand { Demand }
 import ./log { Batch, Call }
 import ./scan { Run, Tally }
 import ./trace { Tracing, whole }
@@ -264,6 +265,11 @@ pub fn Study.latest_going_on(self) -> Stretch? {
 }
 
 pub fn Study.untraced_count(self) -> Int { @tracing.traces.size - @tracing.traced_count() }
+
+// A call with no matching day counts too, since it says as much about how many go missing.
+pub fn Study.demand(self) -> Demand { Demand.of(@tracing.traces.map(it => it.call.quantity)) }
+
+pub fn Study.cartons(self) -> Int { @days.sum(day => day.batch.cartons) }
 
 // The worst that's said of any day, or else the best that can be said.
 pub fn Study.verdict(self) -> Verdict {

@@ -2,7 +2,7 @@
 // January 5, 2026. Each product is packed every day from its first until July 24, which is day 200.
 import time { Date }
 import ./helpers { batch, call, calls_about, date, day }
-import ./log { Batch, Call, Cartons, Log }
+import ./log { Batch, Call, Cartons, Log, Quantity }
 
 const january_5 = 4
 
@@ -82,6 +82,23 @@ pub fn blank_call_on(received: Date) -> Call { Call { ..call(0, "", product: "Sh
 
 pub fn joined(logs: [Log]) -> Log {
   Log(logs.flat_map(it => it.calls), logs.flat_map(it => it.batches))
+}
+
+// The same log, but the calls about one product ask for these quantities in turn.
+pub fn asking_for(quantities: [Quantity], product: Str, log: Log) -> Log {
+  var calls = log.calls, turn = 0
+  for edit it in calls {
+    if it.product != product { continue }
+    it.quantity = quantities[turn % quantities.size]
+    turn += 1
+  }
+
+  Log(calls, log.batches, kept_since: log.kept_since)
+}
+
+// Each call about a bed asks for 4, and each about a desk for 2.
+pub fn beds_by_four_and_desks_by_two() -> Log {
+  asking_for([2], "Desk", asking_for([4], "Bed", beds_and_desks()))
 }
 
 pub const six_products: List<Text> = ["Bed", "Cot", "Desk", "Shelf", "Sofa", "Table"]

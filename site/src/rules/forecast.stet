@@ -239,12 +239,19 @@ pub fn rounded(expected: F64, least: Int, most: Int) -> Int {
   expected.round().to_int_clamped(least, most)
 }
 
-// The calls that are expected in each of the coming weeks.
-pub fn by_week(groups: [Group], curve: Curve, period: Period, weeks: Size) -> List<F64> {
+// The spares that are expected in each of the coming weeks.
+pub fn by_week(
+  groups: [Group],
+  demand: Demand,
+  curve: Curve,
+  period: Period,
+  weeks: Size,
+) -> List<F64> {
   var expected = List.filled(weeks, 0.0)
   for group in groups {
     for week in 0..weeks {
-      expected[week] += group.calls_between(7 * week + 1, 7 * week + 7, curve, period)
+      calls = group.calls_between(7 * week + 1, 7 * week + 7, curve, period)
+      expected[week] += calls * demand.average()
     }
   }
 

@@ -45,7 +45,7 @@ test "doubt about the delay widens the range" {
 }
 
 test "the weeks add up to the whole forecast" {
-  weeks = by_week(groups_of(half_heard()), known_delay().usual, period, 100)
+  weeks = by_week(groups_of(half_heard()), one_each, known_delay().usual, period, 100)
   var total = 0.0
   for expected in weeks { total += expected }
   expect total.is_near(51.0, 0.1)

@@ -208,18 +208,14 @@ fn ends_deviation(stretch: Stretch, pool: Pool, pooled: [Tally], period: Period)
   gap / 2.0
 }
 
-// The calls that are expected in each of the coming weeks.
+// The spares that are expected in each of the coming weeks.
 pub fn by_week(pool: Pool, period: Period, weeks: Size) -> List<F64> {
   var expected = List.filled(weeks, 0.0)
   for line in pool.lines {
     if line.own.spares is none { continue }
-    for week, calls in forecast.by_week(
-      groups_of(line, pool),
-      line.own.delay.usual,
-      period,
-      weeks,
-    ) {
-      expected[week] += calls
+    (groups, demand) = (groups_of(line, pool), line.own.study.demand())
+    for week, requested in forecast.by_week(groups, demand, line.own.delay.usual, period, weeks) {
+      expected[week] += requested
     }
   }
 

@@ -149,7 +149,7 @@ view PartButton(listing: Listing, product: Str, spans: [Span], calendar: Calenda
     >
       <strong>{listing.topic.part()}</strong>
       <span class="to-come">
-        if listing.to_come is some(spares) { "{spares} to come" }
+        if listing.to_come is some(spares) { "{wording.pieces(spares)} to come" }
       </span>
       <small>{product}</small>
       <small class="standing">{wording.standing(listing.verdict)}</small>

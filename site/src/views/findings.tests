@@ -51,9 +51,9 @@ test "the words and the figures are those worked out by hand" {
   expect tab.texts(css(".unsettled dd")) == ["4,000", "From 1 packing day"]
 
   // Yesterday's cartons should bring 14.5 / 5,600 × 4,000 = 10.4, with a deviation of 4.2.
-  expect tab.texts(css(".spares dd")) == ["10", "Probably 5 to 16"]
-  expect tab.texts(css(".weeks strong")) == ["10 more requests"]
-  expect tab.texts(css(".part .to-come")) == ["10 to come", "1 to come"]
+  expect tab.texts(css(".spares dd")) == ["10 pieces", "Probably 5 to 16 pieces"]
+  expect tab.texts(css(".weeks strong")) == ["10 more pieces"]
+  expect tab.texts(css(".part .to-come")) == ["10 pieces to come", "1 piece to come"]
   expect tab.texts(css(".part .standing")) == ["Likely bad", "Nothing so far"]
 }
 

@@ -27,7 +27,7 @@ test "a call with the wrong year blames a sound line only until the log's start 
   keep_since(tab, "2026-05-02")
   expect tab.texts(css(".summary h2")) == ["No bad stretch so far"]
   expect tab.texts(css(".calls dd"))[0] == "83"
-  expect tab.texts(css(".spares dd")) == ["29", "Probably 21 to 38"]
+  expect tab.texts(css(".spares dd")) == ["29 pieces", "Probably 21 to 38 pieces"]
 }
 
 // All that Findings says of the parts, today and on the first day that it can look back to.

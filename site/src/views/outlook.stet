@@ -1,4 +1,4 @@
-// The two small charts: the calls to come, and the delay that the forecast rests on.
+// The two small charts: the spares to come, and the delay that the forecast rests on.
 import locale
 import ../charts/weeks { Week }
 import ../rules/delay { Curve, Delay, calls_to_learn }
@@ -37,14 +37,14 @@ pub view PoolOutlook(finding: PoolFinding, report: Report) {
 // total.
 view WeeksChart(all: [Week], total: Forecast?, has_stretch: Bool, too_few: Text?) {
   live shown = all.filter(week => not week.is_ahead or total is not none)
-  live most = max(@shown.map(rounded_calls).max() else 0, 1)
+  live most = max(@shown.map(rounded_spares).max() else 0, 1)
 
   <section class="panel weeks">
-    <h3>"Requests by the week"</h3>
+    <h3>"Pieces requested by the week"</h3>
     <p>
       if total is some(spares) {
-        "Cartons that are already packed should bring about "
-        <strong>{spares.likely.with_noun("more request", "more requests")}</strong>
+        "Cartons that are already packed should bring requests for about "
+        <strong>{spares.likely.with_noun("more piece", "more pieces")}</strong>
         if has_stretch {
           ", {spares.from_stretches} of them from the days that stand out"
         }
@@ -60,10 +60,10 @@ view WeeksChart(all: [Week], total: Forecast?, has_stretch: Bool, too_few: Text?
         <li class.ahead={week.is_ahead}>
           <span class="sr-only">
             "Week from {short_date(week.first)}, "
-            if week.is_ahead { "expected: " } else { "logged: " }
+            if week.is_ahead { "pieces expected: " } else { "pieces logged: " }
           </span>
-          <span class="count">"{rounded_calls(week)}"</span>
-          <i style.height="{min(week.calls / F64(@most), 1.0) * 85.0}%"></i>
+          <span class="count">"{rounded_spares(week)}"</span>
+          <i style.height="{min(week.spares / F64(@most), 1.0) * 85.0}%"></i>
         </li>
       }
     </ol>
@@ -79,7 +79,7 @@ view WeeksChart(all: [Week], total: Forecast?, has_stretch: Bool, too_few: Text?
   </section>
 }
 
-fn rounded_calls(week: Week) -> Int { week.calls.round().to_int_clamped(0) }
+fn rounded_spares(week: Week) -> Int { week.spares.round().to_int_clamped(0) }
 
 view DelayChart(product: Str, delay: Delay) {
   live typical = delay.usual.days_until(50)

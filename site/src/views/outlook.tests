@@ -2,7 +2,7 @@
 import clock { FakeClock }
 import test_tabs { css, wait }
 import ../page_helpers { fill_call, open_worked_log }
-import ../rules/worked_logs { beds_and_desks, beds_and_sofas, shelves }
+import ../rules/worked_logs { asking_for, beds, beds_and_desks, beds_and_sofas, shelves }
 
 with test_tabs
 with Clock = FakeClock { ms: 1_784_894_400_000 }
@@ -17,7 +17,7 @@ test "each product shows the delay that it goes by, as known on the day that's s
 
   // March 27 is 119 days old.
   expect tab.has_text(css(".account"), "Cartons packed since Mar 28 are too recent to clear.")
-  expect tab.texts(css(".spares dd")) == ["23", "Probably 15 to 32"]
+  expect tab.texts(css(".spares dd")) == ["23 pieces", "Probably 15 to 32 pieces"]
 
   tab.click("Hinge, Bed")
   expect tab.texts(css(".source"))
@@ -38,7 +38,7 @@ test "a borrowed delay is shown with no age for clearing, and its range is a rou
   tab = open_worked_log(beds_and_sofas())
   tab.click("Hinge, Bed")
   expect tab.texts(css(".subject")) == ["Hinge · Bed"] and tab.count(css(".marker")) == 2
-  expect tab.texts(css(".spares dd")) == ["133", "Probably 118 to 149"]
+  expect tab.texts(css(".spares dd")) == ["133 pieces", "Probably 118 to 149 pieces"]
 
   tab.click("Hinge, Sofa")
   expect tab.texts(css(".delay p")) == [
@@ -48,7 +48,7 @@ test "a borrowed delay is shown with no age for clearing, and its range is a rou
   ]
   expect tab.count(css(".marker")) == 1 and tab.count(css(".unopened")) == 0
   expect tab.has_text(css(".account"), "Sofa has 7 of 20.")
-  expect tab.texts(css(".spares dd")) == ["1", "A rough guess: 0 to 3"]
+  expect tab.texts(css(".spares dd")) == ["1 piece", "A rough guess: 0 to 3 pieces"]
   expect tab.count(css(".timeline .verdicts .verdict-unknown")) == 100
 }
 
@@ -67,13 +67,27 @@ test "a stretch that may still be going on shows the spares to come if it hasn't
   tab = open_worked_log(shelves(175, 200))
   expect tab.has_text(css(".account"), "It may still be going on")
   expect tab.texts(css(".spares dd"))
-    == ["133", "Probably 60 to 249", "249 if it hasn't stopped since Jun 29"]
+    == ["133 pieces", "Probably 60 to 249 pieces", "249 pieces if it hasn't stopped since Jun 29"]
 }
 
 test "a stretch that's over has no such figure" {
   tab = open_worked_log(shelves(100, 106))
   expect tab.texts(css(".summary h2")) == ["Likely bad stretch: Apr 15 to Apr 21, 2026"]
-  expect tab.texts(css(".spares dd")) == ["30", "Probably 23 to 38"]
+  expect tab.texts(css(".spares dd")) == ["30 pieces", "Probably 23 to 38 pieces"]
+}
+
+test "if every call asks for four, the figure, the list and the weeks are all in pieces" {
+  set_time_limit(120s)
+  tab = open_worked_log(asking_for([4], "Bed", beds()))
+  expect tab.texts(css(".spares dd")) == ["533 pieces", "Probably 471 to 596 pieces"]
+  expect tab.texts(css(".part .to-come")) == ["533 pieces to come"]
+  expect tab.texts(css(".weeks h3")) == ["Pieces requested by the week"]
+  expect tab.texts(css(".weeks strong")) == ["533 more pieces"]
+
+  // Next week will really bring another 280.
+  counts = tab.texts(css(".weeks .count"))
+  expect counts[..8] == List.filled(8, "280") and counts[8] == "281"
+  expect tab.texts(css(".calls dd"))[0] == "1,887"
 }
 
 test "a slow seller's delay fits a phone" {

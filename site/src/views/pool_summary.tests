@@ -22,8 +22,8 @@ test "a short bin is listed first, with its stretch, its timeline and its weeks"
   expect tab.texts(css(".unsettled dd")) == ["37,800", "From 63 packing days"]
 
   // The true number is 30, and six calls came in the last week.
-  expect tab.texts(css(".spares dd")) == ["28", "Probably 21 to 36"]
-  expect tab.texts(css(".weeks strong")) == ["28 more requests"]
+  expect tab.texts(css(".spares dd")) == ["28 pieces", "Probably 21 to 36 pieces"]
+  expect tab.texts(css(".weeks strong")) == ["28 more pieces"]
   expect tab.texts(css(".weeks .count"))[7..9] == ["6", "7"]
 
   tab.press_in(css(".plot"), "right")
@@ -70,20 +70,20 @@ test "with no stretch, it says since when the cartons are too recent" {
   tab.click("Hinge, All products")
   expect tab.texts(css(".summary h2")) == ["No bad stretch so far"]
   expect tab.has_text(css(".account"), "Cartons packed since Jun 2 are too recent to clear.")
-  expect tab.texts(css(".spares dd"))[0] == "30"
+  expect tab.texts(css(".spares dd"))[0] == "30 pieces"
 }
 
 test "a product that borrows its delay makes the range rough, and one with no forecast is named" {
   set_time_limit(120s)
   tab = open_worked_log(beds_and_sofas())
-  expect tab.texts(css(".spares dd")) == ["134", "A rough guess: 119 to 150"]
+  expect tab.texts(css(".spares dd")) == ["134 pieces", "A rough guess: 119 to 150 pieces"]
   expect tab.has_text(css(".account"), "borrows its delay, as Sofa does.")
 
   tab.click("Calls")
   import_csv(tab, "date,product,part,code\n2026-07-01,Lamp,Hinge,260601")
   tab.click("Findings")
   expect tab.texts(css(".spares dd"))
-    == ["134", "A rough guess: 119 to 150", "Leaves out Lamp, with no forecast yet"]
+    == ["134 pieces", "A rough guess: 119 to 150 pieces", "Leaves out Lamp, with no forecast yet"]
   expect tab.texts(css(".calls dd")) == ["1,895", "1 with no matching day"]
 }
 
@@ -97,7 +97,7 @@ test "if only a product has a stretch, the summary names it, and the range allow
 
   // That's the beds' 133, and the shelves' 133 or 249.
   expect tab.texts(css(".spares dd"))
-    == ["266", "Probably 186 to 382", "382 if it hasn't stopped in Shelf"]
+    == ["266 pieces", "Probably 186 to 382 pieces", "382 pieces if it hasn't stopped in Shelf"]
 }
 
 test "the sample's cam locks are followed across their two products" {
@@ -106,5 +106,5 @@ test "the sample's cam locks are followed across their two products" {
   tab.click("Cam lock, All products")
   expect tab.texts(css(".summary h2")) == ["No bad stretch so far"]
   expect tab.has_text(css(".account"), "Cartons packed since Oct 15 are too recent to clear.")
-  expect tab.texts(css(".calls dd"))[0] == "66" and tab.texts(css(".spares dd"))[0] == "13"
+  expect tab.texts(css(".calls dd"))[0] == "66" and tab.texts(css(".spares dd"))[0] == "13 pieces"
 }

@@ -38,7 +38,7 @@ test "a row leads to its product's finding, which tells of the shared stretch an
   tab.click(css("tbody button", text: "Bed"))
   expect tab.texts(css(".subject")) == ["Hinge · Bed"] and tab.is_focused(css(".summary"))
   expect tab.texts(css(".summary h2")) == ["No bad stretch so far"]
-  expect tab.texts(css(".spares dd")) == ["5", "Probably 2 to 8"]
+  expect tab.texts(css(".spares dd")) == ["5 pieces", "Probably 2 to 8 pieces"]
   expect tab.has_text(css(".shared"), "Apr 15 to Apr 18, 2026 is a likely bad stretch.")
 
   // Nothing was known of it on April 30.

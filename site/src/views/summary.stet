@@ -8,7 +8,7 @@ import ../rules/study { Stretch, Study }
 import ../rules/trace { whole }
 import ../rules/verdict { Verdict }
 import ../viewing
-import ./wording { cartons, complaints, decimal, per_thousand, run_dates }
+import ./wording { cartons, complaints, decimal, per_thousand, pieces, run_dates }
 
 // A paragraph under the headline.
 pub data Account { title: Text? = none, text: Text }
@@ -156,13 +156,13 @@ pub view FigureList(figures: Figures) {
     <div class="spares">
       <dt>"Spares still to be requested"</dt>
       if figures.spares is some(spares) {
-        <dd>{locale.number(spares.likely)}</dd>
+        <dd>{pieces(spares.likely)}</dd>
         <dd>
           if figures.is_rough { "A rough guess: " } else { "Probably " }
-          "{locale.number(spares.low)} to {locale.number(spares.high)}"
+          "{locale.number(spares.low)} to {pieces(spares.high)}"
         </dd>
         if spares.if_not_stopped is some(figure) and figures.going_on is some(going_on) {
-          <dd class="warning">"{locale.number(figure)} if it hasn't stopped {going_on}"</dd>
+          <dd class="warning">"{pieces(figure)} if it hasn't stopped {going_on}"</dd>
         }
       } else {
         <dd>"–"</dd>

@@ -30,6 +30,11 @@ pub fn cartons(count: Int) -> Text {
   if count == 1 { "1 carton" } else { "{locale.number(count)} cartons" }
 }
 
+// The clerk's word for spares, as against the calls that ask for them.
+pub fn pieces(spares: Int) -> Text {
+  if spares == 1 { "1 piece" } else { "{locale.number(spares)} pieces" }
+}
+
 // A finding isn't called clean as a whole, since its latest days have yet to be heard from.
 pub fn standing(verdict: Verdict) -> Text {
   if verdict == :clean { "Nothing so far" } else { verdict.label }

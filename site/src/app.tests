@@ -10,6 +10,15 @@ test "the first visit names the sample's worst stretch" {
   expect tab.texts(css(".summary h2")) == ["Likely bad stretch: Nov 5 to Nov 13, 2026"]
 }
 
+test "the sample's calls each ask for one, so no average is shown" {
+  tab = open_tab("/")
+  expect tab.texts(css(".part .to-come"))[0] == "22 pieces to come"
+  expect tab.texts(css(".spares dd"))[0] == "22 pieces" and tab.count(css(".spares dd")) == 2
+  tab.click("Cam lock, All products")
+  expect tab.texts(css(".spares dd")) == ["13 pieces", "Probably 9 to 19 pieces"]
+  expect tab.texts(css("thead th")) == ["Product", "Calls logged", "Half call within", "By itself"]
+}
+
 test "choosing a part shows its finding" {
   tab = open_tab("/")
   tab.click("Drawer runner, Cove desk")

@@ -3,7 +3,7 @@ import ./helpers { batch, call, calls_about, date, day }
 import ./log { Call, Log }
 import ./forecast { Forecast }
 import ./report { Finding, Report, Subject }
-import ./worked_logs { asking_for, beds, daily, joined, july_24, shelves }
+import ./worked_logs { asking_for, beds, beds_by_one_and_four, daily, joined, july_24, shelves }
 
 fn hinges_of(product: Str, log: Log, today: time.Date = july_24) -> Finding {
   Report(log, today).case_for(Subject { product, part: "Hinge" })
@@ -26,7 +26,7 @@ test "if every call asks for four, so will those to come" {
 }
 
 test "calls for one and for four make an average of 2.5, and a wider range" {
-  doubled = joined([beds(), asking_for([4], "Bed", beds())])
+  doubled = beds_by_one_and_four()
   expect hinges_of("Bed", doubled).study.demand().average() == 2.5
 
   // The 266 calls have a variance of about 290, which is 1,800 in spares. Their quantities add

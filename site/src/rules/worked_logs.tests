@@ -96,6 +96,11 @@ pub fn asking_for(quantities: [Quantity], product: Str, log: Log) -> Log {
   Log(calls, log.batches, kept_since: log.kept_since)
 }
 
+// There are two calls in place of each, of which one asks for 1 and the other for 4.
+pub fn beds_by_one_and_four() -> Log {
+  Log(beds().calls + asking_for([4], "Bed", beds()).calls, beds().batches)
+}
+
 // Each call about a bed asks for 4, and each about a desk for 2.
 pub fn beds_by_four_and_desks_by_two() -> Log {
   asking_for([2], "Desk", asking_for([4], "Bed", beds_and_desks()))

@@ -144,6 +144,15 @@ test "calls with no totals, or too few to learn from, give no verdict" {
   expect tab.has_text(css(".delay p"), "Desk has 1, and needs 20 for its own.")
 }
 
+test "an average that isn't 1 is shown, even with no forecast, and even if it rounds to 1.0" {
+  (ones, shown) = each((2, "1.3"), (29, "1.0"))
+  tab = open_own_log("Calls")
+  row = "2027-02-20,Desk,Hinge,270210"
+  import_csv(tab, "date,product,part,code,quantity\n{row},2\n" + "{row},1\n".repeat(ones))
+  tab.click("Findings")
+  expect tab.texts(css(".spares dd")) == ["–", "{shown} pieces a call, on average"]
+}
+
 test "a log's first week gives no forecast" {
   (first_call, has_forecast) = each(("2027-02-23", false), ("2027-02-22", true))
   tab = open_own_log("Calls")

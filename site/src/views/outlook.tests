@@ -2,7 +2,9 @@
 import clock { FakeClock }
 import test_tabs { css, wait }
 import ../page_helpers { fill_call, open_worked_log }
-import ../rules/worked_logs { asking_for, beds, beds_and_desks, beds_and_sofas, shelves }
+import ../rules/worked_logs {
+  asking_for, beds, beds_and_desks, beds_and_sofas, beds_by_one_and_four, shelves,
+}
 
 with test_tabs
 with Clock = FakeClock { ms: 1_784_894_400_000 }
@@ -79,7 +81,8 @@ test "a stretch that's over has no such figure" {
 test "if every call asks for four, the figure, the list and the weeks are all in pieces" {
   set_time_limit(120s)
   tab = open_worked_log(asking_for([4], "Bed", beds()))
-  expect tab.texts(css(".spares dd")) == ["533 pieces", "Probably 471 to 596 pieces"]
+  expect tab.texts(css(".spares dd"))
+    == ["533 pieces", "Probably 471 to 596 pieces", "4.0 pieces a call, on average"]
   expect tab.texts(css(".part .to-come")) == ["533 pieces to come"]
   expect tab.texts(css(".weeks h3")) == ["Pieces requested by the week"]
   expect tab.texts(css(".weeks strong")) == ["533 more pieces"]
@@ -88,6 +91,19 @@ test "if every call asks for four, the figure, the list and the weeks are all in
   counts = tab.texts(css(".weeks .count"))
   expect counts[..8] == List.filled(8, "280") and counts[8] == "281"
   expect tab.texts(css(".calls dd"))[0] == "1,887"
+}
+
+test "calls for one and for four are forecast at an average of 2.5" {
+  set_time_limit(120s)
+  tab = open_worked_log(beds_by_one_and_four())
+  expect tab.texts(css(".spares dd"))
+    == ["666 pieces", "Probably 603 to 730 pieces", "2.5 pieces a call, on average"]
+}
+
+// With one spare to a call, the figure is a little under 249.
+test "the figure for if it hasn't stopped is in pieces too" {
+  tab = open_worked_log(asking_for([3], "Shelf", shelves(175, 200)))
+  expect tab.texts(css(".spares dd"))[2] == "746 pieces if it hasn't stopped since Jun 29"
 }
 
 test "a slow seller's delay fits a phone" {

@@ -107,6 +107,11 @@ fn figures_of(finding: PoolFinding) -> Figures {
     spares: finding.spares,
     is_rough: pool.borrows_a_delay(),
     going_on: going_on(pool),
+    average: if has_averages(pool) {
+      "By each product's average, below"
+    } else {
+      none
+    },
     left_out: if left_out.is_empty() { none } else { names_of(left_out) },
     rate: rate_of(pool),
     calls: pool.call_count(),
@@ -114,6 +119,11 @@ fn figures_of(finding: PoolFinding) -> Figures {
     spread: pool.lines.sum(line => line.tracing.traces.count(it => it.leads.size > 1)),
     unsettled: pool.days.filter(day => is_unsettled(day.verdict)).map(day => day.cartons),
   }
+}
+
+// Whether any product's calls ask for more than one spare each.
+pub fn has_averages(pool: Pool) -> Bool {
+  pool.lines.any(line => not line.own.study.demand().is_one_each())
 }
 
 fn going_on(pool: Pool) -> Text {

@@ -8,7 +8,7 @@ import ../rules/pool { Pool }
 import ../rules/report { Subject }
 import ../rules/verdict { Verdict }
 import ../viewing
-import ./pool_summary { dates_of }
+import ./pool_summary { dates_of, has_averages }
 import ./wording { complaints, decimal }
 
 const rows_on_a_page = data_table.Query {}.page_size
@@ -17,6 +17,7 @@ const rows_on_a_page = data_table.Query {}.page_size
 data Row {
   product: Text,
   calls: Int,
+  average: F64,
   delay: Int,
   is_borrowed: Bool,
   in_stretches: List<Text>,
@@ -31,6 +32,7 @@ fn row_for(line: Line, pool: Pool) -> Row {
   Row {
     product: line.own.subject.product,
     calls: line.tracing.traces.size,
+    average: line.own.study.demand().average(),
     delay: line.own.delay.usual.days_until(50),
     is_borrowed: not line.own.delay.is_trusted(),
     in_stretches: pool.runs().map(run => {
@@ -49,6 +51,10 @@ fn columns_for(pool: Pool) -> List<data_table.Column> {
     data_table.column("calls", "Calls logged"),
     data_table.column("delay", "Half call within"),
   ]
+
+  if has_averages(pool) {
+    columns.insert(2, data_table.column("average", "Pieces a call"))
+  }
 
   for at, run in pool.runs() {
     columns.push(data_table.column("{at}", dates_of(run, pool), has_data: false))
@@ -78,6 +84,7 @@ pub view ProductTable(finding: PoolFinding) {
             {row.product}
           </button>
           "calls" => "{locale.number(row.calls)}"
+          "average" => "{wording.average(row.average)}"
           "delay" => "{row.delay.with_noun("day", "days")}{if row.is_borrowed { ", borrowed" } else { "" }}"
           "standing" => <span class="toned verdict-{row.verdict.name}">{row.standing}</span>
           else => if field.to_int() is some(at) and row.in_stretches.get(at) is some(text) {

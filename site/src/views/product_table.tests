@@ -2,7 +2,9 @@
 import clock { FakeClock }
 import test_tabs { BrowserTab, css }
 import ../page_helpers { open_worked_log }
-import ../rules/worked_logs { beds, beds_and_sofas, joined, shelves, short_bin }
+import ../rules/worked_logs {
+  beds, beds_and_sofas, beds_by_four_and_desks_by_two, joined, shelves, short_bin,
+}
 
 with test_tabs
 with Clock = FakeClock { ms: 1_784_894_400_000 }
@@ -26,6 +28,20 @@ test "with no stretch, the table has each product's calls and delay" {
   expect table_rows(open_worked_log(beds_and_sofas())) == [
     "Bed | 1,887 | 12 days | Nothing so far",
     "Sofa | 7 | 12 days, borrowed | Too little to go on",
+  ]
+}
+
+test "each product goes by its own average, which the table shows" {
+  set_time_limit(120s)
+  tab = open_worked_log(beds_by_four_and_desks_by_two())
+  expect tab.texts(css(".part .to-come"))
+    == ["579 pieces to come", "533 pieces to come", "46 pieces to come"]
+  expect tab.texts(css(".spares dd"))
+    == ["579 pieces", "Probably 515 to 644 pieces", "By each product's average, below"]
+  expect tab.texts(css("thead th"))[2] == "Pieces a call"
+  expect table_rows(tab) == [
+    "Bed | 1,887 | 4.0 | 12 days | Nothing so far",
+    "Desk | 28 | 2.0 | 89 days | Nothing so far",
   ]
 }
 

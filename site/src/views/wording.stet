@@ -35,6 +35,8 @@ pub fn pieces(spares: Int) -> Text {
   if spares == 1 { "1 piece" } else { "{locale.number(spares)} pieces" }
 }
 
+pub fn average(spares: F64) -> Text { locale.number(spares, decimals: 1) }
+
 // A finding isn't called clean as a whole, since its latest days have yet to be heard from.
 pub fn standing(verdict: Verdict) -> Text {
   if verdict == :clean { "Nothing so far" } else { verdict.label }

@@ -15,6 +15,14 @@ ol i { margin-inline: 10%; border-radius: 3px 3px 0 0; background: var(--primary
 li:not(.ahead) + .ahead { border-left: 1px dashed var(--input) }
 .count { font-size: 0.72rem; text-align: center; color: var(--muted-foreground) }
 
+/* In a narrow chart, long numbers would run together, so they stand on end. */
+ol { container-type: inline-size }
+
+@container (max-width: 24rem) {
+  .long .count { align-self: center; padding-inline-start: 0.15rem; writing-mode: vertical-rl; rotate: 180deg }
+  .long i { flex: none }
+}
+
 svg { display: block; width: 100%; height: 100%; overflow: visible }
 polygon { fill: color-mix(in srgb, var(--kraft) 70%, transparent) }
 polyline { fill: none; stroke: var(--primary-text); stroke-width: 2; vector-effect: non-scaling-stroke }

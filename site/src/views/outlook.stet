@@ -46,7 +46,7 @@ view WeeksChart(all: [Week], total: Forecast?, has_stretch: Bool, too_few: Text?
         "Cartons that are already packed should bring requests for about "
         <strong>{spares.likely.with_noun("more piece", "more pieces")}</strong>
         if has_stretch {
-          ", {spares.from_stretches} of them from the days that stand out"
+          ", {locale.number(spares.from_stretches)} of them from the days that stand out"
         }
         "."
       } else if too_few is some(whose) {
@@ -55,7 +55,7 @@ view WeeksChart(all: [Week], total: Forecast?, has_stretch: Bool, too_few: Text?
         "A forecast needs packing totals, and a log that goes back {days(least_days_logged)}."
       }
     </p>
-    <ol>
+    <ol class.long={@most >= 100}>
       for week in @shown {
         <li class.ahead={week.is_ahead}>
           <span class="sr-only">

@@ -106,6 +106,13 @@ test "the figure for if it hasn't stopped is in pieces too" {
   expect tab.texts(css(".spares dd"))[2] == "746 pieces if it hasn't stopped since Jun 29"
 }
 
+test "on a phone, a week's hundreds of pieces don't run into the next week's" {
+  tab = open_worked_log(asking_for([50], "Shelf", shelves(0, -1)))
+  tab.resize(360, 740)
+  labels = [7, 8].map(week => tab.bounding_box(css(".weeks ol li:nth-child({week}) .count")))
+  expect labels[0].x + labels[0].width + 1.0 <= labels[1].x
+}
+
 test "a slow seller's delay fits a phone" {
   set_time_limit(120s)
   tab = open_worked_log(beds_and_desks())

@@ -4,7 +4,7 @@ import ./log { Quantity }
 // So many calls asked for so many spares in all. `variance` is that of one call's quantity.
 pub data Demand { calls: Int, spares: Int, variance: F64 } where 1 <= calls <= spares
 
-pub const one_each = Demand { calls: 1, spares: 1, variance: 0.0 }
+const one_each = Demand { calls: 1, spares: 1, variance: 0.0 }
 
 pub fn Demand.of(quantities: [Quantity]) -> Demand {
   claim if quantities.all(quantity => quantity == 1) {

@@ -82,6 +82,7 @@ test "quantities change no verdict, and multiply each figure by their average" (
   counted = log.calls.filter(it => it.received <= july_24)
   average = F64(counted.sum(it => Int(it.quantity))) / F64(counted.size)
   (some(calls), some(spares)) = (before.spares, after.spares) else panic("the log is months old")
+  expect spares.calls == calls.likely
   pairs = [
     (calls.likely, spares.likely),
     (calls.from_stretches, spares.from_stretches),

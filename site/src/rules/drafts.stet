@@ -134,6 +134,12 @@ pub proof fn a_calls_draft_reads_back(call: Call, today: Date) {
   date_code.text_reads_back(call.code)
 }
 
+// Whatever else an edit changes, the call keeps its quantity.
+pub proof fn an_edit_keeps_the_quantity(call: Call, edited: CallDraft, today: Date) {
+  require edited.quantity == CallDraft.of(call).quantity
+  claim if edited.to_call(call.id, today) returns saved { saved.quantity == call.quantity }
+}
+
 pub proof fn a_totals_draft_reads_back(batch: Batch, today: Date) {
   require is_tidy_batch(batch, today)
   claim BatchDraft.of(batch).to_batch(today) == batch

@@ -1,18 +1,24 @@
 // How many spares will still be asked for, from the cartons that have been packed so far.
 import time { Date, days_between }
 import ./delay { Curve, Delay, Period }
-import ./demand { Demand, one_each }
+import ./demand { Demand }
 import ./study { Day, Stretch, Study }
 import ./trace { whole }
 
 // A normal value is within this many deviations of its mean eight times in ten.
 const range_deviations = 1.2816
 
-// These count spares, and a call may ask for several. The true number should fall from `low` to
-// `high` about eight times in ten. If a stretch may still be going on, `if_not_stopped` is the
-// whole forecast supposing that it is, and `high` reaches it.
-pub data Forecast { likely: Int, low: Int, high: Int, from_stretches: Int, if_not_stopped: Int? }
-  where 0 <= low <= likely <= high
+// `likely` is the spares that the `calls` to come will ask for, and the rest count spares too. The
+// true number should fall from `low` to `high` about eight times in ten. If a stretch may still be
+// going on, `if_not_stopped` is the whole forecast supposing that it is, and `high` reaches it.
+pub data Forecast {
+  calls: Int,
+  likely: Int,
+  low: Int,
+  high: Int,
+  from_stretches: Int,
+  if_not_stopped: Int?,
+} where 0 <= low <= likely <= high
 
 // A log may begin with a call, so its first days would suggest that one comes every day.
 pub const least_days_logged = 7
@@ -29,11 +35,10 @@ const most_to_come_a_call = 10
 // The forecast, if there's enough for it to rest on. That goes by the calls, whatever they ask for.
 pub fn if_supported(study: Study, delay: Delay, period: Period) -> Forecast? {
   if not is_possible(study, period) { return none }
+  forecast = spares(study, delay, period)
   calls = study.tracing.traced_count()
   is_thin = calls < calls_to_trust and study.stretches.is_empty()
-  most = most_to_come_a_call * max(calls, 1)
-  if is_thin and spares_for(one_each, study, delay, period).likely > most { return none }
-  spares(study, delay, period)
+  if is_thin and forecast.calls > most_to_come_a_call * max(calls, 1) { none } else { forecast }
 }
 
 // Days that share one rate, and the complaints that it rests on.
@@ -136,9 +141,15 @@ pub fn calls_if_not_stopped(
   calls_if_going_on(days[0].batch.packed, Group.of(days).rate(curve, period), groups, curve, period)
 }
 
-// The spares to come, before they're rounded. `variance` is from chance and from doubt about the
-// rates and the quantities.
-pub data Estimate { mean: F64, from_stretches: F64, variance: F64, delay_deviation: F64 }
+// The calls to come and the spares that they'll ask for, before they're rounded. `variance` is from
+// chance and from doubt about the rates and the quantities.
+pub data Estimate {
+  calls: F64,
+  mean: F64,
+  from_stretches: F64,
+  variance: F64,
+  delay_deviation: F64,
+}
 
 // The last group has the ordinary days.
 pub fn Estimate.of(groups: [Group], demand: Demand, delay: Delay, period: Period) -> Estimate {
@@ -155,6 +166,7 @@ pub fn Estimate.of(groups: [Group], demand: Demand, delay: Delay, period: Period
   }
 
   Estimate {
+    calls: mean,
     mean: mean * demand.average(),
     from_stretches: from_stretches * demand.average(),
     variance: demand.variance_for(mean, mean + rate_variance),
@@ -174,19 +186,30 @@ pub fn range_around(likely: Int, mean: F64, variance: F64, average: F64, cap: In
   (rounded(low - reach, 0, likely), rounded(high + min(reach, high), likely, cap))
 }
 
-pub fn spares(study: Study, delay: Delay, period: Period) -> Forecast {
-  spares_for(study.demand(), study, delay, period)
+// The cap is the cartons packed, times the average of the study's calls.
+pub spec fn is_within_the_cap(forecast: Forecast, study: Study) -> Bool {
+  cartons = study.days.sum(day => day.batch.cartons)
+  quantities = study.tracing.traces.map(it => it.call.quantity)
+  if quantities.all(quantity => quantity == 1) {
+    forecast.high <= cartons
+  } else {
+    forecast.high * quantities.size <= cartons * quantities.sum(quantity => Int(quantity))
+  }
 }
 
-pub fn spares_for(demand: Demand, study: Study, delay: Delay, period: Period) -> Forecast {
-  claim result.high * demand.calls <= study.days.sum(day => day.batch.cartons) * demand.spares
+pub fn spares(study: Study, delay: Delay, period: Period) -> Forecast {
+  claim is_within_the_cap(result, study)
   claim result.from_stretches <= result.likely
 
   // Wherever a stretch may still be going on, there's a figure for that, and the range reaches it.
   claim (result.if_not_stopped is not none) == study.stretches.any(it => study.may_be_going_on(it))
   claim if result.if_not_stopped is some(figure) { figure <= result.high }
 
-  groups = groups_of(study)
+  tested claim if study.tracing.traces.all(it => it.call.quantity == 1) {
+    result.likely == result.calls
+  }
+
+  (groups, demand) = (groups_of(study), study.demand())
   estimate = Estimate.of(groups, demand, delay, period)
   average = demand.average()
 
@@ -202,6 +225,7 @@ pub fn spares_for(demand: Demand, study: Study, delay: Delay, period: Period) ->
   })
 
   Forecast {
+    calls: rounded(estimate.calls, 0, study.cartons()),
     likely,
     low,
     high: max(high, if_not_stopped else 0),

@@ -15,7 +15,7 @@ test "a batch whose calls are half in will bring as many again" {
   // 51.0 + 50.8² / 50, and 1.28 deviations are 13.
   forecast = spares(half_heard(), known_delay(), period)
   expect forecast
-    == Forecast { likely: 51, low: 39, high: 64, from_stretches: 51, if_not_stopped: 51 }
+    == Forecast { calls: 51, likely: 51, low: 39, high: 64, from_stretches: 51, if_not_stopped: 51 }
 }
 
 test "the spares from stretches count every stretch, and no ordinary day" {
@@ -45,7 +45,7 @@ test "doubt about the delay widens the range" {
 }
 
 test "the weeks add up to the whole forecast" {
-  weeks = by_week(groups_of(half_heard()), one_each, known_delay().usual, period, 100)
+  weeks = by_week(groups_of(half_heard()), half_heard().demand(), known_delay().usual, period, 100)
   var total = 0.0
   for expected in weeks { total += expected }
   expect total.is_near(51.0, 0.1)

@@ -57,6 +57,7 @@ pub fn spares(pool: Pool, period: Period) -> Forecast? {
   (low, high) = forecast.range_around(likely, sum.mean, sum.variance, average, max(cap, likely))
   is_going_on = pool.latest_going_on() is not none or pool.lines.any(has_figure_if_going_on)
   Forecast {
+    calls: rounded(sum.calls, 0, pool.days.sum(day => day.cartons)),
     likely,
     low,
     high: if is_going_on { max(high, if_going_on) } else { high },
@@ -90,7 +91,7 @@ fn Sum.over(pool: Pool, period: Period) -> Sum {
     demand = line.own.study.demand()
     average = demand.average()
     estimate = Estimate.of(groups, demand, line.own.delay, period)
-    sum.calls += estimate.mean / average
+    sum.calls += estimate.calls
     sum.mean += estimate.mean
     sum.from_stretches += estimate.from_stretches
     sum.variance += estimate.variance + own_ends_variance(line, pool, period) * average.powi(2)

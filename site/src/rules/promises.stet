@@ -2,8 +2,7 @@
 // numbers are written out, so that a slip in the code can't also change what's claimed of it.
 import time { Date, days_between }
 import ./delay { Delay, Period }
-import ./demand { one_each }
-import ./forecast { Forecast }
+import ./forecast
 import ./log { Call, Log }
 import ./report { Finding, Subject }
 
@@ -88,36 +87,19 @@ pub spec fn has_had_time(
 spec fn has_its_forecast(finding: Finding, log: Log, today: Date) -> Bool {
   batches = log.batches.filter(batch => batch.product == finding.subject.product)
   estimate = forecast.spares(finding.study, finding.delay, log.period(today))
-  in_calls = forecast.spares_for(one_each, finding.study, finding.delay, log.period(today))
   traced = finding.study.tracing.traces.count(it => not it.leads.is_empty())
   can_have_one = not batches.is_empty()
     and is_a_week_old(log, today)
     and (traced >= 5
       or not finding.study.stretches.is_empty()
-      or in_calls.likely <= 10 * max(traced, 1))
+      or estimate.calls <= 10 * max(traced, 1))
   spares = finding.spares else return not can_have_one
   may_be_going_on = finding.study.stretches.any(it => it.widest.last == batches.size - 1)
   can_have_one
     and spares == estimate
-    and goes_by_its_average(spares, in_calls, finding, batches.sum(batch => batch.cartons))
+    and forecast.is_within_the_cap(spares, finding.study)
     and (spares.if_not_stopped is not none) == may_be_going_on
     and (spares.if_not_stopped else 0) <= spares.high
-}
-
-// If no call asks for more than one, the spares are just the calls to come. They're never more than
-// the cartons packed, times the average of the finding's calls.
-spec fn goes_by_its_average(
-  spares: Forecast,
-  in_calls: Forecast,
-  finding: Finding,
-  cartons: Int,
-) -> Bool {
-  quantities = finding.study.tracing.traces.map(it => it.call.quantity)
-  if quantities.all(quantity => quantity == 1) {
-    spares == in_calls and spares.high <= cartons
-  } else {
-    spares.high * quantities.size <= cartons * quantities.sum(quantity => Int(quantity))
-  }
 }
 
 pub spec fn is_a_week_old(log: Log, today: Date) -> Bool {

@@ -107,11 +107,7 @@ fn figures_of(finding: PoolFinding) -> Figures {
     spares: finding.spares,
     is_rough: pool.borrows_a_delay(),
     going_on: going_on(pool),
-    average: if has_averages(pool) {
-      "By each product's average, below"
-    } else {
-      none
-    },
+    average: if has_averages(pool) { "By each product's average, below" } else { none },
     left_out: if left_out.is_empty() { none } else { names_of(left_out) },
     rate: rate_of(pool),
     calls: pool.call_count(),

@@ -111,8 +111,9 @@ fn quiet_account(finding: Finding) -> Text {
 // Complaints per carton opened, in the worst stretch if there is one.
 pub type Rate = in_stretch(worst: F64, usual: F64) | overall(F64) | unknown
 
-// `going_on` ends the words "if it hasn't stopped". `average` says what a call asks for, unless that's
-// one. `left_out` names any products that `spares` doesn't cover. `unsettled` has the cartons of each day that has yet to be judged.
+// `going_on` ends the words "if it hasn't stopped". `average` says what a call asks for, unless
+// that's one. `left_out` names any products that `spares` doesn't cover. `unsettled` has the
+// cartons of each day that has yet to be judged.
 pub data Figures {
   spares: Forecast?,
   is_rough: Bool,
@@ -134,7 +135,11 @@ fn figures_of(finding: Finding) -> Figures {
     spares: finding.spares,
     is_rough: not finding.delay.is_trusted(),
     going_on: began.map(first => "since {wording.short_date(first)}"),
-    average: if demand.is_one_each() { none } else { "{wording.average(demand.average())} pieces a call, on average" },
+    average: if demand.is_one_each() {
+      none
+    } else {
+      "{wording.average(demand.average())} pieces a call, on average"
+    },
     rate: match study.stretches.first() {
       some(worst) => :in_stretch(worst.tally.rate(), study.usual.rate())
       none => overall_rate(study.usual)

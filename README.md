@@ -168,9 +168,9 @@ either.
 
 - **Proved:** a finding has a forecast just when its product has a total and the log is at least a
   week old, unless it would make too much of too few calls. That's when the part has no stretch and
-  under five traced calls, and would be given over ten spares for each (or for none).
+  under five traced calls, and would be given over ten more calls for each (or for none).
 - **Proved:** it's worked out from that finding's own days and delay, and is capped at the cartons
-  packed.
+  packed, times the average that its calls ask for.
 - **Only tested:** its accuracy.
 
 The tests run 100 made-up factories for each case:
@@ -318,16 +318,45 @@ sample's do.
 
 Each request that's still to come is taken to ask for the average of the finding's calls, or for 1
 if it has none. That's all the calls that count on the day that's shown, even those with no matching
-day. In "All products", each product goes by its own average. An average that isn't 1 is shown to
-one decimal place, but isn't rounded for the forecast. Whether there's a forecast goes by the
-requests, and not by the pieces. Its cap is the cartons packed times the average.
+day. In "All products", each product goes by its own average, which is in the table. An average
+that isn't exactly 1 is shown to one decimal place, so it may read 1.0, and it isn't rounded for the
+forecast. Whether there's a forecast goes by the calls, and not by the pieces. Its cap is the
+cartons packed times the average. Among findings with one verdict, the list goes by the pieces.
 
-Two rules must hold:
+The range also allows for how much the calls' numbers vary, and for how few calls the average rests
+on. It reaches up to half a call further at each end, since spares come a call at a time.
 
-- A log in which every call asks for one has the same findings and figures as before calls had a
-  number.
-- A call keeps its number through a reload, an undo, an edit of anything else, and an export and
-  import.
+- **Proved:** a product's forecast, its range and its "if it hasn't stopped" never pass the cap.
+- **Only tested:** that the figures and the chart go by the average, that a call's number changes no
+  verdict and not whether there's a forecast, the cap for "All products", and the range.
+
+The tests run 100 made-up factories for each of a rare part, a sound one, a recent fault and a short
+bin. The calls ask for 4, for 1 or 4, for 1 to 8, or for 1 with an occasional 12. Each time, the
+range has to hold the pieces within 10 in 100 of how often it holds with one to a call.
+
+**If a fault leaves out more pieces than usual, its forecast is too low,** since the average takes
+in the ordinary calls too. In 100 factories where a recent bad week's extra calls asked for 4 and
+all others for 1, the forecasts came to 57% of the true number, and the range held it in only 23.
+Calls that were logged as 1 before there was a "How many" hold the average down in the same way,
+until they're edited.
+
+**A few calls make a poor average.** If they all ask for the same, the range takes it that the rest
+will too. A product with no calls is taken at 1, even if the part's other products ask for more.
+
+### A log in which every call asks for one has the findings and figures that it had before
+
+- **Proved:** such a finding's cap is just the cartons packed.
+- **Only tested:** that its figure is just the calls to come, which is a `tested claim`, and that
+  the figures are those of the last release, for the sample, the worked logs and 40 factories.
+
+### A call keeps its number through a reload, an undo, any other edit, and an export and import
+
+- **Proved:** a number is taken just when it's blank or a whole number from 1 to 99, and the call
+  gets what was typed. An edit that leaves it alone keeps it. It's also part of the entry in what's
+  proved above of an undo, an export and an import.
+- **Only tested:** the forms, the table, the reload, and the CSV text.
+
+A release from before "How many" ignores the number, and loses it from any call that it edits.
 
 ## What it takes for granted
 

@@ -55,9 +55,13 @@ An edit warns you if its entry changes while it's open, as in another tab.
 ## Its rules
 
 These are about one product's own finding, and the next section is about "All products". What's
-proved holds on whichever day is shown, and for a part that has no calls yet too. The proofs stop at
-the values that the views are given, so all that's drawn is only tested. They don't say that the
-work always finishes, or never panics.
+proved holds on whichever day is shown, and for a part that has no calls yet too.
+
+All the proofs in this file share three gaps:
+
+- **Nothing proves that the learned delay is right,** and every verdict and forecast rests on it.
+- What the page draws, and how its forms and buttons use the rules, is only tested.
+- They don't say that the work always finishes, or never panics.
 
 ### A partly legible code is spread only over dates that it could match, and counts as one complaint
 
@@ -81,17 +85,22 @@ does.
 ### Days are compared by complaints per carton packed
 
 A day's cartons are counted in proportion to how many of its calls could have come in so far, or
-else every recent day would look good.
+else every recent day would look good. Those are its cartons "heard from", and the learned delay
+gives their number.
 
 - **Proved:** a day is "likely bad" just when it's in a named stretch. Any other is "worth a look"
   just when some stretch, at its widest, reaches it. A part with a stretch is never judged clean.
-- **Proved:** a stretch's figures come from its own days' complaints and cartons, and the usual rate
-  from the days that are in no stretch. No day is in two.
-- **Proved:** by those figures, every stretch has more complaints per carton than usual. That holds
-  because it's checked on every call, and a run that fails is dropped. So if all days have the same
-  rate, none is blamed, however busy it was.
+- **Proved:** a stretch's figures come from its own days' complaints and cartons. The usual rate
+  comes from all the days that are in no stretch, even recent ones. No day is in two stretches.
+- **Proved:** every stretch has more complaints per carton heard from than usual. That's checked
+  each time the findings are worked out, and a run that fails is dropped. So if all days have the
+  same complaints per carton heard from, none is blamed, however busy it was.
 - **Only tested:** the share of a day's calls that the delay's curve says could have come, that the
   search finds a real fault, how wide a stretch could be, and whether it's named.
+
+**A line that draws the same calls every day can still be blamed,** if the learned delay expects
+calls sooner than any come. A busy product whose calls all took 50 to 60 days was called likely bad
+for five months, and got 88 spares for 543. That's an open bug, and REVIEWS.md has the case.
 
 **A fault that covers nearly the whole record can pass for the usual rate,** and its days are then
 called clean. It shows only once enough sound days have been heard from, and may not show at all
@@ -109,22 +118,23 @@ Its days that no stretch reaches have "Too little to go on", and its range is "A
 
 - **Proved:** the delay is learned from just those calls. With 20 of its own, they're the product's
   alone, however many calls other products have.
-- **Proved:** no day in a finding or a preview is clean until its product has 20 such calls of its
-  own, it's at least 14 days old, and nine calls in ten would be in by that delay's slow curve,
-  which is never sooner than by its usual one. The day also has to reach the age by which nine in
-  ten of those calls had come. Every product waits for that, whatever its curve says.
+- **Proved:** no day in a finding or a preview is clean until all of these hold:
+  - Its product has 20 such calls of its own, and the day is at least 14 days old.
+  - It has reached the age by which nine in ten of those calls had come.
+  - Nine calls in ten would be in by the slowest delay that plausibly explains them. That's never
+    sooner than by the usual delay.
 - **Proved:** a day that has waited that long, and that no stretch reaches, is clean unless too
   little has been heard, as below.
-- **Only tested:** the curves' arithmetic, and fitting them to the calls. The slow curve is the
-  slowest that plausibly explains them. Using the product's delay to size the shares is only tested
-  too.
+- **Only tested:** the delay's curves, both usual and slowest, and fitting them to the calls. So is
+  using the product's delay to size the shares.
 
 **A slow product's forecast may be far too low while it borrows its delay.** Its first calls are its
 quickest, and with none there's nothing to say that it's slow.
 
 **A product whose calls come in two waves can be misjudged,** as from sales online and in shops,
 since a curve has only one hump. In 100 such factories, the youngest clean day had typically had 86%
-of its calls, and at worst 75%. The range for spares held the true number in only 52.
+of its calls, and at worst 75%. The range for spares held the true number in only 52. A second wave
+that hasn't begun can't be seen at all, and days are then cleared on the first alone.
 
 "Clean" means no more complaints per carton than chance would explain, given that part's usual rate.
 A day also isn't clean if most of its calls would have come before the log began, or if fewer than
@@ -140,7 +150,8 @@ finding are about the calls that count.
 - **Proved:** two logs that differ only in such calls have the same findings, delays and forecasts,
   on every day. Such a call has no preview, and the log still has it.
 - **Proved:** the start is put in doubt just when no date is set and the earliest call is more than
-  30 days before the next. Findings then warns of it, since the gap would look perfect.
+  30 days before the next. Findings then warns of it, since the gap would look perfect. Two
+  misdated calls that are close together get no warning.
 - **Only tested:** that an early call can't change how another call's names are spelled, that it's
   exported and flagged, and saving the date.
 
@@ -345,7 +356,7 @@ will too. A product with no calls is taken at 1, even if the part's other produc
 
 ### A log in which every call asks for one has the findings and figures that it had before
 
-- **Proved:** such a finding's cap is just the cartons packed.
+- **Proved:** in such a log, a product's cap is just the cartons packed.
 - **Only tested:** that its figure is just the calls to come, which is a `tested claim`, and that
   the figures are those of the last release, for the sample, the worked logs and 40 factories.
 

@@ -101,3 +101,77 @@ Entries:
 - **A spreadsheet's own `id` column can drop new calls.** If each month's file is numbered from 1,
   the second month's rows are "skipped … already in the log", though they say something else.
 - **Importing a file with no ids again,** after correcting a call's number, adds that call again.
+
+## 2027-01-09, a second review, at 8b5c83c
+
+The code is as it was above, and so are the days, the sound Shelf and the busy Bed. The *bad Shelf*
+is the sound Shelf with 20 more calls from each of days 175 to 184, two after each of its ten waits.
+Its forecast is 158 (131 to 186), and 166 will come. A *random* product packs about 200 cartons on
+each weekday and draws 5 calls per 1,000, with a third of the codes smudged and log-normal waits of
+about 26 days.
+
+### What was tried
+
+All of it was in the released page, in Chromium. The findings were tried on faults that worsen or
+ease, overlap in two products, come every Monday, or have only blank or half-legible codes. They
+were also tried on a break in packing, a discontinued product, totals from before the log, and 240
+random factories. The entries were tried with full storage, a crash during an import of 20,000
+calls, a rollback, six time zones, 17 odd files, a double click on Delete, moving a total onto
+another, and the tables' search, sort, filter and pages. Full storage was reported and the next save
+caught up, and a crash left all of an import or none. Other browsers weren't tried.
+
+### Bugs, worst first
+
+**1. A fault that gets worse has under half of its spares forecast.**
+
+- **Input:** the bad Shelf, where each of days 115 to 174 draws its one call three times over. So
+  the rate is 3 times the usual for 60 days, and then 21 times for ten. 343 calls are logged.
+- **Right answer:** about 178 pieces. It's the bad Shelf with more calls, so it can't need fewer
+  spares. The page gets each fault right by itself. It also gives 181 if days 171 to 174 are sound.
+- **What it did:** 73 pieces, "Probably 36 to 120", and 120 "if it hasn't stopped", for one stretch
+  from Apr 30 to Jul 8. The chart has 60 logged for the last week and 23 expected for the next, when
+  58 will come.
+- **How often:** in 40 random factories with these two faults, the forecasts came to 68% of the true
+  number, which was above the range in 23. With only the second fault it was 99%, and 9.
+
+**2. "All products" can need fewer spares than one of its products.**
+
+- **Input:** the bad Shelf, beside a Desk that's like the sound Shelf. Each of Desk's days 100 to
+  190 draws two more calls, both after the wait that the sound Shelf has three days later. So day
+  100's come after 22 days. 550 calls are logged.
+- **Right answer:** about 234 pieces, of which 166 are Shelf's. README.md says that a product with
+  a stretch of its own there goes by its own complaints, and both have one.
+- **What it did:** the list has 158 to come for Shelf, 64 for Desk, and 115 for All products. That's
+  "Probably 66 to 171", and 144 "if it hasn't stopped". Nothing is said to be left out.
+- **How often:** in 15 of 40 random factories with these faults, All products was below Shelf alone.
+  Each product's own stretch is right here, so mending bug 1 may not mend this.
+
+**3. Two late calls condemn half a year of sound packing from before the log.**
+
+- **Input:** the sound Shelf with totals and calls from day -700, and only the calls from day 0
+  logged. README.md asks for totals that go back as far as the calls' cartons. Add a call on
+  2026-02-24 with code 241201, and one on 2026-05-05 with code 240515.
+- **Right answer:** no stretch. These are two cartons that sat in a loft, and the page has heard
+  next to nothing of those days, which have "Too little to go on" without them.
+- **What it did:** "Likely bad stretch: May 15 to Dec 1, 2024. The 40,200 cartons packed then drew 2
+  complaints, where the usual rate would give 0." It shows 7,037.3 complaints per 1,000 opened, and
+  the part is "Likely bad" in the list. The forecast stays at 30.
+- **How often:** with one call in 50 taking 180 to 540 days, 14 of 40 sound random factories were
+  likely bad, and 7 more worth a look. None was if its totals began on day 0, or with no late calls.
+
+### For the owner to decide
+
+- **A busy line's fault that's still going on is shown as over.** Give the busy Bed ten times its
+  calls from day 170 on. The stretch is "Jun 24 to Jul 16", with no "check the line" and no "if it
+  hasn't stopped". The forecast is 555, "Probably 522 to 589", for 1,230. README.md allows this of a
+  fault that looks as if it has ended, but here every day that's old enough for a call is bad.
+- **A total can go to the wrong day without a warning.** The date moves on after each total, so
+  entering yesterday's Bed and then Desk puts Desk on today.
+- **Two clerks' files with no ids can lose a call.** If both have a row with the same day, product,
+  part and a blank code, the second is skipped as "already in the log", even when chosen together.
+- **Two stray quotes in a hand-written file swallow the rows between them.** With a ditto mark (`"`)
+  as the note in two of four rows, it says "Imported 3 calls", and one row becomes a note.
+- **Editing an imported note of several lines runs them together,** as in "Mrs Smith12 High
+  StLeeds". An edit of anything else keeps them.
+- **After a rollback, a backup doesn't bring back a lost "How many".** In the release before it,
+  deleting a call for 6 and undoing that leaves it at 1. Its exported row is then skipped by its id.

@@ -4,14 +4,12 @@ import ./log { Call, Log }
 import ./pool { hinge_pool }
 import ./worked_logs {
   asking_for, beds_by_four_and_desks_by_two, beds, beds_and_desks, beds_and_sofas, calls_after,
-  daily, joined, july_24, run_of_desks, shelves,
+  daily, fault, joined, july_24, run_of_desks, shelves, still_to_come,
 }
 
 fn total_for(log: Log, today: Date = july_24) -> Forecast {
   spares(hinge_pool(log, today: today), log.period(today)) else panic("the log is months old")
 }
-
-fn still_to_come(log: Log) -> Int { log.calls.count(call => call.received > july_24) }
 
 test "with no shared stretch, the figure is the sum of the products' figures" {
   expect [run_of_desks(), beds_and_desks(), beds_and_sofas()].map(it => total_for(it).likely)
@@ -30,12 +28,6 @@ test "a product with no forecast of its own is left out, and if all are, there's
 
   first_week = date("2026-01-19")
   expect spares(hinge_pool(log, today: first_week), log.period(first_week)) is none
-}
-
-// Each of these days draws so many more calls about a product, after each of the waits.
-fn fault(product: Str, first: Int, last: Int, waits: [Int], times: Int) -> Log {
-  days = List.filled_by((last - first + 1) * times, at => first + at / times)
-  Log(days.flat_map(packed => calls_after(waits, packed, product)), [])
 }
 
 const bed_waits = [8, 9, 10, 11, 12, 12, 13, 14, 16, 18]

@@ -4,7 +4,8 @@ import ./whereabouts { Place }
 import ./verdict { Verdict }
 import ./worked_logs {
   blank_call_on, may_2, shelves_logged_late, beds, beds_and_desks, beds_and_quick_sofas,
-  beds_and_sofas, july_24, shelves,
+  beds_and_sofas, fault, joined, july_24, mild_fault, shelf_waits, shelves, still_to_come,
+  worsening_shelves,
 }
 
 fn busy_log() -> Log {
@@ -150,11 +151,33 @@ test "the range holds the spares that a fault which hasn't stopped will need" {
 
 test "a fault that's long over leaves the range alone" {
   finding = hinges_of("Shelf", shelves(100, 106))
-  bad = finding.study.days.filter(it => it.verdict == :bad).map(it => it.batch.packed)
-  expect bad == date("2026-04-15").through(date("2026-04-21"))
+  expect bad_days(finding) == date("2026-04-15").through(date("2026-04-21"))
 
   spares = finding.spares else panic("the log is months old")
   expect (spares.likely, spares.low, spares.high) == (30, 23, 38) and spares.if_not_stopped is none
+}
+
+fn bad_days(finding: Finding) -> List<Date> {
+  finding.study.days.filter(it => it.verdict == :bad).map(it => it.batch.packed)
+}
+
+test "a fault that gets worse is forecast by how bad it got" {
+  log = worsening_shelves()
+  expect log.as_of(july_24).calls.size == 343 and still_to_come(log) == 178
+
+  finding = hinges_of("Shelf", log)
+  spares = finding.spares else panic("the log is months old")
+  expect 150 <= spares.likely <= 205 and spares.low <= 178 <= spares.high
+  expect date("2026-05-01").through(date("2026-07-08")).all(it => bad_days(finding).has(it))
+}
+
+test "a fault that eases is forecast by how mild it got" {
+  severe = fault("Shelf", 115, 124, shelf_waits, 2)
+  log = joined([shelves(0, -1), severe, mild_fault("Shelf", 125, 184, 2)])
+  expect log.as_of(july_24).calls.size == 463 and still_to_come(log) == 58
+
+  spares = hinges_of("Shelf", log).spares else panic("the log is months old")
+  expect spares.low <= 58 <= spares.high
 }
 
 fn kept_since(since: Date, log: Log) -> Log { Log(log.calls, log.batches, kept_since: since) }

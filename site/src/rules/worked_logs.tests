@@ -16,6 +16,14 @@ pub fn calls_after(waits: [Int], packed: Int, product: Str) -> List<Call> {
   waits.map(wait => Call { ..calls_about(january_5 + packed, 1, wait: wait)[0], product })
 }
 
+// Each of these days draws so many more calls about a product, after each of the waits.
+pub fn fault(product: Str, first: Int, last: Int, waits: [Int], times: Int) -> Log {
+  days = List.filled_by((last - first + 1) * times, at => first + at / times)
+  Log(days.flat_map(packed => calls_after(waits, packed, product)), [])
+}
+
+pub fn still_to_come(log: Log) -> Int { log.calls.count(call => call.received > july_24) }
+
 // Beds are opened within three weeks.
 pub fn beds() -> Log {
   var calls = List<Call>()
@@ -54,7 +62,7 @@ pub fn beds_and_quick_sofas(count: Int) -> Log {
   Log(beds().calls + calls, beds_and_sofas().batches)
 }
 
-const shelf_waits = [12, 16, 19, 22, 25, 28, 32, 37, 44, 55]
+pub const shelf_waits = [12, 16, 19, 22, 25, 28, 32, 37, 44, 55]
 
 // An ordinary day draws one call, after each of the waits in turn. A bad day draws one after each.
 pub fn shelves(first_bad: Int, last_bad: Int) -> Log {
@@ -69,6 +77,19 @@ pub fn shelves(first_bad: Int, last_bad: Int) -> Log {
 
   Log(calls, daily("Shelf", 200))
 }
+
+// Each of these days draws so many more calls, after the wait that an ordinary shelf has on the day
+// that's `ahead` of it.
+pub fn mild_fault(product: Str, first: Int, last: Int, times: Int, ahead: Int = 0) -> Log {
+  days = List.filled_by((last - first + 1) * times, at => first + at / times)
+  Log(days.flat_map(it => calls_after([shelf_waits[(it + ahead).floor_mod(10)]], it, product)), [])
+}
+
+// From June 29 to July 8, they draw 21 times the usual calls.
+pub fn bad_shelves() -> Log { joined([shelves(0, -1), fault("Shelf", 175, 184, shelf_waits, 2)]) }
+
+// The same, after 60 days with three times the usual calls.
+pub fn worsening_shelves() -> Log { joined([bad_shelves(), mild_fault("Shelf", 115, 174, 2)]) }
 
 pub const may_2 = date("2026-05-02")
 

@@ -217,7 +217,7 @@ test "however new a product is, its forecast is seldom far more than will be req
   }
 }
 
-// The rest are about one part across all its products. Their days count from January 5.
+// In the rest, days count from January 5.
 fn spell(first: Int, last: Int, times: F64) -> Spell {
   Spell { first: day(4 + first), last: day(4 + last), times }
 }
@@ -227,6 +227,29 @@ fn hinged(name: Str, cartons_a_day: Int, missing_per_thousand: F64, faults: [Spe
   Product { name, cartons_a_day, parts: [hinge] }
 }
 
+test "the range for spares holds when a fault worsens or eases" {
+  set_time_limit(120s)
+  phases: List<Spell> = each(
+    [spell(115, 174, 3.0), spell(175, 184, 21.0)],
+    [spell(115, 124, 21.0), spell(125, 184, 3.0)],
+    [spell(125, 139, 3.0), spell(140, 154, 5.0), spell(155, 169, 8.0), spell(170, 184, 13.0)],
+  )
+
+  var held = 0, forecast_total = 0, true_total = 0
+  for seed in 0..trials {
+    whole_log = run([hinged("Desk", 200, 5.0, phases)], day(4), july_24, seed)
+    to_come = worked_logs.still_to_come(whole_log)
+    spares = Report(whole_log, july_24).findings[0].spares else panic("the log is months old")
+    if spares.low <= to_come <= spares.high { held += 1 }
+    forecast_total += spares.likely
+    true_total += to_come
+  }
+
+  expect (forecast_total - true_total).abs() * 10 <= true_total
+  expect 70 <= held <= 92
+}
+
+// These are about one part across all its products.
 fn six_small(faults: [Spell]) -> List<Product> {
   six_products.map(it => hinged(it, 60, 3.0, faults))
 }

@@ -180,6 +180,38 @@ test "a fault that eases is forecast by how mild it got" {
   expect spares.low <= 58 <= spares.high
 }
 
+// For some tens of days, each draws so many more calls after each of the usual waits.
+data Phase { tens_of_days: Tens, times: Times }
+type Tens = Int where 1 <= it <= 3
+type Times = Int where 1 <= it <= 8
+type Phases = List<Phase> where 2 <= it.size <= 3
+
+// An ordinary day draws a call after each wait. The phases are given latest first, from July 8.
+test "however a fault worsens or eases, the forecast and its weeks are near what will come" (
+  phases: Phases,
+) {
+  var logs: List<Log> = [shelves(0, 200)], last = 184
+  for phase in phases {
+    first = last + 1 - 10 * phase.tens_of_days
+    logs.push(fault("Shelf", first, last, shelf_waits, phase.times))
+    last = first - 1
+  }
+
+  log = joined(logs)
+  (finding, period) = (hinges_of("Shelf", log), log.period(july_24))
+  (study, to_come) = (finding.study, still_to_come(log))
+  spares = finding.spares else panic("the log is months old")
+  expect (spares.likely - to_come).abs() * 100 <= 15 * to_come
+
+  weeks =
+    forecast.by_week(forecast.groups_of(study), study.demand(), finding.delay.usual, period, 2)
+  fortnight = F64(log.calls.count(it => 0 < days_between(july_24, it.received) <= 14))
+  expect (weeks[0] + weeks[1]).is_near(fortnight, 0.15 * fortnight)
+
+  // A fault that goes on can't need fewer spares than one that has stopped.
+  expect (spares.if_not_stopped else spares.likely) >= spares.likely
+}
+
 fn kept_since(since: Date, log: Log) -> Log { Log(log.calls, log.batches, kept_since: since) }
 
 test "once the log's start is given, a misdated call might as well have been deleted" {

@@ -160,8 +160,9 @@ finding are about the calls that count.
 The calls can't tell whether a fault has stopped. A stretch may still be going on if, at its widest,
 it reaches the last packing day. Then there's also a figure for the spares to come "if it hasn't
 stopped". That's the part's whole forecast, with every carton from the stretch's first day onward
-taken at the stretch's rate. If several may be going on, the latest is used. The top of the range is
-raised to this figure, and the main figure and the bottom don't move.
+taken at the stretch's rate, unless it's in a worse stretch. If several may be going on, the latest
+is used. The top of the range is raised to this figure, and the main figure and the bottom don't
+move.
 
 - **Proved:** a finding's forecast has this figure just when one of its stretches, at its widest,
   reaches the product's last packing day. The top of its range is at least the figure.
@@ -176,6 +177,10 @@ that have yet to be packed. A log's first week has no forecast, and so doesn't h
 either.
 
 ### The estimates
+
+Each stretch is forecast at its own rate, in the weekly chart too. A fault that clearly worsens or
+eases is shown as two or more stretches in a row, each with its own verdict. A change that's too
+small or too recent to stand out is averaged with the days before it.
 
 - **Proved:** a finding has a forecast just when its product has a total and the log is at least a
   week old, unless it would make too much of too few calls. That's when the part has no stretch and
@@ -194,6 +199,7 @@ The tests run 100 made-up factories for each case:
 | No fault, in a slow product that borrows a quick delay | At most 12 are called likely bad |
 | A slow product that's 40, 70 or 100 days old | At most 1 clears a day before half its calls have come |
 | One week with 20 times the usual rate | The range for spares holds the true number in 70 to 92 |
+| A fault that jumps from 3 to 21 times the usual rate, eases from 21 to 3, or climbs from 3 to 13 | The range holds the true number in 70 to 92, and the forecasts add up to within 10% of it |
 | 10 times the usual rate for the last 26 days | At least 75 have a figure for "if it hasn't stopped", and the range reaches the true number in at least 45 |
 | A sound product that's 3 to 30 days old, in an older log | At most 5 forecasts are over three times the true number plus 30. At 30 days, at least 95 have one |
 | A week with 15 times the usual rate, beside a sound part and a sound quick seller. It's run with a quick, a middling, a long-tailed and a slow delay | At least 90 have both ends found to within three days, and the range holds in 70 to 92. At most 2 of the 200 sound parts are called likely bad. The youngest clean day has always had 85% of its calls |
@@ -354,11 +360,11 @@ until they're edited.
 **A few calls make a poor average.** If they all ask for the same, the range takes it that the rest
 will too. A product with no calls is taken at 1, even if the part's other products ask for more.
 
-### A log in which every call asks for one has the findings and figures that it had before
+### In a log where every call asks for one, "How many" changes no finding or figure
 
 - **Proved:** in such a log, a product's cap is just the cartons packed.
-- **Only tested:** that its figure is just the calls to come, which is a `tested claim`, and that
-  the figures are those of the last release, for the sample, the worked logs and 40 factories.
+- **Only tested:** that its figure is just the calls to come, which is a `tested claim`. The
+  figures of the sample, the worked logs and 40 factories are pinned, so a change to them shows.
 
 ### A call keeps its number through a reload, an undo, any other edit, and an export and import
 

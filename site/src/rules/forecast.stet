@@ -110,7 +110,8 @@ pub fn Group.calls_to_come(self, curve: Curve, period: Period) -> F64 {
   @rate(curve, period) * unopened(@days, curve, period)
 }
 
-// Every day from `since` is taken at this rate, and the days before keep their group's.
+// Every day from `since` is taken at this rate, unless its group's is worse. The days before keep
+// their group's.
 pub fn calls_if_going_on(
   since: Date,
   rate: F64,
@@ -122,8 +123,9 @@ pub fn calls_if_going_on(
   for group in groups {
     later = group.days.filter(day => day.batch.packed >= since)
     earlier = group.days.filter(day => day.batch.packed < since)
-    calls += rate * unopened(later, curve, period)
-    calls += group.rate(curve, period) * unopened(earlier, curve, period)
+    found = group.rate(curve, period)
+    calls += max(rate, found) * unopened(later, curve, period)
+    calls += found * unopened(earlier, curve, period)
   }
 
   calls

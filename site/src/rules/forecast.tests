@@ -65,24 +65,30 @@ test "with nothing packed, nothing is to come" {
   expect spares(study, known_delay(), period).high == 0
 }
 
-// A plain model, a day at a time: what will be requested if the line has been as bad as in this
-// stretch ever since it began.
+// A plain model, a day at a time: what will be requested if the line has been at least as bad as in
+// this stretch ever since it began.
 fn requested_if_going_on(going_on: Stretch, study: Study) -> F64 {
   var requested = 0.0
   for at, judged in study.days {
-    like = stretch_at(min(at, going_on.run.first), study)
-    var complaints = if like is none { 0.5 } else { 0.0 }, opened = 0.0
-    for other_at, other in study.days {
-      if stretch_at(other_at, study) != like { continue }
-      complaints += F64(other.complaints) / 1e6
-      opened += F64(other.batch.cartons) * other.heard
-    }
-
+    rate = max(rate_like(at, study), rate_like(min(at, going_on.run.first), study))
     unopened = 1.0 - known_delay().usual.share_by(days_between(judged.batch.packed, period.last))
-    requested += min(complaints / opened, 1.0) * F64(judged.batch.cartons) * unopened
+    requested += rate * F64(judged.batch.cartons) * unopened
   }
 
   requested
+}
+
+// The rate of the days that are in the same stretch as this one, or like it are in none.
+fn rate_like(at: Int, study: Study) -> F64 {
+  like = stretch_at(at, study)
+  var complaints = if like is none { 0.5 } else { 0.0 }, opened = 0.0
+  for other_at, other in study.days {
+    if stretch_at(other_at, study) != like { continue }
+    complaints += F64(other.complaints) / 1e6
+    opened += F64(other.batch.cartons) * other.heard
+  }
+
+  min(complaints / opened, 1.0)
 }
 
 fn stretch_at(at: Int, study: Study) -> Int? { study.stretches.find_where(it => it.run.has(at)) }

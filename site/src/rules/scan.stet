@@ -290,6 +290,7 @@ data Choice { gain: F64, final_run: Run? }
 
 // Chooses the runs that gain most over the usual rate, when each has to pay `bar_to_suspect`. All
 // are chosen together, so two bursts aren't mistaken for one long run with clean days inside it.
+// Runs may touch, where a fault got worse or eased, and each is then forecast at its own rate.
 pub fn best_runs(days: [Tally], usual: F64) -> List<Run> {
   claim are_apart(result)
 
@@ -333,7 +334,7 @@ spec fn end_in_place(choices: [Choice]) -> Bool {
   }
 }
 
-// Follows the choices back from the last day, and joins any runs that touch.
+// Follows the choices back from the last day.
 fn chosen_runs(choices: [Choice]) -> List<Run> {
   proved require end_in_place(choices)
   claim are_apart(result)
@@ -352,12 +353,7 @@ fn chosen_runs(choices: [Choice]) -> List<Run> {
       continue
     }
 
-    if runs.last() is some(later) and later.first == end {
-      runs[runs.size - 1].first = run.first
-    } else {
-      runs.push(run)
-    }
-
+    runs.push(run)
     end = run.first
   }
 

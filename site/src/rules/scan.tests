@@ -35,9 +35,9 @@ test "two bursts are two runs, and a mild one shows beside a severe one" {
   expect find_runs(days) == [Run { first: 21, last: 22 }, Run { first: 32, last: 33 }]
 }
 
-test "runs that touch are one run" {
-  days = record([(21, tally(90, 100)), (22, tally(8, 100))])
-  expect find_runs(days) == [Run { first: 21, last: 22 }]
+test "bad days in a row are one run, unless their rates clearly differ" {
+  days = record([(21, tally(90, 100)), (22, tally(70, 100)), (23, tally(8, 100))])
+  expect find_runs(days) == [Run { first: 21, last: 22 }, Run { first: 23, last: 23 }]
 }
 
 test "the evidence is the log of the likelihood ratio" {
@@ -56,7 +56,7 @@ test "a run may also have begun earlier, on days that had too few cartons to sho
   expect widest(days, Run { first: 33, last: 33 }, [], 0.002) == Run { first: 31, last: 33 }
 }
 
-// The gain of the best choice of runs, found by trying every choice. Runs may touch here.
+// The gain of the best choice of runs, found by trying every choice.
 fn best_gain(days: [Tally], usual: F64, cost: F64) -> F64 {
   if days.is_empty() { return 0.0 }
   var best = best_gain(days[1..], usual, cost)

@@ -86,7 +86,9 @@ pub fn mild_fault(product: Str, first: Int, last: Int, times: Int, ahead: Int = 
 }
 
 // From June 29 to July 8, they draw 21 times the usual calls.
-pub fn bad_shelves() -> Log { joined([shelves(0, -1), fault("Shelf", 175, 184, shelf_waits, 2)]) }
+pub fn bad_shelves() -> Log {
+  joined([shelves(0, -1), fault("Shelf", 175, 184, shelf_waits, 2)])
+}
 
 // The same, after 60 days with three times the usual calls.
 pub fn worsening_shelves() -> Log { joined([bad_shelves(), mild_fault("Shelf", 115, 174, 2)]) }

@@ -3,8 +3,9 @@ import ./helpers { date }
 import ./log { Call, Log }
 import ./pool { hinge_pool }
 import ./worked_logs {
-  asking_for, beds_by_four_and_desks_by_two, beds, beds_and_desks, beds_and_sofas, calls_after,
-  daily, fault, joined, july_24, run_of_desks, shelves, still_to_come,
+  asking_for, bad_shelves, bad_shelves_and_desks, mild_fault, beds_by_four_and_desks_by_two, beds,
+  beds_and_desks, beds_and_sofas, calls_after, daily, fault, joined, july_24, run_of_desks, shelves,
+  still_to_come,
 }
 
 fn total_for(log: Log, today: Date = july_24) -> Forecast {
@@ -60,6 +61,33 @@ test "a product's own stretch still counts beside a shared one" {
   pool = hinge_pool(log)
   expect pool.stretches.size == 1 and pool.lines[1].own.study.stretches.size == 2
   expect (total_for(log).likely - pool.lines.sum(own_figure)).abs() <= 1
+}
+
+test "overlapping faults in two products need about their two figures together" {
+  log = bad_shelves_and_desks()
+  expect log.as_of(july_24).calls.size == 550 and still_to_come(log) == 234
+
+  total = total_for(log)
+  expect 200 <= total.likely <= 265 and total.low <= 234 <= total.high
+}
+
+test "a product's short fault isn't watered down by a busier one's long fault" {
+  log = joined([bad_shelves(), beds(), fault("Bed", 100, 190, bed_waits, 3)])
+  pool = hinge_pool(log)
+  expect pool.runs() == [Run { first: 100, last: 190 }] and still_to_come(log) == 367
+  expect (total_for(log).likely - pool.lines.sum(own_figure)).abs() <= 10
+}
+
+// Both draw twice their usual calls for a while, and the desks were last packed in May.
+fn mild_short_bin() -> Log {
+  desks = Log(mild_fault("Desk", 0, 130, 1).calls, daily("Desk", 200)[..=130])
+  joined([shelves(0, -1), desks, mild_fault("Shelf", 100, 120, 1), mild_fault("Desk", 100, 120, 1)])
+}
+
+// Only the shared stretch takes the fault out of the shelves' usual rate.
+test "an old shared stretch doesn't leave all products with less than one of them" {
+  expect hinge_pool(mild_short_bin()).lines.map(own_figure) == [1, 32]
+  expect 32 <= total_for(mild_short_bin()).likely <= 33
 }
 
 test "if a shared stretch may be going on, the range reaches what every product would need" {

@@ -93,6 +93,12 @@ pub fn bad_shelves() -> Log {
 // The same, after 60 days with three times the usual calls.
 pub fn worsening_shelves() -> Log { joined([bad_shelves(), mild_fault("Shelf", 115, 174, 2)]) }
 
+// Desks are like sound shelves, but have three times the usual calls from April 15 to July 14.
+pub fn bad_shelves_and_desks() -> Log {
+  desks = Log(mild_fault("Desk", 0, 200, 1).calls, daily("Desk", 200))
+  joined([bad_shelves(), desks, mild_fault("Desk", 100, 190, 2, ahead: 3)])
+}
+
 pub const may_2 = date("2026-05-02")
 
 // Sound shelves, with totals from day -200, but only the calls from May 2 on, and these others.

@@ -50,6 +50,13 @@ pub fn Overview.new(report: Report, choices: [Choice]) -> Overview {
     result.listed.any(it => it.topic == :one_product(finding.subject))
   }
 
+  // The list never gives fewer spares for all products than any one of them has.
+  claim every it in result.listed {
+    if it.topic is :all_products(part) and result.pools.get(part) is some(pool) {
+      every line in pool.lines { (it.to_come else 0) >= (line.own.spares?.likely else 0) }
+    }
+  }
+
   claim result.listed.size == result.pools.size + report.findings.size
 
   var pools = Map<Text, Pool>()

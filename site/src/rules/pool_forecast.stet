@@ -15,6 +15,11 @@ pub fn to_come(pool: Pool, period: Period) -> Int? {
     figure == pool.lines.sum(line => line.own.spares?.likely else 0)
   }
 
+  // Whoever orders by this figure has enough for any one of the products.
+  claim every line in pool.lines {
+    if line.own.spares is some(own) { result is some(figure) and figure >= own.likely }
+  }
+
   if pool.lines.all(line => line.own.spares is none) { return none }
   if pool.stretches.is_empty() { return pool.lines.sum(own_figure) }
   var mean = 0.0
@@ -44,6 +49,10 @@ pub fn spares(pool: Pool, period: Period) -> Forecast? {
       and (total.if_not_stopped else 0) <= total.high
   }
 
+  claim every line in pool.lines {
+    if line.own.spares is some(own) { result is some(total) and is_no_less(total, own) }
+  }
+
   likely = try to_come(pool, period)
   sum = Sum.over(pool, period)
   cap = cap_of(pool)
@@ -64,6 +73,15 @@ pub fn spares(pool: Pool, period: Period) -> Forecast? {
     from_stretches: rounded(sum.from_stretches, 0, likely),
     if_not_stopped: if is_going_on { if_going_on } else { none },
   }
+}
+
+spec fn is_no_less(total: Forecast, own: Forecast) -> Bool {
+  total.likely >= own.likely
+    and total.low >= own.low
+    and total.high >= own.high
+    and if own.if_not_stopped is some(figure) {
+      total.if_not_stopped is some(in_all) and in_all >= figure
+    }
 }
 
 fn own_figure(line: Line) -> Int { line.own.spares?.likely else 0 }

@@ -3,9 +3,9 @@ import ./helpers { date }
 import ./log { Call, Log }
 import ./pool { hinge_pool }
 import ./worked_logs {
-  asking_for, bad_shelves, bad_shelves_and_desks, mild_fault, beds_by_four_and_desks_by_two, beds,
-  beds_and_desks, beds_and_sofas, calls_after, daily, fault, joined, july_24, run_of_desks, shelves,
-  still_to_come,
+  asking_for, bad_shelves, bad_shelves_and_desks, mild_fault, shelf_waits,
+  beds_by_four_and_desks_by_two, beds, beds_and_desks, beds_and_sofas, calls_after, daily, fault,
+  joined, july_24, run_of_desks, shelves, still_to_come,
 }
 
 fn total_for(log: Log, today: Date = july_24) -> Forecast {
@@ -76,6 +76,26 @@ test "a product's short fault isn't watered down by a busier one's long fault" {
   pool = hinge_pool(log)
   expect pool.runs() == [Run { first: 100, last: 190 }] and still_to_come(log) == 367
   expect (total_for(log).likely - pool.lines.sum(own_figure)).abs() <= 10
+}
+
+// For some days up to July 8, a product draws so many more calls after each of its waits.
+data Trouble { ended_ago: Weeks, weeks: Weeks, times: Times }
+type Weeks = Int where 0 <= it <= 10
+type Times = Int where 1 <= it <= 4
+
+fn Trouble.in_product(self, product: Str, waits: [Int]) -> Log {
+  last = 184 - 2 * @ended_ago
+  fault(product, last - 7 * @weeks - 2, last, waits, @times)
+}
+
+test "however two products' own faults overlap, the total is near their figures added together" (
+  in_shelves: Trouble,
+  in_beds: Trouble,
+) {
+  faults = [in_shelves.in_product("Shelf", shelf_waits), in_beds.in_product("Bed", bed_waits)]
+  log = joined([shelves(0, -1), beds()] + faults)
+  together = hinge_pool(log).lines.sum(own_figure)
+  expect (total_for(log).likely - together).abs() * 10 <= together
 }
 
 // Both draw twice their usual calls for a while, and the desks were last packed in May.

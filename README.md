@@ -301,10 +301,14 @@ summary names that product.
 ### The spares for all products
 
 With no shared stretch, the figure is the sum of the products' figures. With one, it allows for the
-stretch in each product, by that product's delay. A product that has a stretch of its own there goes
-by its own complaints. Any other is taken to be about as much worse than usual as the products are
+stretch in each product, by that product's delay. A product's own stretches each keep their own
+rate. On its other days there, it's taken to be about as much worse than usual as the products are
 together, until its own calls say otherwise. So a slow product is allowed for before anyone has
 called, **even if the fault was really another line's.**
+
+The figure can be below the sum, since a shared stretch takes its days out of each product's usual
+rate. But it's never below any one product's. If it would be, it's raised to that, and the weekly
+chart is raised in proportion. A single week there may still be lower than in a product's chart.
 
 A product with no forecast of its own is left out and named, and if all are, there's no figure. The
 one range is "A rough guess" if any of the part's products borrows its delay. If a shared stretch or
@@ -314,8 +318,10 @@ middle estimate.
 - **Proved:** there's a figure just when some product has one, and with no shared stretch it's their
   sum. It has one for "if it hasn't stopped" just when a product's forecast does, or a shared
   stretch at its widest reaches the last packing day. The top of the range is at least that.
-- **Only tested:** the figure with a shared stretch, the one for "if it hasn't stopped", the range,
-  and when it's called rough.
+- **Proved:** the figure is at least each of its products', in the list too. So are both ends of its
+  range, and its "if it hasn't stopped". That holds because each is raised if it falls short.
+- **Only tested:** how near the truth they are with a shared stretch, that overlapping faults come
+  to about the products' figures together, the weekly chart, and when the range is called rough.
 
 The tests run 100 made-up factories for each case. Most have six products of about 60 cartons a day:
 

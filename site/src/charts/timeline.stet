@@ -49,7 +49,7 @@ pub fn Plot.of(study: Study, curve: Curve, today: Date) -> Plot {
       heard: day.heard,
       verdict: day.verdict,
       rate,
-      final_rate: rate + stretch_rate_on(index, study) * unopened,
+      final_rate: rate + (stretch_rate_on(index, study) else 0.0) * unopened,
     })
   }
 
@@ -93,9 +93,8 @@ fn prospects(pool: Pool, period: Period) -> List<Prospect> {
       found[place].usual_so_far += line.usual_rate * cartons * day.heard
       found[place].usual_in_all += line.usual_rate * cartons
 
-      shared_stretch = pool.stretches.find_where(stretch => stretch.run.has(place))
-      rate = shared_stretch.map(which => rates[which]) else stretch_rate_on(at, line.own.study)
-      if rate == 0.0 { continue }
+      shared = pool.stretches.find_where(stretch => stretch.run.has(place)).map(it => rates[it])
+      rate = stretch_rate_on(at, line.own.study) else (shared else continue)
       age = days_between(day.batch.packed, period.last)
       found[place].from_stretches += rate * cartons * (1.0 - line.own.delay.usual.share_by(age))
     }
@@ -104,8 +103,8 @@ fn prospects(pool: Pool, period: Period) -> List<Prospect> {
   found
 }
 
-fn stretch_rate_on(day: Int, study: Study) -> F64 {
-  min(study.stretches.first_where(it => it.run.has(day))?.tally.rate() else 0.0, 1.0)
+fn stretch_rate_on(day: Int, study: Study) -> F64? {
+  study.stretches.first_where(it => it.run.has(day)).map(it => min(it.tally.rate(), 1.0))
 }
 
 // The threads and dots that have been gathered so far.

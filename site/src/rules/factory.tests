@@ -374,5 +374,5 @@ test "where every call asks for one, the figures are those of the calls alone" {
     }
   }
 
-  expect totals == [248, 3618, 1849, 6134, 925, 1954]
+  expect totals == [248, 3614, 1860, 6134, 920, 1942]
 }

@@ -236,7 +236,7 @@ pub fn spares(study: Study, delay: Delay, period: Period) -> Forecast {
   }
 }
 
-fn ends_variance(study: Study, curve: Curve, period: Period) -> F64 {
+pub fn ends_variance(study: Study, curve: Curve, period: Period) -> F64 {
   var variance = 0.0
   for stretch in study.stretches {
     variance += ends_deviation(stretch, study, curve, period).powi(2)
@@ -247,7 +247,7 @@ fn ends_variance(study: Study, curve: Curve, period: Period) -> F64 {
 
 // A stretch that runs on into unopened cartons would bring many more calls. Its widest ends are
 // about two deviations out.
-pub fn ends_deviation(stretch: Stretch, study: Study, curve: Curve, period: Period) -> F64 {
+fn ends_deviation(stretch: Stretch, study: Study, curve: Curve, period: Period) -> F64 {
   found = Group.of(study.days_in(stretch.run)).calls_to_come(curve, period)
   fringe = ordinary_days(study, stretch.widest.first, stretch.widest.last + 1)
   widest = Group.of(study.days_in(stretch.run) + fringe).calls_to_come(curve, period)

@@ -114,11 +114,6 @@ pub fn Line.part_of(self, run: Run) -> Run? {
   if first < end { Run { first, last: end - 1 } } else { none }
 }
 
-// Whether a run of the product's own days has any in common with a run of the shared ones.
-pub fn Line.meets(self, own: Run, run: Run) -> Bool {
-  @part_of(run) is some(part) and part.first <= own.last and own.first <= part.last
-}
-
 pub fn Line.inside(self, run: Run) -> Tally {
   scan.inside(@tallies, @part_of(run) else return scan.total([]))
 }

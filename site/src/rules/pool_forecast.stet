@@ -22,6 +22,12 @@ pub fn to_come(pool: Pool, period: Period) -> Int? {
 
   if pool.lines.all(line => line.own.spares is none) { return none }
   if pool.stretches.is_empty() { return pool.lines.sum(own_figure) }
+  max(rounded(expected_in_all(pool, period), 0, cap_of(pool)), largest(pool, own_figure))
+}
+
+// A shared stretch takes its days out of each product's usual rate, which the product's own finding
+// may not have done. So this can be less than a product's figure, and the total is then raised.
+fn expected_in_all(pool: Pool, period: Period) -> F64 {
   var mean = 0.0
   for line in pool.lines {
     if line.own.spares is none { continue }
@@ -31,7 +37,11 @@ pub fn to_come(pool: Pool, period: Period) -> Int? {
     }
   }
 
-  rounded(mean, 0, cap_of(pool))
+  mean
+}
+
+fn largest(pool: Pool, figure: fn(Line) -> Int) -> Int {
+  pool.lines.map(line => figure(line)).max() else 0
 }
 
 fn cap_of(pool: Pool) -> Int {
@@ -56,14 +66,19 @@ pub fn spares(pool: Pool, period: Period) -> Forecast? {
   likely = try to_come(pool, period)
   sum = Sum.over(pool, period)
   cap = cap_of(pool)
-  if_going_on = if pool.stretches.is_empty() {
+  summed_if_going_on = if pool.stretches.is_empty() {
     pool.lines.sum(own_figure_if_going_on)
   } else {
     rounded(sum.if_going_on, 0, cap)
   }
 
+  if_going_on = max(summed_if_going_on, largest(pool, own_figure_if_going_on))
   average = if sum.calls > 0.0 { sum.mean / sum.calls } else { 1.0 }
-  (low, high) = forecast.range_around(likely, sum.mean, sum.variance, average, max(cap, likely))
+  range = forecast.range_around(likely, sum.mean, sum.variance, average, max(cap, likely))
+
+  // However doubtful the others are, they can only add to what one product will need.
+  low = max(range.0, largest(pool, line => line.own.spares?.low else 0))
+  high = max(range.1, largest(pool, line => line.own.spares?.high else 0))
   is_going_on = pool.latest_going_on() is not none or pool.lines.any(has_figure_if_going_on)
   Forecast {
     calls: rounded(sum.calls, 0, pool.days.sum(day => day.cartons)),
@@ -112,7 +127,8 @@ fn Sum.over(pool: Pool, period: Period) -> Sum {
     sum.calls += estimate.calls
     sum.mean += estimate.mean
     sum.from_stretches += estimate.from_stretches
-    sum.variance += estimate.variance + own_ends_variance(line, pool, period) * average.powi(2)
+    sum.variance += estimate.variance
+      + forecast.ends_variance(line.own.study, line.own.delay.usual, period) * average.powi(2)
     sum.if_going_on += max(estimate.mean, calls_if_going_on(line, groups, pool, period) * average)
 
     // The products that borrow a delay all have the same one, so they're all wrong together.
@@ -132,32 +148,33 @@ fn Sum.over(pool: Pool, period: Period) -> Sum {
   sum
 }
 
-// Each shared stretch is a group, and then what's left of each of the product's own. The last group
-// has the ordinary days.
+// Each of the product's own stretches is a group, as in its own finding, since its line may be far
+// worse there than the bin was. So is what's left of each shared one. The last group has the
+// ordinary days.
 fn groups_of(line: Line, pool: Pool) -> List<Group> {
   runs = pool.runs()
   if runs.all(run => line.part_of(run) is none) { return forecast.groups_of(line.own.study) }
 
-  var groups = pool.stretches.map(it => group_in(it.run, [], it.tally.rate(), line))
-  own = line.own.study.stretches.map(stretch => stretch.run)
-  for run in own {
-    groups.push(Group.of(days_of(line, run, (_, place) => not is_in(runs, place))))
-  }
-
+  var groups = line.own.study.stretches.map(it => Group.of(days_of(line, it.run, (_, _) => true)))
+  groups += pool.stretches.map(it => group_in(it.run, [], it.tally.rate(), line))
   all = Run { first: 0, last: line.places.size - 1 }
-  ordinary = days_of(line, all, (at, place) => not is_in(own, at) and not is_in(runs, place))
-  groups.push(Group.of(ordinary).pulled_to(line.usual_rate, 0.5))
+  groups.push(Group.of(days_left(line, all, runs)).pulled_to(line.usual_rate, 0.5))
   groups
 }
 
-// A product's days in a run, apart from those in `others`. A slow product may have had no call from
-// them yet, so it's expected to be `factor` times as bad as usual, as the products are together.
-// One that has a stretch of its own there speaks for itself, since its line may be far worse.
+// A product's days in a run, apart from those in `others` and in its own stretches. A slow product
+// may have had no call from them yet, so it's expected to be `factor` times as bad as usual, as the
+// products are together.
 fn group_in(run: Run, others: [Run], factor: F64, line: Line) -> Group {
   part = line.part_of(run) else return Group.of([])
-  days = days_of(line, part, (_, place) => not is_in(others, place))
-  if line.own.study.stretches.any(own => line.meets(own.run, run)) { return Group.of(days) }
-  Group.of(days).pulled_to(factor * line.usual_rate, pull_of_the_bin)
+  Group.of(days_left(line, part, others)).pulled_to(factor * line.usual_rate, pull_of_the_bin)
+}
+
+// Those of a run of the product's own days that are in none of its stretches, nor in these shared
+// runs.
+fn days_left(line: Line, part: Run, shared: [Run]) -> List<Day> {
+  own = line.own.study.stretches.map(stretch => stretch.run)
+  days_of(line, part, (at, place) => not is_in(own, at) and not is_in(shared, place))
 }
 
 // Some of a run of the product's own days. `is_wanted` is given a day's position among those, and
@@ -173,7 +190,8 @@ fn days_of(line: Line, own: Run, is_wanted: fn(Int, Int) -> Bool) -> List<Day> {
   days
 }
 
-// The complaints per carton that a product is taken to have in a shared stretch.
+// The complaints per carton that a product is taken to have in a shared stretch, on any days that
+// are in none of its own.
 pub fn rate_in(stretch: Stretch, line: Line, period: Period) -> F64 {
   factor = stretch.tally.rate()
   if line.part_of(stretch.run) is none { return min(factor * line.usual_rate, 1.0) }
@@ -191,18 +209,6 @@ fn calls_if_going_on(line: Line, groups: [Group], pool: Pool, period: Period) ->
   rate = rate_in(stretch, line, period)
   since = pool.days[stretch.run.first].packed
   max(own else 0.0, forecast.calls_if_going_on(since, rate, groups, curve, period))
-}
-
-// Where a product's stretch is also a shared one, the doubt about its ends is only counted once.
-fn own_ends_variance(line: Line, pool: Pool, period: Period) -> F64 {
-  var variance = 0.0
-  for stretch in line.own.study.stretches {
-    if pool.stretches.any(it => line.meets(stretch.run, it.run)) { continue }
-    variance += forecast.ends_deviation(stretch, line.own.study, line.own.delay.usual, period)
-      .powi(2)
-  }
-
-  variance
 }
 
 // As for one product's stretch, but its ends move for all the products together.
@@ -229,12 +235,15 @@ fn ends_deviation(stretch: Stretch, pool: Pool, pooled: [Tally], period: Period)
 
 // The spares that are expected in each of the coming weeks.
 pub fn by_week(pool: Pool, period: Period, weeks: Size) -> List<F64> {
+  // Where the total was raised to a product's figure, so is each week.
+  (mean, least) = (expected_in_all(pool, period), F64(largest(pool, own_figure)))
+  raise = if 0.0 < mean and mean.round() < least { least / mean } else { 1.0 }
   var expected = List.filled(weeks, 0.0)
   for line in pool.lines {
     if line.own.spares is none { continue }
     (groups, demand) = (groups_of(line, pool), line.own.study.demand())
     for week, requested in forecast.by_week(groups, demand, line.own.delay.usual, period, weeks) {
-      expected[week] += requested
+      expected[week] += requested * raise
     }
   }
 

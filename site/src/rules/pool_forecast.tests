@@ -158,7 +158,7 @@ fn figures_in(total: Forecast) -> List<Int> {
 }
 
 test "the weeks add up to the whole forecast" {
-  log = asking_for(each([1], [2, 9]), "Desk", short_bin_for(160, 169))
+  log = asking_for(each([1], [2, 9]), "Desk", each(short_bin_for(160, 169), mild_short_bin()))
   var total = 0.0
   for week in by_week(hinge_pool(log), log.period(july_24), 200) { total += week }
   expect total.is_near(F64(total_for(log).likely), 0.5)

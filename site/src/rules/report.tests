@@ -1,11 +1,11 @@
-import ./helpers { batch, call, calls_about, date, day, ordinary_calls, steady_batches }
+import ./helpers { batch, call, calls_about, code, date, day, ordinary_calls, steady_batches }
 import ./study { Day }
 import ./whereabouts { Place }
 import ./verdict { Verdict }
 import ./worked_logs {
   blank_call_on, may_2, shelves_logged_late, beds, beds_and_desks, beds_and_quick_sofas,
-  beds_and_sofas, fault, joined, july_24, mild_fault, shelf_waits, shelves, still_to_come,
-  worsening_shelves,
+  beds_and_sofas, fault, joined, july_24, long_packed, mild_fault, shelf_waits, shelves,
+  still_to_come, worsening_shelves,
 }
 
 fn busy_log() -> Log {
@@ -222,6 +222,26 @@ test "once the log's start is given, a misdated call might as well have been del
   expect clean == date("2026-04-06").through(date("2026-05-26"))
   expect finding.spares.map(it => (it.likely, it.low, it.high)) == (29, 21, 38)
   expect finding == hinges_of("Shelf", shelves_logged_late([]))
+}
+
+test "two cartons that are opened years later don't condemn the months between them" {
+  stragglers = [("2026-02-24", "241201"), ("2026-05-05", "240515")].map(((received, stamp)) => {
+    Call { ..blank_call_on(date(received)), code: code(stamp) }
+  })
+
+  finding = hinges_of("Shelf", long_packed("Shelf", stragglers))
+  expect finding.study.stretches.is_empty()
+
+  in_2024 = finding.study.days.filter(it => it.batch.packed.year == 2024)
+  expect in_2024.all(it => it.verdict == :unknown)
+  expect in_2024.filter(it => it.complaints > 0).map(it => (it.batch.packed, it.complaints))
+    == [(date("2024-05-15"), 1_000_000), (date("2024-12-01"), 1_000_000)]
+  expect 28 <= (finding.spares?.likely else 0) <= 32
+}
+
+test "a fault shortly before the log began is found" {
+  log = long_packed("Shelf", fault("Shelf", -25, -16, shelf_waits, 2).calls)
+  expect bad_days(hinges_of("Shelf", log)) == date("2025-12-11").through(date("2025-12-20"))
 }
 
 test "the week before a forecast is counted from the log's start, and not from its first call" {

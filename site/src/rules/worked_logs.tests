@@ -107,6 +107,13 @@ pub fn shelves_logged_late(others: [Call]) -> Log {
   Log(calls.filter(it => it.received >= may_2) + others, daily("Shelf", 200, first: -200))
 }
 
+// A product like the sound shelves, with totals from day -700, and these other calls. Only those
+// that came from day 0 on are logged.
+pub fn long_packed(product: Str, others: [Call]) -> Log {
+  calls = mild_fault(product, -700, 200, 1).calls + others
+  Log(calls.filter(it => it.received >= day(january_5)), daily(product, 200, first: -700))
+}
+
 pub fn blank_call_on(received: Date) -> Call { Call { ..call(0, "", product: "Shelf"), received } }
 
 pub fn joined(logs: [Log]) -> Log {

@@ -249,6 +249,20 @@ test "the range for spares holds when a fault worsens or eases" {
   expect 70 <= held <= 92
 }
 
+test "a sound factory is seldom accused of the years before its log, though some calls are very late" {
+  set_time_limit(120s)
+  in_a_loft = Route { transit_days: 180.0, stops: 2, days_a_stop: 90.0 }
+  desk = Product { ..hinged("Desk", 200, 5.0, []), routes: List.filled(49, Route {}) + [in_a_loft] }
+  verdicts = List.filled_by(trials, seed => {
+    whole_log = run([desk], day(4 - 700), july_24, seed)
+    log = Log(whole_log.calls, whole_log.batches, kept_since: day(4))
+    Report(log, july_24).findings[0].study.verdict()
+  })
+
+  expect verdicts.count(it => it == :bad) <= 1
+  expect verdicts.count(it => it == :suspect) <= 5
+}
+
 // These are about one part across all its products.
 fn six_small(faults: [Spell]) -> List<Product> {
   six_products.map(it => hinged(it, 60, 3.0, faults))

@@ -3,7 +3,7 @@ import ./log { Call, Cartons, Log }
 import ./report { Report, Subject }
 import ./worked_logs {
   beds, beds_and_desks, beds_and_sofas, calls_after, daily, joined, july_24, run_of_desks, shelves,
-  short_bin, short_bin_and_lamps, six_products,
+  fault, long_packed, shelf_waits, short_bin, short_bin_and_lamps, six_products,
 }
 
 // For the hinges of every product in the log.
@@ -168,4 +168,32 @@ test "however many steady products there are, their delays' errors don't add up 
   })
 
   expect hinge_pool(joined(logs)).stretches.is_empty()
+}
+
+// Cartons from one day, at least three months before the log began, that are opened during it.
+data Stragglers { is_desk: Bool, packed: LongBefore, called: Logged, count: Few }
+type LongBefore = Int where -700 <= it <= -90
+type Logged = Int where 0 <= it <= 200
+type AllStragglers = List<Stragglers> where it.size <= 4
+type ShortlyBefore = Int where -35 <= it <= -10
+
+test "stragglers from long before the log cast doubt on no day, and hide no fault just before it" (
+  stragglers: AllStragglers,
+  fault_began: ShortlyBefore?,
+) {
+  logs = ["Desk", "Shelf"].map(product => {
+    late = stragglers.filter(it => it.is_desk == (product == "Desk")).flat_map(it => {
+      calls_after(List.filled(it.count, it.called - it.packed), it.packed, product)
+    })
+
+    real = fault_began.map(first => fault(product, first, first + 9, shelf_waits, 2).calls)
+    long_packed(product, late + (real else []))
+  })
+
+  pool = hinge_pool(joined(logs))
+  var wanted = List<Run>()
+  if fault_began is some(first) { wanted.push(Run { first: 700 + first, last: 709 + first }) }
+  expect pool.runs() == wanted
+  expect pool.lines.all(line => line.own.study.stretches.map(it => it.run) == wanted)
+  expect pool.days[..=610].all(day => day.verdict == :unknown)
 }

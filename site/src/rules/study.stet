@@ -96,6 +96,13 @@ pub fn Study.new(calls: [Call], batches: [Batch], delay: Delay, period: Period) 
     day.complaints == 0 or calls.any(call => call.could_be_from(day.batch))
   }
 
+  // No day is put under suspicion if over 19 in 20 of its calls would have come before the log.
+  claim every day in result.days {
+    if delay.usual.share_by(days_between(day.batch.packed, period.first) - 1) > 0.95 {
+      day.verdict is not :bad | :suspect
+    }
+  }
+
   // No batch is called clean while its customers may not have opened it.
   claim every day in result.days {
     age = days_between(day.batch.packed, period.last)

@@ -155,6 +155,20 @@ finding are about the calls that count.
 - **Only tested:** that an early call can't change how another call's names are spelled, that it's
   exported and flagged, and saving the date.
 
+### Stragglers from long before the log put no day under suspicion
+
+If over 19 in 20 of a day's calls would have come before the log began, by its product's delay, the
+day is too early for a stretch. Its calls are still traced to it and counted, in the usual rate too.
+In "All products" they're no evidence against a run, and a shared stretch begins no sooner than the
+first day that isn't too early for some product.
+
+- **Proved:** in a product's finding, such a day is never "Likely bad" or "Worth a look".
+- **Only tested:** "All products", and that a real fault shortly before the log is still found.
+
+**A real fault on such days is never found,** however many calls it draws, and one that began then
+is shown from the first day that isn't too early. Where half call within 26 days, that's about two
+months before the log. For a quick seller it's about three weeks.
+
 ### Where a stretch may still be going on, the range reaches what would be requested if it is
 
 The calls can't tell whether a fault has stopped. A stretch may still be going on if, at its widest,
@@ -194,6 +208,7 @@ The tests run 100 made-up factories for each case:
 | Case | What the tests demand |
 |-|-|
 | No fault, but a rush of work | At most 1 is called likely bad, and at most 5 worth a look |
+| No fault, but two years of totals from before the log, and one call in 50 very late | The same |
 | One week with 15 times the usual rate | At least 85 have both ends found to within three days |
 | 10 times the usual rate for 15 to 19 weeks out of 23 | At least 80 are called likely bad |
 | No fault, in a slow product that borrows a quick delay | At most 12 are called likely bad |

@@ -110,10 +110,12 @@ pub fn Pool.new(take findings: List<Finding>, period: Period) -> Pool {
   var lines = List<Line>()
   for finding in take findings { lines.push(Line(finding, dates, period)) }
 
-  found = search(edit lines, dates.size)
+  // A day is too early for a shared stretch if it is for every product.
+  too_early = lines.filter_map(it => it.places.get(it.own.study.too_early)).min() else dates.size
+  found = search(edit lines, dates.size, too_early)
   runs = still_standing(edit lines, found, dates.size, period)
   pooled = pooled_days(lines, dates.size)
-  var stretches = runs.map(run => weigh(run, runs, lines, pooled, period))
+  var stretches = runs.map(run => weigh(run, runs, lines, pooled, too_early, period))
   stretches.sort_by(stretch => (not stretch.is_named, -stretch.run.first))
 
   var days = added_up(lines, dates)
@@ -136,7 +138,7 @@ spec fn have_same_days(lines: [Line], others: [Line]) -> Bool {
 
 // Each run that's found lowers the usual rates and draws the smudged codes, which may move its ends
 // or reveal another.
-fn search(edit lines: List<Line>, day_count: Size) -> List<Run> {
+fn search(edit lines: List<Line>, day_count: Size, too_early: Size) -> List<Run> {
   claim have_same_days(lines, old lines)
 
   // `find_runs` makes the better start, since it can see through a fault that takes up most of the
@@ -145,9 +147,10 @@ fn search(edit lines: List<Line>, day_count: Size) -> List<Run> {
   trusts_quiet_days = lines.all(it => it.own.delay.is_trusted() or it.tracing.traced_count() == 0)
   var runs = List<Run>()
   for round in 0..5 {
-    pooled = pooled_days(lines, day_count)
+    pooled = pooled_days(lines, day_count)[too_early..]
     starts_wide = round == 0 and trusts_quiet_days
-    proposed = if starts_wide { scan.find_runs(pooled) } else { scan.best_runs(pooled, 1.0) }
+    found = if starts_wide { scan.find_runs(pooled) } else { scan.best_runs(pooled, 1.0) }
+    proposed = scan.moved_on(found, too_early)
     if proposed == runs { break }
     runs = proposed
     for edit line in lines { line.set_apart(runs) }
@@ -193,14 +196,21 @@ fn stands_out(run: Run, lines: [Line], pooled: [Tally], period: Period) -> Bool 
       >= scan.bar_to_suspect(pooled.size)
 }
 
-fn weigh(run: Run, runs: [Run], lines: [Line], pooled: [Tally], period: Period) -> Stretch {
+fn weigh(
+  run: Run,
+  runs: [Run],
+  lines: [Line],
+  pooled: [Tally],
+  too_early: Size,
+  period: Period,
+) -> Stretch {
   claim result.run == run
 
   evidence =
     scan.shared_evidence(lines.map(line => line.impartial_contrast(run, runs, pooled, period)))
   Stretch {
     run,
-    widest: scan.widest(pooled, run, runs, 1.0),
+    widest: scan.widest(pooled, run, runs, 1.0, earliest: too_early),
     tally: scan.inside(pooled, run),
     is_named: evidence >= scan.bar_to_name(pooled.size),
   }

@@ -33,6 +33,11 @@ pub spec fn are_apart(runs: [Run]) -> Bool {
   }
 }
 
+// Runs that were found without the first `count` days, as positions among all of the days.
+pub fn moved_on(runs: [Run], count: Size) -> List<Run> {
+  runs.map(run => Run { first: run.first + count, last: run.last + count })
+}
+
 pub fn total(days: [Tally]) -> Tally {
   Tally { complaints: days.sum(day => day.complaints), opened: days.sum(day => day.opened) }
 }
@@ -223,6 +228,7 @@ pub fn still_standing(days: [Tally], runs: [Run]) -> List<Run> {
       )
   }
 
+  claim result.all(run => runs.has(run))
   claim if are_apart(runs) { are_apart(result) }
   claim if all_stand_out(days, runs) { result == runs }
 
@@ -362,13 +368,13 @@ fn chosen_runs(choices: [Choice]) -> List<Run> {
 
 // How far a run's ends could be moved outward, and still explain the complaints nearly as well.
 // Days that are in any of the `runs` are explained already, so they count neither way.
-pub fn widest(days: [Tally], run: Run, runs: [Run], usual: F64) -> Run {
-  claim result.first <= run.first and run.last <= result.last
+pub fn widest(days: [Tally], run: Run, runs: [Run], usual: F64, earliest: Size = 0) -> Run {
+  claim min(earliest, run.first) <= result.first <= run.first and run.last <= result.last
   claim result.last < days.size
 
   least = inside(days, run).excess_over(usual) - doubt_margin
   var wide = run, earlier = inside(days, run), later = inside(days, run)
-  for first in reverse 0..run.first {
+  for first in reverse earliest..run.first {
     if not runs.any(other => other.has(first)) { earlier.add(days[first]) }
     if earlier.excess_over(usual) < least { break }
     wide.first = first

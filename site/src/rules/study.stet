@@ -1,7 +1,7 @@
 // The whole case for one part of one product: where its calls lead, which days stand out, and what
 // can be said of each day.
 import time { Date, days_between }
-import ./delay { Delay, Period, Source }
+import ./delay { Curve, Delay, Period, Source }
 import ./demand { Demand }
 import ./log { Batch, Call }
 import ./scan { Run, Tally }
@@ -17,12 +17,13 @@ pub data Day { batch: Batch, complaints: Int, heard: F64, verdict: Verdict }
 pub data Stretch { run: Run, widest: Run, tally: Tally, is_named: Bool }
 
 // Named stretches come first, and among those the latest, since an old one has been dealt with.
-// `usual` is the total of the days that are in none.
+// `usual` is the total of the days that are in none. The first `too_early` days are never in one.
 pub type Study {
   pub readonly tracing: Tracing,
   pub readonly days: List<Day>,
   pub readonly stretches: List<Stretch>,
   pub readonly usual: Tally,
+  pub readonly too_early: Size,
 }
   // A day's complaints are just the shares that its calls' traces give it.
   claim @days.size == @tracing.batches.size
@@ -133,13 +134,14 @@ pub fn Study.new(calls: [Call], batches: [Batch], delay: Delay, period: Period) 
 
   heard = batches.map(batch => delay.usual.share_during(batch.packed, period))
   var tracing = Tracing(calls, batches, delay.usual)
-  found = search(edit tracing, heard, delay.source)
+  too_early = count_too_early(batches, delay.usual, period)
+  found = search(edit tracing, heard, too_early, delay.source)
   proof trace.counts_matching_calls(tracing.traces, calls, batches)
   counted = tallies(tracing, heard)
 
   // The codes lean once more after the last search, which can take a run's complaints away.
   runs = scan.still_standing(counted, found)
-  var stretches = runs.map(run => weigh(run, runs, tracing, heard))
+  var stretches = runs.map(run => weigh(run, runs, tracing, heard, too_early))
   stretches.sort_by(stretch => (not stretch.is_named, -stretch.run.first))
 
   standard = Standard {
@@ -164,18 +166,31 @@ pub fn Study.new(calls: [Call], batches: [Batch], delay: Delay, period: Period) 
   prove days.map(tally_of) == counted
   prove every stretch in stretches { runs.has(stretch.run) }
   proof scan.same_ordinary_days(counted, counted.size, runs, stretches.map(stretch => stretch.run))
-  Study { tracing, days, stretches, usual: scan.outside(counted, runs) }
+  Study { tracing, days, stretches, usual: scan.outside(counted, runs), too_early }
+}
+
+// If more than this share of a day's calls would have come before the log began, those that it has
+// are stragglers. No curve can say how many of them to expect.
+const most_missed = 0.95
+
+fn count_too_early(batches: [Batch], curve: Curve, period: Period) -> Size {
+  last = batches.find_last_where(batch => {
+    curve.share_by(days_between(batch.packed, period.first) - 1) > most_missed
+  })
+
+  last.map(at => at + 1) else 0
 }
 
 // The first search gives no day the benefit of a smudged code. Once a run is found, such codes lean
 // toward it, which sharpens its ends and takes false blame off the days around it.
-fn search(edit tracing: Tracing, heard: [F64], source: Source) -> List<Run> {
-  claim scan.are_apart(result)
+fn search(edit tracing: Tracing, heard: [F64], too_early: Size, source: Source) -> List<Run> {
+  claim scan.are_apart(result) and result.all(run => run.first >= too_early)
   claim tracing.has_same_leads(old tracing)
 
   var runs = List<Run>()
   for _ in 0..4 {
-    runs = scan.find_runs(tallies(tracing, heard), trusts_quiet_days: source == :own)
+    days = tallies(tracing, heard)[too_early..]
+    runs = scan.moved_on(scan.find_runs(days, trusts_quiet_days: source == :own), too_early)
     lean_toward(edit tracing, heard, runs)
     if runs.is_empty() { break }
   }
@@ -224,7 +239,8 @@ fn rates_of(days: [Tally], runs: [Run]) -> List<F64> {
   rates
 }
 
-fn weigh(run: Run, runs: [Run], tracing: Tracing, heard: [F64]) -> Stretch {
+fn weigh(run: Run, runs: [Run], tracing: Tracing, heard: [F64], too_early: Size) -> Stretch {
+  claim result.widest.first >= min(too_early, run.first)
   claim result.run == run
   claim result.widest.first <= run.first and run.last <= result.widest.last < tracing.batches.size
   claim scan.is_total_of(result.tally, tallies(tracing, heard)[run.first..run.last + 1])
@@ -242,7 +258,7 @@ fn weigh(run: Run, runs: [Run], tracing: Tracing, heard: [F64]) -> Stretch {
 
   Stretch {
     run,
-    widest: scan.widest(counted, run, runs, usual_rate),
+    widest: scan.widest(counted, run, runs, usual_rate, earliest: too_early),
     tally: scan.inside(counted, run),
     is_named: evidence >= scan.bar_to_name(counted.size),
   }

@@ -4,8 +4,8 @@ import ./whereabouts { Place }
 import ./verdict { Verdict }
 import ./worked_logs {
   blank_call_on, may_2, shelves_logged_late, beds, beds_and_desks, beds_and_quick_sofas,
-  beds_and_sofas, fault, joined, july_24, long_packed, mild_fault, shelf_waits, shelves,
-  still_to_come, worsening_shelves,
+  beds_and_sofas, even_line, fault, shipped_waits, joined, july_24, long_packed, mild_fault,
+  shelf_waits, shelves, still_to_come, worsening_shelves,
 }
 
 fn busy_log() -> Log {
@@ -210,6 +210,30 @@ test "however a fault worsens or eases, the forecast and its weeks are near what
 
   // A fault that goes on can't need fewer spares than one that has stopped.
   expect (spares.if_not_stopped else spares.likely) >= spares.likely
+}
+
+test "a sound line isn't blamed because its cartons spend weeks in transit" {
+  log = even_line("Bed", shipped_waits)
+  expect log.as_of(july_24).calls.size == 1467 and still_to_come(log) == 543
+
+  finding = hinges_of("Bed", log)
+  expect finding.study.stretches.is_empty() and last_clean_day(finding) <= date("2026-05-27")
+  expect 460 <= (finding.spares?.likely else 0) <= 625
+}
+
+test "nor is one whose calls begin after six weeks, and trail off" {
+  log = even_line("Bed", [42, 43, 45, 47, 50, 54, 59, 66, 77, 100])
+  finding = hinges_of("Bed", log)
+  expect still_to_come(log) == 583 and finding.study.stretches.is_empty()
+  expect 495 <= (finding.spares?.likely else 0) <= 670
+}
+
+test "a bad week on a line with a long transit is named by itself" {
+  log = joined([even_line("Bed", shipped_waits), fault("Bed", 100, 106, shipped_waits, 4)])
+  finding = hinges_of("Bed", log)
+  expect finding.study.stretches.size == 1
+  expect bad_days(finding) == date("2026-04-15").through(date("2026-04-21"))
+  expect 460 <= (finding.spares?.likely else 0) <= 625
 }
 
 fn kept_since(since: Date, log: Log) -> Log { Log(log.calls, log.batches, kept_since: since) }

@@ -34,6 +34,14 @@ pub fn beds() -> Log {
   Log(calls, daily("Bed", 1000))
 }
 
+// Beds that spend weeks in transit, so that every call takes 50 to 60 days.
+pub const shipped_waits = [50, 51, 52, 53, 54, 54, 55, 56, 58, 60]
+
+// Every day has 1,000 cartons, and draws a call after each of the waits.
+pub fn even_line(product: Str, waits: [Int]) -> Log {
+  Log(fault(product, 0, 200, waits, 1).calls, daily(product, 1000))
+}
+
 // Desks sit in shops for three months. Only every so many days draws a call about one.
 pub fn beds_and_desks(days_apart: Int = 4) -> Log {
   var calls = beds().calls

@@ -263,6 +263,31 @@ test "a sound factory is seldom accused of the years before its log, though some
   expect verdicts.count(it => it == :suspect) <= 5
 }
 
+test "a busy line with a long transit is seldom accused, and its bad week is found" {
+  set_time_limit(120s)
+  route = Route { transit_days: each(50.0, 120.0), stops: 3, days_a_stop: 2.0 }
+  fault = spell(42, 46, each(1.0, 6.0))
+  bed = Product { ..hinged("Bed", 1000, 10.0, [fault]), routes: [route] }
+  var verdicts = List<Verdict>(), found = 0, held = 0
+  for seed in 0..trials {
+    whole_log = run([bed], day(4), july_24, seed)
+    finding = Report(whole_log, july_24).findings[0]
+    bad = finding.study.days.filter(it => it.verdict == :bad).map(it => it.batch.packed)
+    spares = finding.spares else panic("the log is months old")
+    verdicts.push(finding.study.verdict())
+    if is_near(bad.first(), fault.first) and is_near(bad.last(), fault.last) { found += 1 }
+    if spares.low <= worked_logs.still_to_come(whole_log) <= spares.high { held += 1 }
+  }
+
+  if fault.times > 1.0 {
+    expect found >= 85
+  } else {
+    expect verdicts.count(it => it == :bad) <= 1 and verdicts.count(it => it == :suspect) <= 5
+  }
+
+  expect 70 <= held <= 92
+}
+
 // These are about one part across all its products.
 fn six_small(faults: [Spell]) -> List<Product> {
   six_products.map(it => hinged(it, 60, 3.0, faults))

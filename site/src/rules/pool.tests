@@ -1,5 +1,5 @@
 import ./helpers { call, date }
-import ./log { Call, Cartons, Log }
+import ./log { Batch, Call, Cartons, Log }
 import ./report { Report, Subject }
 import ./worked_logs {
   beds, beds_and_desks, beds_and_sofas, calls_after, daily, joined, july_24, run_of_desks, shelves,
@@ -196,4 +196,35 @@ test "stragglers from long before the log cast doubt on no day, and hide no faul
   expect pool.runs() == wanted
   expect pool.lines.all(line => line.own.study.stretches.map(it => it.run) == wanted)
   expect pool.days[..=610].all(day => day.verdict == :unknown)
+}
+
+// Every lot that's packed draws `calls` after each of the waits, which begin when the transit ends.
+data Shipping { transit: Transit, waits: Wave, calls: Few, rush: Few }
+type Transit = Int where 0 <= it <= 199
+type Wave = List<Days> where 1 <= it.size <= 8
+
+fn Shipping.log_of(self, product: Str) -> Log {
+  waits = @waits.map(wait => @transit + wait)
+  rushed = fault(product, 50, 59, waits, @calls * @rush)
+  totals = daily(product, 1000)
+  busier = totals[50..60].map(it => Batch { ..it, cartons: Cartons(1000 + 1000 * @rush) })
+  Log(
+    fault(product, 0, 200, waits, @calls).calls + rushed.calls,
+    totals[..50] + busier + totals[60..],
+  )
+}
+
+// Beside the shelves, a line that has had few calls borrows a delay that's far too quick.
+test "a line whose days all draw the same calls per carton has no stretch, however long its transit" (
+  shipping: Shipping,
+  is_beside_shelves: Bool,
+  is_start_given: Bool,
+) {
+  lines = joined([
+    shipping.log_of("Bed"),
+    if is_beside_shelves { shelves(0, -1) } else { shipping.log_of("Cot") },
+  ])
+  start: Date? = if is_start_given { date("2026-01-05") } else { none }
+  pool = hinge_pool(Log(lines.calls, lines.batches, kept_since: start))
+  expect pool.lines.all(line => line.own.study.stretches.is_empty()) and pool.stretches.is_empty()
 }

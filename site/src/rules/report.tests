@@ -236,6 +236,30 @@ test "a bad week on a line with a long transit is named by itself" {
   expect 460 <= (finding.spares?.likely else 0) <= 625
 }
 
+type Transit = Int where 20 <= it <= 130
+
+test "whatever the transit, a bad week is named by itself, and the forecast is near what will come" (
+  transit: Transit,
+  trails_off: Bool,
+  times: Times,
+  weeks_before: Few,
+) {
+  wave = if trails_off {
+    [0, 1, 3, 5, 8, 12, 17, 24, 35, 58]
+  } else {
+    [0, 1, 2, 3, 4, 4, 5, 6, 8, 10]
+  }
+
+  (waits, first) = (wave.map(wait => transit + wait), 180 - transit - 7 * weeks_before)
+  log = joined([even_line("Bed", waits), fault("Bed", first, first + 6, waits, times)])
+  finding = hinges_of("Bed", log)
+  expect finding.study.stretches.map(it => (it.run.first, it.run.last, it.is_named))
+    == [(first, first + 6, true)]
+
+  to_come = still_to_come(log)
+  expect ((finding.spares?.likely else 0) - to_come).abs() * 100 <= 15 * to_come
+}
+
 fn kept_since(since: Date, log: Log) -> Log { Log(log.calls, log.batches, kept_since: since) }
 
 test "once the log's start is given, a misdated call might as well have been deleted" {

@@ -20,8 +20,9 @@ pub fn Wait.days(self) -> Int {
   days_between(@packed, @called)
 }
 
-// A log-normal curve. `median` is in days, and `width` is the deviation of the wait's logarithm.
-pub data Curve { median: F64, width: F64 }
+// Some days in `transit`, and then a log-normal wait. That has a `median` in days, and `width` is
+// the deviation of its logarithm.
+pub data Curve { median: F64, width: F64, transit: Int = 0 }
 
 // Whether a product's delay was learned from its own calls, or from the whole log's.
 pub type Source = own | borrowed
@@ -48,12 +49,20 @@ const stray_days = 60.0
 // A curve is plausible if its log-likelihood is within this of the best, which is about 95%.
 const plausible_margin = 2.0
 
+// A few calls can suggest a transit by chance, so it has to gain this much log-likelihood.
+const transit_margin = 10.0
+
 // The share of a day's calls that have come by the time that it's this many days old.
 pub fn Curve.share_by(self, age: Int) -> F64 {
   if age < 0 { return 0.0 }
   days = F64(age) + 0.5
-  deviations = (days / @median).ln() / @width
-  regular = (-deviations / F64(2).sqrt()).erfc() / 2.0
+  regular = if age < @transit {
+    0.0
+  } else {
+    deviations = ((days - F64(@transit)) / @median).ln() / @width
+    (-deviations / F64(2).sqrt()).erfc() / 2.0
+  }
+
   stray = 1.0 - (-days / stray_days).exp()
   (1.0 - stray_share) * regular + stray_share * stray
 }
@@ -110,7 +119,6 @@ pub fn days_until_called(waits: [Wait], percent: Int) -> Int {
   age
 }
 
-// Searches a grid of curves, and then finer grids around those that are plausible.
 pub fn learn(waits: [Wait], period: Period) -> Delay {
   claim result.learned_from == waits.size and result.source == :own
 
@@ -118,16 +126,34 @@ pub fn learn(waits: [Wait], period: Period) -> Delay {
   claim result.quick.days_until(90) <= result.usual.days_until(90) <= result.slow.days_until(90)
 
   evidence = Evidence.of(waits, period)
-  var grid = Grid { log_median: (F64(2).ln(), F64(365).ln()), width: (0.15, 1.5) }
+  var fits = fits_after(0, evidence)
+  if likely_transit(waits) is some(transit) {
+    later = fits_after(transit, evidence)
+    if later[0].score > fits[0].score + transit_margin { fits = later }
+  }
+
+  usual = fits[0].curve
+  fits.sort_by(fit => fit.curve.days_until(90))
+  Delay { usual, quick: fits[0].curve, slow: fits[fits.size - 1].curve, learned_from: waits.size }
+}
+
+// A plain log-normal curve can't stay flat for weeks and then rise steeply. So if hardly any call
+// comes within a month, a transit is tried too, which ends a little before the calls begin.
+fn likely_transit(waits: [Wait]) -> Int? {
+  begin = days_until_called(waits, 5)
+  if begin > 30 { begin - 10 } else { none }
+}
+
+// Searches a grid of curves, and then finer grids around those that are plausible.
+fn fits_after(transit: Int, evidence: Evidence) -> List<Fit> {
+  var grid = Grid { transit, log_median: (F64(2).ln(), F64(365).ln()), width: (0.15, 1.5) }
   var fits = plausible_fits(evidence, grid)
   for _ in 0..2 {
     grid = grid.around(fits.map(fit => fit.curve))
     fits = plausible_fits(evidence, grid)
   }
 
-  usual = fits[0].curve
-  fits.sort_by(fit => fit.curve.days_until(90))
-  Delay { usual, quick: fits[0].curve, slow: fits[fits.size - 1].curve, learned_from: waits.size }
+  fits
 }
 
 data Fit { curve: Curve, score: F64 }
@@ -169,16 +195,17 @@ fn Evidence.score(self, curve: Curve) -> F64 {
 
 const grid_steps = 10
 
-data Grid { log_median: (F64, F64), width: (F64, F64) }
+data Grid { transit: Int, log_median: (F64, F64), width: (F64, F64) }
 
 fn Grid.curves(self) -> List<Curve> {
   steps(@log_median).flat_map(log_median => {
-    steps(@width).map(width => Curve { median: log_median.exp(), width })
+    steps(@width).map(width => Curve { median: log_median.exp(), width, transit: @transit })
   })
 }
 
 fn Grid.around(self, curves: [Curve]) -> Grid {
   Grid {
+    transit: @transit,
     log_median: narrowed(@log_median, curves.map(curve => curve.median.ln())),
     width: narrowed(@width, curves.map(curve => curve.width)),
   }

@@ -59,6 +59,17 @@ test "calls that came before the log began don't make it look long" {
   expect learn(waits, period).usual.median.is_near(30.0, 4.0)
 }
 
+test "a long transit is learned, and a product that's just slow is given none" {
+  period = Period { first: day(0), last: day(300) }
+  shipped = logged_waits(8.0, Period { ..period, last: day(200) }).map(wait => {
+    Wait { ..wait, called: wait.called.plus_days(100) else panic("that's a date") }
+  })
+
+  curve = learn(shipped, period).usual
+  expect curve.days_until(50) == 108 and curve.share_by(100) < 0.03
+  expect learn(logged_waits(90.0, period), period).usual.transit == 0
+}
+
 test "a young log leaves room for a much slower curve" {
   period = Period { first: day(0), last: day(35) }
   delay = learn(logged_waits(40.0, period), period)

@@ -98,9 +98,15 @@ gives their number.
 - **Only tested:** the share of a day's calls that the delay's curve says could have come, that the
   search finds a real fault, how wide a stretch could be, and whether it's named.
 
-**A line that draws the same calls every day can still be blamed,** if the learned delay expects
-calls sooner than any come. A busy product whose calls all took 50 to 60 days was called likely bad
-for five months, and got 88 spares for 543. That's an open bug, and REVIEWS.md has the case.
+No curve fits exactly, so a run also has to stand out without one. For that, the calls that came
+after each wait are compared only among the days that could have had a call after just that wait. So
+a fully logged line whose days all draw the same calls per carton has no stretch, however long its
+cartons spend in transit, and even while it borrows its delay.
+
+- **Only tested:** all of that, on lines with any transit up to 199 days, in "All products" too.
+
+**That takes some whole codes.** With none, the calls are spread by a guessed or borrowed delay, and
+a long transit can still put them on the wrong days.
 
 **A fault that covers nearly the whole record can pass for the usual rate,** and its days are then
 called clean. It shows only once enough sound days have been heard from, and may not show at all
@@ -112,6 +118,9 @@ The delay is learned from the traced calls that have whole codes. A product with
 them, about any of its parts, goes by its own delay in everything: sharing out a smudged code, the
 search, the verdicts and the forecast. A product with fewer borrows the whole log's. The page says
 which it is, and from how many calls. Looking back counts only the calls known by that day.
+
+If fewer than 1 in 20 of those calls came within 30 days, the delay may begin with some weeks in
+transit. It does if that explains the calls clearly better.
 
 No day is clean while its product borrows its delay, even if a rare seller is then never cleared.
 Its days that no stretch reaches have "Too little to go on", and its range is "A rough guess".
@@ -130,6 +139,9 @@ Its days that no stretch reaches have "Too little to go on", and its range is "A
 
 **A slow product's forecast may be far too low while it borrows its delay.** Its first calls are its
 quickest, and with none there's nothing to say that it's slow.
+
+**A long transit's forecast is rough until the slowest calls have begun to come.** In a record of
+200 days, it was within 7% with 120 days in transit. With 150 or 180, it was up to 37% off.
 
 **A product whose calls come in two waves can be misjudged,** as from sales online and in shops,
 since a curve has only one hump. In 100 such factories, the youngest clean day had typically had 86%
@@ -209,6 +221,8 @@ The tests run 100 made-up factories for each case:
 |-|-|
 | No fault, but a rush of work | At most 1 is called likely bad, and at most 5 worth a look |
 | No fault, but two years of totals from before the log, and one call in 50 very late | The same |
+| No fault, on a busy line with 50 or 120 days in transit | The same shares of 300 factories |
+| That line, with one week at 6 times the usual rate | At least 85 have both ends found to within three days, and the range holds in 70 to 92 |
 | One week with 15 times the usual rate | At least 85 have both ends found to within three days |
 | 10 times the usual rate for 15 to 19 weeks out of 23 | At least 80 are called likely bad |
 | No fault, in a slow product that borrows a quick delay | At most 12 are called likely bad |
@@ -402,7 +416,8 @@ A release from before "How many" ignores the number, and loses it from any call 
   like a quiet week.
 - The totals go back as far as the calls' cartons do. If both begin on the same day, smudged codes
   from older cartons land on the first days, and a month later the forecast is about twice too high.
-- A product's parts share one delay, which is roughly log-normal and doesn't change with the season.
+- A product's parts share one delay, which is roughly log-normal after any transit, and doesn't
+  change with the season.
 - Ordinary days share one rate. A line that's erratic will raise more alarms than the tests' does.
 - The forecast covers cartons that are already packed, and can't foresee a fault that nobody has
   called about. There's none in a log's first week, and seldom one in a new product's first two.

@@ -263,29 +263,38 @@ test "a sound factory is seldom accused of the years before its log, though some
   expect verdicts.count(it => it == :suspect) <= 5
 }
 
-test "a busy line with a long transit is seldom accused, and its bad week is found" {
+fn shipped_beds(transit_days: F64, faults: [Spell], seed: Int) -> Log {
+  route = Route { transit_days, stops: 3, days_a_stop: 2.0 }
+  run([Product { ..hinged("Bed", 1000, 10.0, faults), routes: [route] }], day(4), july_24, seed)
+}
+
+// About 4 in 100 busy lines are worth a look by chance, with or without a transit. So it takes more
+// factories than usual to show that it's no more than 5.
+test "a busy line with a long transit is seldom accused" {
+  set_time_limit(180s)
+  transit_days = each(50.0, 120.0)
+  verdicts = List.filled_by(3 * trials, seed => {
+    Report(shipped_beds(transit_days, [], seed), july_24).findings[0].study.verdict()
+  })
+
+  expect verdicts.count(it => it == :bad) <= 3 * 1
+  expect verdicts.count(it => it == :suspect) <= 3 * 5
+}
+
+test "after a long transit, a bad week is found, and the range for spares holds" {
   set_time_limit(120s)
-  route = Route { transit_days: each(50.0, 120.0), stops: 3, days_a_stop: 2.0 }
-  fault = spell(42, 46, each(1.0, 6.0))
-  bed = Product { ..hinged("Bed", 1000, 10.0, [fault]), routes: [route] }
-  var verdicts = List<Verdict>(), found = 0, held = 0
+  (transit_days, fault) = (each(50.0, 120.0), spell(42, 46, 6.0))
+  var found = 0, held = 0
   for seed in 0..trials {
-    whole_log = run([bed], day(4), july_24, seed)
+    whole_log = shipped_beds(transit_days, [fault], seed)
     finding = Report(whole_log, july_24).findings[0]
     bad = finding.study.days.filter(it => it.verdict == :bad).map(it => it.batch.packed)
     spares = finding.spares else panic("the log is months old")
-    verdicts.push(finding.study.verdict())
     if is_near(bad.first(), fault.first) and is_near(bad.last(), fault.last) { found += 1 }
     if spares.low <= worked_logs.still_to_come(whole_log) <= spares.high { held += 1 }
   }
 
-  if fault.times > 1.0 {
-    expect found >= 85
-  } else {
-    expect verdicts.count(it => it == :bad) <= 1 and verdicts.count(it => it == :suspect) <= 5
-  }
-
-  expect 70 <= held <= 92
+  expect found >= 85 and 70 <= held <= 92
 }
 
 // These are about one part across all its products.

@@ -3,7 +3,7 @@ import ./log { Batch, Call, Cartons, Log }
 import ./report { Report, Subject }
 import ./worked_logs {
   beds, beds_and_desks, beds_and_sofas, calls_after, daily, joined, july_24, run_of_desks, shelves,
-  fault, long_packed, shelf_waits, short_bin, short_bin_and_lamps, six_products,
+  even_line, fault, long_packed, shelf_waits, short_bin, short_bin_and_lamps, six_products,
 }
 
 // For the hinges of every product in the log.
@@ -168,6 +168,11 @@ test "however many steady products there are, their delays' errors don't add up 
   })
 
   expect hinge_pool(joined(logs)).stretches.is_empty()
+}
+
+test "nor do a few calls that come long after the rest" {
+  waits = List.filled_by(24, at => [1, 1, 1, 1, 1, 1, 2, 48][at % 8])
+  expect hinge_pool(joined([even_line("Bed", waits), even_line("Cot", waits)])).stretches.is_empty()
 }
 
 // Cartons from one day, at least three months before the log began, that are opened during it.

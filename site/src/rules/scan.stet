@@ -111,6 +111,9 @@ pub fn Tally.is_worse_than(self, other: Tally) -> Bool {
 // a fluke, so it asks for more.
 pub fn bar_to_suspect(day_count: Int) -> F64 { F64(day_count).ln() + 1.0 }
 
+// A check that leaves out what's known of the delay finds a little less evidence for the same run.
+pub fn bar_to_confirm(day_count: Int) -> F64 { F64(day_count).ln() }
+
 pub fn bar_to_name(day_count: Int) -> F64 { F64(day_count).ln() + 4.0 }
 
 // How much better the days' own rate explains their complaints than `rate` does.
@@ -324,7 +327,7 @@ pub fn best_runs(days: [Tally], usual: F64) -> List<Run> {
   chosen_runs(choices)
 }
 
-fn Tally.add(edit self, other: Tally) {
+pub fn Tally.add(edit self, other: Tally) {
   @complaints += other.complaints
   @opened += other.opened
 }

@@ -3,6 +3,7 @@
 import time { Date, days_between }
 import ./delay { Curve, Delay, Period, Source }
 import ./demand { Demand }
+import ./like_for_like
 import ./log { Batch, Call }
 import ./scan { Run, Tally }
 import ./trace { Tracing, whole }
@@ -135,7 +136,7 @@ pub fn Study.new(calls: [Call], batches: [Batch], delay: Delay, period: Period) 
   heard = batches.map(batch => delay.usual.share_during(batch.packed, period))
   var tracing = Tracing(calls, batches, delay.usual)
   too_early = count_too_early(batches, delay.usual, period)
-  found = search(edit tracing, heard, too_early, delay.source)
+  found = search(edit tracing, heard, too_early, delay.source, period)
   proof trace.counts_matching_calls(tracing.traces, calls, batches)
   counted = tallies(tracing, heard)
 
@@ -183,19 +184,44 @@ fn count_too_early(batches: [Batch], curve: Curve, period: Period) -> Size {
 
 // The first search gives no day the benefit of a smudged code. Once a run is found, such codes lean
 // toward it, which sharpens its ends and takes false blame off the days around it.
-fn search(edit tracing: Tracing, heard: [F64], too_early: Size, source: Source) -> List<Run> {
+fn search(
+  edit tracing: Tracing,
+  heard: [F64],
+  too_early: Size,
+  source: Source,
+  period: Period,
+) -> List<Run> {
   claim scan.are_apart(result) and result.all(run => run.first >= too_early)
   claim tracing.has_same_leads(old tracing)
 
   var runs = List<Run>()
   for _ in 0..4 {
-    days = tallies(tracing, heard)[too_early..]
-    runs = scan.moved_on(scan.find_runs(days, trusts_quiet_days: source == :own), too_early)
+    runs = search_once(tracing, heard, too_early, source, period)
     lean_toward(edit tracing, heard, runs)
     if runs.is_empty() { break }
   }
 
   runs
+}
+
+fn search_once(
+  tracing: Tracing,
+  heard: [F64],
+  too_early: Size,
+  source: Source,
+  period: Period,
+) -> List<Run> {
+  claim scan.are_apart(result) and result.all(run => run.first >= too_early)
+
+  days = tallies(tracing, heard)
+  found =
+    scan.moved_on(scan.find_runs(days[too_early..], trusts_quiet_days: source == :own), too_early)
+  confirmed = like_for_like.confirmed(found, days, tracing, period)
+  if confirmed == found { return found }
+
+  // The search was misled about the usual rate, which may have blurred or hidden a real run.
+  again = scan.best_runs(days[too_early..], scan.outside(days, confirmed).cautious_rate())
+  like_for_like.confirmed(scan.moved_on(again, too_early), days, tracing, period)
 }
 
 // The shares and the rates depend on each other, so they're worked out in turn until they settle.

@@ -1,0 +1,73 @@
+// A check of the runs that doesn't rest on the learned delay.
+//
+// No curve fits exactly, and on a busy line its error can make the days that have been heard from
+// look far worse than those that haven't. So here the calls that came after each wait are compared
+// only among the days that could have had a call after just that wait.
+import time { days_between }
+import ./delay { Period }
+import ./scan { Run, Tally }
+import ./trace { Tracing }
+
+// Those of some runs that still stand out, wait for wait. `days` has the tracing's tallies.
+pub fn confirmed(runs: [Run], days: [Tally], tracing: Tracing, period: Period) -> List<Run> {
+  claim result.all(run => runs.has(run))
+  claim if scan.are_apart(runs) { scan.are_apart(result) }
+
+  if runs.is_empty() { return [] }
+  var mildest_first: List<Run> = runs, dropped = List<Run>()
+  mildest_first.sort_with((a, b) => scan.inside(days, b).is_worse_than(scan.inside(days, a)))
+  var groups = by_wait(mildest_first, tracing, period)
+  var ordinary = groups.remove(runs.size)
+
+  // A dropped run's days are ordinary, and may be all that a worse run can be compared with.
+  for at, run in mildest_first {
+    if evidence(groups[at], ordinary) >= scan.bar_to_confirm(days.size) { continue }
+    dropped.push(run)
+    for wait, edit tally in ordinary { tally.add(groups[at][wait]) }
+  }
+
+  runs.filter(run => not dropped.has(run))
+}
+
+// If nothing is wrong, each wait's complaints fall in a run and outside it as its cartons do. So
+// here `opened` is the complaints that each side was due.
+fn evidence(in_run: [Tally], ordinary: [Tally]) -> F64 {
+  var inside = scan.total([]), outside = scan.total([])
+  for wait, own in in_run {
+    if own.opened == 0 { continue }
+    other = ordinary[wait]
+    complaints = own.complaints + other.complaints
+    due = Int(i128(complaints) * own.opened / (own.opened + other.opened))
+    inside.add(Tally { complaints: own.complaints, opened: due })
+    outside.add(Tally { complaints: other.complaints, opened: complaints - due })
+  }
+
+  inside.evidence_against(outside)
+}
+
+// For each run, and then for the days in none, a tally for each wait. It has the complaints that
+// came after that wait, and `opened` is just the cartons that reached that age during the period.
+fn by_wait(runs: [Run], tracing: Tracing, period: Period) -> List<List<Tally>> {
+  ages = tracing.batches.map(batch => days_between(batch.packed, period.last))
+  group_of = List.filled_by(ages.size, day => runs.find_where(run => run.has(day)) else runs.size)
+  var groups = List.filled(runs.size + 1, List.filled((ages.max() else 0) + 2, scan.total([])))
+  for traced in tracing.traces {
+    days_ago = days_between(traced.call.received, period.last)
+    for at, lead in traced.leads {
+      groups[group_of[lead.batch]][ages[lead.batch] - days_ago].complaints += traced.shares[at]
+    }
+  }
+
+  // A day's cartons are added at its first wait and taken off after its last, and then summed up.
+  for day, batch in tracing.batches {
+    edit waits = groups[group_of[day]]
+    waits[max(days_between(batch.packed, period.first), 0)].opened += batch.cartons
+    waits[ages[day] + 1].opened -= batch.cartons
+  }
+
+  for edit waits in groups {
+    for wait in 1..waits.size { waits[wait].opened += waits[wait - 1].opened }
+  }
+
+  groups
+}

@@ -298,7 +298,7 @@ the product is left out.
 A small error in each product's delay could add up to a stretch. So a product's usual rate comes
 only from days that have reached the age by which nine in ten of its own calls had come, and that
 are in no stretch, shared or its own. A run also has to stand out if its calls came as quickly as
-those days' did.
+those days' did, and wait for wait, as one product's does.
 
 - **Proved:** if every day of each product has that product's same complaints per carton heard from,
   there's no shared stretch, however the rates and the mix differ. That holds because it's checked
@@ -311,9 +311,6 @@ those days' did.
 fault adds no evidence, and a fault that has run since the record began can pass for the usual rate.
 A young log is slower too. Six times the usual rate in the third week was called likely bad in 34 of
 100 factories when the log was 46 days old, and in 91 at 96 days.
-
-**A second wave of one call in ten or fewer can still make the old days look bad,** given enough
-calls. It did with 20 products that drew ten calls a day each, though not with six.
 
 ### A day is clean for all products only if it's clean for every one that was packed that day
 

@@ -8,15 +8,22 @@ import ./delay { Period }
 import ./scan { Run, Tally }
 import ./trace { Tracing }
 
-// Those of some runs that still stand out, wait for wait. `days` has the tracing's tallies.
-pub fn confirmed(runs: [Run], days: [Tally], tracing: Tracing, period: Period) -> List<Run> {
+// One product's calls. `places` says where each of its days is among those that the runs are in.
+pub data Side { tracing: read Tracing, places: [Size] }
+
+// Those of some runs among `days` that still stand out, wait for wait and product by product.
+pub fn confirmed(runs: [Run], days: [Tally], sides: [Side], period: Period) -> List<Run> {
   claim result.all(run => runs.has(run))
   claim if scan.are_apart(runs) { scan.are_apart(result) }
 
   if runs.is_empty() { return [] }
   var mildest_first: List<Run> = runs, dropped = List<Run>()
   mildest_first.sort_with((a, b) => scan.inside(days, b).is_worse_than(scan.inside(days, a)))
-  var groups = by_wait(mildest_first, tracing, period)
+  var groups = List.filled(runs.size + 1, List<Tally>())
+  for side in sides {
+    for at, waits in by_wait(mildest_first, side, period) { groups[at] += waits }
+  }
+
   var ordinary = groups.remove(runs.size)
 
   // A dropped run's days are ordinary, and may be all that a worse run can be compared with.
@@ -34,8 +41,8 @@ pub fn confirmed(runs: [Run], days: [Tally], tracing: Tracing, period: Period) -
 fn evidence(in_run: [Tally], ordinary: [Tally]) -> F64 {
   var inside = scan.total([]), outside = scan.total([])
   for wait, own in in_run {
-    if own.opened == 0 { continue }
     other = ordinary[wait]
+    if own.opened == 0 or other.opened == 0 { continue }
     complaints = own.complaints + other.complaints
     due = Int(i128(complaints) * own.opened / (own.opened + other.opened))
     inside.add(Tally { complaints: own.complaints, opened: due })
@@ -47,9 +54,10 @@ fn evidence(in_run: [Tally], ordinary: [Tally]) -> F64 {
 
 // For each run, and then for the days in none, a tally for each wait. It has the complaints that
 // came after that wait, and `opened` is just the cartons that reached that age during the period.
-fn by_wait(runs: [Run], tracing: Tracing, period: Period) -> List<List<Tally>> {
+fn by_wait(runs: [Run], side: Side, period: Period) -> List<List<Tally>> {
+  tracing = side.tracing
   ages = tracing.batches.map(batch => days_between(batch.packed, period.last))
-  group_of = List.filled_by(ages.size, day => runs.find_where(run => run.has(day)) else runs.size)
+  group_of = side.places.map(place => runs.find_where(run => run.has(place)) else runs.size)
   var groups = List.filled(runs.size + 1, List.filled((ages.max() else 0) + 2, scan.total([])))
   for traced in tracing.traces {
     days_ago = days_between(traced.call.received, period.last)

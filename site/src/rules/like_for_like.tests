@@ -7,7 +7,9 @@ fn confirmed_among(runs: [Run], calls: [Call], began: Int = 0) -> List<Run> {
   period = Period { first: day(began), last: day(99) }
   logged = calls.filter(call => period.first <= call.received <= period.last)
   tracing = Tracing(logged, steady_batches(), known_delay().usual)
-  confirmed(runs, study.tallies(tracing, List.filled(100, 1.0)), tracing, period)
+  (days, places) =
+    (study.tallies(tracing, List.filled(100, 1.0)), List.filled_by(100, at => Size(at)))
+  confirmed(runs, days, [Side { tracing, places }], period)
 }
 
 fn each_day(first: Int, last: Int, count: Int, wait: Int) -> List<Call> {

@@ -173,6 +173,10 @@ test "however many steady products there are, their delays' errors don't add up 
 test "nor do a few calls that come long after the rest" {
   waits = List.filled_by(24, at => [1, 1, 1, 1, 1, 1, 2, 48][at % 8])
   expect hinge_pool(joined([even_line("Bed", waits), even_line("Cot", waits)])).stretches.is_empty()
+
+  lines =
+    List.filled_by(20, at => even_line("Product {at}", [8, 9, 10, 11, 12, 12, 13, 14, 16, 90]))
+  expect hinge_pool(joined(lines)).stretches.is_empty()
 }
 
 // Cartons from one day, at least three months before the log began, that are opened during it.

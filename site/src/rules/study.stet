@@ -216,12 +216,14 @@ fn search_once(
   days = tallies(tracing, heard)
   found =
     scan.moved_on(scan.find_runs(days[too_early..], trusts_quiet_days: source == :own), too_early)
-  confirmed = like_for_like.confirmed(found, days, tracing, period)
+  places: List<Size> = List.filled_by(days.size, at => at)
+  sides = [like_for_like.Side { tracing, places }]
+  confirmed = like_for_like.confirmed(found, days, sides, period)
   if confirmed == found { return found }
 
   // The search was misled about the usual rate, which may have blurred or hidden a real run.
   again = scan.best_runs(days[too_early..], scan.outside(days, confirmed).cautious_rate())
-  like_for_like.confirmed(scan.moved_on(again, too_early), days, tracing, period)
+  like_for_like.confirmed(scan.moved_on(again, too_early), days, sides, period)
 }
 
 // The shares and the rates depend on each other, so they're worked out in turn until they settle.

@@ -110,6 +110,38 @@ test "a file with a bad quantity adds nothing, and the message gives its line" {
   expect tab.texts(css("tbody td:nth-child(4)")) == ["3", "1"]
 }
 
+fn one_call_with(headings: Str, cells: Str) -> Text {
+  "date,product,part,code,{headings}\n2026-07-01,Bed,Hinge,260620,{cells}"
+}
+
+test "a number is read under the table's heading or the form's, in capitals or not" {
+  heading = each("Qty", "HOW MANY")
+  tab = open_own_log("Calls")
+  import_csv(tab, one_call_with(heading, "0"))
+  expect tab.is_visible(
+    "Nothing was imported from sheet.csv. Line 2: Give how many in plain digits, from 1 to 99."
+  )
+  import_csv(tab, one_call_with(heading, "8"))
+  expect tab.texts(css("tbody td:nth-child(4)")) == ["8"] and tab.is_visible("Imported 1 call.")
+}
+
+test "a file with two headings for the number is refused" {
+  tab = open_own_log("Calls")
+  import_csv(tab, one_call_with("Qty,quantity", "8,8"))
+  expect rows(tab, 7).is_empty()
+  expect tab.is_visible(
+    "Nothing was imported from sheet.csv. Line 1: "
+      + "Only one column can be headed quantity, Qty or How many."
+  )
+}
+
+test "the notice names a column that wasn't read" {
+  tab = open_own_log("Calls")
+  import_csv(tab, one_call_with("Pieces", "8"))
+  expect tab.texts(css("tbody td:nth-child(4)")) == ["1"]
+  expect tab.is_visible("Imported 1 call. The column Pieces wasn't read.")
+}
+
 const overlapping: List<Text> = [
   "date,product,cartons\n2027-02-01,Desk,15\n2027-02-02,Desk,20",
   "date,product,cartons\n2027-02-02,desk,25",

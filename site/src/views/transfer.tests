@@ -1,3 +1,4 @@
+import csv
 import test_tabs { BrowserTab, css, open_tab }
 import ../page_helpers { add_total, import_csv, import_together, log_call, open_own_log, rows }
 
@@ -140,6 +141,23 @@ test "the notice names a column that wasn't read" {
   import_csv(tab, one_call_with("Pieces", "8"))
   expect tab.texts(css("tbody td:nth-child(4)")) == ["1"]
   expect tab.is_visible("Imported 1 call. The column Pieces wasn't read.")
+}
+
+test "in either kind of file, a further column is either in the log afterwards or named, not both" {
+  set_time_limit(120s)
+  (headings, cells) = each(
+    ("date,product,part,code", "2026-07-01,Bed,Hinge,260620"),
+    ("date,product,cartons", "2026-07-01,Bed,200"),
+  )
+
+  heading = each("quantity", "QTY", "How many", "Note", "id", "Cartons", "Code", "Stück", "")
+  if headings.split(',').list().has(heading.lower_ascii()) { return }
+  tab = open_own_log("Calls")
+  import_csv(tab, "{heading},{headings}\n87,{cells}")
+  name = if heading.is_empty() { "1 (with no heading)" } else { heading }
+  is_named = tab.screen().contains("The column {name} wasn't read.")
+  kept = exported(tab).flat_map(text => csv.rows(text, ',')[1..].flatten())
+  expect not kept.is_empty() and is_named != (kept.has("87") or kept.has("'87"))
 }
 
 const overlapping: List<Text> = [

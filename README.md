@@ -46,6 +46,10 @@ Both tables import and export CSV. A file is imported whole or not at all.
   file.
 - A call's "How many" is in the last column, `quantity`, and is 1 if that's blank or absent. It's
   part of what a call says, so a row with no id isn't skipped for a call that has another number.
+- The headings `Qty` and `How many` are read as `quantity`, in capitals or not. A file of either
+  kind that has more than one of the three is refused at line 1.
+- Any other column is passed over, and the import's notice names it. One with no heading is named by
+  its number, unless it's empty too.
 - A total of 0 deletes that day's total, if there is one. A 0 and another total for one product and
   day refuse the file, but two 0s don't.
 
@@ -251,9 +255,10 @@ ids can't promise that of a call that has been corrected since.
   remaining call that differs in nothing but its id and spelling, and skips just one for each.
 - **Proved:** no two calls in a file share an id, and no total replaces another from the same file.
 - **Only tested:** that the forms and the import give tidy entries, which is two `tested claim`s. So
-  are writing and reading the CSV text, telling which kind a file is, refusing a whole file for one
-  bad row, giving new calls their ids, what a 0 deletes, when a form's date moves, saving changes in
-  the browser, two tabs at once, and the ten seconds.
+  are writing and reading the CSV text, telling which kind a file is, reading its headings and
+  naming the columns that aren't read, refusing a whole file for one bad row, giving new calls their
+  ids, what a 0 deletes, when a form's date moves, saving changes in the browser, two tabs at once,
+  and the ten seconds.
 
 ## One part across all its products
 

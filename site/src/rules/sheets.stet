@@ -9,12 +9,18 @@ import ./log { Batch, Call, are_one_name }
 const call_columns: List<Text> = ["date", "product", "part", "code", "note", "id", "quantity"]
 const batch_columns: List<Text> = ["date", "product", "cartons"]
 
+// The table and the form have their own words for a call's quantity.
+const quantity_headings: List<Text> = ["quantity", "qty", "how many"]
+
 // Excel needs this to read letters outside ASCII.
 const byte_order_mark = "\u{feff}"
 
 // A call's id is blank if its row has none. `idle_days` has the ids of the totals that are given
 // as 0.
 pub type Sheet = calls(List<Call>) | batches(List<Batch>, idle_days: Set<Text>)
+
+// `unread` names the columns that were passed over, as the file has them.
+pub data Reading { sheet: Sheet, unread: List<Text> }
 
 pub data BadSheet { line: Int, message: Text }
 
@@ -62,25 +68,61 @@ pub proof fn a_totals_row_reads_back(batch: Batch, line: Int, today: Date) {
 
 // The headings say which kind of file it is. One bad row refuses it all, since a log that silently
 // lacked some rows would give wrong rates.
-pub fn read(text: Str, today: Date) -> Sheet fails BadSheet {
-  (headings, rows) = rows_of(text) catch error {
+pub fn read(text: Str, today: Date) -> Reading fails BadSheet {
+  (columns, rows) = rows_of(text) catch csv.ParseError(error) {
     fail BadSheet { line: error.line, message: "It isn't valid CSV: {error.kind.message()}." }
   }
 
+  headings = columns.map(column => column.heading)
   if headings.has("part") {
     missing = call_columns[..4].filter(name => not headings.has(name))
-    if missing.is_empty() { return :calls(read_calls(rows, today)) }
+    if missing.is_empty() {
+      return Reading {
+        sheet: :calls(read_calls(rows, today)),
+        unread: unread(columns, call_columns),
+      }
+    }
+
     message = "It has a part heading, so it's a file of calls, but it has no heading for "
     fail BadSheet { line: 1, message: "{message}{missing.join(" or ")}." }
   }
 
   if batch_columns.all(name => headings.has(name)) {
     idle_days = read_idle_days(rows, today)
-    return :batches(read_batches(rows, idle_days, today), idle_days)
+    sheet = Sheet.batches(read_batches(rows, idle_days, today), idle_days)
+    return Reading { sheet, unread: unread(columns, batch_columns) }
   }
 
   message = "The headings should be date, product, part and code, or date, product and cartons."
   fail BadSheet { line: 1, message }
+}
+
+// `typed` is the heading as the file has it, and `heading` is what it's taken for.
+data Column { typed: Text, heading: Text, has_text: Bool = false }
+
+fn Column.of(typed: Str) -> Column {
+  Column { typed: unicode.trim(typed), heading: heading_for(typed) }
+}
+
+fn heading_for(typed: Str) -> Text {
+  heading = typed.trim().lower_ascii()
+  if quantity_headings.has(heading) { "quantity" } else { heading }
+}
+
+// A separator at the end of each line makes a column with no heading and no text, which isn't
+// named.
+fn unread(columns: [Column], known: [Text]) -> List<Text> {
+  var names = List<Text>()
+  for at, column in columns {
+    if known.has(column.heading) { continue }
+    if not column.typed.is_empty() {
+      names.push(column.typed)
+    } else if column.has_text {
+      names.push("{at + 1} (with no heading)")
+    }
+  }
+
+  names
 }
 
 data Row { line: Int, cells: Map<Text, Text> }
@@ -122,18 +164,27 @@ fn Row.refusal(self, problem: Problem) -> BadSheet {
   BadSheet { line: @line, message: problem.message }
 }
 
-fn rows_of(text: Str) -> (List<Text>, List<Row>) fails csv.ParseError {
+fn rows_of(text: Str) -> (List<Column>, List<Row>) fails csv.ParseError | BadSheet {
   // Only the headings decide, since a note may be full of another separator.
   separator = csv.guess_separator(text.trim().cut('\n').0)
   repaired = csv.repair(text, separator)
   var reader = csv.named_reader(repaired, separator), rows = List<Row>()
-  reader.rename_columns(name => name.trim().lower_ascii())
+  var columns = reader.names.map(name => Column.of(name))
+  if columns.count(column => column.heading == "quantity") > 1 {
+    fail BadSheet { line: 1, message: "Only one column can be headed quantity, Qty or How many." }
+  }
+
+  reader.rename_columns(heading_for)
   while reader.next() {
     if reader.row.all(cell => cell.is_blank()) { continue }
+    for at, cell in reader.row {
+      if not cell.is_blank() { columns[at].has_text = true }
+    }
+
     rows.push(Row.of(reader.line, reader.names, reader.row.map(cell => csv.unescape_formula(cell))))
   }
 
-  (reader.names, rows)
+  (columns, rows)
 }
 
 fn read_calls(rows: [Row], today: Date) -> List<Call> fails BadSheet {

@@ -3,15 +3,22 @@ import ./helpers { batch, call, day }
 
 const today = day(99)
 
+// For a file whose columns are all read, as an export's are.
+fn sheet_in(text: Str) -> Sheet fails BadSheet {
+  reading = read(text, today)
+  expect reading.unread.is_empty()
+  reading.sheet
+}
+
 test "exported totals are read back, whatever the product is called" {
   product = each("Desk", "=SUM(A1)", "007", "Bord \"Öl\"; 2,5 m", "'tis")
   batches: List<Batch> = [batch(1, 1200, product: product), batch(2, 5, product: product)]
-  expect read(write_batches(batches), today) == :batches(batches, Set())
+  expect sheet_in(write_batches(batches)) == :batches(batches, Set())
 }
 
 test "exported calls are read back, whatever their note says" (note: Text) {
   calls: List<Call> = [Call { ..call(9, "26?1[38]2"), id: "", note: unicode.trim(note) }]
-  expect read(write_calls(calls), today) == :calls(calls)
+  expect sheet_in(write_calls(calls)) == :calls(calls)
 }
 
 // Whatever CSV or a spreadsheet treats specially, and spaces that ASCII doesn't have.
@@ -50,7 +57,7 @@ test "any calls that the form takes are imported as they were exported, and only
     draft.to_call("", today) catch _ { none }
   })
 
-  expect read(write_calls(calls), today) == :calls(calls)
+  expect sheet_in(write_calls(calls)) == :calls(calls)
 
   // The log gives them ids, and may spell their names another way.
   logged = List.filled_by(calls.size, at => Call { ..calls[at], id: "{at}" })
@@ -65,7 +72,7 @@ test "any totals that the form takes are imported as they were exported" (forms:
   })
 
   batches = Map.of(typed, it => (it.id(), it)).values()
-  expect read(write_batches(batches), today) == :batches(batches, Set())
+  expect sheet_in(write_batches(batches)) == :batches(batches, Set())
 }
 
 test "a spreadsheet won't take an exported code or name for a number, or a note for a formula" {
@@ -75,23 +82,24 @@ test "a spreadsheet won't take an exported code or name for a number, or a note 
 
 test "semicolons in a note aren't taken for the file's separator" {
   calls: List<Call> = [Call { ..call(9, "260102"), id: "", note: ";\n;\n;a" }]
-  expect read(write_calls(calls), today) == :calls(calls)
+  expect sheet_in(write_calls(calls)) == :calls(calls)
 }
 
 test "a spreadsheet's own layout is understood" {
   text = "Cartons;Shift; Date ;PRODUCT\r\n40;early;2026-01-02;Desk\r\n0;;2026-01-03;Desk\r\n;;;\r\n"
-  expect read(text, today) == :batches([batch(1, 40)], Set.of([batch(2, 1).id()]))
+  sheet = Sheet.batches([batch(1, 40)], Set.of([batch(2, 1).id()]))
+  expect read(text, today) == Reading { sheet, unread: ["Shift"] }
 }
 
 test "a 0 and a total for one product and day refuse the file, in either order" {
   (head, idle, busy) = ("date,product,cartons\n", "2026-01-02,Desk,0\n", "2026-01-02,desk,150\n")
   expect read("{head}{idle}{busy}", today) fails BadSheet { line: 3, .. }
   expect read("{head}{busy}{idle}", today) fails BadSheet { line: 2, .. }
-  expect read("{head}{idle}{idle}", today) == :batches([], Set.of([batch(1, 1).id()]))
+  expect sheet_in("{head}{idle}{idle}") == :batches([], Set.of([batch(1, 1).id()]))
 }
 
 test "a 0 that names no total is passed over, as for the days that a sheet has yet to fill in" {
-  expect read("date,product,cartons\n2026-12-31,Desk,0\n,,0", today) == :batches([], Set())
+  expect sheet_in("date,product,cartons\n2026-12-31,Desk,0\n,,0") == :batches([], Set())
 }
 
 test "a bad file is refused, with the line that's at fault" {
@@ -115,7 +123,7 @@ test "whatever its headings, a file is only read as the kind that it's plainly m
   ].filter(_ => each(false, true))
   headings = row.map(cell => cell.0)
   text = "{headings.join(",")}\n{row.map(cell => cell.1).join(",")}"
-  sheet: Sheet? = read(text, today) catch _ { none }
+  sheet: Sheet? = read(text, today).sheet catch _ { none }
 
   is_dated = headings.has("date") and headings.has("product")
   expect (sheet is some(:calls(_))) == (is_dated and headings.has("part") and headings.has("code"))
@@ -138,7 +146,7 @@ test "a row with no id isn't taken for a call that asks for another number" {
 }
 
 fn quantities_in(text: Str) -> List<Int> {
-  :calls(calls) = read(text, today) else panic("those were calls")
+  :calls(calls) = sheet_in(text) else panic("those were calls")
   calls.map(it => Int(it.quantity))
 }
 
@@ -147,6 +155,22 @@ test "a blank quantity means 1, and a bad one refuses the file at its line" {
   head = "date,product,part,code,quantity\n{row},3\n{row},"
   expect quantities_in(head) == [3, 1]
   expect read("{head}{each("0", "100", "-1", "2.5", "two")}", today) fails BadSheet { line: 3, .. }
+}
+
+test "any one of the three headings gives the quantity, and any two refuse the file" {
+  (one, other) = (each("quantity", " Qty", "HOW MANY"), each("Quantity", "qty", "How many"))
+  (head, row) = ("date,product,part,code", "2026-01-10,Bed,Hinge,260102")
+  expect quantities_in("{head},{one}\n{row},8") == [8]
+  expect read("{one},{head},{other}\n8,{row},8", today) fails BadSheet { line: 1, .. }
+}
+
+test "a column with no heading is named by its place, unless it's empty too" {
+  text = "date,,product,cartons, Qty ,,Shift\n2026-01-02,,Desk,40,3,,\n2026-01-03,late,Desk,40,3, ,"
+  expect read(text, today).unread == ["2 (with no heading)", "Qty", "Shift"]
+}
+
+test "a cell beyond the last heading refuses the file" {
+  expect read("date,product,cartons\n2026-01-02,Desk,40,3", today) fails BadSheet { line: 2, .. }
 }
 
 test "a file that was exported before calls had a quantity asks for 1 in each" {
@@ -168,7 +192,7 @@ test "a logged call that one row names by its id doesn't also account for anothe
 test "a saved call with a no-break space isn't duplicated by its own row, even one with no id" {
   saved = call(9, "260102", product: "Oak\u{a0}desk", part: "Cam\u{a0}lock")
   backup = write_calls([Call { ..saved, id: each("", saved.id) }])
-  :calls(incoming) = read(backup, today) else panic("those were calls")
+  :calls(incoming) = sheet_in(backup) else panic("those were calls")
   expect incoming[0].product == "Oak desk" and unlogged(incoming, [saved]).is_empty()
 }
 
@@ -176,13 +200,13 @@ test "ids may be blank, but the same one twice refuses the file" {
   row = "2026-01-10,Desk,Hinge,260102"
   head = "date,product,part,code,id\n{row}, a \n{row},\n{row}, \n"
   calls = ["a", "", ""].map(id => Call { ..call(9, "260102"), id })
-  expect read(head, today) == :calls(calls)
+  expect sheet_in(head) == :calls(calls)
   expect read("{head}2026-01-11,Bed,Knob,,a", today) fails BadSheet { line: 5, .. }
 }
 
 test "any id that a file gave is exported and read back" (typing: Typing) {
   calls: List<Call> = [Call { ..call(9, "260102"), id: unicode.trim(text_of(typing)) }]
-  expect read(write_calls(calls), today) == :calls(calls)
+  expect sheet_in(write_calls(calls)) == :calls(calls)
 }
 
 // There are so few kinds of call that many are alike, and a correction may make one like another.
@@ -214,7 +238,7 @@ test "whatever has happened since an export, importing it adds just the calls th
     }
   }
 
-  :calls(incoming) = read(write_calls(exported), today) else panic("those were calls")
+  :calls(incoming) = sheet_in(write_calls(exported)) else panic("those were calls")
   added = unlogged(incoming, logged)
   expect added.size == deleted.size
   expect added == deleted

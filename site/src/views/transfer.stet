@@ -1,5 +1,6 @@
 // Importing and exporting CSV files.
 import icons { Icon }
+import locale
 import uploads
 import widgets/toasts
 import ../logbook
@@ -56,15 +57,17 @@ action import_files(files: List<File>) {
       continue
     }
 
-    sheet = sheets.read(text, logbook.today) catch bad {
+    reading = sheets.read(text, logbook.today) catch bad {
       refuse(file, "Line {bad.line}: {bad.message}")
       continue
     }
 
-    match sheet {
+    match reading.sheet {
       :calls(calls) => found.add_calls(calls, logbook.log)
       :batches(batches, idle_days) => found.add_batches(batches, idle_days, logbook.log)
     }
+
+    found.tell_of(reading.unread)
   }
 
   if not found.notices.is_empty() {
@@ -76,7 +79,7 @@ fn refuse(file: File, reason: Str) {
   toasts.show("Nothing was imported from {Files.name(file)}. {reason}", kind: :error, duration: 0s)
 }
 
-// What some files do to the log, with a sentence about each. A call's id may still be blank.
+// What some files do to the log, with a sentence or two about each. A call's id may still be blank.
 // The log's totals for `idle_days` are deleted, and then `batches` are stored.
 data Import {
   calls: List<Call> = [],
@@ -107,6 +110,14 @@ fn Import.add_batches(edit self, batches: [Batch], idle_days: Set<Text>, log: Lo
   @batches = @batches.filter(batch => not idle_days.has(batch.id())) + batches
   for id in idle_days { _ = @idle_days.add(id) }
   @notices.push("{notice}.")
+}
+
+fn Import.tell_of(edit self, unread: [Text]) {
+  match unread {
+    [] => {}
+    [only] => @notices.push("The column {only} wasn't read.")
+    else => @notices.push("The columns {locale.list(unread)} weren't read.")
+  }
 }
 
 fn Import.removed(self, log: Log) -> List<Entry> {

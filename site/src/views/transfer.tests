@@ -141,6 +141,11 @@ test "the notice names a column that wasn't read" {
   import_csv(tab, one_call_with("Pieces", "8"))
   expect tab.texts(css("tbody td:nth-child(4)")) == ["1"]
   expect tab.is_visible("Imported 1 call. The column Pieces wasn't read.")
+
+  import_together(tab, ["date,product,cartons,Line,Shift\n2026-06-20,Bed,200,2,late", two_alike])
+  expect tab.is_visible(
+    "Imported 1 total. The columns Line and Shift weren't read. Imported 2 calls."
+  )
 }
 
 test "in either kind of file, a further column is either in the log afterwards or named, not both" {

@@ -42,9 +42,10 @@ fn evidence(in_run: [Tally], ordinary: [Tally]) -> F64 {
   var inside = scan.total([]), outside = scan.total([])
   for wait, own in in_run {
     other = ordinary[wait]
-    if own.opened == 0 or other.opened == 0 { continue }
     complaints = own.complaints + other.complaints
-    due = Int(i128(complaints) * own.opened / (own.opened + other.opened))
+    if complaints == 0 or own.opened == 0 or other.opened == 0 { continue }
+    share = F64(own.opened) / F64(own.opened + other.opened)
+    due = (share * F64(complaints)).round().to_int_clamped(0, complaints)
     inside.add(Tally { complaints: own.complaints, opened: due })
     outside.add(Tally { complaints: other.complaints, opened: complaints - due })
   }

@@ -196,7 +196,7 @@ fn search(
 
   var runs = List<Run>()
   for _ in 0..4 {
-    runs = search_once(tracing, heard, too_early, source, period)
+    runs = search_once(runs, tracing, heard, too_early, source, period)
     lean_toward(edit tracing, heard, runs)
     if runs.is_empty() { break }
   }
@@ -204,7 +204,9 @@ fn search(
   runs
 }
 
+// `standing` has the runs from the search before, which needn't be confirmed again.
 fn search_once(
+  standing: [Run],
   tracing: Tracing,
   heard: [F64],
   too_early: Size,
@@ -216,6 +218,8 @@ fn search_once(
   days = tallies(tracing, heard)
   found =
     scan.moved_on(scan.find_runs(days[too_early..], trusts_quiet_days: source == :own), too_early)
+  if found == standing { return found }
+
   places: List<Size> = List.filled_by(days.size, at => at)
   sides = [like_for_like.Side { tracing, places }]
   confirmed = like_for_like.confirmed(found, days, sides, period)

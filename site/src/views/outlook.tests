@@ -3,7 +3,8 @@ import clock { FakeClock }
 import test_tabs { css, wait }
 import ../page_helpers { fill_call, open_worked_log }
 import ../rules/worked_logs {
-  asking_for, beds, beds_and_desks, beds_and_sofas, beds_by_one_and_four, shelves,
+  asking_for, beds, beds_and_desks, beds_and_sofas, beds_by_one_and_four, even_line, shelves,
+  shipped_waits, worsening_shelves,
 }
 
 with test_tabs
@@ -76,6 +77,28 @@ test "a stretch that's over has no such figure" {
   tab = open_worked_log(shelves(100, 106))
   expect tab.texts(css(".summary h2")) == ["Likely bad stretch: Apr 15 to Apr 21, 2026"]
   expect tab.texts(css(".spares dd")) == ["30 pieces", "Probably 23 to 38 pieces"]
+}
+
+test "a fault that got worse is shown as two stretches, and the weeks follow the later one" {
+  set_time_limit(120s)
+  tab = open_worked_log(worsening_shelves())
+  expect tab.texts(css(".summary h2")) == ["Likely bad stretch: Jun 29 to Jul 8, 2026"]
+  expect tab.texts(css(".account"))[1].starts_with("Likely bad stretch: Apr 30 to Jun 28, 2026.")
+
+  // The true number is 178, of which 58 come next week.
+  expect tab.texts(css(".spares dd"))
+    == ["189 pieces", "Probably 145 to 234 pieces", "220 pieces if it hasn't stopped since Apr 30"]
+  expect tab.texts(css(".weeks .count"))[7..9] == ["60", "62"]
+}
+
+// The true number is 543, at 70 a week until the last cartons' calls begin.
+test "a sound line with a long transit has no stretch, and its calls are expected to go on" {
+  set_time_limit(120s)
+  tab = open_worked_log(even_line("Bed", shipped_waits))
+  expect tab.texts(css(".summary h2")) == ["No bad stretch so far"]
+  expect tab.has_text(css(".account"), "Cartons packed since May 27 are too recent to clear.")
+  expect tab.texts(css(".spares dd"))[0] == "544 pieces"
+  expect tab.texts(css(".weeks .count")) == List<Text>.filled(13, "70") + ["69", "69", "46"]
 }
 
 test "if every call asks for four, the figure, the list and the weeks are all in pieces" {

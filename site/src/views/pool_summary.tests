@@ -2,7 +2,9 @@
 import clock { FakeClock }
 import test_tabs { css, open_tab, wait }
 import ../page_helpers { import_csv, open_worked_log }
-import ../rules/worked_logs { beds, beds_and_sofas, joined, run_of_desks, shelves, short_bin }
+import ../rules/worked_logs {
+  bad_shelves_and_desks, beds, beds_and_sofas, joined, run_of_desks, shelves, short_bin,
+}
 
 with test_tabs
 with Clock = FakeClock { ms: 1_784_894_400_000 }
@@ -98,6 +100,16 @@ test "if only a product has a stretch, the summary names it, and the range allow
   // That's the beds' 133, and the shelves' 133 or 249.
   expect tab.texts(css(".spares dd"))
     == ["266 pieces", "Probably 186 to 382 pieces", "382 pieces if it hasn't stopped in Shelf"]
+}
+
+test "with overlapping faults in two products, the list has their two figures added together" {
+  set_time_limit(120s)
+  tab = open_worked_log(bad_shelves_and_desks())
+  expect tab.texts(css(".part .to-come")) == [222, 158, 64].map(count => "{count} pieces to come")
+
+  // The true number is 234.
+  tab.click("Hinge, All products")
+  expect tab.texts(css(".spares dd"))[..2] == ["222 pieces", "Probably 180 to 266 pieces"]
 }
 
 test "the sample's cam locks are followed across their two products" {

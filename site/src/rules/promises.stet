@@ -12,6 +12,7 @@ pub spec fn keeps_the_rules(finding: Finding, log: Log, today: Date) -> Bool {
   counts_its_own_calls(finding, log)
     and goes_by(finding.delay, finding.subject.product, log, log.period(today))
     and allows_for_the_delay(finding, log.period(today))
+    and blames_no_stragglers(finding, log.period(today))
     and clears_only_old_days(finding, log, today)
     and has_its_forecast(finding, log, today)
 }
@@ -53,6 +54,15 @@ pub spec fn goes_by(learned: Delay, product: Str, log: Log, period: Period) -> B
 spec fn allows_for_the_delay(finding: Finding, period: Period) -> Bool {
   every day in finding.study.days {
     identical(day.heard, finding.delay.usual.share_during(day.batch.packed, period))
+  }
+}
+
+// No day is suspected if over 19 in 20 of its calls would have come before the log began.
+spec fn blames_no_stragglers(finding: Finding, period: Period) -> Bool {
+  every day in finding.study.days {
+    if finding.delay.usual.share_by(days_between(day.batch.packed, period.first) - 1) > 0.95 {
+      day.verdict is not :bad | :suspect
+    }
   }
 }
 

@@ -51,7 +51,8 @@ Both tables import and export CSV. A file is imported whole or not at all.
 - Any other column is passed over, and the import's notice names it. One with no heading is named by
   its number, unless it's empty too.
 - A total of 0 deletes that day's total, if there is one. A 0 and another total for one product and
-  day refuse the file, but two 0s don't.
+  day refuse the file, but two 0s don't. A 0 is passed over without a word if it has no product, or
+  if its date can't be read or hasn't come.
 
 The latest change can be undone for ten seconds, and files that are chosen together make one change.
 An edit warns you if its entry changes while it's open, as in another tab.
@@ -145,7 +146,7 @@ Its days that no stretch reaches have "Too little to go on", and its range is "A
 quickest, and with none there's nothing to say that it's slow.
 
 **A long transit's forecast is rough until the slowest calls have begun to come.** In a record of
-200 days, it was within 7% with 120 days in transit. With 150 or 180, it was up to 37% off.
+200 days, a sound line's was within 7% with 120 days in transit, but up to 35% off with 150 or 180.
 
 **A product whose calls come in two waves can be misjudged,** as from sales online and in shops,
 since a curve has only one hump. In 100 such factories, the youngest clean day had typically had 86%
@@ -175,7 +176,7 @@ finding are about the calls that count.
 
 If over 19 in 20 of a day's calls would have come before the log began, by its product's delay, the
 day is too early for a stretch. Its calls are still traced to it and counted, in the usual rate too.
-In "All products" they're no evidence against a run, and a shared stretch begins no sooner than the
+In "All products" they can't make a run stand out, and a shared stretch begins no sooner than the
 first day that isn't too early for some product.
 
 - **Proved:** in a product's finding, such a day is never "Likely bad" or "Worth a look".
@@ -209,8 +210,9 @@ either.
 ### The estimates
 
 Each stretch is forecast at its own rate, in the weekly chart too. A fault that clearly worsens or
-eases is shown as two or more stretches in a row, each with its own verdict. A change that's too
-small or too recent to stand out is averaged with the days before it.
+eases is shown as two or more stretches in a row, each with its own verdict. One of them, at its
+widest, takes in the next. A change that's too small or too recent to stand out is averaged with the
+days before it.
 
 - **Proved:** a finding has a forecast just when its product has a total and the log is at least a
   week old, unless it would make too much of too few calls. That's when the part has no stretch and
@@ -427,7 +429,8 @@ A release from before "How many" ignores the number, and loses it from any call 
 Each change works everything out again. With three years and 7,500 calls, that took 0.5 seconds on
 Findings for 3 products, and 1.2 for 30. That's about 1.4 times as long as without "All products".
 The worst that was tried, 30 products that share 20 parts with six faults each, took 2.3 seconds, or
-1.9 times as long. The other screens don't work it out.
+1.9 times as long. Those times are from before runs were checked wait for wait, which adds 1% to 6%
+to the work. The other screens don't work it out.
 
 ## The code
 

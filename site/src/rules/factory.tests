@@ -263,6 +263,23 @@ test "a sound factory is seldom accused of the years before its log, though some
   expect verdicts.count(it => it == :suspect) <= 5
 }
 
+test "a fault shortly before the log began is found, even in the log's second week" {
+  set_time_limit(120s)
+  (began, second_week) = (each(-12, -25, -40), day(4 + 7))
+  fault = spell(began, began + 9, 21.0)
+  var found = 0
+  for seed in 0..trials {
+    whole_log = run([hinged("Desk", 200, 5.0, [fault])], day(4 - 150), second_week, seed)
+    log = Log(whole_log.calls, whole_log.batches, kept_since: day(4))
+    days = Report(log, second_week).case_for(Subject { product: "Desk", part: "Hinge" }).study.days
+    if days.any(it => it.verdict == :bad and fault.first <= it.batch.packed <= fault.last) {
+      found += 1
+    }
+  }
+
+  expect found >= 80
+}
+
 fn shipped_beds(transit_days: F64, faults: [Spell], seed: Int) -> Log {
   route = Route { transit_days, stops: 3, days_a_stop: 2.0 }
   run([Product { ..hinged("Bed", 1000, 10.0, faults), routes: [route] }], day(4), july_24, seed)

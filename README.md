@@ -113,6 +113,11 @@ cartons spend in transit, and even while it borrows its delay.
 **That takes some whole codes.** With none, the calls are spread by a guessed or borrowed delay, and
 a long transit can still put them on the wrong days.
 
+**If the log began long after the packing did, the check waits until it's four weeks old,** since
+there are too few days to compare until then. That's when most of a product's calls came sooner than
+the log could have heard of its first day. In those weeks, a busy line whose waits fit the curve
+badly can still be blamed, and get far too few spares.
+
 **A fault that covers nearly the whole record can pass for the usual rate,** and its days are then
 called clean. It shows only once enough sound days have been heard from, and may not show at all
 while the product borrows its delay.
@@ -229,6 +234,7 @@ The tests run 100 made-up factories for each case:
 | No fault, but two years of totals from before the log, and one call in 50 very late | The same |
 | No fault, on a busy line with 50 or 120 days in transit | The same shares of 300 factories |
 | That line, with one week at 6 times the usual rate | At least 85 have both ends found to within three days, and the range holds in 70 to 92 |
+| Ten days with 21 times the usual rate, from 12, 25 or 40 days before a log that's a week old | At least 80 are called likely bad |
 | One week with 15 times the usual rate | At least 85 have both ends found to within three days |
 | 10 times the usual rate for 15 to 19 weeks out of 23 | At least 80 are called likely bad |
 | No fault, in a slow product that borrows a quick delay | At most 12 are called likely bad |

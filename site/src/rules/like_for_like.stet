@@ -8,6 +8,9 @@ import ./delay { Period }
 import ./scan { Run, Tally }
 import ./trace { Tracing }
 
+// Each wait has as many days to compare as the log is old, and this many are enough.
+const days_to_compare = 28
+
 // One product's calls. `places` says where each of its days is among those that the runs are in.
 pub data Side { tracing: read Tracing, places: [Size] }
 
@@ -16,7 +19,7 @@ pub fn confirmed(runs: [Run], days: [Tally], sides: [Side], period: Period) -> L
   claim result.all(run => runs.has(run))
   claim if scan.are_apart(runs) { scan.are_apart(result) }
 
-  if runs.is_empty() { return [] }
+  if runs.is_empty() or sides.any(side => is_too_soon(side.tracing, period)) { return runs }
   var mildest_first: List<Run> = runs, dropped = List<Run>()
   mildest_first.sort_with((a, b) => scan.inside(days, b).is_worse_than(scan.inside(days, a)))
   var groups = List.filled(runs.size + 1, List<Tally>())
@@ -34,6 +37,19 @@ pub fn confirmed(runs: [Run], days: [Tally], sides: [Side], period: Period) -> L
   }
 
   runs.filter(run => not dropped.has(run))
+}
+
+// A log that began long after the packing did has, at first, only a few days to compare at each
+// wait, and one fault could cover them all. So the check waits, and the curve has to do. It began
+// that late if most calls came sooner than it could have heard of the first day.
+fn is_too_soon(tracing: Tracing, period: Period) -> Bool {
+  if days_between(period.first, period.last) >= days_to_compare { return false }
+  first_day = tracing.batches.first()?.packed else return false
+  waits = tracing.traces.filter_map(traced => {
+    days_between(tracing.batches[(try traced.likeliest()).batch].packed, traced.call.received)
+  })
+
+  waits.count(wait => wait < days_between(first_day, period.first)) * 2 > waits.size
 }
 
 // If nothing is wrong, each wait's complaints fall in a run and outside it as its cartons do. So

@@ -122,6 +122,19 @@ pub fn long_packed(product: Str, others: [Call]) -> Log {
   Log(calls.filter(it => it.received >= day(january_5)), daily(product, 200, first: -700))
 }
 
+// Both are packed from day -100, but only the calls from day 0 on are logged. The shelves' fault is
+// so early that nearly all of the beds' calls from those days came before the log.
+pub fn fault_too_early_for_beds() -> Log {
+  all = joined([
+    fault("Bed", -100, 200, [8, 9, 10, 11, 12, 12, 13, 14, 16, 18], 1),
+    mild_fault("Shelf", -100, 200, 1),
+    fault("Shelf", -35, -26, shelf_waits, 2),
+  ])
+
+  totals = daily("Bed", 1000, first: -100) + daily("Shelf", 200, first: -100)
+  Log(all.calls.filter(it => it.received >= day(january_5)), totals)
+}
+
 pub fn blank_call_on(received: Date) -> Call { Call { ..call(0, "", product: "Shelf"), received } }
 
 pub fn joined(logs: [Log]) -> Log {

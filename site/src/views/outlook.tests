@@ -2,9 +2,10 @@
 import clock { FakeClock }
 import test_tabs { css, wait }
 import ../page_helpers { fill_call, open_worked_log }
+import ../rules/log { Log }
 import ../rules/worked_logs {
   asking_for, beds, beds_and_desks, beds_and_sofas, beds_by_one_and_four, even_line, shelves,
-  shipped_waits, worsening_shelves,
+  shipped_waits, worsening_shelves, daily, calls_after,
 }
 
 with test_tabs
@@ -89,6 +90,45 @@ test "a fault that got worse is shown as two stretches, and the weeks follow the
   expect tab.texts(css(".spares dd"))
     == ["189 pieces", "Probably 145 to 234 pieces", "220 pieces if it hasn't stopped since Apr 30"]
   expect tab.texts(css(".weeks .count"))[7..9] == ["60", "62"]
+}
+
+test "a fault that got worse is forecast in pieces, whichever way it goes on" {
+  set_time_limit(120s)
+  tab = open_worked_log(asking_for([3], "Shelf", worsening_shelves()))
+  expect tab.texts(css(".summary h2")) == ["Likely bad stretch: Jun 29 to Jul 8, 2026"]
+  expect tab.texts(css(".account strong")) == ["Likely bad stretch: Apr 30 to Jun 28, 2026."]
+  expect tab.texts(css(".spares dd"))[..3]
+    == ["566 pieces", "Probably 435 to 704 pieces", "661 pieces if it hasn't stopped since Apr 30"]
+  expect tab.texts(css(".weeks .count"))[8..10] == ["186", "144"]
+}
+
+// The slider counts from the first call, on January 17.
+test "while a fault is getting worse, the latest likely bad stretch leads, and may be going on" {
+  set_time_limit(120s)
+  tab = open_worked_log(worsening_shelves())
+  tab.type("Day shown", "178")
+  expect tab.texts(css(".look-back strong")) == ["Jul 14, 2026"]
+  expect tab.texts(css(".summary h2")) == ["Likely bad stretch: Jun 29 to Jul 2, 2026"]
+  expect tab.texts(css(".account"))[0].ends_with("It may still be going on, so check the line.")
+  expect tab.texts(css(".account strong"))
+    == ["Likely bad stretch: Apr 30 to Jun 18, 2026.", "Worth a look: Jun 24 to Jun 25, 2026."]
+  expect tab.texts(css(".spares dd"))
+    == ["145 pieces", "Probably 33 to 423 pieces", "423 pieces if it hasn't stopped since Jun 29"]
+}
+
+test "a product that borrows a delay borrows its transit too" {
+  set_time_limit(120s)
+  calls = List.filled_by(10, turn => calls_after([54], 101 + 10 * turn, "Sofa")[0])
+  sofas = Log(calls, daily("Sofa", 200, first: 101))
+  tab = open_worked_log(worked_logs.joined([even_line("Bed", shipped_waits), sofas]))
+  tab.click("Hinge, Sofa")
+  expect tab.texts(css(".delay p")) == [
+    "Half call within 54 days of packing. "
+      + "This delay is borrowed from the whole log's 1,472 traced calls with a whole code. "
+      + "Sofa has 5, and needs 20 for its own.",
+  ]
+  expect tab.count(css(".timeline .verdicts .verdict-unknown")) == 100
+  expect tab.texts(css(".spares dd")) == ["6 pieces", "A rough guess: 2 to 11 pieces"]
 }
 
 // The true number is 543, at 70 a week until the last cartons' calls begin.

@@ -3,7 +3,8 @@ import clock { FakeClock }
 import test_tabs { BrowserTab, css }
 import ../page_helpers { open_worked_log }
 import ../rules/worked_logs {
-  beds, beds_and_sofas, beds_by_four_and_desks_by_two, joined, shelves, short_bin,
+  beds, beds_and_sofas, beds_by_four_and_desks_by_two, joined, shelves, short_bin, even_line,
+  shipped_waits, fault_too_early_for_beds,
 }
 
 with test_tabs
@@ -29,6 +30,37 @@ test "with no stretch, the table has each product's calls and delay" {
     "Bed | 1,887 | 12 days | Nothing so far",
     "Sofa | 7 | 12 days, borrowed | Too little to go on",
   ]
+}
+
+test "beside a line with a long transit, each product keeps its own delay" {
+  set_time_limit(120s)
+  tab = open_worked_log(joined([even_line("Bed", shipped_waits), shelves(0, -1)]))
+  expect tab.texts(css(".part .to-come")) == [572, 542, 30].map(count => "{count} pieces to come")
+  expect tab.texts(css(".summary h2")) == ["No bad stretch so far"]
+  expect tab.has_text(css(".account"), "Cartons packed since May 27 are too recent to clear.")
+  expect tab.texts(css(".spares dd")) == ["572 pieces", "Probably 537 to 608 pieces"]
+  expect table_rows(tab)
+    == ["Bed | 1,467 | 54 days | Nothing so far", "Shelf | 171 | 27 days | Nothing so far"]
+}
+
+test "a shared stretch can cover days that are too early for one product's own" {
+  set_time_limit(120s)
+  tab = open_worked_log(fault_too_early_for_beds())
+  expect tab.texts(css(".part .to-come")) == [163, 30, 133].map(count => "{count} pieces to come")
+  expect tab.texts(css(".summary h2")) == ["Likely bad stretch: Dec 1 to Dec 10, 2025"]
+  expect tab.texts(css(".spares dd")) == ["163 pieces", "Probably 146 to 180 pieces"]
+  expect tab.texts(css("tbody td:nth-child(4)"))
+    == ["0 complaints, 1.2 expected", "83 complaints, 4 expected"]
+
+  tab.click("Hinge, Shelf")
+  expect tab.texts(css(".summary h2")) == ["Likely bad stretch: Dec 1 to Dec 10, 2025"]
+
+  // December 1 is the 66th packing day.
+  tab.click("Hinge, Bed")
+  expect tab.has_text(css(".shared"), "Dec 1 to Dec 10, 2025 is a likely bad stretch.")
+  for nth in 66..76 {
+    expect tab.count(css(".timeline .verdicts .verdict-unknown:nth-of-type({nth})")) == 1
+  }
 }
 
 test "each product goes by its own average, which the table shows" {

@@ -148,6 +148,23 @@ test "the notice names a column that wasn't read" {
   )
 }
 
+test "a spreadsheet's own headings give the number, and the notice names the rest" {
+  tab = open_own_log("Calls")
+  import_csv(tab, "Date;Product;Part;Code; Qty ;Clerk;Order\n2026-07-01;Bed;Hinge;260620;8;A;5")
+  expect rows(tab, 7) == ["Jul 1, 2026 | Bed | Hinge | 8 | 260620 | – | No matching day"]
+  expect tab.is_visible("Imported 1 call. The columns Clerk and Order weren't read.")
+}
+
+test "a file with two headings that differ only in case is refused" {
+  tab = open_own_log("Calls")
+  import_csv(tab, one_call_with("note,Note", "a,b"))
+  expect rows(tab, 7).is_empty()
+  expect tab.is_visible(
+    "Nothing was imported from sheet.csv. Line 1: "
+      + "It isn't valid CSV: two columns have the same name."
+  )
+}
+
 test "in either kind of file, a further column is either in the log afterwards or named, not both" {
   set_time_limit(120s)
   (headings, cells) = each(

@@ -1,10 +1,11 @@
 // The shapes of the main chart, which ties each call to the days that it could be from.
 import time { Date, days_between }
 import ../rules/delay { Curve, Period }
+import ../rules/millionths { Millionths, in_wholes, whole }
 import ../rules/pool { Pool }
 import ../rules/pool_forecast
 import ../rules/study { Study }
-import ../rules/trace { Tracing, whole }
+import ../rules/trace { Tracing }
 import ../rules/verdict { Verdict }
 import ./axes { Calendar }
 
@@ -18,7 +19,7 @@ pub data Column {
   key index: Size,
   packed: Date,
   cartons: Int,
-  complaints: Int,
+  complaints: Millionths,
   heard: F64,
   verdict: Verdict,
   rate: F64,
@@ -26,8 +27,8 @@ pub data Column {
   expected: F64? = none,
 }
 
-// All the pieces of complaint that one day's calls put on one packing day.
-pub data Thread { called: Date, batch: Size, pieces: Int }
+// All the complaints that one day's calls put on one packing day.
+pub data Thread { called: Date, batch: Size, complaints: Millionths }
 
 // A call, in the pile for its day. It takes the verdict of its likeliest day.
 pub data Dot { called: Date, level: Int, is_certain: Bool, verdict: Verdict }
@@ -39,7 +40,7 @@ pub data Plot { columns: List<Column>, threads: List<Thread>, dots: List<Dot> }
 pub fn Plot.of(study: Study, curve: Curve, today: Date) -> Plot {
   var columns = List<Column>()
   for index, day in study.days {
-    rate = F64(day.complaints) / F64(whole) / F64(day.batch.cartons)
+    rate = in_wholes(day.complaints) / F64(day.batch.cartons)
     unopened = 1.0 - curve.share_by(days_between(day.batch.packed, today))
     columns.push(Column {
       index,
@@ -62,7 +63,7 @@ pub fn Plot.of_pool(pool: Pool, period: Period) -> Plot {
   var columns = List<Column>()
   for index, calls in prospects(pool, period) {
     day = pool.days[index]
-    rate = F64(day.complaints) / F64(whole) / F64(day.cartons)
+    rate = in_wholes(day.complaints) / F64(day.cartons)
     columns.push(Column {
       index,
       packed: day.packed,
@@ -109,7 +110,7 @@ fn stretch_rate_on(day: Int, study: Study) -> F64? {
 
 // The threads and dots that have been gathered so far.
 data Calls {
-  pieces: Map<(Date, Size), Int> = Map(),
+  threads: Map<(Date, Size), Millionths> = Map(),
   piles: Map<Date, Int> = Map(),
   dots: List<Dot> = [],
 }
@@ -120,7 +121,7 @@ fn Calls.add(edit self, tracing: Tracing, places: [Size], columns: [Column]) {
     called = traced.call.received
     for at, lead in traced.leads {
       if traced.shares[at] < whole / 50 { continue }
-      @pieces.get_or_insert((called, places[lead.batch]), 0) += traced.shares[at]
+      @threads.get_or_insert((called, places[lead.batch]), 0) += traced.shares[at]
     }
 
     verdict =
@@ -132,8 +133,8 @@ fn Calls.add(edit self, tracing: Tracing, places: [Size], columns: [Column]) {
 }
 
 fn Calls.under(take self, take columns: List<Column>) -> Plot {
-  threads = @pieces.map((ends, sum) => Thread { called: ends.0, batch: ends.1, pieces: sum })
-  Plot { columns, threads: threads.sorted_by(thread => -thread.pieces), dots: @dots }
+  threads = @threads.map((ends, sum) => Thread { called: ends.0, batch: ends.1, complaints: sum })
+  Plot { columns, threads: threads.sorted_by(thread => -thread.complaints), dots: @dots }
 }
 
 pub fn Plot.threads_within(self, calendar: Calendar) -> List<Thread> {

@@ -21,7 +21,7 @@ test "a column shows complaints per carton, and where a bad day's will end up" {
 }
 
 test "a smudged call has a thread to each day, and calls that agree share one" {
-  found = plot().threads.map(it => (it.called, it.batch, (it.pieces + 5000) / 10_000))
+  found = plot().threads.map(it => (it.called, it.batch, (it.complaints + 5000) / 10_000))
   expect found == [(day(99), 2, 1000), (day(18), 0, 75), (day(18), 1, 25)]
 }
 
@@ -54,7 +54,7 @@ test "among several products, a column has them all, and each call leads to its 
   column = shown.columns[100]
   expect (column.packed, column.cartons, column.complaints) == (day(104), 1200, 5_000_000)
   expect (column.expected else 0.0).is_near(5.0, 0.05) and column.heard.is_near(1.0, 0.01)
-  expect shown.dots.size == 251 and shown.threads.sum(thread => thread.pieces) == 251_000_000
+  expect shown.dots.size == 251 and shown.threads.sum(thread => thread.complaints) == 251_000_000
   expect shown.threads.filter(thread => thread.batch == 100).map(it => it.called).sorted()
     == [116, 119, 124, 129, 134].map(day)
 }

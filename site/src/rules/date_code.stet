@@ -103,7 +103,7 @@ pub fn parse_marks(text: Str) -> List<Mark> fails Mistake {
   marks
 }
 
-// What a typed code means, a piece at a time. It's none if any piece means nothing.
+// What a typed code means, a step at a time. It's none if any step means nothing.
 spec fn marks_in(typed: [u8]) -> [Mark]? {
   first = typed.first() else return some([])
   if " -/.".bytes.has(first) { return marks_in(typed[1..]) }

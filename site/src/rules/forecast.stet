@@ -2,8 +2,8 @@
 import time { Date, days_between }
 import ./delay { Curve, Delay, Period }
 import ./demand { Demand }
+import ./millionths { in_wholes }
 import ./study { Day, Stretch, Study }
-import ./trace { whole }
 
 // A normal value is within this many deviations of its mean eight times in ten.
 const range_deviations = 1.2816
@@ -45,7 +45,7 @@ pub fn if_supported(study: Study, delay: Delay, period: Period) -> Forecast? {
 pub data Group { days: List<Day>, complaints: F64 }
 
 pub fn Group.of(days: [Day]) -> Group {
-  Group { days, complaints: F64(days.sum(day => day.complaints)) / F64(whole) }
+  Group { days, complaints: in_wholes(days.sum(day => day.complaints)) }
 }
 
 // The same, with its rate pulled toward an expected one by the weight of so many complaints.
@@ -62,7 +62,7 @@ pub fn groups_of(study: Study) -> List<Group> {
   ordinary = ordinary_days(study, 0, study.days.size)
 
   // As in the usual rate, half a complaint stands for those that chance has held back.
-  groups.push(Group { days: ordinary, complaints: F64(study.usual.complaints) / F64(whole) + 0.5 })
+  groups.push(Group { days: ordinary, complaints: in_wholes(study.usual.complaints) + 0.5 })
   groups
 }
 

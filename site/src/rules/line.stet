@@ -1,10 +1,11 @@
 // One product's side of a part's "All products" finding.
 import time { Date, days_between }
 import ./delay { Period, days_until_called }
+import ./millionths { Millionths, whole }
 import ./report { Finding }
 import ./scan { Contrast, Run, Tally }
 import ./study
-import ./trace { Tracing, whole }
+import ./trace { Tracing }
 
 // A few calls say little of how hard a stretch hit one product, so its rate there is pulled toward
 // what the others suggest, by the weight of this many complaints.
@@ -29,7 +30,7 @@ pub type Line {
 }
   claim @tracing.has_same_leads(@own.study.tracing)
   claim @places.size == @own.study.days.size and @tallies.size == @own.study.days.size
-  claim every at, day in @tallies { day.complaints == @tracing.pieces_for(at) }
+  claim every at, day in @tallies { day.complaints == @tracing.complaints_on(at) }
   claim @tallies.sum(day => day.complaints) == 1_000_000 * @tracing.traced_count()
   claim every at, day in @tallies { day.opened == study.tally_of(@own.study.days[at]).opened }
   claim scan.is_total_of(@usual, scan.ordinary_days(@tallies, @tallies.size, @set_aside))
@@ -149,11 +150,11 @@ pub proof fn steady_line_is_never_worse(line: Line, rate: Tally, run: Run) {
   }
 }
 
-// The pieces of complaint that the product's first `count` days put on one of the shared days.
-pub spec fn Line.pieces_at(self, place: Int, count: Int) -> Int {
+// The complaints that the product's first `count` days put on one of the shared days.
+pub spec fn Line.complaints_at(self, place: Int, count: Int) -> Millionths {
   if not 0 < count <= @places.size { return 0 }
-  @pieces_at(place, count - 1)
-    + if @places[count - 1] == place { @tracing.pieces_for(count - 1) } else { 0 }
+  @complaints_at(place, count - 1)
+    + if @places[count - 1] == place { @tracing.complaints_on(count - 1) } else { 0 }
 }
 
 // Takes these shared runs out of the usual rate, in place of any that were taken out before.
@@ -181,7 +182,7 @@ fn recounted(tallies: [Tally], tracing: Tracing) -> List<Tally> {
   require tallies.size == tracing.batches.size
   claim result.size == tallies.size
   claim every at, day in result {
-    day.complaints == tracing.pieces_for(at) and day.opened == tallies[at].opened
+    day.complaints == tracing.complaints_on(at) and day.opened == tallies[at].opened
   }
 
   claim result.sum(day => day.complaints) == whole * tracing.traced_count()

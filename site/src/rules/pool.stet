@@ -3,13 +3,14 @@ import time { Date }
 import ./delay { Period }
 import ./like_for_like
 import ./line { Line, pooled_days, steady_line_is_never_worse }
+import ./millionths { Millionths }
 import ./report { Finding }
 import ./scan { Run, Tally }
 import ./study { Day, Stretch, alarm_on }
 import ./verdict { Verdict }
 
-// A day on which any of the products was packed. `complaints` is in millionths.
-pub data PoolDay { packed: Date, cartons: Int, complaints: Int, verdict: Verdict }
+// A day on which any of the products was packed.
+pub data PoolDay { packed: Date, cartons: Int, complaints: Millionths, verdict: Verdict }
 
 // The stretches are in the same order as a Study's. Their tallies are from `pooled_days`, so a rate
 // is a multiple of what's usual.
@@ -27,7 +28,7 @@ pub type Pool {
   claim @days.sum(day => day.complaints)
     == 1_000_000 * @lines.sum(line => line.tracing.traced_count())
   claim every at, day in @days {
-    day.complaints == @lines.sum(line => line.pieces_at(at, line.places.size))
+    day.complaints == @lines.sum(line => line.complaints_at(at, line.places.size))
   }
 
   claim every at, day in @days {
@@ -241,7 +242,7 @@ fn added_up(lines: [Line], dates: [Date]) -> List<PoolDay> {
   claim result.sum(day => day.complaints)
     == 1_000_000 * lines.sum(line => line.tracing.traced_count())
   claim every at, day in result {
-    day.complaints == lines.sum(line => line.pieces_at(at, line.places.size))
+    day.complaints == lines.sum(line => line.complaints_at(at, line.places.size))
       and day.verdict == by_own_findings(lines, day.packed)
   }
 
@@ -251,7 +252,7 @@ fn added_up(lines: [Line], dates: [Date]) -> List<PoolDay> {
     invariant days.sum(day => day.complaints)
       == 1_000_000 * lines[..done].sum(it => it.tracing.traced_count())
     invariant every at, day in days {
-      day.complaints == lines[..done].sum(it => it.pieces_at(at, it.places.size))
+      day.complaints == lines[..done].sum(it => it.complaints_at(at, it.places.size))
         and day.verdict == by_own_findings(lines[..done], day.packed)
     }
 
@@ -288,7 +289,7 @@ fn add(edit days: List<PoolDay>, line: Line) {
 spec fn is_added(day: PoolDay, before: PoolDay, place: Int, line: Line, count: Int) -> Bool {
   own = line.own.study.days[..count]
   day.packed == before.packed
-    and day.complaints == before.complaints + line.pieces_at(place, count)
+    and day.complaints == before.complaints + line.complaints_at(place, count)
     and day.verdict == first_that_applies(
       before.verdict == :suspect or says(own, day.packed, :bad) or says(own, day.packed, :suspect),
       before.verdict == :unknown or says(own, day.packed, :unknown),

@@ -28,7 +28,7 @@ test "a day has the cartons and complaints of every product that was packed then
 }
 
 // The complaints that one more call about a desk adds to each day.
-fn added_by(code: Str) -> (List<(Date, Int)>, Int) {
+fn added_by(code: Str) -> (List<(Date, Millionths)>, Int) {
   further = Call { ..call(0, code), received: date("2026-05-10") }
   before = hinge_pool(run_of_desks())
   after = hinge_pool(joined([run_of_desks(), Log([further], [])]))
@@ -36,7 +36,7 @@ fn added_by(code: Str) -> (List<(Date, Int)>, Int) {
     (after.days[at].packed, after.days[at].complaints - before.days[at].complaints)
   })
 
-  (changes.filter(((_, pieces)) => pieces != 0), after.untraced_count())
+  (changes.filter(((_, added)) => added != 0), after.untraced_count())
 }
 
 test "a call is spread only over its own product's days, though beds were packed on the others" {

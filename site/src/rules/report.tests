@@ -54,8 +54,8 @@ test "any log gives a report in which each call counts once" (
 
   report =
     Report(Log(calls, packing.map(((packed, cartons)) => batch(packed, cartons))), day(today))
-  pieces = report.findings.sum(it => it.study.days.sum(judged => judged.complaints))
-  expect pieces + report.untraced_count() * 1_000_000
+  complaints = report.findings.sum(it => it.study.days.sum(judged => judged.complaints))
+  expect complaints + report.untraced_count() * 1_000_000
     == calls.count(it => it.received <= day(today)) * 1_000_000
 }
 

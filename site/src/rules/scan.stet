@@ -1,5 +1,5 @@
 // The search for runs of packing days with too many complaints per carton.
-import ./trace { whole }
+import ./millionths { Millionths, in_wholes, whole }
 
 // A run needs more than one unlucky customer.
 const least_complaints = 2 * whole
@@ -8,8 +8,8 @@ const least_complaints = 2 * whole
 const doubt_margin = 2.0
 
 // What's known of a packing day, or of several together. `opened` is the cartons packed, times the
-// share of their calls that the log could have heard so far. Both are in millionths.
-pub data Tally { complaints: Int, opened: Int }
+// share of their calls that the log could have heard so far.
+pub data Tally { complaints: Millionths, opened: Millionths }
 
 // Positions in a list of packing days, from `first` to `last` inclusive.
 pub data Run { first: Size, last: Size } where first <= last
@@ -118,7 +118,7 @@ pub fn bar_to_name(day_count: Int) -> F64 { F64(day_count).ln() + 4.0 }
 
 // How much better the days' own rate explains their complaints than `rate` does.
 fn Tally.gain_over(self, rate: F64) -> F64 {
-  seen = F64(@complaints) / F64(whole)
+  seen = in_wholes(@complaints)
   expected = rate * F64(@opened) / F64(whole)
   if @complaints == 0 { expected } else { seen * (seen / expected).ln() - (seen - expected) }
 }

@@ -5,13 +5,13 @@ import ./delay { Curve, Delay, Period, Source }
 import ./demand { Demand }
 import ./like_for_like
 import ./log { Batch, Call }
+import ./millionths { Millionths, whole }
 import ./scan { Run, Tally }
-import ./trace { Tracing, whole }
+import ./trace { Tracing }
 import ./verdict { Alarm, Facts, Standard, Verdict }
 
-// `complaints` is in millionths. `heard` is the share of the day's calls that the log could have
-// had so far.
-pub data Day { batch: Batch, complaints: Int, heard: F64, verdict: Verdict }
+// `heard` is the share of the day's calls that the log could have had so far.
+pub data Day { batch: Batch, complaints: Millionths, heard: F64, verdict: Verdict }
 
 // A run of days that stands out. Its true ends may be anywhere out to `widest`. It's named only if
 // the evidence is strong, and is otherwise just suspected.
@@ -29,7 +29,7 @@ pub type Study {
   // A day's complaints are just the shares that its calls' traces give it.
   claim @days.size == @tracing.batches.size
   claim every at, day in @days {
-    day.batch == @tracing.batches[at] and day.complaints == @tracing.pieces_for(at)
+    day.batch == @tracing.batches[at] and day.complaints == @tracing.complaints_on(at)
   }
 
   // A day is called bad just when it's in a named stretch. It's worth a look just when it isn't,
@@ -63,10 +63,12 @@ pub type Study {
 
 // Each of a day's own cartons counts for the share that's been heard, to the nearest millionth.
 pub spec fn tally_of(day: Day) -> Tally {
-  Tally { complaints: day.complaints, opened: day.batch.cartons * millionths(day.heard) }
+  Tally { complaints: day.complaints, opened: day.batch.cartons * to_millionths(day.heard) }
 }
 
-spec fn millionths(share: F64) -> Int { (share * 1e6).round().to_int_clamped(1, 1_000_000) }
+spec fn to_millionths(share: F64) -> Millionths {
+  (share * 1e6).round().to_int_clamped(1, 1_000_000)
+}
 
 spec fn ordinary_tallies(days: [Day], stretches: [Stretch]) -> [Tally] {
   scan.ordinary_days(days.map(tally_of), days.size, stretches.map(stretch => stretch.run))
@@ -240,14 +242,14 @@ fn lean_toward(edit tracing: Tracing, heard: [F64], runs: [Run]) {
 
 pub fn tallies(tracing: Tracing, heard: [F64]) -> List<Tally> {
   claim result.size == tracing.batches.size
-  claim every at, day in result { day.complaints == tracing.pieces_for(at) }
+  claim every at, day in result { day.complaints == tracing.complaints_on(at) }
   claim result.sum(day => day.complaints) == whole * tracing.traced_count()
   claim every at, day in result {
     day.complaints == 0 or tracing.traces.any(it => it.call.could_be_from(tracing.batches[at]))
   }
 
   claim every at, day in result {
-    day.opened == tracing.batches[at].cartons * millionths(heard[at])
+    day.opened == tracing.batches[at].cartons * to_millionths(heard[at])
   }
 
   var days = List<Tally>()

@@ -1,11 +1,8 @@
 // Tracing a call to the days on which its carton could have been packed.
-//
-// A complaint is split into a million whole pieces, so that its shares add up to exactly one.
 import time { days_between }
 import ./delay { Curve }
 import ./log { Batch, Call }
-
-pub const whole = 1_000_000
+import ./millionths { Millionths, whole }
 
 const max_weight = 1_000_000_000
 
@@ -14,12 +11,12 @@ type Weight = Int where 1 <= it <= max_weight
 // A batch that a call could be from. `odds` is its cartons, times the chance of so long a wait.
 pub data Lead { batch: Size, odds: F64 }
 
-// `shares` has the pieces of the complaint that go to each lead. A call has no leads if its code
+// `shares` has the part of the complaint that goes to each lead. A call has no leads if its code
 // fits no day with a packing total, and then it counts against no day.
 pub type Trace {
   pub readonly call: Call,
   pub readonly leads: List<Lead>,
-  pub readonly shares: List<Int>,
+  pub readonly shares: List<Millionths>,
 }
   claim @shares.size == @leads.size
   claim every share in @shares { share >= 0 }
@@ -78,14 +75,14 @@ fn weights_of(odds: [F64]) -> List<Weight> {
 
 // Splits one complaint in proportion to the weights. What's lost in rounding one share is carried
 // into the next.
-fn split(weights: [Weight]) -> List<Int> {
+fn split(weights: [Weight]) -> List<Millionths> {
   claim result.size == weights.size
   claim weights.is_empty() or result.sum() == whole
   claim every share in result { share >= 0 }
 
   if weights.is_empty() { return [] }
   total = weights.sum(weight => Int(weight))
-  var shares = List<Int>(), carry = 0
+  var shares = List<Millionths>(), carry = 0
   for at, weight in weights {
     invariant 0 <= carry < total
     invariant shares.sum() * total + carry == whole * weights[..at].sum(weight => Int(weight))
@@ -158,35 +155,33 @@ pub proof fn counts_matching_calls(traces: [Trace], calls: [Call], batches: [Bat
   if calls.size > 0 { counts_matching_calls(traces[1..], calls[1..], batches) }
 }
 
-// The pieces that the first `count` of a call's leads give to a batch.
-spec fn Trace.pieces_for(self, batch: Int, count: Int) -> Int {
+// The share that the first `count` of a call's leads give to a batch.
+spec fn Trace.share_for(self, batch: Int, count: Int) -> Millionths {
   if not 0 < count <= @leads.size { return 0 }
-  @pieces_for(batch, count - 1)
+  @share_for(batch, count - 1)
     + if @leads[count - 1].batch == batch { @shares[count - 1] } else { 0 }
 }
 
-pub spec fn Tracing.pieces_for(self, batch: Int) -> Int {
-  @traces.sum(trace => trace.pieces_for(batch, trace.leads.size))
+pub spec fn Tracing.complaints_on(self, batch: Int) -> Millionths {
+  @traces.sum(trace => trace.share_for(batch, trace.leads.size))
 }
 
-// The pieces of complaint that each batch gets.
-pub fn Tracing.complaints(self) -> List<Int> {
+// The complaints that each batch gets.
+pub fn Tracing.complaints(self) -> List<Millionths> {
   claim result.size == @batches.size
   claim result.sum() == whole * @traced_count()
-  claim every index, pieces in result { pieces == @pieces_for(index) }
+  claim every index, total in result { total == @complaints_on(index) }
 
   // A day is never blamed unless somebody's carton could have been packed on it.
-  claim every index, pieces in result {
-    pieces == 0 or any trace in @traces { trace.call.could_be_from(@batches[index]) }
+  claim every index, total in result {
+    total == 0 or any trace in @traces { trace.call.could_be_from(@batches[index]) }
   }
 
   var totals = List.filled(@batches.size, 0)
   for trace in @traces {
     spec before = totals
     for at, lead in trace.leads {
-      invariant every index, pieces in totals {
-        pieces == before[index] + trace.pieces_for(index, at)
-      }
+      invariant every index, total in totals { total == before[index] + trace.share_for(index, at) }
 
       totals[lead.batch] += trace.shares[at]
     }

@@ -5,7 +5,7 @@ const curve = Curve { median: 25.0, width: 0.6 }
 
 // Each batch's complaints, as a fraction.
 fn spread(tracing: Tracing) -> List<Text> {
-  tracing.complaints().map(pieces => (F64(pieces) / F64(whole)).to_fixed(2))
+  tracing.complaints().map(total => millionths.in_wholes(total).to_fixed(2))
 }
 
 test "a legible code goes wholly to its day" {

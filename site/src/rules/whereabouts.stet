@@ -2,35 +2,36 @@
 import time { Date }
 import ./delay { Period }
 import ./log { Batch, Call, are_one_name }
+import ./millionths { Millionths }
 import ./report { Report }
 import ./promises { has_had_time }
 import ./study { Day, Study }
 import ./trace { Trace }
 import ./verdict { Verdict }
 
-// A packing day, and the pieces of the complaint that it gets.
-pub data Place { key packed: Date, pieces: Int, verdict: Verdict }
+// A packing day, and the share of the complaint that it gets.
+pub data Place { key packed: Date, share: Millionths, verdict: Verdict }
 
 // The likeliest comes first.
 pub fn places(traced: Trace, study: Study) -> List<Place> {
   claim result.size == traced.leads.size
-  claim result.is_empty() or result.sum(place => place.pieces) == 1_000_000
+  claim result.is_empty() or result.sum(place => place.share) == 1_000_000
   claim every place in result {
     traced.leads.any(lead => shows(place, study.days[lead.batch]))
   }
 
   claim every lead in traced.leads { result.any(place => shows(place, study.days[lead.batch])) }
-  claim every at in 1..result.size { result[at - 1].pieces >= result[at].pieces }
+  claim every at in 1..result.size { result[at - 1].share >= result[at].share }
 
   var found = List<Place>()
   for at, lead in traced.leads {
-    invariant found.sum(place => place.pieces) == traced.shares[..at].sum()
+    invariant found.sum(place => place.share) == traced.shares[..at].sum()
 
     day = study.days[lead.batch]
-    found.push(Place { packed: day.batch.packed, pieces: traced.shares[at], verdict: day.verdict })
+    found.push(Place { packed: day.batch.packed, share: traced.shares[at], verdict: day.verdict })
   }
 
-  found.sorted_by(place => -place.pieces)
+  found.sorted_by(place => -place.share)
 }
 
 spec fn shows(place: Place, day: Day) -> Bool {
@@ -43,7 +44,7 @@ pub fn preview(call: Call, report: Report) -> List<Place> {
   // It's one complaint, over all the days that it could match and no others, unless it's early.
   spec is_early = report.log.is_early(call.received)
   claim if is_early { result.is_empty() }
-  claim result.is_empty() or result.sum(place => place.pieces) == 1_000_000
+  claim result.is_empty() or result.sum(place => place.share) == 1_000_000
   claim every batch in report.log.batches {
     if could_match(call, batch) and not is_early {
       result.any(place => place.packed == batch.packed)

@@ -10,7 +10,7 @@ fn previewed(new: Call) -> List<Place> {
 test "a preview lists just the days that fit, with the bad one first, however names are typed" {
   found = previewed(call(62, "26021[23]", product: "desk", part: "HINGE"))
   expect found.map(place => (place.packed, place.verdict)) == [(day(42), :bad), (day(43), :clean)]
-  expect found.sum(place => place.pieces) == trace.whole
+  expect found.sum(place => place.share) == millionths.whole
 }
 
 test "a product that has never been packed has no places" {

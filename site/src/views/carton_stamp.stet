@@ -3,7 +3,7 @@ import locale
 import ../logbook
 import ../rules/date_code { Mark, code_length }
 import ../rules/log { Call }
-import ../rules/trace { whole }
+import ../rules/millionths { in_wholes }
 import ../rules/whereabouts
 import ./wording { short_date }
 
@@ -55,7 +55,7 @@ pub view Preview(call: Call) {
       </p>
       <ol>
         for place in @places[..min(@places.size, places_listed)] {
-          share = F64(place.pieces) / F64(whole)
+          share = in_wholes(place.share)
           <li class="verdict-{place.verdict.name}">
             <span>{locale.date(place.packed)}</span>
             <i><i style.width="{100.0 * share}%"></i></i>
@@ -65,7 +65,7 @@ pub view Preview(call: Call) {
         }
       </ol>
       if @places.size > places_listed {
-        rest = F64(@places[places_listed..].sum(place => place.pieces)) / F64(whole)
+        rest = in_wholes(@places[places_listed..].sum(place => place.share))
         <small class="muted">
           "{locale.percent(rest)} is left for the other {@places.size - places_listed}."
         </small>

@@ -1,4 +1,4 @@
-// The pieces that the calls and the packing totals both use.
+// The controls that the calls and the packing totals both use.
 import icons { Icon }
 import text_search
 import widgets/combobox

@@ -2,7 +2,7 @@
 import locale
 import ../charts/axes { Calendar }
 import ../charts/timeline { Column, Plot, Span, Thread }
-import ../rules/trace { whole }
+import ../rules/millionths { in_wholes }
 import ./wording { decimal }
 
 view Lane(children: view(), ...svg) {
@@ -120,7 +120,7 @@ view Strand(thread: Thread, column: Column, calendar: Calendar) {
   <path
     class="verdict-{column.verdict.name}"
     d="M{@top} 0 C{@top} 60 {@bottom} 40 {@bottom} 100"
-    stroke-opacity={min(0.06 + 0.5 * F64(thread.pieces) / F64(whole), 0.9)}
+    stroke-opacity={min(0.06 + 0.5 * in_wholes(thread.complaints), 0.9)}
   />
 }
 

@@ -1,11 +1,11 @@
 // An "All products" finding in words and figures.
 import locale
 import ../rules/line { Line }
+import ../rules/millionths { in_wholes }
 import ../rules/overview { PoolFinding }
 import ../rules/pool { Pool }
 import ../rules/scan { Run }
 import ../rules/study { Stretch }
-import ../rules/trace { whole }
 import ./summary { Account, FigureList, Figures, Heading, Rate, is_unsettled, title_of }
 import ./wording { cartons, complaints, decimal, short_date }
 
@@ -60,7 +60,7 @@ fn accounts(finding: PoolFinding) -> List<Account> {
 fn account_of(stretch: Stretch, pool: Pool) -> Text {
   packed = pool.days[stretch.run.first..stretch.run.last + 1].sum(day => day.cartons)
   "The {cartons(packed)} packed then drew {complaints(stretch.tally.complaints)}, "
-    + "where the usual rates would give {decimal(F64(stretch.tally.opened) / F64(whole))}."
+    + "where the usual rates would give {decimal(in_wholes(stretch.tally.opened))}."
     + summary.doubts_about(stretch, pool.may_be_going_on(stretch), dates_of(stretch.widest, pool))
 }
 

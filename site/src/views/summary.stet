@@ -2,10 +2,10 @@
 import locale
 import ../rules/delay { calls_to_learn }
 import ../rules/forecast { Forecast }
+import ../rules/millionths { whole }
 import ../rules/report { Finding }
 import ../rules/scan { Tally }
 import ../rules/study { Stretch, Study }
-import ../rules/trace { whole }
 import ../rules/verdict { Verdict }
 import ../viewing
 import ./wording { cartons, complaints, decimal, per_thousand, pieces, run_dates }

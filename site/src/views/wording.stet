@@ -1,9 +1,9 @@
 // How dates and numbers are written, so that they read the same all over the page.
 import locale
 import time { Date }
+import ../rules/millionths { Millionths, in_wholes }
 import ../rules/scan { Run }
 import ../rules/study { Study }
-import ../rules/trace { whole }
 import ../rules/verdict { Verdict }
 
 pub fn short_date(day: Date) -> Text { locale.date(day, :month_and_day) }
@@ -21,8 +21,8 @@ pub fn run_dates(study: Study, run: Run) -> Text {
 pub fn decimal(value: F64) -> Text { locale.number(value, max_decimals: 1) }
 
 // A smudged code leaves fractions of a complaint on a day.
-pub fn complaints(pieces: Int) -> Text {
-  number = decimal(F64(pieces) / F64(whole))
+pub fn complaints(amount: Millionths) -> Text {
+  number = decimal(in_wholes(amount))
   if number == "1" { "1 complaint" } else { "{number} complaints" }
 }
 

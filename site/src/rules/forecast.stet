@@ -3,6 +3,7 @@ import time { Date, days_between }
 import ./delay { Curve, Delay, Period }
 import ./demand { Demand }
 import ./millionths { in_wholes }
+import ./scan { PerCarton }
 import ./study { Day, Stretch, Study }
 
 // A normal value is within this many deviations of its mean eight times in ten.
@@ -133,7 +134,7 @@ pub fn calls_if_going_on(
 
 // The same for one of a study's own stretches.
 pub fn calls_if_not_stopped(
-  stretch: Stretch,
+  stretch: Stretch<PerCarton>,
   study: Study,
   groups: [Group],
   curve: Curve,
@@ -247,7 +248,7 @@ pub fn ends_variance(study: Study, curve: Curve, period: Period) -> F64 {
 
 // A stretch that runs on into unopened cartons would bring many more calls. Its widest ends are
 // about two deviations out.
-fn ends_deviation(stretch: Stretch, study: Study, curve: Curve, period: Period) -> F64 {
+fn ends_deviation(stretch: Stretch<PerCarton>, study: Study, curve: Curve, period: Period) -> F64 {
   found = Group.of(study.days_in(stretch.run)).calls_to_come(curve, period)
   fringe = ordinary_days(study, stretch.widest.first, stretch.widest.last + 1)
   widest = Group.of(study.days_in(stretch.run) + fringe).calls_to_come(curve, period)

@@ -67,7 +67,7 @@ test "with nothing packed, nothing is to come" {
 
 // A plain model, a day at a time: what will be requested if the line has been at least as bad as in
 // this stretch ever since it began.
-fn requested_if_going_on(going_on: Stretch, study: Study) -> F64 {
+fn requested_if_going_on(going_on: Stretch<PerCarton>, study: Study) -> F64 {
   var requested = 0.0
   for at, judged in study.days {
     rate = max(rate_like(at, study), rate_like(min(at, going_on.run.first), study))
@@ -93,7 +93,7 @@ fn rate_like(at: Int, study: Study) -> F64 {
 
 fn stretch_at(at: Int, study: Study) -> Int? { study.stretches.find_where(it => it.run.has(at)) }
 
-fn latest_going_on(study: Study) -> Stretch? {
+fn latest_going_on(study: Study) -> Stretch<PerCarton>? {
   study.stretches.filter(it => it.widest.last == study.days.size - 1).max_by(it => it.run.first)
 }
 

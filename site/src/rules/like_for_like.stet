@@ -5,7 +5,8 @@
 // only among the days that could have had a call after just that wait.
 import time { days_between }
 import ./delay { Period }
-import ./scan { Run, Tally }
+import ./millionths { Millionths }
+import ./scan { PerExpected, Run, Tally }
 import ./trace { Tracing }
 
 // Each wait has as many days to compare as the log is old, and this many are enough.
@@ -14,15 +15,24 @@ const days_to_compare = 28
 // One product's calls. `places` says where each of its days is among those that the runs are in.
 pub data Side { tracing: read Tracing, places: [Size] }
 
+// Among some packing days, the complaints that came after just one wait, and the cartons that
+// reached that age while the log was kept.
+data AtWait { complaints: Millionths = 0, cartons: Int = 0 }
+
+fn AtWait.add(edit self, other: AtWait) {
+  @complaints += other.complaints
+  @cartons += other.cartons
+}
+
 // Those of some runs among `days` that still stand out, wait for wait and product by product.
-pub fn confirmed(runs: [Run], days: [Tally], sides: [Side], period: Period) -> List<Run> {
+pub fn confirmed<Per>(runs: [Run], days: [Tally<Per>], sides: [Side], period: Period) -> List<Run> {
   claim result.all(run => runs.has(run))
   claim if scan.are_apart(runs) { scan.are_apart(result) }
 
   if runs.is_empty() or sides.any(side => is_too_soon(side.tracing, period)) { return runs }
   var mildest_first: List<Run> = runs, dropped = List<Run>()
   mildest_first.sort_with((a, b) => scan.inside(days, b).is_worse_than(scan.inside(days, a)))
-  var groups = List.filled(runs.size + 1, List<Tally>())
+  var groups = List.filled(runs.size + 1, List<AtWait>())
   for side in sides {
     for at, waits in by_wait(mildest_first, side, period) { groups[at] += waits }
   }
@@ -33,7 +43,7 @@ pub fn confirmed(runs: [Run], days: [Tally], sides: [Side], period: Period) -> L
   for at, run in mildest_first {
     if evidence(groups[at], ordinary) >= scan.bar_to_confirm(days.size) { continue }
     dropped.push(run)
-    for wait, edit tally in ordinary { tally.add(groups[at][wait]) }
+    for wait, edit sum in ordinary { sum.add(groups[at][wait]) }
   }
 
   runs.filter(run => not dropped.has(run))
@@ -52,30 +62,28 @@ fn is_too_soon(tracing: Tracing, period: Period) -> Bool {
   waits.count(wait => wait < days_between(first_day, period.first)) * 2 > waits.size
 }
 
-// If nothing is wrong, each wait's complaints fall in a run and outside it as its cartons do. So
-// here `opened` is the complaints that each side was due.
-fn evidence(in_run: [Tally], ordinary: [Tally]) -> F64 {
-  var inside = scan.total([]), outside = scan.total([])
+// If nothing is wrong, each wait's complaints fall in a run and outside it as its cartons do.
+fn evidence(in_run: [AtWait], ordinary: [AtWait]) -> F64 {
+  var inside = scan.total<PerExpected>([]), outside = scan.total<PerExpected>([])
   for wait, own in in_run {
     other = ordinary[wait]
     complaints = own.complaints + other.complaints
-    if complaints == 0 or own.opened == 0 or other.opened == 0 { continue }
-    share = F64(own.opened) / F64(own.opened + other.opened)
-    due = (share * F64(complaints)).round().to_int_clamped(0, complaints)
-    inside.add(Tally { complaints: own.complaints, opened: due })
-    outside.add(Tally { complaints: other.complaints, opened: complaints - due })
+    if complaints == 0 or own.cartons == 0 or other.cartons == 0 { continue }
+    share = F64(own.cartons) / F64(own.cartons + other.cartons)
+    expected = (share * F64(complaints)).round().to_int_clamped(0, complaints)
+    inside.add(Tally { complaints: own.complaints, base: expected })
+    outside.add(Tally { complaints: other.complaints, base: complaints - expected })
   }
 
   inside.evidence_against(outside)
 }
 
-// For each run, and then for the days in none, a tally for each wait. It has the complaints that
-// came after that wait, and `opened` is just the cartons that reached that age during the period.
-fn by_wait(runs: [Run], side: Side, period: Period) -> List<List<Tally>> {
+// For each run, and then for the days in none, the counts at each wait.
+fn by_wait(runs: [Run], side: Side, period: Period) -> List<List<AtWait>> {
   tracing = side.tracing
   ages = tracing.batches.map(batch => days_between(batch.packed, period.last))
   group_of = side.places.map(place => runs.find_where(run => run.has(place)) else runs.size)
-  var groups = List.filled(runs.size + 1, List.filled((ages.max() else 0) + 2, scan.total([])))
+  var groups = List.filled(runs.size + 1, List.filled((ages.max() else 0) + 2, AtWait {}))
   for traced in tracing.traces {
     days_ago = days_between(traced.call.received, period.last)
     for at, lead in traced.leads {
@@ -86,12 +94,12 @@ fn by_wait(runs: [Run], side: Side, period: Period) -> List<List<Tally>> {
   // A day's cartons are added at its first wait and taken off after its last, and then summed up.
   for day, batch in tracing.batches {
     edit waits = groups[group_of[day]]
-    waits[max(days_between(batch.packed, period.first), 0)].opened += batch.cartons
-    waits[ages[day] + 1].opened -= batch.cartons
+    waits[max(days_between(batch.packed, period.first), 0)].cartons += batch.cartons
+    waits[ages[day] + 1].cartons -= batch.cartons
   }
 
   for edit waits in groups {
-    for wait in 1..waits.size { waits[wait].opened += waits[wait - 1].opened }
+    for wait in 1..waits.size { waits[wait].cartons += waits[wait - 1].cartons }
   }
 
   groups

@@ -3,7 +3,7 @@ import time { Date, days_between }
 import ./delay { Period, days_until_called }
 import ./millionths { Millionths, whole }
 import ./report { Finding }
-import ./scan { Contrast, Run, Tally }
+import ./scan { Contrast, PerCarton, PerExpected, Run, Tally }
 import ./study
 import ./trace { Tracing }
 
@@ -21,8 +21,8 @@ pub type Line {
   pub readonly own: Finding,
   pub readonly places: List<Size>,
   pub readonly tracing: Tracing,
-  pub readonly tallies: List<Tally>,
-  pub readonly usual: Tally,
+  pub readonly tallies: List<Tally<PerCarton>>,
+  pub readonly usual: Tally<PerCarton>,
   pub readonly usual_rate: F64,
   unfit: List<Run>,
   older: Older,
@@ -32,7 +32,7 @@ pub type Line {
   claim @places.size == @own.study.days.size and @tallies.size == @own.study.days.size
   claim every at, day in @tallies { day.complaints == @tracing.complaints_on(at) }
   claim @tallies.sum(day => day.complaints) == 1_000_000 * @tracing.traced_count()
-  claim every at, day in @tallies { day.opened == study.tally_of(@own.study.days[at]).opened }
+  claim every at, day in @tallies { day.base == study.tally_of(@own.study.days[at]).base }
   claim scan.is_total_of(@usual, scan.ordinary_days(@tallies, @tallies.size, @set_aside))
 
 // `dates` are in order, and include all of the product's packing days.
@@ -85,7 +85,7 @@ fn Older.share_during(self, packed: Date, period: Period) -> F64 {
 }
 
 // A product that has few usual days, or none, falls back on its rate over all of its days.
-fn rate_from(usual: Tally, tallies: [Tally]) -> F64 {
+fn rate_from(usual: Tally<PerCarton>, tallies: [Tally<PerCarton>]) -> F64 {
   usual.rate_near(scan.total(tallies).cautious_rate())
 }
 
@@ -122,31 +122,29 @@ fn Line.telling_part_of(self, run: Run) -> Run? {
   if first <= part.last { Run { first, last: part.last } } else { none }
 }
 
-pub fn Line.inside(self, run: Run) -> Tally {
+pub fn Line.inside(self, run: Run) -> Tally<PerCarton> {
   scan.inside(@tallies, @part_of(run) else return scan.total([]))
 }
 
 // The complaints that the usual rate would give in a run.
-pub fn Line.expected_in(self, run: Run) -> F64 {
-  @usual_rate * F64(@inside(run).opened) / F64(whole)
-}
+pub fn Line.expected_in(self, run: Run) -> F64 { @usual_rate * F64(@inside(run).base) / F64(whole) }
 
 pub spec fn Line.is_worse_in(self, run: Run) -> Bool {
   @part_of(run) is some(part)
     and part.last < @tallies.size
-    and scan.have_more_per_carton(
+    and scan.have_higher_rate(
       @tallies[part.first..part.last + 1],
       scan.ordinary_days(@tallies, @tallies.size, @set_aside),
     )
 }
 
-pub proof fn steady_line_is_never_worse(line: Line, rate: Tally, run: Run) {
-  require rate.opened > 0 and line.tallies.all(day => scan.has_rate(day, rate))
+pub proof fn steady_line_is_never_worse(line: Line, rate: Tally<PerCarton>, run: Run) {
+  require rate.base > 0 and line.tallies.all(day => scan.has_rate(day, rate))
   claim not line.is_worse_in(run)
 
   if line.part_of(run) is some(part) and part.last < line.tallies.size {
     usual = scan.ordinary_days(line.tallies, line.tallies.size, line.set_aside)
-    scan.neither_has_more(line.tallies[part.first..part.last + 1], usual, rate)
+    scan.neither_is_higher(line.tallies[part.first..part.last + 1], usual, rate)
   }
 }
 
@@ -168,7 +166,7 @@ pub fn Line.set_apart(edit self, runs: [Run]) {
 }
 
 // Shares out the smudged codes again. The runs have been set apart, and `pooled` is `pooled_days`.
-pub fn Line.lean(edit self, runs: [Run], pooled: [Tally]) {
+pub fn Line.lean(edit self, runs: [Run], pooled: [Tally<PerExpected>]) {
   claim identical(@own, old @own) and @places == old @places
 
   rates = @rates(runs, pooled)
@@ -178,18 +176,18 @@ pub fn Line.lean(edit self, runs: [Run], pooled: [Tally]) {
   @usual_rate = rate_from(@usual, @tallies)
 }
 
-fn recounted(tallies: [Tally], tracing: Tracing) -> List<Tally> {
+fn recounted(tallies: [Tally<PerCarton>], tracing: Tracing) -> List<Tally<PerCarton>> {
   require tallies.size == tracing.batches.size
   claim result.size == tallies.size
   claim every at, day in result {
-    day.complaints == tracing.complaints_on(at) and day.opened == tallies[at].opened
+    day.complaints == tracing.complaints_on(at) and day.base == tallies[at].base
   }
 
   claim result.sum(day => day.complaints) == whole * tracing.traced_count()
 
-  var days = List<Tally>()
+  var days = List<Tally<PerCarton>>()
   for at, complaints in tracing.complaints() {
-    days.push(Tally { complaints, opened: tallies[at].opened })
+    days.push(Tally { complaints, base: tallies[at].base })
   }
 
   days
@@ -197,7 +195,7 @@ fn recounted(tallies: [Tally], tracing: Tracing) -> List<Tally> {
 
 // As in a product's own finding, each day in a stretch has a rate of its own. In a shared one, that
 // goes by all the products' complaints for the day.
-fn Line.rates(self, runs: [Run], pooled: [Tally]) -> List<F64> {
+fn Line.rates(self, runs: [Run], pooled: [Tally<PerExpected>]) -> List<F64> {
   var rates = List.filled(@tallies.size, @usual_rate)
   for own in @own.study.stretches {
     for at in own.run.first..=own.run.last { rates[at] = @tallies[at].rate_near(own.tally.rate()) }
@@ -218,19 +216,19 @@ fn Line.rates(self, runs: [Run], pooled: [Tally]) -> List<F64> {
 // The product's side of the evidence against a run.
 pub fn Line.contrast(self, run: Run, period: Period) -> Contrast {
   part = @telling_part_of(run) else return Contrast { inside: scan.total([]), usual: @usual }
-  inside = Tally { ..scan.inside(@tallies, part), opened: @most_opened(part, period) }
+  inside = Tally { ..scan.inside(@tallies, part), base: @most_opened(part, period) }
   Contrast { inside, usual: @usual }
 }
 
 // A curve may underrate how many of some days' calls are in, and over several products that would
 // add up to a stretch. So a day counts as heard from as far as either the curve or the older waits
 // say.
-fn Line.most_opened(self, part: Run, period: Period) -> Int {
+fn Line.most_opened(self, part: Run, period: Period) -> Millionths {
   var opened = 0
   for at in part.first..=part.last {
     batch = @own.study.days[at].batch
     share = (@older.share_during(batch.packed, period) * F64(whole)).to_int_clamped(0, whole)
-    opened += max(@tallies[at].opened, batch.cartons * share)
+    opened += max(@tallies[at].base, batch.cartons * share)
   }
 
   opened
@@ -241,7 +239,7 @@ pub fn Line.impartial_contrast(
   self,
   run: Run,
   runs: [Run],
-  pooled: [Tally],
+  pooled: [Tally<PerExpected>],
   period: Period,
 ) -> Contrast {
   part = @telling_part_of(run) else return Contrast { inside: scan.total([]), usual: @usual }
@@ -249,21 +247,21 @@ pub fn Line.impartial_contrast(
   rates[part.first..part.last + 1].fill(@usual_rate)
   impartial.lean(rates)
   fair = recounted(@tallies, impartial)
-  inside = Tally { ..scan.inside(fair, part), opened: @most_opened(part, period) }
+  inside = Tally { ..scan.inside(fair, part), base: @most_opened(part, period) }
   Contrast { inside, usual: scan.outside(fair, @set_aside) }
 }
 
-// The days of all the products. Here each carton that's been heard from is weighed by its product's
-// usual rate, so `opened` is the complaints that were expected, and a rate of 1 is usual.
-pub fn pooled_days(lines: [Line], day_count: Size) -> List<Tally> {
+// The days of all the products. Each carton that's been heard from is expected to draw complaints
+// at its own product's usual rate.
+pub fn pooled_days(lines: [Line], day_count: Size) -> List<Tally<PerExpected>> {
   claim result.size == day_count
 
-  var days = List.filled(day_count, scan.total([]))
+  var days = List.filled(day_count, scan.total<PerExpected>([]))
   for line in lines {
     for at, own in line.tallies {
       edit day = days[line.places[at]]
       day.complaints += own.complaints
-      day.opened += (line.usual_rate * F64(own.opened)).round().to_int_clamped(1)
+      day.base += (line.usual_rate * F64(own.base)).round().to_int_clamped(1)
     }
   }
 

@@ -5,19 +5,18 @@ import ./like_for_like
 import ./line { Line, pooled_days, steady_line_is_never_worse }
 import ./millionths { Millionths }
 import ./report { Finding }
-import ./scan { Run, Tally }
+import ./scan { PerCarton, PerExpected, Run, Tally }
 import ./study { Day, Stretch, alarm_on }
 import ./verdict { Verdict }
 
 // A day on which any of the products was packed.
 pub data PoolDay { packed: Date, cartons: Int, complaints: Millionths, verdict: Verdict }
 
-// The stretches are in the same order as a Study's. Their tallies are from `pooled_days`, so a rate
-// is a multiple of what's usual.
+// The stretches are in the same order as a Study's.
 pub type Pool {
   pub readonly lines: List<Line>,
   pub readonly days: List<PoolDay>,
-  pub readonly stretches: List<Stretch>,
+  pub readonly stretches: List<Stretch<PerExpected>>,
 }
   // Its days are those on which any of the products was packed, each once and in order.
   claim are_in_order(@days.map(day => day.packed))
@@ -89,10 +88,10 @@ pub proof fn clean_days_are_clean_for_each(pool: Pool) {
 
 // No day is blamed for its mix. If each product keeps a steady rate of its own, however the rates
 // differ and whenever each is packed, there's no shared stretch.
-pub proof fn a_mix_is_not_blamed(pool: Pool, rates: [Tally]) {
+pub proof fn a_mix_is_not_blamed(pool: Pool, rates: [Tally<PerCarton>]) {
   require rates.size == pool.lines.size
   require every at, line in pool.lines {
-    rates[at].opened > 0 and line.tallies.all(day => scan.has_rate(day, rates[at]))
+    rates[at].base > 0 and line.tallies.all(day => scan.has_rate(day, rates[at]))
   }
 
   claim pool.stretches.is_empty()
@@ -190,11 +189,11 @@ fn still_standing(
 }
 
 // The search takes the usual rates as known. This allows for how few calls they may rest on.
-fn stands_out(run: Run, lines: [Line], pooled: [Tally], period: Period) -> Bool {
+fn stands_out(run: Run, lines: [Line], pooled: [Tally<PerExpected>], period: Period) -> Bool {
   claim if result { lines.any(line => line.is_worse_in(run)) }
 
   tally = scan.inside(pooled, run)
-  tally.complaints > tally.opened
+  tally.complaints > tally.base
     and lines.any(line => line.inside(run).is_worse_than(line.usual))
     and scan.shared_evidence(lines.map(line => line.contrast(run, period)))
       >= scan.bar_to_suspect(pooled.size)
@@ -204,10 +203,10 @@ fn weigh(
   run: Run,
   runs: [Run],
   lines: [Line],
-  pooled: [Tally],
+  pooled: [Tally<PerExpected>],
   too_early: Size,
   period: Period,
-) -> Stretch {
+) -> Stretch<PerExpected> {
   claim result.run == run
 
   evidence =
@@ -331,11 +330,11 @@ pub fn Pool.dates_of(self, run: Run) -> (Date, Date) {
 }
 
 // The calls can't show that a stretch has stopped if it could reach the last packing day.
-pub fn Pool.may_be_going_on(self, stretch: Stretch) -> Bool {
+pub fn Pool.may_be_going_on(self, stretch: Stretch<PerExpected>) -> Bool {
   stretch.widest.last == @days.size - 1
 }
 
-pub fn Pool.latest_going_on(self) -> Stretch? {
+pub fn Pool.latest_going_on(self) -> Stretch<PerExpected>? {
   claim (result is none) == not @stretches.any(stretch => @may_be_going_on(stretch))
 
   @stretches.filter(stretch => @may_be_going_on(stretch)).max_by(stretch => stretch.run.first)

@@ -4,7 +4,7 @@ import ./delay { Period }
 import ./forecast { Estimate, Forecast, Group, rounded }
 import ./line { Line, pooled_days, pull_of_the_bin }
 import ./pool { Pool }
-import ./scan { Run, Tally, is_in }
+import ./scan { PerExpected, Run, Tally, is_in }
 import ./study { Day, Stretch }
 
 // The figure alone, which is much quicker to work out than its range. A product that has no
@@ -192,7 +192,7 @@ fn days_of(line: Line, own: Run, is_wanted: fn(Int, Int) -> Bool) -> List<Day> {
 
 // The complaints per carton that a product is taken to have in a shared stretch, on any days that
 // are in none of its own.
-pub fn rate_in(stretch: Stretch, line: Line, period: Period) -> F64 {
+pub fn rate_in(stretch: Stretch<PerExpected>, line: Line, period: Period) -> F64 {
   factor = stretch.tally.rate()
   if line.part_of(stretch.run) is none { return min(factor * line.usual_rate, 1.0) }
   group_in(stretch.run, [], factor, line).rate(line.own.delay.usual, period)
@@ -212,9 +212,14 @@ fn calls_if_going_on(line: Line, groups: [Group], pool: Pool, period: Period) ->
 }
 
 // As for one product's stretch, but its ends move for all the products together.
-fn ends_deviation(stretch: Stretch, pool: Pool, pooled: [Tally], period: Period) -> F64 {
+fn ends_deviation(
+  stretch: Stretch<PerExpected>,
+  pool: Pool,
+  pooled: [Tally<PerExpected>],
+  period: Period,
+) -> F64 {
   others = pool.runs().filter(run => run != stretch.run)
-  var wide = List<Tally>()
+  var wide = List<Tally<PerExpected>>()
   for place in stretch.widest.first..=stretch.widest.last {
     if not is_in(others, place) { wide.push(pooled[place]) }
   }

@@ -7,9 +7,17 @@ const least_complaints = 2 * whole
 // An end of a run is in doubt if moving it costs less log-likelihood than this.
 const doubt_margin = 2.0
 
-// What's known of a packing day, or of several together. `opened` is the cartons packed, times the
-// share of their calls that the log could have heard so far.
-pub data Tally { complaints: Millionths, opened: Millionths }
+// The complaints of a packing day, or of several together, and the `base` that they're measured
+// against. `Per` says what that counts, and so what the tally's rate means. The search is the same
+// for both kinds, but they can't be mixed.
+pub data Tally<Per> { complaints: Millionths, base: Millionths }
+
+// The base is the cartons opened, which is those packed, times the share of their calls that the
+// log could have heard so far. The rate is complaints per carton.
+pub data PerCarton {}
+
+// The base is the complaints that were expected. The rate is a multiple of that, so 1 is usual.
+pub data PerExpected {}
 
 // Positions in a list of packing days, from `first` to `last` inclusive.
 pub data Run { first: Size, last: Size } where first <= last
@@ -38,16 +46,18 @@ pub fn moved_on(runs: [Run], count: Size) -> List<Run> {
   runs.map(run => Run { first: run.first + count, last: run.last + count })
 }
 
-pub fn total(days: [Tally]) -> Tally {
-  Tally { complaints: days.sum(day => day.complaints), opened: days.sum(day => day.opened) }
+pub fn total<Per>(days: [Tally<Per>]) -> Tally<Per> {
+  Tally { complaints: days.sum(day => day.complaints), base: days.sum(day => day.base) }
 }
 
-pub fn inside(days: [Tally], run: Run) -> Tally { total(days[run.first..run.last + 1]) }
+pub fn inside<Per>(days: [Tally<Per>], run: Run) -> Tally<Per> {
+  total(days[run.first..run.last + 1])
+}
 
-pub fn outside(days: [Tally], runs: [Run]) -> Tally {
+pub fn outside<Per>(days: [Tally<Per>], runs: [Run]) -> Tally<Per> {
   claim is_total_of(result, ordinary_days(days, days.size, runs))
 
-  var sum = total([])
+  var sum = total<Per>([])
   for index, day in days {
     invariant is_total_of(sum, ordinary_days(days, index, runs))
 
@@ -57,10 +67,10 @@ pub fn outside(days: [Tally], runs: [Run]) -> Tally {
   sum
 }
 
-fn days_outside(days: [Tally], runs: [Run]) -> List<Tally> {
+fn days_outside<Per>(days: [Tally<Per>], runs: [Run]) -> List<Tally<Per>> {
   claim result == ordinary_days(days, days.size, runs)
 
-  var rest = List<Tally>()
+  var rest = List<Tally<Per>>()
   for index, day in days {
     invariant rest == ordinary_days(days, index, runs)
 
@@ -71,7 +81,7 @@ fn days_outside(days: [Tally], runs: [Run]) -> List<Tally> {
 }
 
 // Those of the first `count` days that are in no run.
-pub spec fn ordinary_days(days: [Tally], count: Int, runs: [Run]) -> [Tally] {
+pub spec fn ordinary_days<Per>(days: [Tally<Per>], count: Int, runs: [Run]) -> [Tally<Per>] {
   claim every day in result { days.has(day) }
 
   if not 0 < count <= days.size { return [] }
@@ -79,32 +89,30 @@ pub spec fn ordinary_days(days: [Tally], count: Int, runs: [Run]) -> [Tally] {
   ordinary_days(days, count - 1, runs) + if is_in_run { [] } else { [days[count - 1]] }
 }
 
-pub spec fn is_total_of(tally: Tally, days: [Tally]) -> Bool {
-  tally.complaints == days.sum(day => day.complaints)
-    and tally.opened == days.sum(day => day.opened)
+pub spec fn is_total_of<Per>(tally: Tally<Per>, days: [Tally<Per>]) -> Bool {
+  tally.complaints == days.sum(day => day.complaints) and tally.base == days.sum(day => day.base)
 }
 
-pub spec fn have_more_per_carton(these: [Tally], others: [Tally]) -> Bool {
-  these.sum(day => day.complaints) * others.sum(day => day.opened)
-    > others.sum(day => day.complaints) * these.sum(day => day.opened)
+pub spec fn have_higher_rate<Per>(these: [Tally<Per>], others: [Tally<Per>]) -> Bool {
+  these.sum(day => day.complaints) * others.sum(day => day.base)
+    > others.sum(day => day.complaints) * these.sum(day => day.base)
 }
 
-// Complaints per carton.
-pub fn Tally.rate(self) -> F64 { F64(@complaints) / F64(max(@opened, 1)) }
+pub fn Tally.rate(self) -> F64 { F64(@complaints) / F64(max(@base, 1)) }
 
 // The same with half a complaint added, since having had none yet doesn't mean that none will come.
-pub fn Tally.cautious_rate(self) -> F64 { F64(@complaints + whole / 2) / F64(max(@opened, 1)) }
+pub fn Tally.cautious_rate(self) -> F64 { F64(@complaints + whole / 2) / F64(max(@base, 1)) }
 
 // The rate, pulled toward an expected one by the weight of half a complaint.
 pub fn Tally.rate_near(self, expected: F64) -> F64 { @rate_pulled_to(expected, 0.5) }
 
 pub fn Tally.rate_pulled_to(self, expected: F64, complaints: F64) -> F64 {
   weight = complaints * F64(whole)
-  (F64(@complaints) + weight) / (F64(@opened) + weight / expected)
+  (F64(@complaints) + weight) / (F64(@base) + weight / expected)
 }
 
-pub fn Tally.is_worse_than(self, other: Tally) -> Bool {
-  i128(@complaints) * other.opened > i128(other.complaints) * @opened
+pub fn Tally.is_worse_than(self, other: Tally<Per>) -> Bool {
+  i128(@complaints) * other.base > i128(other.complaints) * @base
 }
 
 // The log-likelihood that a run has to gain to be worth a look. A longer record has more places for
@@ -119,19 +127,19 @@ pub fn bar_to_name(day_count: Int) -> F64 { F64(day_count).ln() + 4.0 }
 // How much better the days' own rate explains their complaints than `rate` does.
 fn Tally.gain_over(self, rate: F64) -> F64 {
   seen = in_wholes(@complaints)
-  expected = rate * F64(@opened) / F64(whole)
+  expected = rate * F64(@base) / F64(whole)
   if @complaints == 0 { expected } else { seen * (seen / expected).ln() - (seen - expected) }
 }
 
 // How much better two rates explain these days and the rest than one shared rate does.
-pub fn Tally.evidence_against(self, rest: Tally) -> F64 {
+pub fn Tally.evidence_against(self, rest: Tally<Per>) -> F64 {
   if not @is_worse_than(rest) { return 0.0 }
   shared = total([self, rest]).rate()
   @gain_over(shared) + rest.gain_over(shared)
 }
 
 // One product's days in a run, and the days that they're compared with.
-pub data Contrast { inside: Tally, usual: Tally }
+pub data Contrast { inside: Tally<PerCarton>, usual: Tally<PerCarton> }
 
 // How much better it explains several products' complaints if all their rates rose by one factor in
 // a run. Each is compared only with itself, so one that has no days on either side says nothing.
@@ -154,7 +162,7 @@ fn gain_at(log_factor: F64, contrasts: [Contrast]) -> F64 {
   var gain = 0.0
   for contrast in contrasts {
     both = total([contrast.inside, contrast.usual])
-    share_inside = F64(contrast.inside.opened) / F64(max(both.opened, 1))
+    share_inside = F64(contrast.inside.base) / F64(max(both.base, 1))
     growth = 1.0 + share_inside * (log_factor.exp() - 1.0)
     gain += F64(contrast.inside.complaints) * log_factor - F64(both.complaints) * growth.ln()
   }
@@ -166,13 +174,10 @@ fn gain_at(log_factor: F64, contrasts: [Contrast]) -> F64 {
 //
 // A run that takes up most of the record shows only because the other days are so quiet. Under a
 // borrowed delay they may just be unopened, so such a run is only sought if `trusts_quiet_days`.
-pub fn find_runs(days: [Tally], trusts_quiet_days: Bool = true) -> List<Run> {
+pub fn find_runs<Per>(days: [Tally<Per>], trusts_quiet_days: Bool = true) -> List<Run> {
   claim every run in result {
     run.last < days.size
-      and have_more_per_carton(
-        days[run.first..run.last + 1],
-        ordinary_days(days, days.size, result),
-      )
+      and have_higher_rate(days[run.first..run.last + 1], ordinary_days(days, days.size, result))
   }
 
   claim are_apart(result)
@@ -191,12 +196,12 @@ pub fn find_runs(days: [Tally], trusts_quiet_days: Bool = true) -> List<Run> {
 
 // The total of some days, less any run that's clear enough to name. A long one would otherwise
 // raise the usual rate nearly to its own, and so hide. It's sought at each tenth of the days' rate.
-fn without_long_fault(days: [Tally]) -> Tally {
+fn without_long_fault<Per>(days: [Tally<Per>]) -> Tally<Per> {
   all = total(days)
   var sound = all, strongest = bar_to_name(days.size)
   for tenths in 1..=10 {
     run = furthest_above(days, all.rate() * F64(tenths) / 10.0)
-    rest = Tally { complaints: all.complaints - run.complaints, opened: all.opened - run.opened }
+    rest = all.without(run)
     evidence = run.evidence_against(rest)
     if evidence >= strongest {
       sound = rest
@@ -208,8 +213,8 @@ fn without_long_fault(days: [Tally]) -> Tally {
 }
 
 // The total of the run that has the most complaints beyond those that a rate would give.
-fn furthest_above(days: [Tally], rate: F64) -> Tally {
-  var best = total([]), run = total([])
+fn furthest_above<Per>(days: [Tally<Per>], rate: F64) -> Tally<Per> {
+  var best = total<Per>([]), run = total<Per>([])
   for day in days {
     if run.surplus_over(rate) <= 0.0 { run = total([]) }
     run.add(day)
@@ -219,16 +224,13 @@ fn furthest_above(days: [Tally], rate: F64) -> Tally {
   best
 }
 
-fn Tally.surplus_over(self, rate: F64) -> F64 { F64(@complaints) - rate * F64(@opened) }
+fn Tally.surplus_over(self, rate: F64) -> F64 { F64(@complaints) - rate * F64(@base) }
 
 // Those of some runs that stand out among these days, which may have changed since the search.
-pub fn still_standing(days: [Tally], runs: [Run]) -> List<Run> {
+pub fn still_standing<Per>(days: [Tally<Per>], runs: [Run]) -> List<Run> {
   claim every run in result {
     run.last < days.size
-      and have_more_per_carton(
-        days[run.first..run.last + 1],
-        ordinary_days(days, days.size, result),
-      )
+      and have_higher_rate(days[run.first..run.last + 1], ordinary_days(days, days.size, result))
   }
 
   claim result.all(run => runs.has(run))
@@ -246,51 +248,59 @@ pub fn still_standing(days: [Tally], runs: [Run]) -> List<Run> {
 
 // A day is never blamed for being busy. If every day has the same complaints per carton, no run is
 // found, however the days differ in size.
-pub proof fn even_days_have_no_run(days: [Tally], rate: Tally, trusts_quiet_days: Bool) {
-  require rate.opened > 0 and days.all(day => has_rate(day, rate))
+pub proof fn even_days_have_no_run<Per>(
+  days: [Tally<Per>],
+  rate: Tally<Per>,
+  trusts_quiet_days: Bool,
+) {
+  require rate.base > 0 and days.all(day => has_rate(day, rate))
   claim find_runs(days, trusts_quiet_days).is_empty()
 
   runs = find_runs(days, trusts_quiet_days)
   if runs.first() is some(run) {
-    neither_has_more(days[run.first..run.last + 1], ordinary_days(days, days.size, runs), rate)
+    neither_is_higher(days[run.first..run.last + 1], ordinary_days(days, days.size, runs), rate)
   }
 }
 
-pub spec fn has_rate(day: Tally, rate: Tally) -> Bool {
-  day.complaints * rate.opened == rate.complaints * day.opened
+pub spec fn has_rate<Per>(day: Tally<Per>, rate: Tally<Per>) -> Bool {
+  day.complaints * rate.base == rate.complaints * day.base
 }
 
 // The order of the runs makes no difference to which days are ordinary.
-pub proof fn same_ordinary_days(days: [Tally], count: Int, runs: [Run], reordered: [Run]) {
+pub proof fn same_ordinary_days<Per>(
+  days: [Tally<Per>],
+  count: Int,
+  runs: [Run],
+  reordered: [Run],
+) {
   require runs.all(run => reordered.has(run)) and reordered.all(run => runs.has(run))
   claim ordinary_days(days, count, runs) == ordinary_days(days, count, reordered)
 
   if 0 < count <= days.size { same_ordinary_days(days, count - 1, runs, reordered) }
 }
 
-proof fn total_has_rate(days: [Tally], rate: Tally) {
+proof fn total_has_rate<Per>(days: [Tally<Per>], rate: Tally<Per>) {
   require days.all(day => has_rate(day, rate))
-  claim days.sum(day => day.complaints) * rate.opened
-    == rate.complaints * days.sum(day => day.opened)
+  claim days.sum(day => day.complaints) * rate.base == rate.complaints * days.sum(day => day.base)
 
   if days.size > 0 { total_has_rate(days[1..], rate) }
 }
 
-pub proof fn neither_has_more(these: [Tally], others: [Tally], rate: Tally) {
-  require rate.opened > 0 and these.all(day => has_rate(day, rate))
+pub proof fn neither_is_higher<Per>(these: [Tally<Per>], others: [Tally<Per>], rate: Tally<Per>) {
+  require rate.base > 0 and these.all(day => has_rate(day, rate))
   require others.all(day => has_rate(day, rate))
-  claim not have_more_per_carton(these, others)
+  claim not have_higher_rate(these, others)
 
   total_has_rate(these, rate)
   total_has_rate(others, rate)
 }
 
-fn all_stand_out(days: [Tally], runs: [Run]) -> Bool {
+fn all_stand_out<Per>(days: [Tally<Per>], runs: [Run]) -> Bool {
   rest = outside(days, runs)
   runs.all(run => stands_out(days, run, rest))
 }
 
-fn stands_out(days: [Tally], run: Run, rest: Tally) -> Bool {
+fn stands_out<Per>(days: [Tally<Per>], run: Run, rest: Tally<Per>) -> Bool {
   run.last < days.size and inside(days, run).is_worse_than(rest)
 }
 
@@ -300,7 +310,7 @@ data Choice { gain: F64, final_run: Run? }
 // Chooses the runs that gain most over the usual rate, when each has to pay `bar_to_suspect`. All
 // are chosen together, so two bursts aren't mistaken for one long run with clean days inside it.
 // Runs may touch, where a fault got worse or eased, and each is then forecast at its own rate.
-pub fn best_runs(days: [Tally], usual: F64) -> List<Run> {
+pub fn best_runs<Per>(days: [Tally<Per>], usual: F64) -> List<Run> {
   claim are_apart(result)
 
   cost = bar_to_suspect(days.size)
@@ -312,7 +322,7 @@ pub fn best_runs(days: [Tally], usual: F64) -> List<Run> {
 
     // A run is always better off without an end that's below the usual rate.
     if days[last].rate() > usual {
-      var sum = Tally { complaints: 0, opened: 0 }
+      var sum = total<Per>([])
       for first in reverse 0..=last {
         sum.add(days[first])
         if days[first].rate() <= usual or sum.complaints < least_complaints { continue }
@@ -327,9 +337,13 @@ pub fn best_runs(days: [Tally], usual: F64) -> List<Run> {
   chosen_runs(choices)
 }
 
-pub fn Tally.add(edit self, other: Tally) {
+pub fn Tally.add(edit self, other: Tally<Per>) {
   @complaints += other.complaints
-  @opened += other.opened
+  @base += other.base
+}
+
+fn Tally.without(self, part: Tally<Per>) -> Tally<Per> {
+  Tally { complaints: @complaints - part.complaints, base: @base - part.base }
 }
 
 // Unusually good days gain nothing.
@@ -371,7 +385,13 @@ fn chosen_runs(choices: [Choice]) -> List<Run> {
 
 // How far a run's ends could be moved outward, and still explain the complaints nearly as well.
 // Days that are in any of the `runs` are explained already, so they count neither way.
-pub fn widest(days: [Tally], run: Run, runs: [Run], usual: F64, earliest: Size = 0) -> Run {
+pub fn widest<Per>(
+  days: [Tally<Per>],
+  run: Run,
+  runs: [Run],
+  usual: F64,
+  earliest: Size = 0,
+) -> Run {
   claim min(earliest, run.first) <= result.first <= run.first and run.last <= result.last
   claim result.last < days.size
 

@@ -1,9 +1,9 @@
-fn tally(complaints: Int, cartons: Int) -> Tally {
-  Tally { complaints: complaints * whole, opened: cartons * whole }
+fn tally(complaints: Int, cartons: Int) -> Tally<PerCarton> {
+  Tally { complaints: complaints * whole, base: cartons * whole }
 }
 
 // Sixty days of 100 cartons, with one complaint on every fifth day, apart from the given days.
-fn record(unusual: [(Int, Tally)]) -> List<Tally> {
+fn record(unusual: [(Int, Tally<PerCarton>)]) -> List<Tally<PerCarton>> {
   var days = List.filled_by(60, day => tally(if day % 5 == 0 { 1 } else { 0 }, 100))
   for (day, counted) in unusual { days[day] = counted }
   days
@@ -16,7 +16,7 @@ test "a burst of complaints is found from its first day to its last" {
 
 test "an ordinary record has no run" {
   expect find_runs(record([])).is_empty()
-  expect find_runs([]).is_empty()
+  expect find_runs<PerCarton>([]).is_empty()
   expect find_runs([tally(50, 100)]).is_empty()
 }
 
@@ -57,12 +57,12 @@ test "a run may also have begun earlier, on days that had too few cartons to sho
 }
 
 // The gain of the best choice of runs, found by trying every choice.
-fn best_gain(days: [Tally], usual: F64, cost: F64) -> F64 {
+fn best_gain(days: [Tally<PerCarton>], usual: F64, cost: F64) -> F64 {
   if days.is_empty() { return 0.0 }
   var best = best_gain(days[1..], usual, cost)
   for size in 1..=days.size {
     seen = F64(days[..size].sum(day => day.complaints)) / 1e6
-    expected = F64(days[..size].sum(day => day.opened)) / 1e6 * usual
+    expected = F64(days[..size].sum(day => day.base)) / 1e6 * usual
     if seen < 2.0 or seen <= expected { continue }
     gain = seen * (seen / expected).ln() - seen + expected - cost
     best = max(best, gain + best_gain(days[size..], usual, cost))
@@ -91,7 +91,7 @@ test "days with the same complaints per carton are never told apart" (sizes: Lis
 type DayCount = Int where 0 <= it <= 60
 type Tenths = Int where 0 <= it <= 30
 
-fn steady(count: Int, tenths_of_a_complaint: Int) -> List<Tally> {
+fn steady(count: Int, tenths_of_a_complaint: Int) -> List<Tally<PerCarton>> {
   List.filled(count, Tally { ..tally(0, 100), complaints: tenths_of_a_complaint * whole / 10 })
 }
 
@@ -114,8 +114,8 @@ test "a fault that's clear enough to name is found, however much of the record i
 }
 
 test "the evidence among several products compares each only with itself" {
-  inside = Tally { complaints: 12 * whole, opened: 500 * whole }
-  usual = Tally { complaints: 30 * whole, opened: 9000 * whole }
+  inside = tally(12, 500)
+  usual = tally(30, 9000)
   alone = inside.evidence_against(usual)
   one = Contrast { inside, usual }
   expect shared_evidence([one]).is_near(alone, 1e-6)

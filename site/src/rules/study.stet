@@ -6,7 +6,7 @@ import ./demand { Demand }
 import ./like_for_like
 import ./log { Batch, Call }
 import ./millionths { Millionths, whole }
-import ./scan { Run, Tally }
+import ./scan { PerCarton, Run, Tally }
 import ./trace { Tracing }
 import ./verdict { Alarm, Facts, Standard, Verdict }
 
@@ -15,15 +15,15 @@ pub data Day { batch: Batch, complaints: Millionths, heard: F64, verdict: Verdic
 
 // A run of days that stands out. Its true ends may be anywhere out to `widest`. It's named only if
 // the evidence is strong, and is otherwise just suspected.
-pub data Stretch { run: Run, widest: Run, tally: Tally, is_named: Bool }
+pub data Stretch<Per> { run: Run, widest: Run, tally: Tally<Per>, is_named: Bool }
 
 // Named stretches come first, and among those the latest, since an old one has been dealt with.
 // `usual` is the total of the days that are in none. The first `too_early` days are never in one.
 pub type Study {
   pub readonly tracing: Tracing,
   pub readonly days: List<Day>,
-  pub readonly stretches: List<Stretch>,
-  pub readonly usual: Tally,
+  pub readonly stretches: List<Stretch<PerCarton>>,
+  pub readonly usual: Tally<PerCarton>,
   pub readonly too_early: Size,
 }
   // A day's complaints are just the shares that its calls' traces give it.
@@ -50,7 +50,7 @@ pub type Study {
         stretch.tally,
         @days.map(tally_of)[stretch.run.first..stretch.run.last + 1],
       )
-      and stretch.tally.complaints * @usual.opened > @usual.complaints * stretch.tally.opened
+      and stretch.tally.complaints * @usual.base > @usual.complaints * stretch.tally.base
   }
 
   // No day is in two stretches, where its spares would be forecast twice.
@@ -62,26 +62,26 @@ pub type Study {
   }
 
 // Each of a day's own cartons counts for the share that's been heard, to the nearest millionth.
-pub spec fn tally_of(day: Day) -> Tally {
-  Tally { complaints: day.complaints, opened: day.batch.cartons * to_millionths(day.heard) }
+pub spec fn tally_of(day: Day) -> Tally<PerCarton> {
+  Tally { complaints: day.complaints, base: day.batch.cartons * to_millionths(day.heard) }
 }
 
 spec fn to_millionths(share: F64) -> Millionths {
   (share * 1e6).round().to_int_clamped(1, 1_000_000)
 }
 
-spec fn ordinary_tallies(days: [Day], stretches: [Stretch]) -> [Tally] {
+spec fn ordinary_tallies(days: [Day], stretches: [Stretch<PerCarton>]) -> [Tally<PerCarton>] {
   scan.ordinary_days(days.map(tally_of), days.size, stretches.map(stretch => stretch.run))
 }
 
 // No day is blamed for being busy. If all have the same complaints per carton, none is accused.
-pub proof fn even_days_are_not_blamed(study: Study, rate: Tally) {
-  require rate.opened > 0 and study.days.all(day => scan.has_rate(tally_of(day), rate))
+pub proof fn even_days_are_not_blamed(study: Study, rate: Tally<PerCarton>) {
+  require rate.base > 0 and study.days.all(day => scan.has_rate(tally_of(day), rate))
   claim study.days.all(day => day.verdict != :bad and day.verdict != :suspect)
 
   if study.stretches.first() is some(stretch) {
     these = study.days.map(tally_of)[stretch.run.first..stretch.run.last + 1]
-    scan.neither_has_more(these, ordinary_tallies(study.days, study.stretches), rate)
+    scan.neither_is_higher(these, ordinary_tallies(study.days, study.stretches), rate)
   }
 }
 
@@ -240,7 +240,7 @@ fn lean_toward(edit tracing: Tracing, heard: [F64], runs: [Run]) {
   for _ in 0..rounds { tracing.lean(rates_of(tallies(tracing, heard), runs)) }
 }
 
-pub fn tallies(tracing: Tracing, heard: [F64]) -> List<Tally> {
+pub fn tallies(tracing: Tracing, heard: [F64]) -> List<Tally<PerCarton>> {
   claim result.size == tracing.batches.size
   claim every at, day in result { day.complaints == tracing.complaints_on(at) }
   claim result.sum(day => day.complaints) == whole * tracing.traced_count()
@@ -249,13 +249,13 @@ pub fn tallies(tracing: Tracing, heard: [F64]) -> List<Tally> {
   }
 
   claim every at, day in result {
-    day.opened == tracing.batches[at].cartons * to_millionths(heard[at])
+    day.base == tracing.batches[at].cartons * to_millionths(heard[at])
   }
 
-  var days = List<Tally>()
+  var days = List<Tally<PerCarton>>()
   for at, complaints in tracing.complaints() {
     share = (heard[at] * F64(whole)).round().to_int_clamped(1, whole)
-    days.push(Tally { complaints, opened: tracing.batches[at].cartons * share })
+    days.push(Tally { complaints, base: tracing.batches[at].cartons * share })
   }
 
   days
@@ -263,7 +263,7 @@ pub fn tallies(tracing: Tracing, heard: [F64]) -> List<Tally> {
 
 // Ordinary days share one rate. A day in a run has its own, or else the smudged codes would keep
 // propping up a day that was only caught in the run because of them.
-fn rates_of(days: [Tally], runs: [Run]) -> List<F64> {
+fn rates_of(days: [Tally<PerCarton>], runs: [Run]) -> List<F64> {
   var rates = List.filled(days.size, scan.outside(days, runs).cautious_rate())
   for run in runs {
     run_rate = scan.inside(days, run).rate()
@@ -273,7 +273,13 @@ fn rates_of(days: [Tally], runs: [Run]) -> List<F64> {
   rates
 }
 
-fn weigh(run: Run, runs: [Run], tracing: Tracing, heard: [F64], too_early: Size) -> Stretch {
+fn weigh(
+  run: Run,
+  runs: [Run],
+  tracing: Tracing,
+  heard: [F64],
+  too_early: Size,
+) -> Stretch<PerCarton> {
   claim result.widest.first >= min(too_early, run.first)
   claim result.run == run
   claim result.widest.first <= run.first and run.last <= result.widest.last < tracing.batches.size
@@ -298,7 +304,7 @@ fn weigh(run: Run, runs: [Run], tracing: Tracing, heard: [F64], too_early: Size)
   }
 }
 
-pub fn alarm_on(day: Int, stretches: [Stretch]) -> Alarm {
+pub fn alarm_on<Per>(day: Int, stretches: [Stretch<Per>]) -> Alarm {
   if stretches.any(stretch => stretch.is_named and stretch.run.has(day)) { return :named }
   if stretches.any(stretch => stretch.widest.has(day)) { :suspected } else { :quiet }
 }
@@ -306,11 +312,11 @@ pub fn alarm_on(day: Int, stretches: [Stretch]) -> Alarm {
 pub fn Study.days_in(self, run: Run) -> [Day] { @days[run.first..run.last + 1] }
 
 // The calls can't show that a stretch has stopped if it could reach the last packing day.
-pub fn Study.may_be_going_on(self, stretch: Stretch) -> Bool {
+pub fn Study.may_be_going_on(self, stretch: Stretch<PerCarton>) -> Bool {
   stretch.widest.last == @days.size - 1
 }
 
-pub fn Study.latest_going_on(self) -> Stretch? {
+pub fn Study.latest_going_on(self) -> Stretch<PerCarton>? {
   claim (result is none) == not @stretches.any(stretch => @may_be_going_on(stretch))
   claim if result is some(latest) {
     @may_be_going_on(latest) and every other in @stretches {

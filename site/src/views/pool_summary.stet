@@ -4,7 +4,7 @@ import ../rules/line { Line }
 import ../rules/millionths { in_wholes }
 import ../rules/overview { PoolFinding }
 import ../rules/pool { Pool }
-import ../rules/scan { Run }
+import ../rules/scan { PerExpected, Run }
 import ../rules/study { Stretch }
 import ./summary { Account, FigureList, Figures, Heading, Rate, is_unsettled, title_of }
 import ./wording { cartons, complaints, decimal, short_date }
@@ -57,10 +57,10 @@ fn accounts(finding: PoolFinding) -> List<Account> {
   found
 }
 
-fn account_of(stretch: Stretch, pool: Pool) -> Text {
+fn account_of(stretch: Stretch<PerExpected>, pool: Pool) -> Text {
   packed = pool.days[stretch.run.first..stretch.run.last + 1].sum(day => day.cartons)
   "The {cartons(packed)} packed then drew {complaints(stretch.tally.complaints)}, "
-    + "where the usual rates would give {decimal(in_wholes(stretch.tally.opened))}."
+    + "where the usual rates would give {decimal(in_wholes(stretch.tally.base))}."
     + summary.doubts_about(stretch, pool.may_be_going_on(stretch), dates_of(stretch.widest, pool))
 }
 

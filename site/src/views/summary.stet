@@ -4,7 +4,7 @@ import ../rules/delay { calls_to_learn }
 import ../rules/forecast { Forecast }
 import ../rules/millionths { whole }
 import ../rules/report { Finding }
-import ../rules/scan { Tally }
+import ../rules/scan { PerCarton, Tally }
 import ../rules/study { Stretch, Study }
 import ../rules/verdict { Verdict }
 import ../viewing
@@ -52,7 +52,7 @@ pub fn quiet_headline(verdict: Verdict) -> Text {
   if verdict == :clean { "No bad stretch so far" } else { "Too early to say" }
 }
 
-pub fn title_of(stretch: Stretch, dates: Str) -> Text {
+pub fn title_of<Per>(stretch: Stretch<Per>, dates: Str) -> Text {
   "{if stretch.is_named { "Likely bad stretch" } else { "Worth a look" }}: {dates}"
 }
 
@@ -68,15 +68,15 @@ fn accounts(finding: Finding) -> List<Account> {
   found
 }
 
-fn account_of(stretch: Stretch, study: Study) -> Text {
+fn account_of(stretch: Stretch<PerCarton>, study: Study) -> Text {
   packed = study.days_in(stretch.run).sum(day => day.batch.cartons)
-  expected = study.usual.rate() * F64(stretch.tally.opened) / F64(whole)
+  expected = study.usual.rate() * F64(stretch.tally.base) / F64(whole)
   "The {cartons(packed)} packed then drew {complaints(stretch.tally.complaints)}, "
     + "where the usual rate would give {decimal(expected)}."
     + doubts_about(stretch, study.may_be_going_on(stretch), run_dates(study, stretch.widest))
 }
 
-pub fn doubts_about(stretch: Stretch, may_be_going_on: Bool, widest_dates: Str) -> Text {
+pub fn doubts_about<Per>(stretch: Stretch<Per>, may_be_going_on: Bool, widest_dates: Str) -> Text {
   var text = ""
   if not stretch.is_named { text += " That could still be chance." }
   if may_be_going_on {
@@ -153,8 +153,8 @@ fn figures_of(finding: Finding) -> Figures {
   }
 }
 
-pub fn overall_rate(tally: Tally) -> Rate {
-  if tally.opened < 10 * whole { :unknown } else { :overall(tally.rate()) }
+pub fn overall_rate(tally: Tally<PerCarton>) -> Rate {
+  if tally.base < 10 * whole { :unknown } else { :overall(tally.rate()) }
 }
 
 pub fn is_unsettled(verdict: Verdict) -> Bool { verdict is :too_recent | :unknown }

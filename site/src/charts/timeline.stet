@@ -2,6 +2,7 @@
 import time { Date, days_between }
 import ../rules/delay { Curve, Period }
 import ../rules/millionths { Millionths, in_wholes, whole }
+import ../rules/packing_day { PackingDay }
 import ../rules/pool { Pool }
 import ../rules/pool_forecast
 import ../rules/study { Study }
@@ -149,24 +150,17 @@ pub fn Plot.threads_within(self, calendar: Calendar) -> List<Thread> {
 // Packing days in a row that have one verdict.
 pub data Span { key first: Date, last: Date, verdict: Verdict }
 
-pub fn spans(study: Study) -> List<Span> {
+pub fn spans(days: [any PackingDay]) -> List<Span> {
   var found = List<Span>()
-  for day in study.days { extend(edit found, day.batch.packed, day.verdict) }
-  found
-}
-
-pub fn pool_spans(pool: Pool) -> List<Span> {
-  var found = List<Span>()
-  for day in pool.days { extend(edit found, day.packed, day.verdict) }
-  found
-}
-
-fn extend(edit found: List<Span>, packed: Date, verdict: Verdict) {
-  if found.last()?.verdict == verdict {
-    found[found.size - 1].last = packed
-  } else {
-    found.push(Span { first: packed, last: packed, verdict })
+  for day in days {
+    if found.last()?.verdict == day.verdict() {
+      found[found.size - 1].last = day.packed()
+    } else {
+      found.push(Span { first: day.packed(), last: day.packed(), verdict: day.verdict() })
+    }
   }
+
+  found
 }
 
 // `all` runs from the first packing day or call up to today, and has at least four weeks. `close`

@@ -42,7 +42,7 @@ test "a close-up holds the stretch, and doesn't run past today" {
 }
 
 test "days in a row with one verdict make one span" {
-  expect spans(example()).map(span => (span.first, span.last, span.verdict))
+  expect spans(example().days).map(span => (span.first, span.last, span.verdict))
     == [(day(0), day(1), :unknown), (day(79), day(79), :bad)]
 }
 

@@ -1,6 +1,7 @@
 // These tests run many made-up factories, and count how often the page is right about them.
 import ./forecast { Forecast }
 import ./helpers { day }
+import ./packing_day { dates_of }
 import ./pool { hinge_pool }
 import ./pool_forecast
 import ./report { Report, Subject }
@@ -329,7 +330,7 @@ fn pool_outcomes(products: [Product], last: Date = july_24) -> List<PoolOutcome>
     spares = pool_forecast.spares(pool, whole_log.period(last)) else panic("the log is months old")
     to_come = whole_log.calls.count(call => call.part == "Hinge" and call.received > last)
     PoolOutcome {
-      named: pool.stretches.filter(it => it.is_named).map(it => pool.dates_of(it.run)),
+      named: pool.stretches.filter(it => it.is_named).map(it => dates_of(it.run, pool.days)),
       suspected: pool.stretches.count(it => not it.is_named),
       is_in_range: spares.low <= to_come <= spares.high,
     }

@@ -4,7 +4,8 @@ import ./delay { Curve, Delay, Period }
 import ./demand { Demand }
 import ./millionths { in_wholes }
 import ./scan { PerCarton }
-import ./study { Day, Stretch, Study }
+import ./stretch { Stretch, latest_going_on }
+import ./study { Day, Study }
 
 // A normal value is within this many deviations of its mean eight times in ten.
 const range_deviations = 1.2816
@@ -205,7 +206,8 @@ pub fn spares(study: Study, delay: Delay, period: Period) -> Forecast {
   claim result.from_stretches <= result.likely
 
   // Wherever a stretch may still be going on, there's a figure for that, and the range reaches it.
-  claim (result.if_not_stopped is not none) == study.stretches.any(it => study.may_be_going_on(it))
+  claim (result.if_not_stopped is not none)
+    == study.stretches.any(it => it.widest.last == study.days.size - 1)
   claim if result.if_not_stopped is some(figure) { figure <= result.high }
 
   tested claim if study.tracing.traces.all(it => it.call.quantity == 1) {
@@ -223,7 +225,7 @@ pub fn spares(study: Study, delay: Delay, period: Period) -> Forecast {
   cap = demand.cap(study.cartons())
   likely = rounded(estimate.mean, 0, cap)
   (low, high) = range_around(likely, estimate.mean, variance, average, cap)
-  if_not_stopped = study.latest_going_on().map(stretch => {
+  if_not_stopped = latest_going_on(study.stretches).map(stretch => {
     rounded(calls_if_not_stopped(stretch, study, groups, delay.usual, period) * average, 0, cap)
   })
 

@@ -1,6 +1,5 @@
 import ./helpers { batch, calls_about, day, known_delay, ordinary_calls, steady_batches }
 import ./log
-import ./study { Stretch }
 
 const period = Period { first: day(0), last: day(100) }
 
@@ -93,7 +92,7 @@ fn rate_like(at: Int, study: Study) -> F64 {
 
 fn stretch_at(at: Int, study: Study) -> Int? { study.stretches.find_where(it => it.run.has(at)) }
 
-fn latest_going_on(study: Study) -> Stretch<PerCarton>? {
+fn latest_to_reach_the_end(study: Study) -> Stretch<PerCarton>? {
   study.stretches.filter(it => it.widest.last == study.days.size - 1).max_by(it => it.run.first)
 }
 
@@ -122,7 +121,7 @@ test "where a stretch may be going on, the range reaches what would be requested
 ) {
   study = study_with(bursts)
   forecast = spares(study, known_delay(), period)
-  going_on = latest_going_on(study) else {
+  going_on = latest_to_reach_the_end(study) else {
     expect forecast.if_not_stopped is none
     return
   }

@@ -3,6 +3,7 @@ import time { Date }
 import ./choices { Choice, products_of }
 import ./delay { Period }
 import ./forecast { Forecast }
+import ./packing_day { dates_of }
 import ./pool { Pool }
 import ./pool_forecast
 import ./promises { keeps_the_rules }
@@ -134,5 +135,5 @@ pub fn Overview.shared_stretches_of(self, subject: Subject) -> List<(Date, Date)
   line = pool.lines.first_where(it => it.own.subject == subject) else return []
   pool.stretches
     .filter(stretch => stretch.is_named and line.part_of(stretch.run) is not none)
-    .map(stretch => pool.dates_of(stretch.run))
+    .map(stretch => dates_of(stretch.run, pool.days))
 }

@@ -132,7 +132,7 @@ test "in any log, each traced call of a part's products is one complaint, and it
   expect finding.pool.days.sum(it => it.complaints) == traced * 1_000_000
   expect (finding.spares?.high else 0) <= finding.pool.days.sum(it => it.cartons)
   for stretch in finding.pool.stretches {
-    (first, last) = finding.pool.dates_of(stretch.run)
+    (first, last) = dates_of(stretch.run, finding.pool.days)
     within = finding.pool.days.filter(it => first <= it.packed <= last)
     expect within.sum(it => it.complaints) == stretch.tally.complaints
     expect finding.pool.lines.sum(it => it.inside(stretch.run).complaints)

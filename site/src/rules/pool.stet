@@ -4,15 +4,23 @@ import ./delay { Period }
 import ./like_for_like
 import ./line { Line, pooled_days, steady_line_is_never_worse }
 import ./millionths { Millionths }
+import ./packing_day { PackingDay }
 import ./report { Finding }
 import ./scan { PerCarton, PerExpected, Run, Tally }
-import ./study { Day, Stretch, alarm_on }
+import ./stretch { Stretch, alarm_on, worst_first }
+import ./study { Day }
 import ./verdict { Verdict }
 
 // A day on which any of the products was packed.
 pub data PoolDay { packed: Date, cartons: Int, complaints: Millionths, verdict: Verdict }
 
-// The stretches are in the same order as a Study's.
+pub PoolDay is PackingDay {
+  fn packed(self) -> Date { @packed }
+  fn cartons(self) -> Int { @cartons }
+  fn verdict(self) -> Verdict { @verdict }
+}
+
+// The stretches are those that the products share, and the worst comes first.
 pub type Pool {
   pub readonly lines: List<Line>,
   pub readonly days: List<PoolDay>,
@@ -42,6 +50,9 @@ pub type Pool {
 
   // In every stretch, some product has more complaints per carton than on its own usual days.
   claim every stretch in @stretches { @lines.any(line => line.is_worse_in(stretch.run)) }
+  claim every stretch in @stretches {
+    stretch.may_be_going_on == (stretch.widest.last == @days.size - 1)
+  }
 
 spec fn are_in_order(dates: [Date]) -> Bool {
   every later in 0..dates.size {
@@ -116,8 +127,7 @@ pub fn Pool.new(take findings: List<Finding>, period: Period) -> Pool {
   found = search(edit lines, dates.size, too_early)
   runs = still_standing(edit lines, found, dates.size, period)
   pooled = pooled_days(lines, dates.size)
-  var stretches = runs.map(run => weigh(run, runs, lines, pooled, too_early, period))
-  stretches.sort_by(stretch => (not stretch.is_named, -stretch.run.first))
+  stretches = worst_first(runs.map(run => weigh(run, runs, lines, pooled, too_early, period)))
 
   var days = added_up(lines, dates)
   for at, edit day in days {
@@ -207,16 +217,11 @@ fn weigh(
   too_early: Size,
   period: Period,
 ) -> Stretch<PerExpected> {
-  claim result.run == run
+  claim result.run == run and result.may_be_going_on == (result.widest.last == pooled.size - 1)
 
   evidence =
     scan.shared_evidence(lines.map(line => line.impartial_contrast(run, runs, pooled, period)))
-  Stretch {
-    run,
-    widest: scan.widest(pooled, run, runs, 1.0, earliest: too_early),
-    tally: scan.inside(pooled, run),
-    is_named: evidence >= scan.bar_to_name(pooled.size),
-  }
+  Stretch.of(run, scan.widest(pooled, run, runs, 1.0, earliest: too_early), pooled, evidence)
 }
 
 fn packing_days(findings: [Finding]) -> List<Date> {
@@ -307,7 +312,6 @@ table together(one: Verdict, other: Verdict) -> Verdict {
   :clean           | :clean           => :clean
 }
 
-// The worst that's said of any day, or else the best that can be said.
 pub fn Pool.verdict(self) -> Verdict {
   // However many days are clean, they never hide a product's stretch.
   claim if @lines.any(line => not line.own.study.stretches.is_empty()) { result is :bad | :suspect }
@@ -320,25 +324,10 @@ pub fn Pool.verdict(self) -> Verdict {
     }
   }
 
-  Verdict.all.first_where(it => @days.any(day => day.verdict == it)) else :unknown
+  packing_day.overall_verdict(@days)
 }
 
 pub fn Pool.runs(self) -> List<Run> { @stretches.map(stretch => stretch.run) }
-
-pub fn Pool.dates_of(self, run: Run) -> (Date, Date) {
-  (@days[run.first].packed, @days[run.last].packed)
-}
-
-// The calls can't show that a stretch has stopped if it could reach the last packing day.
-pub fn Pool.may_be_going_on(self, stretch: Stretch<PerExpected>) -> Bool {
-  stretch.widest.last == @days.size - 1
-}
-
-pub fn Pool.latest_going_on(self) -> Stretch<PerExpected>? {
-  claim (result is none) == not @stretches.any(stretch => @may_be_going_on(stretch))
-
-  @stretches.filter(stretch => @may_be_going_on(stretch)).max_by(stretch => stretch.run.first)
-}
 
 pub fn Pool.borrows_a_delay(self) -> Bool { @lines.any(line => not line.own.delay.is_trusted()) }
 

@@ -62,7 +62,7 @@ test "products with no totals have no days" {
 
 fn Pool.found(self) -> List<Text> {
   @stretches.map(stretch => {
-    (first, last) = @dates_of(stretch.run)
+    (first, last) = packing_day.dates_of(stretch.run, @days)
     "{if stretch.is_named { "bad" } else { "suspect" }} {first} {last}"
   })
 }

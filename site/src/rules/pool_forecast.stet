@@ -5,7 +5,8 @@ import ./forecast { Estimate, Forecast, Group, rounded }
 import ./line { Line, pooled_days, pull_of_the_bin }
 import ./pool { Pool }
 import ./scan { PerExpected, Run, Tally, is_in }
-import ./study { Day, Stretch }
+import ./stretch { Stretch, latest_going_on }
+import ./study { Day }
 
 // The figure alone, which is much quicker to work out than its range. A product that has no
 // forecast of its own is left out.
@@ -79,7 +80,8 @@ pub fn spares(pool: Pool, period: Period) -> Forecast? {
   // However doubtful the others are, they can only add to what one product will need.
   low = max(range.0, largest(pool, line => line.own.spares?.low else 0))
   high = max(range.1, largest(pool, line => line.own.spares?.high else 0))
-  is_going_on = pool.latest_going_on() is not none or pool.lines.any(has_figure_if_going_on)
+  is_going_on =
+    latest_going_on(pool.stretches) is not none or pool.lines.any(has_figure_if_going_on)
   Forecast {
     calls: rounded(sum.calls, 0, pool.days.sum(day => day.cartons)),
     likely,
@@ -201,11 +203,11 @@ pub fn rate_in(stretch: Stretch<PerExpected>, line: Line, period: Period) -> F64
 // The more that a product would need, if either its own stretch or a shared one hasn't stopped.
 fn calls_if_going_on(line: Line, groups: [Group], pool: Pool, period: Period) -> F64 {
   (study, curve) = (line.own.study, line.own.delay.usual)
-  own = study.latest_going_on().map(stretch => {
+  own = latest_going_on(study.stretches).map(stretch => {
     forecast.calls_if_not_stopped(stretch, study, groups, curve, period)
   })
 
-  stretch = pool.latest_going_on() else return (own else 0.0)
+  stretch = latest_going_on(pool.stretches) else return (own else 0.0)
   rate = rate_in(stretch, line, period)
   since = pool.days[stretch.run.first].packed
   max(own else 0.0, forecast.calls_if_going_on(since, rate, groups, curve, period))

@@ -6,19 +6,23 @@ import ./demand { Demand }
 import ./like_for_like
 import ./log { Batch, Call }
 import ./millionths { Millionths, whole }
+import ./packing_day { PackingDay }
 import ./scan { PerCarton, Run, Tally }
+import ./stretch { Stretch, alarm_on, worst_first }
 import ./trace { Tracing }
-import ./verdict { Alarm, Facts, Standard, Verdict }
+import ./verdict { Facts, Standard, Verdict }
 
 // `heard` is the share of the day's calls that the log could have had so far.
 pub data Day { batch: Batch, complaints: Millionths, heard: F64, verdict: Verdict }
 
-// A run of days that stands out. Its true ends may be anywhere out to `widest`. It's named only if
-// the evidence is strong, and is otherwise just suspected.
-pub data Stretch<Per> { run: Run, widest: Run, tally: Tally<Per>, is_named: Bool }
+pub Day is PackingDay {
+  fn packed(self) -> Date { @batch.packed }
+  fn cartons(self) -> Int { @batch.cartons }
+  fn verdict(self) -> Verdict { @verdict }
+}
 
-// Named stretches come first, and among those the latest, since an old one has been dealt with.
-// `usual` is the total of the days that are in none. The first `too_early` days are never in one.
+// The worst stretch comes first. `usual` is the total of the days that are in none. The first
+// `too_early` days are never in one.
 pub type Study {
   pub readonly tracing: Tracing,
   pub readonly days: List<Day>,
@@ -51,6 +55,11 @@ pub type Study {
         @days.map(tally_of)[stretch.run.first..stretch.run.last + 1],
       )
       and stretch.tally.complaints * @usual.base > @usual.complaints * stretch.tally.base
+  }
+
+  // A stretch may be going on just when it could reach the last packing day.
+  claim every stretch in @stretches {
+    stretch.may_be_going_on == (stretch.widest.last == @days.size - 1)
   }
 
   // No day is in two stretches, where its spares would be forecast twice.
@@ -144,8 +153,7 @@ pub fn Study.new(calls: [Call], batches: [Batch], delay: Delay, period: Period) 
 
   // The codes lean once more after the last search, which can take a run's complaints away.
   runs = scan.still_standing(counted, found)
-  var stretches = runs.map(run => weigh(run, runs, tracing, heard, too_early))
-  stretches.sort_by(stretch => (not stretch.is_named, -stretch.run.first))
+  stretches = worst_first(runs.map(run => weigh(run, runs, tracing, heard, too_early)))
 
   standard = Standard {
     settling_days: if delay.is_trusted() { verdict.settling_days(delay) } else { none },
@@ -282,6 +290,7 @@ fn weigh(
 ) -> Stretch<PerCarton> {
   claim result.widest.first >= min(too_early, run.first)
   claim result.run == run
+  claim result.may_be_going_on == (result.widest.last == tracing.batches.size - 1)
   claim result.widest.first <= run.first and run.last <= result.widest.last < tracing.batches.size
   claim scan.is_total_of(result.tally, tallies(tracing, heard)[run.first..run.last + 1])
 
@@ -296,36 +305,11 @@ fn weigh(
   fair = tallies(impartial, heard)
   evidence = scan.inside(fair, run).evidence_against(scan.outside(fair, runs))
 
-  Stretch {
-    run,
-    widest: scan.widest(counted, run, runs, usual_rate, earliest: too_early),
-    tally: scan.inside(counted, run),
-    is_named: evidence >= scan.bar_to_name(counted.size),
-  }
-}
-
-pub fn alarm_on<Per>(day: Int, stretches: [Stretch<Per>]) -> Alarm {
-  if stretches.any(stretch => stretch.is_named and stretch.run.has(day)) { return :named }
-  if stretches.any(stretch => stretch.widest.has(day)) { :suspected } else { :quiet }
+  widest = scan.widest(counted, run, runs, usual_rate, earliest: too_early)
+  Stretch.of(run, widest, counted, evidence)
 }
 
 pub fn Study.days_in(self, run: Run) -> [Day] { @days[run.first..run.last + 1] }
-
-// The calls can't show that a stretch has stopped if it could reach the last packing day.
-pub fn Study.may_be_going_on(self, stretch: Stretch<PerCarton>) -> Bool {
-  stretch.widest.last == @days.size - 1
-}
-
-pub fn Study.latest_going_on(self) -> Stretch<PerCarton>? {
-  claim (result is none) == not @stretches.any(stretch => @may_be_going_on(stretch))
-  claim if result is some(latest) {
-    @may_be_going_on(latest) and every other in @stretches {
-      if @may_be_going_on(other) { other.run.first <= latest.run.first }
-    }
-  }
-
-  @stretches.filter(stretch => @may_be_going_on(stretch)).max_by(stretch => stretch.run.first)
-}
 
 pub fn Study.untraced_count(self) -> Int { @tracing.traces.size - @tracing.traced_count() }
 
@@ -334,7 +318,6 @@ pub fn Study.demand(self) -> Demand { Demand.of(@tracing.traces.map(it => it.cal
 
 pub fn Study.cartons(self) -> Int { @days.sum(day => day.batch.cartons) }
 
-// The worst that's said of any day, or else the best that can be said.
 pub fn Study.verdict(self) -> Verdict {
   // However many days are clean, they never hide a stretch.
   claim (result == :bad) == @stretches.any(stretch => stretch.is_named)
@@ -346,5 +329,5 @@ pub fn Study.verdict(self) -> Verdict {
     first == :bad or (first == :suspect and not stretch.is_named)
   }
 
-  Verdict.all.first_where(it => @days.any(day => day.verdict == it)) else :unknown
+  packing_day.overall_verdict(@days)
 }

@@ -44,7 +44,7 @@ test "a mild stretch just before a severe one doesn't cast doubt on the months s
   mild = List.filled_by(8, at => calls_about(11 + at, 2)).flat_map(it => it)
   study = study_of(ordinary_calls() + mild + calls_about(21, 150))
   expect study.stretches.map(it => (it.run.first, it.run.last)) == [(21, 21), (10, 18)]
-  expect study.latest_going_on() is none
+  expect stretch.latest_going_on(study.stretches) is none
   expect study.days[25..60].all(it => it.verdict == :clean)
 }
 
@@ -142,5 +142,5 @@ test "days that are well clear of every burst are clean, however the bursts lie 
 
   study = study_of(calls)
   expect (study.days[..10] + study.days[48..60]).all(it => it.verdict == :clean)
-  expect study.latest_going_on() is none
+  expect stretch.latest_going_on(study.stretches) is none
 }

@@ -49,7 +49,7 @@ view PartList(report: Report, overview: Overview) {
             <PartButton
               listing={listing}
               product={subject.product}
-              spans={timeline.spans(finding.study)}
+              spans={timeline.spans(finding.study.days)}
               calendar={Calendars.of(finding.study, logbook.today).all}
             />
           }
@@ -57,7 +57,7 @@ view PartList(report: Report, overview: Overview) {
             <PartButton
               listing={listing}
               product="All products"
-              spans={timeline.pool_spans(pool)}
+              spans={timeline.spans(pool.days)}
               calendar={Calendars.of_pool(pool, logbook.today).all}
             />
           }

@@ -4,10 +4,10 @@ import ../rules/line { Line }
 import ../rules/millionths { in_wholes }
 import ../rules/overview { PoolFinding }
 import ../rules/pool { Pool }
-import ../rules/scan { PerExpected, Run }
-import ../rules/study { Stretch }
+import ../rules/scan { PerExpected }
+import ../rules/stretch { Stretch, latest_going_on }
 import ./summary { Account, FigureList, Figures, Heading, Rate, is_unsettled, title_of }
-import ./wording { cartons, complaints, decimal, short_date }
+import ./wording { cartons, complaints, decimal, run_dates, short_date }
 
 pub view PoolSummary(finding: PoolFinding) {
   <Heading
@@ -21,13 +21,11 @@ pub view PoolSummary(finding: PoolFinding) {
 
 fn names_of(lines: [Line]) -> Text { locale.list(lines.map(line => line.own.subject.product)) }
 
-pub fn dates_of(run: Run, pool: Pool) -> Text {
-  (first, last) = pool.dates_of(run)
-  wording.date_span(first, last)
-}
-
 fn headline(pool: Pool) -> Text {
-  if pool.stretches.first() is some(worst) { return title_of(worst, dates_of(worst.run, pool)) }
+  if pool.stretches.first() is some(worst) {
+    return title_of(worst, run_dates(worst.run, pool.days))
+  }
+
   troubled = pool.lines.filter(has_own_stretch)
   if troubled.is_empty() { return summary.quiet_headline(pool.verdict()) }
   "Worth a look: {if troubled.size == 1 { "a stretch" } else { "stretches" }} in {names_of(troubled)}"
@@ -39,7 +37,7 @@ fn has_own_stretch(line: Line) -> Bool { not line.own.study.stretches.is_empty()
 fn accounts(finding: PoolFinding) -> List<Account> {
   pool = finding.pool
   var found = pool.stretches.map(it => {
-    Account { title: title_of(it, dates_of(it.run, pool)), text: account_of(it, pool) }
+    Account { title: title_of(it, run_dates(it.run, pool.days)), text: account_of(it, pool) }
   })
 
   if found.is_empty() { found.push(Account { text: quiet_account(finding) }) }
@@ -47,7 +45,7 @@ fn accounts(finding: PoolFinding) -> List<Account> {
   for line in pool.lines {
     study = line.own.study
     if study.stretches.is_empty() { continue }
-    titles = study.stretches.map(it => "{title_of(it, wording.run_dates(study, it.run))}.")
+    titles = study.stretches.map(it => "{title_of(it, run_dates(it.run, study.days))}.")
     found.push(Account {
       title: "{line.own.subject.product}'s own finding",
       text: titles.join(" "),
@@ -61,7 +59,7 @@ fn account_of(stretch: Stretch<PerExpected>, pool: Pool) -> Text {
   packed = pool.days[stretch.run.first..stretch.run.last + 1].sum(day => day.cartons)
   "The {cartons(packed)} packed then drew {complaints(stretch.tally.complaints)}, "
     + "where the usual rates would give {decimal(in_wholes(stretch.tally.base))}."
-    + summary.doubts_about(stretch, pool.may_be_going_on(stretch), dates_of(stretch.widest, pool))
+    + summary.doubts_about(stretch, stretch.may_be_going_on, run_dates(stretch.widest, pool.days))
 }
 
 fn quiet_account(finding: PoolFinding) -> Text {
@@ -123,7 +121,7 @@ pub fn has_averages(pool: Pool) -> Bool {
 }
 
 fn going_on(pool: Pool) -> Text {
-  if pool.latest_going_on() is some(stretch) {
+  if latest_going_on(pool.stretches) is some(stretch) {
     return "since {short_date(pool.days[stretch.run.first].packed)}"
   }
 

@@ -8,7 +8,7 @@ import ../rules/pool { Pool }
 import ../rules/report { Subject }
 import ../rules/verdict { Verdict }
 import ../viewing
-import ./pool_summary { dates_of, has_averages }
+import ./pool_summary { has_averages }
 import ./wording { complaints, decimal }
 
 const rows_on_a_page = data_table.Query {}.page_size
@@ -57,7 +57,7 @@ fn columns_for(pool: Pool) -> List<data_table.Column> {
   }
 
   for at, run in pool.runs() {
-    columns.push(data_table.column("{at}", dates_of(run, pool), has_data: false))
+    columns.push(data_table.column("{at}", wording.run_dates(run, pool.days), has_data: false))
   }
 
   columns.push(data_table.column("standing", "By itself"))

@@ -5,7 +5,8 @@ import ../rules/forecast { Forecast }
 import ../rules/millionths { whole }
 import ../rules/report { Finding }
 import ../rules/scan { PerCarton, Tally }
-import ../rules/study { Stretch, Study }
+import ../rules/stretch { Stretch, latest_going_on }
+import ../rules/study { Study }
 import ../rules/verdict { Verdict }
 import ../viewing
 import ./wording { cartons, complaints, decimal, per_thousand, pieces, run_dates }
@@ -45,7 +46,7 @@ pub view Heading(subject: Str, verdict: Verdict, headline: Str, accounts: [Accou
 
 fn headline(study: Study) -> Text {
   worst = study.stretches.first() else return quiet_headline(study.verdict())
-  title_of(worst, run_dates(study, worst.run))
+  title_of(worst, run_dates(worst.run, study.days))
 }
 
 pub fn quiet_headline(verdict: Verdict) -> Text {
@@ -61,7 +62,7 @@ fn accounts(finding: Finding) -> List<Account> {
   study = finding.study
   if study.stretches.is_empty() { return [Account { text: quiet_account(finding) }] }
   var found = study.stretches.map(it => {
-    Account { title: title_of(it, run_dates(study, it.run)), text: account_of(it, study) }
+    Account { title: title_of(it, run_dates(it.run, study.days)), text: account_of(it, study) }
   })
 
   found[0].title = none
@@ -73,7 +74,7 @@ fn account_of(stretch: Stretch<PerCarton>, study: Study) -> Text {
   expected = study.usual.rate() * F64(stretch.tally.base) / F64(whole)
   "The {cartons(packed)} packed then drew {complaints(stretch.tally.complaints)}, "
     + "where the usual rate would give {decimal(expected)}."
-    + doubts_about(stretch, study.may_be_going_on(stretch), run_dates(study, stretch.widest))
+    + doubts_about(stretch, stretch.may_be_going_on, run_dates(stretch.widest, study.days))
 }
 
 pub fn doubts_about<Per>(stretch: Stretch<Per>, may_be_going_on: Bool, widest_dates: Str) -> Text {
@@ -130,7 +131,8 @@ pub data Figures {
 fn figures_of(finding: Finding) -> Figures {
   study = finding.study
   demand = study.demand()
-  began = study.latest_going_on().map(stretch => study.days[stretch.run.first].batch.packed)
+  began =
+    latest_going_on(study.stretches).map(stretch => study.days[stretch.run.first].batch.packed)
   Figures {
     spares: finding.spares,
     is_rough: not finding.delay.is_trusted(),

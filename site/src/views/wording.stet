@@ -2,8 +2,8 @@
 import locale
 import time { Date }
 import ../rules/millionths { Millionths, in_wholes }
+import ../rules/packing_day { PackingDay, dates_of }
 import ../rules/scan { Run }
-import ../rules/study { Study }
 import ../rules/verdict { Verdict }
 
 pub fn short_date(day: Date) -> Text { locale.date(day, :month_and_day) }
@@ -14,8 +14,9 @@ pub fn date_span(first: Date, last: Date) -> Text {
   "{start} to {locale.date(last)}"
 }
 
-pub fn run_dates(study: Study, run: Run) -> Text {
-  date_span(study.days[run.first].batch.packed, study.days[run.last].batch.packed)
+pub fn run_dates(run: Run, days: [any PackingDay]) -> Text {
+  (first, last) = dates_of(run, days)
+  date_span(first, last)
 }
 
 pub fn decimal(value: F64) -> Text { locale.number(value, max_decimals: 1) }

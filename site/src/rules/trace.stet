@@ -142,6 +142,9 @@ pub spec fn Tracing.has_same_leads(self, other: Tracing) -> Bool {
 
 pub fn Tracing.traced_count(self) -> Int { @traces.count(trace => not trace.leads.is_empty()) }
 
+// How many calls are shared among several days.
+pub fn Tracing.spread_count(self) -> Int { @traces.count(trace => trace.leads.size > 1) }
+
 // There are as many traces with leads as there are calls that could match a batch.
 pub proof fn counts_matching_calls(traces: [Trace], calls: [Call], batches: [Batch]) {
   require traces.size == calls.size

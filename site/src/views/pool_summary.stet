@@ -4,10 +4,8 @@ import ../rules/line { Line }
 import ../rules/millionths { in_wholes }
 import ../rules/overview { PoolFinding }
 import ../rules/pool { Pool }
-import ../rules/scan { PerExpected }
-import ../rules/stretch { Stretch, latest_going_on }
-import ./summary { Account, FigureList, Figures, Heading, Rate, is_unsettled, title_of }
-import ./wording { cartons, complaints, decimal, run_dates, short_date }
+import ../rules/scan
+import ./summary_parts { Account, FigureList, Figures, Heading, Rate, title_of }
 
 pub view PoolSummary(finding: PoolFinding) {
   <Heading
@@ -22,12 +20,9 @@ pub view PoolSummary(finding: PoolFinding) {
 fn names_of(lines: [Line]) -> Text { locale.list(lines.map(line => line.own.subject.product)) }
 
 fn headline(pool: Pool) -> Text {
-  if pool.stretches.first() is some(worst) {
-    return title_of(worst, run_dates(worst.run, pool.days))
-  }
-
+  if pool.stretches.first() is some(worst) { return title_of(worst, pool.days) }
   troubled = pool.lines.filter(has_own_stretch)
-  if troubled.is_empty() { return summary.quiet_headline(pool.verdict()) }
+  if troubled.is_empty() { return summary_parts.quiet_headline(pool.verdict()) }
   "Worth a look: {if troubled.size == 1 { "a stretch" } else { "stretches" }} in {names_of(troubled)}"
 }
 
@@ -36,16 +31,15 @@ fn has_own_stretch(line: Line) -> Bool { not line.own.study.stretches.is_empty()
 // The shared stretches come first, and then each product's own.
 fn accounts(finding: PoolFinding) -> List<Account> {
   pool = finding.pool
-  var found = pool.stretches.map(it => {
-    Account { title: title_of(it, run_dates(it.run, pool.days)), text: account_of(it, pool) }
+  var found = summary_parts.accounts_of(pool.stretches, pool.days, "the usual rates", stretch => {
+    in_wholes(stretch.tally.base)
   })
 
   if found.is_empty() { found.push(Account { text: quiet_account(finding) }) }
-  found[0].title = none
   for line in pool.lines {
     study = line.own.study
     if study.stretches.is_empty() { continue }
-    titles = study.stretches.map(it => "{title_of(it, run_dates(it.run, study.days))}.")
+    titles = study.stretches.map(it => "{title_of(it, study.days)}.")
     found.push(Account {
       title: "{line.own.subject.product}'s own finding",
       text: titles.join(" "),
@@ -53,13 +47,6 @@ fn accounts(finding: PoolFinding) -> List<Account> {
   }
 
   found
-}
-
-fn account_of(stretch: Stretch<PerExpected>, pool: Pool) -> Text {
-  packed = pool.days[stretch.run.first..stretch.run.last + 1].sum(day => day.cartons)
-  "The {cartons(packed)} packed then drew {complaints(stretch.tally.complaints)}, "
-    + "where the usual rates would give {decimal(in_wholes(stretch.tally.base))}."
-    + summary.doubts_about(stretch, stretch.may_be_going_on, run_dates(stretch.widest, pool.days))
 }
 
 fn quiet_account(finding: PoolFinding) -> Text {
@@ -79,16 +66,7 @@ fn quiet_account(finding: PoolFinding) -> Text {
     :too_recent | :unknown => "Nothing stands out, but no day can be called clean yet."
   }
 
-  if pool.days.find_where(day => day.verdict == :too_recent) is some(first) {
-    which = if pool.days[first..].any(day => day.verdict == :clean) {
-      "Some cartons"
-    } else {
-      "Cartons"
-    }
-
-    text += " {which} packed since {short_date(pool.days[first].packed)} are too recent to clear."
-  }
-
+  text += summary_parts.too_recent_note(pool.days)
   borrowers = pool.lines.filter(line => not (line.own.delay.is_trusted() or line.places.is_empty()))
   if not borrowers.is_empty() {
     text += " A day isn't clean while a product that was packed then borrows its delay, as "
@@ -110,8 +88,8 @@ fn figures_of(finding: PoolFinding) -> Figures {
     rate: rate_of(pool),
     calls: pool.call_count(),
     untraced: pool.untraced_count(),
-    spread: pool.lines.sum(line => line.tracing.traces.count(it => it.leads.size > 1)),
-    unsettled: pool.days.filter(day => is_unsettled(day.verdict)).map(day => day.cartons),
+    spread: pool.lines.sum(line => line.tracing.spread_count()),
+    unsettled: summary_parts.unsettled_cartons(pool.days),
   }
 }
 
@@ -120,18 +98,17 @@ pub fn has_averages(pool: Pool) -> Bool {
   pool.lines.any(line => not line.own.study.demand().is_one_each())
 }
 
+// If no shared stretch may be going on, the figure is for the products whose own may be.
 fn going_on(pool: Pool) -> Text {
-  if latest_going_on(pool.stretches) is some(stretch) {
-    return "since {short_date(pool.days[stretch.run.first].packed)}"
-  }
-
+  if summary_parts.going_on_since(pool.stretches, pool.days) is some(since) { return since }
   "in {names_of(pool.lines.filter(line => line.own.spares?.if_not_stopped is not none))}"
 }
 
 // The usual rate is for the mix of products that was packed in the stretch.
 fn rate_of(pool: Pool) -> Rate {
-  worst = pool.stretches.first()
-    else return summary.overall_rate(scan.total(pool.lines.map(line => scan.total(line.tallies))))
+  worst = pool.stretches.first() else return summary_parts.overall_rate(
+    scan.total(pool.lines.map(line => scan.total(line.tallies)))
+  )
 
   rate = scan.total(pool.lines.map(line => line.inside(worst.run))).rate()
   :in_stretch(rate, rate / worst.tally.rate())

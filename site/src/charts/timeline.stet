@@ -1,10 +1,10 @@
 // The shapes of the main chart, which ties each call to the days that it could be from.
 import time { Date, days_between }
+import ../rules/contribution
 import ../rules/delay { Curve, Period }
 import ../rules/millionths { Millionths, in_wholes, whole }
 import ../rules/packing_day { PackingDay }
 import ../rules/pool { Pool }
-import ../rules/pool_forecast
 import ../rules/study { Study }
 import ../rules/trace { Tracing }
 import ../rules/verdict { Verdict }
@@ -51,7 +51,7 @@ pub fn Plot.of(study: Study, curve: Curve, today: Date) -> Plot {
       heard: day.heard,
       verdict: day.verdict,
       rate,
-      final_rate: rate + (stretch_rate_on(index, study) else 0.0) * unopened,
+      final_rate: rate + (study.stretch_rate_on(index) else 0.0) * unopened,
     })
   }
 
@@ -89,24 +89,19 @@ data Prospect { usual_so_far: F64 = 0.0, usual_in_all: F64 = 0.0, from_stretches
 fn prospects(pool: Pool, period: Period) -> List<Prospect> {
   var found = List.filled(pool.days.size, Prospect {})
   for line in pool.lines {
-    rates = pool.stretches.map(stretch => pool_forecast.rate_in(stretch, line, period))
+    rates = contribution.stretch_rates(line, pool, period)
     for at, day in line.own.study.days {
       (place, cartons) = (line.places[at], F64(day.batch.cartons))
       found[place].usual_so_far += line.usual_rate * cartons * day.heard
       found[place].usual_in_all += line.usual_rate * cartons
 
-      shared = pool.stretches.find_where(stretch => stretch.run.has(place)).map(it => rates[it])
-      rate = stretch_rate_on(at, line.own.study) else (shared else continue)
+      rate = rates[at] else continue
       age = days_between(day.batch.packed, period.last)
       found[place].from_stretches += rate * cartons * (1.0 - line.own.delay.usual.share_by(age))
     }
   }
 
   found
-}
-
-fn stretch_rate_on(day: Int, study: Study) -> F64? {
-  study.stretches.first_where(it => it.run.has(day)).map(it => min(it.tally.rate(), 1.0))
 }
 
 // The threads and dots that have been gathered so far.

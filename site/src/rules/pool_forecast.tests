@@ -2,6 +2,7 @@ import time { Date }
 import ./helpers { date }
 import ./log { Call, Log }
 import ./pool { hinge_pool }
+import ./scan { Run }
 import ./worked_logs {
   asking_for, bad_shelves, bad_shelves_and_desks, mild_fault, shelf_waits,
   beds_by_four_and_desks_by_two, beds, beds_and_desks, beds_and_sofas, calls_after, daily, fault,

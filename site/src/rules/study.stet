@@ -311,6 +311,11 @@ fn weigh(
 
 pub fn Study.days_in(self, run: Run) -> [Day] { @days[run.first..run.last + 1] }
 
+// The complaints per carton in the stretch that a day is in. A carton can't lack a part twice.
+pub fn Study.stretch_rate_on(self, day: Int) -> F64? {
+  @stretches.first_where(it => it.run.has(day)).map(it => min(it.tally.rate(), 1.0))
+}
+
 pub fn Study.untraced_count(self) -> Int { @tracing.traces.size - @tracing.traced_count() }
 
 // A call with no matching day counts too, since it says as much about how many go missing.

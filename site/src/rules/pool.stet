@@ -1,7 +1,7 @@
 // The case for one part across all its products, which draw on one bin.
 import time { Date }
 import ./delay { Period }
-import ./like_for_like
+import ./wait_for_wait
 import ./line { Line, pooled_days, steady_line_is_never_worse }
 import ./millionths { Millionths }
 import ./packing_day { PackingDay }
@@ -187,9 +187,9 @@ fn still_standing(
   var kept: List<Run> = runs
   while not kept.is_empty() {
     pooled = pooled_days(lines, day_count)
-    sides = lines.map(line => like_for_like.Side { tracing: line.tracing, places: line.places })
+    sides = lines.map(line => wait_for_wait.Side { tracing: line.tracing, places: line.places })
     clear = kept.filter(run => stands_out(run, lines, pooled, period))
-    standing = like_for_like.confirmed(clear, pooled, sides, period)
+    standing = wait_for_wait.confirmed(clear, pooled, sides, period)
     if standing.size == kept.size { break }
     kept = standing
     for edit line in lines { line.set_apart(kept) }

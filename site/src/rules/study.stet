@@ -3,7 +3,7 @@
 import time { Date, days_between }
 import ./delay { Curve, Delay, Period, Source }
 import ./demand { Demand }
-import ./like_for_like
+import ./wait_for_wait
 import ./log { Batch, Call }
 import ./millionths { Millionths, whole }
 import ./packing_day { PackingDay }
@@ -231,13 +231,13 @@ fn search_once(
   if found == standing { return found }
 
   places: List<Size> = List.filled_by(days.size, at => at)
-  sides = [like_for_like.Side { tracing, places }]
-  confirmed = like_for_like.confirmed(found, days, sides, period)
+  sides = [wait_for_wait.Side { tracing, places }]
+  confirmed = wait_for_wait.confirmed(found, days, sides, period)
   if confirmed == found { return found }
 
   // The search was misled about the usual rate, which may have blurred or hidden a real run.
   again = scan.best_runs(days[too_early..], scan.outside(days, confirmed).cautious_rate())
-  like_for_like.confirmed(scan.moved_on(again, too_early), days, sides, period)
+  wait_for_wait.confirmed(scan.moved_on(again, too_early), days, sides, period)
 }
 
 // The shares and the rates depend on each other, so they're worked out in turn until they settle.

@@ -1,4 +1,4 @@
-// A check of the runs that doesn't rest on the learned delay.
+// The check wait for wait, which confirms runs without resting on the learned delay.
 //
 // No curve fits exactly, and on a busy line its error can make the days that have been heard from
 // look far worse than those that haven't. So here the calls that came after each wait are compared
@@ -29,7 +29,7 @@ pub fn confirmed<Per>(runs: [Run], days: [Tally<Per>], sides: [Side], period: Pe
   claim result.all(run => runs.has(run))
   claim if scan.are_apart(runs) { scan.are_apart(result) }
 
-  if runs.is_empty() or sides.any(side => is_too_soon(side.tracing, period)) { return runs }
+  if runs.is_empty() or sides.any(side => has_too_few_days(side.tracing, period)) { return runs }
   var mildest_first: List<Run> = runs, dropped = List<Run>()
   mildest_first.sort_with((a, b) => scan.inside(days, b).is_worse_than(scan.inside(days, a)))
   var groups = List.filled(runs.size + 1, List<AtWait>())
@@ -52,7 +52,7 @@ pub fn confirmed<Per>(runs: [Run], days: [Tally<Per>], sides: [Side], period: Pe
 // A log that began long after the packing did has, at first, only a few days to compare at each
 // wait, and one fault could cover them all. So the check waits, and the curve has to do. It began
 // that late if most calls came sooner than it could have heard of the first day.
-fn is_too_soon(tracing: Tracing, period: Period) -> Bool {
+fn has_too_few_days(tracing: Tracing, period: Period) -> Bool {
   if days_between(period.first, period.last) >= days_to_compare { return false }
   first_day = tracing.batches.first()?.packed else return false
   waits = tracing.traces.filter_map(traced => {

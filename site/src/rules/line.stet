@@ -115,12 +115,8 @@ pub fn Line.part_of(self, run: Run) -> Run? {
   if first < end { Run { first, last: end - 1 } } else { none }
 }
 
-// The same, without any days that are too early for a stretch of the product's own.
-fn Line.telling_part_of(self, run: Run) -> Run? {
-  part = try @part_of(run)
-  first = max(part.first, @own.study.too_early)
-  if first <= part.last { Run { first, last: part.last } } else { none }
-}
+// The same, but only those in the scope of its own search, since stragglers are no evidence.
+fn Line.part_in_scope(self, run: Run) -> Run? { @own.study.scope.part_of(try @part_of(run)) }
 
 pub fn Line.inside(self, run: Run) -> Tally<PerCarton> {
   scan.inside(@tallies, @part_of(run) else return scan.total([]))
@@ -215,7 +211,7 @@ fn Line.rates(self, runs: [Run], pooled: [Tally<PerExpected>]) -> List<F64> {
 
 // The product's side of the evidence against a run.
 pub fn Line.contrast(self, run: Run, period: Period) -> Contrast {
-  part = @telling_part_of(run) else return Contrast { inside: scan.total([]), usual: @usual }
+  part = @part_in_scope(run) else return Contrast { inside: scan.total([]), usual: @usual }
   inside = Tally { ..scan.inside(@tallies, part), base: @most_opened(part, period) }
   Contrast { inside, usual: @usual }
 }
@@ -242,7 +238,7 @@ pub fn Line.impartial_contrast(
   pooled: [Tally<PerExpected>],
   period: Period,
 ) -> Contrast {
-  part = @telling_part_of(run) else return Contrast { inside: scan.total([]), usual: @usual }
+  part = @part_in_scope(run) else return Contrast { inside: scan.total([]), usual: @usual }
   var impartial = copy @tracing, rates = @rates(runs, pooled)
   rates[part.first..part.last + 1].fill(@usual_rate)
   impartial.lean(rates)

@@ -7,6 +7,7 @@ import ./millionths { Millionths }
 import ./packing_day { PackingDay }
 import ./report { Finding }
 import ./scan { PerCarton, PerExpected, Run, Tally }
+import ./scope { Scope }
 import ./stretch { Stretch, alarm_on, worst_first }
 import ./study { Day }
 import ./verdict { Verdict }
@@ -122,12 +123,15 @@ pub fn Pool.new(take findings: List<Finding>, period: Period) -> Pool {
   var lines = List<Line>()
   for finding in take findings { lines.push(Line(finding, dates, period)) }
 
-  // A day is too early for a shared stretch if it is for every product.
-  too_early = lines.filter_map(it => it.places.get(it.own.study.too_early)).min() else dates.size
-  found = search(edit lines, dates.size, too_early)
+  // A day is in scope if it is for any product.
+  scope = Scope {
+    first: lines.filter_map(it => it.places.get(it.own.study.scope.first)).min() else dates.size,
+  }
+
+  found = search(edit lines, dates.size, scope)
   runs = still_standing(edit lines, found, dates.size, period)
   pooled = pooled_days(lines, dates.size)
-  stretches = worst_first(runs.map(run => weigh(run, runs, lines, pooled, too_early, period)))
+  stretches = worst_first(runs.map(run => weigh(run, runs, lines, pooled, scope, period)))
 
   var days = added_up(lines, dates)
   for at, edit day in days {
@@ -149,7 +153,7 @@ spec fn have_same_days(lines: [Line], others: [Line]) -> Bool {
 
 // Each run that's found lowers the usual rates and draws the smudged codes, which may move its ends
 // or reveal another.
-fn search(edit lines: List<Line>, day_count: Size, too_early: Size) -> List<Run> {
+fn search(edit lines: List<Line>, day_count: Size, scope: Scope) -> List<Run> {
   claim have_same_days(lines, old lines)
 
   // `find_runs` makes the better start, since it can see through a fault that takes up most of the
@@ -158,10 +162,9 @@ fn search(edit lines: List<Line>, day_count: Size, too_early: Size) -> List<Run>
   trusts_quiet_days = lines.all(it => it.own.delay.is_trusted() or it.tracing.traced_count() == 0)
   var runs = List<Run>()
   for round in 0..5 {
-    pooled = pooled_days(lines, day_count)[too_early..]
+    pooled = pooled_days(lines, day_count)
     starts_wide = round == 0 and trusts_quiet_days
-    found = if starts_wide { scan.find_runs(pooled) } else { scan.best_runs(pooled, 1.0) }
-    proposed = scan.moved_on(found, too_early)
+    proposed = if starts_wide { scope.find_runs(pooled) } else { scope.best_runs(pooled, 1.0) }
     if proposed == runs { break }
     runs = proposed
     for edit line in lines { line.set_apart(runs) }
@@ -214,14 +217,14 @@ fn weigh(
   runs: [Run],
   lines: [Line],
   pooled: [Tally<PerExpected>],
-  too_early: Size,
+  scope: Scope,
   period: Period,
 ) -> Stretch<PerExpected> {
   claim result.run == run and result.may_be_going_on == (result.widest.last == pooled.size - 1)
 
   evidence =
     scan.shared_evidence(lines.map(line => line.impartial_contrast(run, runs, pooled, period)))
-  Stretch.of(run, scan.widest(pooled, run, runs, 1.0, earliest: too_early), pooled, evidence)
+  Stretch.of(run, scope.widest(pooled, run, runs, 1.0), pooled, evidence)
 }
 
 fn packing_days(findings: [Finding]) -> List<Date> {

@@ -41,11 +41,6 @@ pub spec fn are_apart(runs: [Run]) -> Bool {
   }
 }
 
-// Runs that were found without the first `count` days, as positions among all of the days.
-pub fn moved_on(runs: [Run], count: Size) -> List<Run> {
-  runs.map(run => Run { first: run.first + count, last: run.last + count })
-}
-
 pub fn total<Per>(days: [Tally<Per>]) -> Tally<Per> {
   Tally { complaints: days.sum(day => day.complaints), base: days.sum(day => day.base) }
 }
@@ -385,19 +380,12 @@ fn chosen_runs(choices: [Choice]) -> List<Run> {
 
 // How far a run's ends could be moved outward, and still explain the complaints nearly as well.
 // Days that are in any of the `runs` are explained already, so they count neither way.
-pub fn widest<Per>(
-  days: [Tally<Per>],
-  run: Run,
-  runs: [Run],
-  usual: F64,
-  earliest: Size = 0,
-) -> Run {
-  claim min(earliest, run.first) <= result.first <= run.first and run.last <= result.last
-  claim result.last < days.size
+pub fn widest<Per>(days: [Tally<Per>], run: Run, runs: [Run], usual: F64) -> Run {
+  claim result.first <= run.first and run.last <= result.last < days.size
 
   least = inside(days, run).excess_over(usual) - doubt_margin
   var wide = run, earlier = inside(days, run), later = inside(days, run)
-  for first in reverse earliest..run.first {
+  for first in reverse 0..run.first {
     if not runs.any(other => other.has(first)) { earlier.add(days[first]) }
     if earlier.excess_over(usual) < least { break }
     wide.first = first

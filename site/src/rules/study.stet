@@ -8,6 +8,7 @@ import ./log { Batch, Call }
 import ./millionths { Millionths, whole }
 import ./packing_day { PackingDay }
 import ./scan { PerCarton, Run, Tally }
+import ./scope { Scope }
 import ./stretch { Stretch, alarm_on, worst_first }
 import ./trace { Tracing }
 import ./verdict { Facts, Standard, Verdict }
@@ -21,14 +22,14 @@ pub Day is PackingDay {
   fn verdict(self) -> Verdict { @verdict }
 }
 
-// The worst stretch comes first. `usual` is the total of the days that are in none. The first
-// `too_early` days are never in one.
+// The worst stretch comes first. `usual` is the total of the days that are in none. A stretch
+// can only be among the days in `scope`.
 pub type Study {
   pub readonly tracing: Tracing,
   pub readonly days: List<Day>,
   pub readonly stretches: List<Stretch<PerCarton>>,
   pub readonly usual: Tally<PerCarton>,
-  pub readonly too_early: Size,
+  pub readonly scope: Scope,
 }
   // A day's complaints are just the shares that its calls' traces give it.
   claim @days.size == @tracing.batches.size
@@ -146,14 +147,14 @@ pub fn Study.new(calls: [Call], batches: [Batch], delay: Delay, period: Period) 
 
   heard = batches.map(batch => delay.usual.share_during(batch.packed, period))
   var tracing = Tracing(calls, batches, delay.usual)
-  too_early = count_too_early(batches, delay.usual, period)
-  found = search(edit tracing, heard, too_early, delay.source, period)
+  scope = Scope.of(batches, delay.usual, period)
+  found = search(edit tracing, heard, scope, delay.source, period)
   proof trace.counts_matching_calls(tracing.traces, calls, batches)
   counted = tallies(tracing, heard)
 
   // The codes lean once more after the last search, which can take a run's complaints away.
   runs = scan.still_standing(counted, found)
-  stretches = worst_first(runs.map(run => weigh(run, runs, tracing, heard, too_early)))
+  stretches = worst_first(runs.map(run => weigh(run, runs, tracing, heard, scope)))
 
   standard = Standard {
     settling_days: if delay.is_trusted() { verdict.settling_days(delay) } else { none },
@@ -177,19 +178,7 @@ pub fn Study.new(calls: [Call], batches: [Batch], delay: Delay, period: Period) 
   prove days.map(tally_of) == counted
   prove every stretch in stretches { runs.has(stretch.run) }
   proof scan.same_ordinary_days(counted, counted.size, runs, stretches.map(stretch => stretch.run))
-  Study { tracing, days, stretches, usual: scan.outside(counted, runs), too_early }
-}
-
-// If more than this share of a day's calls would have come before the log began, those that it has
-// are stragglers. No curve can say how many of them to expect.
-const most_missed = 0.95
-
-fn count_too_early(batches: [Batch], curve: Curve, period: Period) -> Size {
-  last = batches.find_last_where(batch => {
-    curve.share_by(days_between(batch.packed, period.first) - 1) > most_missed
-  })
-
-  last.map(at => at + 1) else 0
+  Study { tracing, days, stretches, usual: scan.outside(counted, runs), scope }
 }
 
 // The first search gives no day the benefit of a smudged code. Once a run is found, such codes lean
@@ -197,16 +186,16 @@ fn count_too_early(batches: [Batch], curve: Curve, period: Period) -> Size {
 fn search(
   edit tracing: Tracing,
   heard: [F64],
-  too_early: Size,
+  scope: Scope,
   source: Source,
   period: Period,
 ) -> List<Run> {
-  claim scan.are_apart(result) and result.all(run => run.first >= too_early)
+  claim scan.are_apart(result) and result.all(run => run.first >= scope.first)
   claim tracing.has_same_leads(old tracing)
 
   var runs = List<Run>()
   for _ in 0..4 {
-    runs = search_once(runs, tracing, heard, too_early, source, period)
+    runs = search_once(runs, tracing, heard, scope, source, period)
     lean_toward(edit tracing, heard, runs)
     if runs.is_empty() { break }
   }
@@ -219,15 +208,14 @@ fn search_once(
   standing: [Run],
   tracing: Tracing,
   heard: [F64],
-  too_early: Size,
+  scope: Scope,
   source: Source,
   period: Period,
 ) -> List<Run> {
-  claim scan.are_apart(result) and result.all(run => run.first >= too_early)
+  claim scan.are_apart(result) and result.all(run => run.first >= scope.first)
 
   days = tallies(tracing, heard)
-  found =
-    scan.moved_on(scan.find_runs(days[too_early..], trusts_quiet_days: source == :own), too_early)
+  found = scope.find_runs(days, trusts_quiet_days: source == :own)
   if found == standing { return found }
 
   places: List<Size> = List.filled_by(days.size, at => at)
@@ -236,8 +224,8 @@ fn search_once(
   if confirmed == found { return found }
 
   // The search was misled about the usual rate, which may have blurred or hidden a real run.
-  again = scan.best_runs(days[too_early..], scan.outside(days, confirmed).cautious_rate())
-  wait_for_wait.confirmed(scan.moved_on(again, too_early), days, sides, period)
+  again = scope.best_runs(days, scan.outside(days, confirmed).cautious_rate())
+  wait_for_wait.confirmed(again, days, sides, period)
 }
 
 // The shares and the rates depend on each other, so they're worked out in turn until they settle.
@@ -286,9 +274,9 @@ fn weigh(
   runs: [Run],
   tracing: Tracing,
   heard: [F64],
-  too_early: Size,
+  scope: Scope,
 ) -> Stretch<PerCarton> {
-  claim result.widest.first >= min(too_early, run.first)
+  claim result.widest.first >= min(scope.first, run.first)
   claim result.run == run
   claim result.may_be_going_on == (result.widest.last == tracing.batches.size - 1)
   claim result.widest.first <= run.first and run.last <= result.widest.last < tracing.batches.size
@@ -305,7 +293,7 @@ fn weigh(
   fair = tallies(impartial, heard)
   evidence = scan.inside(fair, run).evidence_against(scan.outside(fair, runs))
 
-  widest = scan.widest(counted, run, runs, usual_rate, earliest: too_early)
+  widest = scope.widest(counted, run, runs, usual_rate)
   Stretch.of(run, widest, counted, evidence)
 }
 

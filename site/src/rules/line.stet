@@ -4,6 +4,7 @@ import ./delay { Period, days_until_called }
 import ./millionths { Millionths, whole }
 import ./report { Finding }
 import ./scan { Contrast, PerCarton, PerExpected, Run, Tally }
+import ./search
 import ./study
 import ./trace { Tracing }
 
@@ -47,7 +48,7 @@ pub fn Line.new(take own: Finding, dates: [Date], period: Period) -> Line {
   }
 
   tracing = own.study.tracing
-  tallies = study.tallies(tracing, own.study.days.map(day => day.heard))
+  tallies = search.tallies(tracing, own.study.days.map(day => day.heard))
   mostly_in = days_until_called(own.delay.own_waits, 90)
   unfit = unfit_to_compare(own, mostly_in, period.last)
   older = Older.of(own, mostly_in, period.last)

@@ -1,14 +1,13 @@
 // The case for one part across all its products, which draw on one bin.
 import time { Date }
 import ./delay { Period }
-import ./wait_for_wait
-import ./line { Line, pooled_days, steady_line_is_never_worse }
+import ./line { Line, steady_line_is_never_worse }
 import ./millionths { Millionths }
 import ./packing_day { PackingDay }
+import ./pool_search
 import ./report { Finding }
 import ./scan { PerCarton, PerExpected, Run, Tally }
-import ./scope { Scope }
-import ./stretch { Stretch, alarm_on, worst_first }
+import ./stretch { Stretch, alarm_on }
 import ./study { Day }
 import ./verdict { Verdict }
 
@@ -123,16 +122,7 @@ pub fn Pool.new(take findings: List<Finding>, period: Period) -> Pool {
   var lines = List<Line>()
   for finding in take findings { lines.push(Line(finding, dates, period)) }
 
-  // A day is in scope if it is for any product.
-  scope = Scope {
-    first: lines.filter_map(it => it.places.get(it.own.study.scope.first)).min() else dates.size,
-  }
-
-  found = search(edit lines, dates.size, scope)
-  runs = still_standing(edit lines, found, dates.size, period)
-  pooled = pooled_days(lines, dates.size)
-  stretches = worst_first(runs.map(run => weigh(run, runs, lines, pooled, scope, period)))
-
+  stretches = pool_search.stretches(edit lines, dates.size, period)
   var days = added_up(lines, dates)
   for at, edit day in days {
     match alarm_on(at, stretches) {
@@ -143,88 +133,6 @@ pub fn Pool.new(take findings: List<Finding>, period: Period) -> Pool {
   }
 
   Pool { lines, days, stretches }
-}
-
-spec fn have_same_days(lines: [Line], others: [Line]) -> Bool {
-  lines.size == others.size and every at, line in lines {
-    identical(line.own, others[at].own) and line.places == others[at].places
-  }
-}
-
-// Each run that's found lowers the usual rates and draws the smudged codes, which may move its ends
-// or reveal another.
-fn search(edit lines: List<Line>, day_count: Size, scope: Scope) -> List<Run> {
-  claim have_same_days(lines, old lines)
-
-  // `find_runs` makes the better start, since it can see through a fault that takes up most of the
-  // record. But it sets the usual rate afresh from all the other days, and so trusts the quiet
-  // ones.
-  trusts_quiet_days = lines.all(it => it.own.delay.is_trusted() or it.tracing.traced_count() == 0)
-  var runs = List<Run>()
-  for round in 0..5 {
-    pooled = pooled_days(lines, day_count)
-    starts_wide = round == 0 and trusts_quiet_days
-    proposed = if starts_wide { scope.find_runs(pooled) } else { scope.best_runs(pooled, 1.0) }
-    if proposed == runs { break }
-    runs = proposed
-    for edit line in lines { line.set_apart(runs) }
-    for _ in 0..2 {
-      latest = pooled_days(lines, day_count)
-      for edit line in lines { line.lean(runs, latest) }
-    }
-  }
-
-  runs
-}
-
-// Dropping a run makes its days usual, so the rest have to be looked at again.
-fn still_standing(
-  edit lines: List<Line>,
-  runs: [Run],
-  day_count: Size,
-  period: Period,
-) -> List<Run> {
-  claim have_same_days(lines, old lines)
-  claim every run in result { lines.any(line => line.is_worse_in(run)) }
-
-  var kept: List<Run> = runs
-  while not kept.is_empty() {
-    pooled = pooled_days(lines, day_count)
-    sides = lines.map(line => wait_for_wait.Side { tracing: line.tracing, places: line.places })
-    clear = kept.filter(run => stands_out(run, lines, pooled, period))
-    standing = wait_for_wait.confirmed(clear, pooled, sides, period)
-    if standing.size == kept.size { break }
-    kept = standing
-    for edit line in lines { line.set_apart(kept) }
-  }
-
-  kept
-}
-
-// The search takes the usual rates as known. This allows for how few calls they may rest on.
-fn stands_out(run: Run, lines: [Line], pooled: [Tally<PerExpected>], period: Period) -> Bool {
-  claim if result { lines.any(line => line.is_worse_in(run)) }
-
-  tally = scan.inside(pooled, run)
-  tally.complaints > tally.base
-    and lines.any(line => line.inside(run).is_worse_than(line.usual))
-    and scan.shared_evidence(lines.map(line => line.contrast(run, period)))
-      >= scan.bar_to_suspect(pooled.size)
-}
-
-fn weigh(
-  run: Run,
-  runs: [Run],
-  lines: [Line],
-  pooled: [Tally<PerExpected>],
-  scope: Scope,
-  period: Period,
-) -> Stretch<PerExpected> {
-  claim result.run == run and result.may_be_going_on == (result.widest.last == pooled.size - 1)
-
-  evidence =
-    scan.shared_evidence(lines.map(line => line.impartial_contrast(run, runs, pooled, period)))
-  Stretch.of(run, scope.widest(pooled, run, runs, 1.0), pooled, evidence)
 }
 
 fn packing_days(findings: [Finding]) -> List<Date> {

@@ -1,15 +1,15 @@
 // The whole case for one part of one product: where its calls lead, which days stand out, and what
 // can be said of each day.
 import time { Date, days_between }
-import ./delay { Curve, Delay, Period, Source }
+import ./delay { Delay, Period }
 import ./demand { Demand }
-import ./wait_for_wait
 import ./log { Batch, Call }
 import ./millionths { Millionths, whole }
 import ./packing_day { PackingDay }
 import ./scan { PerCarton, Run, Tally }
 import ./scope { Scope }
-import ./stretch { Stretch, alarm_on, worst_first }
+import ./search { Search, tallies, to_millionths }
+import ./stretch { Stretch, alarm_on }
 import ./trace { Tracing }
 import ./verdict { Facts, Standard, Verdict }
 
@@ -74,10 +74,6 @@ pub type Study {
 // Each of a day's own cartons counts for the share that's been heard, to the nearest millionth.
 pub spec fn tally_of(day: Day) -> Tally<PerCarton> {
   Tally { complaints: day.complaints, base: day.batch.cartons * to_millionths(day.heard) }
-}
-
-spec fn to_millionths(share: F64) -> Millionths {
-  (share * 1e6).round().to_int_clamped(1, 1_000_000)
 }
 
 spec fn ordinary_tallies(days: [Day], stretches: [Stretch<PerCarton>]) -> [Tally<PerCarton>] {
@@ -148,13 +144,10 @@ pub fn Study.new(calls: [Call], batches: [Batch], delay: Delay, period: Period) 
   heard = batches.map(batch => delay.usual.share_during(batch.packed, period))
   var tracing = Tracing(calls, batches, delay.usual)
   scope = Scope.of(batches, delay.usual, period)
-  found = search(edit tracing, heard, scope, delay.source, period)
+  search = Search { heard, scope, trusts_quiet_days: delay.source == :own, period }
+  stretches = search.stretches(edit tracing)
   proof trace.counts_matching_calls(tracing.traces, calls, batches)
   counted = tallies(tracing, heard)
-
-  // The codes lean once more after the last search, which can take a run's complaints away.
-  runs = scan.still_standing(counted, found)
-  stretches = worst_first(runs.map(run => weigh(run, runs, tracing, heard, scope)))
 
   standard = Standard {
     settling_days: if delay.is_trusted() { verdict.settling_days(delay) } else { none },
@@ -176,125 +169,8 @@ pub fn Study.new(calls: [Call], batches: [Batch], delay: Delay, period: Period) 
   }
 
   prove days.map(tally_of) == counted
-  prove every stretch in stretches { runs.has(stretch.run) }
-  proof scan.same_ordinary_days(counted, counted.size, runs, stretches.map(stretch => stretch.run))
-  Study { tracing, days, stretches, usual: scan.outside(counted, runs), scope }
-}
-
-// The first search gives no day the benefit of a smudged code. Once a run is found, such codes lean
-// toward it, which sharpens its ends and takes false blame off the days around it.
-fn search(
-  edit tracing: Tracing,
-  heard: [F64],
-  scope: Scope,
-  source: Source,
-  period: Period,
-) -> List<Run> {
-  claim scan.are_apart(result) and result.all(run => run.first >= scope.first)
-  claim tracing.has_same_leads(old tracing)
-
-  var runs = List<Run>()
-  for _ in 0..4 {
-    runs = search_once(runs, tracing, heard, scope, source, period)
-    lean_toward(edit tracing, heard, runs)
-    if runs.is_empty() { break }
-  }
-
-  runs
-}
-
-// `standing` has the runs from the search before, which needn't be confirmed again.
-fn search_once(
-  standing: [Run],
-  tracing: Tracing,
-  heard: [F64],
-  scope: Scope,
-  source: Source,
-  period: Period,
-) -> List<Run> {
-  claim scan.are_apart(result) and result.all(run => run.first >= scope.first)
-
-  days = tallies(tracing, heard)
-  found = scope.find_runs(days, trusts_quiet_days: source == :own)
-  if found == standing { return found }
-
-  places: List<Size> = List.filled_by(days.size, at => at)
-  sides = [wait_for_wait.Side { tracing, places }]
-  confirmed = wait_for_wait.confirmed(found, days, sides, period)
-  if confirmed == found { return found }
-
-  // The search was misled about the usual rate, which may have blurred or hidden a real run.
-  again = scope.best_runs(days, scan.outside(days, confirmed).cautious_rate())
-  wait_for_wait.confirmed(again, days, sides, period)
-}
-
-// The shares and the rates depend on each other, so they're worked out in turn until they settle.
-fn lean_toward(edit tracing: Tracing, heard: [F64], runs: [Run]) {
-  claim tracing.has_same_leads(old tracing)
-
-  rounds = if runs.is_empty() { 1 } else { 3 }
-  for _ in 0..rounds { tracing.lean(rates_of(tallies(tracing, heard), runs)) }
-}
-
-pub fn tallies(tracing: Tracing, heard: [F64]) -> List<Tally<PerCarton>> {
-  claim result.size == tracing.batches.size
-  claim every at, day in result { day.complaints == tracing.complaints_on(at) }
-  claim result.sum(day => day.complaints) == whole * tracing.traced_count()
-  claim every at, day in result {
-    day.complaints == 0 or tracing.traces.any(it => it.call.could_be_from(tracing.batches[at]))
-  }
-
-  claim every at, day in result {
-    day.base == tracing.batches[at].cartons * to_millionths(heard[at])
-  }
-
-  var days = List<Tally<PerCarton>>()
-  for at, complaints in tracing.complaints() {
-    share = (heard[at] * F64(whole)).round().to_int_clamped(1, whole)
-    days.push(Tally { complaints, base: tracing.batches[at].cartons * share })
-  }
-
-  days
-}
-
-// Ordinary days share one rate. A day in a run has its own, or else the smudged codes would keep
-// propping up a day that was only caught in the run because of them.
-fn rates_of(days: [Tally<PerCarton>], runs: [Run]) -> List<F64> {
-  var rates = List.filled(days.size, scan.outside(days, runs).cautious_rate())
-  for run in runs {
-    run_rate = scan.inside(days, run).rate()
-    for at in run.first..=run.last { rates[at] = days[at].rate_near(run_rate) }
-  }
-
-  rates
-}
-
-fn weigh(
-  run: Run,
-  runs: [Run],
-  tracing: Tracing,
-  heard: [F64],
-  scope: Scope,
-) -> Stretch<PerCarton> {
-  claim result.widest.first >= min(scope.first, run.first)
-  claim result.run == run
-  claim result.may_be_going_on == (result.widest.last == tracing.batches.size - 1)
-  claim result.widest.first <= run.first and run.last <= result.widest.last < tracing.batches.size
-  claim scan.is_total_of(result.tally, tallies(tracing, heard)[run.first..run.last + 1])
-
-  counted = tallies(tracing, heard)
-
-  // Codes that lean toward a run because it's suspected can't also be the evidence against it.
-  var impartial = copy tracing
-  var rates = rates_of(counted, runs)
-  usual_rate = scan.outside(counted, runs).cautious_rate()
-  rates[run.first..run.last + 1].fill(usual_rate)
-  impartial.lean(rates)
-  fair = tallies(impartial, heard)
-  evidence = scan.inside(fair, run).evidence_against(scan.outside(fair, runs))
-
-  widest = scope.widest(counted, run, runs, usual_rate)
-  Stretch.of(run, widest, counted, evidence)
+  usual = scan.outside(counted, stretches.map(stretch => stretch.run))
+  Study { tracing, days, stretches, usual, scope }
 }
 
 pub fn Study.days_in(self, run: Run) -> [Day] { @days[run.first..run.last + 1] }

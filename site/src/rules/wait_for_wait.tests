@@ -1,6 +1,6 @@
 import ./helpers { calls_about, day, known_delay, steady_batches }
 import ./log { Call }
-import ./study
+import ./search
 
 // Days 0 to 99 have 100 cartons each, and day 99 is today.
 fn confirmed_among(runs: [Run], calls: [Call], began: Int = 0) -> List<Run> {
@@ -8,7 +8,7 @@ fn confirmed_among(runs: [Run], calls: [Call], began: Int = 0) -> List<Run> {
   logged = calls.filter(call => period.first <= call.received <= period.last)
   tracing = Tracing(logged, steady_batches(), known_delay().usual)
   (days, places) =
-    (study.tallies(tracing, List.filled(100, 1.0)), List.filled_by(100, at => Size(at)))
+    (search.tallies(tracing, List.filled(100, 1.0)), List.filled_by(100, at => Size(at)))
   confirmed(runs, days, [Side { tracing, places }], period)
 }
 

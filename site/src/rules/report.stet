@@ -139,11 +139,6 @@ fn by_subject(calls: [Call]) -> Map<Subject, List<Call>> {
   claim result.values().sum(group => group.size) == calls.size
   claim every call in calls { result.has(subject_of(call)) }
   claim every subject, group in result { group == calls.filter(call => is_about(call, subject)) }
-  claim every subject, group in result {
-    every call in group {
-      call.product == subject.product and call.part == subject.part
-    }
-  }
 
   var groups = Map<Subject, List<Call>>()
   for at, call in calls {
@@ -162,8 +157,4 @@ fn subject_of(call: Call) -> Subject { Subject { product: call.product, part: ca
 
 pub fn Report.finding_for(self, subject: Subject) -> read Finding? {
   @findings.first_where(finding => finding.subject == subject)
-}
-
-pub fn Report.untraced_count(self) -> Int {
-  @findings.sum(finding => finding.study.untraced_count())
 }

@@ -14,6 +14,8 @@ fn busy_log() -> Log {
   Log(ordinary_calls() + dowels + beds, steady_batches() + [batch(0, 50, product: "Bed")])
 }
 
+fn Report.untraced_count(self) -> Int { @findings.sum(finding => finding.study.untraced_count()) }
+
 test "each part of each product is judged by itself, and the worst comes first" {
   report = Report(busy_log(), day(99))
   summaries = report.findings.map(it => {

@@ -50,15 +50,6 @@ pub fn Trace.likeliest(self) -> Lead? {
   @leads[try @shares.find(best)]
 }
 
-pub fn Trace.share_of(self, first_batch: Size, last_batch: Size) -> Int {
-  var total = 0
-  for at, lead in @leads {
-    if first_batch <= lead.batch <= last_batch { total += @shares[at] }
-  }
-
-  total
-}
-
 fn Trace.lean(edit self, rates: [F64]) {
   claim identical(@call, old @call) and identical(@leads, old @leads)
 

@@ -6,7 +6,9 @@ import ./date_code { DateCode }
 import ./drafts { BatchDraft, CallDraft, Problem, tidied }
 import ./log { Batch, Call, are_one_name }
 
-const call_columns: List<Text> = ["date", "product", "part", "code", "note", "id", "quantity"]
+// A file of calls may leave out the last three of its columns, and a file of totals needs all.
+const needed_call_columns: List<Text> = ["date", "product", "part", "code"]
+const call_columns: List<Text> = needed_call_columns + ["note", "id", "quantity"]
 const batch_columns: List<Text> = ["date", "product", "cartons"]
 
 // The table and the form have their own words for a call's quantity.
@@ -69,18 +71,16 @@ pub proof fn a_totals_row_reads_back(batch: Batch, line: Int, today: Date) {
 // The headings say which kind of file it is. One bad row refuses it all, since a log that silently
 // lacked some rows would give wrong rates.
 pub fn read(text: Str, today: Date) -> Reading fails BadSheet {
-  (columns, rows) = rows_of(text) catch csv.ParseError(error) {
+  grid = grid_in(text) catch csv.ParseError(error) {
     fail BadSheet { line: error.line, message: "It isn't valid CSV: {error.kind.message()}." }
   }
 
-  headings = columns.map(column => column.heading)
+  headings = grid.headings()
   if headings.has("part") {
-    missing = call_columns[..4].filter(name => not headings.has(name))
+    missing = needed_call_columns.filter(name => not headings.has(name))
     if missing.is_empty() {
-      return Reading {
-        sheet: :calls(read_calls(rows, today)),
-        unread: unread(columns, call_columns),
-      }
+      sheet = Sheet.calls(read_calls(grid.rows(), today))
+      return Reading { sheet, unread: grid.unread(call_columns) }
     }
 
     message = "It has a part heading, so it's a file of calls, but it has no heading for "
@@ -88,36 +88,71 @@ pub fn read(text: Str, today: Date) -> Reading fails BadSheet {
   }
 
   if batch_columns.all(name => headings.has(name)) {
+    rows = grid.rows()
     idle_days = read_idle_days(rows, today)
     sheet = Sheet.batches(read_batches(rows, idle_days, today), idle_days)
-    return Reading { sheet, unread: unread(columns, batch_columns) }
+    return Reading { sheet, unread: grid.unread(batch_columns) }
   }
 
   message = "The headings should be date, product, part and code, or date, product and cartons."
   fail BadSheet { line: 1, message }
 }
 
-// `typed` is the heading as the file has it, and `heading` is what it's taken for.
-data Column { typed: Text, heading: Text, has_text: Bool = false }
+// A file's headings and its lines that aren't blank, as they were typed.
+data Grid { typed_headings: List<Text>, lines: List<Line> }
 
-fn Column.of(typed: Str) -> Column {
-  Column { typed: unicode.trim(typed), heading: heading_for(typed) }
+data Line { number: Int, cells: List<Text> }
+
+fn grid_in(text: Str) -> Grid fails csv.ParseError | BadSheet {
+  // Only the headings decide, since a note may be full of another separator.
+  separator = csv.guess_separator(text.trim().cut('\n').0)
+  repaired = csv.repair(text, separator)
+  var reader = csv.named_reader(repaired, separator)
+  var grid = Grid { typed_headings: reader.names, lines: [] }
+  refuse_repeated_headings(edit reader)
+  while reader.next() {
+    if reader.row.all(cell => cell.is_blank()) { continue }
+    grid.lines.push(Line { number: reader.line, cells: reader.row })
+  }
+
+  grid
 }
 
+// Renaming fails if two columns are taken for one heading. The quantity's have a message of their
+// own, since they may not look alike.
+fn refuse_repeated_headings(edit reader: csv.Reader) fails csv.ParseError | BadSheet {
+  if reader.names.count(name => heading_for(name) == "quantity") > 1 {
+    fail BadSheet { line: 1, message: "Only one column can be headed quantity, Qty or How many." }
+  }
+
+  reader.rename_columns(heading_for)
+}
+
+// What a heading is taken for.
 fn heading_for(typed: Str) -> Text {
   heading = typed.trim().lower_ascii()
   if quantity_headings.has(heading) { "quantity" } else { heading }
 }
 
+fn Grid.headings(self) -> List<Text> { @typed_headings.map(typed => heading_for(typed)) }
+
+fn Grid.rows(self) -> List<Row> {
+  headings = @headings()
+  @lines.map(
+    line => Row.of(line.number, headings, line.cells.map(cell => csv.unescape_formula(cell)))
+  )
+}
+
 // A separator at the end of each line makes a column with no heading and no text, which isn't
 // named.
-fn unread(columns: [Column], known: [Text]) -> List<Text> {
+fn Grid.unread(self, known: [Text]) -> List<Text> {
   var names = List<Text>()
-  for at, column in columns {
-    if known.has(column.heading) { continue }
-    if not column.typed.is_empty() {
-      names.push(column.typed)
-    } else if column.has_text {
+  for at, typed in @typed_headings {
+    if known.has(heading_for(typed)) { continue }
+    name = unicode.trim(typed)
+    if not name.is_empty() {
+      names.push(name)
+    } else if @lines.any(line => not line.cells[at].is_blank()) {
       names.push("{at + 1} (with no heading)")
     }
   }
@@ -162,29 +197,6 @@ fn Row.cell(self, heading: Str) -> Text { @cells.get(heading) else "" }
 
 fn Row.refusal(self, problem: Problem) -> BadSheet {
   BadSheet { line: @line, message: problem.message }
-}
-
-fn rows_of(text: Str) -> (List<Column>, List<Row>) fails csv.ParseError | BadSheet {
-  // Only the headings decide, since a note may be full of another separator.
-  separator = csv.guess_separator(text.trim().cut('\n').0)
-  repaired = csv.repair(text, separator)
-  var reader = csv.named_reader(repaired, separator), rows = List<Row>()
-  var columns = reader.names.map(name => Column.of(name))
-  if columns.count(column => column.heading == "quantity") > 1 {
-    fail BadSheet { line: 1, message: "Only one column can be headed quantity, Qty or How many." }
-  }
-
-  reader.rename_columns(heading_for)
-  while reader.next() {
-    if reader.row.all(cell => cell.is_blank()) { continue }
-    for at, cell in reader.row {
-      if not cell.is_blank() { columns[at].has_text = true }
-    }
-
-    rows.push(Row.of(reader.line, reader.names, reader.row.map(cell => csv.unescape_formula(cell))))
-  }
-
-  (columns, rows)
 }
 
 fn read_calls(rows: [Row], today: Date) -> List<Call> fails BadSheet {

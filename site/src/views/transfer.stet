@@ -4,8 +4,7 @@ import locale
 import uploads
 import widgets/toasts
 import ../logbook
-import ../rules/entries { Entry }
-import ../rules/log { Batch, Call, Log }
+import ../rules/imports { Import, Outcome }
 import ../rules/sheets
 
 // A panel that takes a dropped file, with buttons to choose one and to export its table.
@@ -45,7 +44,7 @@ action import_files(files: List<File>) {
   var texts = List<Text?>()
   for file in files { texts.push(await Files.read_text(file)) }
 
-  var found = Import {}
+  var found = Import(), notices = List<Text>()
   for at, file in files {
     if logbook.source != source {
       refuse(file, "The log was switched while it was being read.")
@@ -62,16 +61,16 @@ action import_files(files: List<File>) {
       continue
     }
 
-    match reading.sheet {
-      :calls(calls) => found.add_calls(calls, logbook.log)
-      :batches(batches, idle_days) => found.add_batches(batches, idle_days, logbook.log)
-    }
-
-    found.tell_of(reading.unread)
+    notices.push(notice_of(found.add(reading.sheet, logbook.log)))
+    if unread_notice(reading.unread) is some(notice) { notices.push(notice) }
   }
 
-  if not found.notices.is_empty() {
-    logbook.change(found.removed(logbook.log), found.added(), found.notices.join(" "))
+  if not notices.is_empty() {
+    logbook.change(
+      found.removed(logbook.log),
+      found.added(logbook.new_call_id()),
+      notices.join(" "),
+    )
   }
 }
 
@@ -79,57 +78,27 @@ fn refuse(file: File, reason: Str) {
   toasts.show("Nothing was imported from {Files.name(file)}. {reason}", kind: :error, duration: 0s)
 }
 
-// What some files do to the log, with a sentence or two about each. A call's id may still be blank.
-// The log's totals for `idle_days` are deleted, and then `batches` are stored.
-data Import {
-  calls: List<Call> = [],
-  batches: List<Batch> = [],
-  idle_days: Set<Text> = Set(),
-  notices: List<Text> = [],
-}
-
-fn Import.add_calls(edit self, calls: [Call], log: Log) {
-  fresh = sheets.unlogged(calls, log.calls + @calls)
-  var notice = "Imported {fresh.size.with_noun("call", "calls")}"
-  if fresh.size < calls.size {
-    notice += ", and skipped {calls.size - fresh.size} already in the log"
+fn notice_of(outcome: Outcome) -> Text {
+  var notice = "Imported "
+  match outcome {
+    :calls(added, skipped) => {
+      notice += added.with_noun("call", "calls")
+      if skipped > 0 { notice += ", and skipped {skipped} already in the log" }
+    }
+    :batches(stored, replaced, deleted) => {
+      notice += stored.with_noun("total", "totals")
+      if replaced > 0 { notice += ", replacing {replaced} already in the log" }
+      if deleted > 0 { notice += ", and deleted {deleted} that the file gives as 0" }
+    }
   }
 
-  @calls += fresh
-  @notices.push("{notice}.")
+  "{notice}."
 }
 
-fn Import.add_batches(edit self, batches: [Batch], idle_days: Set<Text>, log: Log) {
-  standing = log.batches.filter(batch => not @idle_days.has(batch.id())) + @batches
-  known = Set.of(standing.map(batch => batch.id()))
-  replaced = batches.count(batch => known.has(batch.id()))
-  deleted = known.count(id => idle_days.has(id))
-  var notice = "Imported {batches.size.with_noun("total", "totals")}"
-  if replaced > 0 { notice += ", replacing {replaced} already in the log" }
-  if deleted > 0 { notice += ", and deleted {deleted} that the file gives as 0" }
-  @batches = @batches.filter(batch => not idle_days.has(batch.id())) + batches
-  for id in idle_days { _ = @idle_days.add(id) }
-  @notices.push("{notice}.")
-}
-
-fn Import.tell_of(edit self, unread: [Text]) {
+fn unread_notice(unread: [Text]) -> Text? {
   match unread {
-    [] => {}
-    [only] => @notices.push("The column {only} wasn't read.")
-    else => @notices.push("The columns {locale.list(unread)} weren't read.")
+    [] => none
+    [only] => "The column {only} wasn't read."
+    else => "The columns {locale.list(unread)} weren't read."
   }
-}
-
-fn Import.removed(self, log: Log) -> List<Entry> {
-  log.batches.filter(batch => @idle_days.has(batch.id())).map(batch => Entry.batch(batch))
-}
-
-fn Import.added(self) -> List<Entry> {
-  first_id = logbook.new_call_id()
-  var calls = @calls
-  for at, edit call in calls {
-    if call.id.is_empty() { call.id = "{first_id}-{at.zero_pad(6)}" }
-  }
-
-  calls.map(call => Entry.call(call)) + @batches.map(batch => Entry.batch(batch))
 }

@@ -22,7 +22,7 @@ pub fn to_come(pool: Pool, period: Period) -> Int? {
   floor = try Floor.of(pool)
 
   // With no shared stretch, the figure doesn't need the products' days to be gone through.
-  if pool.stretches.is_empty() { return floor.raised_figure(pool.lines.sum(own_figure)) }
+  if pool.stretches.is_empty() { return floor.raised_figure(own_figures_added_up(pool)) }
   floor.raised_figure(Total.of(pool, period).likely)
 }
 
@@ -72,6 +72,8 @@ pub fn by_week(pool: Pool, period: Period, weeks: Size) -> List<F64> {
 data Total { parts: List<Contribution>, mean: F64, likely: Int, cap: Int }
 
 fn Total.of(pool: Pool, period: Period) -> Total {
+  claim if pool.stretches.is_empty() { result.likely == own_figures_added_up(pool) }
+
   var parts = List<Contribution>(), mean = 0.0
   for line in pool.lines {
     if line.own.spares is none { continue }
@@ -82,7 +84,7 @@ fn Total.of(pool: Pool, period: Period) -> Total {
 
   cap = pool.lines.sum(line => line.own.study.demand().cap(line.own.study.cartons()))
   likely = if pool.stretches.is_empty() {
-    pool.lines.sum(own_figure)
+    own_figures_added_up(pool)
   } else {
     rounded(mean, 0, cap)
   }
@@ -91,6 +93,9 @@ fn Total.of(pool: Pool, period: Period) -> Total {
 }
 
 fn Total.with_its_range(self, pool: Pool, period: Period) -> Forecast {
+  claim result.likely == @likely and (result.if_not_stopped else 0) <= result.high
+  claim result.if_not_stopped == @if_not_stopped(pool, period)
+
   var calls = 0.0, from_stretches = 0.0, variance = 0.0, borrowed_deviation = 0.0
   for part in @parts {
     estimate = part.estimate(period)
@@ -141,6 +146,10 @@ fn Total.shared_ends_variance(self, pool: Pool, period: Period) -> F64 {
 }
 
 fn Total.if_not_stopped(self, pool: Pool, period: Period) -> Int? {
+  claim (result is not none)
+    == (pool.stretches.any(stretch => stretch.widest.last == pool.days.size - 1)
+      or pool.lines.any(line => line.own.spares?.if_not_stopped is not none))
+
   may_be_going_on = pool.stretches.any(stretch => stretch.may_be_going_on)
     or pool.lines.any(line => line.own.spares?.if_not_stopped is not none)
   if not may_be_going_on { return none }
@@ -156,6 +165,8 @@ fn Total.if_not_stopped(self, pool: Pool, period: Period) -> Int? {
 
 fn own_figure(line: Line) -> Int { line.own.spares?.likely else 0 }
 
+fn own_figures_added_up(pool: Pool) -> Int { pool.lines.sum(own_figure) }
+
 fn own_figure_if_going_on(line: Line) -> Int {
   line.own.spares?.if_not_stopped else own_figure(line)
 }
@@ -167,6 +178,16 @@ data Floor { likely: Int, low: Int, high: Int, if_going_on: Int } where if_going
 
 // It's none if no product has a forecast.
 fn Floor.of(pool: Pool) -> Floor? {
+  claim (result is none) == pool.lines.all(line => line.own.spares is none)
+  claim every line in pool.lines {
+    if line.own.spares is some(own) and result is some(floor) {
+      floor.likely >= own.likely
+        and floor.low >= own.low
+        and floor.high >= own.high
+        and floor.if_going_on >= (own.if_not_stopped else 0)
+    }
+  }
+
   if pool.lines.all(line => line.own.spares is none) { return none }
   Floor {
     likely: largest(pool, own_figure),

@@ -9,7 +9,11 @@ import ./wait_for_wait
 
 // The worst comes first. Each line is left with them out of its usual rate, and with its smudged
 // codes leaning toward them.
-pub fn stretches(edit lines: List<Line>, day_count: Size, period: Period) -> List<Stretch<PerExpected>> {
+pub fn stretches(
+  edit lines: List<Line>,
+  day_count: Size,
+  period: Period,
+) -> List<Stretch<PerExpected>> {
   claim have_same_days(lines, old lines)
   claim every stretch in result {
     lines.any(line => line.is_worse_in(stretch.run))

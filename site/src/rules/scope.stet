@@ -14,6 +14,10 @@ const most_missed = 0.95
 pub data Scope { first: Size }
 
 pub fn Scope.of(batches: [Batch], curve: Curve, period: Period) -> Scope {
+  claim every at, batch in batches {
+    if curve.share_by(days_between(batch.packed, period.first) - 1) > 0.95 { at < result.first }
+  }
+
   last_out = batches.find_last_where(batch => {
     curve.share_by(days_between(batch.packed, period.first) - 1) > most_missed
   })

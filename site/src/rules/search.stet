@@ -14,17 +14,37 @@ pub data Search { heard: [F64], scope: Scope, trusts_quiet_days: Bool, period: P
 // The worst comes first. The tracing is left with its smudged codes leaning toward them.
 pub fn Search.stretches(self, edit tracing: Tracing) -> List<Stretch<PerCarton>> {
   claim tracing.has_same_leads(old tracing)
+  claim every stretch in result {
+    (run, widest, counted) = (stretch.run, stretch.widest, tallies(tracing, @heard))
+    ordinary = scan.ordinary_days(counted, counted.size, result.map(it => it.run))
+    @scope.first <= widest.first <= run.first
+      and run.last <= widest.last < counted.size
+      and stretch.may_be_going_on == (widest.last == counted.size - 1)
+      and scan.is_total_of(stretch.tally, counted[run.first..run.last + 1])
+      and scan.have_higher_rate(counted[run.first..run.last + 1], ordinary)
+  }
+
+  claim every later in 0..result.size {
+    every earlier in 0..later {
+      (one, other) = (result[earlier].run, result[later].run)
+      one.last < other.first or other.last < one.first
+    }
+  }
 
   // The first round gives no day the benefit of a smudged code.
   var days = tallies(tracing, @heard), runs = List<Run>()
   for _ in 0..4 {
+    invariant scan.are_apart(runs) and runs.all(run => run.first >= @scope.first)
+    invariant identical(days, tallies(tracing, @heard))
+
     // 1. Propose the runs that have too many complaints, going by the learned delay.
     proposed = @scope.find_runs(days, @trusts_quiet_days)
 
     // 2. Confirm them without it, unless they're the ones that the last round confirmed.
     if proposed != runs { runs = @confirmed(proposed, days, tracing) }
 
-    // 3. Lean the smudged codes toward them, which sharpens their ends for the next round, and takes
+    // 3. Lean the smudged codes toward them, which sharpens their ends for the next round, and
+    //    takes
     // false blame off the days around them.
     @lean_toward(runs, edit days, edit tracing)
     if runs.is_empty() { break }
@@ -34,10 +54,21 @@ pub fn Search.stretches(self, edit tracing: Tracing) -> List<Stretch<PerCarton>>
   standing = scan.still_standing(days, runs)
 
   // 5. Weigh the rest, for how wide each could be and whether it's clear enough to name.
-  worst_first(standing.map(run => @weighed(run, standing, days, tracing)))
+  stretches = worst_first(standing.map(run => @weighed(run, standing, days, tracing)))
+  prove every stretch in stretches { standing.has(stretch.run) }
+  proof scan.same_ordinary_days(days, days.size, standing, stretches.map(stretch => stretch.run))
+  stretches
 }
 
-fn Search.confirmed(self, proposed: [Run], days: [Tally<PerCarton>], tracing: Tracing) -> List<Run> {
+fn Search.confirmed(
+  self,
+  proposed: [Run],
+  days: [Tally<PerCarton>],
+  tracing: Tracing,
+) -> List<Run> {
+  proved require scan.are_apart(proposed) and proposed.all(run => run.first >= @scope.first)
+  claim scan.are_apart(result) and result.all(run => run.first >= @scope.first)
+
   places: List<Size> = List.filled_by(days.size, at => at)
   sides = [wait_for_wait.Side { tracing, places }]
   confirmed = wait_for_wait.confirmed(proposed, days, sides, @period)
@@ -50,7 +81,7 @@ fn Search.confirmed(self, proposed: [Run], days: [Tally<PerCarton>], tracing: Tr
 
 // The shares and the rates depend on each other, so they're worked out in turn until they settle.
 fn Search.lean_toward(self, runs: [Run], edit days: List<Tally<PerCarton>>, edit tracing: Tracing) {
-  claim tracing.has_same_leads(old tracing)
+  claim tracing.has_same_leads(old tracing) and identical(days, tallies(tracing, @heard))
 
   rounds = if runs.is_empty() { 1 } else { 3 }
   for _ in 0..rounds {

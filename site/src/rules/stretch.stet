@@ -42,6 +42,12 @@ pub fn latest_going_on<Per>(stretches: [Stretch<Per>]) -> Stretch<Per>? {
 }
 
 pub fn alarm_on<Per>(day: Int, stretches: [Stretch<Per>]) -> Alarm {
+  claim (result == :named)
+    == stretches.any(it => it.is_named and it.run.first <= day <= it.run.last)
+  claim if result != :named {
+    (result == :suspected) == stretches.any(it => it.widest.first <= day <= it.widest.last)
+  }
+
   if stretches.any(stretch => stretch.is_named and stretch.run.has(day)) { return :named }
   if stretches.any(stretch => stretch.widest.has(day)) { :suspected } else { :quiet }
 }

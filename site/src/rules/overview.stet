@@ -85,6 +85,13 @@ pub fn Overview.new(report: Report, choices: [Choice]) -> Overview {
     Listing { topic: :all_products(part), verdict: pool.verdict(), to_come }
   })
 
+  // Saying this before the products' rows join them makes the proof much quicker.
+  prove every it in listed {
+    if it.topic is :all_products(part) and pools.get(part) is some(pool) {
+      it.to_come == pool_forecast.to_come(pool, report.period)
+    }
+  }
+
   listed += report.findings.map(it => {
     Listing {
       topic: :one_product(it.subject),

@@ -359,6 +359,7 @@ fn chosen_runs(choices: [Choice]) -> List<Run> {
 
   var runs = List<Run>(), end = choices.size - 1
   while end > 0 {
+    // The next run that's gathered ends before all of these.
     invariant every run in runs { end <= run.first }
 
     // The runs are gathered latest first.

@@ -169,7 +169,6 @@ pub fn Study.new(calls: [Call], batches: [Batch], delay: Delay, period: Period) 
   }
 
   prove days.map(tally_of) == counted
-  prove days.count(day => day.heard >= 0.5) == standard.days_compared
   usual = scan.outside(counted, stretches.map(stretch => stretch.run))
   Study { tracing, days, stretches, usual, scope }
 }

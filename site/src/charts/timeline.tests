@@ -1,7 +1,7 @@
-import ../rules/helpers { batch, call, calls_about, day, known_delay }
+import ../rules/helpers { batch, call, calls_about, dates, day, known_delay }
 import ../rules/log { Log }
 import ../rules/pool { hinge_pool }
-import ../rules/worked_logs { beds, beds_and_desks, daily, joined, july_24, run_of_desks, shelves }
+import ../rules/worked_logs { beds, joined, july_24, run_of_desks, shelves_bad_on, slow_desks }
 
 const calendar = Calendar { first: day(0), last: day(99) }
 
@@ -48,7 +48,7 @@ test "days in a row with one verdict make one span" {
 
 fn pool_plot(log: Log) -> Plot { Plot.of_pool(hinge_pool(log), log.period(july_24)) }
 
-// Day 104 is the first of the desks' 20.
+// Day 104 is the first of the desks' 20, and has 100 columns before it.
 test "among several products, a column has them all, and each call leads to its own day" {
   shown = pool_plot(run_of_desks())
   column = shown.columns[100]
@@ -60,7 +60,7 @@ test "among several products, a column has them all, and each call leads to its 
 }
 
 test "a day in a shared stretch shows the calls that each product is still to bring" {
-  shown = pool_plot(joined([beds(), shelves(165, 171)]))
+  shown = pool_plot(joined([beds(), shelves_bad_on(dates("2026-06-19", "2026-06-25"))]))
   to_come = shown.columns.map(it => (it.final_rate - it.rate) * F64(it.cartons))
 
   // The shelves' curve has 23% of that day's ten calls to come, and the beds' has 1% of their ten.
@@ -68,8 +68,8 @@ test "a day in a shared stretch shows the calls that each product is still to br
 }
 
 test "a slow product's last days don't shade the clean days that follow them" {
-  desks = beds_and_desks().calls.filter(it => it.product == "Desk")
-  shown = pool_plot(joined([beds(), Log(desks, daily("Desk", 200)[..150])])).columns
+  desks = Log(slow_desks().calls, slow_desks().batches[..150])
+  shown = pool_plot(joined([beds(), desks])).columns
   expect shown[149].verdict == :too_recent and shown[150].verdict == :clean
   expect first_unopened(shown) == day(188)
 }

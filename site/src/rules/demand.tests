@@ -1,9 +1,12 @@
 import time
-import ./helpers { batch, call, calls_about, date, day }
+import ./helpers { batch, call, calls_about, date, dates, day, days_after }
 import ./log { Call, Log }
 import ./forecast { Forecast }
 import ./report { Finding, Report, Subject }
-import ./worked_logs { asking_for, beds, beds_by_one_and_four, daily, joined, july_24, shelves }
+import ./worked_logs {
+  asking_for, beds, beds_by_one_and_four, calls_after, daily, days_ending, joined, july_24,
+  shelves_bad_on, sound_line,
+}
 
 fn hinges_of(product: Str, log: Log, today: time.Date = july_24) -> Finding {
   Report(log, today).case_for(Subject { product, part: "Hinge" })
@@ -60,8 +63,11 @@ test "where nothing is left to come, the range is nothing too" {
 // As it ages, a new product with one call goes from having no forecast to having one.
 test "whether there's a forecast goes by the calls, and not by what they ask for" {
   quantity: Quantity = each(1, 99)
-  first = Call { ..calls_about(184, 1, wait: 6)[0], product: "Lamp", quantity }
-  log = joined([shelves(0, -1), Log([first], daily("Lamp", 200, first: 180)[..5])])
+  first = Call { ..calls_after([6], date("2026-07-04"), "Lamp")[0], quantity }
+  log = joined([
+    sound_line("Shelf"),
+    Log([first], daily("Lamp", 200, dates("2026-07-04", "2026-07-08"))),
+  ])
   days = ["2026-07-10", "2026-07-24"].map(date)
   expect days.map(today => hinges_of("Lamp", log, today: today).spares is not none) == [false, true]
 }
@@ -73,7 +79,7 @@ test "quantities change no verdict, and multiply each figure by their average" (
   quantities: Quantities,
   fault_age: Age,
 ) {
-  plain = shelves(190 - fault_age, 200 - fault_age)
+  plain = shelves_bad_on(days_ending(days_after(july_24, -fault_age), 11))
   log = asking_for(quantities, "Shelf", plain)
   (before, after) = (hinges_of("Shelf", plain), hinges_of("Shelf", log))
   expect after.study.days == before.study.days and after.study.stretches == before.study.stretches
@@ -97,7 +103,7 @@ test "if every call asks for the same, the range holds just the same numbers of 
   quantity: Quantity,
   fault_age: Age,
 ) {
-  plain = shelves(190 - fault_age, 195 - fault_age)
+  plain = shelves_bad_on(days_ending(days_after(july_24, -5 - fault_age), 6))
   calls = spares_of("Shelf", plain)
   spares = spares_of("Shelf", asking_for([quantity], "Shelf", plain))
   expect Int(spares.low).ceil_div(quantity) == calls.low

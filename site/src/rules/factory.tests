@@ -1,12 +1,12 @@
 // These tests run many made-up factories, and count how often the page is right about them.
 import ./forecast { Forecast }
-import ./helpers { day }
+import ./helpers { day, days_after }
 import ./packing_day { dates_of }
 import ./pool { hinge_pool }
 import ./pool_forecast
 import ./report { Report, Subject }
 import ./verdict { Verdict }
-import ./worked_logs { july_24, six_products }
+import ./worked_logs { january_5, july_24, six_products }
 
 const today = day(160)
 const trials = 100
@@ -218,9 +218,8 @@ test "however new a product is, its forecast is seldom far more than will be req
   }
 }
 
-// In the rest, days count from January 5.
 fn spell(first: Int, last: Int, times: F64) -> Spell {
-  Spell { first: day(4 + first), last: day(4 + last), times }
+  Spell { first: day(first), last: day(last), times }
 }
 
 fn hinged(name: Str, cartons_a_day: Int, missing_per_thousand: F64, faults: [Spell]) -> Product {
@@ -231,14 +230,14 @@ fn hinged(name: Str, cartons_a_day: Int, missing_per_thousand: F64, faults: [Spe
 test "the range for spares holds when a fault worsens or eases" {
   set_time_limit(120s)
   phases: List<Spell> = each(
-    [spell(115, 174, 3.0), spell(175, 184, 21.0)],
-    [spell(115, 124, 21.0), spell(125, 184, 3.0)],
-    [spell(125, 139, 3.0), spell(140, 154, 5.0), spell(155, 169, 8.0), spell(170, 184, 13.0)],
+    [spell(119, 178, 3.0), spell(179, 188, 21.0)],
+    [spell(119, 128, 21.0), spell(129, 188, 3.0)],
+    [spell(129, 143, 3.0), spell(144, 158, 5.0), spell(159, 173, 8.0), spell(174, 188, 13.0)],
   )
 
   var held = 0, forecast_total = 0, true_total = 0
   for seed in 0..trials {
-    whole_log = run([hinged("Desk", 200, 5.0, phases)], day(4), july_24, seed)
+    whole_log = run([hinged("Desk", 200, 5.0, phases)], january_5, july_24, seed)
     to_come = worked_logs.still_to_come(whole_log)
     spares = Report(whole_log, july_24).findings[0].spares else panic("the log is months old")
     if spares.low <= to_come <= spares.high { held += 1 }
@@ -255,8 +254,8 @@ test "a sound factory is seldom accused of the years before its log, though some
   in_a_loft = Route { transit_days: 180.0, stops: 2, days_a_stop: 90.0 }
   desk = Product { ..hinged("Desk", 200, 5.0, []), routes: List.filled(49, Route {}) + [in_a_loft] }
   verdicts = List.filled_by(trials, seed => {
-    whole_log = run([desk], day(4 - 700), july_24, seed)
-    log = Log(whole_log.calls, whole_log.batches, kept_since: day(4))
+    whole_log = run([desk], days_after(january_5, -700), july_24, seed)
+    log = Log(whole_log.calls, whole_log.batches, kept_since: january_5)
     Report(log, july_24).findings[0].study.verdict()
   })
 
@@ -266,12 +265,13 @@ test "a sound factory is seldom accused of the years before its log, though some
 
 test "a fault shortly before the log began is found, even in the log's second week" {
   set_time_limit(120s)
-  (began, second_week) = (each(-12, -25, -40), day(4 + 7))
-  fault = spell(began, began + 9, 21.0)
+  (began, second_week) = (days_after(january_5, -each(12, 25, 40)), days_after(january_5, 7))
+  fault = Spell { first: began, last: days_after(began, 9), times: 21.0 }
   var found = 0
   for seed in 0..trials {
-    whole_log = run([hinged("Desk", 200, 5.0, [fault])], day(4 - 150), second_week, seed)
-    log = Log(whole_log.calls, whole_log.batches, kept_since: day(4))
+    whole_log =
+      run([hinged("Desk", 200, 5.0, [fault])], days_after(january_5, -150), second_week, seed)
+    log = Log(whole_log.calls, whole_log.batches, kept_since: january_5)
     days = Report(log, second_week).case_for(Subject { product: "Desk", part: "Hinge" }).study.days
     if days.any(it => it.verdict == :bad and fault.first <= it.batch.packed <= fault.last) {
       found += 1
@@ -283,7 +283,7 @@ test "a fault shortly before the log began is found, even in the log's second we
 
 fn shipped_beds(transit_days: F64, faults: [Spell], seed: Int) -> Log {
   route = Route { transit_days, stops: 3, days_a_stop: 2.0 }
-  run([Product { ..hinged("Bed", 1000, 10.0, faults), routes: [route] }], day(4), july_24, seed)
+  run([Product { ..hinged("Bed", 1000, 10.0, faults), routes: [route] }], january_5, july_24, seed)
 }
 
 // About 4 in 100 busy lines are worth a look by chance, with or without a transit. So it takes more
@@ -301,7 +301,7 @@ test "a busy line with a long transit is seldom accused" {
 
 test "after a long transit, a bad week is found, and the range for spares holds" {
   set_time_limit(120s)
-  (transit_days, fault) = (each(50.0, 120.0), spell(42, 46, 6.0))
+  (transit_days, fault) = (each(50.0, 120.0), spell(46, 50, 6.0))
   var found = 0, held = 0
   for seed in 0..trials {
     whole_log = shipped_beds(transit_days, [fault], seed)
@@ -325,7 +325,7 @@ data PoolOutcome { named: List<(Date, Date)>, suspected: Int, is_in_range: Bool 
 
 fn pool_outcomes(products: [Product], last: Date = july_24) -> List<PoolOutcome> {
   List.filled_by(trials, seed => {
-    whole_log = run(products, day(4), last, seed)
+    whole_log = run(products, january_5, last, seed)
     pool = hinge_pool(whole_log, today: last)
     spares = pool_forecast.spares(pool, whole_log.period(last)) else panic("the log is months old")
     to_come = whole_log.calls.count(call => call.part == "Hinge" and call.received > last)
@@ -343,7 +343,7 @@ fn PoolOutcome.has_found(self, fault: Spell) -> Bool {
 
 test "a short bin is found among six small products, and the range for its spares holds" {
   set_time_limit(120s)
-  fault = each(spell(98, 102, 6.0), spell(175, 179, 10.0), spell(0, 4, 10.0), spell(30, 170, 4.0))
+  fault = each(spell(102, 106, 6.0), spell(179, 183, 10.0), spell(4, 8, 10.0), spell(34, 174, 4.0))
   results = pool_outcomes(six_small([fault]))
   expect results.count(it => it.has_found(fault)) >= 85
   expect 65 <= results.count(it => it.is_in_range) <= 92
@@ -359,7 +359,7 @@ test "six sound products are seldom accused together" {
 
 test "a rush of a product that always draws more calls is seldom called likely bad" {
   set_time_limit(120s)
-  desk = Product { ..hinged("Desk", 30, 20.0, []), spells: [spell(98, 116, 400.0 / 30.0)] }
+  desk = Product { ..hinged("Desk", 30, 20.0, []), spells: [spell(102, 120, 400.0 / 30.0)] }
   results = pool_outcomes([hinged("Bed", 400, 2.0, []), desk])
   expect results.count(it => not it.named.is_empty()) <= 2
 }
@@ -406,11 +406,11 @@ test "the range holds the spares about as often as it holds the calls, whatever 
   products: List<Product> = each(
     [hinged("Desk", 20, 3.0, [])],
     [hinged("Desk", 200, 3.0, [])],
-    [hinged("Desk", 200, 3.0, [spell(175, 179, 20.0)])],
-    six_small([spell(175, 179, 10.0)]),
+    [hinged("Desk", 200, 3.0, [spell(179, 183, 20.0)])],
+    six_small([spell(179, 183, 10.0)]),
   )
 
-  logs = List.filled_by(trials, seed => run(products, day(4), july_24, seed))
+  logs = List.filled_by(trials, seed => run(products, january_5, july_24, seed))
   held_for_calls = logs.count(range_holds)
   for quantities in mixes {
     held = List
@@ -427,9 +427,9 @@ test "where every call asks for one, the figures are those of the calls alone" {
   var totals = [0; 6]
   for seed in 0..40 {
     today_is = day([20, 60, 160, 204][seed % 4])
-    fault = spell(seed * 5, seed * 5 + 12, 8.0)
+    fault = spell(seed * 5 + 4, seed * 5 + 16, 8.0)
     whole_log =
-      run(six_small([fault]) + [hinged("Wardrobe", 300, 3.0, [fault])], day(4), today_is, seed)
+      run(six_small([fault]) + [hinged("Wardrobe", 300, 3.0, [fault])], january_5, today_is, seed)
     pool = hinge_pool(whole_log, today: today_is)
     forecasts = pool.lines.map(line => line.own.spares)
       + [pool_forecast.spares(pool, whole_log.period(today_is))]

@@ -7,10 +7,14 @@ pub fn date(text: Str) -> Date { Date.parse(text) else panic("that isn't a date"
 
 pub fn code(text: Str) -> DateCode { DateCode.read(text) else panic("that isn't a date code") }
 
-// Most tests count days from the start of 2026, so that day(0) has the code 260101.
-pub fn day(number: Int) -> Date {
-  date("2026-01-01").plus_days(number) else panic("that's off the calendar")
+pub fn dates(first: Str, last: Str) -> List<Date> { date(first).through(date(last)) }
+
+pub fn days_after(start: Date, days: Int) -> Date {
+  start.plus_days(days) else panic("that's off the calendar")
 }
+
+// Wherever a test gives a day by its number, day 0 is January 1, 2026, and has the code 260101.
+pub fn day(number: Int) -> Date { days_after(date("2026-01-01"), number) }
 
 pub fn batch(packed: Int, cartons: Cartons, product: Str = "Desk") -> Batch {
   Batch { packed: day(packed), product, cartons }

@@ -2,7 +2,7 @@ import ./helpers { batch, calls_about, code, date, day }
 import ./log { Batch, Call, Log }
 import ./sample
 import ./worked_logs {
-  calls_after, daily, joined, july_24, short_bin, short_bin_and_lamps, six_products,
+  calls_after, daily, joined, july_24, short_bin, short_bin_and_lamps, since, six_products,
 }
 
 fn overview_of(log: Log, choices: [Choice] = [], today: Date = july_24) -> Overview {
@@ -52,21 +52,22 @@ test "looking back, it's there from the second product's first call, or else the
 
 test "calls from before the log was kept change nothing" {
   since = date("2026-03-01")
-  whole = joined([short_bin_and_lamps(), Log(calls_after([3], 1, "Lamp"), [])])
+  whole = joined([short_bin_and_lamps(), Log(calls_after([3], date("2026-01-06"), "Lamp"), [])])
   counted = whole.calls.filter(call => call.received >= since)
   expect overview_of(Log(whole.calls, whole.batches, kept_since: since))
     == overview_of(Log(counted, whole.batches, kept_since: since))
 }
 
 test "a product is told of a shared stretch only if it was packed then, and isn't left out" {
-  late_lamps = Log(calls_after([20], 110, "Lamp"), daily("Lamp", 100, first: 104))
+  late_lamps =
+    Log(calls_after([20], date("2026-04-25"), "Lamp"), daily("Lamp", 100, since("2026-04-19")))
   overview = overview_of(joined([short_bin(), late_lamps]), choices: leaving_out(["Cot"]))
   expect ["Bed", "Cot", "Lamp"].map(it => overview.shared_stretches_of(hinge(it)))
     == [[(date("2026-04-15"), date("2026-04-18"))], [], []]
 }
 
 test "a stretch that's only worth a look is told to no product" {
-  extra = six_products.flat_map(it => calls_after([20], 50, it))
+  extra = six_products.flat_map(it => calls_after([20], date("2026-02-24"), it))
   overview = overview_of(joined([short_bin(), Log(extra, [])]))
   expect overview.pools["Hinge"].stretches.map(it => it.is_named) == [true, false]
   expect overview.shared_stretches_of(hinge("Bed")).size == 1

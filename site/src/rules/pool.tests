@@ -1,9 +1,10 @@
-import ./helpers { call, date }
+import ./helpers { call, date, dates, days_after }
 import ./log { Batch, Call, Cartons, Log }
 import ./report { Report, Subject }
 import ./worked_logs {
-  beds, beds_and_desks, beds_and_sofas, calls_after, daily, joined, july_24, run_of_desks, shelves,
-  even_line, fault, long_packed, shelf_waits, short_bin, short_bin_and_lamps, six_products,
+  beds, beds_and_desks, beds_and_sofas, calls_after, daily, days_ending, desk_waits, even_line,
+  fault, january_5, joined, july_24, long_packed, all_days, run_of_desks, shelf_waits,
+  shelves_bad_in_april, shelves_bad_on, short_bin, short_bin_and_lamps, six_products, sound_line,
 }
 
 // For the hinges of every product in the log.
@@ -98,14 +99,14 @@ test "packing more of a product that always draws more calls is no fault" {
 }
 
 test "one line's fault shows in its own row, and not in the others" {
-  pool = hinge_pool(joined([beds(), shelves(100, 106)]))
+  pool = hinge_pool(joined([beds(), shelves_bad_in_april()]))
   expect pool.found() == ["bad 2026-04-15 2026-04-21"]
   expect pool.table() == ["Bed 70 70", "Shelf 70 7"]
 }
 
 // Ten calls are many for shelves, but few beside the beds'.
 test "a day that only one product finds bad is worth a look" {
-  pool = hinge_pool(joined([beds(), shelves(100, 100)]))
+  pool = hinge_pool(joined([beds(), shelves_bad_on([date("2026-04-15")])]))
   expect pool.lines[1].own.study.verdict() == :bad and pool.stretches.is_empty()
   expect pool.verdicts_on(["2026-04-14", "2026-04-15"]) == [:clean, :suspect]
   expect pool.verdict() == :suspect
@@ -114,9 +115,10 @@ test "a day that only one product finds bad is worth a look" {
 // Five slow sellers have 12 calls each, and borrow the delay of the beds, which lack only dowels.
 fn slow_sellers(extra: [Call]) -> Log {
   var calls = beds().calls.map(it => Call { ..it, part: "Dowel" }) + extra
-  for packed in 0..=200 by 10 {
+  for turn in 0..=20 {
     for at, product in six_products[1..] {
-      calls += calls_after([[75, 90, 105][packed / 10 % 3]], min(packed + 2 * at, 200), product)
+      packed = min(days_after(january_5, 10 * turn + 2 * at), july_24)
+      calls += calls_after([desk_waits[turn % 3]], packed, product)
     }
   }
 
@@ -125,9 +127,13 @@ fn slow_sellers(extra: [Call]) -> Log {
 
 test "slow products that borrow a quick delay don't add up to a stretch, or hide a real one" {
   expect hinge_pool(slow_sellers([])).stretches.is_empty()
-  burst = six_products[1..].flat_map(it => calls_after([80], 50, it) + calls_after([95], 51, it))
+  burst = six_products[1..].flat_map(
+    it => calls_after([80], date("2026-02-24"), it) + calls_after([95], date("2026-02-25"), it)
+  )
   expect hinge_pool(slow_sellers(burst + burst)).found() == ["bad 2026-02-24 2026-02-25"]
 }
+
+const rush_days = dates("2026-02-24", "2026-03-05")
 
 // From its first day to its last, a product draws this many calls for each lot that's packed.
 data Steady { first: Few, days: Days, calls: Few, lot: Lot, rush: Few, is_slow: Bool }
@@ -140,13 +146,14 @@ test "products that each keep a steady rate have no shared stretch" (products: S
   var logs = List<Log>()
   for number, steady in products {
     product = six_products[number]
-    for packed in 15 * steady.first..15 * steady.first + steady.days {
-      lots = if 50 <= packed < 60 { 2 * steady.rush } else { 1 }
+    for place in 15 * steady.first..15 * steady.first + steady.days {
+      packed = all_days[place]
+      lots = if rush_days.has(packed) { 2 * steady.rush } else { 1 }
       waits = List.filled_by(lots * steady.calls, at => {
-        15 + (packed + at) % 10 + if steady.is_slow { 40 } else { 0 }
+        15 + (place + at) % 10 + if steady.is_slow { 40 } else { 0 }
       })
 
-      total = daily(product, Cartons(lots * steady.lot), first: packed)[..1]
+      total = daily(product, Cartons(lots * steady.lot), [packed])
       logs.push(Log(calls_after(waits, packed, product), total))
     }
   }
@@ -161,12 +168,7 @@ test "however many steady products there are, their delays' errors don't add up 
   set_time_limit(120s)
   waits: List<Int> =
     each([15, 20, 25, 30], [30, 30, 30, 30], [75, 90, 105], [9, 10, 11, 90], [3, 40, 80])
-  logs = List.filled_by(each(2, 6, 20), number => {
-    product = "Product {number}"
-    calls = List.filled_by(201, packed => calls_after(waits, packed, product)).flatten()
-    Log(calls, daily(product, 1000))
-  })
-
+  logs = List.filled_by(each(2, 6, 20), number => even_line("Product {number}", waits))
   expect hinge_pool(joined(logs)).stretches.is_empty()
 }
 
@@ -179,7 +181,8 @@ test "nor do a few calls that come long after the rest" {
   expect hinge_pool(joined(lines)).stretches.is_empty()
 }
 
-// Cartons from one day, at least three months before the log began, that are opened during it.
+// Cartons from one day, at least three months before the log began, that are opened during it. Each
+// of these counts the days from the log's start.
 data Stragglers { is_desk: Bool, packed: LongBefore, called: Logged, count: Few }
 type LongBefore = Int where -700 <= it <= -90
 type Logged = Int where 0 <= it <= 200
@@ -192,10 +195,17 @@ test "stragglers from long before the log cast doubt on no day, and hide no faul
 ) {
   logs = ["Desk", "Shelf"].map(product => {
     late = stragglers.filter(it => it.is_desk == (product == "Desk")).flat_map(it => {
-      calls_after(List.filled(it.count, it.called - it.packed), it.packed, product)
+      calls_after(
+        List.filled(it.count, it.called - it.packed),
+        days_after(january_5, it.packed),
+        product,
+      )
     })
 
-    real = fault_began.map(first => fault(product, first, first + 9, shelf_waits, 2).calls)
+    real = fault_began.map(first => {
+      fault(product, days_ending(days_after(january_5, first + 9), 10), shelf_waits, 2).calls
+    })
+
     long_packed(product, late + (real else []))
   })
 
@@ -214,13 +224,17 @@ type Wave = List<Days> where 1 <= it.size <= 8
 
 fn Shipping.log_of(self, product: Str) -> Log {
   waits = @waits.map(wait => @transit + wait)
-  rushed = fault(product, 50, 59, waits, @calls * @rush)
-  totals = daily(product, 1000)
-  busier = totals[50..60].map(it => Batch { ..it, cartons: Cartons(1000 + 1000 * @rush) })
-  Log(
-    fault(product, 0, 200, waits, @calls).calls + rushed.calls,
-    totals[..50] + busier + totals[60..],
-  )
+  calls = fault(product, all_days, waits, @calls).calls
+    + fault(product, rush_days, waits, @calls * @rush).calls
+  totals = daily(product, 1000).map(it => {
+    if rush_days.has(it.packed) {
+      Batch { ..it, cartons: Cartons(1000 + 1000 * @rush) }
+    } else {
+      it
+    }
+  })
+
+  Log(calls, totals)
 }
 
 // Beside the shelves, a line that has had few calls borrows a delay that's far too quick.
@@ -231,9 +245,9 @@ test "a line whose days all draw the same calls per carton has no stretch, howev
 ) {
   lines = joined([
     shipping.log_of("Bed"),
-    if is_beside_shelves { shelves(0, -1) } else { shipping.log_of("Cot") },
+    if is_beside_shelves { sound_line("Shelf") } else { shipping.log_of("Cot") },
   ])
-  start: Date? = if is_start_given { date("2026-01-05") } else { none }
+  start: Date? = if is_start_given { january_5 } else { none }
   pool = hinge_pool(Log(lines.calls, lines.batches, kept_since: start))
   expect pool.lines.all(line => line.own.study.stretches.is_empty()) and pool.stretches.is_empty()
 }

@@ -1,11 +1,14 @@
-import ./helpers { batch, call, calls_about, code, date, day, ordinary_calls, steady_batches }
+import ./helpers {
+  batch, call, calls_about, code, date, dates, day, days_after, ordinary_calls, steady_batches,
+}
 import ./study { Day }
 import ./whereabouts { Place }
 import ./verdict { Verdict }
 import ./worked_logs {
-  blank_call_on, may_2, shelves_logged_late, beds, beds_and_desks, beds_and_quick_sofas,
-  beds_and_sofas, even_line, fault, shipped_waits, joined, july_24, long_packed, mild_fault,
-  shelf_waits, shelves, still_to_come, worsening_shelves,
+  all_days, april_15_to_21, beds, beds_and_desks, beds_and_quick_sofas, beds_and_sofas,
+  blank_call_on, calls_after, daily, days_ending, even_line, fault, joined, july_24, long_packed,
+  may_2, mild_fault, shelf_waits, shelves_bad_in_april, shelves_bad_on, shelves_logged_late,
+  shelves_still_bad, shipped_waits, since, sound_line, still_to_come, worsening_shelves,
 }
 
 fn busy_log() -> Log {
@@ -134,15 +137,13 @@ test "looking back, a product borrows the delay until the day of its 20th whole 
 
 // Shelves take 26 days, and draw one call for 200 cartons. At that rate, lamps will need 8 spares.
 test "a new product's first call isn't taken for hundreds of spares" {
-  lamps = List.filled_by(8, age => batch(204 - age, 200, product: "Lamp"))
-  early = Call { ..calls_about(197, 1, wait: 6)[0], product: "Lamp" }
-  sound = shelves(0, -1)
-  spares = hinges_of("Lamp", Log(sound.calls + [early], sound.batches + lamps)).spares
+  lamps = Log(calls_after([6], date("2026-07-17"), "Lamp"), daily("Lamp", 200, since("2026-07-17")))
+  spares = hinges_of("Lamp", joined([sound_line("Shelf"), lamps])).spares
   expect (spares?.likely else 0) <= 30
 }
 
 test "the range holds the spares that a fault which hasn't stopped will need" {
-  log = shelves(175, 200)
+  log = shelves_still_bad()
   expect log.as_of(july_24).calls.size == 205 and log.calls.size == 205 + 230
 
   spares = hinges_of("Shelf", log).spares else panic("the log is months old")
@@ -152,8 +153,8 @@ test "the range holds the spares that a fault which hasn't stopped will need" {
 }
 
 test "a fault that's long over leaves the range alone" {
-  finding = hinges_of("Shelf", shelves(100, 106))
-  expect bad_days(finding) == date("2026-04-15").through(date("2026-04-21"))
+  finding = hinges_of("Shelf", shelves_bad_in_april())
+  expect bad_days(finding) == april_15_to_21
 
   spares = finding.spares else panic("the log is months old")
   expect (spares.likely, spares.low, spares.high) == (30, 23, 38) and spares.if_not_stopped is none
@@ -170,12 +171,16 @@ test "a fault that gets worse is forecast by how bad it got" {
   finding = hinges_of("Shelf", log)
   spares = finding.spares else panic("the log is months old")
   expect 150 <= spares.likely <= 205 and spares.low <= 178 <= spares.high
-  expect date("2026-05-01").through(date("2026-07-08")).all(it => bad_days(finding).has(it))
+  expect dates("2026-05-01", "2026-07-08").all(it => bad_days(finding).has(it))
 }
 
 test "a fault that eases is forecast by how mild it got" {
-  severe = fault("Shelf", 115, 124, shelf_waits, 2)
-  log = joined([shelves(0, -1), severe, mild_fault("Shelf", 125, 184, 2)])
+  severe = fault("Shelf", dates("2026-04-30", "2026-05-09"), shelf_waits, 2)
+  log = joined([
+    sound_line("Shelf"),
+    severe,
+    mild_fault("Shelf", dates("2026-05-10", "2026-07-08"), 2),
+  ])
   expect log.as_of(july_24).calls.size == 463 and still_to_come(log) == 58
 
   spares = hinges_of("Shelf", log).spares else panic("the log is months old")
@@ -192,11 +197,11 @@ type Phases = List<Phase> where 2 <= it.size <= 3
 test "however a fault worsens or eases, the forecast and its weeks are near what will come" (
   phases: Phases,
 ) {
-  var logs: List<Log> = [shelves(0, 200)], last = 184
+  var logs: List<Log> = [shelves_bad_on(all_days)], last = date("2026-07-08")
   for phase in phases {
-    first = last + 1 - 10 * phase.tens_of_days
-    logs.push(fault("Shelf", first, last, shelf_waits, phase.times))
-    last = first - 1
+    days = days_ending(last, 10 * phase.tens_of_days)
+    logs.push(fault("Shelf", days, shelf_waits, phase.times))
+    last = days_after(last, -days.size)
   }
 
   log = joined(logs)
@@ -233,10 +238,10 @@ test "nor is one whose calls begin after six weeks, and trail off" {
 }
 
 test "a bad week on a line with a long transit is named by itself" {
-  log = joined([even_line("Bed", shipped_waits), fault("Bed", 100, 106, shipped_waits, 4)])
+  log = joined([even_line("Bed", shipped_waits), fault("Bed", april_15_to_21, shipped_waits, 4)])
   finding = hinges_of("Bed", log)
   expect finding.study.stretches.size == 1
-  expect bad_days(finding) == date("2026-04-15").through(date("2026-04-21"))
+  expect bad_days(finding) == april_15_to_21
   expect 460 <= (finding.spares?.likely else 0) <= 625
 }
 
@@ -255,7 +260,7 @@ test "whatever the transit, a bad week is named by itself, and the forecast is n
   }
 
   (waits, first) = (wave.map(wait => transit + wait), 180 - transit - 7 * weeks_before)
-  log = joined([even_line("Bed", waits), fault("Bed", first, first + 6, waits, times)])
+  log = joined([even_line("Bed", waits), fault("Bed", all_days[first..first + 7], waits, times)])
   finding = hinges_of("Bed", log)
   expect finding.study.stretches.map(it => (it.run.first, it.run.last, it.is_named))
     == [(first, first + 6, true)]
@@ -271,7 +276,7 @@ test "once the log's start is given, a misdated call might as well have been del
   finding = hinges_of("Shelf", kept_since(may_2, misdated))
   clean = finding.study.days.filter(it => it.verdict == :clean).map(it => it.batch.packed)
   expect finding.study.stretches.is_empty() and finding.study.tracing.traces.size == 83
-  expect clean == date("2026-04-06").through(date("2026-05-26"))
+  expect clean == dates("2026-04-06", "2026-05-26")
   expect finding.spares.map(it => (it.likely, it.low, it.high)) == (29, 21, 38)
   expect finding == hinges_of("Shelf", shelves_logged_late([]))
 }
@@ -292,8 +297,11 @@ test "two cartons that are opened years later don't condemn the months between t
 }
 
 test "a fault shortly before the log began is found" {
-  log = long_packed("Shelf", fault("Shelf", -25, -16, shelf_waits, 2).calls)
-  expect bad_days(hinges_of("Shelf", log)) == date("2025-12-11").through(date("2025-12-20"))
+  log = long_packed(
+    "Shelf",
+    fault("Shelf", dates("2025-12-11", "2025-12-20"), shelf_waits, 2).calls,
+  )
+  expect bad_days(hinges_of("Shelf", log)) == dates("2025-12-11", "2025-12-20")
 }
 
 test "the week before a forecast is counted from the log's start, and not from its first call" {
@@ -347,9 +355,9 @@ type Few = Int where 0 <= it <= 5
 
 test "once a product has 20 whole codes, no other product's calls change what's said of it" (
   more_than_20: Few,
-  desk_waits: Waits,
-  bed_waits: Waits,
+  for_desks: Waits,
+  for_beds: Waits,
 ) {
-  desks = seller("Desk", 20 + more_than_20, desk_waits)
-  expect said_of_desks([desks, seller("Bed", 60, bed_waits)]) == said_of_desks([desks])
+  desks = seller("Desk", 20 + more_than_20, for_desks)
+  expect said_of_desks([desks, seller("Bed", 60, for_beds)]) == said_of_desks([desks])
 }

@@ -1,138 +1,168 @@
-// Logs with no chance in them, so that the calls still to come can be counted. Day 0 here is
-// January 5, 2026. Each product is packed every day from its first until July 24, which is day 200.
-import time { Date }
-import ./helpers { batch, call, calls_about, date, day }
+// Logs with no chance in them, so that the calls still to come can be counted. Unless one says
+// otherwise, each product is packed every day from January 5, 2026, until today, which is July 24.
+import time { Date, days_between }
+import ./helpers { call, calls_about, date, dates, day, days_after }
 import ./log { Batch, Call, Cartons, Log, Quantity }
 
-const january_5 = 4
+pub const january_5 = date("2026-01-05")
+pub const july_24 = date("2026-07-24")
+pub const all_days = january_5.through(july_24)
 
-pub const july_24 = day(january_5 + 200)
+pub const bed_waits = [8, 9, 10, 11, 12, 12, 13, 14, 16, 18]
+pub const shelf_waits = [12, 16, 19, 22, 25, 28, 32, 37, 44, 55]
+pub const desk_waits = [75, 90, 105]
 
-pub fn daily(product: Str, cartons: Cartons, first: Int = 0) -> List<Batch> {
-  List.filled_by(201 - first, at => batch(january_5 + first + at, cartons, product: product))
+// Beds that spend weeks in transit.
+pub const shipped_waits = [50, 51, 52, 53, 54, 54, 55, 56, 58, 60]
+
+pub fn since(first: Str) -> List<Date> { date(first).through(july_24) }
+
+pub fn days_ending(last: Date, count: Int) -> List<Date> {
+  days_after(last, 1 - count).through(last)
 }
 
-pub fn calls_after(waits: [Int], packed: Int, product: Str) -> List<Call> {
-  waits.map(wait => Call { ..calls_about(january_5 + packed, 1, wait: wait)[0], product })
+pub fn daily(product: Str, cartons: Cartons, days: [Date] = all_days) -> List<Batch> {
+  days.map(packed => Batch { packed, product, cartons })
 }
 
-// Each of these days draws so many more calls about a product, after each of the waits.
-pub fn fault(product: Str, first: Int, last: Int, waits: [Int], times: Int) -> Log {
-  days = List.filled_by((last - first + 1) * times, at => first + at / times)
-  Log(days.flat_map(packed => calls_after(waits, packed, product)), [])
+pub fn calls_after(waits: [Int], packed: Date, product: Str) -> List<Call> {
+  number = days_between(day(0), packed)
+  waits.map(wait => Call { ..calls_about(number, 1, wait: wait)[0], product })
 }
 
 pub fn still_to_come(log: Log) -> Int { log.calls.count(call => call.received > july_24) }
 
-// Beds are opened within three weeks.
-pub fn beds() -> Log {
-  var calls = List<Call>()
-  for packed in 0..=200 {
-    calls += calls_after([8, 9, 10, 11, 12, 12, 13, 14, 16, 18], packed, "Bed")
-  }
-
-  Log(calls, daily("Bed", 1000))
+// Each of these days draws so many more calls about a product, after each of the waits.
+pub fn fault(product: Str, days: [Date], waits: [Int], times: Int) -> Log {
+  repeated = List.filled(times, waits.list()).flatten()
+  Log(days.flat_map(packed => calls_after(repeated, packed, product)), [])
 }
 
-// Beds that spend weeks in transit, so that every call takes 50 to 60 days.
-pub const shipped_waits = [50, 51, 52, 53, 54, 54, 55, 56, 58, 60]
+// The shelves' waits are taken in turn, one for each day.
+fn wait_in_turn(packed: Date) -> Int { shelf_waits[days_between(january_5, packed).floor_mod(10)] }
+
+fn call_in_turn(packed: Date, product: Str) -> Call {
+  calls_after([wait_in_turn(packed)], packed, product)[0]
+}
+
+// Each of these days draws so many more calls, all after the wait whose turn it is on the day
+// that's `ahead` of it.
+pub fn mild_fault(product: Str, days: [Date], times: Int, ahead: Int = 0) -> Log {
+  calls = days.flat_map(packed => {
+    calls_after(List.filled(times, wait_in_turn(days_after(packed, ahead))), packed, product)
+  })
+
+  Log(calls, [])
+}
+
+// Every day has 200 cartons, and draws one call, after the wait whose turn it is.
+pub fn sound_line(product: Str, days: [Date] = all_days) -> Log {
+  Log(days.map(packed => call_in_turn(packed, product)), daily(product, 200, days))
+}
 
 // Every day has 1,000 cartons, and draws a call after each of the waits.
-pub fn even_line(product: Str, waits: [Int]) -> Log {
-  Log(fault(product, 0, 200, waits, 1).calls, daily(product, 1000))
+pub fn even_line(product: Str, waits: [Int], days: [Date] = all_days) -> Log {
+  Log(fault(product, days, waits, 1).calls, daily(product, 1000, days))
 }
+
+// Only the calls that came from this day on are logged.
+fn logged_from(first: Date, log: Log) -> Log {
+  Log(log.calls.filter(it => it.received >= first), log.batches)
+}
+
+// Beds are opened within three weeks.
+pub fn beds() -> Log { even_line("Bed", bed_waits) }
 
 // Desks sit in shops for three months. Only every so many days draws a call about one.
-pub fn beds_and_desks(days_apart: Int = 4) -> Log {
-  var calls = beds().calls
-  for turn in 0..=200 / days_apart {
-    calls += calls_after([[75, 90, 105][turn % 3]], turn * days_apart, "Desk")
-  }
+pub fn slow_desks(days_apart: Int = 4) -> Log {
+  calls = List.filled_by(200 / days_apart + 1, turn => {
+    calls_after([desk_waits[turn % 3]], all_days[turn * days_apart], "Desk")[0]
+  })
 
-  Log(calls, beds().batches + daily("Desk", 200))
+  Log(calls, daily("Desk", 200))
 }
 
-// Sofas are new on day 101. Each day draws a call after four months, and every tenth draws another
-// after one.
-pub fn beds_and_sofas() -> Log {
-  var calls = beds().calls
-  for packed in 101..=200 {
-    calls += calls_after([120], packed, "Sofa")
-    if packed % 10 == 1 { calls += calls_after([30], packed, "Sofa") }
-  }
+pub fn beds_and_desks(days_apart: Int = 4) -> Log { joined([beds(), slow_desks(days_apart)]) }
 
-  Log(calls, beds().batches + daily("Sofa", 200, first: 101))
+// Sofas are new on April 16.
+const sofa_days = since("2026-04-16")
+
+// So many of the sofas' days, which are so far apart, each draw one call after this wait.
+pub fn sofas(count: Int, days_apart: Int, wait: Int) -> Log {
+  calls =
+    List.filled_by(count, turn => calls_after([wait], sofa_days[turn * days_apart], "Sofa")[0])
+  Log(calls, daily("Sofa", 200, sofa_days))
+}
+
+// Each of the sofas' days draws a call after four months, and every tenth draws another after one.
+pub fn beds_and_sofas() -> Log {
+  joined([beds(), fault("Sofa", sofa_days, [120], 1), sofas(10, days_apart: 10, wait: 30)])
 }
 
 // Here the only calls about sofas come after a month, from every third day.
 pub fn beds_and_quick_sofas(count: Int) -> Log {
-  calls = List.filled_by(count, turn => calls_after([30], 101 + 3 * turn, "Sofa")[0])
-  Log(beds().calls + calls, beds_and_sofas().batches)
+  joined([beds(), sofas(count, days_apart: 3, wait: 30)])
 }
 
-pub const shelf_waits = [12, 16, 19, 22, 25, 28, 32, 37, 44, 55]
-
-// An ordinary day draws one call, after each of the waits in turn. A bad day draws one after each.
-pub fn shelves(first_bad: Int, last_bad: Int) -> Log {
-  var calls = List<Call>()
-  for packed in 0..=200 {
-    if first_bad <= packed <= last_bad {
-      calls += calls_after(shelf_waits, packed, "Shelf")
+// A sound line, except that each of these days draws a call after every one of the waits.
+pub fn shelves_bad_on(bad_days: [Date]) -> Log {
+  calls = all_days.flat_map(packed => {
+    if bad_days.has(packed) {
+      calls_after(shelf_waits, packed, "Shelf")
     } else {
-      calls += calls_after([shelf_waits[packed % 10]], packed, "Shelf")
+      [call_in_turn(packed, "Shelf")]
     }
-  }
+  })
 
   Log(calls, daily("Shelf", 200))
 }
 
-// Each of these days draws so many more calls, after the wait that an ordinary shelf has on the day
-// that's `ahead` of it.
-pub fn mild_fault(product: Str, first: Int, last: Int, times: Int, ahead: Int = 0) -> Log {
-  days = List.filled_by((last - first + 1) * times, at => first + at / times)
-  Log(days.flat_map(it => calls_after([shelf_waits[(it + ahead).floor_mod(10)]], it, product)), [])
-}
+pub const april_15_to_21 = dates("2026-04-15", "2026-04-21")
 
-// From June 29 to July 8, they draw 21 times the usual calls.
+pub fn shelves_bad_in_april() -> Log { shelves_bad_on(april_15_to_21) }
+
+pub fn shelves_still_bad() -> Log { shelves_bad_on(since("2026-06-29")) }
+
+// For ten days, they draw 21 times the usual calls.
 pub fn bad_shelves() -> Log {
-  joined([shelves(0, -1), fault("Shelf", 175, 184, shelf_waits, 2)])
+  joined([sound_line("Shelf"), fault("Shelf", dates("2026-06-29", "2026-07-08"), shelf_waits, 2)])
 }
 
 // The same, after 60 days with three times the usual calls.
-pub fn worsening_shelves() -> Log { joined([bad_shelves(), mild_fault("Shelf", 115, 174, 2)]) }
+pub fn worsening_shelves() -> Log {
+  joined([bad_shelves(), mild_fault("Shelf", dates("2026-04-30", "2026-06-28"), 2)])
+}
 
-// Desks are like sound shelves, but have three times the usual calls from April 15 to July 14.
+// The desks have three times the usual calls for three months.
 pub fn bad_shelves_and_desks() -> Log {
-  desks = Log(mild_fault("Desk", 0, 200, 1).calls, daily("Desk", 200))
-  joined([bad_shelves(), desks, mild_fault("Desk", 100, 190, 2, ahead: 3)])
+  trouble = mild_fault("Desk", dates("2026-04-15", "2026-07-14"), 2, ahead: 3)
+  joined([bad_shelves(), sound_line("Desk"), trouble])
 }
 
 pub const may_2 = date("2026-05-02")
 
-// Sound shelves, with totals from day -200, but only the calls from May 2 on, and these others.
+// Sound shelves, with totals from the June before, but only the calls from May 2 on, and these
+// others.
 pub fn shelves_logged_late(others: [Call]) -> Log {
-  calls = List.filled_by(401, at => calls_after([shelf_waits[at % 10]], at - 200, "Shelf")[0])
-  Log(calls.filter(it => it.received >= may_2) + others, daily("Shelf", 200, first: -200))
+  joined([logged_from(may_2, sound_line("Shelf", since("2025-06-19"))), Log(others, [])])
 }
 
-// A product like the sound shelves, with totals from day -700, and these other calls. Only those
-// that came from day 0 on are logged.
+// A sound line with totals from 700 days before its log began, and these other calls.
 pub fn long_packed(product: Str, others: [Call]) -> Log {
-  calls = mild_fault(product, -700, 200, 1).calls + others
-  Log(calls.filter(it => it.received >= day(january_5)), daily(product, 200, first: -700))
+  line = sound_line(product, days_after(january_5, -700).through(july_24))
+  logged_from(january_5, joined([line, Log(others, [])]))
 }
 
-// Both are packed from day -100, but only the calls from day 0 on are logged. The shelves' fault is
-// so early that nearly all of the beds' calls from those days came before the log.
+// Both were packed for 100 days before the log began. The shelves' fault is so early that nearly
+// all of the beds' calls from those days came before the log.
 pub fn fault_too_early_for_beds() -> Log {
-  all = joined([
-    fault("Bed", -100, 200, [8, 9, 10, 11, 12, 12, 13, 14, 16, 18], 1),
-    mild_fault("Shelf", -100, 200, 1),
-    fault("Shelf", -35, -26, shelf_waits, 2),
-  ])
-
-  totals = daily("Bed", 1000, first: -100) + daily("Shelf", 200, first: -100)
-  Log(all.calls.filter(it => it.received >= day(january_5)), totals)
+  days = days_after(january_5, -100).through(july_24)
+  trouble = fault("Shelf", dates("2025-12-01", "2025-12-10"), shelf_waits, 2)
+  logged_from(january_5, joined([
+    even_line("Bed", bed_waits, days),
+    sound_line("Shelf", days),
+    trouble,
+  ]))
 }
 
 pub fn blank_call_on(received: Date) -> Call { Call { ..call(0, "", product: "Shelf"), received } }
@@ -165,13 +195,13 @@ pub fn beds_by_four_and_desks_by_two() -> Log {
 
 pub const six_products: List<Text> = ["Bed", "Cot", "Desk", "Shelf", "Sofa", "Table"]
 
-// The ticket's log E. Each day draws one call, about the products in turn. For four days the bin
-// runs short, and each of those draws another for every product.
+// Each day draws one call, about the products in turn. For four days the bin runs short, and each
+// of those draws another for every product.
 pub fn short_bin() -> Log {
   var calls = List<Call>()
-  for packed in 0..=200 {
-    calls += calls_after([shelf_waits[packed % 10]], packed, six_products[packed % 6])
-    if 100 <= packed <= 103 {
+  for turn, packed in all_days {
+    calls.push(call_in_turn(packed, six_products[turn % 6]))
+    if date("2026-04-15") <= packed <= date("2026-04-18") {
       calls += six_products.flat_map(it => calls_after([20], packed, it))
     }
   }
@@ -182,13 +212,9 @@ pub fn short_bin() -> Log {
 // Lamps are packed every day, and nobody has called about them.
 pub fn short_bin_and_lamps() -> Log { joined([short_bin(), Log([], daily("Lamp", 100))]) }
 
-// The ticket's log F. Desks always draw 20 times the beds' calls, and are packed for just 20 days.
+// Desks always draw 20 times the beds' calls per carton, and are packed for just 20 days.
 pub fn run_of_desks() -> Log {
-  var calls = List<Call>()
-  for packed in 0..=200 {
-    calls += calls_after([shelf_waits[packed % 10]], packed, "Bed")
-    if 100 <= packed <= 119 { calls += calls_after([15, 20, 25, 30], packed, "Desk") }
-  }
-
-  Log(calls, daily("Bed", 1000) + daily("Desk", 200, first: 100)[..20])
+  desk_days = dates("2026-04-15", "2026-05-04")
+  calls = sound_line("Bed").calls + fault("Desk", desk_days, [15, 20, 25, 30], 1).calls
+  Log(calls, daily("Bed", 1000) + daily("Desk", 200, desk_days))
 }

@@ -2,10 +2,9 @@
 import clock { FakeClock }
 import test_tabs { css, wait }
 import ../page_helpers { fill_call, open_worked_log }
-import ../rules/log { Log }
 import ../rules/worked_logs {
-  asking_for, beds, beds_and_desks, beds_and_sofas, beds_by_one_and_four, even_line, shelves,
-  shipped_waits, worsening_shelves, daily, calls_after,
+  asking_for, beds, beds_and_desks, beds_and_sofas, beds_by_one_and_four, even_line,
+  shelves_bad_in_april, shelves_still_bad, shipped_waits, sofas, sound_line, worsening_shelves,
 }
 
 with test_tabs
@@ -68,14 +67,14 @@ test "while a product borrows its delay, its calls and their previews have too l
 }
 
 test "a stretch that may still be going on shows the spares to come if it hasn't stopped" {
-  tab = open_worked_log(shelves(175, 200))
+  tab = open_worked_log(shelves_still_bad())
   expect tab.has_text(css(".account"), "It may still be going on")
   expect tab.texts(css(".spares dd"))
     == ["133 pieces", "Probably 60 to 249 pieces", "249 pieces if it hasn't stopped since Jun 29"]
 }
 
 test "a stretch that's over has no such figure" {
-  tab = open_worked_log(shelves(100, 106))
+  tab = open_worked_log(shelves_bad_in_april())
   expect tab.texts(css(".summary h2")) == ["Likely bad stretch: Apr 15 to Apr 21, 2026"]
   expect tab.texts(css(".spares dd")) == ["30 pieces", "Probably 23 to 38 pieces"]
 }
@@ -118,9 +117,8 @@ test "while a fault is getting worse, the latest likely bad stretch leads, and m
 
 test "a product that borrows a delay borrows its transit too" {
   set_time_limit(120s)
-  calls = List.filled_by(10, turn => calls_after([54], 101 + 10 * turn, "Sofa")[0])
-  sofas = Log(calls, daily("Sofa", 200, first: 101))
-  tab = open_worked_log(worked_logs.joined([even_line("Bed", shipped_waits), sofas]))
+  shipped_beds = even_line("Bed", shipped_waits)
+  tab = open_worked_log(worked_logs.joined([shipped_beds, sofas(10, days_apart: 10, wait: 54)]))
   tab.click("Hinge, Sofa")
   expect tab.texts(css(".delay p")) == [
     "Half call within 54 days of packing. "
@@ -165,12 +163,12 @@ test "calls for one and for four are forecast at an average of 2.5" {
 
 // With one spare to a call, the figure is a little under 249.
 test "the figure for if it hasn't stopped is in pieces too" {
-  tab = open_worked_log(asking_for([3], "Shelf", shelves(175, 200)))
+  tab = open_worked_log(asking_for([3], "Shelf", shelves_still_bad()))
   expect tab.texts(css(".spares dd"))[2] == "746 pieces if it hasn't stopped since Jun 29"
 }
 
 test "on a phone, a week's hundreds of pieces don't run into the next week's" {
-  tab = open_worked_log(asking_for([50], "Shelf", shelves(0, -1)))
+  tab = open_worked_log(asking_for([50], "Shelf", sound_line("Shelf")))
   tab.resize(360, 740)
   labels = [7, 8].map(week => tab.bounding_box(css(".weeks ol li:nth-child({week}) .count")))
   expect labels[0].x + labels[0].width + 1.0 <= labels[1].x

@@ -1,4 +1,4 @@
-// These tests begin with the ticket's log E and some lamps, on July 24, 2026.
+// These tests begin with the short bin and the lamps in rules/worked_logs.tests, on July 24, 2026.
 import clock { FakeClock }
 import test_tabs { BrowserTab, css, open_tab, wait }
 import ../page_helpers { import_csv, open_worked_log }

@@ -3,7 +3,7 @@ import clock { FakeClock }
 import test_tabs { css, open_tab, wait }
 import ../page_helpers { import_csv, open_worked_log }
 import ../rules/worked_logs {
-  bad_shelves_and_desks, beds, beds_and_sofas, joined, run_of_desks, shelves, short_bin,
+  bad_shelves_and_desks, beds, beds_and_sofas, joined, run_of_desks, shelves_still_bad, short_bin,
 }
 
 with test_tabs
@@ -91,7 +91,7 @@ test "a product that borrows its delay makes the range rough, and one with no fo
 
 test "if only a product has a stretch, the summary names it, and the range allows for it" {
   set_time_limit(120s)
-  tab = open_worked_log(joined([beds(), shelves(175, 200)]))
+  tab = open_worked_log(joined([beds(), shelves_still_bad()]))
   tab.click("Hinge, All products")
   expect tab.texts(css(".summary h2")) == ["Worth a look: a stretch in Shelf"]
   expect tab.texts(css(".account"))[1]

@@ -3,8 +3,8 @@ import clock { FakeClock }
 import test_tabs { BrowserTab, css }
 import ../page_helpers { open_worked_log }
 import ../rules/worked_logs {
-  beds, beds_and_sofas, beds_by_four_and_desks_by_two, joined, shelves, short_bin, even_line,
-  shipped_waits, fault_too_early_for_beds,
+  beds, beds_and_sofas, beds_by_four_and_desks_by_two, even_line, fault_too_early_for_beds, joined,
+  shelves_bad_in_april, shipped_waits, short_bin, sound_line,
 }
 
 with test_tabs
@@ -16,7 +16,7 @@ fn table_rows(tab: BrowserTab) -> List<Text> {
 
 test "the table tells one line's fault from the bin's" {
   set_time_limit(120s)
-  tab = open_worked_log(joined([beds(), shelves(100, 106)]))
+  tab = open_worked_log(joined([beds(), shelves_bad_in_april()]))
   expect tab.texts(css("thead th"))[3] == "Apr 15 to Apr 21, 2026"
   expect table_rows(tab) == [
     "Bed | 1,887 | 12 days | 70 complaints, 70.1 expected | Nothing so far",
@@ -34,7 +34,7 @@ test "with no stretch, the table has each product's calls and delay" {
 
 test "beside a line with a long transit, each product keeps its own delay" {
   set_time_limit(120s)
-  tab = open_worked_log(joined([even_line("Bed", shipped_waits), shelves(0, -1)]))
+  tab = open_worked_log(joined([even_line("Bed", shipped_waits), sound_line("Shelf")]))
   expect tab.texts(css(".part .to-come")) == [572, 542, 30].map(count => "{count} pieces to come")
   expect tab.texts(css(".summary h2")) == ["No bad stretch so far"]
   expect tab.has_text(css(".account"), "Cartons packed since May 27 are too recent to clear.")

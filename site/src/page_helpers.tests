@@ -46,7 +46,22 @@ pub fn import_together(tab: BrowserTab, texts: [Text]) {
   tab.drop_files(css(".drop-zone"), names.map(name => name[..]))
 }
 
-// Shows the findings for one of rules/worked_logs.tests. The test's clock has to say July 24, 2026.
+// Goes to a screen, and returns the file that its table exports.
+pub fn export_from(tab: BrowserTab, screen: Str) -> Text {
+  tab.click(screen)
+  before = tab.downloads().size
+  tab.click("Export")
+  tab.downloads().get(before)?.text() else panic("nothing was exported")
+}
+
+// The file of calls, and then the file of totals.
+pub fn export_both(tab: BrowserTab) -> List<Text> {
+  ["Calls", "Packing"].map(screen => export_from(tab, screen))
+}
+
+pub const noon_on_july_24_ms = 1_784_894_400_000
+
+// Shows the findings for one of rules/worked_logs.tests. The test's clock has to say July 24.
 pub fn open_worked_log(log: Log) -> BrowserTab {
   tab = open_own_log("Calls")
   import_csv(tab, sheets.write_batches(log.batches))

@@ -1,6 +1,6 @@
+import ../rules/finding_helpers { hinge_pool }
 import ../rules/helpers { batch, call, calls_about, dates, day, known_delay }
 import ../rules/log { Log }
-import ../rules/pool { hinge_pool }
 import ../rules/worked_logs { beds, joined, july_24, run_of_desks, shelves_bad_on, slow_desks }
 
 const calendar = Calendar { first: day(0), last: day(99) }

@@ -1,6 +1,6 @@
+import ../rules/finding_helpers { hinge_pool }
 import ../rules/helpers { batch, call, day, known_delay }
 import ../rules/log { Call }
-import ../rules/pool { hinge_pool }
 import ../rules/worked_logs { beds_and_desks, beds_by_four_and_desks_by_two, july_24 }
 
 test "each call falls in its own week, and the forecast begins tomorrow" {

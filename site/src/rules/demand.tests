@@ -1,15 +1,10 @@
-import time
+import ./finding_helpers { hinges_of }
 import ./helpers { batch, call, calls_about, date, dates, day, days_after }
 import ./log { Call, Log }
 import ./forecast { Forecast }
-import ./report { Finding, Report, Subject }
 import ./worked_logs {
   asking_for, beds, beds_by_one_and_four, calls_after, daily, days_ending, joined, july_24,
   shelves_bad_on, sound_line,
-}
-
-fn hinges_of(product: Str, log: Log, today: time.Date = july_24) -> Finding {
-  Report(log, today).case_for(Subject { product, part: "Hinge" })
 }
 
 fn spares_of(product: Str, log: Log) -> Forecast {

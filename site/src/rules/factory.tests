@@ -1,8 +1,8 @@
 // These tests run many made-up factories, and count how often the page is right about them.
 import ./forecast { Forecast }
+import ./finding_helpers { hinge_pool }
 import ./helpers { day, days_after }
 import ./packing_day { dates_of }
-import ./pool { hinge_pool }
 import ./pool_forecast
 import ./report { Report, Subject }
 import ./verdict { Verdict }

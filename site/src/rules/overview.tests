@@ -1,3 +1,4 @@
+import ./finding_helpers { hinge }
 import ./helpers { batch, calls_about, code, date, day }
 import ./log { Batch, Call, Log }
 import ./sample
@@ -8,8 +9,6 @@ import ./worked_logs {
 fn overview_of(log: Log, choices: [Choice] = [], today: Date = july_24) -> Overview {
   Overview(Report(log, today), choices)
 }
-
-fn hinge(product: Str) -> Subject { Subject { product, part: "Hinge" } }
 
 fn leaving_out(products: [Text]) -> List<Choice> {
   products.map(product => Choice { part: "Hinge", product, is_added: false })

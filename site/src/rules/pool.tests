@@ -1,17 +1,10 @@
+import ./finding_helpers { hinge_pool }
 import ./helpers { call, date, dates, days_after }
 import ./log { Batch, Call, Cartons, Log }
-import ./report { Report, Subject }
 import ./worked_logs {
   beds, beds_and_desks, beds_and_sofas, calls_after, daily, days_ending, desk_waits, even_line,
   fault, january_5, joined, july_24, long_packed, all_days, run_of_desks, shelf_waits,
   shelves_bad_in_april, shelves_bad_on, short_bin, short_bin_and_lamps, six_products, sound_line,
-}
-
-// For the hinges of every product in the log.
-pub fn hinge_pool(log: Log, today: Date = july_24) -> Pool {
-  report = Report(log, today)
-  products = report.log.products()
-  Pool(products.map(product => report.case_for(Subject { product, part: "Hinge" })), report.period)
 }
 
 fn Pool.day_at(self, packed: Str) -> PoolDay {

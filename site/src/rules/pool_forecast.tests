@@ -1,8 +1,8 @@
 import time { Date }
+import ./finding_helpers { hinge_pool }
 import ./helpers { date, dates, days_after }
 import ./log { Call, Log }
 import ./packing_day { dates_of }
-import ./pool { hinge_pool }
 import ./worked_logs {
   asking_for, bad_shelves, bad_shelves_and_desks, bed_waits, beds, beds_and_desks, beds_and_sofas,
   beds_by_four_and_desks_by_two, calls_after, daily, days_ending, desk_waits, fault, joined,

@@ -1,3 +1,4 @@
+import ./finding_helpers { bad_days, hinges_of }
 import ./helpers {
   batch, call, calls_about, code, date, dates, day, days_after, ordinary_calls, steady_batches,
 }
@@ -62,10 +63,6 @@ test "any log gives a report in which each call counts once" (
   complaints = report.findings.sum(it => it.study.days.sum(judged => judged.complaints))
   expect complaints + report.untraced_count() * 1_000_000
     == calls.count(it => it.received <= day(today)) * 1_000_000
-}
-
-fn hinges_of(product: Str, log: Log, today: Date = july_24) -> Finding {
-  Report(log, today).finding_for(Subject { product, part: "Hinge" }) else panic("nobody has called")
 }
 
 fn verdict_on(packed: Str, finding: Finding) -> Verdict? {
@@ -158,10 +155,6 @@ test "a fault that's long over leaves the range alone" {
 
   spares = finding.spares else panic("the log is months old")
   expect (spares.likely, spares.low, spares.high) == (30, 23, 38) and spares.if_not_stopped is none
-}
-
-fn bad_days(finding: Finding) -> List<Date> {
-  finding.study.days.filter(it => it.verdict == :bad).map(it => it.batch.packed)
 }
 
 test "a fault that gets worse is forecast by how bad it got" {

@@ -1,12 +1,14 @@
 // These tests read back the log in rules/worked_logs.tests that was begun late, on July 24, 2026.
 import clock { FakeClock }
 import test_tabs { BrowserTab, becomes_true, css, wait }
-import ../page_helpers { fill_call, import_csv, open_own_log, open_worked_log, rows }
+import ../page_helpers {
+  export_from, fill_call, import_csv, noon_on_july_24_ms, open_own_log, open_worked_log, rows,
+}
 import ../rules/helpers { date }
 import ../rules/worked_logs { blank_call_on, shelves_logged_late }
 
 with test_tabs
-with Clock = FakeClock { ms: 1_784_894_400_000 }
+with Clock = FakeClock { ms: noon_on_july_24_ms }
 
 fn with_a_call_on(received: Str) -> BrowserTab {
   open_worked_log(shelves_logged_late([blank_call_on(date(received))]))
@@ -40,13 +42,6 @@ fn findings_shown(tab: BrowserTab) -> List<Text> {
   today + at_first
 }
 
-fn exported_calls(tab: BrowserTab) -> List<Text> {
-  tab.click("Calls")
-  tab.click("Export")
-  text = tab.downloads().last()?.text() else panic("nothing was exported")
-  text.lines()[1..].map(line => "{line}")
-}
-
 test "whatever calls are dated before the log was kept, they change no finding and are exported" {
   set_time_limit(120s)
   early_rows = each(
@@ -63,7 +58,7 @@ test "whatever calls are dated before the log was kept, they change no finding a
   expect findings_shown(tab) != without
   keep_since(tab, "2026-05-02")
   expect findings_shown(tab) == without
-  expect exported_calls(tab).size == 83 + early_rows.lines().size
+  expect export_from(tab, "Calls").lines()[1..].size == 83 + early_rows.lines().size
 }
 
 fn start_shown(tab: BrowserTab) -> Text { tab.texts(css(".log-start")).join("") }
@@ -73,7 +68,7 @@ test "the date is saved but not exported, and clearing it brings back the earlie
   tab = with_a_call_on("2025-07-20")
   unset = "The log begins with its earliest call, on Jul 20, 2025. Set when the log began"
   expect start_shown(tab) == unset
-  exported = exported_calls(tab)
+  exported = export_from(tab, "Calls")
   tab.click("Findings")
   keep_since(tab, "2026-05-02")
   tab.reload()
@@ -81,7 +76,7 @@ test "the date is saved but not exported, and clearing it brings back the earlie
   expect start_shown(tab)
     == "Log kept since May 2, 2026. 1 call is dated before that, and not counted. "
       + "Change when the log began"
-  expect exported.size == 84 and exported_calls(tab) == exported
+  expect exported.lines()[1..].size == 84 and export_from(tab, "Calls") == exported
 
   tab.click("Findings")
   tab.click("Change when the log began")

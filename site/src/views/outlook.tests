@@ -1,14 +1,14 @@
 // These tests read back the logs in rules/worked_logs.tests, on July 24, 2026.
 import clock { FakeClock }
 import test_tabs { css, wait }
-import ../page_helpers { fill_call, open_worked_log }
+import ../page_helpers { fill_call, noon_on_july_24_ms, open_worked_log }
 import ../rules/worked_logs {
   asking_for, beds, beds_and_desks, beds_and_sofas, beds_by_one_and_four, even_line,
   shelves_bad_in_april, shelves_still_bad, shipped_waits, sofas, sound_line, worsening_shelves,
 }
 
 with test_tabs
-with Clock = FakeClock { ms: 1_784_894_400_000 }
+with Clock = FakeClock { ms: noon_on_july_24_ms }
 
 test "each product shows the delay that it goes by, as known on the day that's shown" {
   set_time_limit(120s)

@@ -1,11 +1,11 @@
 // These tests begin with the short bin and the lamps in rules/worked_logs.tests, on July 24, 2026.
 import clock { FakeClock }
 import test_tabs { BrowserTab, css, open_tab, wait }
-import ../page_helpers { import_csv, open_worked_log }
+import ../page_helpers { export_both, import_csv, noon_on_july_24_ms, open_worked_log }
 import ../rules/worked_logs { short_bin_and_lamps, six_products }
 
 with test_tabs
-with Clock = FakeClock { ms: 1_784_894_400_000 }
+with Clock = FakeClock { ms: noon_on_july_24_ms }
 
 fn add(tab: BrowserTab, product: Str) {
   tab.type("Add a product", product)
@@ -68,24 +68,14 @@ test "leaving out all but one removes the finding, until another is brought back
   expect calls(tab) == "30"
 }
 
-fn exports(tab: BrowserTab) -> List<Text> {
-  for screen in ["Calls", "Packing"] {
-    tab.click(screen)
-    tab.click("Export")
-  }
-
-  tab.click("Findings")
-  tab.downloads().map(file => file.text())
-}
-
 test "choices aren't exported" {
   set_time_limit(120s)
   tab = open_worked_log(short_bin_and_lamps())
-  _ = exports(tab)
+  before = export_both(tab)
+  tab.click("Findings")
   add(tab, "Lamp")
   tab.click("Leave out Cot")
-  files = exports(tab)
-  expect files.size == 4 and files[..2] == files[2..]
+  expect export_both(tab) == before and tab.downloads().size == 4
 }
 
 test "an added product that has had a call can be left out" {

@@ -1,13 +1,13 @@
 // These tests read back the logs in rules/worked_logs.tests, on July 24, 2026.
 import clock { FakeClock }
 import test_tabs { css, open_tab, wait }
-import ../page_helpers { import_csv, open_worked_log }
+import ../page_helpers { import_csv, noon_on_july_24_ms, open_worked_log }
 import ../rules/worked_logs {
   bad_shelves_and_desks, beds, beds_and_sofas, joined, run_of_desks, shelves_still_bad, short_bin,
 }
 
 with test_tabs
-with Clock = FakeClock { ms: 1_784_894_400_000 }
+with Clock = FakeClock { ms: noon_on_july_24_ms }
 
 test "a short bin is listed first, with its stretch, its timeline and its weeks" {
   set_time_limit(120s)

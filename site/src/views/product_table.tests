@@ -1,14 +1,14 @@
 // These tests read back the logs in rules/worked_logs.tests, on July 24, 2026.
 import clock { FakeClock }
 import test_tabs { BrowserTab, css }
-import ../page_helpers { open_worked_log }
+import ../page_helpers { noon_on_july_24_ms, open_worked_log }
 import ../rules/worked_logs {
   beds, beds_and_sofas, beds_by_four_and_desks_by_two, even_line, fault_too_early_for_beds, joined,
   shelves_bad_in_april, shipped_waits, short_bin, sound_line,
 }
 
 with test_tabs
-with Clock = FakeClock { ms: 1_784_894_400_000 }
+with Clock = FakeClock { ms: noon_on_july_24_ms }
 
 fn table_rows(tab: BrowserTab) -> List<Text> {
   tab.texts(css("tbody td")).chunks(tab.count(css("thead th"))).map(row => row.join(" | "))

@@ -1,6 +1,8 @@
 import csv
 import test_tabs { BrowserTab, css, open_tab }
-import ../page_helpers { add_total, import_csv, import_together, log_call, open_own_log, rows }
+import ../page_helpers {
+  add_total, export_both, export_from, import_csv, import_together, log_call, open_own_log, rows,
+}
 
 with test_tabs
 
@@ -50,14 +52,6 @@ test "totals that are imported along with calls don't replace the log's unannoun
   expect rows(tab, 3) == ["Feb 1, 2027 | Desk | 10"]
 }
 
-fn exported(tab: BrowserTab) -> List<Text> {
-  ["Calls", "Packing"].map(screen => {
-    tab.click(screen)
-    tab.click("Export")
-    tab.downloads().last()?.text() else panic("nothing was exported")
-  })
-}
-
 fn correct_and_import(tab: BrowserTab, backup: Str) {
   tab.click("Edit Hinge 260202 of Mar 1")
   tab.type(css("#edit-call-code"), "260203")
@@ -70,8 +64,7 @@ fn correct_and_import(tab: BrowserTab, backup: Str) {
 test "a call that's been corrected since a backup isn't counted twice, here or where it's restored" {
   tab = open_own_log("Calls")
   log_call(tab, "Desk", "Hinge", "260202")
-  backup = exported(tab)[0]
-  tab.click("Calls")
+  backup = export_from(tab, "Calls")
   correct_and_import(tab, backup)
 
   elsewhere = open_tab("/", browser: "another")
@@ -85,7 +78,7 @@ test "a call keeps its number through an export and an import, and is only impor
   tab = open_own_log("Calls")
   tab.type("How many", "4")
   log_call(tab, "Bed", "Hinge", "260202")
-  backup = exported(tab)[0]
+  backup = export_from(tab, "Calls")
   expect backup.lines()[0] == "date,product,part,code,note,id,quantity"
   expect backup.lines()[1].ends_with(`,"4"`)
 
@@ -178,7 +171,7 @@ test "in either kind of file, a further column is either in the log afterwards o
   import_csv(tab, "{heading},{headings}\n87,{cells}")
   name = if heading.is_empty() { "1 (with no heading)" } else { heading }
   is_named = tab.screen().contains("The column {name} wasn't read.")
-  kept = exported(tab).flat_map(text => csv.rows(text, ',')[1..].flatten())
+  kept = export_both(tab).flat_map(text => csv.rows(text, ',')[1..].flatten())
   expect not kept.is_empty() and is_named != (kept.has("87") or kept.has("'87"))
 }
 
@@ -195,14 +188,14 @@ test "files that are imported together add what they would in turn, and one Undo
   files = order.map(at => overlapping[at])
   tab = open_own_log("Packing")
   add_total(tab, "Desk", "2027-02-01", "10")
-  before = exported(tab)
+  before = export_both(tab)
   import_together(tab, files)
-  together = exported(tab)
+  together = export_both(tab)
   tab.click("Undo")
-  expect exported(tab) == before
+  expect export_both(tab) == before
 
   for file in files { import_csv(tab, file) }
-  expect without_ids(exported(tab)) == without_ids(together)
+  expect without_ids(export_both(tab)) == without_ids(together)
 }
 
 // A call that comes with no id gets a new one at each import.
@@ -224,7 +217,8 @@ test "two backups of one call that are imported together add it once, and it kee
   ])
   expect tab.is_visible("Imported 1 call. Imported 0 calls, and skipped 1 already in the log.")
   tab.reload()
-  expect exported(tab)[0].lines()[1..] == [`"2027-02-20","Desk","Hinge","??????","","'=é/1","1"`]
+  expect export_from(tab, "Calls").lines()[1..]
+    == [`"2027-02-20","Desk","Hinge","??????","","'=é/1","1"`]
 }
 
 // A row for each day that has a number, from February 1 on.
@@ -252,14 +246,14 @@ test "after an import, each day has the total that was last given for it, or non
 
   tab = open_own_log("Packing")
   import_csv(tab, totals_sheet(logged, "Desk"))
-  before = exported(tab)
+  before = export_both(tab)
   import_together(tab, [totals_sheet(first, "Desk"), totals_sheet(second, "DESK")])
-  expect exported(tab)[1].lower_ascii() == "\u{feff}{totals_sheet(wanted, "desk")}"
+  expect export_from(tab, "Packing").lower_ascii() == "\u{feff}{totals_sheet(wanted, "desk")}"
   notice =
     "Imported 6 totals, replacing 3 already in the log, and deleted 3 that the file gives as 0."
   expect tab.is_visible("{notice} {notice}")
   tab.click("Undo")
-  expect exported(tab) == before
+  expect export_both(tab) == before
 }
 
 test "a file with one bad row adds nothing" {
@@ -289,13 +283,9 @@ test "a bad file doesn't stop a good one that's chosen with it" {
 
 test "an exported log can be imported, and gives the same finding" {
   tab = open_tab("/")
-  for screen in ["Packing", "Calls"] {
-    tab.click(screen)
-    tab.click("Export")
-  }
-
+  files = export_both(tab)
   tab.click("My log")
-  for file in tab.downloads() { import_csv(tab, file.text()) }
+  for file in files.reversed() { import_csv(tab, file) }
   tab.click("Findings")
   tab.click("Hinge, Alder wardrobe")
   expect tab.texts(css(".calls dd"))[0] == "89"

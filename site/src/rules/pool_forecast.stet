@@ -60,8 +60,8 @@ pub fn by_week(pool: Pool, period: Period, weeks: Size) -> List<F64> {
   floor = Floor.of(pool) else return expected
   total = Total.of(pool, period)
   raise = floor.factor_for(total.mean)
-  for part in total.parts {
-    for week, requested in part.by_week(period, weeks) { expected[week] += requested * raise }
+  for product in total.products {
+    for week, requested in product.by_week(period, weeks) { expected[week] += requested * raise }
   }
 
   expected
@@ -69,17 +69,17 @@ pub fn by_week(pool: Pool, period: Period, weeks: Size) -> List<F64> {
 
 // The products that have a forecast of their own, since any other is left out. `mean` is the spares
 // that they're expected to need, and `likely` is the figure for that.
-data Total { parts: List<Contribution>, mean: F64, likely: Int, cap: Int }
+data Total { products: List<Contribution>, mean: F64, likely: Int, cap: Int }
 
 fn Total.of(pool: Pool, period: Period) -> Total {
   claim if pool.stretches.is_empty() { result.likely == own_figures_added_up(pool) }
 
-  var parts = List<Contribution>(), mean = 0.0
+  var products = List<Contribution>(), mean = 0.0
   for line in pool.lines {
     if line.own.spares is none { continue }
-    part = Contribution(line, pool)
-    mean += part.mean(period)
-    parts.push(part)
+    product = Contribution(line, pool)
+    mean += product.mean(period)
+    products.push(product)
   }
 
   cap = pool.lines.sum(line => line.own.study.demand().cap(line.own.study.cartons()))
@@ -89,7 +89,7 @@ fn Total.of(pool: Pool, period: Period) -> Total {
     rounded(mean, 0, cap)
   }
 
-  Total { parts, mean, likely, cap }
+  Total { products, mean, likely, cap }
 }
 
 fn Total.with_its_range(self, pool: Pool, period: Period) -> Forecast {
@@ -97,14 +97,14 @@ fn Total.with_its_range(self, pool: Pool, period: Period) -> Forecast {
   claim result.if_not_stopped == @if_not_stopped(pool, period)
 
   var calls = 0.0, from_stretches = 0.0, variance = 0.0, borrowed_deviation = 0.0
-  for part in @parts {
-    estimate = part.estimate(period)
+  for product in @products {
+    estimate = product.estimate(period)
     calls += estimate.calls
     from_stretches += estimate.from_stretches
     variance += estimate.variance
 
     // The products that borrow a delay all have the same one, so they're all wrong together.
-    if part.line.own.delay.is_trusted() {
+    if product.line.own.delay.is_trusted() {
       variance += estimate.delay_deviation.powi(2)
     } else {
       borrowed_deviation += estimate.delay_deviation
@@ -138,7 +138,7 @@ fn Total.shared_ends_variance(self, pool: Pool, period: Period) -> F64 {
     }
 
     factor = scan.total(wide).rate()
-    for part in @parts { gap += part.extra_at_widest(shared, factor, pool, period) }
+    for product in @products { gap += product.extra_at_widest(shared, factor, pool, period) }
     variance += (gap / 2.0).powi(2)
   }
 
@@ -156,8 +156,8 @@ fn Total.if_not_stopped(self, pool: Pool, period: Period) -> Int? {
   if pool.stretches.is_empty() { return pool.lines.sum(own_figure_if_going_on) }
 
   var needed = 0.0
-  for part in @parts {
-    needed += max(part.mean(period), part.spares_if_either_goes_on(pool, period))
+  for product in @products {
+    needed += max(product.mean(period), product.spares_if_either_goes_on(pool, period))
   }
 
   rounded(needed, 0, @cap)

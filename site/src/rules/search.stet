@@ -43,8 +43,7 @@ pub fn Search.stretches(self, edit tracing: Tracing) -> List<Stretch<PerCarton>>
     // 2. Confirm them without it, unless they're the ones that the last round confirmed.
     if proposed != runs { runs = @confirmed(proposed, days, tracing) }
 
-    // 3. Lean the smudged codes toward them, which sharpens their ends for the next round, and
-    //    takes
+    // 3. Lean the smudged codes toward them. That sharpens their ends for the next round, and takes
     // false blame off the days around them.
     @lean_toward(runs, edit days, edit tracing)
     if runs.is_empty() { break }

@@ -71,16 +71,16 @@ pub proof fn a_totals_row_reads_back(batch: Batch, line: Int, today: Date) {
 // The headings say which kind of file it is. One bad row refuses it all, since a log that silently
 // lacked some rows would give wrong rates.
 pub fn read(text: Str, today: Date) -> Reading fails BadSheet {
-  grid = grid_in(text) catch csv.ParseError(error) {
+  file = typed_file_in(text) catch csv.ParseError(error) {
     fail BadSheet { line: error.line, message: "It isn't valid CSV: {error.kind.message()}." }
   }
 
-  headings = grid.headings()
+  headings = file.headings()
   if headings.has("part") {
     missing = needed_call_columns.filter(name => not headings.has(name))
     if missing.is_empty() {
-      sheet = Sheet.calls(read_calls(grid.rows(), today))
-      return Reading { sheet, unread: grid.unread(call_columns) }
+      sheet = Sheet.calls(read_calls(file.rows(), today))
+      return Reading { sheet, unread: file.unread(call_columns) }
     }
 
     message = "It has a part heading, so it's a file of calls, but it has no heading for "
@@ -88,10 +88,10 @@ pub fn read(text: Str, today: Date) -> Reading fails BadSheet {
   }
 
   if batch_columns.all(name => headings.has(name)) {
-    rows = grid.rows()
+    rows = file.rows()
     idle_days = read_idle_days(rows, today)
     sheet = Sheet.batches(read_batches(rows, idle_days, today), idle_days)
-    return Reading { sheet, unread: grid.unread(batch_columns) }
+    return Reading { sheet, unread: file.unread(batch_columns) }
   }
 
   message = "The headings should be date, product, part and code, or date, product and cartons."
@@ -99,23 +99,23 @@ pub fn read(text: Str, today: Date) -> Reading fails BadSheet {
 }
 
 // A file's headings and its lines that aren't blank, as they were typed.
-data Grid { typed_headings: List<Text>, lines: List<Line> }
+data TypedFile { typed_headings: List<Text>, typed_rows: List<TypedRow> }
 
-data Line { number: Int, cells: List<Text> }
+data TypedRow { line: Int, cells: List<Text> }
 
-fn grid_in(text: Str) -> Grid fails csv.ParseError | BadSheet {
+fn typed_file_in(text: Str) -> TypedFile fails csv.ParseError | BadSheet {
   // Only the headings decide, since a note may be full of another separator.
   separator = csv.guess_separator(text.trim().cut('\n').0)
   repaired = csv.repair(text, separator)
   var reader = csv.named_reader(repaired, separator)
-  var grid = Grid { typed_headings: reader.names, lines: [] }
+  var file = TypedFile { typed_headings: reader.names, typed_rows: [] }
   refuse_repeated_headings(edit reader)
   while reader.next() {
     if reader.row.all(cell => cell.is_blank()) { continue }
-    grid.lines.push(Line { number: reader.line, cells: reader.row })
+    file.typed_rows.push(TypedRow { line: reader.line, cells: reader.row })
   }
 
-  grid
+  file
 }
 
 // Renaming fails if two columns are taken for one heading. The quantity's have a message of their
@@ -134,9 +134,9 @@ fn heading_for(typed: Str) -> Text {
   if quantity_headings.has(heading) { "quantity" } else { heading }
 }
 
-fn Grid.headings(self) -> List<Text> { @typed_headings.map(typed => heading_for(typed)) }
+fn TypedFile.headings(self) -> List<Text> { @typed_headings.map(typed => heading_for(typed)) }
 
-fn Grid.rows(self) -> List<Row> {
+fn TypedFile.rows(self) -> List<Row> {
   headings = @headings()
   @lines.map(
     line => Row.of(line.number, headings, line.cells.map(cell => csv.unescape_formula(cell)))
@@ -145,7 +145,7 @@ fn Grid.rows(self) -> List<Row> {
 
 // A separator at the end of each line makes a column with no heading and no text, which isn't
 // named.
-fn Grid.unread(self, known: [Text]) -> List<Text> {
+fn TypedFile.unread(self, known: [Text]) -> List<Text> {
   var names = List<Text>()
   for at, typed in @typed_headings {
     if known.has(heading_for(typed)) { continue }

@@ -1,5 +1,5 @@
 import test_tabs { css, open_tab, wait }
-import ./page_helpers { numbers }
+import ./page_helpers { import_csv, numbers }
 import ./rules/sample
 
 with test_tabs
@@ -8,6 +8,24 @@ test "the first visit names the sample's worst stretch" {
   tab = open_tab("/")
   expect tab.texts(css(".subject")) == ["Hinge · Alder wardrobe"]
   expect tab.texts(css(".summary h2")) == ["Likely bad stretch: Nov 5 to Nov 13, 2026"]
+}
+
+const readme: Str = embed "../../README.md"
+
+test "the example in README.md runs as shown" {
+  // The text and the fenced blocks take turns, and a block's first line names its language.
+  sections = readme.split_text("```").list()
+  blocks = [1, 3, 5].map(at => sections[at].lines()[1..].join("\n"))
+  (totals, calls, shown) = (blocks[0], blocks[1], blocks[2])
+
+  tab = open_tab("/")
+  tab.click("Packing")
+  import_csv(tab, totals)
+  tab.click("Calls")
+  import_csv(tab, calls)
+  tab.click("Findings")
+  tab.click("Slat, Elm cot")
+  expect tab.texts(css(".summary h2, .account, .spares dt, .spares dd")).join("\n") == shown
 }
 
 test "the sample's calls each ask for one, so no average is shown" {

@@ -98,7 +98,7 @@ pub fn read(text: Str, today: Date) -> Reading fails BadSheet {
   fail BadSheet { line: 1, message }
 }
 
-// A file's headings and its lines that aren't blank, as they were typed.
+// A file's headings and its rows that aren't blank, as they were typed.
 data TypedFile { typed_headings: List<Text>, typed_rows: List<TypedRow> }
 
 data TypedRow { line: Int, cells: List<Text> }
@@ -138,9 +138,9 @@ fn TypedFile.headings(self) -> List<Text> { @typed_headings.map(typed => heading
 
 fn TypedFile.rows(self) -> List<Row> {
   headings = @headings()
-  @lines.map(
-    line => Row.of(line.number, headings, line.cells.map(cell => csv.unescape_formula(cell)))
-  )
+  @typed_rows.map(row => {
+    Row.of(row.line, headings, row.cells.map(cell => csv.unescape_formula(cell)))
+  })
 }
 
 // A separator at the end of each line makes a column with no heading and no text, which isn't
@@ -152,7 +152,7 @@ fn TypedFile.unread(self, known: [Text]) -> List<Text> {
     name = unicode.trim(typed)
     if not name.is_empty() {
       names.push(name)
-    } else if @lines.any(line => not line.cells[at].is_blank()) {
+    } else if @typed_rows.any(row => not row.cells[at].is_blank()) {
       names.push("{at + 1} (with no heading)")
     }
   }

@@ -22,8 +22,8 @@ pub Day is PackingDay {
   fn verdict(self) -> Verdict { @verdict }
 }
 
-// The worst stretch comes first. `usual` is the total of the days that are in none. A stretch
-// can only be among the days in `scope`.
+// The worst stretch comes first. `usual` is the total of the days that are in none. Only the days
+// in `scope` were searched.
 pub type Study {
   pub readonly tracing: Tracing,
   pub readonly days: List<Day>,

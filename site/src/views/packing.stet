@@ -6,7 +6,7 @@ import extra/data_table { DataTable }
 import widgets/dialog
 import ../charts/axes
 import ../logbook
-import ../rules/drafts { BatchDraft, Problem }
+import ../rules/drafts { BatchDraft }
 import ../rules/log { Batch }
 import ../rules/sample
 import ./form_fields { ChangedWarning, FieldMessage, NameField, RowButtons, focus_field }
